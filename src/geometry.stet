@@ -1,0 +1,138 @@
+// Boxes in the ship's own axes, and the part of them that lies under a water surface.
+// Lengths are in metres: x runs forward, y to port and z up.
+import vectors { Vec3 }
+
+pub type Point = Vec3<F64>
+
+pub fn point(x: F64, y: F64, z: F64) -> Point { Vec3 { x, y, z } }
+
+// A range of heights, or of positions along one axis.
+pub data Span { low: F64, high: F64 }
+
+pub fn Span.length(self) -> F64 { @high - @low }
+
+// A box that is square to the ship's axes. It may be flat, as a door is, or a single point.
+pub data Cuboid { low: Point, high: Point }
+
+pub fn Cuboid.size(self) -> Point { @high - @low }
+
+pub fn Cuboid.volume(self) -> F64 {
+  size = @size()
+  size.x * size.y * size.z
+}
+
+// The heights of the lowest and highest corners, where `up` is the unit vector that points at the
+// sky.
+pub fn Cuboid.heights(self, up: Point) -> Span {
+  (a, b) = (@low * up, @high * up)
+  (least, most) = (a.min(b), a.max(b))
+  Span { low: least.x + least.y + least.z, high: most.x + most.y + most.z }
+}
+
+// A volume and its first moment, which is the volume times its centre. Those of parts add up.
+pub data Bulk { volume: F64, moment: Point }
+
+pub Bulk is vector
+
+pub fn Bulk.zero() -> Bulk { Bulk { volume: 0.0, moment: Vec3.zero() } }
+
+pub fn Bulk.at(centre: Point, volume: F64) -> Bulk { Bulk { volume, moment: centre * volume } }
+
+pub fn Bulk.centre(self) -> Point { @moment / @volume }
+
+// The part of the box whose height along `up` is below `level`.
+pub fn Cuboid.below(self, up: Point, level: F64) -> Bulk {
+  heights = @heights(up)
+  if level <= heights.low { return Bulk.zero() }
+  if level >= heights.high { return Bulk.at((@low + @high) / 2, @volume()) }
+
+  // Seen from its lowest corner and scaled, the box is a unit cube that rises along every edge.
+  corner = point(
+    if up.x < 0.0 { @high.x } else { @low.x },
+    if up.y < 0.0 { @high.y } else { @low.y },
+    if up.z < 0.0 { @high.z } else { @low.z },
+  )
+
+  edges = @low + @high - corner * 2
+  part = cube_below((@size() * up).abs(), level - heights.low)
+  Bulk { volume: part.volume, moment: corner * part.volume + edges * part.moment } * @volume()
+}
+
+// Two-point Gauss quadrature samples this far from the middle of an interval of length 1.
+const gauss_offset = 0.5 / 3.0.sqrt()
+
+// The part of the unit cube where rise · p <= depth.
+//
+// The usual formula, a signed sum over the corners, divides by each rise and so loses all its
+// digits for a ship that is nearly upright. This adds up slices across x instead. Between the
+// places where the surface passes a corner, a slice's moments are cubics in x, so two samples are
+// exact.
+fn cube_below(rise: Point, depth: F64) -> Bulk {
+  if rise.x == 0.0 { return slice_below(0.5, rise, depth) }
+  var total = Bulk.zero(), start = 0.0
+  for corner in [rise.y + rise.z, max(rise.y, rise.z), min(rise.y, rise.z), 0.0] {
+    end = min((depth - corner) / rise.x, 1.0)
+    if end <= start { continue }
+    width = end - start
+    for offset in [0.5 - gauss_offset, 0.5 + gauss_offset] {
+      x = start + width * offset
+      total += slice_below(x, rise, depth - rise.x * x) * (width / 2)
+    }
+
+    start = end
+  }
+
+  total
+}
+
+// The area and moment of the part of the unit square at x where rise.y * y + rise.z * z <= depth.
+fn slice_below(x: F64, rise: Point, depth: F64) -> Bulk {
+  whole = Bulk.at(point(x, 0.5, 0.5), 1.0)
+  dry_depth = rise.y + rise.z - depth
+  if depth <= 0.0 { return Bulk.zero() }
+  if dry_depth <= 0.0 { return whole }
+  if depth < min(rise.y, rise.z) {
+    (y, z) = (depth / rise.y, depth / rise.z)
+    return Bulk.at(point(x, y / 3, z / 3), y * z / 2)
+  }
+
+  if dry_depth < min(rise.y, rise.z) {
+    (y, z) = (dry_depth / rise.y, dry_depth / rise.z)
+    return whole - Bulk.at(point(x, 1.0 - y / 3, 1.0 - z / 3), y * z / 2)
+  }
+
+  // What's left is a trapezium, whose parallel sides run along the steeper axis.
+  steep = max(rise.y, rise.z)
+  (near, far) = (depth / steep, (depth - min(rise.y, rise.z)) / steep)
+  area = (near + far) / 2
+  along = (near * near + near * far + far * far) / 6
+  across = (near + 2 * far) / 6
+  moment = if rise.z >= rise.y {
+    point(x * area, across, along)
+  } else {
+    point(x * area, along, across)
+  }
+
+  Bulk { volume: area, moment }
+}
+
+// A hull or a compartment: one or more boxes that don't overlap.
+pub data Solid { boxes: List<Cuboid> }
+
+pub fn Solid.volume(self) -> F64 { @boxes.sum(box => box.volume()) }
+
+pub fn Solid.heights(self, up: Point) -> Span {
+  var span = Span { low: F64.infinity(), high: -F64.infinity() }
+  for box in @boxes {
+    heights = box.heights(up)
+    span = Span { low: min(span.low, heights.low), high: max(span.high, heights.high) }
+  }
+
+  span
+}
+
+pub fn Solid.below(self, up: Point, level: F64) -> Bulk {
+  var total = Bulk.zero()
+  for box in @boxes { total += box.below(up, level) }
+  total
+}

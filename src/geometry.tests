@@ -1,0 +1,73 @@
+const box = Cuboid { low: point(-2.0, 1.0, 0.0), high: point(8.0, 5.0, 3.0) }
+
+// Includes slopes that are zero and nearly zero, where a formula that divides by them breaks down.
+table Slope  | value: F64 {
+  steep_down | -3.0
+  down       | -0.4
+  tiny_down  | -1e-13
+  flat       | 0.0
+  tiny_up    | 1e-9
+  gentle     | 0.05
+  even       | 1.0
+}
+
+type Percent = Int where 0 <= it <= 100
+
+// Stands a thin column on each cell of a grid, and fills it exactly up to the surface.
+fn by_columns(up: Point, level: F64) -> Bulk {
+  cells = 200
+  var total = Bulk.zero()
+  for i in 0..cells {
+    for j in 0..cells {
+      x = -2.0 + 10.0 * (F64(i) + 0.5) / F64(cells)
+      y = 1.0 + 4.0 * (F64(j) + 0.5) / F64(cells)
+      surface = ((level - up.x * x - up.y * y) / up.z).clamp(0.0, 3.0)
+      (bottom, top) = if up.z > 0.0 { (0.0, surface) } else { (surface, 3.0) }
+      total += Bulk.at(point(x, y, (bottom + top) / 2), (top - bottom) * 40.0 / F64(cells * cells))
+    }
+  }
+
+  total
+}
+
+test "the part under a surface matches a sum of columns" (
+  x: Slope,
+  y: Slope,
+  is_inverted: Bool,
+  filled: Percent,
+) {
+  up = point(x.value, y.value, if is_inverted { -1.0 } else { 1.0 }).normalize_or_zero()
+  heights = box.heights(up)
+  level = heights.low + heights.length() * F64(filled) / 100
+  error = box.below(up, level) - by_columns(up, level)
+  expect error.volume.abs() < 0.01
+  expect error.moment.length() < 0.08
+}
+
+test "the parts above and below a surface make up the box" (
+  x: Slope,
+  y: Slope,
+  z: Slope,
+  filled: Percent,
+) {
+  up = point(x.value, y.value, z.value).normalize() else return
+  heights = box.heights(up)
+  level = heights.low + heights.length() * F64(filled) / 100
+  both = box.below(up, level) + box.below(-up, -level)
+  expect (both.volume - 120.0).abs() < 1e-10
+  expect (both.centre() - point(3.0, 3.0, 1.5)).length() < 1e-10
+}
+
+test "a corner under water is a tetrahedron" {
+  part = box.below(point(1.0, 1.0, 1.0), 1.0)
+  expect (part.volume - 8.0 / 6).abs() < 1e-12
+  expect (part.centre() - point(-1.5, 1.5, 0.5)).length() < 1e-12
+}
+
+test "a solid adds up its boxes" {
+  solid = Solid { boxes: [box, Cuboid { low: point(0.0, 1.0, 3.0), high: point(1.0, 2.0, 7.0) }] }
+  up = point(0.0, 0.0, 1.0)
+  expect solid.volume() == 124.0
+  expect solid.heights(up) == Span { low: 0.0, high: 7.0 }
+  expect solid.below(up, 5.0).volume == 122.0
+}

@@ -1,6 +1,7 @@
 // Boxes in the ship's own axes, and the part of them that lies under a water surface.
 // Lengths are in metres: x runs forward, y to port and z up.
 import vectors { Vec3 }
+import ./roots { Sample }
 
 pub type Point = Vec3<F64>
 
@@ -135,4 +136,19 @@ pub fn Solid.below(self, up: Point, level: F64) -> Bulk {
   var total = Bulk.zero()
   for box in @boxes { total += box.below(up, level) }
   total
+}
+
+// The level with this volume under it. That's the solid's bottom for none, and its top for all or
+// more.
+pub fn Solid.level_of(self, up: Point, volume: F64) -> F64 {
+  heights = @heights(up)
+  spare = @volume() - volume
+  if volume <= 0.0 { return heights.low }
+  if spare <= 0.0 { return heights.high }
+  roots.between(
+    Sample { x: heights.low, y: -volume },
+    Sample { x: heights.high, y: spare },
+    volume * 1e-13,
+    level => @below(up, level).volume - volume,
+  )
 }

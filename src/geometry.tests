@@ -71,3 +71,10 @@ test "a solid adds up its boxes" {
   expect solid.heights(up) == Span { low: 0.0, high: 7.0 }
   expect solid.below(up, 5.0).volume == 122.0
 }
+
+test "a level has the volume that was asked for under it" (y: Slope, z: Slope, filled: Percent) {
+  solid = Solid { boxes: [box, Cuboid { low: point(0.0, 1.0, 9.0), high: point(1.0, 2.0, 13.0) }] }
+  up = point(0.01, y.value, z.value).normalize_or_zero()
+  volume = 1.24 * F64(filled)
+  expect (solid.below(up, solid.level_of(up, volume)).volume - volume).abs() < 1e-9
+}

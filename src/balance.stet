@@ -1,0 +1,95 @@
+// Finds the depth, heel and trim at which a ship floats with the water that she has in her.
+import ./geometry { Bulk, Point, Solid, point }
+import ./roots { Sample }
+
+// Angles are in radians. Heel is positive with the starboard side down, and trim with the bow down.
+pub data Attitude { heel: F64 = 0.0, trim: F64 = 0.0 }
+
+// The direction of the sky in the ship's axes. A point's height is its dot product with this.
+pub fn Attitude.up(self) -> Point {
+  point(-@trim.sin(), @trim.cos() * @heel.sin(), @trim.cos() * @heel.cos())
+}
+
+pub data Position { attitude: Attitude, sea_level: F64 }
+
+// How far the sea is above a point of the ship. It's negative for a point in the air.
+pub fn Position.depth_of(self, place: Point) -> F64 { @sea_level - place.dot(@attitude.up()) }
+
+// Water in a compartment, which runs to the low side. It takes up `permeability` of the space that
+// it covers, and the rest is structure and cargo.
+pub data Pool { space: read Solid, permeability: F64, volume: F64 }
+
+// `weight` is the volume of sea water that weighs as much as the dry ship, at her centre of
+// gravity.
+pub data Load { hull: read Solid, weight: Bulk, pools: List<Pool> }
+
+pub type Loss = sinks | capsizes | plunges
+
+const capsizing_heel = 90.0.to_radians()
+const plunging_trim = 60.0.to_radians()
+
+// Returns the first stable balance that the ship comes to when she is let go at `start`. Fails with
+// a Loss if there's none.
+pub fn Load.balance(self, start: Attitude) -> Position {
+  if @displacement() >= @hull.volume() { fail Loss.sinks }
+
+  var trim = start.trim
+  heel = settle(start.heel, capsizing_heel, :capsizes, angle => {
+    trim = @free_trim(Attitude { heel: angle, trim })
+    @heeling_lever(Attitude { heel: angle, trim })
+  })
+
+  attitude = Attitude { heel, trim: @free_trim(Attitude { heel, trim }) }
+  Position { attitude, sea_level: @hull.level_of(attitude.up(), @displacement()) }
+}
+
+fn Load.displacement(self) -> F64 { @weight.volume + @pools.sum(pool => pool.volume) }
+
+// The trim at which the ship settles if her heel is held.
+fn Load.free_trim(self, start: Attitude) -> F64 {
+  settle(start.trim, plunging_trim, :plunges, trim => @trimming_lever(Attitude { ..start, trim }))
+}
+
+// How far the centre of gravity is to starboard of the centre of buoyancy, measured level.
+fn Load.heeling_lever(self, attitude: Attitude) -> F64 {
+  @imbalance(attitude.up()).dot(point(0.0, -attitude.heel.cos(), attitude.heel.sin()))
+}
+
+// How far the centre of gravity is ahead of the centre of buoyancy, measured level.
+fn Load.trimming_lever(self, attitude: Attitude) -> F64 {
+  Attitude { heel, trim } = attitude
+  @imbalance(attitude.up()).dot(point(trim.cos(), trim.sin() * heel.sin(), trim.sin() * heel.cos()))
+}
+
+// From the centre of buoyancy to the centre of gravity, when the ship displaces her own weight.
+fn Load.imbalance(self, up: Point) -> Point {
+  var weight = copy @weight
+  for pool in @pools {
+    level = pool.space.level_of(up, pool.volume / pool.permeability)
+    weight += pool.space.below(up, level) * pool.permeability
+  }
+
+  weight.centre() - @hull.below(up, @hull.level_of(up, weight.volume)).centre()
+}
+
+const negligible_lever = 1e-9  // metres
+const first_stride = 0.01.to_radians()
+const longest_stride = 0.25.to_radians()
+
+// Follows an angle the way that its lever turns it, until the lever turns it back.
+//
+// Newton's method would be quicker, but it's just as happy with a balance that's unstable, such as
+// a top-heavy ship standing upright. Here even a ship with no lever is nudged, toward the positive
+// side, and stays put only if she resists.
+fn settle(start: F64, limit: F64, loss: Loss, lever: fn(F64) -> F64 fails Loss) -> F64 {
+  var here = Sample { x: start, y: lever(start) }, stride = first_stride
+  direction = if here.y < -negligible_lever { -1.0 } else { 1.0 }
+  loop {
+    angle = here.x + direction * stride
+    if angle.abs() >= limit { fail loss }
+    next = Sample { x: angle, y: lever(angle) }
+    if next.y * direction < 0.0 { return roots.between(here, next, negligible_lever, lever) }
+    here = next
+    stride = min(stride * 2, longest_stride)
+  }
+}

@@ -1,11 +1,13 @@
 // Boxes in the ship's own axes, and the part of them that lies under a water surface.
 // Lengths are in metres: x runs forward, y to port and z up.
-import vectors { Vec3 }
+import vectors { Axis, Vec3 }
 import ./roots { Sample }
 
 pub type Point = Vec3<F64>
 
 pub fn point(x: F64, y: F64, z: F64) -> Point { Vec3 { x, y, z } }
+
+const axes: [Axis; 3] = [0, 1, 2]
 
 // A range of heights, or of positions along one axis.
 pub data Span { low: F64, high: F64 }
@@ -28,6 +30,47 @@ pub fn Cuboid.heights(self, up: Point) -> Span {
   (a, b) = (@low * up, @high * up)
   (least, most) = (a.min(b), a.max(b))
   Span { low: least.x + least.y + least.z, high: most.x + most.y + most.z }
+}
+
+// Whether `other` has some of this box's volume in it, or some of its area if this one is flat.
+pub fn Cuboid.overlaps(self, other: Cuboid) -> Bool {
+  axes.all(axis => {
+    (own, theirs) = (@along(axis), other.along(axis))
+    if own.low == own.high { return theirs.low <= own.low <= theirs.high }
+    own.low < theirs.high and theirs.low < own.high
+  })
+}
+
+fn Cuboid.along(self, axis: Axis) -> Span {
+  Span { low: @low.component(axis), high: @high.component(axis) }
+}
+
+// The pieces that are left when `other` is cut away. It only compares, so nothing is rounded.
+fn Cuboid.without(self, other: Cuboid) -> List<Cuboid> {
+  if not @overlaps(other) { return [self] }
+  var pieces = List<Cuboid>(), rest = copy self
+  for axis in axes {
+    (own, cut) = (@along(axis), other.along(axis))
+    if own.low < cut.low {
+      pieces.push(Cuboid { ..rest, high: moved(rest.high, axis, cut.low) })
+      rest.low = moved(rest.low, axis, cut.low)
+    }
+
+    if cut.high < own.high {
+      pieces.push(Cuboid { ..rest, low: moved(rest.low, axis, cut.high) })
+      rest.high = moved(rest.high, axis, cut.high)
+    }
+  }
+
+  pieces
+}
+
+fn moved(place: Point, axis: Axis, to: F64) -> Point {
+  match axis {
+    0 => point(to, place.y, place.z)
+    1 => point(place.x, to, place.z)
+    2 => point(place.x, place.y, to)
+  }
 }
 
 // A volume and its first moment, which is the volume times its centre. Those of parts add up.
@@ -151,4 +194,11 @@ pub fn Solid.level_of(self, up: Point, volume: F64) -> F64 {
     volume * 1e-13,
     level => @below(up, level).volume - volume,
   )
+}
+
+// Whether every point of `part`, which may be flat, is inside the solid or on its surface.
+pub fn Solid.covers(self, part: Cuboid) -> Bool {
+  var uncovered: List<Cuboid> = [part]
+  for box in @boxes { uncovered = uncovered.flat_map(piece => piece.without(box)) }
+  uncovered.is_empty()
 }

@@ -78,3 +78,35 @@ test "a level has the volume that was asked for under it" (y: Slope, z: Slope, f
   volume = 1.24 * F64(filled)
   expect (solid.below(up, solid.level_of(up, volume)).volume - volume).abs() < 1e-9
 }
+
+type Grid = Int where 0 <= it <= 3
+
+fn on_grid(a: [Grid; 3], b: [Grid; 3]) -> Cuboid {
+  (p, q) = (point(F64(a[0]), F64(a[1]), F64(a[2])), point(F64(b[0]), F64(b[1]), F64(b[2])))
+  Cuboid { low: p.min(q), high: p.max(q) }
+}
+
+fn Cuboid.has(self, place: Point) -> Bool { place.max(@low).min(@high) == place }
+
+test "a solid covers a box exactly if it has all of its points" (
+  corners: [([Grid; 3], [Grid; 3])],
+  a: [Grid; 3],
+  b: [Grid; 3],
+) {
+  solid = Solid { boxes: corners.map(((p, q)) => on_grid(p, q)) }
+  part = on_grid(a, b)
+  var has_all = true
+  for i in 0..343 {
+    place = point(F64(i % 7), F64(i / 7 % 7), F64(i / 49)) / 2
+    if part.has(place) and not solid.boxes.any(cover => cover.has(place)) { has_all = false }
+  }
+
+  expect solid.covers(part) == has_all
+}
+
+test "boxes that only touch don't overlap, and together cover what neither does alone" {
+  (left, right) = (on_grid([0, 0, 0], [1, 3, 3]), on_grid([1, 0, 0], [3, 3, 2]))
+  expect not left.overlaps(right)
+  expect Solid { boxes: [left, right] }.covers(on_grid([0, 1, 1], [2, 2, 2]))
+  expect not Solid { boxes: [left, right] }.covers(on_grid([0, 1, 1], [2, 2, 3]))
+}

@@ -17,6 +17,8 @@ pub fn Span.length(self) -> F64 { @high - @low }
 // A box that is square to the ship's axes. It may be flat, as a door is, or a single point.
 pub data Cuboid { low: Point, high: Point }
 
+pub fn Cuboid.at(place: Point) -> Cuboid { Cuboid { low: place, high: place } }
+
 pub fn Cuboid.size(self) -> Point { @high - @low }
 
 pub fn Cuboid.volume(self) -> F64 {
@@ -201,4 +203,10 @@ pub fn Solid.covers(self, part: Cuboid) -> Bool {
   var uncovered: List<Cuboid> = [part]
   for box in @boxes { uncovered = uncovered.flat_map(piece => piece.without(box)) }
   uncovered.is_empty()
+}
+
+// The point of the solid that is nearest to `place`.
+pub fn Solid.nearest(self, place: Point) -> Point {
+  candidates = @boxes.map(box => place.max(box.low).min(box.high))
+  candidates.min_by(candidate => (candidate - place).length()) else panic("a solid has a box")
 }

@@ -23,7 +23,7 @@ test "water runs only downhill, only over the sill, and faster under more head" 
 
 test "a pipe's sill is whichever end is higher as the ship leans" {
   (port, starboard) = (point(0.0, 6.0, 1.0), point(0.0, -6.0, 1.0))
-  ends = (Cuboid { low: port, high: port }, Cuboid { low: starboard, high: starboard })
+  ends = (Cuboid.at(port), Cuboid.at(starboard))
   pipe = Device.hole(Hole { ends, area: 1.0, discharge: 0.6 })
   up = Attitude { heel: each(-0.2, 0.2) }.up()
   expect pipe.channel(up).sill().is_near(6 * 0.2.sin() + 0.2.cos(), 1e-12)

@@ -2,12 +2,14 @@
 import ./balance { Attitude, Load, Pool, Position }
 import ./geometry { Bulk, Solid, point }
 import ./ledger { Millilitres }
+import ./opening { Opening }
 
 pub data Ship {
   name: Text,
   hull: Solid,
   weight: Bulk,  // as the volume of sea water that weighs the same
   compartments: List<Compartment>,
+  openings: List<Opening>,
 }
 
 pub data Compartment { name: Text, space: Solid, permeability: F64, capacity: Millilitres }

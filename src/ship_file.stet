@@ -1,6 +1,8 @@
 // Reads a ship from JSON, and refuses one that couldn't be built. README.md describes the format.
 import json { Json }
 import ./geometry { Bulk, Cuboid, Point, Solid, point }
+import ./ledger { Link, Side }
+import ./opening { Hole, Opening, Pump }
 import ./ship { Compartment, Ship, millilitres_per_m3 }
 
 // These ranges are far beyond any real ship. They keep every volume within an Int of millilitres.
@@ -8,6 +10,9 @@ type Metres = F64 where -1000.0 <= it <= 1000.0, "must be from -1000 to 1000 met
 type Tonnes = F64 where 1e-6 <= it <= 1e10, "must be from a gram to 1e10 tonnes"
 type Density = F64 where 0.5 <= it <= 2.0, "must be from 0.5 to 2 tonnes per cubic metre"
 type Share = F64 where 0.0 < it <= 1.0, "must be above 0 and at most 1"
+type Area = F64 where 1e-6 <= it <= 1e4, "must be from 0.000001 to 10000 square metres"
+type PumpRate = F64 where 0.0 < it <= 1e6, "must be above 0 and at most 1000000"
+type Seconds = F64 where 0.0 <= it <= 1e9, "must be from 0 to 1e9 seconds"
 type Name = Text where is_name(it), "must be one line that isn't blank"
 type Range = [Metres; 2] where it[0] <= it[1], "must have its lower end first"
 type Place = [Metres; 3]
@@ -19,11 +24,49 @@ fn is_name(text: Str) -> Bool {
 data Extent is Json { x: Range, y: Range, z: Range }
 
 type Volume = Extent where it.cuboid().volume() > 0.0, "must have a length, a breadth and a height"
+type Patch = Extent where it.is_flat(), "must be flat: a single value on one axis, as in [10, 10]"
 type Volumes = List<Volume> where it.size > 0, "must have at least one box"
 type Weights = List<WeightEntry> where it.size > 0, "must have at least one weight"
 
 data WeightEntry is Json { name: Name, tonnes: Tonnes, at: Place }
 data CompartmentEntry is Json { name: Name, boxes: Volumes, permeability: Share = 1.0 }
+
+// The usual coefficient of discharge for a hole with sharp edges.
+const sharp_edged = 0.6
+
+data BreachEntry is Json { name: Name, into: Name, hole: Patch, discharge: Share = sharp_edged }
+
+data DoorEntry is Json {
+  name: Name,
+  between: (Name, Name),
+  hole: Patch,
+  discharge: Share = sharp_edged,
+  closes_at: Seconds? = none,
+}
+
+data VentEntry is Json {
+  name: Name,
+  into: Name,
+  mouth: Place,
+  area: Area,
+  discharge: Share = sharp_edged,
+}
+
+data DuctEntry is Json {
+  name: Name,
+  between: (Name, Name),
+  ends: (Place, Place),
+  area: Area,
+  discharge: Share = sharp_edged,
+}
+
+data PumpEntry is Json {
+  name: Name,
+  drains: Name,
+  intake: Place,
+  m3_per_hour: PumpRate,
+  starts_at: Seconds = 0.0,
+}
 
 data ShipEntry is Json {
   name: Name,
@@ -31,6 +74,11 @@ data ShipEntry is Json {
   hull: Volumes,
   weights: Weights,
   compartments: List<CompartmentEntry>,
+  breaches: List<BreachEntry> = [],
+  doors: List<DoorEntry> = [],
+  vents: List<VentEntry> = [],
+  ducts: List<DuctEntry> = [],
+  pumps: List<PumpEntry> = [],
 }
 
 pub data Invalid { reason: Text }
@@ -50,13 +98,46 @@ pub fn parse(source: [u8]) -> Ship {
   var compartments = List<Compartment>()
   for item in entry.compartments { compartments.push(compartment(item, hull, compartments)) }
 
-  Ship { name: entry.name, hull, weight, compartments }
+  openings = entry.breaches.map(item => breach(item, compartments))
+    + entry.doors.map(item => door(item, compartments))
+    + entry.vents.map(item => vent(item, hull, compartments))
+    + entry.ducts.map(item => duct(item, compartments))
+    + entry.pumps.map(item => pump(item, compartments))
+
+  for at, item in openings {
+    title = "{item.kind.name} \"{item.name}\""
+    if item.link.from == item.link.to {
+      fail Invalid { reason: "{title} has the same place on both sides" }
+    }
+
+    if openings[..at].any(earlier => earlier.name == item.name) {
+      fail Invalid { reason: "{title} has the name of another opening" }
+    }
+  }
+
+  Ship { name: entry.name, hull, weight, compartments, openings }
 }
 
 fn to_point(place: Place) -> Point { point(place[0], place[1], place[2]) }
 
 fn Extent.cuboid(self) -> Cuboid {
   Cuboid { low: point(@x[0], @y[0], @z[0]), high: point(@x[1], @y[1], @z[1]) }
+}
+
+fn Extent.is_flat(self) -> Bool { [@x, @y, @z].count(range => range[0] == range[1]) == 1 }
+
+fn Extent.hole(self, discharge: F64) -> Hole {
+  patch = @cuboid()
+  size = patch.size()
+  Hole {
+    ends: (patch, patch),
+    area: size.x * size.y + size.y * size.z + size.z * size.x,
+    discharge,
+  }
+}
+
+fn to_duration(seconds: Seconds) -> Duration {
+  Duration.from_float_seconds(seconds) else panic("Seconds is within a Duration's range")
 }
 
 fn solid(extents: [Volume], owner: Str) -> Solid {
@@ -94,4 +175,91 @@ fn compartment(entry: CompartmentEntry, hull: Solid, earlier: [Compartment]) -> 
   // Water is counted in millilitres, which would be too coarse for anything smaller.
   if capacity < 1000 { fail Invalid { reason: "{title} holds less than a litre" } }
   Compartment { name: entry.name, space, permeability: entry.permeability, capacity }
+}
+
+fn find_compartment(compartments: [Compartment], name: Str, title: Str) -> Size {
+  compartments.find_where(candidate => candidate.name == name)
+    else fail Invalid { reason: "{title} leads to \"{name}\", which isn't a compartment" }
+}
+
+// The named compartment, as the side of an opening whose end has to be in it or on its walls.
+fn side_with(compartments: [Compartment], name: Str, end: Cuboid, title: Str) -> Side {
+  at = find_compartment(compartments, name, title)
+  if not compartments[at].space.covers(end) {
+    fail Invalid { reason: "{title} isn't within the walls of \"{name}\"" }
+  }
+
+  :compartment(at)
+}
+
+fn breach(entry: BreachEntry, compartments: [Compartment]) -> Opening {
+  to = side_with(compartments, entry.into, entry.hole.cuboid(), "breach \"{entry.name}\"")
+  Opening {
+    name: entry.name,
+    kind: :breach,
+    link: Link { from: :sea, to },
+    device: :hole(entry.hole.hole(entry.discharge)),
+  }
+}
+
+fn door(entry: DoorEntry, compartments: [Compartment]) -> Opening {
+  Opening {
+    name: entry.name,
+    kind: :door,
+    link: Link {
+      from: door_side(entry, entry.between.0, compartments),
+      to: door_side(entry, entry.between.1, compartments),
+    },
+    device: :hole(entry.hole.hole(entry.discharge)),
+    closes_at: entry.closes_at.map(seconds => to_duration(seconds)),
+  }
+}
+
+fn door_side(entry: DoorEntry, name: Str, compartments: [Compartment]) -> Side {
+  if name == sea { return :sea }
+  side_with(compartments, name, entry.hole.cuboid(), "door \"{entry.name}\"")
+}
+
+// A vent is a pipe from its mouth, in the open air, to the nearest point of its compartment.
+fn vent(entry: VentEntry, hull: Solid, compartments: [Compartment]) -> Opening {
+  title = "vent \"{entry.name}\""
+  at = find_compartment(compartments, entry.into, title)
+  mouth = to_point(entry.mouth)
+  if hull.covers(Cuboid { low: mouth - 0.001, high: mouth + 0.001 }) {
+    fail Invalid { reason: "{title} has its mouth inside the hull" }
+  }
+
+  ends = (Cuboid.at(mouth), Cuboid.at(compartments[at].space.nearest(mouth)))
+  Opening {
+    name: entry.name,
+    kind: :vent,
+    link: Link { from: :sea, to: :compartment(at) },
+    device: :hole(Hole { ends, area: entry.area, discharge: entry.discharge }),
+  }
+}
+
+fn duct(entry: DuctEntry, compartments: [Compartment]) -> Opening {
+  title = "duct \"{entry.name}\""
+  ends = (Cuboid.at(to_point(entry.ends.0)), Cuboid.at(to_point(entry.ends.1)))
+  Opening {
+    name: entry.name,
+    kind: :duct,
+    link: Link {
+      from: side_with(compartments, entry.between.0, ends.0, title),
+      to: side_with(compartments, entry.between.1, ends.1, title),
+    },
+    device: :hole(Hole { ends, area: entry.area, discharge: entry.discharge }),
+  }
+}
+
+fn pump(entry: PumpEntry, compartments: [Compartment]) -> Opening {
+  intake = to_point(entry.intake)
+  from = side_with(compartments, entry.drains, Cuboid.at(intake), "pump \"{entry.name}\"")
+  Opening {
+    name: entry.name,
+    kind: :pump,
+    link: Link { from, to: :sea },
+    device: :pump(Pump { intake, rate: entry.m3_per_hour / 3600 }),
+    opens_at: to_duration(entry.starts_at),
+  }
 }

@@ -39,3 +39,46 @@ test "boxes have to fit together" {
   expect refusal_with(`"port"`, `"hold"`) == `compartment "hold" is listed twice`
   expect refusal_with(`"port"`, `"sea"`) == `compartment "sea" has the name that stands for the sea`
 }
+
+const fittings = samples.gash + samples.door + samples.vent + samples.duct + samples.pump
+
+fn refusal_of_fittings(was: Str, now: Str) -> Text {
+  refusal(barge_file(fittings.replace(was, now)))
+}
+
+test "each kind of opening is read with its sides, its size and its times" {
+  openings = barge(fittings).openings
+  expect openings.map(item => item.link) == [
+    Link { from: :sea, to: :compartment(0) },
+    Link { from: :compartment(1), to: :compartment(0) },
+    Link { from: :sea, to: :compartment(1) },
+    Link { from: :compartment(0), to: :compartment(2) },
+    Link { from: :compartment(1), to: :sea },
+  ]
+
+  expect openings[0].device is :hole(hole) and hole.area == 4.0
+  expect openings[2].device is :hole(pipe) and pipe.ends.1.low == point(50.0, -6.0, 6.5)
+  expect openings[4].device is :pump(bilge) and bilge.rate == 0.1
+  expect openings[1].is_open(59s) and not openings[1].is_open(60s)
+  expect openings[4].is_open(120s) and not openings[4].is_open(119s)
+}
+
+test "an opening has to be where it says that it leads" {
+  expect refusal_of_fittings("[-10, -10]", "[10, 10]")
+    == `breach "gash" isn't within the walls of "starboard"`
+  expect refusal_of_fittings("[-6, -6]", "[-5, -5]")
+    == `door "hold door" isn't within the walls of "starboard"`
+  expect refusal_of_fittings("[50, 6, 0.5]", "[50, 5, 0.5]")
+    == `duct "cross" isn't within the walls of "port"`
+  expect refusal_of_fittings("[50, -6, 0]", "[50, -6, -1]")
+    == `pump "bilge" isn't within the walls of "hold"`
+  expect refusal_of_fittings("[50, -10, 6.5]", "[50, -9, 6.5]")
+    == `vent "hold vent" has its mouth inside the hull`
+  expect refusal_of_fittings(`"port"`, `"sea"`)
+    == `duct "cross" leads to "sea", which isn't a compartment`
+  expect refusal_of_fittings(`["hold", "starboard"]`, `["hold", "hold"]`)
+    == `door "hold door" has the same place on both sides`
+  expect refusal_of_fittings("bilge", "gash") == `pump "gash" has the name of another opening`
+  expect refusal_of_fittings("[-10, -10]", "[-10, -9]")
+    == `"breaches[0].hole": must be flat: a single value on one axis, as in [10, 10]`
+}

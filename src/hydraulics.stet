@@ -6,6 +6,7 @@
 import ./balance { Position }
 import ./geometry { Point, Solid, Span }
 import ./ledger { Link, Millilitres, Side }
+import ./linear { Matrix }
 import ./opening { Channel }
 import ./roots { Sample }
 import ./ship { Ship, cubic_metres, millilitres_per_m3 }
@@ -22,17 +23,24 @@ pub fn amounts(
   network = Network(ship, water, position, time, step)
   heads = try network.solve()
   var found = List.filled(ship.openings.size, 0)
-  for path in network.paths {
-    volume =
-      network.passed(path, network.head(heads, path.link.from), network.head(heads, path.link.to))
-    found[path.opening] = try (volume * millilitres_per_m3).round().to_int()
+  for passage in network.passages {
+    volume = network.passed(
+      passage,
+      network.head(heads, passage.link.from),
+      network.head(heads, passage.link.to),
+    )
+    found[passage.opening] = try (volume * millilitres_per_m3).round().to_int()
   }
 
   found
 }
 
 // An opening that's open during the step.
-data Path { opening: Size, link: Link, channel: Channel }
+data Passage { opening: Size, link: Link, channel: Channel }
+
+fn Passage.other_side(self, at: Size) -> Side {
+  if @link.from == :compartment(at) { @link.to } else { @link.from }
+}
 
 // A compartment at the start of the step. Volumes here are in cubic metres.
 data Tank {
@@ -42,13 +50,13 @@ data Tank {
   level: F64,
   floor: F64,
   tolerance: F64,  // the surplus that counts as none
-  paths: List<Size> = [],
+  passages: List<Size> = [],
 }
 
 // No head can end above `highest`, which is the highest water anywhere at the start.
 data Network {
   tanks: List<Tank>,
-  paths: List<Path>,
+  passages: List<Passage>,
   up: Point,
   sea_level: F64,
   highest: F64,
@@ -63,7 +71,7 @@ fn Network.new(
   step: Duration,
 ) -> Network {
   up = position.attitude.up()
-  var tanks = List<Tank>(), paths = List<Path>(), highest = position.sea_level
+  var tanks = List<Tank>(), passages = List<Passage>(), highest = position.sea_level
   for at, compartment in ship.compartments {
     (held, capacity) = (cubic_metres(water[at]), cubic_metres(compartment.capacity))
     volume = compartment.space.volume()
@@ -82,15 +90,15 @@ fn Network.new(
   for at, item in ship.openings {
     if not item.is_open(time) { continue }
     for side in [item.link.from, item.link.to] {
-      if side is :compartment(tank) { tanks[tank].paths.push(paths.size) }
+      if side is :compartment(tank) { tanks[tank].passages.push(passages.size) }
     }
 
-    paths.push(Path { opening: at, link: item.link, channel: item.device.channel(up) })
+    passages.push(Passage { opening: at, link: item.link, channel: item.device.channel(up) })
   }
 
   Network {
     tanks,
-    paths,
+    passages,
     up,
     sea_level: position.sea_level,
     highest,
@@ -106,8 +114,8 @@ fn Network.head_range(self, at: Size) -> Span {
   Span { low: @tanks[at].floor, high: max(@tanks[at].floor, @highest) }
 }
 
-fn Network.passed(self, path: Path, from_head: F64, to_head: F64) -> F64 {
-  path.channel.flow(from_head, to_head) * @seconds
+fn Network.passed(self, passage: Passage, from_head: F64, to_head: F64) -> F64 {
+  passage.channel.flow(from_head, to_head) * @seconds
 }
 
 fn Network.stored(self, at: Size, head: F64) -> F64 {
@@ -118,24 +126,31 @@ fn Network.stored(self, at: Size, head: F64) -> F64 {
 // tank's own head, and the solution makes it zero for every tank.
 fn Network.surplus(self, heads: [F64], at: Size, head: F64) -> F64 {
   var total = @stored(at, head) - @tanks[at].held
-  for index in @tanks[at].paths {
-    path = @paths[index]
-    if path.link.from == :compartment(at) {
-      total += @passed(path, head, @head(heads, path.link.to))
+  for index in @tanks[at].passages {
+    passage = @passages[index]
+    if passage.link.from == :compartment(at) {
+      total += @passed(passage, head, @head(heads, passage.link.to))
     } else {
-      total -= @passed(path, @head(heads, path.link.from), head)
+      total -= @passed(passage, @head(heads, passage.link.from), head)
     }
   }
 
   total
 }
 
-const max_rounds = 100
+// Nearly every step takes fewer rounds than this. Later ones are damped more and more, because
+// Newton's method can go round in a cycle.
+const undamped_rounds = 15
+const max_rounds = 300
 
+// Adjusting one tank at a time always helps, but crawls where a wide opening ties two heads
+// together. Newton's method is quick there, but is misled by sills and full tanks. So they take
+// turns.
 fn Network.solve(self) -> List<F64>? {
   var heads = @tanks.map(tank => tank.level)
-  for _ in 0..max_rounds {
+  for round in 1..=max_rounds {
     if not @adjust_each(edit heads) { return heads }
+    @adjust_together(edit heads, min(F64(undamped_rounds) / F64(round), 1.0))
   }
 
   none
@@ -163,4 +178,73 @@ fn Network.adjust_each(self, edit heads: List<F64>) -> Bool {
   }
 
   has_moved
+}
+
+// Takes a step of Newton's method, but stops partway if the surpluses begin to push back.
+//
+// It doesn't ask for the surpluses to shrink. They don't, all the way from the top of a group of
+// full tanks up to the mouth of the vent that feeds them.
+fn Network.adjust_together(self, edit heads: List<F64>, max_share: F64) {
+  // A dry tank has no surface to give it a slope, so it's left to `adjust_each`.
+  wet = List.filled_by(heads.size, at => Size(at)).filter(at => heads[at] > @tanks[at].floor)
+  excess = @slopes(heads, wet).solve(wet.map(at => @notable_surplus(heads, at)))
+
+  var share = max_share
+  for row, at in wet {
+    share = min(share, @head_range(at).length() / excess[row].abs())
+  }
+
+  first = Sample { x: 0.0, y: @push(heads, wet, excess, 0.0) }
+  last = Sample { x: share, y: @push(heads, wet, excess, share) }
+  if first.y > 0.0 and last.y < 0.0 {
+    share = roots.between(first, last, first.y / 100, trial => @push(heads, wet, excess, trial))
+  }
+
+  for row, at in wet {
+    range = @head_range(at)
+    heads[at] = (heads[at] - excess[row] * share).clamp(range.low, range.high)
+  }
+}
+
+// The part of a surplus that's beyond half the tolerance. It would take a great change of head to
+// get the last drop out of a full tank, and that would swamp the rest of the step.
+fn Network.notable_surplus(self, heads: [F64], at: Size) -> F64 {
+  (surplus, slack) = (@surplus(heads, at, heads[at]), @tanks[at].tolerance / 2)
+  surplus - surplus.clamp(-slack, slack)
+}
+
+// How hard the surpluses still push along a step, once this share of it has been taken.
+fn Network.push(self, heads: [F64], wet: [Size], excess: [F64], share: F64) -> F64 {
+  var trial = copy heads, total = 0.0
+  for row, at in wet { trial[at] -= excess[row] * share }
+  for row, at in wet { total += excess[row] * @notable_surplus(trial, at) }
+  total
+}
+
+const nudge = 1e-7  // metres
+
+// How the surplus of each wet tank changes with the head of each.
+fn Network.slopes(self, heads: [F64], wet: [Size]) -> Matrix {
+  var slopes = Matrix(wet.size)
+  for column, at in wet {
+    head = heads[at]
+
+    // A sealed, full tank has no surface either, and is given a square millimetre.
+    surface = (@stored(at, head + nudge) - @stored(at, head)) / nudge
+    slopes.add(column, column, max(surface, 1e-6))
+
+    for index in @tanks[at].passages {
+      passage = @passages[index]
+      other = passage.other_side(at)
+      (from, to) =
+        passage.channel.slopes(@head(heads, passage.link.from), @head(heads, passage.link.to))
+      slope = @seconds * if other == passage.link.to { from } else { to }
+      slopes.add(column, column, slope)
+      if other is :compartment(neighbour) and wet.find(neighbour) is some(row) {
+        slopes.add(row, column, -slope)
+      }
+    }
+  }
+
+  slopes
 }

@@ -1,5 +1,5 @@
 import ./balance { Attitude }
-import ./samples { barge }
+import ./samples { Fitting, Tenths, barge, honeycomb }
 
 const upright = Position { attitude: Attitude {}, sea_level: 5.0 }
 
@@ -40,4 +40,75 @@ test "a full tank passes the sea's pressure on, through two holes in series" {
   in_series = 0.6 / (1.0 / (4.0 * 4.0) + 1.0 / (0.5 * 0.5)).sqrt()
   expect found[0].is_near(found[1], 2e-6)
   expect found[1].is_near(in_series * (2 * 9.81 * 4.5).sqrt(), 1e-3)
+}
+
+test "two compartments with no wall between them fill as one" {
+  var ship = barge(samples.gash + samples.duct)
+  if edit ship.openings[1].device is :hole(hole) { hole.area = 240.0 }
+  found = flows(ship, [80.0, 0.0, 80.0], 1s)
+  expect found[1].is_near(found[0] / 2, 0.02)
+}
+
+test "a step's flows fit the compartments, for any openings, water and attitude" (
+  fittings: [Fitting],
+  filled: [Tenths; 18],
+  heel: i8,
+  slowness: Tenths,
+) {
+  ship = honeycomb(fittings)
+  var water = List.filled_by(18, at => Size(ship.compartments[at].capacity / 10 * filled[at]))
+  position = Position { attitude: Attitude { heel: F64(heel) / 100, trim: 0.01 }, sea_level: 6.0 }
+  found = amounts(ship, water, position, 0s, 1ms * 3.pow(slowness)) else panic("not solved")
+
+  var after = water.map(held => Int(held))
+  for at, item in ship.openings {
+    if item.link.from is :compartment(from) { after[from] -= found[at] }
+    if item.link.to is :compartment(to) { after[to] += found[at] }
+  }
+
+  // Each flow is rounded to a millilitre.
+  for at, held in after {
+    expect -fittings.size <= held <= ship.compartments[at].capacity + fittings.size
+  }
+}
+
+test "two tanks that are joined by a wide duct come under pressure together" {
+  ship = honeycomb([
+    Fitting { kind: :breach, cell: 4, other: 0, reach: 0, scale: 5 },
+    Fitting { kind: :duct, cell: 4, other: 5, reach: 0, scale: 9 },
+  ])
+
+  var water = List.filled(18, 0.0)
+  (water[4], water[5]) = (130.0, 180.0)
+  expect flows(ship, water, 60s) == [50.0, 0.0]
+}
+
+test "a vent that pours in from above stops when the tanks under it are full" {
+  ship = honeycomb([
+    Fitting { kind: :vent, cell: 6, other: 0, reach: 2, scale: 8 },
+    Fitting { kind: :duct, cell: 6, other: 5, reach: 0, scale: 10 },
+  ])
+
+  position = Position { attitude: Attitude { trim: 0.01 }, sea_level: 6.0 }
+  expect amounts(ship, List.filled(18, Size(0)), position, 0s, 1m)
+    == some([360_000_000, 180_000_000])
+}
+
+test "a step on which plain Newton's method goes round in a cycle is solved" {
+  ship = honeycomb([
+    Fitting { kind: :vent, cell: 0, other: 0, reach: 6, scale: 6 },
+    Fitting { kind: :vent, cell: 6, other: 0, reach: 0, scale: 9 },
+    Fitting { kind: :duct, cell: 9, other: 0, reach: 6, scale: 10 },
+    Fitting { kind: :door, cell: 5, other: 0, reach: 0, scale: 9 },
+    Fitting { kind: :duct, cell: 6, other: 10, reach: 0, scale: 8 },
+    Fitting { kind: :door, cell: 10, other: 5, reach: 1, scale: 7 },
+    Fitting { kind: :breach, cell: 1, other: 0, reach: 0, scale: 9 },
+    Fitting { kind: :door, cell: 1, other: 5, reach: 0, scale: 6 },
+    Fitting { kind: :duct, cell: 3, other: 9, reach: 0, scale: 7 },
+  ])
+
+  var water = List.filled(18, Size(0))
+  (water[3], water[5], water[9]) = (180_000_000, 144_000_000, 810_000_000)
+  position = Position { attitude: Attitude { heel: 0.06, trim: 0.01 }, sea_level: 6.0 }
+  expect amounts(ship, water, position, 0s, 6561ms) is not none
 }

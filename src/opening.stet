@@ -68,6 +68,20 @@ pub fn Channel.flow(self, from_head: F64, to_head: F64) -> F64 {
   }
 }
 
+// How fast the flow rises with the head on the `from` side, and falls with the one on the `to`
+// side.
+// Finite differences won't do: the solver needs a drowned hole's two slopes to be exactly equal.
+pub fn Channel.slopes(self, from_head: F64, to_head: F64) -> (F64, F64) {
+  match self {
+    :pump(intake, rate) if 0.0 <= from_head - intake < suction_depth => (rate / suction_depth, 0.0)
+    :pump(_, _) => (0.0, 0.0)
+    :hole(heights, area) => {
+      (upper, lower) = speed_slopes(heights, max(from_head, to_head), min(from_head, to_head))
+      if from_head >= to_head { (area * upper, area * lower) } else { (area * lower, area * upper) }
+    }
+  }
+}
+
 const gravity = 9.81
 
 // Torricelli's law, averaged over the height of a hole. The part below the lower head is driven by
@@ -83,10 +97,28 @@ fn mean_speed(hole: Span, upper: F64, lower: F64) -> F64 {
   (2 * gravity).sqrt() * total / hole.length()
 }
 
+fn speed_slopes(hole: Span, upper: F64, lower: F64) -> (F64, F64) {
+  drowned_to = lower.clamp(hole.low, hole.high)
+  wet_to = upper.clamp(hole.low, hole.high)
+  drowned = (drowned_to - hole.low) * eased_root_slope(upper - lower)
+  spilling = if wet_to > drowned_to {
+    eased_root(upper - drowned_to) - eased_root(upper - wet_to)
+  } else {
+    0.0
+  }
+
+  scale = (2 * gravity).sqrt() / hole.length()
+  (scale * (drowned + spilling), scale * drowned)
+}
+
 // A square root is infinitely steep at zero, which is just where levels come to rest. This one
 // turns into a straight line below about a tenth of a millimetre of head.
 const easing = 1e-4
 
 fn eased_root(head: F64) -> F64 { head / (head + easing).sqrt() }
+
+fn eased_root_slope(head: F64) -> F64 {
+  (head / 2 + easing) / ((head + easing) * (head + easing).sqrt())
+}
 
 fn eased_root_integral(head: F64) -> F64 { (head - 2 * easing) * (head + easing).sqrt() * 2 / 3 }

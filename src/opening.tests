@@ -34,3 +34,11 @@ test "a pump lifts against any head, while its intake is covered" {
   expect pump.flow(1.5, 9.0) == 0.2
   expect pump.flow(1.0, each(9.0, -9.0)) == 0.0
 }
+
+test "the slopes are those of the flow" (a: i8, b: i8, is_pump: Bool) {
+  channel = if is_pump { Channel.pump(1.0, 0.2) } else { door }
+  (from, to) = (F64(a) / 8 + 0.01, F64(b) / 8 + 0.02)
+  (rise, fall) = channel.slopes(from, to)
+  expect rise.is_near((channel.flow(from + 1e-7, to) - channel.flow(from - 1e-7, to)) / 2e-7, 1e-5)
+  expect fall.is_near((channel.flow(from, to - 1e-7) - channel.flow(from, to + 1e-7)) / 2e-7, 1e-5)
+}

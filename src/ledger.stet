@@ -67,6 +67,8 @@ pub fn Ledger.new(capacities: [Millilitres], links: [Link]) -> Ledger {
   }
 }
 
+pub fn Ledger.held(self) -> List<Millilitres> { @accounts.map(account => account.held) }
+
 // Moves as much of `wanted` through an opening as one side has and the other has room for, and
 // returns that amount.
 pub fn Ledger.pass(edit self, opening: Size, wanted: Int) -> Int {

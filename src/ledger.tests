@@ -10,8 +10,6 @@ fn two_tanks() -> Ledger {
   )
 }
 
-fn Ledger.held(self) -> List<Int> { @accounts.map(account => account.held) }
-
 test "an opening passes only what is there and what fits" {
   var ledger = two_tanks()
   expect ledger.pass(1, -5) == 0

@@ -220,7 +220,8 @@ fn door_side(entry: DoorEntry, name: Str, compartments: [Compartment]) -> Side {
   side_with(compartments, name, entry.hole.cuboid(), "door \"{entry.name}\"")
 }
 
-// A vent is a pipe from its mouth, in the open air, to the nearest point of its compartment.
+// A vent is a pipe from its mouth, in the open air, down to the bottom of its compartment. A level
+// pipe would run uphill as the ship leaned, and stay dry with its mouth under water.
 fn vent(entry: VentEntry, hull: Solid, compartments: [Compartment]) -> Opening {
   title = "vent \"{entry.name}\""
   at = find_compartment(compartments, entry.into, title)
@@ -229,7 +230,9 @@ fn vent(entry: VentEntry, hull: Solid, compartments: [Compartment]) -> Opening {
     fail Invalid { reason: "{title} has its mouth inside the hull" }
   }
 
-  ends = (Cuboid.at(mouth), Cuboid.at(compartments[at].space.nearest(mouth)))
+  space = compartments[at].space
+  foot = space.nearest(point(mouth.x, mouth.y, space.heights(point(0.0, 0.0, 1.0)).low))
+  ends = (Cuboid.at(mouth), Cuboid.at(foot))
   Opening {
     name: entry.name,
     kind: :vent,

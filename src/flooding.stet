@@ -1,0 +1,166 @@
+// Floods a ship step by step: water moves with the ship held still, and then she is rebalanced.
+import ./balance { Attitude, Loss, Position }
+import ./hydraulics
+import ./ledger { Ledger }
+import ./ship { Ship }
+
+// An angle in hundredths of a degree. Leans are printed and compared in these.
+pub type Centidegrees = Int where -9000 <= it <= 9000
+
+pub fn centidegrees(radians: F64) -> Centidegrees {
+  (radians.to_degrees() * 100).round().to_int(-9000, 9000)
+    else panic("a balance is within 90 degrees")
+}
+
+// The ship in balance at one moment.
+pub data Frame { time: Duration, position: Position, heel: Centidegrees, water: Ledger }
+
+fn Frame.new(time: Duration, position: Position, take water: Ledger) -> Frame {
+  Frame { time, position, heel: centidegrees(position.attitude.heel), water }
+}
+
+pub fn Frame.lean(self) -> Centidegrees { @heel.abs() }
+
+// There's a frame for the intact ship and one for every step. If she is lost, the last is her last
+// balance.
+pub data Run { frames: List<Frame>, loss: Loss? } where frames.size > 0
+
+pub fn Run.last(self) -> read Frame { @frames[@frames.size - 1] }
+
+// The index of the first frame with the greatest lean.
+pub fn Run.worst(self) -> Size {
+  claim result < @frames.size
+  claim every frame in @frames {
+    -@frames[result].heel.abs() <= frame.heel <= @frames[result].heel.abs()
+  }
+
+  var worst: Size = 0
+  for at, frame in @frames {
+    if frame.lean() > @frames[worst].lean() { worst = at }
+  }
+
+  worst
+}
+
+// `refinement` divides every limit on the size of a step.
+pub data Settings { until: Duration = 24h, refinement: Int = 1 }
+
+pub type Problem = lost_intact(Loss) | unsolved(Duration)
+
+const shortest_step = 1ms
+
+pub fn flood(ship: Ship, settings: Settings) -> Run {
+  dry = Ledger(
+    ship.compartments.map(compartment => compartment.capacity),
+    ship.openings.map(item => item.link),
+  )
+  intact = ship.float(dry.held(), Attitude {}) catch loss { fail Problem.lost_intact(loss) }
+
+  var frames: List<Frame> = [Frame(0s, intact, dry)], stride = shortest_step
+  loop {
+    now = frames[frames.size - 1]
+    if now.time >= settings.until { return Run { frames, loss: none } }
+    step = min(stride, longest_step(ship, now.time, settings))
+    match take try_step(ship, now, step, settings) {
+      :too_long => stride = max(step / 4, shortest_step)
+      :lost(loss) => return Run { frames, loss }
+      :taken(next, strain) => {
+        frames.push(next)
+        stride = next_stride(step, strain)
+      }
+    }
+  }
+}
+
+// Steps may lengthen as the run goes on, so that a day costs little more than an hour. None runs
+// past the moment that a door closes or a pump starts.
+fn longest_step(ship: Ship, time: Duration, settings: Settings) -> Duration {
+  var step = min(max(1s, time / 200) / settings.refinement, settings.until - time)
+  for item in ship.openings {
+    if item.opens_at > time { step = min(step, item.opens_at - time) }
+    if item.closes_at is some(closing) and closing > time { step = min(step, closing - time) }
+  }
+
+  step
+}
+
+// Aims a little under the limits, so that few steps have to be taken again.
+fn next_stride(step: Duration, strain: F64) -> Duration {
+  growth = (0.8 / strain).clamp(0.5, 2.0)
+  stride = Duration.from_float_seconds(step.float_seconds() * growth) else panic("a step is short")
+  max(stride, shortest_step)
+}
+
+type Attempt = taken(Frame, strain: F64) | too_long | lost(Loss)
+
+// A step that moves no more millilitres than this is never shortened. Its flows would be rounded
+// away.
+const trickle = 100
+
+fn try_step(ship: Ship, now: Frame, step: Duration, settings: Settings) -> Attempt {
+  can_shorten = step > shortest_step
+  amounts = hydraulics.amounts(ship, now.water.held(), now.position, now.time, step) else {
+    if can_shorten { return :too_long }
+    fail Problem.unsolved(now.time)
+  }
+
+  var water = now.water
+  water.pass_all(amounts)
+  if can_shorten and is_sudden_flood(now.water, water) { return :too_long }
+
+  change = largest_change(now.water, water)
+  if change == 0 {
+    return :taken(Frame(now.time + step, now.position, water), 0.0)
+  }
+
+  position = ship.float(water.held(), now.position.attitude) catch loss {
+    return if can_shorten and change > trickle { :too_long } else { :lost(loss) }
+  }
+
+  next = Frame(now.time + step, position, water)
+  load = if change > trickle { strain(now, next) * F64(settings.refinement) } else { 0.0 }
+  if can_shorten and load > 1.0 { :too_long } else { :taken(next, load) }
+}
+
+// Whether more than a trickle reached a compartment that had never been wet. Such a step is
+// shortened, to find just when that happened and which opening came first.
+fn is_sudden_flood(before: Ledger, after: Ledger) -> Bool {
+  for at, account in after.accounts {
+    if before.accounts[at].first_opening is none and account.first_opening is some(opening) {
+      if (after.meters[opening].total - before.meters[opening].total).abs() > trickle {
+        return true
+      }
+    }
+  }
+
+  false
+}
+
+fn largest_change(before: Ledger, after: Ledger) -> Int {
+  var largest = 0
+  for at, account in after.accounts {
+    largest = max(largest, (account.held - before.accounts[at].held).abs())
+  }
+
+  largest
+}
+
+// The most that one step may change, so that no peak of the lean falls between two frames.
+const max_heel_change = 0.05.to_radians()
+const max_trim_change = 0.02.to_radians()
+const max_fill_change = 0.005  // of a compartment's capacity
+
+// The size of a step's largest change, where 1 is its limit.
+fn strain(before: Frame, after: Frame) -> F64 {
+  (was, now) = (before.position.attitude, after.position.attitude)
+  var largest = max(
+    (now.heel - was.heel).abs() / max_heel_change,
+    (now.trim - was.trim).abs() / max_trim_change,
+  )
+  for at, account in after.water.accounts {
+    filled = F64(account.held - before.water.accounts[at].held) / F64(account.capacity)
+    largest = max(largest, filled.abs() / max_fill_change)
+  }
+
+  largest
+}

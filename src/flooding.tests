@@ -1,0 +1,77 @@
+import ./geometry { point }
+import ./samples { Fitting, Tenths, barge, honeycomb }
+import ./ship { cubic_metres }
+
+const bottom_hole = `
+  , "breaches": [{"name": "hole", "into": "hold", "hole": {"x": [49.5, 50.5], "y": [-0.5, 0.5], "z": [0, 0]}}]
+  `
+
+fn Run.first_opening(self, ship: Ship, compartment: Size) -> Text? {
+  @last().water.accounts[compartment].first_opening.map(at => copy ship.openings[at].name)
+}
+
+test "a hold fills as Torricelli's law says, and the ship settles by her lost buoyancy" {
+  // The head is 5 m at first, and falls as the hold's level gains on the ship's sinking.
+  fall_per_m3 = 1.0 / 216 - 1.0 / 2000
+  run = flood(barge(bottom_hole), Settings {})
+  for frame in run.frames {
+    root =
+      max(5.0.sqrt() - fall_per_m3 * 0.6 * (2 * 9.81).sqrt() * frame.time.float_seconds() / 2, 0.0)
+    expect cubic_metres(frame.water.held()[1]).is_near((5.0 - root * root) / fall_per_m3, 2.0)
+    expect frame.heel == 0
+  }
+
+  expect run.last().time == 24h and run.loss is none
+  expect run.last().position.sea_level.is_near(10_000.0 / (2000 - 216), 1e-6)
+}
+
+test "a ship that ends up level leans on the way" {
+  run = flood(barge(samples.gash + samples.duct), Settings { until: 1h })
+  expect run.last().heel == 0
+  expect run.frames[run.worst()].heel > 800
+}
+
+test "a vent admits water only once the lean has put it under" {
+  ship = barge(samples.gash + samples.vent)
+  run = flood(ship, Settings { until: 5m })
+  expect [run.first_opening(ship, 0), run.first_opening(ship, 1)]
+    == [some("gash"), some("hold vent")]
+  expect run.last().water.accounts[2].first_opening is none
+
+  under = run.frames.find_where(frame => frame.position.depth_of(point(50.0, -10.0, 6.5)) > 0.0)
+    else panic("it stayed dry")
+  expect under > 0 and run.frames.find_where(frame => frame.water.held()[1] > 0) == under + 1
+}
+
+test "a door stops the water as it closes, and a pump takes it out from when it starts" {
+  run = flood(barge(samples.gash + samples.door + samples.pump), Settings { until: 2h })
+  [closing, starting] =
+    run.frames.filter(frame => frame.time == 60s or frame.time == 120s) else panic("no frames then")
+  trapped = closing.water.held()[1]
+  expect trapped > 100_000_000 and starting.water.held()[1] == trapped
+
+  later = run.frames.first_where(frame => frame.time > 10m) else panic("no frame then")
+  expect cubic_metres(trapped - later.water.held()[1])
+    .is_near(0.1 * (later.time - 2m).float_seconds(), 1e-3)
+  expect run.last().water.held()[1] < 1000
+}
+
+test "a breach above the sea lets nothing in" {
+  run = flood(barge(samples.gash.replace("[1, 2]", "[5.01, 6]")), Settings {})
+  expect run.last().water.accounts.all(account => account.first_opening is none)
+}
+
+test "a ship is lost at the same load through a gash or a pinhole" {
+  var ship = barge(bottom_hole)
+  ship.weight = geometry.Bulk.at(point(50.0, 0.0, 3.0), 23_990.0)
+  if edit ship.openings[0].device is :hole(hole) { hole.area = each(10.0, 2e-5) }
+  run = flood(ship, Settings {})
+  expect run.loss == some(:sinks)
+  expect cubic_metres(run.last().water.held()[1]).is_near(10.0, 0.1)
+}
+
+test "a ship that can't float undamaged isn't flooded" {
+  var ship = barge()
+  ship.weight *= 3.0
+  expect flood(ship, Settings {}) fails :lost_intact(:sinks)
+}

@@ -75,7 +75,7 @@ pub fn flood(ship: Ship, settings: Settings) -> Run {
 // Steps may lengthen as the run goes on, so that a day costs little more than an hour. None runs
 // past the moment that a door closes or a pump starts.
 fn longest_step(ship: Ship, time: Duration, settings: Settings) -> Duration {
-  var step = min(max(1s, time / 200) / settings.refinement, settings.until - time)
+  var step = min(max(250ms, time / 200) / settings.refinement, settings.until - time)
   for item in ship.openings {
     if item.opens_at > time { step = min(step, item.opens_at - time) }
     if item.closes_at is some(closing) and closing > time { step = min(step, closing - time) }
@@ -146,7 +146,7 @@ fn largest_change(before: Ledger, after: Ledger) -> Int {
 }
 
 // The most that one step may change, so that no peak of the lean falls between two frames.
-const max_heel_change = 0.05.to_radians()
+const max_heel_change = 0.025.to_radians()
 const max_trim_change = 0.02.to_radians()
 const max_fill_change = 0.005  // of a compartment's capacity
 

@@ -75,3 +75,45 @@ test "a ship that can't float undamaged isn't flooded" {
   ship.weight *= 3.0
   expect flood(ship, Settings {}) fails :lost_intact(:sinks)
 }
+
+test "finer steps hardly change the worst lean" {
+  ship = barge(samples.gash + samples.duct + samples.door + samples.vent)
+  (usual, fine) =
+    (flood(ship, Settings { until: 10m }), flood(ship, Settings { until: 10m, refinement: 8 }))
+  expect fine.frames.size > 4 * usual.frames.size
+  expect (usual.frames[usual.worst()].heel - fine.frames[fine.worst()].heel).abs() <= 5
+}
+
+// The ship's potential energy, up to a constant, with all her water aboard at this attitude.
+fn energy(ship: Ship, water: Ledger, attitude: Attitude) -> F64 {
+  up = attitude.up()
+  var weight = copy ship.weight
+  for at, cell in ship.compartments {
+    level = cell.space.level_of(up, cubic_metres(water.accounts[at].held) / cell.permeability)
+    weight += cell.space.below(up, level) * cell.permeability
+  }
+
+  (weight.moment - ship.hull.below(up, ship.hull.level_of(up, weight.volume)).moment).dot(up)
+}
+
+test "any ship's run ends, and she is in stable balance throughout" (
+  fittings: [Fitting; 12],
+  top_heaviness: Tenths,
+) {
+  set_time_limit(120s)
+  ship = honeycomb(fittings, 5.0 + F64(top_heaviness) * 0.3)
+  run = flood(ship, Settings { until: 10m })
+  expect run.loss is not none or run.last().time == 10m
+
+  for at in 0..run.frames.size by 25 {
+    Frame { position, water, .. } = run.frames[at]
+    Attitude { heel, trim } = position.attitude
+    displaced = ship.hull.below(position.attitude.up(), position.sea_level).volume
+    expect displaced.is_near(5400.0 + cubic_metres(water.held().sum()), 1e-6)
+
+    least = energy(ship, water, position.attitude)
+    for (roll, pitch) in [(1e-4, 0.0), (-1e-4, 0.0), (0.0, 1e-4), (0.0, -1e-4)] {
+      expect energy(ship, water, Attitude { heel: heel + roll, trim: trim + pitch }) > least - 1e-7
+    }
+  }
+}

@@ -153,14 +153,7 @@ const max_fill_change = 0.005  // of a compartment's capacity
 // The size of a step's largest change, where 1 is its limit.
 fn strain(before: Frame, after: Frame) -> F64 {
   (was, now) = (before.position.attitude, after.position.attitude)
-  var largest = max(
-    (now.heel - was.heel).abs() / max_heel_change,
-    (now.trim - was.trim).abs() / max_trim_change,
-  )
-  for at, account in after.water.accounts {
-    filled = F64(account.held - before.water.accounts[at].held) / F64(account.capacity)
-    largest = max(largest, filled.abs() / max_fill_change)
-  }
-
-  largest
+  heeling = (now.heel - was.heel).abs() / max_heel_change
+  trimming = (now.trim - was.trim).abs() / max_trim_change
+  max(max(heeling, trimming), after.water.largest_fill_change(before.water) / max_fill_change)
 }

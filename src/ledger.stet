@@ -69,6 +69,17 @@ pub fn Ledger.new(capacities: [Millilitres], links: [Link]) -> Ledger {
 
 pub fn Ledger.held(self) -> List<Millilitres> { @accounts.map(account => account.held) }
 
+// The most that any compartment has gained or lost since `earlier`, as a share of its capacity.
+pub fn Ledger.largest_fill_change(self, earlier: Ledger) -> F64 {
+  var largest = 0.0
+  for at, account in @accounts {
+    largest =
+      max(largest, F64(account.held - earlier.accounts[at].held).abs() / F64(account.capacity))
+  }
+
+  largest
+}
+
 // Moves as much of `wanted` through an opening as one side has and the other has room for, and
 // returns that amount.
 pub fn Ledger.pass(edit self, opening: Size, wanted: Int) -> Int {

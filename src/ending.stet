@@ -1,0 +1,36 @@
+// Says how a run ended: at rest, still changing, or with the ship lost.
+import ./balance { Loss }
+import ./flooding { Frame, Run }
+import ./ship { Ship }
+
+// `since` is the index of the frame after which nothing changes that would show.
+pub type Ending = at_rest(since: Size) | unfinished | lost(Loss)
+
+pub fn of(ship: Ship, run: Run) -> Ending {
+  claim (result is :lost(_)) == (run.loss is not none)
+
+  if run.loss is some(loss) { return :lost(loss) }
+  last = run.last()
+  is_waiting = ship.openings.any(
+    item => item.opens_at >= last.time or item.closes_at is some(time) and time >= last.time
+  )
+  if is_waiting or is_drifting(run) { return :unfinished }
+
+  unsettled = run.frames.find_last_where(
+    frame => (frame.heel - last.heel).abs() > 1
+      or last.water.largest_fill_change(frame.water) > unseen_fill
+  )
+  :at_rest(if unsettled is some(at) { at + 1 } else { 0 })
+}
+
+const unseen_fill = 0.001  // of a compartment's capacity
+
+// Whether another day at the pace of the run's last tenth would make a change that shows. It goes
+// by the pace, so that a slow leak doesn't pass for rest in a short run.
+fn is_drifting(run: Run) -> Bool {
+  last = run.last()
+  earlier = run.frames.last_where(frame => frame.time <= last.time - last.time / 10)
+    else panic("a run starts at 0")
+  last.water.largest_fill_change(earlier.water) * 24h.float_seconds()
+    > unseen_fill * (last.time - earlier.time).float_seconds()
+}

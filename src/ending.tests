@@ -1,0 +1,26 @@
+import ./flooding { Settings, flood }
+import ./samples { barge }
+
+fn ending_at(ship: Ship, until: Duration) -> Ending { of(ship, flood(ship, Settings { until })) }
+
+test "a ship comes to rest when her water stops moving" {
+  ship = barge(samples.gash + samples.duct)
+  run = flood(ship, Settings {})
+  expect of(ship, run) is :at_rest(since) and 3m < run.frames[since].time < 6m
+  expect ending_at(ship, 2m) == :unfinished
+  expect ending_at(barge(), 1s) == :at_rest(0)
+}
+
+test "a slow leak isn't taken for rest, however short the run" {
+  expect ending_at(barge(samples.gash.replace("[48, 52]", "[48, 48.0001]")), each(1s, 1h))
+    == :unfinished
+}
+
+test "a pump that has yet to start isn't taken for rest" {
+  expect ending_at(barge(samples.pump), 1m) == :unfinished
+}
+
+test "a pump that keeps pace with a leak is at rest" {
+  leak = samples.gash.replace("[48, 52]", "[48, 48.03]")
+  expect ending_at(barge(leak + samples.pump.replace("hold", "starboard")), 24h) is :at_rest(_)
+}

@@ -1,0 +1,114 @@
+// Floods a ship once for each size of her cross-flooding ducts, and judges the sizes.
+import cores
+import ./ending { Ending }
+import ./flooding { Centidegrees, Run, Settings }
+import ./ship { Ship }
+
+// The areas in square metres of the ducts that are being sized, which are given by their places
+// among the ship's openings. An area of 0 leaves a duct out.
+pub data Sizing { ducts: List<Size>, areas: List<F64> } where ducts.size == areas.size
+
+pub fn Sizing.as_drawn(ship: Ship, ducts: [Size]) -> Sizing {
+  areas = ducts.map(at => {
+    :hole(hole) = ship.openings[at].device else panic("a duct is a hole")
+    hole.area
+  })
+
+  Sizing { ducts, areas }
+}
+
+pub fn Sizing.all_at(self, area: F64) -> Sizing {
+  Sizing { ducts: @ducts, areas: @areas.map(_ => area) }
+}
+
+pub fn Sizing.fitted_to(self, take ship: Ship) -> Ship {
+  for index, at in @ducts {
+    if edit ship.openings[at].device is :hole(hole) { hole.area = @areas[index] }
+  }
+
+  ship
+}
+
+// The sizes to compare, from the smallest: no duct, the drawn size, and those that were asked for.
+// If none was, it adds some on each side of the drawn size.
+pub fn candidates(drawn: Sizing, asked: [F64]) -> List<Sizing> {
+  factors: List<F64> = if asked.is_empty() { [0.0, 0.25, 0.5, 1.0, 2.0, 4.0] } else { [0.0, 1.0] }
+  var sizings =
+    factors.map(factor => Sizing { ..drawn, areas: drawn.areas.map(area => area * factor) })
+  for area in asked { sizings.push_unique(drawn.all_at(area)) }
+  sizings.sorted_by(sizing => sizing.areas.sum())
+}
+
+// What came of one run. Only `Trial.new` can make one.
+pub type Trial {
+  pub readonly worst_lean: Centidegrees,
+  pub readonly worst_time: Duration,
+  pub readonly final_lean: Centidegrees,
+  pub readonly ending: Ending,
+}
+
+pub fn Trial.new(ship: Ship, run: Run) -> Trial {
+  // The worst lean is the greatest of the entire run, to either side, and it happened when it says.
+  claim every frame in run.frames { -result.worst_lean <= frame.heel <= result.worst_lean }
+  claim any frame in run.frames {
+    frame.heel.abs() == result.worst_lean and frame.time == result.worst_time
+  }
+
+  claim (result.ending is :lost(_)) == (run.loss is not none)
+
+  worst = run.frames[run.worst()]
+  Trial {
+    worst_lean: worst.lean(),
+    worst_time: worst.time,
+    final_lean: run.last().lean(),
+    ending: ending.of(ship, run),
+  }
+}
+
+pub fn trials(ship: Ship, sizings: [Sizing], settings: Settings) -> List<Trial> {
+  cores.map(sizings, sizing => {
+    fitted = sizing.fitted_to(ship)
+    Trial(fitted, flooding.flood(fitted, settings))
+  })
+}
+
+// The index of the trial with the least worst lean, of those in which the ship stayed afloat. A tie
+// goes to the first, which is the smallest.
+pub fn best(tried: [Trial]) -> Size? {
+  claim (result is none) == every trial in tried { trial.ending is :lost(_) }
+  claim if result is some(chosen) { chosen < tried.size and tried[chosen].ending is not :lost(_) }
+  claim if result is some(chosen) {
+    every at, other in tried {
+      other.ending is :lost(_)
+        or tried[chosen].worst_lean < other.worst_lean
+        or (tried[chosen].worst_lean == other.worst_lean and chosen <= at)
+    }
+  }
+
+  var chosen: Size? = none
+  for at, trial in tried {
+    if trial.ending is :lost(_) { continue }
+    if chosen is some(leader) and tried[leader].worst_lean <= trial.worst_lean { continue }
+    chosen = at
+  }
+
+  chosen
+}
+
+// The index of the first trial in which the ship came to rest afloat and never leaned past the
+// limit.
+pub fn first_safe(tried: [Trial], limit: Centidegrees) -> Size? {
+  claim if result is some(chosen) {
+    chosen < tried.size
+      and tried[chosen].ending is :at_rest(_)
+      and tried[chosen].worst_lean <= limit
+  }
+
+  claim every at, trial in tried {
+    if trial.ending is :at_rest(_) and trial.worst_lean <= limit {
+      result is some(chosen) and chosen <= at
+    }
+  }
+
+  tried.find_where(trial => trial.ending is :at_rest(_) and trial.worst_lean <= limit)
+}

@@ -1,0 +1,45 @@
+import ./samples { barge }
+import ./ship_file
+
+fn trial(worst_lean: Centidegrees, final_lean: Centidegrees, end: Ending = :at_rest(0)) -> Trial {
+  Trial { worst_lean, worst_time: 1m, final_lean, ending: end }
+}
+
+test "ending up level doesn't make up for a worse lean on the way" {
+  expect best([trial(1600, 0), trial(900, 700), trial(900, 0)]) == 1
+}
+
+test "a ship that sinks upright doesn't win" {
+  tried = [trial(0, 0, :lost(:sinks)), trial(2000, 0)]
+  expect best(tried) == 1 and first_safe(tried, 1500) is none
+  expect best(tried[..1]) is none and best([]) is none
+}
+
+test "a run that was cut short isn't called safe" {
+  expect first_safe([trial(100, 100, :unfinished), trial(1501, 0), trial(1500, 0)], 1500) == 2
+}
+
+test "the sizes are in order, and always include no duct and the drawn one" {
+  drawn = Sizing { ducts: [3, 4], areas: [1.0, 2.0] }
+  expect candidates(drawn, []).map(sizing => sizing.areas[1]) == [0.0, 0.5, 1.0, 2.0, 4.0, 8.0]
+  expect candidates(drawn, [5.0, 0.0, 1.0, 5.0]).map(sizing => copy sizing.areas)
+    == [[0.0, 0.0], [1.0, 1.0], [1.0, 2.0], [5.0, 5.0]]
+}
+
+test "every duct levels the barge in the end, but a wider one leans her less on the way" {
+  ship = barge(samples.gash + samples.duct)
+  tried = trials(ship, candidates(Sizing.as_drawn(ship, [1]), []), Settings {})
+  expect tried.map(each => each.final_lean) == [tried[0].worst_lean, 0, 0, 0, 0, 0]
+  for at in 1..tried.size { expect 0 < tried[at].worst_lean < tried[at - 1].worst_lean }
+  expect best(tried) == 5
+}
+
+test "a duct that levels the ship can also sink her" {
+  file = samples.barge_file(samples.gash + samples.duct)
+    .replace("10250", "23100")
+    .replace("[50, 0, 7]", "[50, 0, 2]")
+  ship = ship_file.parse(file)
+  tried = trials(ship, candidates(Sizing.as_drawn(ship, [1]), [50.0]), Settings {})
+  expect tried[2].ending == :lost(:sinks)
+  expect best(tried) == 0
+}

@@ -2,32 +2,82 @@
 import cli
 import io
 import system
+import ./comparison
+import ./ducts { Sizing }
 import ./flooding { Centidegrees, Problem, Settings }
 import ./ship { Ship }
 import ./ship_file { Invalid }
 import ./timeline
 import ./wording
 
-// Floods a damaged ship step by step, and prints a timeline of her lean.
+// Floods a damaged ship step by step, prints a timeline, and compares sizes of duct.
 data Options {
   file: cli.File,
+  sizes: List<Area>,       // a duct area to compare
+  ducts: List<Text>,       // a duct to resize, in place of all of them
+  show: Area?,             // print the timeline for this duct area, in place of the drawn one
   limit: Limit = 15.0,     // the lean that counts as dangerous
   until: Until = 24h,      // how long to follow her
   refine: Refinement = 1,  // take steps N times shorter, to check a result
 }
 
 Options is cli.Cli {
-  file as "SHIP", limit as "--limit DEGREES", until as "--until TIME", refine as "--refine N"
+  file as "SHIP",
+  sizes as "--size M2",
+  ducts as "--duct NAME",
+  show as "--show M2",
+  limit as "--limit DEGREES",
+  until as "--until TIME",
+  refine as "--refine N"
 }
 
+type Area = F64 where 0.0 <= it <= 1e4, "must be from 0 to 10000 square metres"
 type Limit = F64 where 0.01 <= it <= 90.0, "must be from 0.01 to 90 degrees"
 type Until = Duration where 1s <= it <= 8760h, "must be from 1s to a year, which is 8760h"
 type Refinement = Int where 1 <= it <= 100
 
+// The places of the ducts to resize among the ship's openings.
+fn chosen_ducts(ship: Ship, options: Options) -> List<Size> {
+  var chosen = List<Size>()
+  for at, item in ship.openings {
+    if item.kind == :duct and (options.ducts.is_empty() or options.ducts.has(item.name)) {
+      chosen.push(at)
+    }
+  }
+
+  for name in options.ducts {
+    if not chosen.any(at => ship.openings[at].name == name) {
+      fail Invalid { reason: "the ship has no duct named \"{name}\"" }
+    }
+  }
+
+  if chosen.is_empty() and (options.show is not none or not options.sizes.is_empty()) {
+    fail Invalid { reason: "the ship has no duct to resize" }
+  }
+
+  chosen
+}
+
 fn report(ship: Ship, options: Options) -> Text {
   settings = Settings { until: options.until, refinement: options.refine }
   limit = flooding.centidegrees(options.limit.to_radians())
-  "{ship.name}\n\n" + timeline.report(ship, flooding.flood(ship, settings), limit)
+  drawn = Sizing.as_drawn(ship, chosen_ducts(ship, options))
+  shown = if options.show is some(area) { drawn.all_at(area) } else { copy drawn }
+
+  fitted = shown.fitted_to(ship)
+  var text = if shown == drawn {
+    "{ship.name}\n\n"
+  } else {
+    "{ship.name}, {comparison.caption(ship, shown)}\n\n"
+  }
+
+  text += timeline.report(fitted, flooding.flood(fitted, settings), limit)
+  if drawn.ducts.is_empty() { return text }
+
+  sizings = ducts.candidates(drawn, options.sizes.map(area => F64(area)))
+  text
+    + "\n"
+    + comparison.report(ship, drawn, sizings, ducts.trials(ship, sizings, settings), limit)
 }
 
 fn complain(exit_code: u8, message: Str) -> u8 {

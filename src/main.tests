@@ -112,3 +112,62 @@ test "a reader that goes away ends the tool with 141" with scenarios {
     expect process.wait_for_exit(1m) == 141
   })
 }
+
+test "ducts are compared by their worst lean" with scenarios {
+  with_ship(barge_file(samples.gash + samples.duct), () => {
+    (_, some(compared)) = run_command("ship.json --size 4 --size 2 --limit 5").stdout
+        .cut_text("Sizes of ")
+      else panic("no comparison")
+    expect compared == """
+      "cross", judged by the worst lean of the entire run
+
+      area m²      worst lean         at  final lean  outcome
+      no duct          10.33°  0:00:45.4      10.33°  OVER the limit
+      0.5 (drawn)       8.28°  0:00:41.7       0.00°  OVER the limit
+      2                 4.27°  0:00:24.4       0.00°  within the limit
+      4                 2.31°  0:00:11.0       0.00°  within the limit
+
+      Least worst lean: 2.31°, with 4 m².
+      Smallest that stays within 5.00°: 2 m².
+
+      """
+  })
+}
+
+const second_duct = `{"name": "aft", "between": ["starboard", "port"], "ends": [[42, -6, 1], [42, 6, 1]], "area": 0.1}`
+
+test "the ducts are resized together, unless some are named" with scenarios {
+  with_ship(barge_file(samples.gash + samples.duct.replace("}]", "}, {second_duct}]")), () => {
+    together = run_command("ship.json --size 3 --until 1h").stdout
+    expect together.contains("\n0.5 + 0.1 (drawn) ") and together.contains("with 3 + 3 m².")
+    alone = run_command("ship.json --duct aft --show 0 --until 1h").stdout
+    expect alone.starts_with("Barge, without \"aft\"\n") and alone.contains("\n0.1 (drawn) ")
+    expect alone.contains("Worst lean: 8.28° stbd")
+      and has_line(alone, "no duct 8.28° 0:00:41.7 0.00° within the limit")
+    expect run_command("ship.json --duct gash") == refusal(`the ship has no duct named "gash"`)
+  })
+}
+
+test "a size is refused for a ship with no duct" with scenarios {
+  with_ship(barge_file(samples.gash), () => {
+    expect run_command("ship.json " + each("--size 1", "--show 1"))
+      == refusal("the ship has no duct to resize")
+  })
+}
+
+test "no size is advised if each loses the ship, or called safe if the run was cut short"
+    with scenarios {
+  file = barge_file(samples.gash + samples.duct)
+    .replace("10250", "24000")
+    .replace("[50, 0, 7]", "[50, 0, 2]")
+  with_ship(file, () => {
+    expect run_command("ship.json").stdout
+      .ends_with("\n\nThe ship is lost with every size that was tried.\n")
+    output = run_command("ship.json --until 2s").stdout
+    expect has_line(output, "No size that was tried brings her to rest without passing 15.00°.")
+    expect has_line(
+      output,
+      "Some runs ended before she was at rest, so a later --until may change this.",
+    )
+  })
+}

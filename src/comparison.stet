@@ -1,0 +1,86 @@
+// The report that compares sizes of duct.
+import unicode
+import ./ducts { Sizing, Trial }
+import ./flooding { Centidegrees }
+import ./ship { Ship }
+import ./wording { clock, degrees }
+
+// There's a trial for each sizing.
+pub fn report(
+  ship: Ship,
+  drawn: Sizing,
+  sizings: [Sizing],
+  tried: [Trial],
+  limit: Centidegrees,
+) -> Text {
+  require sizings.size == tried.size
+
+  var rows: List<List<Text>> = [["area m²", "worst lean", "at", "final lean", "outcome"]]
+  for at, trial in tried {
+    label = if sizings[at] == drawn { "{areas(drawn)} (drawn)" } else { areas(sizings[at]) }
+    leans: List<Text> = if trial.ending is :lost(_) {
+      ["lost", "-", "-"]
+    } else {
+      [degrees(trial.worst_lean), clock(trial.worst_time), degrees(trial.final_lean)]
+    }
+
+    rows.push([label] + leans + [outcome(trial, limit)])
+  }
+
+  "Sizes of {names(ship, drawn)}, judged by the worst lean of the entire run\n\n"
+    + unicode.format_table(rows, [:left, :right, :right, :right])
+    + "\n"
+    + advice(sizings, tried, limit)
+}
+
+// Says which size a timeline is for, when it isn't the drawn one.
+pub fn caption(ship: Ship, sizing: Sizing) -> Text {
+  if is_absent(sizing) {
+    "without {names(ship, sizing)}"
+  } else {
+    "with {names(ship, sizing)} at {size(sizing)}"
+  }
+}
+
+fn names(ship: Ship, sizing: Sizing) -> Text {
+  sizing.ducts.map(at => "\"{ship.openings[at].name}\"").join(" + ")
+}
+
+fn is_absent(sizing: Sizing) -> Bool { sizing.areas.all(area => area == 0.0) }
+
+fn areas(sizing: Sizing) -> Text {
+  if is_absent(sizing) {
+    "no duct"
+  } else {
+    sizing.areas.map(area => area.without_exponent()).join(" + ")
+  }
+}
+
+fn size(sizing: Sizing) -> Text {
+  if is_absent(sizing) { "no duct" } else { "{areas(sizing)} m²" }
+}
+
+fn outcome(trial: Trial, limit: Centidegrees) -> Text {
+  is_over = trial.worst_lean > limit
+  match trial.ending {
+    :lost(loss) => "she {wording.loss(loss)}"
+    :unfinished => if is_over { "OVER the limit, and not yet at rest" } else { "not yet at rest" }
+    :at_rest(_) => if is_over { "OVER the limit" } else { "within the limit" }
+  }
+}
+
+fn advice(sizings: [Sizing], tried: [Trial], limit: Centidegrees) -> Text {
+  best = ducts.best(tried) else return "The ship is lost with every size that was tried.\n"
+  var text = "Least worst lean: {degrees(tried[best].worst_lean)}, with {size(sizings[best])}.\n"
+  if ducts.first_safe(tried, limit) is some(safe) {
+    text += "Smallest that stays within {degrees(limit)}: {size(sizings[safe])}.\n"
+  } else {
+    text += "No size that was tried brings her to rest without passing {degrees(limit)}.\n"
+  }
+
+  if tried.any(trial => trial.ending == :unfinished) {
+    text += "Some runs ended before she was at rest, so a later --until may change this.\n"
+  }
+
+  text
+}

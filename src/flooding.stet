@@ -49,7 +49,34 @@ pub type Problem = lost_intact(Loss) | unsolved(Duration)
 
 const shortest_step = 1ms
 
+// Whether a ledger has just this ship's compartments and openings.
+spec fn is_for(ship: Ship, water: Ledger) -> Bool {
+  water.accounts.size == ship.compartments.size
+    and water.meters.size == ship.openings.size
+    and (every at, account in water.accounts { account.capacity == ship.compartments[at].capacity })
+    and every at, meter in water.meters { meter.link == ship.openings[at].link }
+}
+
+// Whether each frame's ledger is this ship's, and carries on from the one before.
+spec fn is_history(ship: Ship, frames: [Frame]) -> Bool {
+  (every frame in frames { is_for(ship, frame.water) })
+    and every at in 1..frames.size { ledger.continues(frames[at - 1].water, frames[at].water) }
+}
+
 pub fn flood(ship: Ship, settings: Settings) -> Run {
+  // So the Ledger's rules hold at every step, of the volumes and the openings that the ship lists.
+  claim if succeeds { is_history(ship, result.frames) }
+  claim if succeeds {
+    every account in result.frames[0].water.accounts {
+      account.held == 0 and account.first_opening is none
+    }
+  }
+
+  // A run stops early only if the ship is lost.
+  claim if succeeds and result.loss is none {
+    result.frames[result.frames.size - 1].time >= settings.until
+  }
+
   dry = Ledger(
     ship.compartments.map(compartment => compartment.capacity),
     ship.openings.map(item => item.link),
@@ -98,6 +125,8 @@ type Attempt = taken(Frame, strain: F64) | too_long | lost(Loss)
 const trickle = 100
 
 fn try_step(ship: Ship, now: Frame, step: Duration, settings: Settings) -> Attempt {
+  claim if succeeds and result is :taken(next, _) { ledger.continues(now.water, next.water) }
+
   can_shorten = step > shortest_step
   amounts = hydraulics.amounts(ship, now.water.held(), now.position, now.time, step) else {
     if can_shorten { return :too_long }

@@ -38,12 +38,18 @@ pub type Ledger { pub readonly accounts: List<Account>, pub readonly meters: Lis
   }
 
   // That name is never changed afterward, even if the compartment is pumped dry.
-  claim every method {
-    @accounts.size == (old @accounts).size and every at, was in old @accounts {
-      @accounts[at].capacity == was.capacity
-        and (was.first_opening is none or @accounts[at].first_opening == was.first_opening)
+  claim every method { continues(old self, self) }
+
+// Whether `later` has the same compartments and openings, and keeps every name of a first opening.
+pub spec fn continues(earlier: Ledger, later: Ledger) -> Bool {
+  later.accounts.size == earlier.accounts.size
+    and later.meters.size == earlier.meters.size
+    and (every at, was in earlier.meters { later.meters[at].link == was.link })
+    and every at, was in earlier.accounts {
+      later.accounts[at].capacity == was.capacity
+        and (was.first_opening is none or later.accounts[at].first_opening == was.first_opening)
     }
-  }
+}
 
 spec fn is_at(side: Side, at: Int) -> Bool { side is :compartment(it) and it == at }
 

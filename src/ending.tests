@@ -24,3 +24,14 @@ test "a pump that keeps pace with a leak is at rest" {
   leak = samples.gash.replace("[48, 52]", "[48, 48.03]")
   expect ending_at(barge(leak + samples.pump.replace("hold", "starboard")), 24h) is :at_rest(_)
 }
+
+test "a ship comes to rest where the water that she takes lifts the vent that admits it" {
+  ship = barge(`
+    , "vents": [{"name": "intake", "into": "port", "mouth": [50, -10, 4.5], "area": 0.5}]
+    , "pumps": [{"name": "bilge", "drains": "port", "intake": [50, 8, 0], "m3_per_hour": 500}]
+    `)
+
+  run = flood(ship, Settings {})
+  expect of(ship, run) is :at_rest(since) and run.frames[since].time < 1h
+  expect run.frames[run.worst()].heel == run.last().heel
+}

@@ -92,8 +92,10 @@ pub fn flood(ship: Ship, settings: Settings) -> Run {
       :too_long => stride = max(step / 4, shortest_step)
       :lost(loss) => return Run { frames, loss }
       :taken(next, strain) => {
+        has_overshot =
+          strain > 0.0 and frames.size > 1 and reverses(frames[frames.size - 2], now, next)
+        stride = if has_overshot { max(step / 2, shortest_step) } else { next_stride(step, strain) }
         frames.push(next)
-        stride = next_stride(step, strain)
       }
     }
   }
@@ -116,6 +118,19 @@ fn next_stride(step: Duration, strain: F64) -> Duration {
   growth = (0.8 / strain).clamp(0.5, 2.0)
   stride = Duration.from_float_seconds(step.float_seconds() * growth) else panic("a step is short")
   max(stride, shortest_step)
+}
+
+// Whether the water went back the way that it had just come. Where taking water lifts the opening
+// that admits it, long steps would overshoot to and fro for ever, since the ship is held still in
+// each.
+fn reverses(first: Frame, second: Frame, third: Frame) -> Bool {
+  var agreement = 0.0
+  for at, account in second.water.accounts {
+    agreement += F64(account.held - first.water.accounts[at].held)
+      * F64(third.water.accounts[at].held - account.held)
+  }
+
+  agreement < 0.0
 }
 
 type Attempt = taken(Frame, strain: F64) | too_long | lost(Loss)

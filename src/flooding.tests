@@ -1,6 +1,7 @@
 import ./geometry { point }
 import ./samples { Fitting, Tenths, barge, honeycomb }
 import ./ship { cubic_metres }
+import ./ship_file
 
 const bottom_hole = `
   , "breaches": [{"name": "hole", "into": "hold", "hole": {"x": [49.5, 50.5], "y": [-0.5, 0.5], "z": [0, 0]}}]
@@ -116,4 +117,27 @@ test "any ship's run ends, and she is in stable balance throughout" (
       expect energy(ship, water, Attitude { heel: heel + roll, trim: trim + pitch }) > least - 1e-7
     }
   }
+}
+
+test "damage to port mirrors damage to starboard" {
+  mirrored = samples.gash.replace("starboard", "port").replace("[-10, -10]", "[10, 10]")
+  settings = Settings { until: 10m }
+  (starboard, port) = (
+    flood(barge(samples.gash + samples.duct), settings),
+    flood(barge(mirrored + samples.duct), settings),
+  )
+  expect port.frames[port.worst()].heel == -starboard.frames[starboard.worst()].heel
+}
+
+test "the largest hull, hole and pump that a file may have are flooded for a year" {
+  ship = ship_file.parse(`
+    {"name": "Cube", "hull": [{"x": [-1000, 1000], "y": [-1000, 1000], "z": [-1000, 1000]}],
+     "weights": [{"name": "all", "tonnes": 2.05e9, "at": [0, 0, -1000]}],
+     "compartments": [{"name": "hold", "boxes": [{"x": [-500, 500], "y": [-1000, 1000], "z": [-1000, 1000]}]}],
+     "breaches": [{"name": "hole", "into": "hold", "hole": {"x": [-500, 500], "y": [-1000, 1000], "z": [-1000, -1000]}}],
+     "pumps": [{"name": "bilge", "drains": "hold", "intake": [0, 0, -1000], "m3_per_hour": 1e6}]}
+    `)
+
+  run = flood(ship, Settings { until: 8760h })
+  expect run.loss is none and ship.draft(run.last().position).is_near(1000.0, 1e-3)
 }

@@ -130,6 +130,7 @@ test "damage to port mirrors damage to starboard" {
 }
 
 test "the largest hull, hole and pump that a file may have are flooded for a year" {
+  set_time_limit(120s)
   ship = ship_file.parse(`
     {"name": "Cube", "hull": [{"x": [-1000, 1000], "y": [-1000, 1000], "z": [-1000, 1000]}],
      "weights": [{"name": "all", "tonnes": 2.05e9, "at": [0, 0, -1000]}],

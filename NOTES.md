@@ -20,3 +20,29 @@ SPEC.md is a short brief, so these were decided without the owner.
 5. I am never told to choose a duct with which the ship is lost.
 6. At every step the ship floats in a stable balance, or I am told that she is lost.
 7. Water runs only from a higher head to a lower one, unless a pump moves it.
+
+## Other rules
+- She sinks when she outweighs her whole hull's buoyancy, capsizes when she has no balance short of
+  90° of heel, and goes down by one end when she has none short of 60° of trim. The report stops at
+  her last balance.
+- A ship that is lost with no water in her is refused, as a mistake in the file.
+- A ship that is upright but unstable, with nothing to choose between the sides, lolls to starboard.
+- Leans are compared to a hundredth of a degree. A lean equal to the limit is within it, and of two
+  sizes with the same worst lean the smaller wins.
+- She is at rest if no door or pump is still to change, and another day at the pace of the run's last
+  tenth would change no compartment by a thousandth of its volume. A run that isn't at rest may have
+  the least worst lean, with a warning, but is never named as staying within the limit.
+- If two openings first reach a compartment in the same step, the one with the larger flow is named,
+  unless the water has yet to get to it. Such a step is at most a millisecond, or admits at most 0.1 litre.
+- Water is counted in whole millilitres, and less than half of one doesn't move in a step. That suits
+  ships, but is coarse for scale models. A compartment has to hold at least a litre.
+- A vent admits water as soon as its mouth is under. A duct passes it once it's over both ends. Neither
+  has a height or holds any water itself.
+- A breach may be anywhere in its compartment, so that it can stand for a burst sea pipe.
+- A closed door neither leaks nor gives way.
+- A pump keeps its rate against any head, and slows when there's less than 5 cm over its intake.
+- The draft is the depth of the hull's lowest z, at the middle of its length and breadth.
+- The timeline has a row for each event, and whenever the heel or the water has changed by about a
+  tenth of its greatest value. That an opening is under water, or a compartment full, is noted only once.
+- Coordinates are within 1,000 m of the origin, and a run lasts at most a year, so that every count of
+  millilitres fits. An unknown member in the file is refused, so a misspelling can't drop an opening.

@@ -52,7 +52,7 @@ A hole is a box that's flat on one axis, as with `"y": [-9, -9]`.
 | `weights` | Each has a `name`, `tonnes` and a place, `at`. |
 | `compartments` | A `name`, `boxes` inside the hull, and the `permeability`, or share that water can fill, which is 1 by default. The rest of the hull never floods. |
 | `breaches` | A `name`, the compartment that it leads `into`, and a `hole`. |
-| `doors` | A `name`, the two compartments that it's `between`, of which one may be `"sea"`, and a `hole` in the wall or deck that they share. It's open until `closes_at` seconds, if that's given. Use 0 for a shut door. |
+| `doors` | A `name`, the two compartments that it's `between`, of which one may be `"sea"`, and a `hole` in the wall or deck that they share, which for the sea is the outside of the hull. It's open until `closes_at` seconds, if that's given. Use 0 for a shut door. |
 | `vents` | A `name`, the compartment that it leads `into`, its `mouth`, which is a place on or outside the hull, and an `area` in m². |
 | `ducts` | A `name`, the two compartments that it's `between`, its two `ends`, which are places in them, and an `area`. |
 | `pumps` | A `name`, the compartment that it `drains` overboard, the place of its `intake`, `m3_per_hour`, and `starts_at` seconds, 0 by default. |

@@ -205,6 +205,19 @@ pub fn Solid.covers(self, part: Cuboid) -> Bool {
   uncovered.is_empty()
 }
 
+// Whether any area of a flat `patch` has the solid on both sides, as it does at a joint of two
+// boxes.
+pub fn Solid.buries(self, patch: Cuboid) -> Bool {
+  across = axes.first_where(axis => patch.along(axis).length() == 0.0) else panic("a patch is flat")
+  wall = patch.along(across).low
+  touching = @boxes.filter(box => patch.overlaps(box))
+  touching.any(behind => {
+    part = Cuboid { low: patch.low.max(behind.low), high: patch.high.min(behind.high) }
+    behind.along(across).low < wall
+      and touching.any(ahead => ahead.along(across).high > wall and part.overlaps(ahead))
+  })
+}
+
 // The point of the solid that is nearest to `place`.
 pub fn Solid.nearest(self, place: Point) -> Point {
   candidates = @boxes.map(box => place.max(box.low).min(box.high))

@@ -5,6 +5,8 @@ import ./opening { Device, Hole, Kind, Opening, Pump }
 import ./ship { Compartment, Ship }
 import ./ship_file
 
+pub const ferry_file: Str = embed "../examples/ferry.json"
+
 // A barge of 100 × 20 × 12 m that floats level at 5 m. Amidships she has a tank on each side, and
 // a hold between them. `more` has further members for her file, each after a comma.
 pub fn barge_file(more: Str = "") -> Text {

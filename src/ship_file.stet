@@ -99,7 +99,7 @@ pub fn parse(source: [u8]) -> Ship {
   for item in entry.compartments { compartments.push(compartment(item, hull, compartments)) }
 
   openings = entry.breaches.map(item => breach(item, compartments))
-    + entry.doors.map(item => door(item, compartments))
+    + entry.doors.map(item => door(item, hull, compartments))
     + entry.vents.map(item => vent(item, hull, compartments))
     + entry.ducts.map(item => duct(item, compartments))
     + entry.pumps.map(item => pump(item, compartments))
@@ -202,22 +202,27 @@ fn breach(entry: BreachEntry, compartments: [Compartment]) -> Opening {
   }
 }
 
-fn door(entry: DoorEntry, compartments: [Compartment]) -> Opening {
+fn door(entry: DoorEntry, hull: Solid, compartments: [Compartment]) -> Opening {
   Opening {
     name: entry.name,
     kind: :door,
     link: Link {
-      from: door_side(entry, entry.between.0, compartments),
-      to: door_side(entry, entry.between.1, compartments),
+      from: door_side(entry, entry.between.0, hull, compartments),
+      to: door_side(entry, entry.between.1, hull, compartments),
     },
     device: :hole(entry.hole.hole(entry.discharge)),
     closes_at: entry.closes_at.map(seconds => to_duration(seconds)),
   }
 }
 
-fn door_side(entry: DoorEntry, name: Str, compartments: [Compartment]) -> Side {
-  if name == sea { return :sea }
-  side_with(compartments, name, entry.hole.cuboid(), "door \"{entry.name}\"")
+fn door_side(entry: DoorEntry, name: Str, hull: Solid, compartments: [Compartment]) -> Side {
+  (title, hole) = ("door \"{entry.name}\"", entry.hole.cuboid())
+  if name != sea { return side_with(compartments, name, hole, title) }
+  if hull.buries(hole) {
+    fail Invalid { reason: "{title} leads to the sea, but isn't in the outside of the hull" }
+  }
+
+  :sea
 }
 
 // A vent is a pipe from its mouth, in the open air, down to the bottom of its compartment. A level

@@ -82,3 +82,67 @@ test "an opening has to be where it says that it leads" {
   expect refusal_of_fittings("[-10, -10]", "[-10, -9]")
     == `"breaches[0].hole": must be flat: a single value on one axis, as in [10, 10]`
 }
+
+test "a door to the sea is refused in an inner wall, and lets the sea in through the ship's side" {
+  inner = samples.ferry_file.replace(`["engine room", "store"]`, `["sea", "store"]`)
+  expect refusal(inner)
+    == `door "store door" leads to the sea, but isn't in the outside of the hull`
+
+  outer = inner.replace(`"x": [58, 58], "y": [-0.5, 0.5]`, `"x": [60, 61], "y": [9, 9]`)
+  expect parse(outer).openings[2].link == Link { from: :sea, to: :compartment(3) }
+}
+
+// A ship on a grid of metre cubes. Her hull has a step in it, and some of it is in no compartment.
+const stepped = `
+  {"name": "Stepped", "weights": [{"name": "all", "tonnes": 1, "at": [1, 1, 0]}],
+   "hull": [{"x": [0, 2], "y": [0, 3], "z": [0, 3]}, {"x": [2, 3], "y": [0, 2], "z": [0, 2]}],
+   "compartments": [
+     {"name": "aft", "boxes": [{"x": [0, 1], "y": [0, 3], "z": [0, 2]}, {"x": [1, 2], "y": [0, 3], "z": [0, 1]}]},
+     {"name": "fore", "boxes": [{"x": [1, 2], "y": [0, 3], "z": [1, 3]}, {"x": [2, 3], "y": [0, 1], "z": [0, 2]}]}],
+   "doors": [{"name": "door", "between": BETWEEN, "hole": HOLE}]}
+  `
+
+// What's in the cube of that ship whose lowest corner is here.
+table filling(x: Int, y: Int, z: Int) -> Str {
+  0 | 0..=2 | 0..=1 => "aft"
+  1 | 0..=2 | 0     => "aft"
+  1 | 0..=2 | 1..=2 => "fore"
+  2 | 0     | 0..=1 => "fore"
+  0 | 0..=2 | 2     => "hull"
+  2 | 1     | 0..=1 => "hull"
+  _ | _     | _     => "sea"
+}
+
+// Turns a place across a wall and two along it into x, y and z.
+fn turned<T: Copy>(axis: Int, take across: T, take a: T, take b: T) -> (T, T, T) {
+  match axis {
+    0 => (across, a, b)
+    1 => (b, across, a)
+    else => (a, b, across)
+  }
+}
+
+test "a door is accepted exactly if all of its hole has the two places on its two sides" {
+  (one, other) = each(("sea", "aft"), ("fore", "sea"), ("aft", "fore"))
+  (axis, wall) = (each(0..3), each(0..4))
+  spans = [(0, 1), (0, 2), (0, 3), (1, 2), (1, 3), (2, 3)]
+  for wide in spans {
+    for tall in spans {
+      var is_between = true
+      for a in wide.0..wide.1 {
+        for b in tall.0..tall.1 {
+          sides = [turned(axis, wall - 1, a, b), turned(axis, wall, a, b)].map(
+            ((x, y, z)) => filling(x, y, z)
+          )
+          if not (sides.has(one) and sides.has(other)) { is_between = false }
+        }
+      }
+
+      (x, y, z) = turned(axis, (wall, wall), wide, tall)
+      file = stepped
+        .replace("BETWEEN", "[\"{one}\", \"{other}\"]")
+        .replace("HOLE", "\{\"x\": [{x.0}, {x.1}], \"y\": [{y.0}, {y.1}], \"z\": [{z.0}, {z.1}]\}")
+      expect (refusal(file) == "accepted") == is_between
+    }
+  }
+}

@@ -72,6 +72,13 @@ pub fn flood(ship: Ship, settings: Settings) -> Run {
     }
   }
 
+  // The opening that a compartment names let water into it, in the step in which it was named.
+  claim if succeeds {
+    every at in 1..result.frames.size {
+      ledger.names_inflows(result.frames[at - 1].water, result.frames[at].water)
+    }
+  }
+
   // A run stops early only if the ship is lost.
   claim if succeeds and result.loss is none {
     result.frames[result.frames.size - 1].time >= settings.until
@@ -141,6 +148,7 @@ const trickle = 100
 
 fn try_step(ship: Ship, now: Frame, step: Duration, settings: Settings) -> Attempt {
   claim if succeeds and result is :taken(next, _) { ledger.continues(now.water, next.water) }
+  claim if succeeds and result is :taken(next, _) { ledger.names_inflows(now.water, next.water) }
 
   can_shorten = step > shortest_step
   amounts = hydraulics.amounts(ship, now.water.held(), now.position, now.time, step) else {

@@ -37,6 +37,13 @@ pub type Ledger { pub readonly accounts: List<Account>, pub readonly meters: Lis
     }
   }
 
+  // Until it names one, no water has gone through any of its openings.
+  claim every at, account in @accounts {
+    if account.first_opening is none {
+      every meter in @meters { delivered(meter, at) == 0 }
+    }
+  }
+
   // That name is never changed afterward, even if the compartment is pumped dry.
   claim every method { continues(old self, self) }
 
@@ -49,6 +56,22 @@ pub spec fn continues(earlier: Ledger, later: Ledger) -> Bool {
       later.accounts[at].capacity == was.capacity
         and (was.first_opening is none or later.accounts[at].first_opening == was.first_opening)
     }
+}
+
+// The net amount that went through an opening from one ledger to a later one.
+pub spec fn passed(earlier: Ledger, later: Ledger, opening: Int) -> Int {
+  (later.meters.get(opening)?.total else 0) - (earlier.meters.get(opening)?.total else 0)
+}
+
+// Whether each opening that has been named since `earlier` let water into its compartment since
+// then.
+pub spec fn names_inflows(earlier: Ledger, later: Ledger) -> Bool {
+  later.accounts.size == earlier.accounts.size and every at, account in later.accounts {
+    if earlier.accounts[at].first_opening is none and account.first_opening is some(first) {
+      first < later.meters.size
+        and gain(later.meters[first].link, passed(earlier, later, first), at) > 0
+    }
+  }
 }
 
 spec fn is_at(side: Side, at: Int) -> Bool { side is :compartment(it) and it == at }
@@ -94,6 +117,10 @@ pub fn Ledger.pass(edit self, opening: Size, wanted: Int) -> Int {
 
   spec link = (old @meters)[opening].link
   claim min(wanted, 0) <= result <= max(wanted, 0)
+  claim every at in 0..@meters.size {
+    passed(old self, self, at) == if at == opening { result } else { 0 }
+  }
+
   claim every at, was in old @accounts { @accounts[at].held == was.held + gain(link, result, at) }
 
   // It stops short only if that empties the source or fills the destination.
@@ -139,20 +166,39 @@ pub fn Ledger.pass(edit self, opening: Size, wanted: Int) -> Int {
 pub fn Ledger.pass_all(edit self, amounts: [Int]) {
   require amounts.size == @meters.size
 
-  var waiting = List<(Size, Int)>()
-  for opening, amount in amounts {
-    if amount != 0 { waiting.push((opening, amount)) }
+  // No opening passes more than was proposed for it, or passes water the other way.
+  claim every at, amount in amounts {
+    min(amount, 0) <= passed(old self, self, at) <= max(amount, 0)
   }
 
-  waiting.sort_by(((_, amount)) => -amount.abs())
+  claim names_inflows(old self, self)
 
-  var has_moved = true
+  var turns = List<Size>()
+  for opening, amount in amounts {
+    if amount != 0 { turns.push(opening) }
+  }
+
+  turns.sort_by(opening => -amounts[opening].abs())
+
+  var waiting = copy amounts, has_moved = true
   while has_moved {
+    invariant is_partway(old self, self, amounts, waiting)
+
     has_moved = false
-    for edit turn in waiting {
-      moved = @pass(turn.0, turn.1)
-      turn.1 -= moved
+    for opening in turns {
+      invariant is_partway(old self, self, amounts, waiting)
+
+      moved = @pass(opening, waiting[opening])
+      waiting[opening] -= moved
       if moved != 0 { has_moved = true }
     }
+  }
+}
+
+// Whether each of `amounts` has partly gone through since `start`, with the rest still `waiting`.
+spec fn is_partway(start: Ledger, now: Ledger, amounts: [Int], waiting: [Int]) -> Bool {
+  waiting.size == amounts.size and names_inflows(start, now) and every at, amount in amounts {
+    passed(start, now, at) + waiting[at] == amount
+      and min(amount, 0) <= waiting[at] <= max(amount, 0)
   }
 }

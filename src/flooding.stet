@@ -2,6 +2,7 @@
 import ./balance { Attitude, Loss, Position }
 import ./hydraulics
 import ./ledger { Ledger }
+import ./opening { Opening }
 import ./ship { Ship }
 
 // An angle in hundredths of a degree. Leans are printed and compared in these.
@@ -43,7 +44,9 @@ pub fn Run.worst(self) -> Size {
 }
 
 // `refinement` divides every limit on the size of a step.
-pub data Settings { until: Duration = 24h, refinement: Int = 1 }
+pub data Settings { until: Duration = 24h, refinement: Refinement = 1 }
+
+pub type Refinement = Int where 1 <= it <= 100
 
 pub type Problem = lost_intact(Loss) | unsolved(Duration)
 
@@ -63,6 +66,13 @@ spec fn is_history(ship: Ship, frames: [Frame]) -> Bool {
     and every at in 1..frames.size { ledger.continues(frames[at - 1].water, frames[at].water) }
 }
 
+// Whether time moves on from one frame to the next, and water went only where it was able to.
+spec fn is_step(ship: Ship, before: Frame, after: Frame) -> Bool {
+  before.time < after.time and every at, item in ship.openings {
+    opening.allows(item, ledger.passed(before.water, after.water, at), before.time, after.time)
+  }
+}
+
 pub fn flood(ship: Ship, settings: Settings) -> Run {
   // So the Ledger's rules hold at every step, of the volumes and the openings that the ship lists.
   claim if succeeds { is_history(ship, result.frames) }
@@ -77,6 +87,11 @@ pub fn flood(ship: Ship, settings: Settings) -> Run {
     every at in 1..result.frames.size {
       ledger.names_inflows(result.frames[at - 1].water, result.frames[at].water)
     }
+  }
+
+  // No water goes through a shut door or a duct with no area, and a pump only takes it overboard.
+  claim if succeeds {
+    every at in 1..result.frames.size { is_step(ship, result.frames[at - 1], result.frames[at]) }
   }
 
   // A run stops early only if the ship is lost.
@@ -108,9 +123,19 @@ pub fn flood(ship: Ship, settings: Settings) -> Run {
   }
 }
 
+spec fn closes_within(item: Opening, start: Duration, end: Duration) -> Bool {
+  item.closes_at is some(closing) and start < closing < end
+}
+
 // Steps may lengthen as the run goes on, so that a day costs little more than an hour. None runs
 // past the moment that a door closes or a pump starts.
 fn longest_step(ship: Ship, time: Duration, settings: Settings) -> Duration {
+  require time < settings.until
+
+  claim 0s < result
+  claim time + result <= settings.until
+  claim every item in ship.openings { not closes_within(item, time, time + result) }
+
   var step = min(max(250ms, time / 200) / settings.refinement, settings.until - time)
   for item in ship.openings {
     if item.opens_at > time { step = min(step, item.opens_at - time) }
@@ -147,6 +172,11 @@ type Attempt = taken(Frame, strain: F64) | too_long | lost(Loss)
 const trickle = 100
 
 fn try_step(ship: Ship, now: Frame, step: Duration, settings: Settings) -> Attempt {
+  proved require 0s < step and now.time < now.time + step
+  proved require every item in ship.openings { not closes_within(item, now.time, now.time + step) }
+
+  claim if succeeds and result is :taken(next, _) { next.time == now.time + step }
+  claim if succeeds and result is :taken(next, _) { is_step(ship, now, next) }
   claim if succeeds and result is :taken(next, _) { ledger.continues(now.water, next.water) }
   claim if succeeds and result is :taken(next, _) { ledger.names_inflows(now.water, next.water) }
 

@@ -57,6 +57,16 @@ test "a door stops the water as it closes, and a pump takes it out from when it 
   expect run.last().water.held()[1] < 1000
 }
 
+test "a door in the ship's side admits the sea until it closes, and a shut one admits nothing" {
+  side_door = samples.door.replace(`"hold", "starboard"`, `"starboard", "sea"`).replace("-6", "-10")
+  run = flood(barge(side_door), Settings { until: 5m })
+  closing = run.frames.first_where(frame => frame.time == 60s) else panic("no frame then")
+  expect closing.water.held()[0] > 100_000_000 and run.last().water == closing.water
+
+  shut = flood(barge(side_door.replace("60", "0")), Settings { until: 5m })
+  expect shut.last().water.accounts[0].first_opening is none
+}
+
 test "a breach above the sea lets nothing in" {
   run = flood(barge(samples.gash.replace("[1, 2]", "[5.01, 6]")), Settings {})
   expect run.last().water.accounts.all(account => account.first_opening is none)

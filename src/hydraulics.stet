@@ -20,6 +20,15 @@ pub fn amounts(
   time: Duration,
   step: Duration,
 ) -> List<Int>? {
+  require step >= 0s
+
+  // Nothing goes through an opening that's shut, and no pump runs backward.
+  claim if result is some(found) {
+    found.size == ship.openings.size and every at, item in ship.openings {
+      found[at] == 0 or item.is_open(time) and (item.device is :hole(_) or found[at] > 0)
+    }
+  }
+
   network = Network(ship, water, position, time, step)
   heads = try network.solve()
   var found = List.filled(ship.openings.size, 0)
@@ -70,6 +79,13 @@ fn Network.new(
   time: Duration,
   step: Duration,
 ) -> Network {
+  claim identical(result.seconds, step.float_seconds())
+  claim every passage in result.passages {
+    passage.opening < ship.openings.size
+      and ship.openings[passage.opening].is_open(time)
+      and (passage.channel is :hole(_, _)) == (ship.openings[passage.opening].device is :hole(_))
+  }
+
   up = position.attitude.up()
   var tanks = List<Tank>(), passages = List<Passage>(), highest = position.sea_level
   for at, compartment in ship.compartments {

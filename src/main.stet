@@ -4,7 +4,7 @@ import io
 import system
 import ./comparison
 import ./ducts { Sizing }
-import ./flooding { Centidegrees, Problem, Settings }
+import ./flooding { Centidegrees, Problem, Refinement, Settings }
 import ./ship { Ship }
 import ./ship_file { Invalid }
 import ./timeline
@@ -34,7 +34,6 @@ Options is cli.Cli {
 type Area = F64 where 0.0 <= it <= 1e4, "must be from 0 to 10000 square metres"
 type Limit = F64 where 0.01 <= it <= 90.0, "must be from 0.01 to 90 degrees"
 type Until = Duration where 1s <= it <= 8760h, "must be from 1s to a year, which is 8760h"
-type Refinement = Int where 1 <= it <= 100
 
 // The places of the ducts to resize among the ship's openings.
 fn chosen_ducts(ship: Ship, options: Options) -> List<Size> {

@@ -11,7 +11,7 @@ pub data Opening {
   device: Device,
   opens_at: Duration = 0s,
   closes_at: Duration? = none,
-}
+} where device is :hole(_) or link.to == :sea  // A pump discharges overboard.
 
 pub type Device = hole(Hole) | pump(Pump)
 
@@ -20,14 +20,30 @@ pub type Device = hole(Hole) | pump(Pump)
 pub data Hole { ends: (Cuboid, Cuboid), area: F64, discharge: F64 }
 
 // `rate` is in cubic metres a second.
-pub data Pump { intake: Point, rate: F64 }
+pub data Pump { intake: Point, rate: Rate }
 
+pub type Rate = F64 where 0.0 <= it <= 1e6
+
+// A duct is left out by giving it no area, so such a hole is never open.
 pub fn Opening.is_open(self, time: Duration) -> Bool {
+  if @device is :hole(hole) and not (hole.area > 0.0) { return false }
   time >= @opens_at and not (@closes_at is some(closing) and time >= closing)
 }
 
+// Whether this many millilitres may go through an opening between two times. Any water at all needs
+// it to be open throughout, and to be a hole that has an area or a pump that is running overboard.
+pub spec fn allows(item: Opening, amount: Int, start: Duration, end: Duration) -> Bool {
+  if amount == 0 { return true }
+  if start < item.opens_at { return false }
+  if item.closes_at is some(closing) and (start >= closing or end > closing) { return false }
+  match item.device {
+    :hole(hole) => hole.area > 0.0
+    :pump(_) => amount > 0 and item.link.to == :sea
+  }
+}
+
 // A device as it lies at one attitude of the ship, when only its heights matter.
-pub type Channel = hole(heights: Span, effective_area: F64) | pump(intake: F64, rate: F64)
+pub type Channel = hole(heights: Span, effective_area: F64) | pump(intake: F64, rate: Rate)
 
 // A level hatch or a pipe's end is given this height in metres, so that one formula serves them
 // all.

@@ -14,7 +14,14 @@ pub fn centidegrees(radians: F64) -> Centidegrees {
 }
 
 // The ship in balance at one moment.
-pub data Frame { time: Duration, position: Position, heel: Centidegrees, water: Ledger }
+pub type Frame {
+  pub readonly time: Duration,
+  pub readonly position: Position,
+  pub readonly heel: Centidegrees,
+  pub readonly water: Ledger,
+}
+  // The heel that ducts are judged by is that of her balance.
+  claim @heel == centidegrees(@position.attitude.heel)
 
 fn Frame.new(time: Duration, position: Position, take water: Ledger) -> Frame {
   Frame { time, position, heel: centidegrees(position.attitude.heel), water }
@@ -73,6 +80,15 @@ spec fn is_step(ship: Ship, before: Frame, after: Frame) -> Bool {
   }
 }
 
+// Whether she was let go where she was and found her balance with the new water, unless none moved.
+spec fn is_rebalanced(ship: Ship, before: Frame, after: Frame) -> Bool {
+  water = after.water.held()
+  if water == before.water.held() { return identical(after.position, before.position) }
+  water.size == ship.compartments.size
+    and ship.float(water, before.position.attitude) returns position
+    and identical(after.position, position)
+}
+
 pub fn flood(ship: Ship, settings: Settings) -> Run {
   // So the Ledger's rules hold at every step, of the volumes and the openings that the ship lists.
   claim if succeeds { is_history(ship, result.frames) }
@@ -94,9 +110,22 @@ pub fn flood(ship: Ship, settings: Settings) -> Run {
     every at in 1..result.frames.size { is_step(ship, result.frames[at - 1], result.frames[at]) }
   }
 
-  // A run stops early only if the ship is lost.
+  // She is balanced at the start, and again after every step.
+  claim if succeeds {
+    ship.float(result.frames[0].water.held(), Attitude {}) returns position
+      and identical(result.frames[0].position, position)
+  }
+
+  claim if succeeds {
+    every at in 1..result.frames.size {
+      is_rebalanced(ship, result.frames[at - 1], result.frames[at])
+    }
+  }
+
+  // A run starts at 0, and stops early only if the ship is lost.
+  claim if succeeds { result.frames[0].time == 0s }
   claim if succeeds and result.loss is none {
-    result.frames[result.frames.size - 1].time >= settings.until
+    result.frames[result.frames.size - 1].time == max(settings.until, 0s)
   }
 
   dry = Ledger(
@@ -177,6 +206,7 @@ fn try_step(ship: Ship, now: Frame, step: Duration, settings: Settings) -> Attem
 
   claim if succeeds and result is :taken(next, _) { next.time == now.time + step }
   claim if succeeds and result is :taken(next, _) { is_step(ship, now, next) }
+  claim if succeeds and result is :taken(next, _) { is_rebalanced(ship, now, next) }
   claim if succeeds and result is :taken(next, _) { ledger.continues(now.water, next.water) }
   claim if succeeds and result is :taken(next, _) { ledger.names_inflows(now.water, next.water) }
 
@@ -219,6 +249,10 @@ fn is_sudden_flood(before: Ledger, after: Ledger) -> Bool {
 }
 
 fn largest_change(before: Ledger, after: Ledger) -> Int {
+  require before.accounts.size == after.accounts.size
+
+  claim (result == 0) == (after.held() == before.held())
+
   var largest = 0
   for at, account in after.accounts {
     largest = max(largest, (account.held - before.accounts[at].held).abs())

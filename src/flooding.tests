@@ -11,6 +11,11 @@ fn Run.first_opening(self, ship: Ship, compartment: Size) -> Text? {
   @last().water.accounts[compartment].first_opening.map(at => copy ship.openings[at].name)
 }
 
+test "an angle is rounded to the nearest hundredth of a degree, alike on both sides" {
+  expect [15.004, 15.006, -15.004, -15.006, 90.0].map(angle => centidegrees(angle.to_radians()))
+    == [1500, 1501, -1500, -1501, 9000]
+}
+
 test "a hold fills as Torricelli's law says, and the ship settles by her lost buoyancy" {
   // The head is 5 m at first, and falls as the hold's level gains on the ship's sinking.
   fall_per_m3 = 1.0 / 216 - 1.0 / 2000

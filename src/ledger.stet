@@ -96,7 +96,12 @@ pub fn Ledger.new(capacities: [Millilitres], links: [Link]) -> Ledger {
   }
 }
 
-pub fn Ledger.held(self) -> List<Millilitres> { @accounts.map(account => account.held) }
+pub fn Ledger.held(self) -> List<Millilitres> {
+  claim result.size == @accounts.size
+  claim every at, account in @accounts { result[at] == account.held }
+
+  @accounts.map(account => account.held)
+}
 
 // The most that any compartment has gained or lost since `earlier`, as a share of its capacity.
 pub fn Ledger.largest_fill_change(self, earlier: Ledger) -> F64 {

@@ -5,19 +5,10 @@ import ./flooding { Centidegrees }
 import ./ship { Ship }
 import ./wording { clock, degrees }
 
-// There's a trial for each sizing.
-pub fn report(
-  ship: Ship,
-  drawn: Sizing,
-  sizings: [Sizing],
-  tried: [Trial],
-  limit: Centidegrees,
-) -> Text {
-  require sizings.size == tried.size
-
+pub fn report(ship: Ship, drawn: Sizing, tried: [Trial], limit: Centidegrees) -> Text {
   var rows: List<List<Text>> = [["area m²", "worst lean", "at", "final lean", "outcome"]]
-  for at, trial in tried {
-    label = if sizings[at] == drawn { "{areas(drawn)} (drawn)" } else { areas(sizings[at]) }
+  for trial in tried {
+    label = if trial.sizing == drawn { "{areas(drawn)} (drawn)" } else { areas(trial.sizing) }
     leans: List<Text> = if trial.ending is :lost(_) {
       ["lost", "-", "-"]
     } else {
@@ -30,7 +21,7 @@ pub fn report(
   "Sizes of {names(ship, drawn)}, judged by the worst lean of the entire run\n\n"
     + unicode.format_table(rows, [:left, :right, :right, :right])
     + "\n"
-    + advice(sizings, tried, limit)
+    + advice(tried, limit)
 }
 
 // Says which size a timeline is for, when it isn't the drawn one.
@@ -69,11 +60,12 @@ fn outcome(trial: Trial, limit: Centidegrees) -> Text {
   }
 }
 
-fn advice(sizings: [Sizing], tried: [Trial], limit: Centidegrees) -> Text {
+fn advice(tried: [Trial], limit: Centidegrees) -> Text {
   best = ducts.best(tried) else return "The ship is lost with every size that was tried.\n"
-  var text = "Least worst lean: {degrees(tried[best].worst_lean)}, with {size(sizings[best])}.\n"
+  var text =
+    "Least worst lean: {degrees(tried[best].worst_lean)}, with {size(tried[best].sizing)}.\n"
   if ducts.first_safe(tried, limit) is some(safe) {
-    text += "Smallest that stays within {degrees(limit)}: {size(sizings[safe])}.\n"
+    text += "Smallest that stays within {degrees(limit)}: {size(tried[safe].sizing)}.\n"
   } else {
     text += "No size that was tried brings her to rest without passing {degrees(limit)}.\n"
   }

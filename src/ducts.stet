@@ -2,6 +2,7 @@
 import cores
 import ./ending { Ending }
 import ./flooding { Centidegrees, Run, Settings }
+import ./opening { Hole, Opening }
 import ./ship { Ship }
 
 // The areas in square metres of the ducts that are being sized, which are given by their places
@@ -22,11 +23,25 @@ pub fn Sizing.all_at(self, area: F64) -> Sizing {
 }
 
 pub fn Sizing.fitted_to(self, take ship: Ship) -> Ship {
+  // Each of the ducts gets its area, and nothing else about the ship changes.
+  claim identical(result, Ship { ..old ship, openings: result.openings })
+  claim result.openings.size == (old ship).openings.size
+  claim every at, was in (old ship).openings {
+    identical(result.openings[at], @applied_to(at, was))
+  }
+
   for index, at in @ducts {
     if edit ship.openings[at].device is :hole(hole) { hole.area = @areas[index] }
   }
 
   ship
+}
+
+// The opening in place `at`, with the area that's given for it if there is one.
+spec fn Sizing.applied_to(self, at: Int, item: Opening) -> Opening {
+  index = @ducts.find_last_where(duct => duct == at) else return item
+  :hole(hole) = item.device else return item
+  Opening { ..item, device: :hole(Hole { ..hole, area: @areas[index] }) }
 }
 
 // The sizes to compare, from the smallest: no duct, the drawn size, and those that were asked for.
@@ -39,37 +54,61 @@ pub fn candidates(drawn: Sizing, asked: [F64]) -> List<Sizing> {
   sizings.sorted_by(sizing => sizing.areas.sum())
 }
 
-// What came of one run. Only `Trial.new` can make one.
+// What came of one size's run. Only `trials` gives them out.
 pub type Trial {
+  pub readonly sizing: Sizing,
   pub readonly worst_lean: Centidegrees,
   pub readonly worst_time: Duration,
   pub readonly final_lean: Centidegrees,
   pub readonly ending: Ending,
 }
 
-pub fn Trial.new(ship: Ship, run: Run) -> Trial {
-  // The worst lean is the greatest of the entire run, to either side, and it happened when it says.
-  claim every frame in run.frames { -result.worst_lean <= frame.heel <= result.worst_lean }
-  claim any frame in run.frames {
-    frame.heel.abs() == result.worst_lean and frame.time == result.worst_time
+// Whether a trial tells the truth about a run. Its worst lean is the greatest of the entire run, to
+// either side, and happened when it says.
+spec fn sums_up(trial: Trial, run: Run) -> Bool {
+  (every frame in run.frames { -trial.worst_lean <= frame.heel <= trial.worst_lean })
+    and (any frame in run.frames {
+      frame.heel.abs() == trial.worst_lean and frame.time == trial.worst_time
+    })
+    and trial.final_lean == run.frames[run.frames.size - 1].heel.abs()
+    and (trial.ending is :lost(_)) == (run.loss is not none)
+}
+
+fn Trial.new(ship: Ship, sizing: Sizing, settings: Settings) -> Trial {
+  claim if succeeds {
+    identical(result.sizing, sizing)
+      and flooding.flood(sizing.fitted_to(ship), settings) returns run
+      and sums_up(result, run)
   }
 
-  claim (result.ending is :lost(_)) == (run.loss is not none)
-
+  fitted = sizing.fitted_to(ship)
+  run = flooding.flood(fitted, settings)
   worst = run.frames[run.worst()]
   Trial {
+    sizing,
     worst_lean: worst.lean(),
     worst_time: worst.time,
     final_lean: run.last().lean(),
-    ending: ending.of(ship, run),
+    ending: ending.of(fitted, run),
   }
 }
 
 pub fn trials(ship: Ship, sizings: [Sizing], settings: Settings) -> List<Trial> {
-  cores.map(sizings, sizing => {
-    fitted = sizing.fitted_to(ship)
-    Trial(fitted, flooding.flood(fitted, settings))
-  })
+  claim if succeeds { result.size == sizings.size }
+  claim if succeeds {
+    every at, trial in result { identical(trial.sizing, sizings[at]) }
+  }
+
+  // Each trial sums up a run of this ship with its size, which lasted the whole time or lost her.
+  claim if succeeds {
+    every trial in result {
+      flooding.flood(trial.sizing.fitted_to(ship), settings) returns run
+        and sums_up(trial, run)
+        and (run.loss is not none or run.frames[run.frames.size - 1].time >= settings.until)
+    }
+  }
+
+  cores.map(sizings, sizing => Trial(ship, sizing, settings))
 }
 
 // The index of the trial with the least worst lean, of those in which the ship stayed afloat. A tie

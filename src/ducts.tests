@@ -2,7 +2,8 @@ import ./samples { barge }
 import ./ship_file
 
 fn trial(worst_lean: Centidegrees, final_lean: Centidegrees, end: Ending = :at_rest(0)) -> Trial {
-  Trial { worst_lean, worst_time: 1m, final_lean, ending: end }
+  sizing = Sizing { ducts: [], areas: [] }
+  Trial { sizing, worst_lean, worst_time: 1m, final_lean, ending: end }
 }
 
 test "ending up level doesn't make up for a worse lean on the way" {

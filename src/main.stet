@@ -58,6 +58,13 @@ fn chosen_ducts(ship: Ship, options: Options) -> List<Size> {
 }
 
 fn report(ship: Ship, options: Options) -> Text {
+  // The timeline and the comparison are of this ship, and both cover the whole of --until.
+  claim before ducts.trials(tried, _, used) {
+    identical(tried, ship) and used.until == options.until
+  }
+
+  claim before flooding.flood(_, used) { used.until == options.until }
+
   settings = Settings { until: options.until, refinement: options.refine }
   limit = flooding.centidegrees(options.limit.to_radians())
   drawn = Sizing.as_drawn(ship, chosen_ducts(ship, options))
@@ -74,9 +81,7 @@ fn report(ship: Ship, options: Options) -> Text {
   if drawn.ducts.is_empty() { return text }
 
   sizings = ducts.candidates(drawn, options.sizes.map(area => F64(area)))
-  text
-    + "\n"
-    + comparison.report(ship, drawn, sizings, ducts.trials(ship, sizings, settings), limit)
+  text + "\n" + comparison.report(ship, drawn, ducts.trials(ship, sizings, settings), limit)
 }
 
 fn complain(exit_code: u8, message: Str) -> u8 {

@@ -134,6 +134,19 @@ test "ducts are compared by their worst lean" with scenarios {
   })
 }
 
+test "a size's row agrees with its own timeline, even if the worst lean comes after hours"
+    with scenarios {
+  leak = samples.gash.replace("[48, 52]", "[48, 48.01]")
+  with_ship(barge_file(leak + samples.duct), () => {
+    output = run_command("ship.json --size 0.001 --show 0.001 --until 100h").stdout
+    expect output.starts_with("Barge, with \"cross\" at 0.001 m²\n")
+    expect has_line(output, "Worst lean: 8.68° stbd at 4:40:30.3, within the limit of 15.00°.")
+
+    // She takes two days to come level, so the usual 24 hours wouldn't give this row.
+    expect has_line(output, "0.001 8.68° 4:40:30.3 0.00° within the limit")
+  })
+}
+
 const second_duct = `{"name": "aft", "between": ["starboard", "port"], "ends": [[42, -6, 1], [42, 6, 1]], "area": 0.1}`
 
 test "the ducts are resized together, unless some are named" with scenarios {

@@ -6,6 +6,8 @@ import ./ship { Ship }
 import ./wording { clock, degrees }
 
 pub fn report(ship: Ship, drawn: Sizing, tried: [Trial], limit: Centidegrees) -> Text {
+  proved require ducts.is_in_order(tried)
+
   var rows: List<List<Text>> = [["area m²", "worst lean", "at", "final lean", "outcome"]]
   for trial in tried {
     label = if trial.sizing == drawn { "{areas(drawn)} (drawn)" } else { areas(trial.sizing) }
@@ -61,6 +63,14 @@ fn outcome(trial: Trial, limit: Centidegrees) -> Text {
 }
 
 fn advice(tried: [Trial], limit: Centidegrees) -> Text {
+  proved require ducts.is_in_order(tried)
+
+  // The only sizes that it names are those that `best` and `first_safe` chose.
+  claim before size(named) {
+    ducts.best(tried) is some(at) and identical(named, tried[at].sizing)
+      or ducts.first_safe(tried, limit) is some(safe_at) and identical(named, tried[safe_at].sizing)
+  }
+
   best = ducts.best(tried) else return "The ship is lost with every size that was tried.\n"
   var text =
     "Least worst lean: {degrees(tried[best].worst_lean)}, with {size(tried[best].sizing)}.\n"

@@ -22,6 +22,17 @@ pub fn Sizing.all_at(self, area: F64) -> Sizing {
   Sizing { ducts: @ducts, areas: @areas.map(_ => area) }
 }
 
+// One size is smaller than another if its ducts have less area in all.
+pub fn Sizing.total_area(self) -> F64 { @areas.sum() }
+
+spec fn is_smaller(one: Sizing, other: Sizing) -> Bool { one.total_area() < other.total_area() }
+
+pub spec fn is_ascending(sizings: [Sizing]) -> Bool {
+  every later, sizing in sizings {
+    every earlier in 0..later { not is_smaller(sizing, sizings[earlier]) }
+  }
+}
+
 pub fn Sizing.fitted_to(self, take ship: Ship) -> Ship {
   // Each of the ducts gets its area, and nothing else about the ship changes.
   claim identical(result, Ship { ..old ship, openings: result.openings })
@@ -44,14 +55,22 @@ spec fn Sizing.applied_to(self, at: Int, item: Opening) -> Opening {
   Opening { ..item, device: :hole(Hole { ..hole, area: @areas[index] }) }
 }
 
+pub type Area = F64 where 0.0 <= it <= 1e4, "must be from 0 to 10000 square metres"
+
 // The sizes to compare, from the smallest: no duct, the drawn size, and those that were asked for.
 // If none was, it adds some on each side of the drawn size.
-pub fn candidates(drawn: Sizing, asked: [F64]) -> List<Sizing> {
+pub fn candidates(drawn: Sizing, asked: [Area]) -> List<Sizing> {
+  claim is_ascending(result)
+  claim every sizing in result { sizing.ducts == drawn.ducts }
+  claim every area in asked {
+    any sizing in result { sizing == drawn.all_at(area) }
+  }
+
   factors: List<F64> = if asked.is_empty() { [0.0, 0.25, 0.5, 1.0, 2.0, 4.0] } else { [0.0, 1.0] }
   var sizings =
     factors.map(factor => Sizing { ..drawn, areas: drawn.areas.map(area => area * factor) })
   for area in asked { sizings.push_unique(drawn.all_at(area)) }
-  sizings.sorted_by(sizing => sizing.areas.sum())
+  sizings.sorted_by(sizing => sizing.total_area())
 }
 
 // What came of one size's run. Only `trials` gives them out.
@@ -111,9 +130,13 @@ pub fn trials(ship: Ship, sizings: [Sizing], settings: Settings) -> List<Trial> 
   cores.map(sizings, sizing => Trial(ship, sizing, settings))
 }
 
+pub spec fn is_in_order(tried: [Trial]) -> Bool { is_ascending(tried.map(trial => trial.sizing)) }
+
 // The index of the trial with the least worst lean, of those in which the ship stayed afloat. A tie
 // goes to the first, which is the smallest.
 pub fn best(tried: [Trial]) -> Size? {
+  proved require is_in_order(tried)
+
   claim (result is none) == every trial in tried { trial.ending is :lost(_) }
   claim if result is some(chosen) { chosen < tried.size and tried[chosen].ending is not :lost(_) }
   claim if result is some(chosen) {
@@ -121,6 +144,15 @@ pub fn best(tried: [Trial]) -> Size? {
       other.ending is :lost(_)
         or tried[chosen].worst_lean < other.worst_lean
         or (tried[chosen].worst_lean == other.worst_lean and chosen <= at)
+    }
+  }
+
+  // No smaller size keeps her afloat with as little lean.
+  claim if result is some(chosen) {
+    every other in tried {
+      if is_smaller(other.sizing, tried[chosen].sizing) {
+        other.ending is :lost(_) or other.worst_lean > tried[chosen].worst_lean
+      }
     }
   }
 
@@ -137,6 +169,8 @@ pub fn best(tried: [Trial]) -> Size? {
 // The index of the first trial in which the ship came to rest afloat and never leaned past the
 // limit.
 pub fn first_safe(tried: [Trial], limit: Centidegrees) -> Size? {
+  proved require is_in_order(tried)
+
   claim if result is some(chosen) {
     chosen < tried.size
       and tried[chosen].ending is :at_rest(_)
@@ -146,6 +180,15 @@ pub fn first_safe(tried: [Trial], limit: Centidegrees) -> Size? {
   claim every at, trial in tried {
     if trial.ending is :at_rest(_) and trial.worst_lean <= limit {
       result is some(chosen) and chosen <= at
+    }
+  }
+
+  // No smaller size would have done.
+  claim if result is some(chosen) {
+    every other in tried {
+      if is_smaller(other.sizing, tried[chosen].sizing) {
+        other.ending is not :at_rest(_) or other.worst_lean > limit
+      }
     }
   }
 

@@ -27,6 +27,12 @@ test "the sizes are in order, and always include no duct and the drawn one" {
     == [[0.0, 0.0], [1.0, 1.0], [1.0, 2.0], [5.0, 5.0]]
 }
 
+test "with several ducts, the smaller size is the one with less area in all" {
+  drawn = Sizing { ducts: [3, 4], areas: [0.1, 3.0] }
+  expect candidates(drawn, [2.0, 1.0]).map(sizing => copy sizing.areas)
+    == [[0.0, 0.0], [1.0, 1.0], [0.1, 3.0], [2.0, 2.0]]
+}
+
 test "every duct levels the barge in the end, but a wider one leans her less on the way" {
   ship = barge(samples.gash + samples.duct)
   tried = trials(ship, candidates(Sizing.as_drawn(ship, [1]), []), Settings {})

@@ -3,7 +3,7 @@ import cli
 import io
 import system
 import ./comparison
-import ./ducts { Sizing }
+import ./ducts { Area, Sizing }
 import ./flooding { Centidegrees, Problem, Refinement, Settings }
 import ./ship { Ship }
 import ./ship_file { Invalid }
@@ -31,7 +31,6 @@ Options is cli.Cli {
   refine as "--refine N"
 }
 
-type Area = F64 where 0.0 <= it <= 1e4, "must be from 0 to 10000 square metres"
 type Limit = F64 where 0.01 <= it <= 90.0, "must be from 0.01 to 90 degrees"
 type Until = Duration where 1s <= it <= 8760h, "must be from 1s to a year, which is 8760h"
 
@@ -80,7 +79,7 @@ fn report(ship: Ship, options: Options) -> Text {
   text += timeline.report(fitted, flooding.flood(fitted, settings), limit)
   if drawn.ducts.is_empty() { return text }
 
-  sizings = ducts.candidates(drawn, options.sizes.map(area => F64(area)))
+  sizings = ducts.candidates(drawn, options.sizes)
   text + "\n" + comparison.report(ship, drawn, ducts.trials(ship, sizings, settings), limit)
 }
 

@@ -9,6 +9,20 @@ pub type Ending = at_rest(since: Size) | unfinished | lost(Loss)
 pub fn of(ship: Ship, run: Run) -> Ending {
   claim (result is :lost(_)) == (run.loss is not none)
 
+  // She isn't called at rest while a pump is still to start or a door to close.
+  spec end = run.frames[run.frames.size - 1]
+  claim if result is :at_rest(_) {
+    every item in ship.openings {
+      item.opens_at < end.time and not (item.closes_at is some(time) and time >= end.time)
+    }
+  }
+
+  // From the frame that it names, her heel is within a hundredth of a degree of where it ends.
+  claim if result is :at_rest(since) {
+    since < run.frames.size
+      and every frame in run.frames[since..] { (frame.heel - end.heel).abs() <= 1 }
+  }
+
   if run.loss is some(loss) { return :lost(loss) }
   last = run.last()
   is_waiting = ship.openings.any(
@@ -16,7 +30,7 @@ pub fn of(ship: Ship, run: Run) -> Ending {
   )
   if is_waiting or is_drifting(run) { return :unfinished }
 
-  unsettled = run.frames.find_last_where(
+  unsettled = run.frames[..run.frames.size - 1].find_last_where(
     frame => (frame.heel - last.heel).abs() > 1
       or last.water.largest_fill_change(frame.water) > unseen_fill
   )

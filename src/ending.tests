@@ -20,6 +20,11 @@ test "a pump that has yet to start isn't taken for rest" {
   expect ending_at(barge(samples.pump), 1m) == :unfinished
 }
 
+test "a door that has yet to close isn't taken for rest" {
+  expect ending_at(barge(samples.door), 59s) == :unfinished
+  expect ending_at(barge(samples.door), 61s) == :at_rest(0)
+}
+
 test "a pump that keeps pace with a leak is at rest" {
   leak = samples.gash.replace("[48, 52]", "[48, 48.03]")
   expect ending_at(barge(leak + samples.pump.replace("hold", "starboard")), 24h) is :at_rest(_)

@@ -43,7 +43,42 @@ pub spec fn allows(item: Opening, amount: Int, start: Duration, end: Duration) -
 }
 
 // A device as it lies at one attitude of the ship, when only its heights matter.
-pub type Channel = hole(heights: Span, effective_area: F64) | pump(intake: F64, rate: Rate)
+pub type Channel = hole(Outline, effective_area: F64) | pump(intake: F64, rate: Rate)
+
+// A tilted rectangle comes to a point at its lowest and highest corners, and has its full width
+// only from `taper` metres above the one to as far below the other.
+pub data Outline { heights: Span, taper: F64 = 0.0 }
+
+// The share of its full width that a hole has at this height.
+fn Outline.width(self, height: F64) -> F64 {
+  if @taper == 0.0 { return 1.0 }
+  (min(height - @heights.low, @heights.high - height) / @taper).clamp(0.0, 1.0)
+}
+
+// The area of the part under a height, and of the whole, if its full width is 1.
+fn Outline.area_below(self, height: F64) -> F64 {
+  (below, above) = (height - @heights.low, @heights.high - height)
+  if below <= 0.0 { return 0.0 }
+  if above <= 0.0 { return @area() }
+  if below < @taper { return below * below / (2 * @taper) }
+  if above < @taper { return @area() - above * above / (2 * @taper) }
+  below - @taper / 2
+}
+
+fn Outline.area(self) -> F64 { @heights.length() - @taper }
+
+// Adds up `f` over the bands between two heights, in each of which the width changes steadily.
+fn Outline.sum_bands(self, from: F64, to: F64, f: fn(Span) -> F64) -> F64 {
+  var total = 0.0, low = max(from, @heights.low)
+  for corner in [@heights.low + @taper, @heights.high - @taper, @heights.high] {
+    high = min(corner, to)
+    if high <= low { continue }
+    total += f(Span { low, high })
+    low = high
+  }
+
+  total
+}
 
 // A level hatch or a pipe's end is given this height in metres, so that one formula serves them
 // all.
@@ -55,18 +90,24 @@ pub fn Device.channel(self, up: Point) -> Channel {
     :hole(hole) => {
       (a, b) = (hole.ends.0.heights(up), hole.ends.1.heights(up))
       low = max(a.low, b.low)
-      :hole(
-        Span { low, high: max(max(a.high, b.high), low + least_height) },
-        hole.area * hole.discharge,
-      )
+      heights = Span { low, high: max(max(a.high, b.high), low + least_height) }
+      taper = min(taper_of(hole.ends.0, up), taper_of(hole.ends.1, up))
+      :hole(Outline { heights, taper }, hole.area * hole.discharge)
     }
   }
+}
+
+// The height gained along the less steep edge of a flat patch, unless that's too little to matter.
+fn taper_of(patch: Cuboid, up: Point) -> F64 {
+  rises = (patch.size() * up).abs()
+  lesser = rises.x + rises.y + rises.z - rises.max_abs_component()
+  if lesser < least_height { 0.0 } else { lesser }
 }
 
 // The height that water has to pass before any flows.
 pub fn Channel.sill(self) -> F64 {
   match self {
-    :hole(heights, _) => heights.low
+    :hole(outline, _) => outline.heights.low
     :pump(intake, _) => intake
   }
 }
@@ -79,8 +120,8 @@ const suction_depth = 0.05
 pub fn Channel.flow(self, from_head: F64, to_head: F64) -> F64 {
   match self {
     :pump(intake, rate) => rate * ((from_head - intake) / suction_depth).clamp(0.0, 1.0)
-    :hole(heights, area) if from_head >= to_head => area * mean_speed(heights, from_head, to_head)
-    :hole(heights, area) => -area * mean_speed(heights, to_head, from_head)
+    :hole(outline, area) if from_head >= to_head => area * mean_speed(outline, from_head, to_head)
+    :hole(outline, area) => -area * mean_speed(outline, to_head, from_head)
   }
 }
 
@@ -91,8 +132,8 @@ pub fn Channel.slopes(self, from_head: F64, to_head: F64) -> (F64, F64) {
   match self {
     :pump(intake, rate) if 0.0 <= from_head - intake < suction_depth => (rate / suction_depth, 0.0)
     :pump(_, _) => (0.0, 0.0)
-    :hole(heights, area) => {
-      (upper, lower) = speed_slopes(heights, max(from_head, to_head), min(from_head, to_head))
+    :hole(outline, area) => {
+      (upper, lower) = speed_slopes(outline, max(from_head, to_head), min(from_head, to_head))
       if from_head >= to_head { (area * upper, area * lower) } else { (area * lower, area * upper) }
     }
   }
@@ -100,30 +141,46 @@ pub fn Channel.slopes(self, from_head: F64, to_head: F64) -> (F64, F64) {
 
 const gravity = 9.81
 
-// Torricelli's law, averaged over the height of a hole. The part below the lower head is driven by
+// Torricelli's law, averaged over the area of a hole. The part below the lower head is driven by
 // the difference of the heads, the part between them spills as a weir does, and the rest is dry.
-fn mean_speed(hole: Span, upper: F64, lower: F64) -> F64 {
-  drowned_to = lower.clamp(hole.low, hole.high)
-  wet_to = upper.clamp(hole.low, hole.high)
-  var total = (drowned_to - hole.low) * eased_root(upper - lower)
-  if wet_to > drowned_to {
-    total += eased_root_integral(upper - drowned_to) - eased_root_integral(upper - wet_to)
-  }
-
-  (2 * gravity).sqrt() * total / hole.length()
+fn mean_speed(hole: Outline, upper: F64, lower: F64) -> F64 {
+  if upper <= hole.heights.low { return 0.0 }
+  drowned = hole.area_below(lower) * eased_root(upper - lower)
+  spilling = hole.sum_bands(lower, upper, band => spill(hole, band, upper))
+  (2 * gravity).sqrt() * (drowned + spilling) / hole.area()
 }
 
-fn speed_slopes(hole: Span, upper: F64, lower: F64) -> (F64, F64) {
-  drowned_to = lower.clamp(hole.low, hole.high)
-  wet_to = upper.clamp(hole.low, hole.high)
-  drowned = (drowned_to - hole.low) * eased_root_slope(upper - lower)
-  spilling = if wet_to > drowned_to {
-    eased_root(upper - drowned_to) - eased_root(upper - wet_to)
-  } else {
-    0.0
+// Three-point Gauss quadrature on an interval of length 1: each sample's place and weight.
+const gauss: [(F64, F64); 3] = [
+  (0.5 - 0.15.sqrt(), 5.0 / 18),
+  (0.5, 8.0 / 18),
+  (0.5 + 0.15.sqrt(), 5.0 / 18),
+]
+
+// The integral over a band of its width times the root of its depth. It's a quartic in that root,
+// so three samples are exact. A closed formula would lose most of its digits on a thin band.
+fn spill(hole: Outline, band: Span, surface: F64) -> F64 {
+  (top, bottom) = ((surface - band.high + easing).sqrt(), (surface - band.low + easing).sqrt())
+  var total = 0.0
+  for (place, weight) in gauss {
+    root = top + (bottom - top) * place
+    depth = root * root - easing
+    total += weight * hole.width(surface - depth) * 2 * depth
   }
 
-  scale = (2 * gravity).sqrt() / hole.length()
+  total * (bottom - top)
+}
+
+fn speed_slopes(hole: Outline, upper: F64, lower: F64) -> (F64, F64) {
+  drowned = hole.area_below(lower) * eased_root_slope(upper - lower)
+  spilling = hole.sum_bands(lower, upper, band => {
+    (deep, shallow) = (upper - band.low, upper - band.high)
+    (bottom, top) = (hole.width(band.low), hole.width(band.high))
+    mean_root = (eased_root_integral(deep) - eased_root_integral(shallow)) / band.length()
+    bottom * eased_root(deep) - top * eased_root(shallow) + (top - bottom) * mean_root
+  })
+
+  scale = (2 * gravity).sqrt() / hole.area()
   (scale * (drowned + spilling), scale * drowned)
 }
 

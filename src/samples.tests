@@ -72,7 +72,15 @@ pub type Cell = Int where 0 <= it < 18
 pub type Tenths = Int where 0 <= it <= 10
 
 // An opening in a cell. `reach` is how far up its wall it is, and its area is 10 ^ (scale / 2 - 3).
-pub data Fitting { kind: Kind, cell: Cell, other: Cell, reach: Tenths, scale: Tenths }
+// A breach with some `breadth` comes to a point as the ship leans.
+pub data Fitting {
+  kind: Kind,
+  cell: Cell,
+  other: Cell,
+  reach: Tenths,
+  scale: Tenths,
+  breadth: Tenths = 0,
+}
 
 fn cell_box(at: Int) -> Cuboid {
   low = point(F64(at / 3 % 3) * 20, F64(at % 3) * 6 - 9, if at < 9 { 0.0 } else { 2.0 })
@@ -85,9 +93,10 @@ fn Fitting.opening(self) -> Opening {
   (here, there) = (Side.compartment(@cell), Side.compartment(other))
   area = 10.0.pow(F64(@scale) / 2 - 3)
   tall = Cuboid { low: own.low, high: point(own.low.x, own.low.y, cell_box(@cell).high.z) }
+  patch = Cuboid { ..tall, high: tall.high + point(0.0, F64(@breadth) * 0.4, 0.0) }
   mouth = Cuboid.at(point(own.low.x, 9.0.copysign(own.low.y), 5.0 + F64(@reach) / 2))
   (link, ends) = match @kind {
-    :breach => (Link { from: :sea, to: here }, (tall, tall))
+    :breach => (Link { from: :sea, to: here }, (patch, patch))
     :door => (Link { from: here, to: there }, (tall, theirs))
     :vent => (Link { from: :sea, to: here }, (mouth, own))
     :duct => (Link { from: here, to: there }, (own, theirs))

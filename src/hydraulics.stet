@@ -155,9 +155,10 @@ fn Network.surplus(self, heads: [F64], at: Size, head: F64) -> F64 {
 }
 
 // Nearly every step takes fewer rounds than this. Later ones are damped more and more, because
-// Newton's method can go round in a cycle.
+// Newton's method can go round in a cycle. By the time that breaks it, what's left can take
+// hundreds.
 const undamped_rounds = 15
-const max_rounds = 300
+const max_rounds = 2000
 
 // Adjusting one tank at a time always helps, but crawls where a wide opening ties two heads
 // together. Newton's method is quick there, but is misled by sills and full tanks. So they take

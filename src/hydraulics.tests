@@ -112,3 +112,22 @@ test "a step on which plain Newton's method goes round in a cycle is solved" {
   position = Position { attitude: Attitude { heel: 0.06, trim: 0.01 }, sea_level: 6.0 }
   expect amounts(ship, water, position, 0s, 6561ms) is not none
 }
+
+test "a step whose cycle is broken late, and so is heavily damped, is still solved" {
+  ship = honeycomb([
+    Fitting { kind: :duct, cell: 6, other: 6, reach: 5, scale: 3 },
+    Fitting { kind: :door, cell: 1, other: 6, reach: 6, scale: 4 },
+    Fitting { kind: :duct, cell: 6, other: 1, reach: 10, scale: 8 },
+    Fitting { kind: :vent, cell: 7, other: 0, reach: 0, scale: 6 },
+    Fitting { kind: :vent, cell: 8, other: 0, reach: 0, scale: 9 },
+    Fitting { kind: :duct, cell: 0, other: 2, reach: 0, scale: 3 },
+    Fitting { kind: :door, cell: 0, other: 0, reach: 0, scale: 8 },
+    Fitting { kind: :door, cell: 8, other: 2, reach: 0, scale: 7 },
+    Fitting { kind: :vent, cell: 1, other: 0, reach: 2, scale: 6 },
+  ])
+
+  var water = List.filled(18, Size(0))
+  (water[0], water[1], water[6]) = (162_000_000, 90_000_000, 18_000_000)
+  position = Position { attitude: Attitude { heel: 0.17, trim: 0.01 }, sea_level: 6.0 }
+  expect amounts(ship, water, position, 0s, 59049ms) is not none
+}

@@ -1,0 +1,113 @@
+// Follows ships through the program and through the model in reference.tests, side by side.
+import ./flooding { Frame, Run, Settings, flood }
+import ./reference { Model }
+import ./samples
+import ./ship { Ship, cubic_metres }
+import ./ship_file
+
+// A quantity at a moment, which may fall between two frames.
+fn between_frames(run: Run, seconds: F64, quantity: fn(Frame) -> F64) -> F64 {
+  next = run.frames.partition_point(frame => frame.time.float_seconds() < seconds - 1e-6)
+  (a, b) = (run.frames[next - 1], run.frames[next])
+  share = (seconds - a.time.float_seconds()) / (b.time - a.time).float_seconds()
+  quantity(a) + (quantity(b) - quantity(a)) * share
+}
+
+// Each compartment's first opening, and the second at which it admitted water.
+fn first_floods(ship: Ship, run: Run) -> List<(Text, F64)?> {
+  List.filled_by(ship.compartments.size, at => {
+    frame = try run.frames.first_where(frame => frame.water.accounts[at].first_opening is not none)
+    opening = try frame.water.accounts[at].first_opening
+    (copy ship.openings[opening].name, frame.time.float_seconds())
+  })
+}
+
+fn expect_same_floods(ship: Ship, run: Run, model: Model) {
+  for at, found in first_floods(ship, run) {
+    expect found?.0 == model.first[at]?.0
+    if found is some((_, time)) and model.first[at] is some((_, expected)) {
+      expect time.is_near(expected, 1.0)
+    }
+  }
+}
+
+fn expect_same_state(run: Run, model: Model, degrees: F64, cubic: F64) {
+  heel = between_frames(run, model.time, frame => frame.position.attitude.heel)
+  trim = between_frames(run, model.time, frame => frame.position.attitude.trim)
+  expect heel.to_degrees().is_near(model.heel(), degrees)
+  expect trim.to_degrees().is_near(model.trim(), degrees / 4)
+  for at, held in model.water {
+    expect between_frames(run, model.time, frame => cubic_metres(frame.water.accounts[at].held))
+      .is_near(held, cubic)
+  }
+}
+
+const tick = 50ms
+
+// Expects the program to agree with the model throughout, and more closely with shorter steps, so
+// that a small mistake in the physics can't hide behind the steps' error. Returns the first opening
+// of each compartment.
+fn follow(file: Str, until: Duration) -> List<Text> {
+  ship = ship_file.parse(file)
+  (usual, fine) = (flood(ship, Settings { until }), flood(ship, Settings { until, refinement: 8 }))
+  var model = Model(file), worst = 0.0
+  for _ in 0..until / tick {
+    model.step(tick.float_seconds())
+    worst = max(worst, model.heel().abs())
+    expect not model.is_lost
+    expect_same_state(usual, model, degrees: 0.1, cubic: 1.5)
+    expect_same_state(fine, model, degrees: 0.025, cubic: 0.5)
+  }
+
+  expect (F64(usual.frames[usual.worst()].lean()) / 100).is_near(worst, 0.1)
+  expect_same_floods(ship, usual, model)
+  first_floods(ship, usual).map(first => copy first?.0 else "dry")
+}
+
+fn ferry(duct_area: F64) -> Text {
+  samples.ferry_file.replace(`"area": 0.5`, "\"area\": {duct_area}")
+}
+
+test "the ferry follows the model as her door closes and her pump starts" {
+  expect follow(samples.ferry_file, 4m) == ["collision", "cross duct", "wing access", "dry", "dry"]
+}
+
+test "with a narrow duct, the lean puts a vent of the car deck under" {
+  expect follow(ferry(0.05), 4m)
+    == ["collision", "cross duct", "wing access", "dry", "car deck starboard"]
+}
+
+test "with wide vents too, the ferry capsizes when the model has no balance left" {
+  file = ferry(0.05).replace(`"area": 0.4`, `"area": 4`)
+  ship = ship_file.parse(file)
+  run = flood(ship, Settings {})
+  var model = Model(file)
+  while not model.is_lost and model.time < 600.0 { model.step(tick.float_seconds()) }
+  expect model.is_lost and run.loss == some(:capsizes)
+  expect run.last().time.float_seconds().is_near(model.time, model.time / 50)
+  expect_same_floods(ship, run, model)
+}
+
+// Holed in a bottom tank on her port bow, which fills and forces water up a hatch into the hold.
+// She then goes down by the head, and two openings race to flood the forepeak.
+const coaster = `
+  {"name": "Coaster", "sea_density": 1.01, "hull": [{"x": [0, 60], "y": [-6, 6], "z": [0, 7]}],
+   "weights": [{"name": "all", "tonnes": 2400, "at": [30, 0, 3.8]}],
+   "compartments": [
+     {"name": "tank", "boxes": [{"x": [44, 56], "y": [0, 6], "z": [0, 1.2]}]},
+     {"name": "hold", "permeability": 0.7, "boxes": [{"x": [44, 56], "y": [-6, 6], "z": [1.2, 7]}]},
+     {"name": "forepeak", "boxes": [{"x": [56, 60], "y": [-6, 6], "z": [0, 7]}]},
+     {"name": "cabin", "boxes": [{"x": [38, 44], "y": [0, 6], "z": [3, 7]}, {"x": [34, 38], "y": [3, 6], "z": [3, 7]}]}],
+   "breaches": [{"name": "rock", "into": "tank", "hole": {"x": [50, 52], "y": [3, 3.5], "z": [0, 0]}}],
+   "doors": [
+     {"name": "hatch", "between": ["hold", "tank"], "discharge": 0.7, "hole": {"x": [45, 46], "y": [1, 2], "z": [1.2, 1.2]}},
+     {"name": "peak door", "between": ["hold", "forepeak"], "hole": {"x": [56, 56], "y": [1, 1.8], "z": [3.5, 5.3]}},
+     {"name": "pilot door", "between": ["cabin", "sea"], "closes_at": 150, "hole": {"x": [40, 41], "y": [6, 6], "z": [4.3, 6.3]}}],
+   "vents": [{"name": "hawse pipe", "into": "forepeak", "mouth": [59, 6, MOUTH], "area": 0.1, "discharge": 0.5}],
+   "pumps": [{"name": "bilge", "drains": "cabin", "intake": [43, 5, 3], "m3_per_hour": 900, "starts_at": 160}]}
+  `
+
+test "the coaster follows the model through a full tank, and names the winner of the race" {
+  (mouth, winner) = each(("4.6", "hawse pipe"), ("5.6", "peak door"))
+  expect follow(coaster.replace("MOUTH", mouth), 5m) == ["rock", "hatch", winner, "pilot door"]
+}

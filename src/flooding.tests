@@ -1,4 +1,5 @@
-import ./geometry { point }
+import ./geometry { Span, point }
+import ./ledger { Link, Side }
 import ./samples { Fitting, Tenths, barge, honeycomb }
 import ./ship { cubic_metres }
 import ./ship_file
@@ -112,7 +113,34 @@ fn energy(ship: Ship, water: Ledger, attitude: Attitude) -> F64 {
   (weight.moment - ship.hull.below(up, ship.hull.level_of(up, weight.volume)).moment).dot(up)
 }
 
-test "any ship's run ends, and she is in stable balance throughout" (
+// The height of the water on one side of an opening, if it held `extra` millilitres more. A full
+// compartment's head may be anything above its top.
+fn head_on(ship: Ship, side: Side, water: Ledger, position: Position, extra: Int) -> Span {
+  :compartment(at) = side else return Span { low: position.sea_level, high: position.sea_level }
+  (cell, held) = (ship.compartments[at], water.accounts[at].held + extra)
+  level = cell.space.level_of(position.attitude.up(), cubic_metres(held) / cell.permeability)
+  Span { low: level, high: if held >= cell.capacity { F64.infinity() } else { level } }
+}
+
+// Expects whatever went through a hole in one step to have come from over its sill, and to have
+// left the side that it came from no lower than the other. Each flow is rounded to a millilitre.
+fn expect_downhill(ship: Ship, before: Frame, after: Frame) {
+  for at, item in ship.openings {
+    moved = after.water.meters[at].total - before.water.meters[at].total
+    :hole(hole) = item.device else continue
+    if moved == 0 { continue }
+    Link { from, to } = item.link
+    (source, destination) = if moved > 0 { (from, to) } else { (to, from) }
+    rounding = ship.openings.size
+    upper = head_on(ship, source, after.water, before.position, rounding).high
+    expect upper >= head_on(ship, destination, after.water, before.position, -rounding).low
+    for end in [hole.ends.0, hole.ends.1] {
+      expect upper >= end.heights(before.position.attitude.up()).low
+    }
+  }
+}
+
+test "any ship's run ends, her water runs downhill, and she is in stable balance throughout" (
   fittings: [Fitting; 12],
   top_heaviness: Tenths,
 ) {
@@ -120,6 +148,7 @@ test "any ship's run ends, and she is in stable balance throughout" (
   ship = honeycomb(fittings, 5.0 + F64(top_heaviness) * 0.3)
   run = flood(ship, Settings { until: 10m })
   expect run.loss is not none or run.last().time == 10m
+  for at in 1..run.frames.size { expect_downhill(ship, run.frames[at - 1], run.frames[at]) }
 
   for at in 0..run.frames.size by 25 {
     Frame { position, water, .. } = run.frames[at]
@@ -128,8 +157,11 @@ test "any ship's run ends, and she is in stable balance throughout" (
     expect displaced.is_near(5400.0 + cubic_metres(water.held().sum()), 1e-6)
 
     least = energy(ship, water, position.attitude)
-    for (roll, pitch) in [(1e-4, 0.0), (-1e-4, 0.0), (0.0, 1e-4), (0.0, -1e-4)] {
-      expect energy(ship, water, Attitude { heel: heel + roll, trim: trim + pitch }) > least - 1e-7
+    for roll in [-1e-4, 0.0, 1e-4] {
+      for pitch in [-1e-4, 0.0, 1e-4] {
+        expect energy(ship, water, Attitude { heel: heel + roll, trim: trim + pitch })
+          > least - 1e-7
+      }
     }
   }
 }

@@ -88,26 +88,8 @@ test "with wide vents too, the ferry capsizes when the model has no balance left
   expect_same_floods(ship, run, model)
 }
 
-// Holed in a bottom tank on her port bow, which fills and forces water up a hatch into the hold.
-// She then goes down by the head, and two openings race to flood the forepeak.
-const coaster = `
-  {"name": "Coaster", "sea_density": 1.01, "hull": [{"x": [0, 60], "y": [-6, 6], "z": [0, 7]}],
-   "weights": [{"name": "all", "tonnes": 2400, "at": [30, 0, 3.8]}],
-   "compartments": [
-     {"name": "tank", "boxes": [{"x": [44, 56], "y": [0, 6], "z": [0, 1.2]}]},
-     {"name": "hold", "permeability": 0.7, "boxes": [{"x": [44, 56], "y": [-6, 6], "z": [1.2, 7]}]},
-     {"name": "forepeak", "boxes": [{"x": [56, 60], "y": [-6, 6], "z": [0, 7]}]},
-     {"name": "cabin", "boxes": [{"x": [38, 44], "y": [0, 6], "z": [3, 7]}, {"x": [34, 38], "y": [3, 6], "z": [3, 7]}]}],
-   "breaches": [{"name": "rock", "into": "tank", "hole": {"x": [50, 52], "y": [3, 3.5], "z": [0, 0]}}],
-   "doors": [
-     {"name": "hatch", "between": ["hold", "tank"], "discharge": 0.7, "hole": {"x": [45, 46], "y": [1, 2], "z": [1.2, 1.2]}},
-     {"name": "peak door", "between": ["hold", "forepeak"], "hole": {"x": [56, 56], "y": [1, 1.8], "z": [3.5, 5.3]}},
-     {"name": "pilot door", "between": ["cabin", "sea"], "closes_at": 150, "hole": {"x": [40, 41], "y": [6, 6], "z": [4.3, 6.3]}}],
-   "vents": [{"name": "hawse pipe", "into": "forepeak", "mouth": [59, 6, MOUTH], "area": 0.1, "discharge": 0.5}],
-   "pumps": [{"name": "bilge", "drains": "cabin", "intake": [43, 5, 3], "m3_per_hour": 900, "starts_at": 160}]}
-  `
-
 test "the coaster follows the model through a full tank, and names the winner of the race" {
   (mouth, winner) = each(("4.6", "hawse pipe"), ("5.6", "peak door"))
-  expect follow(coaster.replace("MOUTH", mouth), 5m) == ["rock", "hatch", winner, "pilot door"]
+  expect follow(samples.coaster_file.replace("5.6]", "{mouth}]"), 5m)
+    == ["rock", "hatch", winner, "pilot door"]
 }

@@ -54,6 +54,9 @@ fn size(sizing: Sizing) -> Text {
 }
 
 fn outcome(trial: Trial, limit: Centidegrees) -> Text {
+  claim (result == "within the limit")
+    == (trial.ending is :at_rest(_) and trial.worst_lean <= limit)
+
   is_over = trial.worst_lean > limit
   match trial.ending {
     :lost(loss) => "she {wording.loss(loss)}"

@@ -26,3 +26,9 @@ test "a low tank fills" {
     samples.barge_file(samples.gash).replace(`[-10, -6], "z": [0, 12]`, `[-10, -6], "z": [0, 2]`)
   expect in_order(ship_file.parse(file), 1500) == [:goes_under(0), :floods(0, 0), :fills(0)]
 }
+
+test "a shut door in the ship's side isn't said to be under water" {
+  side_door = samples.door.replace(`"hold", "starboard"`, `"starboard", "sea"`).replace("-6", "-10")
+  expect in_order(barge(side_door), 1500) == [:goes_under(0), :floods(0, 0), :closes(0)]
+  expect in_order(barge(side_door.replace("60", "0")), 1500) == []
+}

@@ -184,3 +184,69 @@ test "no size is advised if each loses the ship, or called safe if the run was c
     )
   })
 }
+
+// agreement.tests checks this run against a model, and this checks that it's printed as it was.
+test "the report of a ship that leans to port names each event and each first opening"
+    with scenarios {
+  with_ship(samples.coaster_file, () => {
+    output = run_command("ship.json --limit 8").stdout
+    for line in [
+      `0:00:18.8 3.90° port 0.46° fwd 3.41 85.5 ####### hold floods through door "hatch"`,
+      `0:00:52.2 5.29° port 0.99° fwd 3.54 182.7 ########## door "pilot door" is under water`,
+      "0:02:21.2 8.01° port 2.12° fwd 3.82 402.2 ##############! lean is over the limit of 8.00°",
+      `0:02:30.0 8.95° port 2.26° fwd 3.85 431.7 ##############!! door "pilot door" closes`,
+      `0:02:40.0 8.93° port 2.40° fwd 3.88 451.2 ##############!! pump "bilge" starts`,
+      "0:03:06.1 7.99° port 2.75° fwd 3.95 497.1 ############### lean is back within the limit",
+      "0:07:19.5 5.11° port 6.47° fwd 4.71 970.2 ########## forepeak is full",
+      `tank 86.4 86.4 86.4 0:00:00.0 breach "rock"`,
+      `hold 584.6 572.3 572.3 0:00:18.8 door "hatch"`,
+      `forepeak 336.0 336.0 336.0 0:01:35.5 door "peak door"`,
+      `cabin 192.0 44.1 0.1 0:00:52.7 door "pilot door"`,
+      "Worst lean: 8.98° port at 0:02:33.9, OVER the limit of 8.00°.",
+    ] {
+      expect has_line(output, line)
+    }
+  })
+}
+
+test "a lean equal to the limit is within it everywhere in the report" with scenarios {
+  with_ship(samples.ferry_file, () => {
+    equal = run_command("ship.json --size 0.5 --limit 15.1").stdout
+    expect has_line(equal, "Smallest that stays within 15.10°: 0.5 m².")
+    expect not equal.contains("OVER") and not equal.contains("over the limit")
+
+    over = run_command("ship.json --size 0.5 --limit 15.09").stdout
+    expect has_line(over, "0.5 (drawn) 15.10° 0:00:24.3 0.00° OVER the limit")
+    expect over.contains("lean is over the limit of 15.09°")
+  })
+}
+
+test "a size that loses the ship says so, or that she isn't at rest if the run ends first"
+    with scenarios {
+  with_ship(samples.ferry_file, () => {
+    whole = run_command("ship.json --size 1 --show 0").stdout
+    expect has_line(whole, "no duct lost - - she capsizes")
+    expect has_line(
+      whole,
+      "The ship is lost: she capsizes at 0:50:02.6. Her worst lean until then is 43.58°.",
+    )
+
+    short = run_command("ship.json --size 1 --until 1m").stdout
+    expect has_line(short, "no duct 17.29° 0:01:00.0 17.29° OVER the limit, and not yet at rest")
+    expect has_line(short, "1 13.84° 0:00:21.8 10.42° not yet at rest")
+  })
+}
+
+test "--refine shortens the steps of the timeline and of the comparison" with scenarios {
+  with_ship(samples.ferry_file, () => {
+    output = run_command("ship.json --size 0.5 --until 30s --refine 8").stdout
+    expect has_line(output, "Worst lean: 15.11° stbd at 0:00:23.9, OVER the limit of 15.00°.")
+    expect output.lines().any(line => line.starts_with("0.5 (drawn)") and line.contains("15.11°"))
+  })
+}
+
+test "a ship that goes down by one end is told from one that sinks" with scenarios {
+  with_ship(samples.coaster_file.replace("2400", "4000").replace("3.8]", "3]"), () => {
+    expect run_command("ship.json").stdout.contains("SHIP LOST: she goes down by one end")
+  })
+}

@@ -114,10 +114,16 @@ fn compartments(ship: Ship, run: Run) -> Text {
   unicode.format_table(rows, [:left, :right, :right, :right, :right])
 }
 
+fn judgement(run: Run, limit: Centidegrees) -> Str {
+  // A run is called within the limit exactly if she never passed it, to either side.
+  claim (result == "within") == every frame in run.frames { -limit <= frame.heel <= limit }
+
+  if run.frames[run.worst()].lean() > limit { "OVER" } else { "within" }
+}
+
 fn summary(run: Run, end: Ending, limit: Centidegrees) -> Text {
   (worst, last) = (run.frames[run.worst()], run.last())
-  judgement = if worst.lean() > limit { "OVER" } else { "within" }
-  worst_line = "Worst lean: {heel(worst.heel)} at {clock(worst.time)}, {judgement} the limit of {degrees(limit)}.\n"
+  worst_line = "Worst lean: {heel(worst.heel)} at {clock(worst.time)}, {judgement(run, limit)} the limit of {degrees(limit)}.\n"
   match end {
     :at_rest(since) =>
       worst_line + "Final lean: {heel(last.heel)}, at rest from {clock(run.frames[since].time)}.\n"

@@ -40,6 +40,23 @@ test "boxes have to fit together" {
   expect refusal_with(`"port"`, `"sea"`) == `compartment "sea" has the name that stands for the sea`
 }
 
+// The barge, with a second box in her port tank.
+fn with_second_box(box: Str) -> Text {
+  first = `"y": [6, 10], "z": [0, 12]}`
+  barge_file().replace(first, "{first}, {box}")
+}
+
+test "every box of a compartment counts toward its volume, and has to fit" {
+  ship = parse(with_second_box(`{"x": [60, 65], "y": [0, 10], "z": [0, 2]}`))
+  expect ship.compartments[2].capacity == 1_060_000_000
+  expect refusal(with_second_box(`{"x": [60, 65], "y": [0, 11], "z": [0, 2]}`))
+    == `compartment "port" sticks out of the hull`
+  expect refusal(with_second_box(`{"x": [59, 65], "y": [0, 6], "z": [0, 2]}`))
+    == `compartment "port" overlaps "hold"`
+  expect refusal(with_second_box(`{"x": [59, 65], "y": [6, 10], "z": [0, 2]}`))
+    == `boxes[0] and boxes[1] of compartment "port" overlap`
+}
+
 const fittings = samples.gash + samples.door + samples.vent + samples.duct + samples.pump
 
 fn refusal_of_fittings(was: Str, now: Str) -> Text {
@@ -63,6 +80,15 @@ test "each kind of opening is read with its sides, its size and its times" {
   expect openings[4].is_open(120s) and not openings[4].is_open(119s)
 }
 
+test "each kind of hole has the discharge coefficient that it's given, or else 0.6" {
+  holes = samples.gash + samples.door + samples.vent + samples.duct
+  (members, expected) =
+    each((holes, 0.6), (holes.replace(`"name"`, `"discharge": 0.25, "name"`), 0.25))
+  for item in barge(members).openings {
+    expect item.device is :hole(hole) and hole.discharge == expected
+  }
+}
+
 test "an opening has to be where it says that it leads" {
   expect refusal_of_fittings("[-10, -10]", "[10, 10]")
     == `breach "gash" isn't within the walls of "starboard"`
@@ -70,6 +96,8 @@ test "an opening has to be where it says that it leads" {
     == `door "hold door" isn't within the walls of "starboard"`
   expect refusal_of_fittings("[50, 6, 0.5]", "[50, 5, 0.5]")
     == `duct "cross" isn't within the walls of "port"`
+  expect refusal_of_fittings("[50, -6, 0.5]", "[50, -5, 0.5]")
+    == `duct "cross" isn't within the walls of "starboard"`
   expect refusal_of_fittings("[50, -6, 0]", "[50, -6, -1]")
     == `pump "bilge" isn't within the walls of "hold"`
   expect refusal_of_fittings("[50, -10, 6.5]", "[50, -9, 6.5]")

@@ -60,3 +60,20 @@ test "a ship with no balance is lost" {
   expect dry_barge(point(0.0, -1.0, 11.0)).balance(Attitude {}) fails :capsizes
   expect dry_barge(point(40.0, 0.0, 4.0), 20_000.0).balance(Attitude {}) fails :plunges
 }
+
+// Hangs the barge's weight far below her centre of buoyancy at this attitude, like a pendulum's.
+fn hung_at(attitude: Attitude) -> Load {
+  up = attitude.up()
+  dry_barge(barge.below(up, barge.level_of(up, 10_000.0)).centre() - up * 1000)
+}
+
+test "she is lost only if her balance is past 90 degrees of heel or 60 of trim" {
+  degree = each(1.0, -1.0).to_radians()
+  heeled = hung_at(Attitude { heel: 89 * degree }).balance(Attitude {})
+  expect heeled.attitude.heel.is_near(89 * degree, 1e-8)
+  expect hung_at(Attitude { heel: 91 * degree }).balance(Attitude {}) fails :capsizes
+
+  trimmed = hung_at(Attitude { trim: 59 * degree }).balance(Attitude {})
+  expect trimmed.attitude.trim.is_near(59 * degree, 1e-8)
+  expect hung_at(Attitude { trim: 61 * degree }).balance(Attitude {}) fails :plunges
+}

@@ -16,6 +16,22 @@ test "a slow leak isn't taken for rest, however short the run" {
     == :unfinished
 }
 
+test "she is at rest only if another day would change no compartment by a thousandth" {
+  // These leaks admit 1.3 and 0.6 m³ a day to a tank of 960.
+  expect ending_at(barge(samples.gash.replace("[48, 52]", "[48, 48.000003]")), 2h) == :unfinished
+  expect ending_at(barge(samples.gash.replace("[48, 52]", "[48, 48.0000015]")), 2h) is :at_rest(_)
+}
+
+test "a compartment that is still being pumped out isn't at rest" {
+  side_door = samples.door
+    .replace(`"starboard"`, `"sea"`)
+    .replace(`"hold"`, `"starboard"`)
+    .replace("-6", "-10")
+  ship = barge(side_door + samples.pump.replace("hold", "starboard"))
+  expect ending_at(ship, 10m) == :unfinished
+  expect ending_at(ship, 24h) is :at_rest(_)
+}
+
 test "a pump that has yet to start isn't taken for rest" {
   expect ending_at(barge(samples.pump), 1m) == :unfinished
 }

@@ -38,6 +38,11 @@ test "of two openings that admit water in the same step, the larger flow is name
   var ledger = two_tanks()
   ledger.pass_all([9, -2, 3])
   expect ledger.accounts[1].first_opening == 2
+
+  // That's so even if the larger one runs against its opening's direction.
+  ledger = two_tanks()
+  ledger.pass_all([9, -3, 2])
+  expect ledger.accounts[1].first_opening == 1
 }
 
 test "the compartments hold what the sea gave, whatever is proposed" (steps: [[i8; 3]]) {

@@ -45,6 +45,7 @@ test "a pipe's sill is whichever end is higher as the ship leans" {
 test "a pump lifts against any head, while its intake is covered" {
   pump = Channel.pump(1.0, 0.2)
   expect pump.flow(1.5, 9.0) == 0.2
+  expect pump.flow(1.025, 9.0).is_near(0.1, 1e-12)
   expect pump.flow(1.0, each(9.0, -9.0)) == 0.0
 }
 

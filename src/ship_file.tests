@@ -15,6 +15,18 @@ test "a ship is read with her capacities, and floats at her draft" {
   expect ship.draft(ship.float([0, 1_000_000_000, 0], Attitude {})).is_near(5.5, 1e-9)
 }
 
+test "the draft is taken at the middle of the hull, wherever the origin is" {
+  ship = parse(`
+    {"name": "Raft", "hull": [{"x": [10, 30], "y": [5, 15], "z": [2, 8]}], "compartments": [],
+     "weights": [{"name": "all", "tonnes": 615, "at": [20.5, 10.2, 3]}]}
+    `)
+
+  position = ship.float([], Attitude {})
+  expect position.attitude.heel < -0.01 and position.attitude.trim > 0.01
+  upright_share = position.attitude.up().z
+  expect ship.draft(position).is_near(3.0 * upright_share, 1e-9)
+}
+
 test "numbers and names are checked" {
   expect refusal_with("10250", "-1") == `"weights[0].tonnes": must be from a gram to 1e10 tonnes`
   expect refusal_with("0.9", "1.1")

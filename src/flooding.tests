@@ -50,6 +50,13 @@ test "a vent admits water only once the lean has put it under" {
   expect under > 0 and run.frames.find_where(frame => frame.water.held()[1] > 0) == under + 1
 }
 
+test "a vent doesn't lift the sea into a compartment that is above it" {
+  file = samples.barge_file(samples.vent.replace("6.5", "4"))
+    .replace(`[-6, 6], "z": [0, 12]`, `[-6, 6], "z": [6, 12]`)
+  run = flood(ship_file.parse(file), Settings { until: 1m })
+  expect run.last().water.accounts[1].first_opening is none
+}
+
 test "a door stops the water as it closes, and a pump takes it out from when it starts" {
   run = flood(barge(samples.gash + samples.door + samples.pump), Settings { until: 2h })
   [closing, starting] =

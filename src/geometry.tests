@@ -110,3 +110,9 @@ test "boxes that only touch don't overlap, and together cover what neither does 
   expect Solid { boxes: [left, right] }.covers(on_grid([0, 1, 1], [2, 2, 2]))
   expect not Solid { boxes: [left, right] }.covers(on_grid([0, 1, 1], [2, 2, 3]))
 }
+
+test "a patch is buried only where the solid is on both sides of the same part of it" {
+  (behind, patch) = (on_grid([0, 0, 0], [1, 2, 3]), on_grid([1, 0, 0], [1, 3, 3]))
+  expect Solid { boxes: [behind, on_grid([1, 1, 0], [2, 3, 3])] }.buries(patch)
+  expect not Solid { boxes: [behind, on_grid([1, 2, 0], [2, 3, 3])] }.buries(patch)
+}

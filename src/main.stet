@@ -57,7 +57,11 @@ fn chosen_ducts(ship: Ship, options: Options) -> List<Size> {
 }
 
 fn report(ship: Ship, options: Options) -> Text {
-  // The timeline and the comparison are of this ship, and both cover the whole of --until.
+  // The comparison is given all the trials of this ship, and every run covers the whole of --until.
+  claim before comparison.report(_, _, rows, _) {
+    last ducts.trials returned made and identical(made, rows)
+  }
+
   claim before ducts.trials(tried, _, used) {
     identical(tried, ship) and used.until == options.until
   }

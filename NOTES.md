@@ -11,9 +11,12 @@ SPEC.md is a short brief, so these were decided without the owner.
   every compartment freely. A tank with a small air pipe would cross-flood more slowly than shown.
 - **Should the ship roll past her balance?** Here she is balanced after every step, in calm water.
   A real ship swings further in the first seconds after a large breach.
+- **Should a compartment's boxes have to touch?** Here they needn't, and they always share one water
+  level. Two wing tanks that are entered as one compartment cross-flood at once, and hide the lean.
 
 ## Rules that must always hold
 1. Water enters a compartment only through an opening that I listed, and none appears or vanishes.
+   None goes through a shut door or a duct that I left out, or comes in through a pump.
 2. Each flooded compartment names the opening that first admitted water, and that never changes.
 3. No compartment holds more than its volume, or less than nothing.
 4. A duct is judged by the worst lean during the entire run, and not by where the ship ends up.
@@ -29,6 +32,7 @@ SPEC.md is a short brief, so these were decided without the owner.
 - A ship that is upright but unstable, with nothing to choose between the sides, lolls to starboard.
 - Leans are compared to a hundredth of a degree. A lean equal to the limit is within it, and of two
   sizes with the same worst lean the smaller wins.
+- With several ducts, the smaller size is the one with less area in all.
 - She is at rest if no door or pump is still to change, and another day at the pace of the run's last
   tenth would change no compartment by a thousandth of its volume. A run that isn't at rest may have
   the least worst lean, with a warning, but is never named as staying within the limit.
@@ -36,9 +40,11 @@ SPEC.md is a short brief, so these were decided without the owner.
   unless the water has yet to get to it. Such a step is at most a millisecond, or admits at most 0.1 litre.
 - Water is counted in whole millilitres, and less than half of one doesn't move in a step. That suits
   ships, but is coarse for scale models. A compartment has to hold at least a litre.
-- A vent admits water as soon as its mouth is under. A duct passes it once it's over both ends. Neither
-  has a height or holds any water itself.
+- A vent is a pipe from its mouth to the nearest point at the bottom of its compartment. It admits water
+  as soon as its mouth is under, unless that point is still above the sea. A duct passes water once it's
+  over both ends. Neither has a height or holds any water itself.
 - A breach may be anywhere in its compartment, so that it can stand for a burst sea pipe.
+- A door to the sea is refused if any part of its hole has hull on both sides.
 - A closed door neither leaks nor gives way.
 - A pump keeps its rate against any head, and slows when there's less than 5 cm over its intake.
 - The draft is the depth of the hull's lowest z, at the middle of its length and breadth.

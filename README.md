@@ -66,23 +66,44 @@ pressure on to the next. Then the ship is let go, and settles at the first stabl
 trim that she comes to, with the water in each compartment running to the low side. Steps shorten
 when she moves quickly. The sea is calm, she doesn't roll past her balance, and no air is trapped:
 see [NOTES.md](NOTES.md). The ferry takes a fraction of a second, and a ship of 240 compartments
-about five seconds for each size of duct.
+five to twelve seconds for each size of duct.
 
 ## What's proved, and what's tested
-Proved, for every step of every run that finishes:
+The proofs start from the ship as it was read, and cover runs that finish. They don't show that a
+run finishes, or that any water moves at all.
+
+Proved, for every step of every run:
 - No compartment holds more than its volume, or less than nothing.
 - Each compartment starts dry, and holds exactly what came in through its listed openings, less
   what left through them.
-- Each flooded compartment names the opening that first admitted water, and that never changes.
+- No water goes through a door once it has closed, a duct of area 0, or a pump before it starts. A
+  pump moves water only overboard.
+- Each flooded compartment names an opening that let water in during the first step in which any
+  came, and that name never changes.
+- She is rebalanced for the water that she then holds, and her lean is that of the balance found.
+
+Proved, for the comparison:
+- Each row is for a run of this ship with that size fitted and nothing else changed. The run starts
+  at 0, and lasts for the whole of `--until` unless she is lost.
 - A size's worst lean is the greatest of any step of its run, to either side.
+- The rows are in order of the ducts' total area.
 - The size with the "least worst lean" has the least of those in which the ship stays afloat, and
-  the ship isn't lost with it. The "smallest that stays within" the limit is the first in the table
-  that comes to rest without passing it.
+  the ship isn't lost with it. With the "smallest that stays within" the limit she is judged to be at
+  rest and never passed it, and that's true of no smaller size that was tried.
+- A run is judged to be within the limit only if no step's lean passed it, to either side. She isn't
+  judged to be at rest while a door is still to close or a pump to start.
+
+Checked as the program runs: that a pump leads to the sea, and that its rate isn't negative.
 
 Only tested:
-- Reading the file, which includes working out each compartment's volume.
-- The physics: how much water flows, that it runs downhill, and that each balance is stable. These
-  are checked against textbook formulas, a separate plain model, and random ships.
-- That steps are short enough to catch the peak of the lean, and to tell which of two openings
-  came first. On the test barge, the lean is within 0.05° of the plain model's.
-- Telling when the ship is at rest, fitting each size to its run, and printing the report.
+- Reading the options and the file. That includes working out each compartment's volume, and that
+  each opening is where it says that it leads.
+- The physics: how much water flows, that it runs downhill and only over a sill, that each balance
+  is stable, and when she is lost. These are checked against textbook formulas, on random ships, and
+  against two separate plain models. One of those follows the ferry and a coaster through trim,
+  doors, vents, pumps, a full tank and a capsize. Neither has two full compartments that are joined.
+- That steps are short enough to catch the peak of the lean, and to tell which of two openings came
+  first. On the ships that stay afloat, the lean is within 0.1° of the models' throughout. The first
+  openings are the same, and so are their times, to a second.
+- That the water has stopped moving when she is said to be at rest.
+- Fitting the size for `--show`, and turning the results into the printed report.

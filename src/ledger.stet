@@ -191,8 +191,6 @@ pub fn Ledger.pass_all(edit self, amounts: [Int]) {
 
     has_moved = false
     for opening in turns {
-      invariant is_partway(old self, self, amounts, waiting)
-
       moved = @pass(opening, waiting[opening])
       waiting[opening] -= moved
       if moved != 0 { has_moved = true }

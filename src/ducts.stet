@@ -98,6 +98,7 @@ fn Trial.new(ship: Ship, sizing: Sizing, settings: Settings) -> Trial {
     identical(result.sizing, sizing)
       and flooding.flood(sizing.fitted_to(ship), settings) returns run
       and sums_up(result, run)
+      and result.ending == ending.of(sizing.fitted_to(ship), run)
   }
 
   fitted = sizing.fitted_to(ship)
@@ -123,6 +124,7 @@ pub fn trials(ship: Ship, sizings: [Sizing], settings: Settings) -> List<Trial> 
     every trial in result {
       flooding.flood(trial.sizing.fitted_to(ship), settings) returns run
         and sums_up(trial, run)
+        and trial.ending == ending.of(trial.sizing.fitted_to(ship), run)
         and (run.loss is not none or run.frames[run.frames.size - 1].time >= settings.until)
     }
   }

@@ -1,6 +1,9 @@
 // Ships that are the same on both sides, damage and all, so that nothing makes them lean one way.
-import ./flooding { Settings, flood }
-import ./samples
+import ./balance { Attitude, Position }
+import ./flooding { Frame, Settings, flood }
+import ./hydraulics
+import ./samples { Tenths }
+import ./ship { Ship, cubic_metres }
 import ./ship_file
 
 test "a barge that is holed in both wings lolls as far as her lost buoyancy says" {
@@ -19,4 +22,87 @@ test "a barge that is holed in both wings lolls as far as her lost buoyancy says
   loll = (2 * (8.7 - draft / 2 - radius) / radius).sqrt().atan()
   expect run.frames[0].heel == 0
   expect run.last().position.attitude.heel.to_degrees().is_near(loll.to_degrees(), 0.01)
+}
+
+// Both wings are open to the sea. Or they fill through ducts from a hold that is holed. Or they're
+// shut off from the sea when part full, and joined to each other.
+type Damage = open_wings | holed_hold | shut_wings
+
+// A pontoon of 100 × 20 × 12 m that floats at 5 m, with a wing 4 m wide on each of her long sides.
+// If she `is_turned`, those are her bow and stern, so that it's her trim that is tender.
+fn pontoon(damage: Damage, wing_length: F64, gravity_height: F64, is_turned: Bool) -> Ship {
+  doors = `
+    "doors": [
+      {"name": "door 1", "between": ["sea", "one"], "closes_at": CLOSING, "hole": {"x": [-2, 2], "y": [-10, -10], "z": [0, 1]}},
+      {"name": "door 2", "between": ["sea", "two"], "closes_at": CLOSING, "hole": {"x": [-2, 2], "y": [10, 10], "z": [0, 1]}}]
+    `
+
+  openings: Text = match damage {
+    :open_wings => doors.replace("CLOSING", "null")
+    :shut_wings => doors.replace("CLOSING", "20") + `
+      , "ducts": [{"name": "cross", "between": ["one", "two"], "ends": [[0, -6, 0.5], [0, 6, 0.5]], "area": 0.2}]
+      `
+    :holed_hold => `
+      "breaches": [{"name": "rock", "into": "hold", "hole": {"x": [-1, 1], "y": [-1, 1], "z": [0, 0]}}],
+      "ducts": [{"name": "duct 1", "between": ["hold", "one"], "ends": [[0, -6, 0.5], [0, -6, 0.5]], "area": 1},
+                {"name": "duct 2", "between": ["hold", "two"], "ends": [[0, 6, 0.5], [0, 6, 0.5]], "area": 1}]
+      `
+  }
+
+  file = `
+    {"name": "Pontoon", "hull": [{"x": [-50, 50], "y": [-10, 10], "z": [0, 12]}],
+     "weights": [{"name": "all", "tonnes": 10250, "at": [0, 0, HEIGHT]}],
+     "compartments": [
+       {"name": "one", "boxes": [{"x": LENGTH, "y": [-10, -6], "z": [0, 12]}]},
+       {"name": "hold", "permeability": 0.3, "boxes": [{"x": LENGTH, "y": [-6, 6], "z": [0, 12]}]},
+       {"name": "two", "boxes": [{"x": LENGTH, "y": [6, 10], "z": [0, 12]}]}],
+     OPENINGS}
+    `
+    .replace("HEIGHT", "{gravity_height}")
+    .replace("LENGTH", "[{-wing_length / 2}, {wing_length / 2}]")
+    .replace("OPENINGS", openings)
+
+  ship_file.parse(if is_turned { turned(file) } else { file })
+}
+
+// Exchanges x and y in the pontoon's boxes and in her ducts' ends.
+fn turned(file: Str) -> Text {
+  file
+    .replace(`"x"`, "WAS_X")
+    .replace(`"y"`, `"x"`)
+    .replace("WAS_X", `"y"`)
+    .replace("[0, -6, 0.5]", "[-6, 0, 0.5]")
+    .replace("[0, 6, 0.5]", "[6, 0, 0.5]")
+}
+
+// Holds the ship at an attitude until her water has run wherever it can, and then lets her go.
+fn let_go_from(ship: Ship, rest: Frame, attitude: Attitude) -> Attitude {
+  displaced = ship.weight.volume + cubic_metres(rest.water.held().sum())
+  held = Position { attitude, sea_level: ship.hull.level_of(attitude.up(), displaced) }
+  var water = rest.water
+  water.pass_all(
+    hydraulics.amounts(ship, water.held(), held, rest.time, 1h) else panic("not solved")
+  )
+  ship.float(water.held(), attitude).attitude
+}
+
+test "a ship stays only where she'd come back from a push, with her water free to follow it" (
+  damage: Damage,
+  wing_size: Tenths,
+  top_heaviness: Tenths,
+  is_turned: Bool,
+) {
+  set_time_limit(120s)
+  ship = pontoon(damage, 10.0 + F64(wing_size) * 2, 8.0 + F64(top_heaviness) * 0.1, is_turned)
+  run = flood(ship, Settings {})
+  if run.loss is not none { return }
+
+  Attitude { heel, trim } = run.last().position.attitude
+  push = 0.1.to_radians()
+  for way in [-push, push] {
+    expect (let_go_from(ship, run.last(), Attitude { heel: heel + way, trim }).heel - heel).abs()
+      < push
+    expect (let_go_from(ship, run.last(), Attitude { heel, trim: trim + way }).trim - trim).abs()
+      < push
+  }
 }

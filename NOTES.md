@@ -21,7 +21,8 @@ SPEC.md is a short brief, so these were decided without the owner.
 3. No compartment holds more than its volume, or less than nothing.
 4. A duct is judged by the worst lean during the entire run, and not by where the ship ends up.
 5. I am never told to choose a duct with which the ship is lost.
-6. At every step the ship floats in a stable balance, or I am told that she is lost.
+6. At every step the ship floats in a stable balance, or I am told that she is lost. She isn't at rest
+   where the least push would send water to the low side and take her further over.
 7. Water runs only from a higher head to a lower one, unless a pump moves it.
 
 ## Other rules
@@ -29,7 +30,9 @@ SPEC.md is a short brief, so these were decided without the owner.
   90° of heel, and goes down by one end when she has none short of 60° of trim. The report stops at
   her last balance.
 - A ship that is lost with no water in her is refused, as a mistake in the file.
-- A ship that is upright but unstable, with nothing to choose between the sides, lolls to starboard.
+- Her centre of gravity is taken to be about 0.01 mm forward and to starboard of where the file has it.
+  So a ship that is upright but unstable, with nothing to choose between the sides, lolls to starboard.
+  That includes one that is unstable only because water can follow her lean, through a breach or a duct.
 - Leans are compared to a hundredth of a degree. A lean equal to the limit is within it, and of two
   sizes with the same worst lean the smaller wins.
 - With several ducts, the smaller size is the one with less area in all.

@@ -17,7 +17,7 @@ This ferry ends up level, but passes 15° on the way. Some of her report:
 
     area m²      worst lean         at  final lean  outcome
     no duct            lost          -           -  she capsizes
-    0.25             15.72°  0:00:30.3       1.02°  OVER the limit
+    0.25             15.72°  0:00:30.1       1.02°  OVER the limit
     0.5 (drawn)      15.10°  0:00:24.3       0.00°  OVER the limit
     1                13.84°  0:00:21.8       0.00°  within the limit
 

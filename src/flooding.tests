@@ -20,7 +20,8 @@ test "an angle is rounded to the nearest hundredth of a degree, alike on both si
 test "a hold fills as Torricelli's law says, and the ship settles by her lost buoyancy" {
   // The head is 5 m at first, and falls as the hold's level gains on the ship's sinking.
   fall_per_m3 = 1.0 / 216 - 1.0 / 2000
-  run = flood(barge(bottom_hole), Settings {})
+  ship = barge(bottom_hole)
+  run = flood(ship, Settings {})
   for frame in run.frames {
     root =
       max(5.0.sqrt() - fall_per_m3 * 0.6 * (2 * 9.81).sqrt() * frame.time.float_seconds() / 2, 0.0)
@@ -29,7 +30,7 @@ test "a hold fills as Torricelli's law says, and the ship settles by her lost bu
   }
 
   expect run.last().time == 24h and run.loss is none
-  expect run.last().position.sea_level.is_near(10_000.0 / (2000 - 216), 1e-6)
+  expect ship.draft(run.last().position).is_near(10_000.0 / (2000 - 216), 1e-6)
 }
 
 test "a ship that ends up level leans on the way" {
@@ -111,7 +112,7 @@ test "finer steps hardly change the worst lean" {
 // The ship's potential energy, up to a constant, with all her water aboard at this attitude.
 fn energy(ship: Ship, water: Ledger, attitude: Attitude) -> F64 {
   up = attitude.up()
-  var weight = copy ship.weight
+  var weight = ship.weight_as_loaded()
   for at, cell in ship.compartments {
     level = cell.space.level_of(up, cubic_metres(water.accounts[at].held) / cell.permeability)
     weight += cell.space.below(up, level) * cell.permeability

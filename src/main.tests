@@ -38,13 +38,13 @@ test "the report shows the lean that the final position hides" with scenarios {
   with_ship(barge_file(samples.gash + samples.duct), () => {
     output = run_command("ship.json --limit 5").stdout
     for line in [
-      `0:00:03.3 1.41° stbd level 5.03 67.6 ### port floods through duct "cross"`,
-      "0:00:41.7 8.28° stbd level 5.23 568.4 #########!!!!!!! WORST LEAN",
+      `0:00:03.3 1.42° stbd level 5.03 67.7 ### port floods through duct "cross"`,
+      "0:00:41.5 8.28° stbd level 5.23 567.6 #########!!!!!!! WORST LEAN",
       `starboard 960.0 510.7 434.8 0:00:00.0 breach "gash"`,
       "hold 2592.0 0.0 0.0 dry",
       `port 960.0 434.8 434.8 0:00:03.3 duct "cross"`,
-      "Worst lean: 8.28° stbd at 0:00:41.7, OVER the limit of 5.00°.",
-      "Final lean: level, at rest from 0:05:43.4.",
+      "Worst lean: 8.28° stbd at 0:00:41.5, OVER the limit of 5.00°.",
+      "Final lean: level, at rest from 0:05:42.3.",
     ] {
       expect has_line(output, line)
     }
@@ -123,8 +123,8 @@ test "ducts are compared by their worst lean" with scenarios {
 
       area m²      worst lean         at  final lean  outcome
       no duct          10.33°  0:00:45.4      10.33°  OVER the limit
-      0.5 (drawn)       8.28°  0:00:41.7       0.00°  OVER the limit
-      2                 4.27°  0:00:24.4       0.00°  within the limit
+      0.5 (drawn)       8.28°  0:00:41.5       0.00°  OVER the limit
+      2                 4.27°  0:00:24.5       0.00°  within the limit
       4                 2.31°  0:00:11.0       0.00°  within the limit
 
       Least worst lean: 2.31°, with 4 m².
@@ -156,7 +156,7 @@ test "the ducts are resized together, unless some are named" with scenarios {
     alone = run_command("ship.json --duct aft --show 0 --until 1h").stdout
     expect alone.starts_with("Barge, without \"aft\"\n") and alone.contains("\n0.1 (drawn) ")
     expect alone.contains("Worst lean: 8.28° stbd")
-      and has_line(alone, "no duct 8.28° 0:00:41.7 0.00° within the limit")
+      and has_line(alone, "no duct 8.28° 0:00:41.5 0.00° within the limit")
     expect run_command("ship.json --duct gash") == refusal(`the ship has no duct named "gash"`)
   })
 }
@@ -196,13 +196,13 @@ test "the report of a ship that leans to port names each event and each first op
       "0:02:21.2 8.01° port 2.12° fwd 3.82 402.2 ##############! lean is over the limit of 8.00°",
       `0:02:30.0 8.95° port 2.26° fwd 3.85 431.7 ##############!! door "pilot door" closes`,
       `0:02:40.0 8.93° port 2.40° fwd 3.88 451.2 ##############!! pump "bilge" starts`,
-      "0:03:06.1 7.99° port 2.75° fwd 3.95 497.1 ############### lean is back within the limit",
+      "0:03:06.1 7.99° port 2.75° fwd 3.95 497.0 ############### lean is back within the limit",
       "0:07:19.5 5.11° port 6.47° fwd 4.71 970.2 ########## forepeak is full",
       `tank 86.4 86.4 86.4 0:00:00.0 breach "rock"`,
       `hold 584.6 572.3 572.3 0:00:18.8 door "hatch"`,
       `forepeak 336.0 336.0 336.0 0:01:35.5 door "peak door"`,
-      `cabin 192.0 44.1 0.1 0:00:52.7 door "pilot door"`,
-      "Worst lean: 8.98° port at 0:02:33.9, OVER the limit of 8.00°.",
+      `cabin 192.0 44.0 0.1 0:00:52.7 door "pilot door"`,
+      "Worst lean: 8.97° port at 0:02:31.8, OVER the limit of 8.00°.",
     ] {
       expect has_line(output, line)
     }
@@ -228,11 +228,11 @@ test "a size that loses the ship says so, or that she isn't at rest if the run e
     expect has_line(whole, "no duct lost - - she capsizes")
     expect has_line(
       whole,
-      "The ship is lost: she capsizes at 0:50:02.6. Her worst lean until then is 43.58°.",
+      "The ship is lost: she capsizes at 0:50:02.5. Her worst lean until then is 43.58°.",
     )
 
     short = run_command("ship.json --size 1 --until 1m").stdout
-    expect has_line(short, "no duct 17.29° 0:01:00.0 17.29° OVER the limit, and not yet at rest")
+    expect has_line(short, "no duct 17.29° 0:00:59.8 17.29° OVER the limit, and not yet at rest")
     expect has_line(short, "1 13.84° 0:00:21.8 10.42° not yet at rest")
   })
 }

@@ -18,6 +18,15 @@ pub const millilitres_per_m3 = 1e6
 
 pub fn cubic_metres(amount: Int) -> F64 { F64(amount) / millilitres_per_m3 }
 
+// No ship is loaded exactly as drawn. One that was could stay balanced on a knife's edge, where the
+// least lean would send more water to the low side. So her centre of gravity is moved this many
+// metres, forward and to starboard. The numbers are uneven so that no file is likely to undo them.
+const misloading = point(7.3e-6, -9.7e-6, 0.0)
+
+pub fn Ship.weight_as_loaded(self) -> Bulk {
+  Bulk.at(@weight.centre() + misloading, @weight.volume)
+}
+
 // Where the ship floats with this much water in each compartment, if she's let go at `start`.
 pub fn Ship.float(self, water: [Millilitres], start: Attitude) -> Position {
   require water.size == @compartments.size
@@ -32,7 +41,7 @@ pub fn Ship.float(self, water: [Millilitres], start: Attitude) -> Position {
     })
   }
 
-  Load { hull: @hull, weight: @weight, pools }.balance(start)
+  Load { hull: @hull, weight: @weight_as_loaded(), pools }.balance(start)
 }
 
 // The depth of the keel amidships: the middle of the hull's length and breadth, at its lowest z.

@@ -106,3 +106,10 @@ test "a ship stays only where she'd come back from a push, with her water free t
       < push
   }
 }
+
+test "a ship with almost no stability left lolls within the hour that her ducts need" {
+  run = flood(pontoon(:holed_hold, 30.0, 8.0, false), Settings { until: 1h })
+
+  // With steps 100 times shorter she gets there in half an hour, and stays.
+  expect (run.last().heel - 244).abs() <= 1
+}

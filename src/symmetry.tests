@@ -1,6 +1,6 @@
 // Ships that are the same on both sides, damage and all, so that nothing makes them lean one way.
 import ./balance { Attitude, Position }
-import ./flooding { Frame, Settings, flood }
+import ./flooding { Frame, Run, Settings, flood }
 import ./hydraulics
 import ./samples { Tenths }
 import ./ship { Ship, cubic_metres }
@@ -112,4 +112,38 @@ test "a ship with almost no stability left lolls within the hour that her ducts 
 
   // With steps 100 times shorter she gets there in half an hour, and stays.
   expect (run.last().heel - 244).abs() <= 1
+}
+
+// The second at which her heel or her trim first passes a degree.
+fn time_to_tilt(run: Run) -> F64? {
+  frame =
+    try run.frames.first_where(frame => frame.position.attitude.up().z < 1.0.to_radians().cos())
+  frame.time.float_seconds()
+}
+
+test "a ship that is only just unstable goes over when she does with finer steps" (
+  is_holed_in_hold: Bool,
+  wing_size: Tenths,
+  shortfall: Tenths,
+  is_turned: Bool,
+) {
+  set_time_limit(120s)
+
+  // Her centre of gravity is from 5 to 55 mm above the metacentre of the waterplane that's left.
+  (damage, hold_share) = if is_holed_in_hold {
+    (Damage.holed_hold, 0.3)
+  } else {
+    (:open_wings, 0.0)
+  }
+
+  length = 10.0 + F64(wing_size) * 2
+  draft = 10_000.0 / (100 * 20 - length * (8 + hold_share * 12))
+  inertia = (100 * 8000 - length * (8000 - (1.0 - hold_share) * 1728)) / 12
+  ship =
+    pontoon(damage, length, draft / 2 + inertia / 10_000 + F64(shortfall + 1) * 0.005, is_turned)
+
+  expected =
+    time_to_tilt(flood(ship, Settings { until: 1h, refinement: 8 })) else panic("she is unstable")
+  expect time_to_tilt(flood(ship, Settings { until: 1h })) is some(found)
+    and found.is_near(expected, expected / 4)
 }

@@ -11,15 +11,15 @@ This ferry ends up level, but passes 15° on the way. Some of her report:
 
           time         heel       trim  draft m  water m³  lean              event
      0:00:02.5   3.47° stbd  0.07° aft     4.55     102.5  ####              port wing floods through duct "cross duct"
-     0:00:24.3  15.10° stbd  0.10° aft     4.69     624.5  ###############!  WORST LEAN
+     0:00:24.2  15.10° stbd  0.10° aft     4.68     623.3  ###############!  WORST LEAN
      0:03:20.0   5.55° stbd  0.12° aft     5.01     944.6  ######
     24:00:00.0        level  0.12° aft     4.97     833.8                    end of the run
 
     area m²      worst lean         at  final lean  outcome
     no duct            lost          -           -  she capsizes
-    0.25             15.72°  0:00:30.1       1.02°  OVER the limit
-    0.5 (drawn)      15.10°  0:00:24.3       0.00°  OVER the limit
-    1                13.84°  0:00:21.8       0.00°  within the limit
+    0.25             15.72°  0:00:29.7       1.02°  OVER the limit
+    0.5 (drawn)      15.10°  0:00:24.2       0.00°  OVER the limit
+    1                13.85°  0:00:22.2       0.00°  within the limit
 
     Smallest that stays within 15.00°: 1 m².
 
@@ -64,7 +64,7 @@ which is 0.6 by default. Give a long duct a lower one for its friction.
 In each step, water runs through the openings by Torricelli's law, and a full compartment passes
 pressure on to the next. Then the ship is let go, and settles at the first stable depth, heel and
 trim that she comes to, with the water in each compartment running to the low side. Steps shorten
-when she moves quickly. The sea is calm, she doesn't roll past her balance, and no air is trapped:
+when she moves quickly, or when her water is only waiting to follow her lean. The sea is calm, she doesn't roll past her balance, and no air is trapped:
 see [NOTES.md](NOTES.md). The ferry takes a fraction of a second, and a ship of 240 compartments
 five to twelve seconds for each size of duct.
 

@@ -134,7 +134,7 @@ pub fn flood(ship: Ship, settings: Settings) -> Run {
   )
   intact = ship.float(dry.held(), Attitude {}) catch loss { fail Problem.lost_intact(loss) }
 
-  var frames: List<Frame> = [Frame(0s, intact, dry)], stride = shortest_step
+  var frames: List<Frame> = [Frame(0s, intact, dry)], stride = shortest_step, is_held_back = false
   loop {
     now = frames[frames.size - 1]
     if now.time >= settings.until { return Run { frames, loss: none } }
@@ -146,6 +146,11 @@ pub fn flood(ship: Ship, settings: Settings) -> Run {
         has_overshot =
           strain > 0.0 and frames.size > 1 and reverses(frames[frames.size - 2], now, next)
         stride = if has_overshot { max(step / 2, shortest_step) } else { next_stride(step, strain) }
+        if frames.size % steps_between_checks == 0 {
+          is_held_back = holds_back(ship, next, settings)
+        }
+
+        if is_held_back { stride = min(stride, closer_step(next.time, settings)) }
         frames.push(next)
       }
     }
@@ -156,8 +161,12 @@ spec fn closes_within(item: Opening, start: Duration, end: Duration) -> Bool {
   item.closes_at is some(closing) and start < closing < end
 }
 
-// Steps may lengthen as the run goes on, so that a day costs little more than an hour. None runs
-// past the moment that a door closes or a pump starts.
+// Steps may lengthen as the run goes on, so that a day costs little more than an hour.
+fn usual_step(time: Duration, settings: Settings) -> Duration {
+  max(250ms, time / 200) / settings.refinement
+}
+
+// No step runs past the moment that a door closes or a pump starts.
 fn longest_step(ship: Ship, time: Duration, settings: Settings) -> Duration {
   require time < settings.until
 
@@ -165,7 +174,7 @@ fn longest_step(ship: Ship, time: Duration, settings: Settings) -> Duration {
   claim time + result <= settings.until
   claim every item in ship.openings { not closes_within(item, time, time + result) }
 
-  var step = min(max(250ms, time / 200) / settings.refinement, settings.until - time)
+  var step = min(usual_step(time, settings), settings.until - time)
   for item in ship.openings {
     if item.opens_at > time { step = min(step, item.opens_at - time) }
     if item.closes_at is some(closing) and closing > time { step = min(step, closing - time) }
@@ -192,6 +201,33 @@ fn reverses(first: Frame, second: Frame, third: Frame) -> Bool {
   }
 
   agreement < 0.0
+}
+
+// Whether steps of the usual length would slow her down. Where she leans only because her water is
+// following her lean, it catches up early in each step, and then waits for her to be rebalanced. So
+// half a step takes her well over half as far as a whole one.
+fn holds_back(ship: Ship, now: Frame, settings: Settings) -> Bool {
+  if now.time >= settings.until { return false }
+  step = longest_step(ship, now.time, settings)
+  if step / 2 <= shortest_step { return false }
+
+  :taken(whole, _) = try_step(ship, now, step, settings) else return false
+  if turn(now, whole) < least_turn { return false }
+  :taken(half, _) = try_step(ship, now, step / 2, settings) else return false
+  turn(now, half) > 0.6 * turn(now, whole)
+}
+
+const steps_between_checks = 16  // since a check costs as much as two steps
+const least_turn = 1e-7          // radians, below which it's mostly rounding
+
+// The step while she's being held back.
+fn closer_step(time: Duration, settings: Settings) -> Duration {
+  max(usual_step(time, settings) / 16, shortest_step)
+}
+
+// The angle through which she has tilted, in any direction.
+fn turn(before: Frame, after: Frame) -> F64 {
+  (after.position.attitude.up() - before.position.attitude.up()).length()
 }
 
 type Attempt = taken(Frame, strain: F64) | too_long | lost(Loss)

@@ -44,7 +44,7 @@ test "the report shows the lean that the final position hides" with scenarios {
       "hold 2592.0 0.0 0.0 dry",
       `port 960.0 434.8 434.8 0:00:03.3 duct "cross"`,
       "Worst lean: 8.28° stbd at 0:00:41.5, OVER the limit of 5.00°.",
-      "Final lean: level, at rest from 0:05:42.3.",
+      "Final lean: level, at rest from 0:05:43.8.",
     ] {
       expect has_line(output, line)
     }
@@ -216,7 +216,7 @@ test "a lean equal to the limit is within it everywhere in the report" with scen
     expect not equal.contains("OVER") and not equal.contains("over the limit")
 
     over = run_command("ship.json --size 0.5 --limit 15.09").stdout
-    expect has_line(over, "0.5 (drawn) 15.10° 0:00:24.3 0.00° OVER the limit")
+    expect has_line(over, "0.5 (drawn) 15.10° 0:00:24.2 0.00° OVER the limit")
     expect over.contains("lean is over the limit of 15.09°")
   })
 }
@@ -233,7 +233,7 @@ test "a size that loses the ship says so, or that she isn't at rest if the run e
 
     short = run_command("ship.json --size 1 --until 1m").stdout
     expect has_line(short, "no duct 17.29° 0:00:59.8 17.29° OVER the limit, and not yet at rest")
-    expect has_line(short, "1 13.84° 0:00:21.8 10.42° not yet at rest")
+    expect has_line(short, "1 13.85° 0:00:22.2 10.42° not yet at rest")
   })
 }
 

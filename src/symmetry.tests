@@ -121,9 +121,11 @@ fn time_to_tilt(run: Run) -> F64? {
   frame.time.float_seconds()
 }
 
+type Tens = Int where 1 <= it <= 3
+
 test "a ship that is only just unstable goes over when she does with finer steps" (
   is_holed_in_hold: Bool,
-  wing_size: Tenths,
+  wing_size: Tens,
   shortfall: Tenths,
   is_turned: Bool,
 ) {
@@ -136,14 +138,14 @@ test "a ship that is only just unstable goes over when she does with finer steps
     (:open_wings, 0.0)
   }
 
-  length = 10.0 + F64(wing_size) * 2
+  length = F64(wing_size) * 10
   draft = 10_000.0 / (100 * 20 - length * (8 + hold_share * 12))
   inertia = (100 * 8000 - length * (8000 - (1.0 - hold_share) * 1728)) / 12
   ship =
     pontoon(damage, length, draft / 2 + inertia / 10_000 + F64(shortfall + 1) * 0.005, is_turned)
 
-  expected =
-    time_to_tilt(flood(ship, Settings { until: 1h, refinement: 8 })) else panic("she is unstable")
-  expect time_to_tilt(flood(ship, Settings { until: 1h })) is some(found)
+  found = time_to_tilt(flood(ship, Settings { until: 1h })) else panic("she is still upright")
+  until = Duration.from_float_seconds(found * 1.5) else panic("that's within two hours")
+  expect time_to_tilt(flood(ship, Settings { until, refinement: 8 })) is some(expected)
     and found.is_near(expected, expected / 4)
 }

@@ -58,6 +58,14 @@ test "a vent doesn't lift the sea into a compartment that is above it" {
   expect run.last().water.accounts[1].first_opening is none
 }
 
+test "a duct that the lean lifts clear of the water isn't named before the vent that goes under" {
+  // Each m³ raises the water in the starboard tank by 12.5 mm, and the duct's far end by 17 mm.
+  vent = samples.vent.replace("hold", "port").replace("6.5", "5.5")
+  file = samples.barge_file(samples.gash + samples.duct.replace("0.5]", "0]") + vent)
+  ship = ship_file.parse(file.replace("[50, 0, 7]", "[50, 0, 8.5]"))
+  expect flood(ship, Settings { until: 5s }).first_opening(ship, 2) == some("port vent")
+}
+
 test "a door stops the water as it closes, and a pump takes it out from when it starts" {
   run = flood(barge(samples.gash + samples.door + samples.pump), Settings { until: 2h })
   [closing, starting] =

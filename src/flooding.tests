@@ -156,6 +156,40 @@ fn expect_downhill(ship: Ship, before: Frame, after: Frame) {
   }
 }
 
+// Expects each opening that is named in a step to have had water over its sill while the ship was
+// in balance, before the step or after it. What left by that opening counts as still behind it.
+fn expect_reached(ship: Ship, before: Frame, after: Frame) {
+  for at, account in after.water.accounts {
+    if before.water.accounts[at].first_opening is not none { continue }
+    first = account.first_opening else continue
+    item = ship.openings[first]
+    source = if item.link.to == :compartment(at) { item.link.from } else { item.link.to }
+    expect [(before, 0), (after, after.water.meters[first].total.abs())].any(((frame, gone)) => {
+      head_on(ship, source, frame.water, frame.position, gone + ship.openings.size).high
+        > item.device.channel(frame.position.attitude.up()).sill()
+    })
+  }
+}
+
+test "a compartment first floods through a duct only once the water has reached it" (
+  breach: Fitting,
+  duct: Fitting,
+  is_along_floor: Bool,
+  top_heaviness: Tenths,
+) {
+  reach = if is_along_floor { 0 } else { duct.reach }
+  ship = honeycomb(
+    [
+      Fitting { ..breach, kind: :breach, reach: 0 },
+      Fitting { ..duct, kind: :duct, cell: breach.cell, reach },
+    ],
+    6.8 + F64(top_heaviness) * 0.1,
+  )
+
+  run = flood(ship, Settings { until: 10s })
+  for at in 1..run.frames.size { expect_reached(ship, run.frames[at - 1], run.frames[at]) }
+}
+
 test "any ship's run ends, her water runs downhill, and she is in stable balance throughout" (
   fittings: [Fitting; 12],
   top_heaviness: Tenths,
@@ -164,7 +198,10 @@ test "any ship's run ends, her water runs downhill, and she is in stable balance
   ship = honeycomb(fittings, 5.0 + F64(top_heaviness) * 0.3)
   run = flood(ship, Settings { until: 10m })
   expect run.loss is not none or run.last().time == 10m
-  for at in 1..run.frames.size { expect_downhill(ship, run.frames[at - 1], run.frames[at]) }
+  for at in 1..run.frames.size {
+    expect_downhill(ship, run.frames[at - 1], run.frames[at])
+    expect_reached(ship, run.frames[at - 1], run.frames[at])
+  }
 
   for at in 0..run.frames.size by 25 {
     Frame { position, water, .. } = run.frames[at]

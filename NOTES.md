@@ -39,8 +39,9 @@ SPEC.md is a short brief, so these were decided without the owner.
 - She is at rest if no door or pump is still to change, and another day at the pace of the run's last
   tenth would change no compartment by a thousandth of its volume. A run that isn't at rest may have
   the least worst lean, with a warning, but is never named as staying within the limit.
-- If two openings first reach a compartment in the same step, the one with the larger flow is named,
-  unless the water has yet to get to it. Such a step is at most a millisecond, or admits at most 0.1 litre.
+- If two openings first reach a compartment in the same step, the one with the larger flow is named.
+  Such a step is at most a millisecond, or passes at most 0.1 litre by each. An opening counts only if
+  the water is over it with the ship in balance, and comes from the sea or a compartment already wet.
 - Water is counted in whole millilitres, and less than half of one doesn't move in a step. That suits
   ships, but is coarse for scale models. A compartment has to hold at least a litre.
 - A vent is a pipe from its mouth to the nearest point at the bottom of its compartment. It admits water

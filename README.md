@@ -10,16 +10,16 @@ cross-flooding duct by the worst lean of the entire run.
 This ferry ends up level, but passes 15° on the way. Some of her report:
 
           time         heel       trim  draft m  water m³  lean              event
-     0:00:02.5   3.47° stbd  0.07° aft     4.55     102.5  ####              port wing floods through duct "cross duct"
-     0:00:24.2  15.10° stbd  0.10° aft     4.68     623.3  ###############!  WORST LEAN
+     0:00:02.5   3.48° stbd  0.07° aft     4.55     102.9  ####              port wing floods through duct "cross duct"
+     0:00:24.2  15.10° stbd  0.10° aft     4.69     623.9  ###############!  WORST LEAN
      0:03:20.0   5.55° stbd  0.12° aft     5.01     944.6  ######
     24:00:00.0        level  0.12° aft     4.97     833.8                    end of the run
 
     area m²      worst lean         at  final lean  outcome
     no duct            lost          -           -  she capsizes
-    0.25             15.72°  0:00:29.7       1.02°  OVER the limit
+    0.25             15.72°  0:00:29.4       1.03°  OVER the limit
     0.5 (drawn)      15.10°  0:00:24.2       0.00°  OVER the limit
-    1                13.85°  0:00:22.2       0.00°  within the limit
+    1                13.84°  0:00:21.7       0.00°  within the limit
 
     Smallest that stays within 15.00°: 1 m².
 

@@ -1,7 +1,7 @@
 // Floods a ship step by step: water moves with the ship held still, and then she is rebalanced.
 import ./balance { Attitude, Loss, Position }
 import ./hydraulics
-import ./ledger { Ledger }
+import ./ledger { Ledger, Link, Side }
 import ./opening { Opening }
 import ./ship { Ship }
 
@@ -252,9 +252,12 @@ fn try_step(ship: Ship, now: Frame, step: Duration, settings: Settings) -> Attem
     fail Problem.unsolved(now.time)
   }
 
+  // A sudden flood is shortened, to find just when it happened and which opening came first.
+  is_sudden = first_floods(now.water, amounts).any(at => amounts[at].abs() > trickle)
+  if can_shorten and is_sudden { return :too_long }
+
   var water = now.water
-  water.pass_all(amounts)
-  if can_shorten and is_sudden_flood(now.water, water) { return :too_long }
+  water.pass_all(confirmed(ship, now, step, amounts))
 
   change = largest_change(now.water, water)
   if change == 0 {
@@ -270,18 +273,48 @@ fn try_step(ship: Ship, now: Frame, step: Duration, settings: Settings) -> Attem
   if can_shorten and load > 1.0 { :too_long } else { :taken(next, load) }
 }
 
-// Whether more than a trickle reached a compartment that had never been wet. Such a step is
-// shortened, to find just when that happened and which opening came first.
-fn is_sudden_flood(before: Ledger, after: Ledger) -> Bool {
-  for at, account in after.accounts {
-    if before.accounts[at].first_opening is none and account.first_opening is some(opening) {
-      if (after.meters[opening].total - before.meters[opening].total).abs() > trickle {
-        return true
-      }
+// Whether a side is a compartment that has never been wet.
+fn is_unflooded(water: Ledger, side: Side) -> Bool {
+  side is :compartment(at) and water.accounts[at].first_opening is none
+}
+
+// The openings whose amounts would reach a compartment that has never been wet.
+fn first_floods(water: Ledger, amounts: [Int]) -> List<Size> {
+  var found = List<Size>()
+  for at, amount in amounts {
+    link = water.meters[at].link
+    if amount != 0 and is_unflooded(water, if amount > 0 { link.to } else { link.from }) {
+      found.push(at)
     }
   }
 
-  false
+  found
+}
+
+// Leaves out each first flood that happens only because the ship is held still. The water may rise
+// over a sill that her lean is lifting faster, and a few drops would name that opening for good. So
+// it has to flow where the rest of the step leaves her too, and from a side that is already wet.
+fn confirmed(ship: Ship, now: Frame, step: Duration, amounts: [Int]) -> List<Int> {
+  claim result.size == amounts.size
+  claim every at, amount in amounts { result[at] == 0 or result[at] == amount }
+
+  firsts = first_floods(now.water, amounts)
+  if firsts.is_empty() { return amounts }
+
+  var kept = copy amounts, water = now.water
+  for at in firsts { kept[at] = 0 }
+  water.pass_all(kept)
+
+  // If she is lost even so, or the flows can't be found, there's nothing to check them against.
+  position = ship.float(water.held(), now.position.attitude) catch _ { return amounts }
+  again = hydraulics.amounts(ship, now.water.held(), position, now.time, step) else return amounts
+  for at in firsts {
+    Link { from, to } = water.meters[at].link
+    if is_unflooded(now.water, from) and is_unflooded(now.water, to) { continue }
+    if again[at].sign() == amounts[at].sign() { kept[at] = amounts[at] }
+  }
+
+  kept
 }
 
 fn largest_change(before: Ledger, after: Ledger) -> Int {

@@ -39,12 +39,12 @@ test "the report shows the lean that the final position hides" with scenarios {
     output = run_command("ship.json --limit 5").stdout
     for line in [
       `0:00:03.3 1.42° stbd level 5.03 67.7 ### port floods through duct "cross"`,
-      "0:00:41.5 8.28° stbd level 5.23 567.6 #########!!!!!!! WORST LEAN",
+      "0:00:41.6 8.28° stbd level 5.23 567.9 #########!!!!!!! WORST LEAN",
       `starboard 960.0 510.7 434.8 0:00:00.0 breach "gash"`,
       "hold 2592.0 0.0 0.0 dry",
       `port 960.0 434.8 434.8 0:00:03.3 duct "cross"`,
-      "Worst lean: 8.28° stbd at 0:00:41.5, OVER the limit of 5.00°.",
-      "Final lean: level, at rest from 0:05:43.8.",
+      "Worst lean: 8.28° stbd at 0:00:41.6, OVER the limit of 5.00°.",
+      "Final lean: level, at rest from 0:05:42.4.",
     ] {
       expect has_line(output, line)
     }
@@ -123,8 +123,8 @@ test "ducts are compared by their worst lean" with scenarios {
 
       area m²      worst lean         at  final lean  outcome
       no duct          10.33°  0:00:45.4      10.33°  OVER the limit
-      0.5 (drawn)       8.28°  0:00:41.5       0.00°  OVER the limit
-      2                 4.27°  0:00:24.5       0.00°  within the limit
+      0.5 (drawn)       8.28°  0:00:41.6       0.00°  OVER the limit
+      2                 4.27°  0:00:24.2       0.00°  within the limit
       4                 2.31°  0:00:11.0       0.00°  within the limit
 
       Least worst lean: 2.31°, with 4 m².
@@ -140,10 +140,10 @@ test "a size's row agrees with its own timeline, even if the worst lean comes af
   with_ship(barge_file(leak + samples.duct), () => {
     output = run_command("ship.json --size 0.001 --show 0.001 --until 100h").stdout
     expect output.starts_with("Barge, with \"cross\" at 0.001 m²\n")
-    expect has_line(output, "Worst lean: 8.68° stbd at 4:40:30.3, within the limit of 15.00°.")
+    expect has_line(output, "Worst lean: 8.68° stbd at 4:40:08.8, within the limit of 15.00°.")
 
     // She takes two days to come level, so the usual 24 hours wouldn't give this row.
-    expect has_line(output, "0.001 8.68° 4:40:30.3 0.00° within the limit")
+    expect has_line(output, "0.001 8.68° 4:40:08.8 0.00° within the limit")
   })
 }
 
@@ -156,7 +156,7 @@ test "the ducts are resized together, unless some are named" with scenarios {
     alone = run_command("ship.json --duct aft --show 0 --until 1h").stdout
     expect alone.starts_with("Barge, without \"aft\"\n") and alone.contains("\n0.1 (drawn) ")
     expect alone.contains("Worst lean: 8.28° stbd")
-      and has_line(alone, "no duct 8.28° 0:00:41.5 0.00° within the limit")
+      and has_line(alone, "no duct 8.28° 0:00:41.6 0.00° within the limit")
     expect run_command("ship.json --duct gash") == refusal(`the ship has no duct named "gash"`)
   })
 }
@@ -233,7 +233,7 @@ test "a size that loses the ship says so, or that she isn't at rest if the run e
 
     short = run_command("ship.json --size 1 --until 1m").stdout
     expect has_line(short, "no duct 17.29° 0:00:59.8 17.29° OVER the limit, and not yet at rest")
-    expect has_line(short, "1 13.85° 0:00:22.2 10.42° not yet at rest")
+    expect has_line(short, "1 13.84° 0:00:21.7 10.42° not yet at rest")
   })
 }
 

@@ -58,6 +58,16 @@ test "a vent doesn't lift the sea into a compartment that is above it" {
   expect run.last().water.accounts[1].first_opening is none
 }
 
+test "a vent that is under water floods a deep hold whose upper part overhangs it" {
+  file = samples.barge_file(samples.vent.replace("hold", "starboard").replace("6.5", "4")).replace(
+    `[-10, -6], "z": [0, 12]}`,
+    `[-10, -6], "z": [5.5, 12]}, {"x": [60, 70], "y": [-10, -6], "z": [0, 12]}`,
+  )
+
+  ship = ship_file.parse(file)
+  expect flood(ship, Settings { until: 1s }).first_opening(ship, 0) == some("starboard vent")
+}
+
 test "a duct that the lean lifts clear of the water isn't named before the vent that goes under" {
   // Each m³ raises the water in the starboard tank by 12.5 mm, and the duct's far end by 17 mm.
   vent = samples.vent.replace("hold", "port").replace("6.5", "5.5")

@@ -1,5 +1,5 @@
 import ./balance { Attitude }
-import ./samples { barge, barge_file }
+import ./samples { Tenths, barge, barge_file }
 
 fn refusal(source: Str) -> Text {
   _ = parse(source) catch e { return e.reason }
@@ -121,6 +121,41 @@ test "an opening has to be where it says that it leads" {
   expect refusal_of_fittings("bilge", "gash") == `pump "gash" has the name of another opening`
   expect refusal_of_fittings("[-10, -10]", "[-10, -9]")
     == `"breaches[0].hole": must be flat: a single value on one axis, as in [10, 10]`
+}
+
+// The height that the sea has to pass to go down a vent in the barge's side. It leads into a row of
+// boxes, each given by the y of its starboard side and the z of its floor.
+fn vent_sill(mouth_height: Int, boxes: [(Tenths, Tenths)], attitude: Attitude) -> F64 {
+  var listed = List<Text>()
+  for at, (side, floor) in boxes {
+    listed.push("\{\"x\": [{48 + at}, {49 + at}], \"y\": [{side - 10}, 2], \"z\": [{floor}, 12]\}")
+  }
+
+  ship = parse(
+    `
+      {"name": "Barge", "hull": [{"x": [0, 100], "y": [-10, 10], "z": [0, 12]}],
+       "weights": [{"name": "all", "tonnes": 10250, "at": [50, 0, 7]}],
+       "compartments": [{"name": "hold", "boxes": [BOXES]}],
+       "vents": [{"name": "vent", "into": "hold", "mouth": [50, -10, HEIGHT], "area": 0.2}]}
+      `
+      .replace("BOXES", listed.join(", "))
+      .replace("HEIGHT", "{mouth_height}")
+  )
+
+  ship.openings[0].device.channel(attitude.up()).sill()
+}
+
+test "only its mouth and the bottom of its compartment keep the sea out of a vent" (
+  mouth_height: Tenths,
+  boxes: [(Tenths, Tenths); 3],
+  heel: i8,
+) {
+  bottom = boxes.map(box => box.1).min() else panic("there are three")
+  expect vent_sill(mouth_height, boxes, Attitude {}) == F64(max(mouth_height, bottom))
+
+  // However she leans, one more box never keeps the sea out.
+  leaning = Attitude { heel: F64(heel) / 100, trim: 0.02 }
+  expect vent_sill(mouth_height, boxes, leaning) <= vent_sill(mouth_height, boxes[..2], leaning)
 }
 
 test "a door to the sea is refused in an inner wall, and lets the sea in through the ship's side" {

@@ -44,9 +44,9 @@ SPEC.md is a short brief, so these were decided without the owner.
   the water is over it with the ship in balance, and comes from the sea or a compartment already wet.
 - Water is counted in whole millilitres, and less than half of one doesn't move in a step. That suits
   ships, but is coarse for scale models. A compartment has to hold at least a litre.
-- A vent is a pipe from its mouth to the nearest point at the bottom of its compartment. It admits water
-  as soon as its mouth is under, unless that point is still above the sea. A duct passes water once it's
-  over both ends. Neither has a height or holds any water itself.
+- A vent is a pipe from its mouth to the nearest point on the floor of each box of its compartment. It
+  admits water as soon as its mouth is under, unless all of those points are still above the sea. A duct
+  passes water once it's over both ends. Neither has a height or holds any water itself.
 - A breach may be anywhere in its compartment, so that it can stand for a burst sea pipe.
 - A door to the sea is refused if any part of its hole has hull on both sides.
 - A closed door neither leaks nor gives way.

@@ -160,9 +160,9 @@ fn expect_downhill(ship: Ship, before: Frame, after: Frame) {
     rounding = ship.openings.size
     upper = head_on(ship, source, after.water, before.position, rounding).high
     expect upper >= head_on(ship, destination, after.water, before.position, -rounding).low
-    for end in [hole.ends.0, hole.ends.1] {
-      expect upper >= end.heights(before.position.attitude.up()).low
-    }
+    up = before.position.attitude.up()
+    expect upper >= hole.mouth.heights(up).low
+    expect hole.far_ends.is_empty() or hole.far_ends.any(end => upper >= end.dot(up))
   }
 }
 

@@ -218,8 +218,7 @@ pub fn Solid.buries(self, patch: Cuboid) -> Bool {
   })
 }
 
-// The point of the solid that is nearest to `place`.
-pub fn Solid.nearest(self, place: Point) -> Point {
-  candidates = @boxes.map(box => place.max(box.low).min(box.high))
-  candidates.min_by(candidate => (candidate - place).length()) else panic("a solid has a box")
+// The point on the floor of each box that is nearest to `place`.
+pub fn Solid.nearest_floors(self, place: Point) -> List<Point> {
+  @boxes.map(box => moved(place.max(box.low).min(box.high), 2, box.low.z))
 }

@@ -15,9 +15,10 @@ pub data Opening {
 
 pub type Device = hole(Hole) | pump(Pump)
 
-// Water has to get over both ends, which are one and the same for a breach or a door. `area` is in
-// square metres, and `discharge` is the share of the ideal flow that friction leaves.
-pub data Hole { ends: (Cuboid, Cuboid), area: F64, discharge: F64 }
+// Water has to get over the mouth, and if there's a pipe behind it, over the lowest of its far
+// ends. `area` is in square metres, and `discharge` is the share of the ideal flow that friction
+// leaves.
+pub data Hole { mouth: Cuboid, far_ends: List<Point> = [], area: F64, discharge: F64 }
 
 // `rate` is in cubic metres a second.
 pub data Pump { intake: Point, rate: Rate }
@@ -88,11 +89,10 @@ pub fn Device.channel(self, up: Point) -> Channel {
   match self {
     :pump(pump) => :pump(pump.intake.dot(up), pump.rate)
     :hole(hole) => {
-      (a, b) = (hole.ends.0.heights(up), hole.ends.1.heights(up))
-      low = max(a.low, b.low)
-      heights = Span { low, high: max(max(a.high, b.high), low + least_height) }
-      taper = min(taper_of(hole.ends.0, up), taper_of(hole.ends.1, up))
-      :hole(Outline { heights, taper }, hole.area * hole.discharge)
+      mouth = hole.mouth.heights(up)
+      low = max(mouth.low, hole.far_ends.map(end => end.dot(up)).min() else mouth.low)
+      heights = Span { low, high: max(mouth.high, low + least_height) }
+      :hole(Outline { heights, taper: taper_of(hole.mouth, up) }, hole.area * hole.discharge)
     }
   }
 }

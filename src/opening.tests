@@ -18,7 +18,7 @@ test "water over a sill follows the weir formula, however far it falls" {
 
 test "water over the low corner of a leaning door follows the formula for a V-notch" {
   square = Cuboid { low: point(0.0, 0.0, 0.0), high: point(0.0, 2.0, 2.0) }
-  device = Device.hole(Hole { ends: (square, square), area: 4.0, discharge: 1.0 })
+  device = Device.hole(Hole { mouth: square, area: 4.0, discharge: 1.0 })
   notch = device.channel(Attitude { heel: 45.0.to_radians() }.up())
   depth = each(0.3, 1.4)
   expect notch.flow(depth, -1.0).is_near((2 * 9.81).sqrt() * depth.pow(2.5) * 8 / 15, 1e-3)
@@ -36,8 +36,8 @@ test "water runs only downhill, only over the sill, and faster under more head" 
 
 test "a pipe's sill is whichever end is higher as the ship leans" {
   (port, starboard) = (point(0.0, 6.0, 1.0), point(0.0, -6.0, 1.0))
-  ends = (Cuboid.at(port), Cuboid.at(starboard))
-  pipe = Device.hole(Hole { ends, area: 1.0, discharge: 0.6 })
+  pipe =
+    Device.hole(Hole { mouth: Cuboid.at(port), far_ends: [starboard], area: 1.0, discharge: 0.6 })
   up = Attitude { heel: each(-0.2, 0.2) }.up()
   expect pipe.channel(up).sill().is_near(6 * 0.2.sin() + 0.2.cos(), 1e-12)
 }

@@ -1,5 +1,5 @@
 // Ships for the other modules' tests.
-import ./geometry { Bulk, Cuboid, Solid, point }
+import ./geometry { Bulk, Cuboid, Point, Solid, point }
 import ./ledger { Link, Side }
 import ./opening { Device, Hole, Kind, Opening, Pump }
 import ./ship { Compartment, Ship }
@@ -113,19 +113,19 @@ fn Fitting.opening(self) -> Opening {
   area = 10.0.pow(F64(@scale) / 2 - 3)
   tall = Cuboid { low: own.low, high: point(own.low.x, own.low.y, cell_box(@cell).high.z) }
   patch = Cuboid { ..tall, high: tall.high + point(0.0, F64(@breadth) * 0.4, 0.0) }
-  mouth = Cuboid.at(point(own.low.x, 9.0.copysign(own.low.y), 5.0 + F64(@reach) / 2))
-  (link, ends) = match @kind {
-    :breach => (Link { from: :sea, to: here }, (patch, patch))
-    :door => (Link { from: here, to: there }, (tall, theirs))
-    :vent => (Link { from: :sea, to: here }, (mouth, own))
-    :duct => (Link { from: here, to: there }, (own, theirs))
-    :pump => (Link { from: here, to: :sea }, (own, own))
+  outside = Cuboid.at(point(own.low.x, 9.0.copysign(own.low.y), 5.0 + F64(@reach) / 2))
+  (link, mouth, far_ends): (Link, Cuboid, List<Point>) = match @kind {
+    :breach => (Link { from: :sea, to: here }, patch, [])
+    :door => (Link { from: here, to: there }, tall, [theirs.low])
+    :vent => (Link { from: :sea, to: here }, outside, [own.low])
+    :duct => (Link { from: here, to: there }, own, [theirs.low])
+    :pump => (Link { from: here, to: :sea }, own, [])
   }
 
   device: Device = if @kind == :pump {
     :pump(Pump { intake: own.low, rate: area })
   } else {
-    :hole(Hole { ends, area, discharge: 0.6 })
+    :hole(Hole { mouth, far_ends, area, discharge: 0.6 })
   }
 
   Opening { name: "{@kind.name} of {@cell}", kind: @kind, link, device }

@@ -129,11 +129,7 @@ fn Extent.is_flat(self) -> Bool { [@x, @y, @z].count(range => range[0] == range[
 fn Extent.hole(self, discharge: F64) -> Hole {
   patch = @cuboid()
   size = patch.size()
-  Hole {
-    ends: (patch, patch),
-    area: size.x * size.y + size.y * size.z + size.z * size.x,
-    discharge,
-  }
+  Hole { mouth: patch, area: size.x * size.y + size.y * size.z + size.z * size.x, discharge }
 }
 
 fn to_duration(seconds: Seconds) -> Duration {
@@ -226,7 +222,8 @@ fn door_side(entry: DoorEntry, name: Str, hull: Solid, compartments: [Compartmen
 }
 
 // A vent is a pipe from its mouth, in the open air, down to the bottom of its compartment. A level
-// pipe would run uphill as the ship leaned, and stay dry with its mouth under water.
+// pipe would run uphill as the ship leaned, and stay dry with its mouth under water. The file
+// doesn't say which box it ends in, so it's taken to be the one that lets the sea in soonest.
 fn vent(entry: VentEntry, hull: Solid, compartments: [Compartment]) -> Opening {
   title = "vent \"{entry.name}\""
   at = find_compartment(compartments, entry.into, title)
@@ -235,28 +232,35 @@ fn vent(entry: VentEntry, hull: Solid, compartments: [Compartment]) -> Opening {
     fail Invalid { reason: "{title} has its mouth inside the hull" }
   }
 
-  space = compartments[at].space
-  foot = space.nearest(point(mouth.x, mouth.y, space.heights(point(0.0, 0.0, 1.0)).low))
-  ends = (Cuboid.at(mouth), Cuboid.at(foot))
   Opening {
     name: entry.name,
     kind: :vent,
     link: Link { from: :sea, to: :compartment(at) },
-    device: :hole(Hole { ends, area: entry.area, discharge: entry.discharge }),
+    device: :hole(Hole {
+      mouth: Cuboid.at(mouth),
+      far_ends: compartments[at].space.nearest_floors(mouth),
+      area: entry.area,
+      discharge: entry.discharge,
+    }),
   }
 }
 
 fn duct(entry: DuctEntry, compartments: [Compartment]) -> Opening {
   title = "duct \"{entry.name}\""
-  ends = (Cuboid.at(to_point(entry.ends.0)), Cuboid.at(to_point(entry.ends.1)))
+  (mouth, far_end) = (Cuboid.at(to_point(entry.ends.0)), to_point(entry.ends.1))
   Opening {
     name: entry.name,
     kind: :duct,
     link: Link {
-      from: side_with(compartments, entry.between.0, ends.0, title),
-      to: side_with(compartments, entry.between.1, ends.1, title),
+      from: side_with(compartments, entry.between.0, mouth, title),
+      to: side_with(compartments, entry.between.1, Cuboid.at(far_end), title),
     },
-    device: :hole(Hole { ends, area: entry.area, discharge: entry.discharge }),
+    device: :hole(Hole {
+      mouth,
+      far_ends: [far_end],
+      area: entry.area,
+      discharge: entry.discharge,
+    }),
   }
 }
 

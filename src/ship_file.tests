@@ -86,7 +86,7 @@ test "each kind of opening is read with its sides, its size and its times" {
   ]
 
   expect openings[0].device is :hole(hole) and hole.area == 4.0
-  expect openings[2].device is :hole(pipe) and pipe.ends.1.low == point(50.0, -6.0, 0.0)
+  expect openings[2].device is :hole(pipe) and pipe.far_ends == [point(50.0, -6.0, 0.0)]
   expect openings[4].device is :pump(bilge) and bilge.rate == 0.1
   expect openings[1].is_open(59s) and not openings[1].is_open(60s)
   expect openings[4].is_open(120s) and not openings[4].is_open(119s)

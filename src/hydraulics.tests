@@ -42,6 +42,25 @@ test "a full tank passes the sea's pressure on, through two holes in series" {
   expect found[1].is_near(in_series * (2 * 9.81 * 4.5).sqrt(), 1e-3)
 }
 
+test "two full tanks that are joined pass the pressure on, through three holes in series" {
+  var ship = barge(
+    samples.gash + samples.duct + `
+      , "doors": [{"name": "sluice", "between": ["port", "hold"], "hole": {"x": [50, 52], "y": [6, 6], "z": [0.5, 1]}}]
+      `
+  )
+
+  for at in [0, 2] {
+    ship.compartments[at].space.boxes[0].high.z = 2.0
+    ship.compartments[at].capacity = 160_000_000
+  }
+
+  // The hold has 2 m of water in it, 3 m under the sea, and its 216 m² rise as the step goes on.
+  in_series = 0.6 / (1.0 / (4.0 * 4.0) + 1.0 / (0.5 * 0.5) + 1.0 / (1.0 * 1.0)).sqrt()
+  for flow in flows(ship, [160.0, 432.0, 160.0], 1s) {
+    expect flow.is_near(in_series * (2 * 9.81 * (3.0 - flow / 216)).sqrt(), 1e-3)
+  }
+}
+
 test "two compartments with no wall between them fill as one" {
   var ship = barge(samples.gash + samples.duct)
   if edit ship.openings[1].device is :hole(hole) { hole.area = 240.0 }

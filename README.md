@@ -12,7 +12,7 @@ This ferry ends up level, but passes 15° on the way. Some of her report:
           time         heel       trim  draft m  water m³  lean              event
      0:00:02.5   3.48° stbd  0.07° aft     4.55     102.9  ####              port wing floods through duct "cross duct"
      0:00:24.2  15.10° stbd  0.10° aft     4.69     623.9  ###############!  WORST LEAN
-     0:03:20.0   5.55° stbd  0.12° aft     5.01     944.6  ######
+     0:03:19.9   5.56° stbd  0.12° aft     5.01     944.6  ######
     24:00:00.0        level  0.12° aft     4.97     833.8                    end of the run
 
     area m²      worst lean         at  final lean  outcome
@@ -64,9 +64,12 @@ which is 0.6 by default. Give a long duct a lower one for its friction.
 In each step, water runs through the openings by Torricelli's law, and a full compartment passes
 pressure on to the next. Then the ship is let go, and settles at the first stable depth, heel and
 trim that she comes to, with the water in each compartment running to the low side. Steps shorten
-when she moves quickly, or when her water is only waiting to follow her lean. The sea is calm, she doesn't roll past her balance, and no air is trapped:
-see [NOTES.md](NOTES.md). The ferry takes a fraction of a second, and a ship of 240 compartments
-five to twelve seconds for each size of duct.
+when she moves quickly, or when her water is only waiting to follow her lean. The sea is calm, she
+doesn't roll past her balance, and no air is trapped: see [NOTES.md](NOTES.md). The ferry takes a
+fraction of a second, and a ship of 240 compartments five to twelve seconds for each size of duct.
+
+If her damage is the same on both sides, or she lolls before any water comes in, also try her with
+her weight a centimetre to each side. That can change her worst lean by many degrees.
 
 ## What's proved, and what's tested
 The proofs start from the ship as it was read, and cover runs that finish. They don't show that a
@@ -88,8 +91,8 @@ Proved, for the comparison:
 - A size's worst lean is the greatest of any step of its run, to either side.
 - The rows are in order of the ducts' total area.
 - The size with the "least worst lean" has the least of those in which the ship stays afloat, and
-  the ship isn't lost with it. With the "smallest that stays within" the limit she is judged to be at
-  rest and never passed it, and that's true of no smaller size that was tried.
+  the ship isn't lost with it before `--until`. With the "smallest that stays within" the limit she is
+  judged to be at rest and never passed it, and that's true of no smaller size that was tried.
 - A run is judged to be within the limit only if no step's lean passed it, to either side. She isn't
   judged to be at rest while a door is still to close or a pump to start.
 
@@ -101,9 +104,14 @@ Only tested:
 - The physics: how much water flows, that it runs downhill and only over a sill, that each balance
   is stable, and when she is lost. These are checked against textbook formulas, on random ships, and
   against two separate plain models. One of those follows the ferry and a coaster through trim,
-  doors, vents, pumps, a full tank and a capsize. Neither has two full compartments that are joined.
+  doors, vents, pumps, a full tank and a capsize. Two full compartments that are joined are checked
+  only against a formula.
 - That steps are short enough to catch the peak of the lean, and to tell which of two openings came
   first. On the ships that stay afloat, the lean is within 0.1° of the models' throughout. The first
-  openings are the same, and so are their times, to a second.
-- That the water has stopped moving when she is said to be at rest.
+  openings are the same, and so are their times, to a second. A ship that is unstable only for a
+  time can be out by a degree or more, and two openings that are a moment apart can swap. `--refine`
+  shows both.
+- That the water had really reached the opening that a compartment names.
+- That the water has stopped moving when she is said to be at rest, and that she'd come back from a
+  small push.
 - Fitting the size for `--show`, and turning the results into the printed report.

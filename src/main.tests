@@ -250,3 +250,116 @@ test "a ship that goes down by one end is told from one that sinks" with scenari
     expect run_command("ship.json").stdout.contains("SHIP LOST: she goes down by one end")
   })
 }
+
+test "a barge that can loll either way is shown on the side where she capsizes" with scenarios {
+  expected = """
+    Barge
+    Shown with her centre of gravity 1 mm to port. The other side is no worse.
+
+         time         heel   trim  draft m  water m³  lean              event
+    0:00:00.0  14.93° port  level     4.83       0.0  #######           intact
+                                                                        vent "wing vent" is under water
+    0:00:00.0  14.93° port  level     4.83       0.0  #######           port floods through vent "wing vent"
+    0:00:00.8  15.02° port  level     4.83       0.9  ######!           lean is over the limit of 15.00°
+    0:00:52.8  18.71° port  level     4.77      70.7  ######!!!
+    0:01:45.1  21.33° port  level     4.73     158.6  ######!!!!
+    0:02:31.5  23.31° port  level     4.71     246.7  ######!!!!!
+    0:03:14.4  24.96° port  level     4.68     334.8  ######!!!!!
+    0:03:55.0  26.44° port  level     4.67     423.5  ######!!!!!!
+    0:04:33.8  27.78° port  level     4.65     511.4  ######!!!!!!!
+    0:05:17.3  29.18° port  level     4.62     599.6  ######!!!!!!!
+    0:06:10.0  30.80° port  level     4.58     688.2  ######!!!!!!!!
+    0:07:19.2  32.70° port  level     4.50     776.6  ######!!!!!!!!!
+    0:09:14.5  35.44° port  level     4.34     864.4  ######!!!!!!!!!!
+    0:09:37.0  36.99° port  level     4.23     876.7  ######!!!!!!!!!!  WORST LEAN
+                                                                        SHIP LOST: she capsizes
+
+    compartment  holds m³  most m³  final m³  flooded at  first through
+    starboard       960.0      0.0       0.0         dry
+    port            960.0    876.7     876.7   0:00:00.0  vent "wing vent"
+
+    The ship is lost: she capsizes at 0:09:37.0. Her worst lean until then is 36.99°.
+
+    """
+
+  with_ship(samples.lolling_barge_file, () => {
+    expect run_command("ship.json") == CommandResult { stdout: expected }
+  })
+}
+
+test "a coaster that is unstable for a time leans as far as a millimetre takes her" with scenarios {
+  expected = """
+    Coaster
+    Shown with her centre of gravity 1 mm to starboard. The other side is no worse.
+
+          time         heel   trim  draft m  water m³  lean              event
+     0:00:00.0   0.15° stbd  level     3.28       0.0  #                 intact
+                                                                         breach "rock" is under water
+     0:00:00.0   0.15° stbd  level     3.28       0.0  #                 hold floods through breach "rock"
+     0:00:00.0   0.15° stbd  level     3.28       0.0  #                 starboard floods through door "starboard door"
+     0:00:02.2   0.24° stbd  level     3.28       1.2  #                 port floods through door "port door"
+     0:02:10.2   2.22° stbd  level     3.40      69.8  ##
+     0:03:13.3   4.20° stbd  level     3.45     102.5  ####
+     0:03:52.3   6.17° stbd  level     3.48     122.3  ######
+     0:04:23.5   8.15° stbd  level     3.49     137.9  #######
+     0:04:56.4  10.12° stbd  level     3.50     154.1  #########
+     0:05:34.1  12.10° stbd  level     3.51     172.3  ##########
+     0:06:23.3  14.07° stbd  level     3.52     195.6  ############
+     0:06:54.6  15.01° stbd  level     3.53     210.1  ############!     lean is over the limit of 15.00°
+     0:08:21.0  16.98° stbd  level     3.57     249.5  ############!!
+     0:10:47.2  18.95° stbd  level     3.64     313.5  ############!!!!
+     0:13:35.3  19.73° stbd  level     3.74     383.1  ############!!!!  WORST LEAN
+     0:17:33.3  18.85° stbd  level     3.91     474.5  ############!!!!
+     0:21:10.5  16.87° stbd  level     4.09     550.6  ############!!
+     0:23:54.7  15.00° stbd  level     4.22     603.4  #############     lean is back within the limit
+     0:26:40.2  13.02° stbd  level     4.34     652.3  ###########
+     0:29:26.8  11.04° stbd  level     4.46     697.4  #########
+     0:32:21.9   9.07° stbd  level     4.56     740.0  ########
+     0:35:33.7   7.09° stbd  level     4.66     781.2  ######
+     0:39:15.3   5.11° stbd  level     4.75     821.4  #####
+     0:43:56.6   3.14° stbd  level     4.83     861.1  ###
+     0:52:25.8   1.16° stbd  level     4.91     900.1  #
+     0:56:28.2   0.73° stbd  level     4.91     904.4  #                 at rest
+    24:00:00.0   0.72° stbd  level     4.91     904.4  #                 end of the run
+
+    compartment  holds m³  most m³  final m³  flooded at  first through
+    hold            593.9    456.1     456.1   0:00:00.0  breach "rock"
+    starboard       291.8    227.3     226.6   0:00:00.0  door "starboard door"
+    port            291.8    221.7     221.7   0:00:02.2  door "port door"
+
+    Worst lean: 19.73° stbd at 0:13:35.3, OVER the limit of 15.00°.
+    Final lean: 0.72° stbd, at rest from 0:56:28.2.
+
+    """
+
+  with_ship(samples.tender_coaster_file, () => {
+    expect run_command("ship.json") == CommandResult { stdout: expected }
+  })
+}
+
+test "she isn't at rest while she is flooding on the side that isn't shown" with scenarios {
+  expected = """
+    Barge
+    Shown with her centre of gravity 1 mm to starboard. The other side is no worse.
+
+         time         heel   trim  draft m  water m³  lean              event
+    0:00:00.0  14.99° stbd  level     4.83       0.0  ################  intact
+                                                                        WORST LEAN
+    0:00:02.0  14.99° stbd  level     4.83       0.0  ################  end of the run, not yet at rest
+
+    compartment  holds m³  most m³  final m³  flooded at  first through
+    starboard       960.0      0.0       0.0         dry
+    port            960.0      0.0       0.0         dry
+
+    Worst lean: 14.99° stbd at 0:00:00.0, within the limit of 15.00°.
+    She is not at rest by 0:00:02.0, so worse may follow. Try a later --until.
+
+    """
+
+  file = samples.lolling_barge_file
+    .replace("[50, 0, 9.4]", "[50, -0.0005, 9.4]")
+    .replace(`"area": 0.5`, `"area": 0.05`)
+  with_ship(file, () => {
+    expect run_command("ship.json --until 2s") == CommandResult { stdout: expected }
+  })
+}

@@ -67,6 +67,31 @@ pub const pump = `
   , "pumps": [{"name": "bilge", "drains": "hold", "intake": [50, -6, 0], "m3_per_hour": 360, "starts_at": 120}]
   `
 
+// The barge with no hold, and so top-heavy that she lolls almost 15° to either side. Her only
+// opening is a vent that goes under if that's to port.
+pub const lolling_barge_file = `
+  {"name": "Barge", "hull": [{"x": [0, 100], "y": [-10, 10], "z": [0, 12]}],
+   "weights": [{"name": "all", "tonnes": 10250, "at": [50, 0, 9.4]}],
+   "compartments": [
+     {"name": "starboard", "boxes": [{"x": [40, 60], "y": [-10, -6], "z": [0, 12]}]},
+     {"name": "port", "boxes": [{"x": [40, 60], "y": [6, 10], "z": [0, 12]}]}],
+   "vents": [{"name": "wing vent", "into": "port", "mouth": [50, 10, 7], "area": 0.5}]}
+  `
+
+// She is the same on both sides, damage and all, and is unstable for a time as she floods.
+pub const tender_coaster_file = `
+  {"name": "Coaster", "hull": [{"x": [0, 48], "y": [-5.75, 5.75], "z": [0, 6.4]}],
+   "weights": [{"name": "all", "tonnes": 1854, "at": [24, 0, 4.62]}],
+   "compartments": [
+     {"name": "hold", "boxes": [{"x": [16, 32], "y": [-2.9, 2.9], "z": [0, 6.4]}]},
+     {"name": "starboard", "boxes": [{"x": [16, 32], "y": [-5.75, -2.9], "z": [0, 6.4]}]},
+     {"name": "port", "boxes": [{"x": [16, 32], "y": [2.9, 5.75], "z": [0, 6.4]}]}],
+   "breaches": [{"name": "rock", "into": "hold", "hole": {"x": [23.83, 24.17], "y": [-0.17, 0.17], "z": [0, 0]}}],
+   "doors": [
+     {"name": "starboard door", "between": ["hold", "starboard"], "hole": {"x": [23.83, 24.17], "y": [-2.9, -2.9], "z": [0, 0.34]}},
+     {"name": "port door", "between": ["hold", "port"], "hole": {"x": [23.83, 24.17], "y": [2.9, 2.9], "z": [0, 0.34]}}]}
+  `
+
 // A barge of 60 × 18 × 12 m with 18 compartments, three along, three across and two high. It has
 // these openings, and a centre of gravity this many metres above the keel.
 pub fn honeycomb(fittings: [Fitting], gravity_height: F64 = 6.0) -> Ship {

@@ -1,6 +1,7 @@
 // These tests run the real main on a simulated machine.
 import server/scenarios { CommandResult, run_command, start_command }
-import ./samples { barge_file }
+import ./ending
+import ./samples { Tenths, barge_file }
 
 fn with_ship(file: Str, scene: fn()) {
   scenarios.run(main, autostart: false, files: [("ship.json", file)], scene)
@@ -361,5 +362,81 @@ test "she isn't at rest while she is flooding on the side that isn't shown" with
     .replace(`"area": 0.5`, `"area": 0.05`)
   with_ship(file, () => {
     expect run_command("ship.json --until 2s") == CommandResult { stdout: expected }
+  })
+}
+
+// A barge with a duct, and a vent in her port side. She is anything from tender to lolling, and her
+// file may have her weight a little to one side, even by just the millimetre that is then undone.
+data TenderBarge {
+  stiffness: Tenths,
+  half_millimetres_to_port: Halves,
+  vent_height: Tenths,
+  is_holed: Bool,
+}
+
+type Halves = Int where -2 <= it <= 2
+
+fn TenderBarge.file(self, millimetres_to_port: F64 = 0.0) -> Text {
+  y = (F64(@half_millimetres_to_port) / 2 + millimetres_to_port) / 1000
+  vent = `
+    , "vents": [{"name": "vent", "into": "port", "mouth": [50, 10, HEIGHT], "area": 4}]
+    `.replace("HEIGHT", "{5.1 + F64(@vent_height) * 0.2}")
+
+  barge_file(samples.duct + vent + if @is_holed { samples.gash } else { "" })
+    .replace("[50, 0, 7]", "[50, {y}, {9.4 - F64(@stiffness) * 0.05}]")
+}
+
+fn TenderBarge.mirrored_file(self) -> Text {
+  TenderBarge { ..self, half_millimetres_to_port: -@half_millimetres_to_port }.file()
+    .replace(`"into": "port", "mouth": [50, 10`, `"into": "starboard", "mouth": [50, -10`)
+    .replace(`"into": "starboard", "hole"`, `"into": "port", "hole"`)
+    .replace("[-10, -10]", "[10, 10]")
+}
+
+// What a report says of the drawn size, and its advice. The lean is none if she is lost.
+data Verdict { worst_lean: F64?, outcome: Text, advice: Text }
+
+fn verdict_on(file: Str) -> Verdict {
+  scenarios.write_file("ship.json", file)
+  output = run_command("ship.json --size 0.5 --until 10s").stdout
+  (_, some(rest)) = output.cut_text("\n0.5 (drawn)") else panic("no row for the drawn size")
+  (row, some(advice)) = rest.cut('\n') else panic("no advice")
+  words = row.words().list()
+  Verdict {
+    worst_lean: words[0].trim_suffix("°").to_float(),
+    outcome: words[3..].join(" "),
+    advice: advice.words().filter(word => not word.ends_with("°,")).join(" "),
+  }
+}
+
+test "a size is judged by the worse of a millimetre to port and a millimetre to starboard" (
+  drawn: TenderBarge,
+) with scenarios {
+  set_time_limit(120s)
+  with_ship("", () => {
+    verdict = verdict_on(drawn.file())
+    for millimetres in [-1.0, 1.0] {
+      ship = ship_file.parse(drawn.file(millimetres))
+      run = flooding.flood(ship, Settings { until: 10s })
+      if verdict.worst_lean is some(lean) {
+        expect run.loss is none and lean >= F64(run.frames[run.worst()].lean()) / 100
+      }
+
+      if not verdict.outcome.contains("not yet") and verdict.worst_lean is not none {
+        expect ending.of(ship, run) is :at_rest(_)
+      }
+    }
+  })
+}
+
+test "a ship and her mirror image get the same outcome, advice and worst lean" (drawn: TenderBarge)
+    with scenarios {
+  set_time_limit(120s)
+  with_ship("", () => {
+    (own, mirrored) = (verdict_on(drawn.file()), verdict_on(drawn.mirrored_file()))
+    expect (own.outcome, own.advice) == (mirrored.outcome, mirrored.advice)
+    if own.worst_lean is some(lean) {
+      expect mirrored.worst_lean is some(other) and lean.is_near(other, 0.011)
+    }
   })
 }

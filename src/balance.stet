@@ -19,9 +19,15 @@ pub fn Position.depth_of(self, place: Point) -> F64 { @sea_level - place.dot(@at
 // it covers, and the rest is structure and cargo.
 pub data Pool { space: read Solid, permeability: F64, volume: F64 }
 
+// A side of the ship, with the sign of a heel that puts it down.
+pub table Flank | sign: F64 {
+  starboard     | 1.0
+  port          | -1.0
+}
+
 // `weight` is the volume of sea water that weighs as much as the dry ship, at her centre of
-// gravity.
-pub data Load { hull: read Solid, weight: Bulk, pools: List<Pool> }
+// gravity. She goes over to `lolls_to` if she is unstable with nothing to choose between the sides.
+pub data Load { hull: read Solid, weight: Bulk, pools: List<Pool>, lolls_to: Flank = :starboard }
 
 pub type Loss = sinks | capsizes | plunges
 
@@ -34,7 +40,7 @@ pub fn Load.balance(self, start: Attitude) -> Position {
   if @displacement() >= @hull.volume() { fail Loss.sinks }
 
   var trim = start.trim
-  heel = settle(start.heel, capsizing_heel, :capsizes, angle => {
+  heel = settle(start.heel, @lolls_to.sign, capsizing_heel, :capsizes, angle => {
     trim = @free_trim(Attitude { heel: angle, trim })
     @heeling_lever(Attitude { heel: angle, trim })
   })
@@ -47,7 +53,9 @@ fn Load.displacement(self) -> F64 { @weight.volume + @pools.sum(pool => pool.vol
 
 // The trim at which the ship settles if her heel is held.
 fn Load.free_trim(self, start: Attitude) -> F64 {
-  settle(start.trim, plunging_trim, :plunges, trim => @trimming_lever(Attitude { ..start, trim }))
+  settle(start.trim, 1.0, plunging_trim, :plunges, trim => {
+    @trimming_lever(Attitude { ..start, trim })
+  })
 }
 
 // How far the centre of gravity is to starboard of the centre of buoyancy, measured level.
@@ -79,11 +87,11 @@ const longest_stride = 0.25.to_radians()
 // Follows an angle the way that its lever turns it, until the lever turns it back.
 //
 // Newton's method would be quicker, but it's just as happy with a balance that's unstable, such as
-// a top-heavy ship standing upright. Here even a ship with no lever is nudged, toward the positive
-// side, and stays put only if she resists.
-fn settle(start: F64, limit: F64, loss: Loss, lever: fn(F64) -> F64 fails Loss) -> F64 {
+// a top-heavy ship standing upright. Here even a ship with no lever is nudged, the way of
+// `nudge`, which is 1 or -1, and stays put only if she resists.
+fn settle(start: F64, nudge: F64, limit: F64, loss: Loss, lever: fn(F64) -> F64 fails Loss) -> F64 {
   var here = Sample { x: start, y: lever(start) }, stride = first_stride
-  direction = if here.y < -negligible_lever { -1.0 } else { 1.0 }
+  direction = if here.y * nudge < -negligible_lever { -nudge } else { nudge }
   loop {
     angle = here.x + direction * stride
     if angle.abs() >= limit { fail loss }

@@ -1,9 +1,10 @@
-// Floods a ship once for each size of her cross-flooding ducts, and judges the sizes.
+// Floods a ship for each size of her cross-flooding ducts, and judges the sizes.
 import cores
 import ./ending { Ending }
 import ./flooding { Centidegrees, Run, Settings }
 import ./opening { Hole, Opening }
 import ./ship { Ship }
+import ./sides { OffCentre, Runs }
 
 // The areas in square metres of the ducts that are being sized, which are given by their places
 // among the ship's openings. An area of 0 leaves a duct out.
@@ -73,7 +74,7 @@ pub fn candidates(drawn: Sizing, asked: [Area]) -> List<Sizing> {
   sizings.sorted_by(sizing => sizing.total_area())
 }
 
-// What came of one size's run. Only `trials` gives them out.
+// What came of one size's two runs. Only `trials` gives them out.
 pub type Trial {
   pub readonly sizing: Sizing,
   pub readonly worst_lean: Centidegrees,
@@ -82,54 +83,69 @@ pub type Trial {
   pub readonly ending: Ending,
 }
 
-// Whether a trial tells the truth about a run. Its worst lean is the greatest of the entire run, to
-// either side, and happened when it says.
-spec fn sums_up(trial: Trial, run: Run) -> Bool {
-  (every frame in run.frames { -trial.worst_lean <= frame.heel <= trial.worst_lean })
-    and (any frame in run.frames {
-      frame.heel.abs() == trial.worst_lean and frame.time == trial.worst_time
-    })
-    and trial.final_lean == run.frames[run.frames.size - 1].heel.abs()
-    and (trial.ending is :lost(_)) == (run.loss is not none)
+// Whether a trial tells the truth about its runs. Its worst lean is the greatest of both entire
+// runs, to either side, and happened when it says.
+spec fn sums_up(trial: Trial, runs: Runs) -> Bool {
+  runs.stays_within(trial.worst_lean)
+    and (has_worst_lean(trial, runs.starboard) or has_worst_lean(trial, runs.port))
+    and trial.final_lean == runs.worse().last().heel.abs()
+    and (trial.ending is :lost(_)) == not runs.is_afloat()
 }
 
-fn Trial.new(ship: Ship, sizing: Sizing, settings: Settings) -> Trial {
+spec fn has_worst_lean(trial: Trial, run: Run) -> Bool {
+  any frame in run.frames {
+    frame.heel.abs() == trial.worst_lean and frame.time == trial.worst_time
+  }
+}
+
+spec fn is_entire(run: Run, settings: Settings) -> Bool {
+  run.loss is not none or run.frames[run.frames.size - 1].time >= settings.until
+}
+
+fn Trial.new(ship: Ship, sizing: Sizing, off_centre: OffCentre, settings: Settings) -> Trial {
   claim if succeeds {
     identical(result.sizing, sizing)
-      and flooding.flood(sizing.fitted_to(ship), settings) returns run
-      and sums_up(result, run)
-      and result.ending == ending.of(sizing.fitted_to(ship), run)
+      and sides.flood(sizing.fitted_to(ship), off_centre, settings) returns runs
+      and sums_up(result, runs)
+      and result.ending == runs.ending(sizing.fitted_to(ship))
   }
 
   fitted = sizing.fitted_to(ship)
-  run = flooding.flood(fitted, settings)
-  worst = run.frames[run.worst()]
+  runs = sides.flood(fitted, off_centre, settings)
+  worst = runs.worst()
   Trial {
     sizing,
     worst_lean: worst.lean(),
     worst_time: worst.time,
-    final_lean: run.last().lean(),
-    ending: ending.of(fitted, run),
+    final_lean: runs.worse().last().lean(),
+    ending: runs.ending(fitted),
   }
 }
 
-pub fn trials(ship: Ship, sizings: [Sizing], settings: Settings) -> List<Trial> {
+pub fn trials(
+  ship: Ship,
+  sizings: [Sizing],
+  off_centre: OffCentre,
+  settings: Settings,
+) -> List<Trial> {
   claim if succeeds { result.size == sizings.size }
   claim if succeeds {
     every at, trial in result { identical(trial.sizing, sizings[at]) }
   }
 
-  // Each trial sums up a run of this ship with its size, which lasted the whole time or lost her.
+  // Each trial sums up both runs of this ship with its size. Each lasted the whole time or lost
+  // her.
   claim if succeeds {
     every trial in result {
-      flooding.flood(trial.sizing.fitted_to(ship), settings) returns run
-        and sums_up(trial, run)
-        and trial.ending == ending.of(trial.sizing.fitted_to(ship), run)
-        and (run.loss is not none or run.frames[run.frames.size - 1].time >= settings.until)
+      sides.flood(trial.sizing.fitted_to(ship), off_centre, settings) returns runs
+        and sums_up(trial, runs)
+        and trial.ending == runs.ending(trial.sizing.fitted_to(ship))
+        and is_entire(runs.starboard, settings)
+        and is_entire(runs.port, settings)
     }
   }
 
-  cores.map(sizings, sizing => Trial(ship, sizing, settings))
+  cores.map(sizings, sizing => Trial(ship, sizing, off_centre, settings))
 }
 
 pub spec fn is_in_order(tried: [Trial]) -> Bool { is_ascending(tried.map(trial => trial.sizing)) }

@@ -35,7 +35,7 @@ test "with several ducts, the smaller size is the one with less area in all" {
 
 test "every duct levels the barge in the end, but a wider one leans her less on the way" {
   ship = barge(samples.gash + samples.duct)
-  tried = trials(ship, candidates(Sizing.as_drawn(ship, [1]), []), Settings {})
+  tried = trials(ship, candidates(Sizing.as_drawn(ship, [1]), []), 0.01, Settings {})
   expect tried.map(each => each.final_lean) == [tried[0].worst_lean, 0, 0, 0, 0, 0]
   for at in 1..tried.size { expect 0 < tried[at].worst_lean < tried[at - 1].worst_lean }
   expect best(tried) == 5
@@ -46,7 +46,7 @@ test "a duct that levels the ship can also sink her" {
     .replace("10250", "23100")
     .replace("[50, 0, 7]", "[50, 0, 2]")
   ship = ship_file.parse(file)
-  tried = trials(ship, candidates(Sizing.as_drawn(ship, [1]), [50.0]), Settings {})
+  tried = trials(ship, candidates(Sizing.as_drawn(ship, [1]), [50.0]), 1.0, Settings {})
   expect tried[2].ending == :lost(:sinks)
   expect best(tried) == 0
 }

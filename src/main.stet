@@ -7,6 +7,7 @@ import ./ducts { Area, Sizing }
 import ./flooding { Centidegrees, Problem, Refinement, Settings }
 import ./ship { Ship }
 import ./ship_file { Invalid }
+import ./sides { OffCentre }
 import ./timeline
 import ./wording
 
@@ -33,6 +34,8 @@ Options is cli.Cli {
 
 type Limit = F64 where 0.01 <= it <= 90.0, "must be from 0.01 to 90 degrees"
 type Until = Duration where 1s <= it <= 8760h, "must be from 1s to a year, which is 8760h"
+
+const off_centre: OffCentre = 1.0
 
 // The places of the ducts to resize among the ship's openings.
 fn chosen_ducts(ship: Ship, options: Options) -> List<Size> {
@@ -62,7 +65,7 @@ fn report(ship: Ship, options: Options) -> Text {
     last ducts.trials returned made and identical(made, rows)
   }
 
-  claim before ducts.trials(tried, _, used) {
+  claim before ducts.trials(tried, _, _, used) {
     identical(tried, ship) and used.until == options.until
   }
 
@@ -74,17 +77,19 @@ fn report(ship: Ship, options: Options) -> Text {
   shown = if options.show is some(area) { drawn.all_at(area) } else { copy drawn }
 
   fitted = shown.fitted_to(ship)
+  runs = sides.flood(fitted, off_centre, settings)
   var text = if shown == drawn {
-    "{ship.name}\n\n"
+    "{ship.name}\n"
   } else {
-    "{ship.name}, {comparison.caption(ship, shown)}\n\n"
+    "{ship.name}, {comparison.caption(ship, shown)}\n"
   }
 
-  text += timeline.report(fitted, flooding.flood(fitted, settings), limit)
+  text += "Shown with her centre of gravity {off_centre.without_exponent()} mm to {runs.worse_side().name}. The other side is no worse.\n\n"
+  text += timeline.report(fitted, runs, limit)
   if drawn.ducts.is_empty() { return text }
 
-  sizings = ducts.candidates(drawn, options.sizes)
-  text + "\n" + comparison.report(ship, drawn, ducts.trials(ship, sizings, settings), limit)
+  tried = ducts.trials(ship, ducts.candidates(drawn, options.sizes), off_centre, settings)
+  text + "\n" + comparison.report(ship, drawn, tried, limit)
 }
 
 fn complain(exit_code: u8, message: Str) -> u8 {

@@ -14,19 +14,21 @@ fn has_line(output: Str, words: Str) -> Bool {
 test "an undamaged ship's whole report" with scenarios {
   expected = """
     Barge
+    Shown with her centre of gravity 1 mm to starboard. The other side is no worse.
 
-          time   heel   trim  draft m  water m³  lean  event
-     0:00:00.0  level  level     5.00       0.0        intact
-                                                       at rest
-    24:00:00.0  level  level     5.00       0.0        end of the run
+          time        heel   trim  draft m  water m³  lean  event
+     0:00:00.0  0.03° stbd  level     5.00       0.0  #     intact
+                                                            WORST LEAN
+                                                            at rest
+    24:00:00.0  0.03° stbd  level     5.00       0.0  #     end of the run
 
     compartment  holds m³  most m³  final m³  flooded at  first through
     starboard       960.0      0.0       0.0         dry
     hold           2592.0      0.0       0.0         dry
     port            960.0      0.0       0.0         dry
 
-    Worst lean: level at 0:00:00.0, within the limit of 15.00°.
-    Final lean: level, at rest from 0:00:00.0.
+    Worst lean: 0.03° stbd at 0:00:00.0, within the limit of 15.00°.
+    Final lean: 0.03° stbd, at rest from 0:00:00.0.
 
     """
 
@@ -39,13 +41,13 @@ test "the report shows the lean that the final position hides" with scenarios {
   with_ship(barge_file(samples.gash + samples.duct), () => {
     output = run_command("ship.json --limit 5").stdout
     for line in [
-      `0:00:03.3 1.42° stbd level 5.03 67.7 ### port floods through duct "cross"`,
-      "0:00:41.6 8.28° stbd level 5.23 567.9 #########!!!!!!! WORST LEAN",
-      `starboard 960.0 510.7 434.8 0:00:00.0 breach "gash"`,
+      `0:00:03.4 1.46° stbd level 5.03 68.6 ### port floods through duct "cross"`,
+      "0:00:41.5 8.31° stbd level 5.23 567.8 #########!!!!!!! WORST LEAN",
+      `starboard 960.0 511.0 435.3 0:00:00.0 breach "gash"`,
       "hold 2592.0 0.0 0.0 dry",
-      `port 960.0 434.8 434.8 0:00:03.3 duct "cross"`,
-      "Worst lean: 8.28° stbd at 0:00:41.6, OVER the limit of 5.00°.",
-      "Final lean: level, at rest from 0:05:42.4.",
+      `port 960.0 434.3 434.3 0:00:03.4 duct "cross"`,
+      "Worst lean: 8.31° stbd at 0:00:41.5, OVER the limit of 5.00°.",
+      "Final lean: 0.04° stbd, at rest from 0:05:44.2.",
     ] {
       expect has_line(output, line)
     }
@@ -102,8 +104,8 @@ test "a damaged file is refused or flooded, and never panics or hangs" (
   index = Int(position) % file.size
   if new_byte is some(byte) { file[index] = byte } else { file.truncate(index) }
   ship = ship_file.parse(file) catch _ { return }
-  run = flooding.flood(ship, Settings { until: 20s }) catch :lost_intact(_) { return }
-  expect timeline.report(ship, run, 1500).contains("lean")
+  runs = sides.flood(ship, 1.0, Settings { until: 20s }) catch :lost_intact(_) { return }
+  expect timeline.report(ship, runs, 1500).contains("lean")
 }
 
 test "a reader that goes away ends the tool with 141" with scenarios {
@@ -123,12 +125,12 @@ test "ducts are compared by their worst lean" with scenarios {
       "cross", judged by the worst lean of the entire run
 
       area m²      worst lean         at  final lean  outcome
-      no duct          10.33°  0:00:45.4      10.33°  OVER the limit
-      0.5 (drawn)       8.28°  0:00:41.6       0.00°  OVER the limit
-      2                 4.27°  0:00:24.2       0.00°  within the limit
-      4                 2.31°  0:00:11.0       0.00°  within the limit
+      no duct          10.36°  0:00:45.6      10.36°  OVER the limit
+      0.5 (drawn)       8.31°  0:00:41.5       0.04°  OVER the limit
+      2                 4.31°  0:00:24.6       0.04°  within the limit
+      4                 2.35°  0:00:10.7       0.04°  within the limit
 
-      Least worst lean: 2.31°, with 4 m².
+      Least worst lean: 2.35°, with 4 m².
       Smallest that stays within 5.00°: 2 m².
 
       """
@@ -140,11 +142,11 @@ test "a size's row agrees with its own timeline, even if the worst lean comes af
   leak = samples.gash.replace("[48, 52]", "[48, 48.01]")
   with_ship(barge_file(leak + samples.duct), () => {
     output = run_command("ship.json --size 0.001 --show 0.001 --until 100h").stdout
-    expect output.starts_with("Barge, with \"cross\" at 0.001 m²\n")
-    expect has_line(output, "Worst lean: 8.68° stbd at 4:40:08.8, within the limit of 15.00°.")
+    expect output.starts_with("Barge, with \"cross\" at 0.001 m²\nShown with ")
+    expect has_line(output, "Worst lean: 8.71° stbd at 4:40:39.4, within the limit of 15.00°.")
 
     // She takes two days to come level, so the usual 24 hours wouldn't give this row.
-    expect has_line(output, "0.001 8.68° 4:40:08.8 0.00° within the limit")
+    expect has_line(output, "0.001 8.71° 4:40:39.4 0.04° within the limit")
   })
 }
 
@@ -155,9 +157,10 @@ test "the ducts are resized together, unless some are named" with scenarios {
     together = run_command("ship.json --size 3 --until 1h").stdout
     expect together.contains("\n0.5 + 0.1 (drawn) ") and together.contains("with 3 + 3 m².")
     alone = run_command("ship.json --duct aft --show 0 --until 1h").stdout
-    expect alone.starts_with("Barge, without \"aft\"\n") and alone.contains("\n0.1 (drawn) ")
-    expect alone.contains("Worst lean: 8.28° stbd")
-      and has_line(alone, "no duct 8.28° 0:00:41.6 0.00° within the limit")
+    expect alone.starts_with("Barge, without \"aft\"\nShown with ")
+      and alone.contains("\n0.1 (drawn) ")
+    expect alone.contains("Worst lean: 8.31° stbd")
+      and has_line(alone, "no duct 8.31° 0:00:41.5 0.04° within the limit")
     expect run_command("ship.json --duct gash") == refusal(`the ship has no duct named "gash"`)
   })
 }
@@ -192,18 +195,18 @@ test "the report of a ship that leans to port names each event and each first op
   with_ship(samples.coaster_file, () => {
     output = run_command("ship.json --limit 8").stdout
     for line in [
-      `0:00:18.8 3.90° port 0.46° fwd 3.41 85.5 ####### hold floods through door "hatch"`,
-      `0:00:52.2 5.29° port 0.99° fwd 3.54 182.7 ########## door "pilot door" is under water`,
-      "0:02:21.2 8.01° port 2.12° fwd 3.82 402.2 ##############! lean is over the limit of 8.00°",
-      `0:02:30.0 8.95° port 2.26° fwd 3.85 431.7 ##############!! door "pilot door" closes`,
-      `0:02:40.0 8.93° port 2.40° fwd 3.88 451.2 ##############!! pump "bilge" starts`,
-      "0:03:06.1 7.99° port 2.75° fwd 3.95 497.0 ############### lean is back within the limit",
-      "0:07:19.5 5.11° port 6.47° fwd 4.71 970.2 ########## forepeak is full",
+      `0:00:18.8 3.93° port 0.46° fwd 3.41 85.5 ####### hold floods through door "hatch"`,
+      `0:00:51.1 5.35° port 0.98° fwd 3.53 179.9 ########## door "pilot door" is under water`,
+      "0:02:20.1 8.02° port 2.11° fwd 3.82 400.1 ##############! lean is over the limit of 8.00°",
+      `0:02:30.0 9.09° port 2.27° fwd 3.85 433.4 ##############!! door "pilot door" closes`,
+      `0:02:40.0 9.07° port 2.40° fwd 3.88 453.0 ##############!! pump "bilge" starts`,
+      "0:03:09.9 7.99° port 2.82° fwd 3.96 506.1 ############### lean is back within the limit",
+      "0:07:19.3 5.15° port 6.48° fwd 4.71 970.8 ########## forepeak is full",
       `tank 86.4 86.4 86.4 0:00:00.0 breach "rock"`,
-      `hold 584.6 572.3 572.3 0:00:18.8 door "hatch"`,
-      `forepeak 336.0 336.0 336.0 0:01:35.5 door "peak door"`,
-      `cabin 192.0 44.0 0.1 0:00:52.7 door "pilot door"`,
-      "Worst lean: 8.97° port at 0:02:31.8, OVER the limit of 8.00°.",
+      `hold 584.6 572.2 572.2 0:00:18.8 door "hatch"`,
+      `forepeak 336.0 336.0 336.0 0:01:35.4 door "peak door"`,
+      `cabin 192.0 45.5 0.1 0:00:51.6 door "pilot door"`,
+      "Worst lean: 9.12° port at 0:02:34.2, OVER the limit of 8.00°.",
     ] {
       expect has_line(output, line)
     }
@@ -212,13 +215,13 @@ test "the report of a ship that leans to port names each event and each first op
 
 test "a lean equal to the limit is within it everywhere in the report" with scenarios {
   with_ship(samples.ferry_file, () => {
-    equal = run_command("ship.json --size 0.5 --limit 15.1").stdout
-    expect has_line(equal, "Smallest that stays within 15.10°: 0.5 m².")
+    equal = run_command("ship.json --size 0.5 --limit 15.13").stdout
+    expect has_line(equal, "Smallest that stays within 15.13°: 0.5 m².")
     expect not equal.contains("OVER") and not equal.contains("over the limit")
 
-    over = run_command("ship.json --size 0.5 --limit 15.09").stdout
-    expect has_line(over, "0.5 (drawn) 15.10° 0:00:24.2 0.00° OVER the limit")
-    expect over.contains("lean is over the limit of 15.09°")
+    over = run_command("ship.json --size 0.5 --limit 15.12").stdout
+    expect has_line(over, "0.5 (drawn) 15.13° 0:00:24.1 0.11° OVER the limit")
+    expect over.contains("lean is over the limit of 15.12°")
   })
 }
 
@@ -229,20 +232,20 @@ test "a size that loses the ship says so, or that she isn't at rest if the run e
     expect has_line(whole, "no duct lost - - she capsizes")
     expect has_line(
       whole,
-      "The ship is lost: she capsizes at 0:50:02.5. Her worst lean until then is 43.58°.",
+      "The ship is lost: she capsizes at 0:49:44.5. Her worst lean until then is 43.58°.",
     )
 
     short = run_command("ship.json --size 1 --until 1m").stdout
-    expect has_line(short, "no duct 17.29° 0:00:59.8 17.29° OVER the limit, and not yet at rest")
-    expect has_line(short, "1 13.84° 0:00:21.7 10.42° not yet at rest")
+    expect has_line(short, "no duct 17.32° 0:00:59.9 17.32° OVER the limit, and not yet at rest")
+    expect has_line(short, "1 13.88° 0:00:21.8 10.47° not yet at rest")
   })
 }
 
 test "--refine shortens the steps of the timeline and of the comparison" with scenarios {
   with_ship(samples.ferry_file, () => {
     output = run_command("ship.json --size 0.5 --until 30s --refine 8").stdout
-    expect has_line(output, "Worst lean: 15.11° stbd at 0:00:23.9, OVER the limit of 15.00°.")
-    expect output.lines().any(line => line.starts_with("0.5 (drawn)") and line.contains("15.11°"))
+    expect has_line(output, "Worst lean: 15.14° stbd at 0:00:23.7, OVER the limit of 15.00°.")
+    expect output.lines().any(line => line.starts_with("0.5 (drawn)") and line.contains("15.14°"))
   })
 }
 

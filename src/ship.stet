@@ -1,5 +1,5 @@
 // A ship as the simulation sees her, once her file has been read and checked.
-import ./balance { Attitude, Load, Pool, Position }
+import ./balance { Attitude, Flank, Load, Pool, Position }
 import ./geometry { Bulk, Solid, point }
 import ./ledger { Millilitres }
 import ./opening { Opening }
@@ -10,7 +10,11 @@ pub data Ship {
   weight: Bulk,  // as the volume of sea water that weighs the same
   compartments: List<Compartment>,
   openings: List<Opening>,
+  offset: Offset = Offset {},
 }
+
+// How far to one side of `weight` her centre of gravity is taken to be.
+pub data Offset { side: Flank = :starboard, millimetres: F64 = 0.0 }
 
 pub data Compartment { name: Text, space: Solid, permeability: F64, capacity: Millilitres }
 
@@ -19,11 +23,16 @@ pub const millilitres_per_m3 = 1e6
 pub fn cubic_metres(amount: Int) -> F64 { F64(amount) / millilitres_per_m3 }
 
 // No ship is loaded exactly as drawn. One that was could stay balanced on a knife's edge, where the
-// least lean would send more water to the low side. So her centre of gravity is moved this many
-// metres, forward and to starboard. The numbers are uneven so that no file is likely to undo them.
-const misloading = point(7.3e-6, -9.7e-6, 0.0)
+// least lean would send more water to the low side. So her centre of gravity is moved to one side
+// by her offset, and this many metres forward. That's uneven so that no file is likely to undo it.
+const forward_nudge = 7.3e-6
+
+pub fn Ship.off_centre(self, side: Flank, millimetres: F64) -> Ship {
+  Ship { ..self, offset: Offset { side, millimetres } }
+}
 
 pub fn Ship.weight_as_loaded(self) -> Bulk {
+  misloading = point(forward_nudge, -@offset.side.sign * @offset.millimetres / 1000, 0.0)
   Bulk.at(@weight.centre() + misloading, @weight.volume)
 }
 
@@ -41,7 +50,8 @@ pub fn Ship.float(self, water: [Millilitres], start: Attitude) -> Position {
     })
   }
 
-  Load { hull: @hull, weight: @weight_as_loaded(), pools }.balance(start)
+  // A file can undo the offset exactly, and even then she has to be tried on that side.
+  Load { hull: @hull, weight: @weight_as_loaded(), pools, lolls_to: @offset.side }.balance(start)
 }
 
 // The depth of the keel amidships: the middle of the hull's length and breadth, at its lowest z.

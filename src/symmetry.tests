@@ -1,10 +1,13 @@
 // Ships that are the same on both sides, damage and all, so that nothing makes them lean one way.
-import ./balance { Attitude, Position }
+import ./balance { Attitude, Flank, Position }
 import ./flooding { Frame, Run, Settings, flood }
 import ./hydraulics
 import ./samples { Tenths }
 import ./ship { Ship, cubic_metres }
 import ./ship_file
+
+// The least that --off-centre allows, in millimetres, which leaves her nearest to a knife's edge.
+const hair = 0.01
 
 test "a barge that is holed in both wings lolls as far as her lost buoyancy says" {
   breaches = `
@@ -14,14 +17,15 @@ test "a barge that is holed in both wings lolls as far as her lost buoyancy says
     `
 
   ship = ship_file.parse(samples.barge_file(breaches).replace("[50, 0, 7]", "[50, 0, 8.7]"))
-  run = flood(ship, Settings {})
+  side = each(Flank.all)
+  run = flood(ship.off_centre(side, hair), Settings {})
 
   // She displaces 10,000 m³, and each wing takes 20 × 4 m of her waterplane, 8 m off the middle.
   draft = 10_000.0 / (100 * 20 - 2 * 20 * 4)
   radius = (100.0 * 8000 / 12 - 2 * (20.0 * 64 / 12 + 80 * 64)) / 10_000
   loll = (2 * (8.7 - draft / 2 - radius) / radius).sqrt().atan()
   expect run.frames[0].heel == 0
-  expect run.last().position.attitude.heel.to_degrees().is_near(loll.to_degrees(), 0.01)
+  expect run.last().position.attitude.heel.to_degrees().is_near(side.sign * loll.to_degrees(), 0.01)
 }
 
 // Both wings are open to the sea. Or they fill through ducts from a hold that is holed. Or they're
@@ -62,7 +66,7 @@ fn pontoon(damage: Damage, wing_length: F64, gravity_height: F64, is_turned: Boo
     .replace("LENGTH", "[{-wing_length / 2}, {wing_length / 2}]")
     .replace("OPENINGS", openings)
 
-  ship_file.parse(if is_turned { turned(file) } else { file })
+  ship_file.parse(if is_turned { turned(file) } else { file }).off_centre(:starboard, hair)
 }
 
 // Exchanges x and y in the pontoon's boxes and in her ducts' ends.

@@ -1,14 +1,16 @@
-// The report on one run: its timeline, its compartments and its worst lean.
+// The report on the worse of two runs: its timeline, its compartments and its worst lean.
 import unicode
 import ./ending { Ending }
 import ./events { Event }
 import ./flooding { Centidegrees, Frame, Run, centidegrees }
 import ./ship { Ship }
+import ./sides { Runs }
 import ./wording { clock, degrees, heel, volume }
 
-pub fn report(ship: Ship, run: Run, limit: Centidegrees) -> Text {
-  end = ending.of(ship, run)
-  [timeline(ship, run, end, limit), compartments(ship, run), summary(run, end, limit)].join("\n")
+pub fn report(ship: Ship, runs: Runs, limit: Centidegrees) -> Text {
+  run = runs.worse()
+  end = runs.ending(ship)
+  [timeline(ship, run, end, limit), compartments(ship, run), summary(runs, end, limit)].join("\n")
 }
 
 // A frame gets a row if something happened, or if the heel or the water has changed by about a
@@ -114,16 +116,17 @@ fn compartments(ship: Ship, run: Run) -> Text {
   unicode.format_table(rows, [:left, :right, :right, :right, :right])
 }
 
-fn judgement(run: Run, limit: Centidegrees) -> Str {
-  // A run is called within the limit exactly if she never passed it, to either side.
-  claim (result == "within") == every frame in run.frames { -limit <= frame.heel <= limit }
+fn judgement(runs: Runs, limit: Centidegrees) -> Str {
+  // She is called within the limit exactly if she never passed it, to either side, in either run.
+  claim (result == "within") == runs.stays_within(limit)
 
-  if run.frames[run.worst()].lean() > limit { "OVER" } else { "within" }
+  if runs.worst().lean() > limit { "OVER" } else { "within" }
 }
 
-fn summary(run: Run, end: Ending, limit: Centidegrees) -> Text {
+fn summary(runs: Runs, end: Ending, limit: Centidegrees) -> Text {
+  run = runs.worse()
   (worst, last) = (run.frames[run.worst()], run.last())
-  worst_line = "Worst lean: {heel(worst.heel)} at {clock(worst.time)}, {judgement(run, limit)} the limit of {degrees(limit)}.\n"
+  worst_line = "Worst lean: {heel(worst.heel)} at {clock(worst.time)}, {judgement(runs, limit)} the limit of {degrees(limit)}.\n"
   match end {
     :at_rest(since) =>
       worst_line + "Final lean: {heel(last.heel)}, at rest from {clock(run.frames[since].time)}.\n"

@@ -3,10 +3,13 @@ import ./balance { Loss }
 import ./flooding { Centidegrees }
 import ./ship { cubic_metres }
 
+// Times are printed and compared in tenths of a second.
+pub fn tenths(time: Duration) -> Int { (time + 50ms) / 100ms }
+
 // As in 1:02:03.4.
 pub fn clock(time: Duration) -> Text {
-  tenths = (time + 50ms) / 100ms
-  "{tenths / 36_000}:{(tenths / 600 % 60).zero_pad(2)}:{(tenths / 10 % 60).zero_pad(2)}.{tenths % 10}"
+  count = tenths(time)
+  "{count / 36_000}:{(count / 600 % 60).zero_pad(2)}:{(count / 10 % 60).zero_pad(2)}.{count % 10}"
 }
 
 pub fn degrees(angle: Centidegrees) -> Text {

@@ -34,7 +34,8 @@ BEGIN {
 "$PROGRAM" liner.json --duct "duct 5" --size 0.1 > out
 
 # In the end the rooms are flooded up to the sea, so half of her buoyancy is gone and her 5 m draft doubles.
-grep -Eq '^ *24:00:00.0 +level +level +10.00 .* end of the run$' out
+# Her weight is 1 mm off centre, which leaves her a hundredth of a degree of heel.
+grep -Eq '^ *24:00:00.0 +0.01° stbd +level +10.00 .* end of the run$' out
 grep -q '^room 5-2-0 .* duct "duct 5"$' out
 grep -q '^Least worst lean' out
 ! grep -q ' dry$' out

@@ -23,7 +23,7 @@ expect_text() {
 expect_exit 0 "$PROGRAM" "$examples/ferry.json"
 expect_text out 'port wing floods through duct "cross duct"'
 expect_text out 'OVER the limit'
-expect_text out 'Final lean: level'
+expect_text out 'Final lean: 0.11° stbd'
 expect_text out 'Smallest that stays within 15.00°: 1 m².'
 
 expect_exit 2 "$PROGRAM" missing

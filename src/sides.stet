@@ -1,0 +1,82 @@
+// Floods a ship twice, with her weight off centre to each side, and finds the worse run.
+import ./balance { Flank }
+import ./ending { Ending }
+import ./flooding { Frame, Run, Settings }
+import ./ship { Ship }
+import ./wording { tenths }
+
+pub type OffCentre = F64 where 0.01 <= it <= 1000.0, "must be from 0.01 to 1000 millimetres"
+
+// Only `flood` gives these out, so no report can be made from one side alone.
+pub type Runs { pub readonly starboard: Run, pub readonly port: Run }
+
+pub fn flood(ship: Ship, off_centre: OffCentre, settings: Settings) -> Runs {
+  claim if succeeds {
+    flooding.flood(ship.off_centre(:starboard, off_centre), settings) returns run
+      and identical(result.starboard, run)
+  }
+
+  claim if succeeds {
+    flooding.flood(ship.off_centre(:port, off_centre), settings) returns run
+      and identical(result.port, run)
+  }
+
+  Runs {
+    starboard: flooding.flood(ship.off_centre(:starboard, off_centre), settings),
+    port: flooding.flood(ship.off_centre(:port, off_centre), settings),
+  }
+}
+
+pub spec fn Runs.is_afloat(self) -> Bool { @starboard.loss is none and @port.loss is none }
+
+// Whether she never leaned more than this, either way, in any step of either run.
+pub spec fn Runs.stays_within(self, lean: Int) -> Bool {
+  (every frame in @starboard.frames { -lean <= frame.heel <= lean })
+    and every frame in @port.frames { -lean <= frame.heel <= lean }
+}
+
+// Whether the first run is worse than the second. Times and leans count only as they're printed.
+fn is_worse(one: Run, other: Run) -> Bool {
+  (is_lost, is_other_lost) = (one.loss is not none, other.loss is not none)
+  if is_lost != is_other_lost { return is_lost }
+
+  (end, other_end) = (tenths(one.last().time), tenths(other.last().time))
+  if is_lost and end != other_end { return end < other_end }
+  one.frames[one.worst()].lean() > other.frames[other.worst()].lean()
+}
+
+pub fn Runs.worse_side(self) -> Flank {
+  if is_worse(@port, @starboard) { :port } else { :starboard }
+}
+
+// The run that is reported.
+pub fn Runs.worse(self) -> read Run {
+  claim (result.loss is none) == @is_afloat()
+
+  if @worse_side() == :port { @port } else { @starboard }
+}
+
+// The frame with the greatest lean of both runs. If she stays afloat, it's in the worse one.
+pub fn Runs.worst(self) -> read Frame {
+  claim @stays_within(result.heel.abs())
+  claim if @is_afloat() { identical(result, @worse().frames[@worse().worst()]) }
+
+  (starboard, port) = (@starboard.worst(), @port.worst())
+  if @port.frames[port].lean() > @starboard.frames[starboard].lean() {
+    @port.frames[port]
+  } else {
+    @starboard.frames[starboard]
+  }
+}
+
+// How the worse run ended, except that she is at rest only if she is in both.
+pub fn Runs.ending(self, ship: Ship) -> Ending {
+  claim (result is :lost(_)) == not @is_afloat()
+  claim (result is :at_rest(_))
+    == (ending.of(ship, @starboard) is :at_rest(_) and ending.of(ship, @port) is :at_rest(_))
+  claim result == :unfinished or result == ending.of(ship, @worse())
+
+  (starboard, port) = (ending.of(ship, @starboard), ending.of(ship, @port))
+  (worse, other) = if @worse_side() == :port { (port, starboard) } else { (starboard, port) }
+  if worse is :at_rest(_) and other == :unfinished { :unfinished } else { worse }
+}

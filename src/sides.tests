@@ -1,0 +1,44 @@
+import ./balance { Loss }
+import ./samples { barge }
+import ./ship_file
+
+// A run of the dry barge, who leans 0.0264° for each millimetre, made to end as it's told.
+fn run_of(millimetres: F64, until: Duration, loss: Loss? = none) -> Run {
+  Run { ..flooding.flood(barge().off_centre(:port, millimetres), Settings { until }), loss }
+}
+
+fn expect_worse(worse: Run, better: Run) {
+  expect Runs { starboard: worse, port: better }.worse_side() == :starboard
+  expect Runs { starboard: better, port: worse }.worse_side() == :port
+}
+
+fn expect_tie(one: Run, other: Run) {
+  expect Runs { starboard: one, port: other }.worse_side() == :starboard
+  expect Runs { starboard: other, port: one }.worse_side() == :starboard
+}
+
+test "lost is worse than afloat, however little she leaned" {
+  expect_worse(run_of(1.0, 2s, :sinks), run_of(100.0, 2s))
+}
+
+test "of two losses the sooner is worse, to a tenth of a second, and then the greater lean" {
+  expect_worse(run_of(1.0, 1049ms, :sinks), run_of(100.0, 1050ms, :capsizes))
+  expect_worse(run_of(100.0, 1049ms, :sinks), run_of(1.0, 950ms, :sinks))
+  expect_tie(run_of(1.0, 1049ms, :sinks), run_of(1.0, 950ms, :sinks))
+}
+
+test "afloat, the greater lean is worse, to a hundredth of a degree" {
+  expect_worse(run_of(1.0, 1s), run_of(0.9, 1s))
+  expect_tie(run_of(1.0, 1s), run_of(1.3, 1s))
+}
+
+test "the worst lean is the greatest of both runs, even if the other lost her sooner" {
+  runs = Runs { starboard: run_of(1.0, 1s, :sinks), port: run_of(100.0, 2s) }
+  expect runs.worst().heel == -263 and runs.ending(barge()) == :lost(:sinks)
+}
+
+test "a file that undoes the offset exactly doesn't keep her from lolling to that side" {
+  file = samples.lolling_barge_file.replace("[50, 0, 9.4]", "[50, {each(-0.001, 0.001)}, 9.4]")
+  runs = flood(ship_file.parse(file), 1.0, Settings { until: 1s })
+  expect runs.starboard.frames[0].heel > 1400 and runs.port.frames[0].heel < -1400
+}

@@ -14,12 +14,13 @@ import ./wording
 // Floods a damaged ship step by step, prints a timeline, and compares sizes of duct.
 data Options {
   file: cli.File,
-  sizes: List<Area>,       // a duct area to compare
-  ducts: List<Text>,       // a duct to resize, in place of all of them
-  show: Area?,             // print the timeline for this duct area, in place of the drawn one
-  limit: Limit = 15.0,     // the lean that counts as dangerous
-  until: Until = 24h,      // how long to follow her
-  refine: Refinement = 1,  // take steps N times shorter, to check a result
+  sizes: List<Area>,            // a duct area to compare
+  ducts: List<Text>,            // a duct to resize, in place of all of them
+  show: Area?,                  // print the timeline for this duct area, in place of the drawn one
+  limit: Limit = 15.0,          // the lean that counts as dangerous
+  off_centre: OffCentre = 1.0,  // how far to each side her centre of gravity is tried
+  until: Until = 24h,           // how long to follow her
+  refine: Refinement = 1,       // take steps N times shorter, to check a result
 }
 
 Options is cli.Cli {
@@ -28,14 +29,13 @@ Options is cli.Cli {
   ducts as "--duct NAME",
   show as "--show M2",
   limit as "--limit DEGREES",
+  off_centre as "--off-centre MM",
   until as "--until TIME",
   refine as "--refine N"
 }
 
 type Limit = F64 where 0.01 <= it <= 90.0, "must be from 0.01 to 90 degrees"
 type Until = Duration where 1s <= it <= 8760h, "must be from 1s to a year, which is 8760h"
-
-const off_centre: OffCentre = 1.0
 
 // The places of the ducts to resize among the ship's openings.
 fn chosen_ducts(ship: Ship, options: Options) -> List<Size> {
@@ -60,16 +60,18 @@ fn chosen_ducts(ship: Ship, options: Options) -> List<Size> {
 }
 
 fn report(ship: Ship, options: Options) -> Text {
-  // The comparison is given all the trials of this ship, and every run covers the whole of --until.
+  // The comparison is given all the trials of this ship. Every run is as far off centre as was
+  // asked, and covers the whole of --until.
   claim before comparison.report(_, _, rows, _) {
     last ducts.trials returned made and identical(made, rows)
   }
 
-  claim before ducts.trials(tried, _, _, used) {
-    identical(tried, ship) and used.until == options.until
+  claim before ducts.trials(tried, _, millimetres, used) {
+    identical(tried, ship) and millimetres == options.off_centre and used.until == options.until
   }
 
   claim before flooding.flood(_, used) { used.until == options.until }
+  claim before sides.flood(_, millimetres, _) { millimetres == options.off_centre }
 
   settings = Settings { until: options.until, refinement: options.refine }
   limit = flooding.centidegrees(options.limit.to_radians())
@@ -77,18 +79,18 @@ fn report(ship: Ship, options: Options) -> Text {
   shown = if options.show is some(area) { drawn.all_at(area) } else { copy drawn }
 
   fitted = shown.fitted_to(ship)
-  runs = sides.flood(fitted, off_centre, settings)
+  runs = sides.flood(fitted, options.off_centre, settings)
   var text = if shown == drawn {
     "{ship.name}\n"
   } else {
     "{ship.name}, {comparison.caption(ship, shown)}\n"
   }
 
-  text += "Shown with her centre of gravity {off_centre.without_exponent()} mm to {runs.worse_side().name}. The other side is no worse.\n\n"
+  text += "Shown with her centre of gravity {options.off_centre.without_exponent()} mm to {runs.worse_side().name}. The other side is no worse.\n\n"
   text += timeline.report(fitted, runs, limit)
   if drawn.ducts.is_empty() { return text }
 
-  tried = ducts.trials(ship, ducts.candidates(drawn, options.sizes), off_centre, settings)
+  tried = ducts.trials(ship, ducts.candidates(drawn, options.sizes), options.off_centre, settings)
   text + "\n" + comparison.report(ship, drawn, tried, limit)
 }
 

@@ -84,7 +84,8 @@ test "what can't be flooded is refused" with scenarios {
     expect run_command("ship.json") == refusal("the ship sinks even with no water in her")
     expect run_command("other.json") == refusal(`"other.json": no such file or folder`)
     expect run_command(
-      "ship.json " + each("--limit 0", "--limit nan", "--until 0s", "--refine 0")
+      "ship.json "
+        + each("--limit 0", "--limit nan", "--off-centre nan", "--until 0s", "--refine 0")
     ).exit_code == 2
   })
 }
@@ -365,6 +366,34 @@ test "she isn't at rest while she is flooding on the side that isn't shown" with
     .replace(`"area": 0.5`, `"area": 0.05`)
   with_ship(file, () => {
     expect run_command("ship.json --until 2s") == CommandResult { stdout: expected }
+  })
+}
+
+test "--off-centre moves her weight for the timeline and for the comparison" with scenarios {
+  // The wall-sided formula gives these leans, for a metacentric height of 2.17 m.
+  (amount, lean) = each(("0.01", "0.00°"), ("2.5", "0.07°"), ("1000", "20.72°"))
+  with_ship(barge_file(samples.duct), () => {
+    output = run_command("ship.json --off-centre {amount} --size 0.5 --limit 30 --until 1s").stdout
+    expect output.lines()[1]
+      == "Shown with her centre of gravity {amount} mm to starboard. The other side is no worse."
+    expect has_line(output, "0.5 (drawn) {lean} 0:00:00.0 {lean} within the limit")
+    expect output.contains(if lean == "0.00°" { "Worst lean: level" } else { "Worst lean: {lean}" })
+  })
+}
+
+test "--off-centre is refused outside its range" with scenarios {
+  with_ship(barge_file(), () => {
+    result = run_command("ship.json --off-centre " + each("0", "0.009", "1000.1", "-1"))
+    expect result.exit_code == 2 and result.stdout == ""
+    expect result.stderr.contains("must be from 0.01 to 1000 millimetres")
+  })
+}
+
+test "a ship that is lost dry on either side is refused" with scenarios {
+  with_ship(barge_file().replace("[50, 0, 7]", "[50, {each(-0.5, 0.5)}, 9]"), () => {
+    expect run_command("ship.json --until 1s").exit_code == 0
+    expect run_command("ship.json --off-centre 600")
+      == refusal("the ship capsizes even with no water in her")
   })
 }
 

@@ -1,4 +1,5 @@
 // Follows ships through the program and through the model in reference.tests, side by side.
+import ./balance { Flank }
 import ./flooding { Frame, Run, Settings, flood }
 import ./reference { Model }
 import ./samples
@@ -44,13 +45,19 @@ fn expect_same_state(run: Run, model: Model, degrees: F64, cubic: F64) {
 
 const tick = 50ms
 
+// The ship and her model, with her weight a millimetre to each side in turn.
+fn loaded(file: Str) -> (Ship, Model) {
+  (side, metres_to_port) = each((Flank.starboard, -0.001), (Flank.port, 0.001))
+  (ship_file.parse(file).off_centre(side, 1.0), Model(file, metres_to_port))
+}
+
 // Expects the program to agree with the model throughout, and more closely with shorter steps, so
 // that a small mistake in the physics can't hide behind the steps' error. Returns the first opening
 // of each compartment.
 fn follow(file: Str, until: Duration) -> List<Text> {
-  ship = ship_file.parse(file)
+  (ship, intact) = loaded(file)
   (usual, fine) = (flood(ship, Settings { until }), flood(ship, Settings { until, refinement: 8 }))
-  var model = Model(file), worst = 0.0
+  var model = intact, worst = 0.0
   for _ in 0..until / tick {
     model.step(tick.float_seconds())
     worst = max(worst, model.heel().abs())
@@ -79,9 +86,9 @@ test "with a narrow duct, the lean puts a vent of the car deck under" {
 
 test "with wide vents too, the ferry capsizes when the model has no balance left" {
   file = ferry(0.05).replace(`"area": 0.4`, `"area": 4`)
-  ship = ship_file.parse(file)
+  (ship, intact) = loaded(file)
   run = flood(ship, Settings {})
-  var model = Model(file)
+  var model = intact
   while not model.is_lost and model.time < 600.0 { model.step(tick.float_seconds()) }
   expect model.is_lost and run.loss == some(:capsizes)
   expect run.last().time.float_seconds().is_near(model.time, model.time / 50)

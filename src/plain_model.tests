@@ -3,6 +3,7 @@
 // The model is the sample barge with her gash and her duct, which can't trim. It cuts
 // cross-sections as polygons, bisects for every level and for the heel, and takes short steps of
 // forward Euler.
+import ./balance { Flank }
 import ./flooding { Settings, flood }
 import ./samples
 
@@ -53,8 +54,8 @@ fn Section.moment(self, heel: F64, length: F64, volume: F64) -> F64 {
   length * @under(heel, @level(heel, volume / length)).1
 }
 
-// Cubic metres in the two tanks.
-data Model { near: F64 = 0.0, far: F64 = 0.0, heel: F64 = 0.0 }
+// The y of her centre of gravity, and the cubic metres in the two tanks.
+data Model { gravity_y: F64, near: F64 = 0.0, far: F64 = 0.0, heel: F64 = 0.0 }
 
 fn flow(area: F64, at: F64, from: F64, to: F64) -> F64 {
   head = max(from, at) - max(to, at)
@@ -72,7 +73,7 @@ fn Model.step(edit self, seconds: F64, duct_area: F64) {
   @near -= crossing
   @far += crossing
   @heel = bisect(-0.1, 0.4, heel => {
-    weights = 10_000.0 * 7 * heel.sin()
+    weights = 10_000.0 * (7 * heel.sin() - @gravity_y * heel.cos())
       + starboard.moment(heel, 20.0, @near)
       + port.moment(heel, 20.0, @far)
     weights > hull.moment(heel, 100.0, 10_000.0 + @near + @far)
@@ -81,8 +82,10 @@ fn Model.step(edit self, seconds: F64, duct_area: F64) {
 
 test "the lean follows the plain model's, from the breach to past its peak" {
   duct_area = each(0.3, 2.0)
+  (side, gravity_y) = each((Flank.starboard, -0.001), (Flank.port, 0.001))
   ship = samples.barge(samples.gash + samples.duct.replace("0.5}", "{duct_area}\}"))
-  var model = Model {}
+    .off_centre(side, 1.0)
+  var model = Model { gravity_y }
   for stage in 1..=6 {
     for _ in 0..100 { model.step(0.15, duct_area) }
     run = flood(ship, Settings { until: 15s * stage })

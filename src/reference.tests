@@ -120,8 +120,9 @@ pub type Model {
   pub readonly is_lost: Bool = false,
 }
 
-pub fn Model.new(file: Str) -> Model {
-  plan = json.decode<Plan>(file) catch e { panic("not a ship's file") }
+pub fn Model.new(file: Str, metres_to_port: F64) -> Model {
+  var plan = json.decode<Plan>(file) catch e { panic("not a ship's file") }
+  for edit weight in plan.weights { weight.at[1] += metres_to_port }
   rooms = plan.compartments.size
   var model = Model { plan, water: List.filled(rooms, 0.0), first: List.filled(rooms, none) }
   model.rebalance()

@@ -5,17 +5,18 @@ import ./hydraulics
 import ./samples { Tenths }
 import ./ship { Ship, cubic_metres }
 import ./ship_file
+import ./sides
 
 // The least that --off-centre allows, in millimetres, which leaves her nearest to a knife's edge.
 const hair = 0.01
 
-test "a barge that is holed in both wings lolls as far as her lost buoyancy says" {
-  breaches = `
-    , "breaches": [
-      {"name": "starboard gash", "into": "starboard", "hole": {"x": [48, 52], "y": [-10, -10], "z": [0, 1]}},
-      {"name": "port gash", "into": "port", "hole": {"x": [48, 52], "y": [10, 10], "z": [0, 1]}}]
-    `
+const breaches = `
+  , "breaches": [
+    {"name": "starboard gash", "into": "starboard", "hole": {"x": [48, 52], "y": [-10, -10], "z": [0, 1]}},
+    {"name": "port gash", "into": "port", "hole": {"x": [48, 52], "y": [10, 10], "z": [0, 1]}}]
+  `
 
+test "a barge that is holed in both wings lolls as far as her lost buoyancy says" {
   ship = ship_file.parse(samples.barge_file(breaches).replace("[50, 0, 7]", "[50, 0, 8.7]"))
   side = each(Flank.all)
   run = flood(ship.off_centre(side, hair), Settings {})
@@ -26,6 +27,12 @@ test "a barge that is holed in both wings lolls as far as her lost buoyancy says
   loll = (2 * (8.7 - draft / 2 - radius) / radius).sqrt().atan()
   expect run.frames[0].heel == 0
   expect run.last().position.attitude.heel.to_degrees().is_near(side.sign * loll.to_degrees(), 0.01)
+}
+
+test "a file that undoes the offset exactly doesn't hide a vent on that side" {
+  file = samples.barge_file(breaches + samples.vent).replace("[50, 0, 7]", "[50, 0.001, 8.4]")
+  runs = sides.flood(ship_file.parse(file), 1.0, Settings { until: 1h })
+  expect runs.worse_side() == :starboard and runs.worst().heel > 1500
 }
 
 // Both wings are open to the sea. Or they fill through ducts from a hold that is holed. Or they're

@@ -102,10 +102,20 @@ test "a ship stays only where she'd come back from a push, with her water free t
   wing_size: Tenths,
   top_heaviness: Tenths,
   is_turned: Bool,
+  undone_side: Flank?,
 ) {
   set_time_limit(120s)
-  ship = pontoon(damage, 10.0 + F64(wing_size) * 2, 8.0 + F64(top_heaviness) * 0.1, is_turned)
-  run = flood(ship, Settings {})
+  var ship = pontoon(damage, 10.0 + F64(wing_size) * 2, 8.0 + F64(top_heaviness) * 0.1, is_turned)
+  if undone_side is some(side) {
+    ship.weight.moment.y += side.sign * hair / 1000 * ship.weight.volume
+  }
+
+  runs = sides.flood(ship, hair, Settings {})
+  expect_steady(ship.off_centre(:starboard, hair), runs.starboard)
+  expect_steady(ship.off_centre(:port, hair), runs.port)
+}
+
+fn expect_steady(ship: Ship, run: Run) {
   if run.loss is not none { return }
 
   Attitude { heel, trim } = run.last().position.attitude

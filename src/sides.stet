@@ -12,19 +12,45 @@ pub type Runs { pub readonly starboard: Run, pub readonly port: Run }
 
 pub fn flood(ship: Ship, off_centre: OffCentre, settings: Settings) -> Runs {
   claim if succeeds {
-    flooding.flood(ship.off_centre(:starboard, off_centre), settings) returns run
+    flood_toward(:starboard, ship, off_centre, settings) returns run
       and identical(result.starboard, run)
   }
 
   claim if succeeds {
-    flooding.flood(ship.off_centre(:port, off_centre), settings) returns run
-      and identical(result.port, run)
+    flood_toward(:port, ship, off_centre, settings) returns run and identical(result.port, run)
   }
 
   Runs {
-    starboard: flooding.flood(ship.off_centre(:starboard, off_centre), settings),
-    port: flooding.flood(ship.off_centre(:port, off_centre), settings),
+    starboard: flood_toward(:starboard, ship, off_centre, settings),
+    port: flood_toward(:port, ship, off_centre, settings),
   }
+}
+
+// A file can undo the offset exactly. If nothing then makes her lean, she may be on a knife's edge,
+// so she is run again a hair further over.
+fn flood_toward(side: Flank, ship: Ship, off_centre: OffCentre, settings: Settings) -> Run {
+  claim if succeeds {
+    flooding.flood(ship.off_centre(side, off_centre), settings) returns exact
+      and if stays_centred(exact) {
+        flooding.flood(ship.off_centre(side, off_centre + hair), settings) returns further
+          and identical(result, further)
+      } else {
+        identical(result, exact)
+      }
+  }
+
+  run = flooding.flood(ship.off_centre(side, off_centre), settings)
+  if not stays_centred(run) { return run }
+  flooding.flood(ship.off_centre(side, off_centre + hair), settings)
+}
+
+const hair = 0.01  // millimetres
+
+// A dry ship's heel is exactly 0 only if she has no lever at all.
+fn stays_centred(run: Run) -> Bool {
+  run.frames[0].position.attitude.heel == 0.0
+    and run.frames[run.worst()].heel == 0
+    and run.loss is none
 }
 
 pub spec fn Runs.is_afloat(self) -> Bool { @starboard.loss is none and @port.loss is none }

@@ -32,7 +32,8 @@ test "a barge that is holed in both wings lolls as far as her lost buoyancy says
 test "a file that undoes the offset exactly doesn't hide a vent on that side" {
   file = samples.barge_file(breaches + samples.vent).replace("[50, 0, 7]", "[50, 0.001, 8.4]")
   runs = sides.flood(ship_file.parse(file), 1.0, Settings { until: 1h })
-  expect runs.worse_side() == :starboard and runs.worst().heel > 1500
+  expect runs.worse_side() == :starboard
+  expect runs.worse().last().water.accounts[1].first_opening is not none
 }
 
 // Both wings are open to the sea. Or they fill through ducts from a hold that is holed. Or they're
@@ -111,8 +112,10 @@ test "a ship stays only where she'd come back from a push, with her water free t
   }
 
   runs = sides.flood(ship, hair, Settings {})
-  expect_steady(ship.off_centre(:starboard, hair), runs.starboard)
-  expect_steady(ship.off_centre(:port, hair), runs.port)
+  for (side, run) in [(Flank.starboard, copy runs.starboard), (Flank.port, copy runs.port)] {
+    // Where the offset is undone, she is run a second hair further over.
+    expect_steady(ship.off_centre(side, if undone_side == side { 2 * hair } else { hair }), run)
+  }
 }
 
 fn expect_steady(ship: Ship, run: Run) {

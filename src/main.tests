@@ -369,6 +369,61 @@ test "she isn't at rest while she is flooding on the side that isn't shown" with
   })
 }
 
+test "a duct with which she is still sinking isn't advised" with scenarios {
+  expected = """
+    Barge
+    Shown with her centre of gravity 1 mm to starboard. The other side is no worse.
+
+          time        heel   trim  draft m  water m³  lean  event
+     0:00:00.0  0.01° stbd  level     5.00       0.0  #     intact
+                                                            breach "crack" is under water
+     0:00:00.0  0.01° stbd  level     5.00       0.0  #     starboard floods through breach "crack"
+     0:00:29.0  0.02° stbd  level     5.00       1.4  #     port floods through duct "cross"
+     0:00:33.0  0.03° stbd  level     5.00       1.6  #     WORST LEAN
+     1:40:07.1  0.03° stbd  level     5.14     279.1  #
+     3:24:24.3  0.03° stbd  level     5.28     556.0  #
+     5:15:25.9  0.03° stbd  level     5.42     835.4  #
+     7:12:40.7  0.02° stbd  level     5.56    1113.2  #
+     9:19:42.6  0.02° stbd  level     5.70    1394.1  #
+    11:35:44.0  0.02° stbd  level     5.84    1671.7  #
+    14:07:43.8  0.02° stbd  level     5.98    1953.8  #
+    16:58:14.4  0.02° stbd  level     6.12    2234.6  #
+    20:14:41.8  0.02° stbd  level     6.26    2511.8  #
+    24:00:00.0  0.02° stbd  level     6.38    2768.6  #     end of the run, not yet at rest
+
+    compartment  holds m³  most m³  final m³  flooded at  first through
+    starboard      1560.0   1385.0    1385.0   0:00:00.0  breach "crack"
+    port           1560.0   1383.6    1383.6   0:00:29.0  duct "cross"
+
+    Worst lean: 0.03° stbd at 0:00:33.0, within the limit of 15.00°.
+    She is not at rest by 24:00:00.0, so worse may follow. Try a later --until.
+
+    Sizes of "cross", judged by the worst lean of the entire run
+
+    area m²      worst lean         at  final lean  outcome
+    no duct            lost          -           -  she capsizes
+    0.5 (drawn)       0.03°  0:00:33.0       0.02°  not yet at rest
+
+    No size that was tried brings her to rest without passing 15.00°.
+    Some runs ended before she was at rest, so a later --until may change this.
+
+    """
+
+  file = `
+    {"name": "Barge", "hull": [{"x": [0, 100], "y": [-10, 10], "z": [0, 6.5]}],
+     "weights": [{"name": "all", "tonnes": 10250, "at": [50, 0, 4]}],
+     "compartments": [
+       {"name": "starboard", "boxes": [{"x": [20, 80], "y": [-10, -6], "z": [0, 6.5]}]},
+       {"name": "port", "boxes": [{"x": [20, 80], "y": [6, 10], "z": [0, 6.5]}]}],
+     "breaches": [{"name": "crack", "into": "starboard", "hole": {"x": [49.9, 50.1], "y": [-10, -10], "z": [0, 0.04]}}],
+     "ducts": [{"name": "cross", "between": ["starboard", "port"], "ends": [[50, -6, 0], [50, 6, 0]], "area": 0.5}]}
+    `
+
+  with_ship(file, () => {
+    expect run_command("ship.json --size 0.5") == CommandResult { stdout: expected }
+  })
+}
+
 test "--off-centre moves her weight for the timeline and for the comparison" with scenarios {
   // The wall-sided formula gives these leans, for a metacentric height of 2.17 m.
   (amount, lean) = each(("0.01", "0.00°"), ("2.5", "0.07°"), ("1000", "20.72°"))

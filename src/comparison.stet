@@ -68,6 +68,11 @@ fn outcome(trial: Trial, limit: Centidegrees) -> Text {
 fn advice(tried: [Trial], limit: Centidegrees) -> Text {
   proved require ducts.is_in_order(tried)
 
+  // It never names a size unless she is afloat and at rest with it.
+  claim before size(named) {
+    any trial in tried { identical(named, trial.sizing) and trial.ending is :at_rest(_) }
+  }
+
   // The only sizes that it names are those that `best` and `first_safe` chose.
   claim before size(named) {
     ducts.best(tried) is some(at) and identical(named, tried[at].sizing)

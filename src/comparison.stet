@@ -70,7 +70,9 @@ fn advice(tried: [Trial], limit: Centidegrees) -> Text {
 
   // It never names a size unless she is afloat and at rest with it.
   claim before size(named) {
-    any trial in tried { identical(named, trial.sizing) and trial.ending is :at_rest(_) }
+    any trial in tried {
+      identical(named, trial.sizing) and trial.ending is :at_rest(_)
+    }
   }
 
   // The only sizes that it names are those that `best` and `first_safe` chose.
@@ -79,9 +81,15 @@ fn advice(tried: [Trial], limit: Centidegrees) -> Text {
       or ducts.first_safe(tried, limit) is some(safe_at) and identical(named, tried[safe_at].sizing)
   }
 
-  best = ducts.best(tried) else return "The ship is lost with every size that was tried.\n"
-  var text =
-    "Least worst lean: {degrees(tried[best].worst_lean)}, with {size(tried[best].sizing)}.\n"
+  if tried.all(trial => trial.ending is :lost(_)) {
+    return "The ship is lost with every size that was tried.\n"
+  }
+
+  var text = ""
+  if ducts.best(tried) is some(best) {
+    text += "Least worst lean: {degrees(tried[best].worst_lean)}, with {size(tried[best].sizing)}.\n"
+  }
+
   if ducts.first_safe(tried, limit) is some(safe) {
     text += "Smallest that stays within {degrees(limit)}: {size(tried[safe].sizing)}.\n"
   } else {

@@ -150,33 +150,33 @@ pub fn trials(
 
 pub spec fn is_in_order(tried: [Trial]) -> Bool { is_ascending(tried.map(trial => trial.sizing)) }
 
-// The index of the trial with the least worst lean, of those in which the ship stayed afloat. A tie
-// goes to the first, which is the smallest.
+// The index of the trial with the least worst lean, of those in which the ship came to rest afloat.
+// A tie goes to the first, which is the smallest.
 pub fn best(tried: [Trial]) -> Size? {
   proved require is_in_order(tried)
 
-  claim (result is none) == every trial in tried { trial.ending is :lost(_) }
-  claim if result is some(chosen) { chosen < tried.size and tried[chosen].ending is not :lost(_) }
+  claim (result is none) == every trial in tried { trial.ending is not :at_rest(_) }
+  claim if result is some(chosen) { chosen < tried.size and tried[chosen].ending is :at_rest(_) }
   claim if result is some(chosen) {
     every at, other in tried {
-      other.ending is :lost(_)
+      other.ending is not :at_rest(_)
         or tried[chosen].worst_lean < other.worst_lean
         or (tried[chosen].worst_lean == other.worst_lean and chosen <= at)
     }
   }
 
-  // No smaller size keeps her afloat with as little lean.
+  // No smaller size brings her to rest with as little lean.
   claim if result is some(chosen) {
     every other in tried {
       if is_smaller(other.sizing, tried[chosen].sizing) {
-        other.ending is :lost(_) or other.worst_lean > tried[chosen].worst_lean
+        other.ending is not :at_rest(_) or other.worst_lean > tried[chosen].worst_lean
       }
     }
   }
 
   var chosen: Size? = none
   for at, trial in tried {
-    if trial.ending is :lost(_) { continue }
+    if trial.ending is not :at_rest(_) { continue }
     if chosen is some(leader) and tried[leader].worst_lean <= trial.worst_lean { continue }
     chosen = at
   }

@@ -16,6 +16,11 @@ test "a ship that sinks upright doesn't win" {
   expect best(tried[..1]) is none and best([]) is none
 }
 
+test "a run that was cut short doesn't win" {
+  tried = [trial(100, 100, :unfinished), trial(2000, 0)]
+  expect best(tried) == 1 and best(tried[..1]) is none
+}
+
 test "a run that was cut short isn't called safe" {
   expect first_safe([trial(100, 100, :unfinished), trial(1501, 0), trial(1500, 0)], 1500) == 2
 }

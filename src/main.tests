@@ -182,6 +182,7 @@ test "no size is advised if each loses the ship, or called safe if the run was c
     expect run_command("ship.json").stdout
       .ends_with("\n\nThe ship is lost with every size that was tried.\n")
     output = run_command("ship.json --until 2s").stdout
+    expect not output.contains("Least worst lean") and not output.contains("lost")
     expect has_line(output, "No size that was tried brings her to rest without passing 15.00°.")
     expect has_line(
       output,

@@ -425,6 +425,55 @@ test "a duct with which she is still sinking isn't advised" with scenarios {
   })
 }
 
+// The barge with both wings as one compartment. `join` is a further box for it, after a comma.
+fn wings_file(join: Str, more: Str = "") -> Text {
+  `
+    {"name": "Barge", "hull": [{"x": [0, 100], "y": [-10, 10], "z": [0, 12]}],
+     "weights": [{"name": "all", "tonnes": 10250, "at": [50, 0, 7]}],
+     "compartments": [{"name": "wings", "boxes": [
+       {"x": [40, 60], "y": [-10, -6], "z": [0, 12]}, {"x": [40, 60], "y": [6, 10], "z": [0, 12]}JOIN]}]MORE}
+    `
+    .replace("JOIN", join)
+    .replace("MORE", more)
+}
+
+test "two wings are refused as one compartment, even if they're joined under the deck"
+    with scenarios {
+  join = each("", `, {"x": [40, 60], "y": [-6, 6], "z": [11, 12]}`)
+  gash = samples.gash.replace("starboard", "wings").replace("[1, 2]", "[0, 1]")
+  with_ship(wings_file(join, gash), () => {
+    expect run_command("ship.json") == refusal(
+      `compartment "wings" would hold separate pools, so enter them as separate compartments`
+    )
+  })
+}
+
+test "two wings that are joined along the bottom are one compartment" with scenarios {
+  expected = """
+    Barge
+    Shown with her centre of gravity 10 mm to port. The other side is no worse.
+
+         time        heel   trim  draft m  water m³  lean  event
+    0:00:00.0  1.58° port  level     5.00       0.0  ##    intact
+                                                           WORST LEAN
+                                                           at rest
+    0:01:00.0  1.58° port  level     5.00       0.0  ##    end of the run
+
+    compartment  holds m³  most m³  final m³  flooded at  first through
+    wings          2160.0      0.0       0.0         dry
+
+    Worst lean: 1.58° port at 0:00:00.0, within the limit of 15.00°.
+    Final lean: 1.58° port, at rest from 0:00:00.0.
+
+    """
+
+  file = wings_file(`, {"x": [40, 60], "y": [-6, 6], "z": [0, 1]}`)
+    .replace("[50, 0, 7]", "[50, 0.05, 7]")
+  with_ship(file, () => {
+    expect run_command("ship.json --off-centre 10 --until 1m") == CommandResult { stdout: expected }
+  })
+}
+
 test "--off-centre moves her weight for the timeline and for the comparison" with scenarios {
   // The wall-sided formula gives these leans, for a metacentric height of 2.17 m.
   (amount, lean) = each(("0.01", "0.00°"), ("2.5", "0.07°"), ("1000", "20.72°"))

@@ -221,3 +221,87 @@ test "a door is accepted exactly if all of its hole has the two places on its tw
     }
   }
 }
+
+// A box on a grid of metre cubes: its lowest corner, and whether it's 2 m long on each axis, or 1.
+data Block { corner: [Third; 3], is_long: [Bool; 3] }
+
+type Third = Int where 0 <= it <= 2
+type Blocks = List<Block> where 1 <= it.size <= 8
+type Cube = (Int, Int, Int)
+
+fn Block.end(self, axis: Int) -> Int {
+  @corner[axis] + if @is_long[axis] { 2 } else { 1 }
+}
+
+fn Block.cubes(self) -> List<Cube> {
+  var cubes = List<Cube>()
+  for x in @corner[0]..@end(0) {
+    for y in @corner[1]..@end(1) {
+      for z in @corner[2]..@end(2) { cubes.push((x, y, z)) }
+    }
+  }
+
+  cubes
+}
+
+// Whether water can get from any of the cubes to any other, through the faces between them.
+fn is_one_pool(cubes: [Cube]) -> Bool {
+  var reached = copy cubes.first_items(1), at = 0
+  while at < reached.size {
+    (x, y, z) = reached[at]
+    for cube in cubes {
+      if (cube.0 - x).abs() + (cube.1 - y).abs() + (cube.2 - z).abs() == 1 {
+        reached.push_unique(cube)
+      }
+    }
+
+    at += 1
+  }
+
+  reached.size == cubes.size
+}
+
+// Makes a compartment of the blocks, leaving out any that would overlap an earlier one.
+fn expect_refused_only_for_pools(blocks: [Block]) {
+  var cubes = List<Cube>(), listed = List<Text>()
+  for block in blocks {
+    if block.cubes().any(cube => cubes.has(cube)) { continue }
+    cubes += block.cubes()
+    [x, y, z] =
+      [0, 1, 2].map(axis => "[{block.corner[axis]}, {block.end(axis)}]") else panic("three")
+    listed.push("\{\"x\": {x}, \"y\": {y}, \"z\": {z}\}")
+  }
+
+  file = `
+    {"name": "Cube", "hull": [{"x": [0, 4], "y": [0, 4], "z": [0, 4]}],
+     "weights": [{"name": "all", "tonnes": 1, "at": [2, 2, 0]}],
+     "compartments": [{"name": "tank", "boxes": [BOXES]}]}
+    `.replace("BOXES", listed.join(", "))
+
+  expect refusal(file)
+    == if [1, 2, 3, 4].all(level => is_one_pool(cubes.filter(cube => cube.2 < level))) {
+      "accepted"
+    } else {
+      `compartment "tank" would hold separate pools, so enter them as separate compartments`
+    }
+}
+
+test "a compartment is accepted exactly if its water is one pool at every level" (blocks: Blocks) {
+  expect_refused_only_for_pools(blocks)
+}
+
+// Drawn blocks are seldom all joined, and these have every U, arch and ring.
+test "each shape in a wall of nine cubes is accepted exactly if its water is one pool" {
+  is_fore_and_aft = each(true, false)
+  for shape in 1..512 {
+    var blocks = List<Block>()
+    for at in [4, 0, 8, 2, 6, 1, 7, 3, 5] {
+      if (shape >> at) % 2 == 0 { continue }
+      (along, z) = (at % 3, at / 3)
+      corner: [Third; 3] = if is_fore_and_aft { [along, 0, z] } else { [0, along, z] }
+      blocks.push(Block { corner, is_long: [false; 3] })
+    }
+
+    expect_refused_only_for_pools(blocks)
+  }
+}

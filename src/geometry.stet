@@ -43,6 +43,13 @@ pub fn Cuboid.overlaps(self, other: Cuboid) -> Bool {
   })
 }
 
+// Whether two boxes meet over some area, and not just at an edge or a corner.
+fn Cuboid.shares_face(self, other: Cuboid) -> Bool {
+  common = Cuboid { low: @low.max(other.low), high: @high.min(other.high) }
+  lengths = axes.map(axis => common.along(axis).length())
+  lengths.count(length => length > 0.0) == 2 and lengths.any(length => length == 0.0)
+}
+
 fn Cuboid.along(self, axis: Axis) -> Span {
   Span { low: @low.component(axis), high: @high.component(axis) }
 }
@@ -216,6 +223,27 @@ pub fn Solid.buries(self, patch: Cuboid) -> Bool {
     behind.along(across).low < wall
       and touching.any(ahead => ahead.along(across).high > wall and part.overlaps(ahead))
   })
+}
+
+// Whether water in the upright solid would be one pool at every level. As it rises to each floor,
+// the boxes that start there have to join the pool, directly or through one another.
+pub fn Solid.holds_one_pool(self) -> Bool {
+  var pool = List<Cuboid>()
+  rising = @boxes.sorted_by(box => box.low.z)
+  for layer in rising.chunks_by(box => box.low.z) {
+    var apart = copy layer, at = 0
+    if pool.is_empty() { pool.push(apart.remove(0)) }
+    while at < pool.size {
+      wet = copy pool[at]
+      pool += apart.filter(box => box.shares_face(wet))
+      apart.retain(box => not box.shares_face(wet))
+      at += 1
+    }
+
+    if not apart.is_empty() { return false }
+  }
+
+  true
 }
 
 // The point on the floor of each box that is nearest to `place`.

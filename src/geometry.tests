@@ -116,3 +116,9 @@ test "a patch is buried only where the solid is on both sides of the same part o
   expect Solid { boxes: [behind, on_grid([1, 1, 0], [2, 3, 3])] }.buries(patch)
   expect not Solid { boxes: [behind, on_grid([1, 2, 0], [2, 3, 3])] }.buries(patch)
 }
+
+test "a floor at -0 is level with one at 0" {
+  low = Cuboid { low: point(0.0, 0.0, -0.0), high: point(1.0, 1.0, 1.0) }
+  far = Cuboid { low: point(2.0, 0.0, -0.0), high: point(3.0, 1.0, 1.0) }
+  expect Solid { boxes: [low, on_grid([1, 0, 0], [2, 1, 1]), far] }.holds_one_pool()
+}

@@ -170,6 +170,14 @@ fn compartment(entry: CompartmentEntry, hull: Solid, earlier: [Compartment]) -> 
 
   // Water is counted in millilitres, which would be too coarse for anything smaller.
   if capacity < 1000 { fail Invalid { reason: "{title} holds less than a litre" } }
+
+  // A compartment has one water level, so separate pools would cross-flood at once.
+  if not space.holds_one_pool() {
+    fail Invalid {
+      reason: "{title} would hold separate pools, so enter them as separate compartments",
+    }
+  }
+
   Compartment { name: entry.name, space, permeability: entry.permeability, capacity }
 }
 

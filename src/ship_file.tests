@@ -150,6 +150,9 @@ test "only its mouth and the bottom of its compartment keep the sea out of a ven
   boxes: [(Tenths, Tenths); 3],
   heel: i8,
 ) {
+  // An arch would hold two pools, and is refused.
+  if boxes[1].1 > max(boxes[0].1, boxes[2].1) { return }
+
   bottom = boxes.map(box => box.1).min() else panic("there are three")
   expect vent_sill(mouth_height, boxes, Attitude {}) == F64(max(mouth_height, bottom))
 

@@ -4,22 +4,27 @@ Floods a damaged ship compartment by compartment as she settles and leans. It pr
 which shows the dangerous stages that her final position would hide, and compares sizes of
 cross-flooding duct by the worst lean of the entire run.
 
+No ship is loaded exactly as drawn, so she is run twice, for the timeline and for each size: with her
+centre of gravity 1 mm to starboard of where the file has it, and 1 mm to port. The worse run is reported.
+
     stet build                    # writes tmp/main
     tmp/main examples/ferry.json
 
-This ferry ends up level, but passes 15° on the way. Some of her report:
+This ferry ends up almost level, but passes 15° on the way. Some of her report:
+
+    Shown with her centre of gravity 1 mm to starboard. The other side is no worse.
 
           time         heel       trim  draft m  water m³  lean              event
-     0:00:02.5   3.48° stbd  0.07° aft     4.55     102.9  ####              port wing floods through duct "cross duct"
-     0:00:24.2  15.10° stbd  0.10° aft     4.69     623.9  ###############!  WORST LEAN
-     0:03:19.9   5.56° stbd  0.12° aft     5.01     944.6  ######
-    24:00:00.0        level  0.12° aft     4.97     833.8                    end of the run
+     0:00:02.5   3.57° stbd  0.07° aft     4.55     104.4  ####              port wing floods through duct "cross duct"
+     0:00:24.1  15.13° stbd  0.10° aft     4.68     622.9  ###############!  WORST LEAN
+     0:03:20.4   5.61° stbd  0.12° aft     5.01     945.4  ######
+    24:00:00.0   0.11° stbd  0.12° aft     4.97     833.9  #                 end of the run
 
     area m²      worst lean         at  final lean  outcome
     no duct            lost          -           -  she capsizes
-    0.25             15.72°  0:00:29.4       1.03°  OVER the limit
-    0.5 (drawn)      15.10°  0:00:24.2       0.00°  OVER the limit
-    1                13.84°  0:00:21.7       0.00°  within the limit
+    0.25             15.75°  0:00:29.3       1.37°  OVER the limit
+    0.5 (drawn)      15.13°  0:00:24.1       0.11°  OVER the limit
+    1                13.88°  0:00:21.8       0.11°  within the limit
 
     Smallest that stays within 15.00°: 1 m².
 
@@ -33,6 +38,7 @@ To see why she is lost with no duct, and to try two other sizes:
 | `--duct NAME` | Resizes only this duct. It can be repeated. Without it, all are resized together. |
 | `--show M2` | Prints the timeline for this area, in place of the drawn one. |
 | `--limit DEGREES` | The lean that counts as dangerous, 15 by default. |
+| `--off-centre MM` | How far to each side her centre of gravity is tried, from 0.01 to 1000. It's 1 by default. |
 | `--until TIME` | How long to follow her, as in `90s` or `2h`. It's 24 hours by default. |
 | `--refine N` | Takes steps N times shorter. If that changes a result, the result is a close call. |
 
@@ -50,7 +56,7 @@ A hole is a box that's flat on one axis, as with `"y": [-9, -9]`.
 | `sea_density` | Tonnes per m³, 1.025 by default. |
 | `hull` | The watertight boxes, which mustn't overlap. |
 | `weights` | Each has a `name`, `tonnes` and a place, `at`. |
-| `compartments` | A `name`, `boxes` inside the hull, and the `permeability`, or share that water can fill, which is 1 by default. The rest of the hull never floods. |
+| `compartments` | A `name`, `boxes` inside the hull, and the `permeability`, or share that water can fill, which is 1 by default. The rest of the hull never floods. A compartment is refused if, with the ship upright, its water would lie in separate pools at any level. Boxes are joined only where they share part of a face. |
 | `breaches` | A `name`, the compartment that it leads `into`, and a `hole`. |
 | `doors` | A `name`, the two compartments that it's `between`, of which one may be `"sea"`, and a `hole` in the wall or deck that they share, which for the sea is the outside of the hull. It's open until `closes_at` seconds, if that's given. Use 0 for a shut door. |
 | `vents` | A `name`, the compartment that it leads `into`, its `mouth`, which is a place on or outside the hull, and an `area` in m². |
@@ -64,12 +70,22 @@ which is 0.6 by default. Give a long duct a lower one for its friction.
 In each step, water runs through the openings by Torricelli's law, and a full compartment passes
 pressure on to the next. Then the ship is let go, and settles at the first stable depth, heel and
 trim that she comes to, with the water in each compartment running to the low side. Steps shorten
-when she moves quickly, or when her water is only waiting to follow her lean. The sea is calm, she
-doesn't roll past her balance, and no air is trapped: see [NOTES.md](NOTES.md). The ferry takes a
-fraction of a second, and a ship of 240 compartments five to twelve seconds for each size of duct.
+when she moves quickly, or when her water is only waiting to follow her lean.
+[NOTES.md](NOTES.md) has the finer rules. The ferry takes a second or two, and the ship of 240
+compartments in slow/liner.sh about 25 seconds for each size of duct.
 
-If her damage is the same on both sides, or she lolls before any water comes in, also try her with
-her weight a centimetre to each side. That can change her worst lean by many degrees.
+## Limits
+- One compartment has one water level, however narrow the join between its boxes and however she
+  tilts. If the water would take time to cross, enter two compartments and a door or a duct.
+- Lean is heel alone, to either side. Trim is worked out and printed, and it moves the openings.
+- The sea is calm, and she doesn't roll past her balance. A real ship swings further in the first
+  seconds after a large breach.
+- Air isn't trapped. A tank with a small air pipe would cross-flood more slowly than shown.
+- A breach may be in an inner wall, to stand for a burst sea pipe. One that is put there by mistake
+  lets the sea in, with no warning.
+- Scale models aren't catered for. Water is counted in whole millilitres, and less than half of one
+  doesn't move in a step. So a model at 1:60 can lean 0.3° too little, and with very short steps a
+  weeping leak admits nothing.
 
 ## What's proved, and what's tested
 The proofs start from the ship as it was read, and cover runs that finish. They don't show that a
@@ -86,21 +102,27 @@ Proved, for every step of every run:
 - She is rebalanced for the water that she then holds, and her lean is that of the balance found.
 
 Proved, for the comparison:
-- Each row is for a run of this ship with that size fitted and nothing else changed. The run starts
-  at 0, and lasts for the whole of `--until` unless she is lost.
-- A size's worst lean is the greatest of any step of its run, to either side.
+- Each row is for two runs of this ship with that size fitted, one off centre to each side, and
+  nothing else changed. Each run starts at 0, and lasts for the whole of `--until` unless she is lost.
+- A size's worst lean is the greatest of any step of both its runs, to either side.
+- She is judged to be lost if she is in either run, and at rest only if she is in both.
 - The rows are in order of the ducts' total area.
-- The size with the "least worst lean" has the least of those in which the ship stays afloat, and
-  the ship isn't lost with it before `--until`. With the "smallest that stays within" the limit she is
-  judged to be at rest and never passed it, and that's true of no smaller size that was tried.
-- A run is judged to be within the limit only if no step's lean passed it, to either side. She isn't
-  judged to be at rest while a door is still to close or a pump to start.
+- No size is advised unless she is judged to be afloat and at rest with it. The one with the "least
+  worst lean" has the least of those. With the "smallest that stays within" the limit she never passed
+  it, and no smaller size that was tried brings her to rest without passing it.
+- She is judged to be within the limit only if no step's lean passed it, to either side, in either
+  run. She isn't judged to be at rest while a door is still to close or a pump to start.
+
+Proved, for the timeline: it's of a run that loses her if either does, and if neither does, of one
+with the greater worst lean.
 
 Checked as the program runs: that a pump leads to the sea, and that its rate isn't negative.
 
 Only tested:
-- Reading the options and the file. That includes working out each compartment's volume, and that
-  each opening is where it says that it leads.
+- Reading the options and the file. That includes working out each compartment's volume, that its
+  water is one pool, and that each opening is where it says that it leads.
+- That her weight is moved by the right amount and to the right side, which of two losses is shown,
+  which side a tie goes to, and that a mirror image gets the same verdict.
 - The physics: how much water flows, that it runs downhill and only over a sill, that each balance
   is stable, and when she is lost. These are checked against textbook formulas, on random ships, and
   against two separate plain models. One of those follows the ferry and a coaster through trim,

@@ -112,9 +112,7 @@ Proved, for the comparison:
   it, and no smaller size that was tried brings her to rest without passing it.
 - She is judged to be within the limit only if no step's lean passed it, to either side, in either
   run. She isn't judged to be at rest while a door is still to close or a pump to start.
-
-Proved, for the timeline: it's of a run that loses her if either does, and if neither does, of one
-with the greater worst lean.
+- The run that is chosen as the worse loses her if either does. If neither does, it has the greatest lean.
 
 Checked as the program runs: that a pump leads to the sea, and that its rate isn't negative.
 

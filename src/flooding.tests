@@ -200,6 +200,33 @@ test "a compartment first floods through a duct only once the water has reached 
   for at in 1..run.frames.size { expect_reached(ship, run.frames[at - 1], run.frames[at]) }
 }
 
+test "a door isn't named while the water behind it is still short of its sill" {
+  // Cell 0 is fed by a wide duct, so a little more lean would bring it much more water.
+  vent = Fitting { kind: :vent, cell: 0, other: 0, reach: 0, scale: 0 }
+  leak = Fitting { ..vent, kind: :breach }
+  ship = honeycomb(
+    [
+      vent,
+      Fitting { ..vent, kind: :duct, cell: 7, scale: 7 },
+      Fitting { ..leak, cell: 7, reach: 4, scale: 4, breadth: 1 },
+      Fitting { ..vent, kind: :duct, cell: 1, other: 1 },
+      Fitting { ..vent, kind: :pump, scale: 1 },
+      Fitting { ..vent, kind: :door, reach: 5, scale: 3 },
+      Fitting { ..vent, kind: :pump, cell: 1 },
+      vent,
+      leak,
+      leak,
+      leak,
+      leak,
+    ],
+    5.3,
+  )
+
+  run = flood(ship.off_centre(:starboard, each(0.0097, 0.0)), Settings { until: 10m })
+  for at in 1..run.frames.size { expect_reached(ship, run.frames[at - 1], run.frames[at]) }
+  expect run.first_opening(ship, 1) == some("door of 0")
+}
+
 test "any ship's run ends, her water runs downhill, and she is in stable balance throughout" (
   fittings: [Fitting; 12],
   top_heaviness: Tenths,

@@ -3,7 +3,7 @@ import ./balance { Attitude, Loss, Position }
 import ./hydraulics
 import ./ledger { Ledger, Link, Side }
 import ./opening { Opening }
-import ./ship { Ship }
+import ./ship { Ship, cubic_metres }
 
 // An angle in hundredths of a degree. Leans are printed and compared in these.
 pub type Centidegrees = Int where -9000 <= it <= 9000
@@ -311,10 +311,28 @@ fn confirmed(ship: Ship, now: Frame, step: Duration, amounts: [Int]) -> List<Int
   for at in firsts {
     Link { from, to } = water.meters[at].link
     if is_unflooded(now.water, from) and is_unflooded(now.water, to) { continue }
-    if again[at].sign() == amounts[at].sign() { kept[at] = amounts[at] }
+    if again[at].sign() != amounts[at].sign() { continue }
+
+    // The other flows were found again too, and may have brought water that the step didn't.
+    source = if amounts[at] > 0 { from } else { to }
+    if is_over_sill(ship, at, source, now.water, now.position)
+        or is_over_sill(ship, at, source, water, position) {
+      kept[at] = amounts[at]
+    }
   }
 
   kept
+}
+
+// Whether the water on one side of an opening stands over its sill, or fills that side and so may
+// be under pressure. Each opening's flow may have been rounded by a millilitre.
+fn is_over_sill(ship: Ship, opening: Size, side: Side, water: Ledger, position: Position) -> Bool {
+  up = position.attitude.up()
+  sill = ship.openings[opening].device.channel(up).sill()
+  :compartment(at) = side else return position.sea_level > sill
+  room = ship.compartments[at]
+  held = water.accounts[at].held + ship.openings.size
+  held >= room.capacity or room.space.level_of(up, cubic_metres(held) / room.permeability) > sill
 }
 
 fn largest_change(before: Ledger, after: Ledger) -> Int {

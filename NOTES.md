@@ -3,16 +3,13 @@
 ## Open questions
 These were decided without the owner.
 
-- **May the offset be 0.01 mm more where the file undoes it exactly?** Here it is, in a run that starts with
-  no lever at all, never leans and stays afloat, because rule 6 outranks "exactly 1 mm". A barge with both
-  wings holed and her weight drawn 1 mm to port would otherwise be "9.19°, within the limit", though the
-  least push to starboard capsizes her. The line under the title still gives the amount that was asked for.
-- **Should "at rest from" be the later of the two runs' times?** Here it's the time in the run that is
-  shown, like all of the timeline's. It's given only if both runs are at rest by `--until`.
+- **Does `--case` excuse another loading in which she is lost dry?** Here it doesn't. That is a mistake in the
+  file, like the ticket's other refusals, so the file is refused whichever case is asked for.
 
 ## Rules that must always hold
 1. Water enters a compartment only through an opening that I listed, and none appears or vanishes.
-   None goes through a shut door or a duct that I left out, or comes in through a pump.
+   None goes through a shut door or a duct that I left out, or comes in through a pump. A door that the
+   case's damage has stuck open is never shut.
 2. Each flooded compartment names the opening that first admitted water, and that never changes.
 3. No compartment holds more than its volume, or less than nothing.
 4. A duct is judged by the worst lean of both entire runs, and not by where the ship ends up. A size is
@@ -23,22 +20,35 @@ These were decided without the owner.
    where the least push would send water to the low side and take her further over.
 7. Water runs only from a higher head to a lower one, unless a pump moves it.
 8. A ship and her mirror image get the same outcomes and advice, and the same worst leans but for rounding.
+9. Each case has exactly the figures that it would have in a file of its own. Nothing carries over from
+   another case.
+10. Without `--case`, no size is advised unless she is afloat and at rest with it in every case, and its
+    worst lean is the greatest of them all.
+11. Water never enters through a breach that the case's damage doesn't list.
 
 ## Other rules
 - She sinks when she outweighs her whole hull's buoyancy, capsizes when she has no balance short of
   90° of heel, and goes down by one end when she has none short of 60° of trim. The report stops at
   her last balance.
-- A ship that is lost with no water in her, in either run, is refused, as a mistake in the file.
+- A ship that is lost with no water in her, in either run, is refused, as a mistake in the file. If the
+  file has loadings, that goes for each of them, and not for her own weights alone.
 - In both runs her centre of gravity is also about 0.01 mm forward of where the file has it. A ship that
   is upright but unstable, with nothing to choose between the sides, lolls to the side that is being tried.
+- A run that starts with no lever at all, never leans and stays afloat is done again 0.01 mm further over,
+  since the file has undone the offset and she may be on a knife's edge. The line under the title still
+  gives the amount that was asked for.
 - Of the two runs, lost is worse than afloat. Of two losses the sooner is worse, to a tenth of a second as
   it's printed. Otherwise, even for two losses in the same tenth, it's the greater worst lean. A tie goes
   to starboard. The times and the final lean in a size's row are those of its worse run.
+- Cases are ranked in the same way, each by its worse run, and a tie goes to the earlier case. A size's row
+  has the figures of its worst case, but is "not yet at rest" if any case is and none loses her.
+- "Smallest that serves" chooses among the sizes that are compared. `--show` doesn't add one.
 - Leans are compared to a hundredth of a degree. A lean equal to the limit is within it, and of two
   sizes with the same worst lean the smaller wins.
 - With several ducts, the smaller size is the one with less area in all.
 - She is at rest if no door or pump is still to change, and another day at the pace of the run's last
   tenth would change no compartment by a thousandth of its volume. That has to be so in both runs.
+  "At rest from" is the time in the run that is shown.
 - If no size brings her to rest afloat, the line with the least worst lean is left out.
 - If two openings first reach a compartment in the same step, the one with the larger flow is named.
   Such a step is at most a millisecond, or passes at most 0.1 litre by each. An opening counts only if

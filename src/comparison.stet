@@ -2,10 +2,9 @@
 import unicode
 import ./ducts { Sizing, Trial }
 import ./flooding { Centidegrees }
-import ./ship { Ship }
 import ./wording { clock, degrees }
 
-pub fn report(ship: Ship, drawn: Sizing, tried: [Trial], limit: Centidegrees) -> Text {
+pub fn report(drawn: Sizing, tried: [Trial], limit: Centidegrees) -> Text {
   proved require ducts.is_in_order(tried)
 
   var rows: List<List<Text>> = [["area m²", "worst lean", "at", "final lean", "outcome"]]
@@ -20,24 +19,22 @@ pub fn report(ship: Ship, drawn: Sizing, tried: [Trial], limit: Centidegrees) ->
     rows.push([label] + leans + [outcome(trial, limit)])
   }
 
-  "Sizes of {names(ship, drawn)}, judged by the worst lean of the entire run\n\n"
+  "Sizes of {names(drawn)}, judged by the worst lean of the entire run\n\n"
     + unicode.format_table(rows, [:left, :right, :right, :right])
     + "\n"
     + advice(tried, limit)
 }
 
 // Says which size a timeline is for, when it isn't the drawn one.
-pub fn caption(ship: Ship, sizing: Sizing) -> Text {
+pub fn caption(sizing: Sizing) -> Text {
   if is_absent(sizing) {
-    "without {names(ship, sizing)}"
+    "without {names(sizing)}"
   } else {
-    "with {names(ship, sizing)} at {size(sizing)}"
+    "with {names(sizing)} at {size(sizing)}"
   }
 }
 
-fn names(ship: Ship, sizing: Sizing) -> Text {
-  sizing.ducts.map(at => "\"{ship.openings[at].name}\"").join(" + ")
-}
+fn names(sizing: Sizing) -> Text { sizing.ducts.map(name => "\"{name}\"").join(" + ") }
 
 fn is_absent(sizing: Sizing) -> Bool { sizing.areas.all(area => area == 0.0) }
 

@@ -6,17 +6,18 @@ import ./opening { Hole, Opening }
 import ./ship { Ship }
 import ./sides { OffCentre, Runs }
 
-// The areas in square metres of the ducts that are being sized, which are given by their places
-// among the ship's openings. An area of 0 leaves a duct out.
-pub data Sizing { ducts: List<Size>, areas: List<F64> } where ducts.size == areas.size
+// The areas in square metres of the ducts that are being sized. They're given by name, since a
+// damage that leaves an opening out changes the places of the rest. An area of 0 leaves a duct out.
+pub data Sizing { ducts: List<Text>, areas: List<F64> } where ducts.size == areas.size
 
-pub fn Sizing.as_drawn(ship: Ship, ducts: [Size]) -> Sizing {
-  areas = ducts.map(at => {
+// `places` says where the ducts are among this ship's openings.
+pub fn Sizing.as_drawn(ship: Ship, places: [Size]) -> Sizing {
+  areas = places.map(at => {
     :hole(hole) = ship.openings[at].device else panic("a duct is a hole")
     hole.area
   })
 
-  Sizing { ducts, areas }
+  Sizing { ducts: places.map(at => copy ship.openings[at].name), areas }
 }
 
 pub fn Sizing.all_at(self, area: F64) -> Sizing {
@@ -38,20 +39,19 @@ pub fn Sizing.fitted_to(self, take ship: Ship) -> Ship {
   // Each of the ducts gets its area, and nothing else about the ship changes.
   claim identical(result, Ship { ..old ship, openings: result.openings })
   claim result.openings.size == (old ship).openings.size
-  claim every at, was in (old ship).openings {
-    identical(result.openings[at], @applied_to(at, was))
-  }
+  claim every at, was in (old ship).openings { identical(result.openings[at], @applied_to(was)) }
 
-  for index, at in @ducts {
-    if edit ship.openings[at].device is :hole(hole) { hole.area = @areas[index] }
+  for edit item in ship.openings {
+    index = @ducts.find(item.name) else continue
+    if edit item.device is :hole(hole) { hole.area = @areas[index] }
   }
 
   ship
 }
 
-// The opening in place `at`, with the area that's given for it if there is one.
-spec fn Sizing.applied_to(self, at: Int, item: Opening) -> Opening {
-  index = @ducts.find_last_where(duct => duct == at) else return item
+// The opening, with the area that's given for it if there is one.
+spec fn Sizing.applied_to(self, item: Opening) -> Opening {
+  index = @ducts.find(item.name) else return item
   :hole(hole) = item.device else return item
   Opening { ..item, device: :hole(Hole { ..hole, area: @areas[index] }) }
 }

@@ -26,14 +26,14 @@ test "a run that was cut short isn't called safe" {
 }
 
 test "the sizes are in order, and always include no duct and the drawn one" {
-  drawn = Sizing { ducts: [3, 4], areas: [1.0, 2.0] }
+  drawn = Sizing { ducts: ["fore", "aft"], areas: [1.0, 2.0] }
   expect candidates(drawn, []).map(sizing => sizing.areas[1]) == [0.0, 0.5, 1.0, 2.0, 4.0, 8.0]
   expect candidates(drawn, [5.0, 0.0, 1.0, 5.0]).map(sizing => copy sizing.areas)
     == [[0.0, 0.0], [1.0, 1.0], [1.0, 2.0], [5.0, 5.0]]
 }
 
 test "with several ducts, the smaller size is the one with less area in all" {
-  drawn = Sizing { ducts: [3, 4], areas: [0.1, 3.0] }
+  drawn = Sizing { ducts: ["fore", "aft"], areas: [0.1, 3.0] }
   expect candidates(drawn, [2.0, 1.0]).map(sizing => copy sizing.areas)
     == [[0.0, 0.0], [1.0, 1.0], [0.1, 3.0], [2.0, 2.0]]
 }
@@ -54,4 +54,10 @@ test "a duct that levels the ship can also sink her" {
   tried = trials(ship, candidates(Sizing.as_drawn(ship, [1]), [50.0]), 1.0, Settings {})
   expect tried[2].ending == :lost(:sinks)
   expect best(tried) == 0
+}
+
+test "a size fits its duct wherever that is among the openings" {
+  sizing = Sizing.as_drawn(barge(samples.gash + samples.duct), [1]).all_at(3.0)
+  expect sizing.fitted_to(barge(samples.duct + samples.pump))
+    == barge(samples.duct.replace(`"area": 0.5`, `"area": 3`) + samples.pump)
 }

@@ -62,7 +62,7 @@ fn chosen_ducts(ship: Ship, options: Options) -> List<Size> {
 fn report(ship: Ship, options: Options) -> Text {
   // The comparison is given all the trials of this ship. Every run is as far off centre as was
   // asked, and covers the whole of --until.
-  claim before comparison.report(_, _, rows, _) {
+  claim before comparison.report(_, rows, _) {
     last ducts.trials returned made and identical(made, rows)
   }
 
@@ -83,7 +83,7 @@ fn report(ship: Ship, options: Options) -> Text {
   var text = if shown == drawn {
     "{ship.name}\n"
   } else {
-    "{ship.name}, {comparison.caption(ship, shown)}\n"
+    "{ship.name}, {comparison.caption(shown)}\n"
   }
 
   text += "Shown with her centre of gravity {options.off_centre.without_exponent()} mm to {runs.worse_side().name}. The other side is no worse.\n\n"
@@ -91,7 +91,7 @@ fn report(ship: Ship, options: Options) -> Text {
   if drawn.ducts.is_empty() { return text }
 
   tried = ducts.trials(ship, ducts.candidates(drawn, options.sizes), options.off_centre, settings)
-  text + "\n" + comparison.report(ship, drawn, tried, limit)
+  text + "\n" + comparison.report(drawn, tried, limit)
 }
 
 fn complain(exit_code: u8, message: Str) -> u8 {

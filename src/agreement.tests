@@ -48,7 +48,7 @@ const tick = 50ms
 // The ship and her model, with her weight a millimetre to each side in turn.
 fn loaded(file: Str) -> (Ship, Model) {
   (side, metres_to_port) = each((Flank.starboard, -0.001), (Flank.port, 0.001))
-  (ship_file.parse(file).off_centre(side, 1.0), Model(file, metres_to_port))
+  (ship_file.parse(file).ship.off_centre(side, 1.0), Model(file, metres_to_port))
 }
 
 // Expects the program to agree with the model throughout, and more closely with shorter steps, so

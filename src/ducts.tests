@@ -50,7 +50,7 @@ test "a duct that levels the ship can also sink her" {
   file = samples.barge_file(samples.gash + samples.duct)
     .replace("10250", "23100")
     .replace("[50, 0, 7]", "[50, 0, 2]")
-  ship = ship_file.parse(file)
+  ship = ship_file.parse(file).ship
   tried = trials(ship, candidates(Sizing.as_drawn(ship, [1]), [50.0]), 1.0, Settings {})
   expect tried[2].ending == :lost(:sinks)
   expect best(tried) == 0

@@ -24,7 +24,7 @@ test "doors and pumps are noted when they change, but not a door that was never 
 test "a low tank fills" {
   file =
     samples.barge_file(samples.gash).replace(`[-10, -6], "z": [0, 12]`, `[-10, -6], "z": [0, 2]`)
-  expect in_order(ship_file.parse(file), 1500) == [:goes_under(0), :floods(0, 0), :fills(0)]
+  expect in_order(ship_file.parse(file).ship, 1500) == [:goes_under(0), :floods(0, 0), :fills(0)]
 }
 
 test "a shut door in the ship's side isn't said to be under water" {

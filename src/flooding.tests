@@ -54,7 +54,7 @@ test "a vent admits water only once the lean has put it under" {
 test "a vent doesn't lift the sea into a compartment that is above it" {
   file = samples.barge_file(samples.vent.replace("6.5", "4"))
     .replace(`[-6, 6], "z": [0, 12]`, `[-6, 6], "z": [6, 12]`)
-  run = flood(ship_file.parse(file), Settings { until: 1m })
+  run = flood(ship_file.parse(file).ship, Settings { until: 1m })
   expect run.last().water.accounts[1].first_opening is none
 }
 
@@ -64,7 +64,7 @@ test "a vent that is under water floods a deep hold whose upper part overhangs i
     `[-10, -6], "z": [5.5, 12]}, {"x": [60, 70], "y": [-10, -6], "z": [0, 12]}`,
   )
 
-  ship = ship_file.parse(file)
+  ship = ship_file.parse(file).ship
   expect flood(ship, Settings { until: 1s }).first_opening(ship, 0) == some("starboard vent")
 }
 
@@ -72,7 +72,7 @@ test "a duct that the lean lifts clear of the water isn't named before the vent 
   // Each m³ raises the water in the starboard tank by 12.5 mm, and the duct's far end by 17 mm.
   vent = samples.vent.replace("hold", "port").replace("6.5", "5.5")
   file = samples.barge_file(samples.gash + samples.duct.replace("0.5]", "0]") + vent)
-  ship = ship_file.parse(file.replace("[50, 0, 7]", "[50, 0, 8.5]"))
+  ship = ship_file.parse(file.replace("[50, 0, 7]", "[50, 0, 8.5]")).ship
   expect flood(ship, Settings { until: 5s }).first_opening(ship, 2) == some("port vent")
 }
 
@@ -274,7 +274,7 @@ test "the largest hull, hole and pump that a file may have are flooded for a yea
      "compartments": [{"name": "hold", "boxes": [{"x": [-500, 500], "y": [-1000, 1000], "z": [-1000, 1000]}]}],
      "breaches": [{"name": "hole", "into": "hold", "hole": {"x": [-500, 500], "y": [-1000, 1000], "z": [-1000, -1000]}}],
      "pumps": [{"name": "bilge", "drains": "hold", "intake": [0, 0, -1000], "m3_per_hour": 1e6}]}
-    `)
+    `).ship
 
   run = flood(ship, Settings { until: 8760h })
   expect run.loss is none and ship.draft(run.last().position).is_near(1000.0, 1e-3)

@@ -6,7 +6,7 @@ import ./comparison
 import ./ducts { Area, Sizing }
 import ./flooding { Centidegrees, Problem, Refinement, Settings }
 import ./ship { Ship }
-import ./ship_file { Invalid }
+import ./ship_file { Invalid, ShipFile }
 import ./sides { OffCentre }
 import ./timeline
 import ./wording
@@ -94,6 +94,11 @@ fn report(ship: Ship, options: Options) -> Text {
   text + "\n" + comparison.report(drawn, tried, limit)
 }
 
+fn report_on_file(file: ShipFile, options: Options) -> Text {
+  if not file.cases.is_empty() { fail Invalid { reason: "cases can't be run yet" } }
+  report(file.ship, options)
+}
+
 fn complain(exit_code: u8, message: Str) -> u8 {
   io.report(exit_code, "flood: {system.unquoted_line(message)}")
 }
@@ -101,7 +106,7 @@ fn complain(exit_code: u8, message: Str) -> u8 {
 fn main() -> u8 {
   options = cli.read<Options>("flood") catch e { return cli.report(e) }
   source = io.read(options.file.path()) catch e { return complain(2, "{e}") }
-  text = report(ship_file.parse(source), options) catch e {
+  text = report_on_file(ship_file.parse(source), options) catch e {
     return match e {
       Invalid(invalid) => complain(2, invalid.reason)
       Problem(:lost_intact(loss)) =>

@@ -104,7 +104,7 @@ test "a damaged file is refused or flooded, and never panics or hangs" (
     copy barge_file(samples.gash + samples.door + samples.vent + samples.duct + samples.pump).bytes
   index = Int(position) % file.size
   if new_byte is some(byte) { file[index] = byte } else { file.truncate(index) }
-  ship = ship_file.parse(file) catch _ { return }
+  ship = ship_file.parse(file).ship catch _ { return }
   runs = sides.flood(ship, 1.0, Settings { until: 20s }) catch :lost_intact(_) { return }
   expect timeline.report(ship, runs, 1500).contains("lean")
 }
@@ -553,7 +553,7 @@ test "a size is judged by the worse of a millimetre to port and a millimetre to 
   with_ship("", () => {
     verdict = verdict_on(drawn.file())
     for millimetres in [-1.0, 1.0] {
-      ship = ship_file.parse(drawn.file(millimetres))
+      ship = ship_file.parse(drawn.file(millimetres)).ship
       run = flooding.flood(ship, Settings { until: 10s })
       if verdict.worst_lean is some(lean) {
         expect run.loss is none and lean >= F64(run.frames[run.worst()].lean()) / 100

@@ -43,7 +43,7 @@ pub fn barge_file(more: Str = "") -> Text {
   start + more + "}"
 }
 
-pub fn barge(more: Str = "") -> Ship { ship_file.parse(barge_file(more)) }
+pub fn barge(more: Str = "") -> Ship { ship_file.parse(barge_file(more)).ship }
 
 // Members for the barge's file.
 pub const gash = `

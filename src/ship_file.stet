@@ -1,8 +1,9 @@
 // Reads a ship from JSON, and refuses one that couldn't be built. README.md describes the format.
 import json { Json }
+import ./cases { Case, Damage, Loading }
 import ./geometry { Bulk, Cuboid, Point, Solid, point }
 import ./ledger { Link, Side }
-import ./opening { Hole, Opening, Pump }
+import ./opening { Hole, Kind, Opening, Pump }
 import ./ship { Compartment, Ship, millilitres_per_m3 }
 
 // These ranges are far beyond any real ship. They keep every volume within an Int of millilitres.
@@ -68,7 +69,19 @@ data PumpEntry is Json {
   starts_at: Seconds = 0.0,
 }
 
-data ShipEntry is Json {
+data DamageEntry is Json {
+  name: Name,
+  breaches: List<Name> = [],
+  stuck_open: List<Name> = [],
+  failed_pumps: List<Name> = [],
+}
+
+data LoadingEntry is Json { name: Name, weights: List<WeightEntry> = [] }
+
+type Damages = List<DamageEntry> where it.size > 0, "must have at least one damage"
+type Loadings = List<LoadingEntry> where it.size > 0, "must have at least one loading"
+
+data ShipEntry {
   name: Name,
   sea_density: Density = 1.025,
   hull: Volumes,
@@ -79,21 +92,26 @@ data ShipEntry is Json {
   vents: List<VentEntry> = [],
   ducts: List<DuctEntry> = [],
   pumps: List<PumpEntry> = [],
+  damages: Damages? = none,
+  loadings: Loadings? = none,
 }
+
+ShipEntry is Json { null_is_none = false }
+
+// The ship as she is drawn, with all her breaches. A file with neither list has no cases.
+pub data ShipFile { ship: Ship, cases: List<Case> }
 
 pub data Invalid { reason: Text }
 
 // The name that stands for the outside of the hull.
 const sea = "sea"
 
-pub fn parse(source: [u8]) -> Ship {
+pub fn parse(source: [u8]) -> ShipFile {
   entry = json.decode_strict<ShipEntry>(source) catch e { fail Invalid { reason: "{e}" } }
   hull = solid(entry.hull, "the hull")
 
   var weight = Bulk.zero()
-  for item in entry.weights {
-    weight += Bulk.at(to_point(item.at), item.tonnes / entry.sea_density)
-  }
+  for item in entry.weights { weight += item.bulk(entry.sea_density) }
 
   var compartments = List<Compartment>()
   for item in entry.compartments { compartments.push(compartment(item, hull, compartments)) }
@@ -115,7 +133,12 @@ pub fn parse(source: [u8]) -> Ship {
     }
   }
 
-  Ship { name: entry.name, hull, weight, compartments, openings }
+  listed = listed_cases(entry, openings)
+  ShipFile { ship: Ship { name: entry.name, hull, weight, compartments, openings }, cases: listed }
+}
+
+fn WeightEntry.bulk(self, sea_density: Density) -> Bulk {
+  Bulk.at(to_point(@at), @tonnes / sea_density)
 }
 
 fn to_point(place: Place) -> Point { point(place[0], place[1], place[2]) }
@@ -282,4 +305,61 @@ fn pump(entry: PumpEntry, compartments: [Compartment]) -> Opening {
     device: :pump(Pump { intake, rate: entry.m3_per_hour / 3600 }),
     opens_at: to_duration(entry.starts_at),
   }
+}
+
+fn listed_cases(entry: ShipEntry, openings: [Opening]) -> List<Case> {
+  var damages = List<Damage>(), loadings = List<Loading>()
+  if entry.damages is some(entries) {
+    damages = entries.map(item => damage(item, openings))
+    for item in entry.breaches {
+      if not damages.any(listed => listed.breaches.has(item.name)) {
+        fail Invalid { reason: "breach \"{item.name}\" isn't in any damage" }
+      }
+    }
+  }
+
+  if entry.loadings is some(entries) {
+    loadings = entries.map(item => loading(item, entry.sea_density))
+  }
+
+  listed = cases.of(damages, loadings)
+  var names = Set<Text>()
+  for case in listed {
+    if names.has(case.name) {
+      fail Invalid { reason: "two cases are named \"{case.name}\"" }
+    }
+
+    names.add(case.name)
+  }
+
+  listed
+}
+
+fn damage(entry: DamageEntry, openings: [Opening]) -> Damage {
+  title = "damage \"{entry.name}\""
+  Damage {
+    name: entry.name,
+    breaches: names_of(:breach, entry.breaches, openings, title),
+    stuck_open: names_of(:door, entry.stuck_open, openings, title),
+    failed_pumps: names_of(:pump, entry.failed_pumps, openings, title),
+  }
+}
+
+// One of a damage's lists, which has to name openings of this kind, each just once.
+fn names_of(kind: Kind, names: [Name], openings: [Opening], title: Str) -> List<Text> {
+  var checked = List<Text>()
+  for name in names {
+    if not openings.any(item => item.name == name and item.kind == kind) {
+      fail Invalid { reason: "{title} lists \"{name}\", which isn't a {kind.name}" }
+    }
+
+    if checked.has(name) { fail Invalid { reason: "{title} lists \"{name}\" twice" } }
+    checked.push(name)
+  }
+
+  checked
+}
+
+fn loading(entry: LoadingEntry, sea_density: Density) -> Loading {
+  Loading { name: entry.name, weights: entry.weights.map(item => item.bulk(sea_density)) }
 }

@@ -19,7 +19,7 @@ test "the draft is taken at the middle of the hull, wherever the origin is" {
   ship = parse(`
     {"name": "Raft", "hull": [{"x": [10, 30], "y": [5, 15], "z": [2, 8]}], "compartments": [],
      "weights": [{"name": "all", "tonnes": 615, "at": [20.5, 10.2, 3]}]}
-    `)
+    `).ship
 
   position = ship.float([], Attitude {})
   expect position.attitude.heel < -0.01 and position.attitude.trim > 0.01
@@ -59,7 +59,7 @@ fn with_second_box(box: Str) -> Text {
 }
 
 test "every box of a compartment counts toward its volume, and has to fit" {
-  ship = parse(with_second_box(`{"x": [60, 65], "y": [0, 10], "z": [0, 2]}`))
+  ship = parse(with_second_box(`{"x": [60, 65], "y": [0, 10], "z": [0, 2]}`)).ship
   expect ship.compartments[2].capacity == 1_060_000_000
   expect refusal(with_second_box(`{"x": [60, 65], "y": [0, 11], "z": [0, 2]}`))
     == `compartment "port" sticks out of the hull`
@@ -140,7 +140,7 @@ fn vent_sill(mouth_height: Int, boxes: [(Tenths, Tenths)], attitude: Attitude) -
       `
       .replace("BOXES", listed.join(", "))
       .replace("HEIGHT", "{mouth_height}")
-  )
+  ).ship
 
   ship.openings[0].device.channel(attitude.up()).sill()
 }
@@ -167,7 +167,7 @@ test "a door to the sea is refused in an inner wall, and lets the sea in through
     == `door "store door" leads to the sea, but isn't in the outside of the hull`
 
   outer = inner.replace(`"x": [58, 58], "y": [-0.5, 0.5]`, `"x": [60, 61], "y": [9, 9]`)
-  expect parse(outer).openings[2].link == Link { from: :sea, to: :compartment(3) }
+  expect parse(outer).ship.openings[2].link == Link { from: :sea, to: :compartment(3) }
 }
 
 // A ship on a grid of metre cubes. Her hull has a step in it, and some of it is in no compartment.
@@ -307,4 +307,69 @@ test "each shape in a wall of nine cubes is accepted exactly if its water is one
 
     expect_refused_only_for_pools(blocks)
   }
+}
+
+// The barge with one of each kind of opening, and these members as well.
+fn file_with(members: Str) -> Text { barge_file(fittings + ", " + members) }
+
+fn refusal_of_damages(list: Str) -> Text { refusal(file_with(`"damages": ` + list)) }
+
+test "a case is exactly the ship that a file of its own gives" {
+  cargo = `{"name": "ore", "tonnes": 700.1, "at": [41.3, 0.7, 2.9]}, {"name": "oil", "tonnes": 33.3, "at": [7.7, -3.1, 9]}`
+  file = parse(
+    file_with(
+      `
+        "sea_density": 1.013,
+        "damages": [{"name": "all", "breaches": ["gash"], "stuck_open": ["hold door"], "failed_pumps": ["bilge"]},
+                    {"name": "none"}],
+        "loadings": [{"name": "laden", "weights": [CARGO]}, {"name": "light", "weights": []}]
+        `.replace("CARGO", cargo)
+    )
+  )
+
+  drawn = file_with(`"sea_density": 1.013`)
+  all = drawn.replace(samples.pump, "").replace(`"closes_at": 60,`, "")
+  whole = drawn.replace(samples.gash, "")
+  (own, laden) = ("[50, 0, 7]}", "[50, 0, 7]}, {cargo}")
+  expect file.cases.map(case => case.applied_to(file.ship))
+    == [all.replace(own, laden), all, whole.replace(own, laden), whole].map(
+      alone => parse(alone).ship
+    )
+}
+
+test "a file with neither list has no cases, and a list can't be empty" {
+  expect parse(barge_file(fittings)).cases.is_empty()
+  expect refusal_of_damages("[]") == `"damages": must have at least one damage`
+  expect refusal(file_with(`"loadings": []`)) == `"loadings": must have at least one loading`
+  expect refusal_of_damages("null").starts_with(`"damages": `)
+}
+
+test "a damage lists known openings of the right kind, each once" {
+  (members, reason) = each(
+    (`"breaches": ["gash", "hole"]`, `"hole", which isn't a breach`),
+    (`"breaches": ["gash", "hold vent"]`, `"hold vent", which isn't a breach`),
+    (`"stuck_open": ["cross"]`, `"cross", which isn't a door`),
+    (`"failed_pumps": ["hold door"]`, `"hold door", which isn't a pump`),
+    (`"breaches": ["gash", "gash"]`, `"gash" twice`),
+    (`"stuck_open": ["hold door", "hold door"]`, `"hold door" twice`),
+    (`"failed_pumps": ["bilge", "bilge"]`, `"bilge" twice`),
+  )
+  expect refusal_of_damages(`[{"name": "hit", ` + members + "}]") == `damage "hit" lists ` + reason
+}
+
+test "a breach has to be in some damage, if there are damages" {
+  expect refusal_of_damages(`[{"name": "none"}]`) == `breach "gash" isn't in any damage`
+  expect refusal(file_with(`"loadings": [{"name": "light", "weights": []}]`)) == "accepted"
+}
+
+test "two cases can't have one name, even if their damages and loadings differ" {
+  expect refusal_of_damages(`[{"name": "a", "breaches": ["gash"]}, {"name": "a"}]`)
+    == `two cases are named "a"`
+  expect refusal(file_with(`"loadings": [{"name": "a"}, {"name": "a"}]`))
+    == `two cases are named "a"`
+  expect refusal(file_with(`
+    "damages": [{"name": "a", "breaches": ["gash"]}, {"name": "a / b"}],
+    "loadings": [{"name": "b / c"}, {"name": "c"}]
+    `))
+    == `two cases are named "a / b / c"`
 }

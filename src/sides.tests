@@ -39,11 +39,12 @@ test "the worst lean is the greatest of both runs, even if the other lost her so
 
 test "a file that undoes the offset exactly doesn't keep her from lolling to that side" {
   file = samples.lolling_barge_file.replace("[50, 0, 9.4]", "[50, {each(-0.001, 0.001)}, 9.4]")
-  runs = flood(ship_file.parse(file), 1.0, Settings { until: 1s })
+  runs = flood(ship_file.parse(file).ship, 1.0, Settings { until: 1s })
   expect runs.starboard.frames[0].heel > 1400 and runs.port.frames[0].heel < -1400
 }
 
 test "the offset is exact if her damage makes her lean, even where the file undoes it" {
-  ship = ship_file.parse(samples.barge_file(samples.gash).replace("[50, 0, 7]", "[50, 0.001, 7]"))
+  ship =
+    ship_file.parse(samples.barge_file(samples.gash).replace("[50, 0, 7]", "[50, 0.001, 7]")).ship
   expect flood(ship, 1.0, Settings { until: 1s }).starboard.frames[0].position.attitude.heel == 0.0
 }

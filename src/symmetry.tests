@@ -17,7 +17,7 @@ const breaches = `
   `
 
 test "a barge that is holed in both wings lolls as far as her lost buoyancy says" {
-  ship = ship_file.parse(samples.barge_file(breaches).replace("[50, 0, 7]", "[50, 0, 8.7]"))
+  ship = ship_file.parse(samples.barge_file(breaches).replace("[50, 0, 7]", "[50, 0, 8.7]")).ship
   side = each(Flank.all)
   run = flood(ship.off_centre(side, hair), Settings {})
 
@@ -31,7 +31,7 @@ test "a barge that is holed in both wings lolls as far as her lost buoyancy says
 
 test "a file that undoes the offset exactly doesn't hide a vent on that side" {
   file = samples.barge_file(breaches + samples.vent).replace("[50, 0, 7]", "[50, 0.001, 8.4]")
-  runs = sides.flood(ship_file.parse(file), 1.0, Settings { until: 1h })
+  runs = sides.flood(ship_file.parse(file).ship, 1.0, Settings { until: 1h })
   expect runs.worse_side() == :starboard
   expect runs.worse().last().water.accounts[1].first_opening is not none
 }
@@ -74,7 +74,7 @@ fn pontoon(damage: Damage, wing_length: F64, gravity_height: F64, is_turned: Boo
     .replace("LENGTH", "[{-wing_length / 2}, {wing_length / 2}]")
     .replace("OPENINGS", openings)
 
-  ship_file.parse(if is_turned { turned(file) } else { file }).off_centre(:starboard, hair)
+  ship_file.parse(if is_turned { turned(file) } else { file }).ship.off_centre(:starboard, hair)
 }
 
 // Exchanges x and y in the pontoon's boxes and in her ducts' ends.

@@ -1,4 +1,5 @@
 // The damages and loadings that a ship is tried with, and the ship that each case makes of her.
+import ./flooding { Problem }
 import ./geometry { Bulk }
 import ./opening { Opening }
 import ./ship { Ship }
@@ -16,6 +17,9 @@ pub data Loading { name: Text, weights: List<Bulk> }
 
 // With no damage her openings are as drawn, and with no loading she has only her own weights.
 pub data Case { name: Text, damage: Damage? = none, loading: Loading? = none }
+
+// What stopped a run of the named case.
+pub data CaseProblem { name: Text, problem: Problem }
 
 // The damages in order, each through all the loadings. An empty list is one that the file left out.
 pub fn of(damages: [Damage], loadings: [Loading]) -> List<Case> {

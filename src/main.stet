@@ -2,6 +2,7 @@
 import cli
 import io
 import system
+import ./cases { Case, CaseProblem }
 import ./comparison
 import ./ducts { Area, Sizing }
 import ./flooding { Centidegrees, Problem, Refinement, Settings }
@@ -14,6 +15,7 @@ import ./wording
 // Floods a damaged ship step by step, prints a timeline, and compares sizes of duct.
 data Options {
   file: cli.File,
+  case: Text?,                  // run this case alone
   sizes: List<Area>,            // a duct area to compare
   ducts: List<Text>,            // a duct to resize, in place of all of them
   show: Area?,                  // print the timeline for this duct area, in place of the drawn one
@@ -25,6 +27,7 @@ data Options {
 
 Options is cli.Cli {
   file as "SHIP",
+  case as "--case NAME",
   sizes as "--size M2",
   ducts as "--duct NAME",
   show as "--show M2",
@@ -59,7 +62,7 @@ fn chosen_ducts(ship: Ship, options: Options) -> List<Size> {
   chosen
 }
 
-fn report(ship: Ship, options: Options) -> Text {
+fn report(ship: Ship, title: Str, options: Options) -> Text {
   // The comparison is given all the trials of this ship. Every run is as far off centre as was
   // asked, and covers the whole of --until.
   claim before comparison.report(_, rows, _) {
@@ -80,11 +83,7 @@ fn report(ship: Ship, options: Options) -> Text {
 
   fitted = shown.fitted_to(ship)
   runs = sides.flood(fitted, options.off_centre, settings)
-  var text = if shown == drawn {
-    "{ship.name}\n"
-  } else {
-    "{ship.name}, {comparison.caption(shown)}\n"
-  }
+  var text = if shown == drawn { "{title}\n" } else { "{title}, {comparison.caption(shown)}\n" }
 
   text += "Shown with her centre of gravity {options.off_centre.without_exponent()} mm to {runs.worse_side().name}. The other side is no worse.\n\n"
   text += timeline.report(fitted, runs, limit)
@@ -94,9 +93,46 @@ fn report(ship: Ship, options: Options) -> Text {
   text + "\n" + comparison.report(drawn, tried, limit)
 }
 
+fn report_on_case(file: ShipFile, name: Str, options: Options) -> Text {
+  case = file.cases.first_where(listed => listed.name == name)
+    else fail Invalid { reason: "the ship has no case named \"{name}\"" }
+
+  title = "{file.ship.name}, case \"{name}\""
+  text = report(case.applied_to(file.ship), title, options) catch Problem(problem) {
+    fail CaseProblem { name, problem }
+  }
+
+  if file.cases.size == 1 { return text }
+  text + "\nThis is one case of {file.cases.size}, and another may be worse.\n"
+}
+
+// This is a mistake in the file, so it's looked for before any case is run, even with --case.
+fn refuse_if_lost_dry(file: ShipFile, off_centre: OffCentre) {
+  for case in file.cases {
+    loss = sides.dry_loss(case.applied_to(copy file.ship), off_centre) else continue
+    problem = Problem.lost_intact(loss)
+    loading = case.loading else fail problem
+    fail Invalid { reason: "in loading \"{loading.name}\", {describe(problem)}" }
+  }
+}
+
 fn report_on_file(file: ShipFile, options: Options) -> Text {
-  if not file.cases.is_empty() { fail Invalid { reason: "cases can't be run yet" } }
-  report(file.ship, options)
+  refuse_if_lost_dry(file, options.off_centre)
+  if options.case is some(name) { return report_on_case(file, name, options) }
+  if not file.cases.is_empty() { fail Invalid { reason: "choose a case with --case" } }
+  report(file.ship, file.ship.name, options)
+}
+
+fn describe(problem: Problem) -> Text {
+  match problem {
+    :lost_intact(loss) => "the ship {wording.loss(loss)} even with no water in her"
+    :unsolved(time) => "the flows at {wording.clock(time)} couldn't be worked out"
+  }
+}
+
+table exit_code_for(problem: Problem) -> u8 {
+  :lost_intact(_) => 2
+  :unsolved(_)    => 1
 }
 
 fn complain(exit_code: u8, message: Str) -> u8 {
@@ -109,10 +145,9 @@ fn main() -> u8 {
   text = report_on_file(ship_file.parse(source), options) catch e {
     return match e {
       Invalid(invalid) => complain(2, invalid.reason)
-      Problem(:lost_intact(loss)) =>
-        complain(2, "the ship {wording.loss(loss)} even with no water in her")
-      Problem(:unsolved(time)) =>
-        complain(1, "the flows at {wording.clock(time)} couldn't be worked out")
+      Problem(problem) => complain(exit_code_for(problem), describe(problem))
+      CaseProblem { name, problem } =>
+        complain(exit_code_for(problem), "in case \"{name}\", {describe(problem)}")
     }
   }
 

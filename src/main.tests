@@ -1,7 +1,7 @@
 // These tests run the real main on a simulated machine.
 import server/scenarios { CommandResult, run_command, start_command }
 import ./ending
-import ./samples { Tenths, barge_file }
+import ./samples { Tenths, barge_file, gash_and_dent, two_damages, two_loadings, winged_barge_file }
 
 fn with_ship(file: Str, scene: fn()) {
   scenarios.run(main, autostart: false, files: [("ship.json", file)], scene)
@@ -575,5 +575,111 @@ test "a ship and her mirror image get the same outcome, advice and worst lean" (
     if own.worst_lean is some(lean) {
       expect mirrored.worst_lean is some(other) and lean.is_near(other, 0.011)
     }
+  })
+}
+
+fn four_cases_file() -> Text {
+  winged_barge_file(gash_and_dent + two_damages + two_loadings)
+}
+
+test "--case gives one case's whole report, and says that there are others" with scenarios {
+  expected = """
+    Barge, case "dent / light", without "cross"
+    Shown with her centre of gravity 1 mm to port. The other side is no worse.
+
+          time        heel   trim  draft m  water m³  lean    event
+     0:00:00.0  0.01° port  level     4.00       0.0  #       intact
+                                                              breach "dent" is under water
+     0:00:00.0  0.01° port  level     4.00       0.0  #       port floods through breach "dent"
+     0:00:07.5  0.51° port  level     4.02      37.4  #
+     0:00:15.5  1.02° port  level     4.04      76.4  ##
+     0:00:24.0  1.53° port  level     4.06     115.6  ##
+     0:00:33.0  2.03° port  level     4.07     154.3  ###
+     0:00:42.8  2.53° port  level     4.09     192.9  ###
+     0:00:53.6  3.03° port  level     4.11     231.9  ####
+     0:01:06.1  3.53° port  level     4.13     271.5  ####
+     0:01:20.7  4.03° port  level     4.15     310.6  #####
+     0:01:39.5  4.53° port  level     4.16     349.7  #####
+     0:02:14.9  5.03° port  level     4.18     389.0  ######
+     0:02:22.5  5.06° port  level     4.18     391.7  ######  at rest
+     0:02:24.0  5.07° port  level     4.18     392.0  ######  WORST LEAN
+    24:00:00.0  5.07° port  level     4.18     392.5  ######  end of the run
+
+    compartment  holds m³  most m³  final m³  flooded at  first through
+    starboard       960.0      0.0       0.0         dry
+    port            960.0    392.5     392.5   0:00:00.0  breach "dent"
+
+    Worst lean: 5.07° port at 0:02:24.0, within the limit of 15.00°.
+    Final lean: 5.07° port, at rest from 0:02:22.5.
+
+    Sizes of "cross", judged by the worst lean of the entire run
+
+    area m²      worst lean         at  final lean  outcome
+    no duct           5.07°  0:02:24.0       5.07°  within the limit
+    0.5 (drawn)       1.86°  0:01:23.3       0.02°  within the limit
+    2                 0.31°  0:00:21.1       0.02°  within the limit
+
+    Least worst lean: 0.31°, with 2 m².
+    Smallest that stays within 15.00°: no duct.
+
+    This is one case of 4, and another may be worse.
+
+    """
+
+  with_ship(four_cases_file(), () => {
+    expect run_command(`ship.json --case "dent / light" --show 0 --size 2`)
+      == CommandResult { stdout: expected }
+  })
+}
+
+test "--case doesn't speak of others if there are none" with scenarios {
+  with_ship(barge_file(samples.gash + `, "loadings": [{"name": "light", "weights": []}]`), () => {
+    scenarios.write_file("alone.json", barge_file(samples.gash))
+    expect run_command("ship.json --case light --until 5s").stdout
+      == run_command("alone.json --until 5s").stdout.replace("Barge", `Barge, case "light"`)
+  })
+}
+
+test "--case is refused for a name that isn't a case" with scenarios {
+  with_ship(each(four_cases_file(), barge_file(samples.gash)), () => {
+    expect run_command("ship.json --case gash") == refusal(`the ship has no case named "gash"`)
+  })
+}
+
+test "a breach that no damage lists is refused" with scenarios {
+  with_ship(four_cases_file().replace(`, {"name": "dent", "breaches": ["dent"]}`, ""), () => {
+    expect run_command("ship.json") == refusal(`breach "dent" isn't in any damage`)
+  })
+}
+
+test "a loading in which she is lost dry is refused, whichever case is asked for" with scenarios {
+  loadings = `
+    , "loadings": [{"name": "light", "weights": []},
+                   {"name": "top heavy", "weights": [{"name": "cargo", "tonnes": 6000, "at": [50, 0, 40]}]}]
+    `
+
+  with_ship(winged_barge_file(gash_and_dent + loadings), () => {
+    expect run_command(each("ship.json", "ship.json --case light"))
+      == refusal(`in loading "top heavy", the ship capsizes even with no water in her`)
+  })
+}
+
+test "a loading is refused if she is lost dry on either side" with scenarios {
+  file = barge_file(`, "loadings": [{"name": "light", "weights": []}]`)
+  with_ship(file.replace("[50, 0, 7]", "[50, {each(-0.5, 0.5)}, 9]"), () => {
+    expect run_command("ship.json --case light --until 1s").exit_code == 0
+    expect run_command("ship.json --off-centre 600")
+      == refusal(`in loading "light", the ship capsizes even with no water in her`)
+  })
+}
+
+test "a ship that can't float by her own weights is refused, unless every loading ballasts her"
+    with scenarios {
+  ballast = `, "loadings": [{"name": "ballast", "weights": [{"name": "lead", "tonnes": 5000, "at": [50, 0, 0]}]}]`
+  file = barge_file(`, "damages": [{"name": "none"}]`).replace("[50, 0, 7]", "[50, 0, 11]")
+  with_ship(file, () => {
+    expect run_command("ship.json") == refusal("the ship capsizes even with no water in her")
+    scenarios.write_file("ship.json", file.replace(`, "damages"`, ballast + `, "damages"`))
+    expect run_command(`ship.json --case "none / ballast" --until 1s`).exit_code == 0
   })
 }

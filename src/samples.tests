@@ -160,3 +160,33 @@ fn Fitting.spot(self, cell: Int) -> Cuboid {
   box = cell_box(cell)
   Cuboid.at(box.low + box.size() * point(0.5, 0.25, F64(@reach) / 10))
 }
+
+// A barge with a tank on each side and no hold. `more` has further members, each after a comma.
+pub fn winged_barge_file(more: Str) -> Text {
+  start = `
+    {"name": "Barge", "hull": [{"x": [0, 100], "y": [-10, 10], "z": [0, 12]}],
+     "weights": [{"name": "lightship", "tonnes": 8200, "at": [50, 0, 6]}],
+     "compartments": [
+       {"name": "starboard", "boxes": [{"x": [40, 60], "y": [-10, -6], "z": [0, 12]}]},
+       {"name": "port", "boxes": [{"x": [40, 60], "y": [6, 10], "z": [0, 12]}]}],
+     "ducts": [{"name": "cross", "between": ["starboard", "port"], "ends": [[50, -6, 0], [50, 6, 0]], "area": 0.5}]
+    `
+
+  start + more + "}"
+}
+
+// Members for the winged barge's file.
+pub const gash_and_dent = `
+  , "breaches": [
+      {"name": "gash", "into": "starboard", "hole": {"x": [48, 52], "y": [-10, -10], "z": [0, 1]}},
+      {"name": "dent", "into": "port", "hole": {"x": [49, 50], "y": [10, 10], "z": [0, 1]}}]
+  `
+
+pub const two_damages = `
+  , "damages": [{"name": "gash", "breaches": ["gash"]}, {"name": "dent", "breaches": ["dent"]}]
+  `
+
+pub const two_loadings = `
+  , "loadings": [{"name": "light", "weights": []},
+                 {"name": "laden", "weights": [{"name": "cargo", "tonnes": 2050, "at": [50, 0.2, 11]}]}]
+  `

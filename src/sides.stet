@@ -1,5 +1,5 @@
 // Floods a ship twice, with her weight off centre to each side, and finds the worse run.
-import ./balance { Flank }
+import ./balance { Attitude, Flank, Loss }
 import ./ending { Ending }
 import ./flooding { Frame, Run, Settings }
 import ./ship { Ship }
@@ -24,6 +24,16 @@ pub fn flood(ship: Ship, off_centre: OffCentre, settings: Settings) -> Runs {
     starboard: flood_toward(:starboard, ship, off_centre, settings),
     port: flood_toward(:port, ship, off_centre, settings),
   }
+}
+
+// How she is lost with no water in her, if she is on either side.
+pub fn dry_loss(ship: Ship, off_centre: OffCentre) -> Loss? {
+  dry: List<Size> = ship.compartments.map(_ => 0)
+  for side in Flank.all {
+    _ = ship.off_centre(side, off_centre).float(dry, Attitude {}) catch loss { return loss }
+  }
+
+  none
 }
 
 // A file can undo the offset exactly. If nothing then makes her lean, she may be on a knife's edge,

@@ -4,7 +4,7 @@ import ./ending { Ending }
 import ./flooding { Centidegrees, Run, Settings }
 import ./opening { Hole, Opening }
 import ./ship { Ship }
-import ./sides { OffCentre, Runs }
+import ./sides { OffCentre, Runs, Severity }
 
 // The areas in square metres of the ducts that are being sized. They're given by name, since a
 // damage that leaves an opening out changes the places of the rest. An area of 0 leaves a duct out.
@@ -74,14 +74,17 @@ pub fn candidates(drawn: Sizing, asked: [Area]) -> List<Sizing> {
   sizings.sorted_by(sizing => sizing.total_area())
 }
 
-// What came of one size's two runs. Only `trials` gives them out.
+// What came of one size's two runs, or of its runs in every case.
 pub type Trial {
   pub readonly sizing: Sizing,
   pub readonly worst_lean: Centidegrees,
   pub readonly worst_time: Duration,
   pub readonly final_lean: Centidegrees,
   pub readonly ending: Ending,
+  severity: Severity,  // of the worse run
 }
+  claim (@severity.lost_at is not none) == (@ending is :lost(_))
+  claim @ending is :lost(_) or @severity.worst_lean == @worst_lean
 
 // Whether a trial tells the truth about its runs. Its worst lean is the greatest of both entire
 // runs, to either side, and happened when it says.
@@ -111,7 +114,14 @@ fn Trial.new(ship: Ship, sizing: Sizing, off_centre: OffCentre, settings: Settin
   }
 
   fitted = sizing.fitted_to(ship)
-  runs = sides.flood(fitted, off_centre, settings)
+  Trial.of(sizing, fitted, sides.flood(fitted, off_centre, settings))
+}
+
+// Sums up the runs of a ship that has this size fitted.
+pub fn Trial.of(sizing: Sizing, fitted: Ship, runs: Runs) -> Trial {
+  claim identical(result.sizing, sizing)
+  claim sums_up(result, runs) and result.ending == runs.ending(fitted)
+
   worst = runs.worst()
   Trial {
     sizing,
@@ -119,6 +129,7 @@ fn Trial.new(ship: Ship, sizing: Sizing, off_centre: OffCentre, settings: Settin
     worst_time: worst.time,
     final_lean: runs.worse().last().lean(),
     ending: runs.ending(fitted),
+    severity: Severity.of(runs.worse()),
   }
 }
 
@@ -146,6 +157,53 @@ pub fn trials(
   }
 
   cores.map(sizings, sizing => Trial(ship, sizing, off_centre, settings))
+}
+
+// The index of the worst of one size's trials, which has one for each case. A tie goes to the
+// first.
+pub fn worst_case(by_case: [Trial]) -> Size {
+  require by_case.size > 0
+
+  claim result < by_case.size
+  claim every at, other in by_case {
+    not other.severity.is_worse_than(by_case[result].severity)
+      and (at >= result or by_case[result].severity.is_worse_than(other.severity))
+  }
+
+  // It loses her if any does, and otherwise none leans further.
+  claim by_case[result].ending is :lost(_) or every other in by_case {
+    other.ending is not :lost(_) and other.worst_lean <= by_case[result].worst_lean
+  }
+
+  var worst: Size = 0
+  for at, trial in by_case {
+    if trial.severity.is_worse_than(by_case[worst].severity) { worst = at }
+  }
+
+  worst
+}
+
+// Whether a trial tells the truth about those of every case.
+pub spec fn covers(whole: Trial, by_case: [Trial]) -> Bool {
+  (whole.ending is :lost(_)) == (any trial in by_case { trial.ending is :lost(_) })
+    and (whole.ending is :at_rest(_)) == (every trial in by_case { trial.ending is :at_rest(_) })
+    and (whole.ending is :lost(_)
+      or every trial in by_case { trial.worst_lean <= whole.worst_lean })
+}
+
+// The worst case's trial, except that she is at rest only if she is in every case.
+pub fn over_all(by_case: [Trial]) -> Trial {
+  require by_case.size > 0
+
+  claim covers(result, by_case)
+  claim identical(result, Trial { ..by_case[worst_case(by_case)], ending: result.ending })
+
+  worst = by_case[worst_case(by_case)]
+  if worst.ending is :at_rest(_) and by_case.any(trial => trial.ending == :unfinished) {
+    return Trial { ..worst, ending: :unfinished }
+  }
+
+  worst
 }
 
 pub spec fn is_in_order(tried: [Trial]) -> Bool { is_ascending(tried.map(trial => trial.sizing)) }

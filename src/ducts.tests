@@ -3,7 +3,8 @@ import ./ship_file
 
 fn trial(worst_lean: Centidegrees, final_lean: Centidegrees, end: Ending = :at_rest(0)) -> Trial {
   sizing = Sizing { ducts: [], areas: [] }
-  Trial { sizing, worst_lean, worst_time: 1m, final_lean, ending: end }
+  severity = Severity { lost_at: if end is :lost(_) { 600 } else { none }, worst_lean }
+  Trial { sizing, worst_lean, worst_time: 1m, final_lean, ending: end, severity }
 }
 
 test "ending up level doesn't make up for a worse lean on the way" {
@@ -60,4 +61,24 @@ test "a size fits its duct wherever that is among the openings" {
   sizing = Sizing.as_drawn(barge(samples.gash + samples.duct), [1]).all_at(3.0)
   expect sizing.fitted_to(barge(samples.duct + samples.pump))
     == barge(samples.duct.replace(`"area": 0.5`, `"area": 3`) + samples.pump)
+}
+
+fn lost(tenths: Int, worst_lean: Centidegrees) -> Trial {
+  Trial {
+    ..trial(worst_lean, 0, :lost(:sinks)),
+    severity: Severity { lost_at: tenths, worst_lean },
+  }
+}
+
+test "cases are ranked as sides are, and a tie goes to the earlier" {
+  expect worst_case([trial(4000, 0), lost(900, 10), trial(5000, 0)]) == 1
+  expect worst_case([lost(901, 4000), lost(900, 10), lost(902, 5000)]) == 1
+  expect worst_case([lost(900, 10), lost(900, 11), lost(900, 11)]) == 1
+  expect worst_case([trial(10, 0, :unfinished), trial(11, 0), trial(11, 5, :unfinished)]) == 1
+}
+
+test "a size has its worst case's figures, but is at rest only if every case is" {
+  expect over_all([trial(10, 9), trial(500, 3)]) == trial(500, 3)
+  expect over_all([trial(10, 9, :unfinished), trial(500, 3)]) == trial(500, 3, :unfinished)
+  expect over_all([trial(10, 9, :unfinished), lost(900, 3)]) == lost(900, 3)
 }

@@ -1,7 +1,7 @@
 // Floods a ship twice, with her weight off centre to each side, and finds the worse run.
 import ./balance { Attitude, Flank, Loss }
 import ./ending { Ending }
-import ./flooding { Frame, Run, Settings }
+import ./flooding { Centidegrees, Frame, Run, Settings }
 import ./ship { Ship }
 import ./wording { tenths }
 
@@ -71,18 +71,26 @@ pub spec fn Runs.stays_within(self, lean: Int) -> Bool {
     and every frame in @port.frames { -lean <= frame.heel <= lean }
 }
 
-// Whether the first run is worse than the second. Times and leans count only as they're printed.
-fn is_worse(one: Run, other: Run) -> Bool {
-  (is_lost, is_other_lost) = (one.loss is not none, other.loss is not none)
-  if is_lost != is_other_lost { return is_lost }
+// What sides and cases are ranked by. Times and leans count only as they're printed, so `lost_at`
+// is in tenths of a second.
+pub data Severity { lost_at: Int?, worst_lean: Centidegrees }
 
-  (end, other_end) = (tenths(one.last().time), tenths(other.last().time))
-  if is_lost and end != other_end { return end < other_end }
-  one.frames[one.worst()].lean() > other.frames[other.worst()].lean()
+pub fn Severity.of(run: Run) -> Severity {
+  Severity {
+    lost_at: run.loss.map(_ => tenths(run.last().time)),
+    worst_lean: run.frames[run.worst()].lean(),
+  }
+}
+
+pub fn Severity.is_worse_than(self, other: Severity) -> Bool {
+  if @lost_at == other.lost_at { return @worst_lean > other.worst_lean }
+  end = @lost_at else return false
+  other_end = other.lost_at else return true
+  end < other_end
 }
 
 pub fn Runs.worse_side(self) -> Flank {
-  if is_worse(@port, @starboard) { :port } else { :starboard }
+  if Severity.of(@port).is_worse_than(Severity.of(@starboard)) { :port } else { :starboard }
 }
 
 // The run that is reported.

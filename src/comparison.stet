@@ -1,31 +1,85 @@
-// The report that compares sizes of duct.
+// The reports that compare sizes of duct, and cases.
 import unicode
 import ./ducts { Sizing, Trial }
 import ./flooding { Centidegrees }
+import ./survey { Finding, Plan }
 import ./wording { clock, degrees }
 
 pub fn report(drawn: Sizing, tried: [Trial], limit: Centidegrees) -> Text {
   proved require ducts.is_in_order(tried)
 
-  var rows: List<List<Text>> = [["area m²", "worst lean", "at", "final lean", "outcome"]]
-  for trial in tried {
-    label = if trial.sizing == drawn { "{areas(drawn)} (drawn)" } else { areas(trial.sizing) }
-    leans: List<Text> = if trial.ending is :lost(_) {
-      ["lost", "-", "-"]
-    } else {
-      [degrees(trial.worst_lean), clock(trial.worst_time), degrees(trial.final_lean)]
-    }
-
-    rows.push([label] + leans + [outcome(trial, limit)])
-  }
+  var rows: List<List<Text>> = [headings("area m²")]
+  for trial in tried { rows.push(row(label(trial.sizing, drawn), trial, limit)) }
 
   "Sizes of {names(drawn)}, judged by the worst lean of the entire run\n\n"
-    + unicode.format_table(rows, [:left, :right, :right, :right])
+    + table_of(rows)
     + "\n"
     + advice(tried, limit)
 }
 
-// Says which size a timeline is for, when it isn't the drawn one.
+// Each case at the size that is shown, and then each size in its worst case.
+pub fn report_on_cases(plan: Plan, found: [Finding]) -> Text {
+  if plan.sizings.is_empty() { return all_cases(plan, found) }
+  all_cases(plan, found) + "\n" + sizes_over_cases(plan, found)
+}
+
+fn all_cases(plan: Plan, found: [Finding]) -> Text {
+  var rows: List<List<Text>> = [headings("case")]
+  for finding in found { rows.push(row(finding.case, finding.shown, plan.limit)) }
+  if plan.sizings.is_empty() { return "All cases\n\n" + table_of(rows) }
+
+  rows[0].push("smallest that serves")
+  for at, finding in found {
+    rows[at + 1].push(smallest_that_serves(finding.tried, plan.limit))
+  }
+
+  "All cases, {caption(plan.shown)}\n\n" + table_of(rows)
+}
+
+fn smallest_that_serves(tried: [Trial], limit: Centidegrees) -> Text {
+  proved require ducts.is_in_order(tried)
+
+  safe = ducts.first_safe(tried, limit) else return "none does"
+  size(tried[safe].sizing)
+}
+
+fn sizes_over_cases(plan: Plan, found: [Finding]) -> Text {
+  var rows: List<List<Text>> = [headings("area m²") + ["worst case"]], tried = List<Trial>()
+  for at, sizing in plan.sizings {
+    by_case = survey.by_case(found, at)
+    (trial, worst) = (ducts.over_all(by_case), ducts.worst_case(by_case))
+    rows.push(row(label(sizing, plan.drawn), trial, plan.limit) + [found[worst].case])
+    tried.push(trial)
+  }
+
+  "Sizes of {names(plan.drawn)}, judged by the worst lean of every case\n\n"
+    + table_of(rows)
+    + "\n"
+    + advice(tried, plan.limit)
+}
+
+fn headings(first: Str) -> List<Text> { [first, "worst lean", "at", "final lean", "outcome"] }
+
+fn row(first: Str, trial: Trial, limit: Centidegrees) -> List<Text> {
+  if trial.ending is :lost(_) { return [first, "lost", "-", "-", outcome(trial, limit)] }
+  [
+    first,
+    degrees(trial.worst_lean),
+    clock(trial.worst_time),
+    degrees(trial.final_lean),
+    outcome(trial, limit),
+  ]
+}
+
+fn table_of(rows: [List<Text>]) -> Text {
+  unicode.format_table(rows, [:left, :right, :right, :right])
+}
+
+fn label(sizing: Sizing, drawn: Sizing) -> Text {
+  if sizing == drawn { "{areas(drawn)} (drawn)" } else { areas(sizing) }
+}
+
+// Says which size a timeline or a table of cases is for.
 pub fn caption(sizing: Sizing) -> Text {
   if is_absent(sizing) {
     "without {names(sizing)}"

@@ -2,13 +2,14 @@
 import cli
 import io
 import system
-import ./cases { Case, CaseProblem }
+import ./cases { CaseProblem }
 import ./comparison
 import ./ducts { Area, Sizing }
 import ./flooding { Centidegrees, Problem, Refinement, Settings }
 import ./ship { Ship }
 import ./ship_file { Invalid, ShipFile }
 import ./sides { OffCentre }
+import ./survey { Plan }
 import ./timeline
 import ./wording
 
@@ -62,6 +63,22 @@ fn chosen_ducts(ship: Ship, options: Options) -> List<Size> {
   chosen
 }
 
+fn plan_for(ship: Ship, options: Options) -> Plan {
+  drawn = Sizing.as_drawn(ship, chosen_ducts(ship, options))
+  Plan {
+    drawn,
+    shown: if options.show is some(area) { drawn.all_at(area) } else { drawn },
+    sizings: if drawn.ducts.is_empty() { [] } else { ducts.candidates(drawn, options.sizes) },
+    off_centre: options.off_centre,
+    settings: Settings { until: options.until, refinement: options.refine },
+    limit: flooding.centidegrees(options.limit.to_radians()),
+  }
+}
+
+fn heading(title: Str, plan: Plan) -> Text {
+  if plan.shown == plan.drawn { "{title}\n" } else { "{title}, {comparison.caption(plan.shown)}\n" }
+}
+
 fn report(ship: Ship, title: Str, options: Options) -> Text {
   // The comparison is given all the trials of this ship. Every run is as far off centre as was
   // asked, and covers the whole of --until.
@@ -76,21 +93,24 @@ fn report(ship: Ship, title: Str, options: Options) -> Text {
   claim before flooding.flood(_, used) { used.until == options.until }
   claim before sides.flood(_, millimetres, _) { millimetres == options.off_centre }
 
-  settings = Settings { until: options.until, refinement: options.refine }
-  limit = flooding.centidegrees(options.limit.to_radians())
-  drawn = Sizing.as_drawn(ship, chosen_ducts(ship, options))
-  shown = if options.show is some(area) { drawn.all_at(area) } else { copy drawn }
+  plan = plan_for(ship, options)
+  fitted = plan.shown.fitted_to(ship)
+  runs = sides.flood(fitted, plan.off_centre, plan.settings)
+  text = heading(title, plan) + timeline.report(fitted, runs, plan.off_centre, plan.limit)
+  if plan.sizings.is_empty() { return text }
 
-  fitted = shown.fitted_to(ship)
-  runs = sides.flood(fitted, options.off_centre, settings)
-  var text = if shown == drawn { "{title}\n" } else { "{title}, {comparison.caption(shown)}\n" }
+  tried = ducts.trials(ship, plan.sizings, plan.off_centre, plan.settings)
+  text + "\n" + comparison.report(plan.drawn, tried, plan.limit)
+}
 
-  text += "Shown with her centre of gravity {options.off_centre.without_exponent()} mm to {runs.worse_side().name}. The other side is no worse.\n\n"
-  text += timeline.report(fitted, runs, limit)
-  if drawn.ducts.is_empty() { return text }
-
-  tried = ducts.trials(ship, ducts.candidates(drawn, options.sizes), options.off_centre, settings)
-  text + "\n" + comparison.report(drawn, tried, limit)
+fn report_on_all(file: ShipFile, options: Options) -> Text {
+  plan = plan_for(file.ship, options)
+  found = survey.findings(file.ship, file.cases, plan)
+  worst = survey.worst(found)
+  heading("{file.ship.name}, worst case \"{worst.case}\"", plan)
+    + worst.timeline
+    + "\n"
+    + comparison.report_on_cases(plan, found)
 }
 
 fn report_on_case(file: ShipFile, name: Str, options: Options) -> Text {
@@ -119,7 +139,7 @@ fn refuse_if_lost_dry(file: ShipFile, off_centre: OffCentre) {
 fn report_on_file(file: ShipFile, options: Options) -> Text {
   refuse_if_lost_dry(file, options.off_centre)
   if options.case is some(name) { return report_on_case(file, name, options) }
-  if not file.cases.is_empty() { fail Invalid { reason: "choose a case with --case" } }
+  if not file.cases.is_empty() { return report_on_all(file, options) }
   report(file.ship, file.ship.name, options)
 }
 

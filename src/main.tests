@@ -106,7 +106,7 @@ test "a damaged file is refused or flooded, and never panics or hangs" (
   if new_byte is some(byte) { file[index] = byte } else { file.truncate(index) }
   ship = ship_file.parse(file).ship catch _ { return }
   runs = sides.flood(ship, 1.0, Settings { until: 20s }) catch :lost_intact(_) { return }
-  expect timeline.report(ship, runs, 1500).contains("lean")
+  expect timeline.report(ship, runs, 1.0, 1500).contains("lean")
 }
 
 test "a reader that goes away ends the tool with 141" with scenarios {
@@ -681,5 +681,77 @@ test "a ship that can't float by her own weights is refused, unless every loadin
     expect run_command("ship.json") == refusal("the ship capsizes even with no water in her")
     scenarios.write_file("ship.json", file.replace(`, "damages"`, ballast + `, "damages"`))
     expect run_command(`ship.json --case "none / ballast" --until 1s`).exit_code == 0
+  })
+}
+
+test "the worst case is shown, then all the cases, and then the sizes over them all"
+    with scenarios {
+  expected = """
+    Barge, worst case "gash / laden"
+    Shown with her centre of gravity 1 mm to starboard. The other side is no worse.
+
+          time        heel   trim  draft m  water m³  lean          event
+     0:00:00.0  1.03° port  level     5.00       0.0  ##            intact
+                                                                    breach "gash" is under water
+     0:00:00.0  1.03° port  level     5.00       0.0  ##            starboard floods through breach "gash"
+     0:00:00.0  1.03° port  level     5.00       0.0  ##            port floods through duct "cross"
+     0:00:01.6  0.34° port  level     5.02      34.5  #
+     0:00:03.2  0.35° stbd  level     5.04      71.0  #
+     0:00:05.0  1.05° stbd  level     5.05     108.9  ##
+     0:00:06.9  1.75° stbd  level     5.07     148.2  ###
+     0:00:09.0  2.45° stbd  level     5.09     189.2  ####
+     0:00:11.3  3.15° stbd  level     5.11     231.9  ######
+     0:00:13.9  3.85° stbd  level     5.13     276.7  #######
+     0:00:16.9  4.54° stbd  level     5.15     324.2  ########
+     0:00:20.4  5.24° stbd  level     5.17     375.0  #########
+     0:00:24.9  5.93° stbd  level     5.19     431.2  ##########
+     0:00:31.7  6.62° stbd  level     5.21     498.8  ###########
+     0:00:40.5  6.95° stbd  level     5.24     557.9  ############  WORST LEAN
+     0:01:00.4  6.26° stbd  level     5.28     615.5  ###########
+     0:01:13.8  5.56° stbd  level     5.29     638.1  #########
+     0:01:27.5  4.87° stbd  level     5.31     660.1  ########
+     0:01:42.1  4.17° stbd  level     5.33     682.3  #######
+     0:01:57.7  3.47° stbd  level     5.34     704.6  ######
+     0:02:14.3  2.77° stbd  level     5.36     726.9  #####
+     0:02:32.3  2.08° stbd  level     5.37     749.2  ####
+     0:02:52.1  1.38° stbd  level     5.38     771.6  ###
+     0:03:14.4  0.68° stbd  level     5.40     794.1  ##
+     0:03:40.3  0.02° port  level     5.41     816.5  #
+     0:04:12.7  0.71° port  level     5.42     839.0  ##
+     0:05:01.5  1.40° port  level     5.43     861.1  ###
+     0:05:48.2  1.66° port  level     5.43     869.3  ###           at rest
+    24:00:00.0  1.67° port  level     5.43     869.6  ###           end of the run
+
+    compartment  holds m³  most m³  final m³  flooded at  first through
+    starboard       960.0    495.1     416.2   0:00:00.0  breach "gash"
+    port            960.0    453.4     453.4   0:00:00.0  duct "cross"
+
+    Worst lean: 6.95° stbd at 0:00:40.5, within the limit of 10.00°.
+    Final lean: 1.67° port, at rest from 0:05:48.2.
+
+    All cases, with "cross" at 0.5 m²
+
+    case          worst lean         at  final lean  outcome           smallest that serves
+    gash / light       3.95°  0:00:34.5       0.02°  within the limit  no duct
+    gash / laden       6.95°  0:00:40.5       1.67°  within the limit  no duct
+    dent / light       1.86°  0:01:23.3       0.02°  within the limit  no duct
+    dent / laden       5.64°  0:01:45.0       1.75°  within the limit  0.5 m²
+
+    Sizes of "cross", judged by the worst lean of every case
+
+    area m²      worst lean         at  final lean  outcome           worst case
+    no duct          11.43°  0:03:03.0      11.43°  OVER the limit    dent / laden
+    0.5 (drawn)       6.95°  0:00:40.5       1.67°  within the limit  gash / laden
+    1                 5.05°  0:00:34.3       1.67°  within the limit  gash / laden
+    2                 2.63°  0:00:29.7       1.75°  within the limit  dent / laden
+
+    Least worst lean: 2.63°, with 2 m².
+    Smallest that stays within 10.00°: 0.5 m².
+
+    """
+
+  with_ship(four_cases_file(), () => {
+    expect run_command("ship.json --size 1 --size 2 --limit 10")
+      == CommandResult { stdout: expected }
   })
 }

@@ -4,13 +4,16 @@ import ./ending { Ending }
 import ./events { Event }
 import ./flooding { Centidegrees, Frame, Run, centidegrees }
 import ./ship { Ship }
-import ./sides { Runs }
+import ./sides { OffCentre, Runs }
 import ./wording { clock, degrees, heel, volume }
 
-pub fn report(ship: Ship, runs: Runs, limit: Centidegrees) -> Text {
+pub fn report(ship: Ship, runs: Runs, off_centre: OffCentre, limit: Centidegrees) -> Text {
   run = runs.worse()
   end = runs.ending(ship)
-  [timeline(ship, run, end, limit), compartments(ship, run), summary(runs, end, limit)].join("\n")
+  side = "Shown with her centre of gravity {off_centre.without_exponent()} mm to {runs.worse_side().name}. The other side is no worse.\n"
+  [side, timeline(ship, run, end, limit), compartments(ship, run), summary(runs, end, limit)].join(
+    "\n"
+  )
 }
 
 // A frame gets a row if something happened, or if the heel or the water has changed by about a

@@ -755,3 +755,293 @@ test "the worst case is shown, then all the cases, and then the sizes over them 
       == CommandResult { stdout: expected }
   })
 }
+
+test "the ferry needs a wider duct if the gash reaches her store" with scenarios {
+  set_time_limit(120s)
+  expected = """
+    Ferry, worst case "wing and store"
+    Shown with her centre of gravity 1 mm to starboard. The other side is no worse.
+
+         time         heel       trim  draft m  water m³  lean              event
+    0:00:00.0   0.04° stbd  0.06° aft     4.50       0.0  #                 intact
+                                                                            breach "collision" is under water
+                                                                            breach "store side" is under water
+    0:00:00.0   0.04° stbd  0.06° aft     4.50       0.1  #                 starboard wing floods through breach "collision"
+                                                                            store floods through breach "store side"
+    0:00:02.6   4.60° stbd  0.05° aft     4.57     146.3  ##
+    0:00:03.4   6.00° stbd  0.04° aft     4.58     195.4  ###               port wing floods through duct "cross duct"
+    0:00:06.8  10.55° stbd  0.02° aft     4.64     382.6  ####
+    0:00:09.4  13.13° stbd      level     4.67     511.1  #####             engine room floods through door "wing access"
+    0:00:11.9  15.02° stbd  0.02° fwd     4.69     620.7  #####!            lean is over the limit of 15.00°
+    0:00:12.9  15.66° stbd  0.02° fwd     4.70     661.8  #####!            vent "car deck starboard" is under water
+    0:00:12.9  15.66° stbd  0.02° fwd     4.70     661.9  #####!            car deck floods through vent "car deck starboard"
+    0:00:26.9  18.69° stbd  0.10° fwd     4.82    1018.8  #####!!
+    0:00:48.7  18.45° stbd  0.15° fwd     5.02    1372.5  #####!!
+    0:01:00.0  17.85° stbd  0.16° fwd     5.13    1544.5  #####!!           door "wing access" closes
+    0:01:00.3  17.84° stbd  0.16° fwd     5.14    1547.8  #####!!           starboard wing is full
+    0:01:37.3  16.37° stbd  0.19° fwd     5.37    1902.2  #####!
+    0:02:00.0  15.59° stbd  0.21° fwd     5.50    2088.5  #####!            pump "bilge" starts
+    0:02:19.2  14.99° stbd  0.22° fwd     5.59    2224.8  ######            lean is back within the limit
+    0:03:32.5  13.28° stbd  0.25° fwd     5.83    2577.5  #####
+    0:09:18.5  15.01° stbd  0.24° fwd     5.90    2780.0  #####!            lean is over the limit of 15.00°
+    0:14:44.5  19.56° stbd  0.19° fwd     5.81    2891.1  #####!!
+    0:20:22.5  24.11° stbd  0.14° fwd     5.71    3055.4  #####!!!!
+    0:26:45.9  28.66° stbd  0.07° fwd     5.61    3284.0  #####!!!!!!
+    0:30:41.0  33.21° stbd      level     5.48    3417.9  #####!!!!!!!
+    0:33:02.8  37.76° stbd  0.10° aft     5.34    3503.4  #####!!!!!!!!!
+    0:34:03.1  42.31° stbd  0.19° aft     5.16    3526.2  #####!!!!!!!!!!
+    0:34:11.4  45.56° stbd  0.25° aft     4.99    3522.2  #####!!!!!!!!!!!  WORST LEAN
+                                                                            SHIP LOST: she capsizes
+
+    compartment     holds m³  most m³  final m³  flooded at  first through
+    starboard wing     585.2    585.2     585.2   0:00:00.0  breach "collision"
+    port wing          585.2    377.1      85.0   0:00:03.4  duct "cross duct"
+    engine room       1122.0    945.6     906.4   0:00:09.4  door "wing access"
+    store              777.6    645.1     522.1   0:00:00.0  breach "store side"
+    car deck          5832.0   1423.5    1423.5   0:00:12.9  vent "car deck starboard"
+
+    The ship is lost: she capsizes at 0:34:11.4. Her worst lean until then is 45.56°.
+
+    All cases, with "cross duct" at 0.5 m²
+
+    case            worst lean         at  final lean  outcome           smallest that serves
+    starboard           15.13°  0:00:24.1       0.11°  OVER the limit    3 m²
+    port                14.98°  0:00:21.7       0.09°  within the limit  0.5 m²
+    wing and store        lost          -           -  she capsizes      3 m²
+
+    Sizes of "cross duct", judged by the worst lean of every case
+
+    area m²      worst lean         at  final lean  outcome           worst case
+    no duct            lost          -           -  she capsizes      wing and store
+    0.5 (drawn)        lost          -           -  she capsizes      wing and store
+    3                14.28°  0:00:19.0       0.15°  within the limit  wing and store
+
+    Least worst lean: 14.28°, with 3 m².
+    Smallest that stays within 15.00°: 3 m².
+
+    """
+
+  with_ship(samples.ferry_cases_file, () => {
+    expect run_command("ship.json --size 3 --until 1h") == CommandResult { stdout: expected }
+  })
+}
+
+test "each case can have a size that serves, though none serves them all" with scenarios {
+  expected = """
+    Barge, worst case "both sides"
+    Shown with her centre of gravity 1 mm to port. The other side is no worse.
+
+         time         heel       trim  draft m  water m³  lean              event
+    0:00:00.0   0.01° port      level     5.00       0.0  #                 intact
+                                                                            breach "gash" is under water
+                                                                            breach "aft gash" is under water
+    0:00:00.0   0.01° port      level     5.00       0.0  #                 starboard floods through breach "gash"
+                                                                            port aft floods through breach "aft gash"
+    0:00:00.0   0.01° port      level     5.00       0.1  #                 port floods through duct "cross"
+    0:00:03.4   0.07° port  0.06° aft     5.08     153.3  #
+    0:00:07.1   0.19° port  0.12° aft     5.15     308.2  #
+    0:00:11.2   0.37° port  0.18° aft     5.23     461.5  #
+    0:00:15.9   0.61° port  0.25° aft     5.31     614.1  #
+    0:00:21.4   0.95° port  0.31° aft     5.38     767.8  #
+    0:00:28.5   1.42° port  0.38° aft     5.46     920.3  ##
+    0:00:39.8   2.17° port  0.45° aft     5.53    1073.1  ###
+    0:01:16.0   3.47° port  0.49° aft     5.60    1224.9  ####
+    0:01:35.1   4.01° port  0.51° aft     5.63    1279.1  ####!             lean is over the limit of 4.00°
+    0:02:30.2   5.53° port  0.57° aft     5.70    1398.3  ####!!
+    0:02:35.0   5.67° port  0.58° aft     5.71    1406.5  ####!!            port aft is full
+    0:03:18.1   7.20° port  0.66° aft     5.78    1470.2  ####!!!!
+    0:03:44.5   8.73° port  0.73° aft     5.85    1500.1  ####!!!!!!
+    0:03:59.2  10.26° port  0.80° aft     5.93    1512.6  ####!!!!!!!
+    0:04:07.0  11.78° port  0.85° aft     6.01    1515.9  ####!!!!!!!!!
+    0:04:10.6  13.30° port  0.90° aft     6.09    1514.2  ####!!!!!!!!!!
+    0:04:11.8  14.83° port  0.95° aft     6.17    1512.2  ####!!!!!!!!!!!!
+    0:04:11.9  15.29° port  0.96° aft     6.20    1512.0  ####!!!!!!!!!!!!  WORST LEAN
+                                                                            SHIP LOST: she capsizes
+
+    compartment  holds m³  most m³  final m³  flooded at  first through
+    starboard       520.0    410.9     345.9   0:00:00.0  breach "gash"
+    port            520.0    516.2     516.2   0:00:00.0  duct "cross"
+    port aft        650.0    650.0     650.0   0:00:00.0  breach "aft gash"
+
+    The ship is lost: she capsizes at 0:04:11.9. Her worst lean until then is 15.29°.
+
+    All cases, with "cross" at 0.5 m²
+
+    case        worst lean         at  final lean  outcome           smallest that serves
+    one side         3.12°  0:00:35.3       0.01°  within the limit  0.5 m²
+    both sides        lost          -           -  she capsizes      no duct
+
+    Sizes of "cross", judged by the worst lean of every case
+
+    area m²      worst lean         at  final lean  outcome         worst case
+    no duct           4.03°  0:00:38.0       4.03°  OVER the limit  one side
+    0.5 (drawn)        lost          -           -  she capsizes    both sides
+    4                  lost          -           -  she capsizes    both sides
+
+    Least worst lean: 4.03°, with no duct.
+    No size that was tried brings her to rest without passing 4.00°.
+
+    """
+
+  file = `
+    {"name": "Barge", "hull": [{"x": [0, 100], "y": [-10, 10], "z": [0, 6.5]}],
+     "weights": [{"name": "all", "tonnes": 10250, "at": [50, 0, 4]}],
+     "compartments": [
+       {"name": "starboard", "boxes": [{"x": [40, 60], "y": [-10, -6], "z": [0, 6.5]}]},
+       {"name": "port", "boxes": [{"x": [40, 60], "y": [6, 10], "z": [0, 6.5]}]},
+       {"name": "port aft", "boxes": [{"x": [15, 40], "y": [6, 10], "z": [0, 6.5]}]}],
+     "breaches": [
+       {"name": "gash", "into": "starboard", "hole": {"x": [48, 52], "y": [-10, -10], "z": [0, 1]}},
+       {"name": "aft gash", "into": "port aft", "hole": {"x": [30, 34], "y": [10, 10], "z": [0, 1]}}],
+     "ducts": [{"name": "cross", "between": ["starboard", "port"], "ends": [[50, -6, 0], [50, 6, 0]], "area": 0.5}],
+     "damages": [{"name": "one side", "breaches": ["gash"]}, {"name": "both sides", "breaches": ["gash", "aft gash"]}]}
+    `
+
+  with_ship(file, () => {
+    expect run_command("ship.json --size 4 --limit 4") == CommandResult { stdout: expected }
+  })
+}
+
+test "no size is advised while a case that isn't the worst is still flooding" with scenarios {
+  expected = """
+    Barge, worst case "gash", with "cross" at 2 m²
+    Shown with her centre of gravity 1 mm to starboard. The other side is no worse.
+
+          time        heel   trim  draft m  water m³  lean  event
+     0:00:00.0  0.01° stbd  level     4.00       0.0  #     intact
+                                                            breach "gash" is under water
+     0:00:00.0  0.01° stbd  level     4.00       0.0  #     starboard floods through breach "gash"
+     0:00:00.0  0.02° stbd  level     4.00       0.4  #     port floods through duct "cross"
+     0:00:00.8  0.21° stbd  level     4.01      16.8  #
+     0:00:01.8  0.40° stbd  level     4.02      36.5  #
+     0:00:02.8  0.58° stbd  level     4.03      56.0  #
+     0:00:03.9  0.76° stbd  level     4.04      77.4  #
+     0:00:05.2  0.94° stbd  level     4.05     101.0  ##
+     0:00:06.8  1.13° stbd  level     4.06     130.4  ##
+     0:00:08.5  1.31° stbd  level     4.08     160.7  ##
+     0:00:10.9  1.50° stbd  level     4.10     200.3  ##
+     0:00:14.1  1.68° stbd  level     4.12     250.8  ##
+     0:00:19.1  1.83° stbd  level     4.16     320.8  ##
+     0:00:20.6  1.85° stbd  level     4.17     340.1  ##    WORST LEAN
+     0:00:26.8  1.81° stbd  level     4.20     412.3  ##
+     0:00:34.1  1.63° stbd  level     4.24     482.0  ##
+     0:00:38.8  1.45° stbd  level     4.26     520.5  ##
+     0:00:43.3  1.27° stbd  level     4.28     552.3  ##
+     0:00:47.6  1.09° stbd  level     4.29     578.6  ##
+     0:00:51.9  0.91° stbd  level     4.30     601.9  #
+     0:00:56.2  0.73° stbd  level     4.31     622.3  #
+     0:01:01.1  0.55° stbd  level     4.32     642.4  #
+     0:01:06.9  0.37° stbd  level     4.33     661.3  #
+     0:01:13.9  0.19° stbd  level     4.34     678.7  #
+     0:01:27.1  0.03° stbd  level     4.35     694.8  #     at rest
+    24:00:00.0  0.02° stbd  level     4.35     695.7  #     end of the run
+
+    compartment  holds m³  most m³  final m³  flooded at  first through
+    starboard       960.0    348.0     348.0   0:00:00.0  breach "gash"
+    port            960.0    347.6     347.6   0:00:00.0  duct "cross"
+
+    Worst lean: 1.85° stbd at 0:00:20.6, within the limit of 15.00°.
+    Final lean: 0.02° stbd, at rest from 0:01:27.1.
+
+    All cases, with "cross" at 2 m²
+
+    case   worst lean         at  final lean  outcome           smallest that serves
+    crack       0.02°  0:02:03.9       0.02°  not yet at rest   none does
+    gash        1.85°  0:00:20.6       0.02°  within the limit  no duct
+
+    Sizes of "cross", judged by the worst lean of every case
+
+    area m²      worst lean         at  final lean  outcome          worst case
+    no duct           5.07°  0:00:36.3       5.07°  not yet at rest  gash
+    0.5 (drawn)       3.95°  0:00:34.5       0.02°  not yet at rest  gash
+    2                 1.85°  0:00:20.6       0.02°  not yet at rest  gash
+
+    No size that was tried brings her to rest without passing 15.00°.
+    Some runs ended before she was at rest, so a later --until may change this.
+
+    """
+
+  crack = `
+    , "breaches": [
+        {"name": "gash", "into": "starboard", "hole": {"x": [48, 52], "y": [-10, -10], "z": [0, 1]}},
+        {"name": "crack", "into": "port", "hole": {"x": [49, 49.02], "y": [10, 10], "z": [0, 0.01]}}],
+      "damages": [{"name": "crack", "breaches": ["crack"]}, {"name": "gash", "breaches": ["gash"]}]
+    `
+
+  with_ship(winged_barge_file(crack), () => {
+    expect run_command("ship.json --size 2 --show 2") == CommandResult { stdout: expected }
+  })
+}
+
+test "a ship with no ducts has a row for each case, and a tie goes to the earlier" with scenarios {
+  expected = """
+    Barge, worst case "door and pump"
+    Shown with her centre of gravity 1 mm to starboard. The other side is no worse.
+
+          time        heel   trim  draft m  water m³  lean     event
+     0:00:00.0  0.01° stbd  level     4.00       0.0  #        intact
+                                                               breach "gash" is under water
+     0:00:00.0  0.01° stbd  level     4.00       0.0  #        starboard floods through breach "gash"
+     0:00:00.0  0.02° stbd  level     4.00       0.3  #        hold floods through door "manhole"
+     0:00:02.3  0.61° stbd  level     4.02      45.1  #
+     0:00:04.7  1.20° stbd  level     4.04      91.3  ##
+     0:00:07.2  1.78° stbd  level     4.07     136.6  ##
+     0:00:10.0  2.36° stbd  level     4.09     182.5  ###
+     0:00:13.1  2.94° stbd  level     4.11     228.9  ####
+     0:00:16.7  3.52° stbd  level     4.13     276.1  ####
+     0:00:21.1  4.11° stbd  level     4.15     325.7  #####
+     0:00:27.2  4.70° stbd  level     4.17     376.7  ######
+     0:00:39.2  5.28° stbd  level     4.20     432.4  ######
+     0:02:33.8  5.56° stbd  level     4.28     593.6  ######
+     0:04:44.0  5.57° stbd  level     4.36     754.9  ######
+     0:07:06.3  5.60° stbd  level     4.44     915.1  ######
+     0:09:46.5  5.64° stbd  level     4.52    1075.5  #######
+     0:12:53.2  5.69° stbd  level     4.60    1235.8  #######
+     0:16:48.0  5.76° stbd  level     4.67    1396.2  #######
+     0:22:59.8  5.85° stbd  level     4.75    1556.5  #######
+     0:26:22.7  5.88° stbd  level     4.77    1595.4  #######  WORST LEAN
+     0:27:06.8  5.88° stbd  level     4.77    1599.3  #######  at rest
+    24:00:00.0  5.88° stbd  level     4.78    1602.3  #######  end of the run
+
+    compartment  holds m³  most m³  final m³  flooded at  first through
+    starboard       960.0    450.0     450.0   0:00:00.0  breach "gash"
+    port            960.0      0.0       0.0         dry
+    hold           2880.0   1152.3    1152.3   0:00:00.0  door "manhole"
+
+    Worst lean: 5.88° stbd at 0:26:22.7, within the limit of 15.00°.
+    Final lean: 5.88° stbd, at rest from 0:27:06.8.
+
+    All cases
+
+    case           worst lean         at  final lean  outcome
+    as drawn            5.07°  0:00:36.3       5.07°  not yet at rest
+    pump out            5.07°  0:00:36.3       5.07°  within the limit
+    door and pump       5.88°  0:26:22.7       5.88°  within the limit
+    door open           5.88°  0:26:22.7       5.88°  not yet at rest
+    no hole             0.01°  0:00:00.0       0.01°  within the limit
+
+    """
+
+  file = `
+    {"name": "Barge", "hull": [{"x": [0, 100], "y": [-10, 10], "z": [0, 12]}],
+     "weights": [{"name": "lightship", "tonnes": 8200, "at": [50, 0, 6]}],
+     "compartments": [
+       {"name": "starboard", "boxes": [{"x": [40, 60], "y": [-10, -6], "z": [0, 12]}]},
+       {"name": "port", "boxes": [{"x": [40, 60], "y": [6, 10], "z": [0, 12]}]},
+       {"name": "hold", "boxes": [{"x": [40, 60], "y": [-6, 6], "z": [0, 12]}]}],
+     "breaches": [{"name": "gash", "into": "starboard", "hole": {"x": [48, 52], "y": [-10, -10], "z": [0, 1]}}],
+     "doors": [{"name": "manhole", "between": ["starboard", "hold"], "closes_at": 0,
+                "hole": {"x": [50, 50.5], "y": [-6, -6], "z": [0, 0.5]}}],
+     "pumps": [{"name": "bilge", "drains": "hold", "intake": [50, 0, 0], "m3_per_hour": 100, "starts_at": 100000}],
+     "damages": [
+       {"name": "as drawn", "breaches": ["gash"]},
+       {"name": "pump out", "breaches": ["gash"], "failed_pumps": ["bilge"]},
+       {"name": "door and pump", "breaches": ["gash"], "stuck_open": ["manhole"], "failed_pumps": ["bilge"]},
+       {"name": "door open", "breaches": ["gash"], "stuck_open": ["manhole"]},
+       {"name": "no hole", "failed_pumps": ["bilge"]}]}
+    `
+
+  with_ship(file, () => {
+    expect run_command("ship.json") == CommandResult { stdout: expected }
+  })
+}

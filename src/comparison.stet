@@ -19,11 +19,17 @@ pub fn report(drawn: Sizing, tried: [Trial], limit: Centidegrees) -> Text {
 
 // Each case at the size that is shown, and then each size in its worst case.
 pub fn report_on_cases(plan: Plan, found: [Finding]) -> Text {
+  proved require ducts.is_ascending(plan.sizings)
+  proved require every finding in found { survey.has_each_size(finding.tried, plan) }
+
   if plan.sizings.is_empty() { return all_cases(plan, found) }
   all_cases(plan, found) + "\n" + sizes_over_cases(plan, found)
 }
 
 fn all_cases(plan: Plan, found: [Finding]) -> Text {
+  proved require ducts.is_ascending(plan.sizings)
+  proved require every finding in found { survey.has_each_size(finding.tried, plan) }
+
   var rows: List<List<Text>> = [headings("case")]
   for finding in found { rows.push(row(finding.case, finding.shown, plan.limit)) }
   if plan.sizings.is_empty() { return "All cases\n\n" + table_of(rows) }
@@ -44,6 +50,17 @@ fn smallest_that_serves(tried: [Trial], limit: Centidegrees) -> Text {
 }
 
 fn sizes_over_cases(plan: Plan, found: [Finding]) -> Text {
+  proved require ducts.is_ascending(plan.sizings)
+  proved require every finding in found { survey.has_each_size(finding.tried, plan) }
+
+  // The advice is given every size. She is at rest with one only if she is in every case, and then
+  // no case leans further than it says.
+  claim before advice(judged, limit) {
+    limit == plan.limit
+      and survey.has_each_size(judged, plan)
+      and every at, whole in judged { ducts.covers(whole, survey.by_case(found, at)) }
+  }
+
   var rows: List<List<Text>> = [headings("area m²") + ["worst case"]], tried = List<Trial>()
   for at, sizing in plan.sizings {
     by_case = survey.by_case(found, at)

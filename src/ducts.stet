@@ -105,6 +105,21 @@ spec fn is_entire(run: Run, settings: Settings) -> Bool {
   run.loss is not none or run.frames[run.frames.size - 1].time >= settings.until
 }
 
+// Whether a trial sums up both runs of this ship with its size. Each lasted the whole time or lost
+// her.
+pub spec fn is_trial_of(
+  trial: Trial,
+  ship: Ship,
+  off_centre: OffCentre,
+  settings: Settings,
+) -> Bool {
+  sides.flood(trial.sizing.fitted_to(ship), off_centre, settings) returns runs
+    and sums_up(trial, runs)
+    and trial.ending == runs.ending(trial.sizing.fitted_to(ship))
+    and is_entire(runs.starboard, settings)
+    and is_entire(runs.port, settings)
+}
+
 fn Trial.new(ship: Ship, sizing: Sizing, off_centre: OffCentre, settings: Settings) -> Trial {
   claim if succeeds {
     identical(result.sizing, sizing)
@@ -144,16 +159,8 @@ pub fn trials(
     every at, trial in result { identical(trial.sizing, sizings[at]) }
   }
 
-  // Each trial sums up both runs of this ship with its size. Each lasted the whole time or lost
-  // her.
   claim if succeeds {
-    every trial in result {
-      sides.flood(trial.sizing.fitted_to(ship), off_centre, settings) returns runs
-        and sums_up(trial, runs)
-        and trial.ending == runs.ending(trial.sizing.fitted_to(ship))
-        and is_entire(runs.starboard, settings)
-        and is_entire(runs.port, settings)
-    }
+    every trial in result { is_trial_of(trial, ship, off_centre, settings) }
   }
 
   cores.map(sizings, sizing => Trial(ship, sizing, off_centre, settings))

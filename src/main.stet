@@ -104,6 +104,19 @@ fn report(ship: Ship, title: Str, options: Options) -> Text {
 }
 
 fn report_on_all(file: ShipFile, options: Options) -> Text {
+  // The comparison is given the findings of all the file's cases, with the options that were asked
+  // for.
+  claim before comparison.report_on_cases(_, given) {
+    last survey.findings returned made and identical(made, given)
+  }
+
+  claim before survey.findings(ship, listed, used) {
+    identical(ship, file.ship)
+      and identical(listed, file.cases)
+      and used.off_centre == options.off_centre
+      and used.settings.until == options.until
+  }
+
   plan = plan_for(file.ship, options)
   found = survey.findings(file.ship, file.cases, plan)
   worst = survey.worst(found)

@@ -37,7 +37,7 @@ pub fn findings(ship: Ship, listed: [Case], plan: Plan) -> List<Finding> {
   claim if succeeds {
     every at, finding in result {
       finding.case == listed[at].name
-        and identical(finding.shown.sizing, plan.shown)
+        and finding.shown.sizing == plan.shown
         and has_each_size(finding.tried, plan)
     }
   }
@@ -49,42 +49,67 @@ pub fn findings(ship: Ship, listed: [Case], plan: Plan) -> List<Finding> {
     }
   }
 
-  // Only the worst case's timeline is printed. Each is written while its runs are at hand, since
-  // keeping them all would take too much memory, and running the worst again too much time.
-  shown = cores.map(listed, case => show(ship, case, plan))
+  // The size that is shown is run just once, whether or not it's among those that are compared.
+  var sizings = copy plan.sizings
+  sizings.push_unique(plan.shown)
+  shown = sizings.find(plan.shown) else panic("it was just added")
 
-  var found = List<Finding>()
-  for at, case in listed {
-    (timeline_text, trial) = shown[at]
-    tried = try_sizes(ship, case, plan)
-    found.push(Finding { case: case.name, timeline: timeline_text, shown: trial, tried })
-  }
-
-  found
+  done = try_all(ship, listed, sizings, plan)
+  List.filled_by(listed.size, at => Finding {
+    case: listed[at].name,
+    timeline: done[at][shown].timeline else panic("this size is shown"),
+    shown: done[at][shown].trial,
+    tried: done[at][..plan.sizings.size].map(one => copy one.trial),
+  })
 }
 
-fn show(ship: Ship, case: Case, plan: Plan) -> (Text, Trial) {
+// A list for each case, with an item for each size. Each item is a job of its own, so that all the
+// cores have work.
+fn try_all(ship: Ship, listed: [Case], sizings: [Sizing], plan: Plan) -> List<List<Tried>> {
+  claim if succeeds { result.size == listed.size }
   claim if succeeds {
-    identical(result.1.sizing, plan.shown) and is_in_case(result.1, ship, case, plan)
+    every at, row in result {
+      row.size == sizings.size and every size, one in row {
+        identical(one.trial.sizing, sizings[size]) and is_in_case(one.trial, ship, listed[at], plan)
+      }
+    }
   }
 
-  fitted = plan.shown.fitted_to(case.applied_to(ship))
+  count = sizings.size
+  jobs = List.filled_by(listed.size * count, job => (job / count, job % count))
+  done = cores.map(jobs, ((at, size)) => try_size(ship, listed[at], sizings[size], plan))
+
+  List.filled_by(
+    listed.size,
+    at => List.filled_by(count, size => copy done[job_of(at, size, count)]),
+  )
+}
+
+fn job_of(case: Size, size: Size, count: Size) -> Int {
+  require size < count
+
+  claim result / count == case and result % count == size
+
+  case * count + size
+}
+
+// Only the worst case's timeline is printed. But each is written while its runs are at hand, since
+// keeping them all would take too much memory, and running the worst again too much time.
+data Tried { trial: Trial, timeline: Text? }
+
+fn try_size(ship: Ship, case: Case, sizing: Sizing, plan: Plan) -> Tried {
+  claim if succeeds {
+    identical(result.trial.sizing, sizing) and is_in_case(result.trial, ship, case, plan)
+  }
+
+  fitted = sizing.fitted_to(case.applied_to(ship))
   runs = sides.flood(fitted, plan.off_centre, plan.settings) catch problem {
     fail CaseProblem { name: case.name, problem }
   }
 
-  (timeline.report(fitted, runs, plan.off_centre, plan.limit), Trial.of(plan.shown, fitted, runs))
-}
-
-fn try_sizes(ship: Ship, case: Case, plan: Plan) -> List<Trial> {
-  claim if succeeds { has_each_size(result, plan) }
-  claim if succeeds {
-    every trial in result { is_in_case(trial, ship, case, plan) }
-  }
-
-  ducts.trials(case.applied_to(ship), plan.sizings, plan.off_centre, plan.settings) catch problem {
-    fail CaseProblem { name: case.name, problem }
-  }
+  trial = Trial.of(sizing, fitted, runs)
+  if sizing != plan.shown { return Tried { trial, timeline: none } }
+  Tried { trial, timeline: timeline.report(fitted, runs, plan.off_centre, plan.limit) }
 }
 
 // The case that is worst at the size that is shown.

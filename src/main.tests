@@ -1045,3 +1045,115 @@ test "a ship with no ducts has a row for each case, and a tie goes to the earlie
     expect run_command("ship.json") == CommandResult { stdout: expected }
   })
 }
+
+// A damage to the barge, whose door is drawn shut and whose pump runs from the start.
+data Hit { is_holed: Bool, is_door_stuck: Bool, has_pump_failed: Bool }
+
+const shut_door = samples.door.replace("60", "0").replace("[3, 5]", "[0, 2]")
+const running_pump = samples.pump.replace("120", "0")
+
+fn Hit.entry(self, name: Str) -> Text {
+  `{"name": "NAME", "breaches": [BREACH], "stuck_open": [DOOR], "failed_pumps": [PUMP]}`
+    .replace("NAME", name)
+    .replace("BREACH", if @is_holed { `"gash"` } else { "" })
+    .replace("DOOR", if @is_door_stuck { `"hold door"` } else { "" })
+    .replace("PUMP", if @has_pump_failed { `"bilge"` } else { "" })
+}
+
+// The file of this damage alone. `cargo` is a further weight, after a comma.
+fn Hit.own_file(self, cargo: Str) -> Text {
+  var members = samples.duct + shut_door
+  if @is_door_stuck { members = members.replace(`"closes_at": 0,`, "") }
+  if @is_holed { members += samples.gash }
+  if not @has_pump_failed { members += running_pump }
+  barge_file(members).replace("[50, 0, 7]}", "[50, 0, 7]}" + cargo)
+}
+
+// The cells after the first, in the last row that begins with it.
+fn cells_after(output: Str, first: Str) -> List<Text> {
+  line = output.lines().last_where(row => row.starts_with("{first}  ")) else panic("no such row")
+  line.split_text("  ").filter(cell => not cell.is_blank())[1..].map(cell => "{cell.trim()}")
+}
+
+test "each case has the figures of a file of its own, and a size those of its worst case" (
+  first: Hit,
+  second: Hit,
+  place: Tenths,
+) with scenarios {
+  set_time_limit(120s)
+  hits = [first, Hit { ..second, is_holed: second.is_holed or not first.is_holed }]
+  cargo = `{"name": "cargo", "tonnes": 300, "at": [50, Y, 9]}`.replace("Y", "{place - 5}")
+  lists = `, "damages": [HITS], "loadings": [{"name": "laden", "weights": [CARGO]}, {"name": "light", "weights": []}]`
+    .replace("HITS", hits[0].entry("0") + ", " + hits[1].entry("1"))
+    .replace("CARGO", cargo)
+
+  with_ship(barge_file(samples.gash + samples.duct + shut_door + running_pump + lists), () => {
+    options = "--size 0.5 --until 2s --limit 3"
+    output = run_command("ship.json {options}").stdout
+    var worst_row = List<Text>(), worst_lean = -1.0, worst_report = "", is_at_rest = true
+    for at, hit in hits {
+      for (loading, more) in [("laden", ", {cargo}"), ("light", "")] {
+        name = "{at} / {loading}"
+        scenarios.write_file("own.json", hit.own_file(more))
+        own = run_command("own.json {options}").stdout
+        row = cells_after(own, "0.5 (drawn)")
+        expect cells_after(output, name)[..4] == row
+
+        smallest = own.cut_text("within 3.00°: ").1?.trim_suffix(".\n") else "none does"
+        expect cells_after(output, name)[4] == smallest
+
+        if row[3].contains("not yet") { is_at_rest = false }
+        lean = row[0].trim_suffix("°").to_float() else panic("she is afloat")
+        if lean <= worst_lean { continue }
+        (worst_lean, worst_row) = (lean, row + [name])
+        worst_report = own.cut_text("Sizes of").0.replace("Barge", "Barge, worst case \"{name}\"")
+      }
+    }
+
+    expect output.starts_with(worst_report + "All cases")
+    whole = cells_after(output, "0.5 (drawn)")
+    expect whole[..3] == worst_row[..3] and whole[4] == worst_row[4]
+    expect whole[3].contains("not yet") == not is_at_rest
+  })
+}
+
+test "of cases that lose her, the one that does so soonest is the worst" with scenarios {
+  loadings = `
+    , "loadings": [{"name": "light", "weights": []},
+                   {"name": "laden", "weights": [{"name": "ore", "tonnes": 200, "at": [50, 0, 2]}]}]
+    `
+
+  file = barge_file(samples.gash + samples.duct + loadings)
+    .replace("10250", "24000")
+    .replace("[50, 0, 7]", "[50, 0, 2]")
+  with_ship(file, () => {
+    output = run_command("ship.json --size 0.5").stdout
+    expect output.starts_with("Barge, worst case \"laden\"\n")
+    expect cells_after(output, "light")[0] == "lost"
+      and cells_after(output, "light")[4] == "none does"
+    expect cells_after(output, "no duct")[4] == "laden"
+    expect output.ends_with("\n\nThe ship is lost with every size that was tried.\n")
+  })
+}
+
+test "the other options apply to every case, and --show adds no size to those compared"
+    with scenarios {
+  ducts = samples.duct.replace("}]", "}, {second_duct}]")
+  damages = `, "damages": [{"name": "none"}, {"name": "holed", "breaches": ["gash"]}]`
+  with_ship(barge_file(samples.gash + ducts + damages), () => {
+    options = "--duct aft --size 1 --show {each(0, 3)} --off-centre 50 --refine 2 --until 10s"
+    output = run_command("ship.json {options}").stdout
+    scenarios.write_file("own.json", barge_file(samples.gash + ducts))
+    own = run_command("own.json {options}").stdout
+    caption = own.lines()[0].trim_prefix("Barge")
+    expect output.starts_with(
+      own.cut_text("Sizes of").0.replace("Barge", `Barge, worst case "holed"`)
+        + "All cases{caption}\n"
+    )
+    for size in ["no duct", "0.1 (drawn)", "1"] {
+      expect cells_after(output, size) == cells_after(own, size) + ["holed"]
+    }
+
+    expect not output.contains("\n3  ")
+  })
+}

@@ -26,6 +26,11 @@ expect_text out 'OVER the limit'
 expect_text out 'Final lean: 0.11° stbd'
 expect_text out 'Smallest that stays within 15.00°: 1 m².'
 
+expect_exit 0 "$PROGRAM" "$examples/ferry_cases.json" --size 1 --size 3
+expect_text out 'Ferry, worst case "wing and store"'
+expect_text out '17.80°'
+expect_text out 'Smallest that stays within 15.00°: 3 m².'
+
 expect_exit 2 "$PROGRAM" missing
 expect_text err 'no such file or folder'
 

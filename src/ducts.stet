@@ -192,7 +192,8 @@ pub fn worst_case(by_case: [Trial]) -> Size {
 
 // Whether a trial tells the truth about those of every case.
 pub spec fn covers(whole: Trial, by_case: [Trial]) -> Bool {
-  (whole.ending is :lost(_)) == (any trial in by_case { trial.ending is :lost(_) })
+  (any trial in by_case { trial.worst_lean == whole.worst_lean })
+    and (whole.ending is :lost(_)) == (any trial in by_case { trial.ending is :lost(_) })
     and (whole.ending is :at_rest(_)) == (every trial in by_case { trial.ending is :at_rest(_) })
     and (whole.ending is :lost(_)
       or every trial in by_case { trial.worst_lean <= whole.worst_lean })

@@ -32,8 +32,37 @@ To see why she is lost with no duct, and to try two other sizes:
 
     tmp/main examples/ferry.json --show 0 --size 0.6 --size 0.8
 
+A duct has to serve wherever she is hit, so a file can list several damages, and several loadings too.
+Here is the same ferry with three damages. If the gash reaches her store, 1 m² isn't enough:
+
+    tmp/main examples/ferry_cases.json --size 1 --size 3
+
+The report begins with the timeline of the worst case, and ends:
+
+    All cases, with "cross duct" at 0.5 m²
+
+    case            worst lean         at  final lean  outcome           smallest that serves
+    starboard           15.13°  0:00:24.1       0.11°  OVER the limit    1 m²
+    port                14.98°  0:00:21.7       0.09°  within the limit  0.5 m²
+    wing and store        lost          -           -  she capsizes      3 m²
+
+    Sizes of "cross duct", judged by the worst lean of every case
+
+    area m²      worst lean         at  final lean  outcome           worst case
+    no duct            lost          -           -  she capsizes      wing and store
+    0.5 (drawn)        lost          -           -  she capsizes      wing and store
+    1                17.80°  0:00:23.2       6.68°  OVER the limit    wing and store
+    3                14.28°  0:00:19.0       0.15°  within the limit  wing and store
+
+    Least worst lean: 14.28°, with 3 m².
+    Smallest that stays within 15.00°: 3 m².
+
+"Smallest that serves" is for that case alone. A larger duct can be worse, so sometimes each case has a
+size and none serves them all. Add `--case port` for that one case's whole report.
+
 | Option | Meaning |
 |-|-|
+| `--case NAME` | Runs only this case, as if it had a file of its own. The other options apply to every case. |
 | `--size M2` | An area to compare, beside no duct and the drawn one. It can be repeated. Without it, ¼, ½, 2 and 4 times the drawn area are tried. |
 | `--duct NAME` | Resizes only this duct. It can be repeated. Without it, all are resized together. |
 | `--show M2` | Prints the timeline for this area, in place of the drawn one. |
@@ -62,9 +91,16 @@ A hole is a box that's flat on one axis, as with `"y": [-9, -9]`.
 | `vents` | A `name`, the compartment that it leads `into`, its `mouth`, which is a place on or outside the hull, and an `area` in m². |
 | `ducts` | A `name`, the two compartments that it's `between`, its two `ends`, which are places in them, and an `area`. |
 | `pumps` | A `name`, the compartment that it `drains` overboard, the place of its `intake`, `m3_per_hour`, and `starts_at` seconds, 0 by default. |
+| `damages` | A `name`, and three optional lists of names. Only its `breaches` exist, its `stuck_open` doors never close, even if drawn shut, and its `failed_pumps` don't exist. Every breach has to be in some damage. |
+| `loadings` | A `name`, and `weights`, possibly none, that she carries on top of her own. |
 
 The lists of openings may be left out. Any opening but a pump may have a `discharge` coefficient,
 which is 0.6 by default. Give a long duct a lower one for its friction.
+
+`damages` and `loadings` may be left out too, but can't be empty. A case is one damage in one loading,
+and is named as in `gash / laden`. With one list alone, a case has its entry's name, and the rest of the
+ship is as drawn. The cases are in the damages' order, each through all the loadings, and no two may
+have one name.
 
 ## How it works
 In each step, water runs through the openings by Torricelli's law, and a full compartment passes
@@ -72,7 +108,8 @@ pressure on to the next. Then the ship is let go, and settles at the first stabl
 trim that she comes to, with the water in each compartment running to the low side. Steps shorten
 when she moves quickly, or when her water is only waiting to follow her lean.
 [NOTES.md](NOTES.md) has the finer rules. The ferry takes a second or two, and the ship of 240
-compartments in slow/liner.sh about 25 seconds for each size of duct.
+compartments in slow/liner.sh about 25 seconds for each size of duct. Cases share the cores, and take
+less time together than in separate files.
 
 ## Limits
 - One compartment has one water level, however narrow the join between its boxes and however she
@@ -114,6 +151,15 @@ Proved, for the comparison:
   run. She isn't judged to be at rest while a door is still to close or a pump to start.
 - The run that is chosen as the worse loses her if either does. If neither does, it has the greatest lean.
 
+Proved, for a file with cases:
+- Each case is run to both sides with every size, on a ship that's made from the drawn one and that
+  case alone. Only her weight and her openings differ.
+- That ship has no breach that its damage doesn't list, no failed pump, and no stuck door that closes.
+- Without `--case`, the advice is worked out from every size in every case. With a size she is judged to
+  be lost if she is in any case, and at rest only if she is in all. Unless she is lost, its worst lean is
+  the greatest of them all.
+- The case that is chosen as the worst loses her if any does. If none does, it has the greatest lean.
+
 Checked as the program runs: that a pump leads to the sea, and that its rate isn't negative.
 
 Only tested:
@@ -121,6 +167,9 @@ Only tested:
   water is one pool, and that each opening is where it says that it leads.
 - That her weight is moved by the right amount and to the right side, which of two losses is shown,
   which side a tie goes to, and that a mirror image gets the same verdict.
+- Pairing the damages with the loadings, adding a loading's weights, and that a damage leaves her other
+  openings alone. Which of two lost cases is the worse, and finding the case for `--case`. Drawn cases
+  are compared with files of their own.
 - The physics: how much water flows, that it runs downhill and only over a sill, that each balance
   is stable, and when she is lost. These are checked against textbook formulas, on random ships, and
   against two separate plain models. One of those follows the ferry and a coaster through trim,

@@ -62,7 +62,7 @@ size and none serves them all. Add `--case port` for that one case's whole repor
 
 | Option | Meaning |
 |-|-|
-| `--case NAME` | Runs only this case, as if it had a file of its own. The other options apply to every case. |
+| `--case NAME` | Runs only this case, as if it had a file of its own. Without it all are run, and each option below applies to every one. |
 | `--size M2` | An area to compare, beside no duct and the drawn one. It can be repeated. Without it, ¼, ½, 2 and 4 times the drawn area are tried. |
 | `--duct NAME` | Resizes only this duct. It can be repeated. Without it, all are resized together. |
 | `--show M2` | Prints the timeline for this area, in place of the drawn one. |

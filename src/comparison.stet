@@ -69,6 +69,9 @@ fn sizes_over_cases(plan: Plan, found: [Finding]) -> Text {
     tried.push(trial)
   }
 
+  // The advice takes the first size that will do to be the smallest.
+  proof survey.keeps_order(tried, plan)
+
   "Sizes of {names(plan.drawn)}, judged by the worst lean of every case\n\n"
     + table_of(rows)
     + "\n"

@@ -26,6 +26,12 @@ pub spec fn has_each_size(tried: [Trial], plan: Plan) -> Bool {
     and every at, trial in tried { identical(trial.sizing, plan.sizings[at]) }
 }
 
+pub proof fn keeps_order(tried: [Trial], plan: Plan) {
+  require has_each_size(tried, plan), ducts.is_ascending(plan.sizings)
+
+  claim ducts.is_in_order(tried)
+}
+
 // Whether a trial is of the ship that this case makes of her, and so owes nothing to any other
 // case.
 spec fn is_in_case(trial: Trial, ship: Ship, case: Case, plan: Plan) -> Bool {

@@ -3,13 +3,16 @@
 ## Open questions
 These were decided without the owner.
 
-- **Does `--case` excuse another loading in which she is lost dry?** Here it doesn't. That is a mistake in the
-  file, like the ticket's other refusals, so the file is refused whichever case is asked for.
+- **What if a tank is given more ballast than it holds?** The ticket gives no upper bound, but rule 3 does. So
+  the file is refused, and the message says how much the tank holds. It isn't quietly cut down to a full tank.
+- **What does a ballasted tank say once more water has come into it?** By rule 2 it gives the time and the opening,
+  like any other compartment, even if that water is another tank's ballast. It says `ballast` only where it
+  would have said `dry`.
 
 ## Rules that must always hold
-1. Water enters a compartment only through an opening that I listed, and none appears or vanishes.
-   None goes through a shut door or a duct that I left out, or comes in through a pump. A door that the
-   case's damage has stuck open is never shut.
+1. A compartment starts with its ballast and no other water. After that, water enters it only through an
+   opening that I listed, and none appears or vanishes. None goes through a shut door or a duct that I left
+   out, or comes in through a pump. A door that the case's damage has stuck open is never shut.
 2. Each flooded compartment names the opening that first admitted water, and that never changes.
 3. No compartment holds more than its volume, or less than nothing.
 4. A duct is judged by the worst lean of both entire runs, and not by where the ship ends up. A size is
@@ -25,13 +28,19 @@ These were decided without the owner.
 10. Without `--case`, no size is advised unless she is afloat and at rest with it in every case, and its
     worst lean is the greatest of them all.
 11. Water never enters through a breach that the case's damage doesn't list.
+12. Ballast finds its level as she leans, just as flood water does.
+13. A file with no ballast gets the report that it got before there was ballast, to the byte.
 
 ## Other rules
 - She sinks when she outweighs her whole hull's buoyancy, capsizes when she has no balance short of
   90° of heel, and goes down by one end when she has none short of 60° of trim. The report stops at
   her last balance.
-- A ship that is lost with no water in her, in either run, is refused, as a mistake in the file. If the
-  file has loadings, that goes for each of them, and not for her own weights alone.
+- A ship that is lost before any damage, in either run, is refused, as a mistake in the file. If the
+  file has loadings, that goes for each of them with its ballast aboard, and not for her own weights alone.
+  Such a loading refuses the file, whichever case `--case` asks for.
+- That check has each tank's ballast still in it. If she is lost because it then runs out, or is pumped out,
+  that is reported like any other loss.
+- Ballast is rounded to the nearest millilitre.
 - In both runs her centre of gravity is also about 0.01 mm forward of where the file has it. A ship that
   is upright but unstable, with nothing to choose between the sides, lolls to the side that is being tried.
 - A run that starts with no lever at all, never leans and stays afloat is done again 0.01 mm further over,
@@ -52,7 +61,8 @@ These were decided without the owner.
 - If no size brings her to rest afloat, the line with the least worst lean is left out.
 - If two openings first reach a compartment in the same step, the one with the larger flow is named.
   Such a step is at most a millisecond, or passes at most 0.1 litre by each. An opening counts only if
-  the water is over it with the ship in balance, and comes from the sea or a compartment already wet.
+  the water is over it with the ship in balance, and comes from the sea or a compartment already wet,
+  as one with ballast is from the start.
 - A compartment has to hold at least a litre.
 - A vent is a pipe from its mouth to the nearest point on the floor of each box of its compartment. It
   admits water as soon as its mouth is under, unless all of those points are still above the sea. A duct

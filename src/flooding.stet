@@ -92,9 +92,13 @@ spec fn is_rebalanced(ship: Ship, before: Frame, after: Frame) -> Bool {
 pub fn flood(ship: Ship, settings: Settings) -> Run {
   // So the Ledger's rules hold at every step, of the volumes and the openings that the ship lists.
   claim if succeeds { is_history(ship, result.frames) }
+
+  // Each compartment starts with its ballast and no other water.
   claim if succeeds {
-    every account in result.frames[0].water.accounts {
-      account.held == 0 and account.first_opening is none
+    every at, account in result.frames[0].water.accounts {
+      account.held == ship.compartments[at].ballast
+        and account.ballast == account.held
+        and account.first_opening is none
     }
   }
 
@@ -128,13 +132,14 @@ pub fn flood(ship: Ship, settings: Settings) -> Run {
     result.frames[result.frames.size - 1].time == max(settings.until, 0s)
   }
 
-  dry = Ledger(
+  start = Ledger(
     ship.compartments.map(compartment => compartment.capacity),
+    ship.ballast(),
     ship.openings.map(item => item.link),
   )
-  intact = ship.float(dry.held(), Attitude {}) catch loss { fail Problem.lost_intact(loss) }
+  intact = ship.float(start.held(), Attitude {}) catch loss { fail Problem.lost_intact(loss) }
 
-  var frames: List<Frame> = [Frame(0s, intact, dry)], stride = shortest_step, is_held_back = false
+  var frames: List<Frame> = [Frame(0s, intact, start)], stride = shortest_step, is_held_back = false
   loop {
     now = frames[frames.size - 1]
     if now.time >= settings.until { return Run { frames, loss: none } }
@@ -273,12 +278,17 @@ fn try_step(ship: Ship, now: Frame, step: Duration, settings: Settings) -> Attem
   if can_shorten and load > 1.0 { :too_long } else { :taken(next, load) }
 }
 
-// Whether a side is a compartment that has never been wet.
+// Whether a side is a compartment that has never admitted water, though it may have ballast.
 fn is_unflooded(water: Ledger, side: Side) -> Bool {
   side is :compartment(at) and water.accounts[at].first_opening is none
 }
 
-// The openings whose amounts would reach a compartment that has never been wet.
+// Whether a side is a compartment that has never been wet.
+fn is_dry(water: Ledger, side: Side) -> Bool {
+  is_unflooded(water, side) and side is :compartment(at) and water.accounts[at].ballast == 0
+}
+
+// The openings whose amounts would reach a compartment that has never admitted water.
 fn first_floods(water: Ledger, amounts: [Int]) -> List<Size> {
   var found = List<Size>()
   for at, amount in amounts {
@@ -310,11 +320,11 @@ fn confirmed(ship: Ship, now: Frame, step: Duration, amounts: [Int]) -> List<Int
   again = hydraulics.amounts(ship, now.water.held(), position, now.time, step) else return amounts
   for at in firsts {
     Link { from, to } = water.meters[at].link
-    if is_unflooded(now.water, from) and is_unflooded(now.water, to) { continue }
+    source = if amounts[at] > 0 { from } else { to }
+    if is_dry(now.water, source) { continue }
     if again[at].sign() != amounts[at].sign() { continue }
 
     // The other flows were found again too, and may have brought water that the step didn't.
-    source = if amounts[at] > 0 { from } else { to }
     if is_over_sill(ship, at, source, now.water, now.position)
         or is_over_sill(ship, at, source, water, position) {
       kept[at] = amounts[at]

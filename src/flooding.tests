@@ -1,6 +1,6 @@
 import ./geometry { Span, point }
 import ./ledger { Link, Side }
-import ./samples { Fitting, Tenths, barge, honeycomb }
+import ./samples { Fitting, Tenths, ballasted, barge, honeycomb }
 import ./ship { cubic_metres }
 import ./ship_file
 
@@ -278,4 +278,44 @@ test "the largest hull, hole and pump that a file may have are flooded for a yea
 
   run = flood(ship, Settings { until: 8760h })
   expect run.loss is none and ship.draft(run.last().position).is_near(1000.0, 1e-3)
+}
+
+test "slack ballast weighs her down and runs to the low side, as the wall-sided formula says" {
+  ship = ballasted(barge(), [0, 1080, 0]).off_centre(:starboard, 200.0)
+  start = flood(ship, Settings { until: 1s }).frames[0]
+  expect start.water.held() == [0, 1_080_000_000, 0]
+
+  // She displaces 11,080 m³, and the hold has 5 m of water. The offset moves her own 10,000 alone.
+  (draft, gravity_height) = (11_080.0 / 2000, (10_000.0 * 7 + 1080 * 2.5) / 11_080)
+  radius = (100.0 * 8000 - 0.9 * 20 * 1728) / 12 / 11_080
+  slope = start.position.attitude.heel.tan()
+  expect (slope * (draft / 2 + radius - gravity_height + radius * slope * slope / 2)).is_near(
+    0.2 * 10_000 / 11_080,
+    1e-6,
+  )
+  expect (ship.draft(start.position) / start.position.attitude.up().z).is_near(draft, 1e-6)
+}
+
+test "ballast crosses by a duct, which the dry side names" {
+  ship = ballasted(barge(samples.duct), [400, 0, 0])
+  run = flood(ship, Settings { until: 1h })
+  expect run.frames[0].heel > 500 and run.last().heel == 0
+  expect run.last().water.held().sum() == 400_000_000
+  expect [run.first_opening(ship, 0), run.first_opening(ship, 2)] == [none, some("cross")]
+}
+
+test "a holed tank of ballast comes to the sea's level, and names the breach only if it gains" {
+  (amount, first) = each((100, some("gash")), (960, none))
+  ship = ballasted(barge(samples.gash), [amount, 0, 0])
+  (run, from_dry) =
+    (flood(ship, Settings { until: 1h }), flood(barge(samples.gash), Settings { until: 1h }))
+  expect run.last().heel == from_dry.last().heel
+  expect (run.last().water.held()[0] - from_dry.last().water.held()[0]).abs() < 1000
+  expect run.first_opening(ship, 0) == first.map(name => copy name)
+}
+
+test "a pump takes ballast overboard" {
+  run = flood(ballasted(barge(samples.pump), [0, 500, 0]), Settings { until: 10m })
+  expect cubic_metres(run.last().water.held()[1]).is_near(500.0 - 0.1 * 480, 1e-3)
+  expect run.last().water.accounts[1].first_opening is none
 }

@@ -1,4 +1,5 @@
-// The account of where the flood water is. It's kept in whole millilitres, so that it's exact.
+// The account of where the flood water and the ballast are. It's kept in whole millilitres, so that
+// it's exact.
 //
 // The hydraulics only propose how much should pass through each opening. Water moves by
 // `Ledger.pass` alone, so the rules below hold whatever they propose.
@@ -13,7 +14,8 @@ pub data Link { from: Side, to: Side }
 
 pub data Account {
   capacity: Millilitres,
-  held: Millilitres = 0,
+  ballast: Millilitres,  // what it held at the start
+  held: Millilitres,
   first_opening: Size? = none,  // the one that first admitted water
 }
 
@@ -24,36 +26,43 @@ pub type Ledger { pub readonly accounts: List<Account>, pub readonly meters: Lis
   // No compartment holds more than its volume.
   claim every account in @accounts { account.held <= account.capacity }
 
-  // A compartment holds exactly what came in by the listed openings, less what left by them.
+  // A compartment holds exactly its ballast and what came in by the listed openings, less what left
+  // by them.
   claim every at, account in @accounts {
-    account.held == @meters.sum(meter => delivered(meter, at))
+    account.held == account.ballast + @meters.sum(meter => delivered(meter, at))
   }
 
   // A flooded compartment names an opening, and it's one of its own.
-  claim every account in @accounts { account.held == 0 or account.first_opening is not none }
+  claim every account in @accounts {
+    account.held <= account.ballast or account.first_opening is not none
+  }
   claim every at, account in @accounts {
     if account.first_opening is some(opening) {
       opening < @meters.size and leads_to(@meters[opening].link, at)
     }
   }
 
-  // Until it names one, no water has gone through any of its openings.
+  // Until it names one, no water has gone through any of its openings, but for ballast going out.
   claim every at, account in @accounts {
     if account.first_opening is none {
-      every meter in @meters { delivered(meter, at) == 0 }
+      every meter in @meters {
+        delivered(meter, at) == 0 or account.ballast > 0 and delivered(meter, at) < 0
+      }
     }
   }
 
   // That name is never changed afterward, even if the compartment is pumped dry.
   claim every method { continues(old self, self) }
 
-// Whether `later` has the same compartments and openings, and keeps every name of a first opening.
+// Whether `later` has the same compartments, ballast and openings, and keeps every name of a first
+// opening.
 pub spec fn continues(earlier: Ledger, later: Ledger) -> Bool {
   later.accounts.size == earlier.accounts.size
     and later.meters.size == earlier.meters.size
     and (every at, was in earlier.meters { later.meters[at].link == was.link })
     and every at, was in earlier.accounts {
       later.accounts[at].capacity == was.capacity
+        and later.accounts[at].ballast == was.ballast
         and (was.first_opening is none or later.accounts[at].first_opening == was.first_opening)
     }
 }
@@ -64,12 +73,17 @@ pub spec fn passed(earlier: Ledger, later: Ledger, opening: Int) -> Int {
 }
 
 // Whether each opening that has been named since `earlier` let water into its compartment since
-// then.
+// then, and none has come into a compartment that still names no opening.
 pub spec fn names_inflows(earlier: Ledger, later: Ledger) -> Bool {
   later.accounts.size == earlier.accounts.size and every at, account in later.accounts {
-    if earlier.accounts[at].first_opening is none and account.first_opening is some(first) {
-      first < later.meters.size
-        and gain(later.meters[first].link, passed(earlier, later, first), at) > 0
+    if account.first_opening is some(first) {
+      earlier.accounts[at].first_opening is not none
+        or first < later.meters.size
+          and gain(later.meters[first].link, passed(earlier, later, first), at) > 0
+    } else {
+      every opening, meter in later.meters {
+        gain(meter.link, passed(earlier, later, opening), at) <= 0
+      }
     }
   }
 }
@@ -85,13 +99,24 @@ spec fn gain(link: Link, amount: Int, at: Int) -> Int {
 
 spec fn delivered(meter: Meter, at: Int) -> Int { gain(meter.link, meter.total, at) }
 
-// A dry ship.
-pub fn Ledger.new(capacities: [Millilitres], links: [Link]) -> Ledger {
-  claim result.accounts == capacities.map(capacity => Account { capacity })
+// A ship with no water in her but her ballast.
+pub fn Ledger.new(capacities: [Millilitres], ballast: [Millilitres], links: [Link]) -> Ledger {
+  require ballast.size == capacities.size
+  require every at, amount in ballast { amount <= capacities[at] }
+
+  claim result.accounts.size == capacities.size
+  claim every at, account in result.accounts {
+    account == Account { capacity: capacities[at], ballast: ballast[at], held: ballast[at] }
+  }
+
   claim result.meters == links.map(link => Meter { link })
 
   Ledger {
-    accounts: capacities.map(capacity => Account { capacity }),
+    accounts: List.filled_by(capacities.size, at => Account {
+      capacity: capacities[at],
+      ballast: ballast[at],
+      held: ballast[at],
+    }),
     meters: links.map(link => Meter { link }),
   }
 }
@@ -134,10 +159,11 @@ pub fn Ledger.pass(edit self, opening: Size, wanted: Int) -> Int {
       or gain(link, wanted, at) > 0 and account.held == account.capacity
   }
 
-  // A compartment that has never been wet names this opening exactly if it gets water now.
+  // A compartment that has never admitted water names this opening exactly if it gets water now.
   claim every at, was in old @accounts {
     if was.first_opening is none {
-      @accounts[at].first_opening == if @accounts[at].held > 0 { some(opening) } else { none }
+      @accounts[at].first_opening
+        == if @accounts[at].held > was.held { some(opening) } else { none }
     }
   }
 

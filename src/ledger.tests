@@ -1,13 +1,10 @@
 // The sea leads to compartment 0 by opening 0, and to 1 by opening 2. Opening 1 joins the two.
-fn two_tanks() -> Ledger {
-  Ledger(
-    [10, 100],
-    [
-      Link { from: :sea, to: :compartment(0) },
-      Link { from: :compartment(1), to: :compartment(0) },
-      Link { from: :sea, to: :compartment(1) },
-    ],
-  )
+fn two_tanks(ballast: [Millilitres] = [0, 0]) -> Ledger {
+  Ledger([10, 100], ballast, [
+    Link { from: :sea, to: :compartment(0) },
+    Link { from: :compartment(1), to: :compartment(0) },
+    Link { from: :sea, to: :compartment(1) },
+  ])
 }
 
 test "an opening passes only what is there and what fits" {
@@ -49,4 +46,21 @@ test "the compartments hold what the sea gave, whatever is proposed" (steps: [[i
   var ledger = two_tanks()
   for step in steps { ledger.pass_all(step.map(amount => Int(amount))) }
   expect ledger.held().sum() == ledger.meters[0].total + ledger.meters[2].total
+}
+
+test "ballast can leave, and its tank names an opening only once water comes in" {
+  var ledger = two_tanks([6, 0])
+  expect ledger.held() == [6, 0]
+  expect ledger.pass(1, -25) == -6
+  expect ledger.accounts.map(account => account.first_opening) == [none, some(1)]
+
+  // That's less than has left, and still it counts.
+  expect ledger.pass(0, 1) == 1
+  expect ledger.accounts[0].first_opening == 0
+}
+
+test "a tank that is full of ballast admits nothing, and so names no opening" {
+  var ledger = two_tanks([10, 0])
+  ledger.pass_all([5, 0, 0])
+  expect ledger.held() == [10, 0] and ledger.accounts[0].first_opening is none
 }

@@ -46,6 +46,12 @@ pub fn barge_file(more: Str = "") -> Text {
 
 pub fn barge(more: Str = "") -> Ship { ship_file.parse(barge_file(more)).ship }
 
+// The ship with this many cubic metres of ballast in each of her compartments.
+pub fn ballasted(take ship: Ship, amounts: [Size]) -> Ship {
+  for at, amount in amounts { ship.compartments[at].ballast = amount * 1_000_000 }
+  ship
+}
+
 // Members for the barge's file.
 pub const gash = `
   , "breaches": [{"name": "gash", "into": "starboard", "hole": {"x": [48, 52], "y": [-10, -10], "z": [1, 2]}}]

@@ -16,7 +16,13 @@ pub data Ship {
 // How far to one side of `weight` her centre of gravity is taken to be.
 pub data Offset { side: Flank = :starboard, millimetres: F64 = 0.0 }
 
-pub data Compartment { name: Text, space: Solid, permeability: F64, capacity: Millilitres }
+pub data Compartment {
+  name: Text,
+  space: Solid,
+  permeability: F64,
+  capacity: Millilitres,
+  ballast: Millilitres = 0,  // the water that it holds when a run starts
+}
 
 pub const millilitres_per_m3 = 1e6
 
@@ -34,6 +40,11 @@ pub fn Ship.off_centre(self, side: Flank, millimetres: F64) -> Ship {
 pub fn Ship.weight_as_loaded(self) -> Bulk {
   misloading = point(forward_nudge, -@offset.side.sign * @offset.millimetres / 1000, 0.0)
   Bulk.at(@weight.centre() + misloading, @weight.volume)
+}
+
+// The water in each compartment when a run starts.
+pub fn Ship.ballast(self) -> List<Millilitres> {
+  @compartments.map(compartment => compartment.ballast)
 }
 
 // Where the ship floats with this much water in each compartment, if she's let go at `start`.

@@ -56,7 +56,7 @@ fn flood_toward(side: Flank, ship: Ship, off_centre: OffCentre, settings: Settin
 
 const hair = 0.01  // millimetres
 
-// A dry ship's heel is exactly 0 only if she has no lever at all.
+// An intact ship's heel is exactly 0 only if she has no lever at all.
 fn stays_centred(run: Run) -> Bool {
   run.frames[0].position.attitude.heel == 0.0
     and run.frames[run.worst()].heel == 0

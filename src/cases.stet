@@ -1,8 +1,9 @@
 // The damages and loadings that a ship is tried with, and the ship that each case makes of her.
 import ./flooding { Problem }
 import ./geometry { Bulk }
+import ./ledger { Millilitres }
 import ./opening { Opening }
-import ./ship { Ship }
+import ./ship { Compartment, Ship }
 
 // The lists have the names of openings.
 pub data Damage {
@@ -13,7 +14,10 @@ pub data Damage {
 }
 
 // Each weight is the volume of sea water that weighs the same.
-pub data Loading { name: Text, weights: List<Bulk> }
+pub data Loading { name: Text, weights: List<Bulk>, ballast: List<Ballast> = [] }
+
+// The water that a tank starts with. The tank is known by its place among the ship's compartments.
+pub data Ballast { tank: Size, amount: Millilitres }
 
 // With no damage her openings are as drawn, and with no loading she has only her own weights.
 pub data Case { name: Text, damage: Damage? = none, loading: Loading? = none }
@@ -38,9 +42,24 @@ pub fn of(damages: [Damage], loadings: [Loading]) -> List<Case> {
 
 // The ship that a file of this case alone would give.
 pub fn Case.applied_to(self, take ship: Ship) -> Ship {
-  claim identical(result, Ship { ..old ship, weight: result.weight, openings: result.openings })
+  claim identical(result, Ship {
+    ..old ship,
+    weight: result.weight,
+    compartments: result.compartments,
+    openings: result.openings,
+  })
+
   claim if @loading is none { identical(result.weight, (old ship).weight) }
   claim if @damage is none { identical(result.openings, (old ship).openings) }
+
+  // Each compartment gets the ballast that the loading lists for it, and is otherwise as drawn.
+  claim result.compartments.size == (old ship).compartments.size
+  claim every at, was in (old ship).compartments {
+    identical(result.compartments[at], Compartment {
+      ..was,
+      ballast: @ballast_in(at) else was.ballast,
+    })
+  }
 
   // Water moves only through a ship's openings, so none comes by a breach that isn't listed.
   claim if @damage is some(damage) {
@@ -58,12 +77,19 @@ pub fn Case.applied_to(self, take ship: Ship) -> Ship {
     }
   }
 
-  // They're added one by one, so that the sum is rounded as it would be in a file of its own.
   if @loading is some(loading) {
+    // They're added one by one, so that the sum is rounded as it would be in a file of its own.
     for weight in loading.weights { ship.weight += weight }
+    for item in loading.ballast { ship.compartments[item.tank].ballast = item.amount }
   }
 
   ship
+}
+
+// The amount that the case's loading lists for a compartment, if any.
+spec fn Case.ballast_in(self, tank: Int) -> Millilitres? {
+  loading = try @loading
+  loading.ballast.last_where(item => item.tank == tank)?.amount
 }
 
 // Whether an opening exists with this damage.

@@ -1,10 +1,10 @@
 // Reads a ship from JSON, and refuses one that couldn't be built. README.md describes the format.
 import json { Json }
-import ./cases { Case, Damage, Loading }
+import ./cases { Ballast, Case, Damage, Loading }
 import ./geometry { Bulk, Cuboid, Point, Solid, point }
 import ./ledger { Link, Side }
 import ./opening { Hole, Kind, Opening, Pump }
-import ./ship { Compartment, Ship, millilitres_per_m3 }
+import ./ship { Compartment, Ship, cubic_metres, millilitres_per_m3 }
 
 // These ranges are far beyond any real ship. They keep every volume within an Int of millilitres.
 type Metres = F64 where -1000.0 <= it <= 1000.0, "must be from -1000 to 1000 metres"
@@ -76,7 +76,15 @@ data DamageEntry is Json {
   failed_pumps: List<Name> = [],
 }
 
-data LoadingEntry is Json { name: Name, weights: List<WeightEntry> = [] }
+data BallastEntry { tank: Name, m3: F64 }
+
+BallastEntry is Json { tank as "in" }
+
+data LoadingEntry is Json {
+  name: Name,
+  weights: List<WeightEntry> = [],
+  ballast: List<BallastEntry> = [],
+}
 
 type Damages = List<DamageEntry> where it.size > 0, "must have at least one damage"
 type Loadings = List<LoadingEntry> where it.size > 0, "must have at least one loading"
@@ -133,7 +141,7 @@ pub fn parse(source: [u8]) -> ShipFile {
     }
   }
 
-  listed = listed_cases(entry, openings)
+  listed = listed_cases(entry, compartments, openings)
   ShipFile { ship: Ship { name: entry.name, hull, weight, compartments, openings }, cases: listed }
 }
 
@@ -307,7 +315,7 @@ fn pump(entry: PumpEntry, compartments: [Compartment]) -> Opening {
   }
 }
 
-fn listed_cases(entry: ShipEntry, openings: [Opening]) -> List<Case> {
+fn listed_cases(entry: ShipEntry, compartments: [Compartment], openings: [Opening]) -> List<Case> {
   var damages = List<Damage>(), loadings = List<Loading>()
   if entry.damages is some(entries) {
     damages = entries.map(item => damage(item, openings))
@@ -319,7 +327,7 @@ fn listed_cases(entry: ShipEntry, openings: [Opening]) -> List<Case> {
   }
 
   if entry.loadings is some(entries) {
-    loadings = entries.map(item => loading(item, entry.sea_density))
+    loadings = entries.map(item => loading(item, entry.sea_density, compartments))
   }
 
   listed = cases.of(damages, loadings)
@@ -360,6 +368,43 @@ fn names_of(kind: Kind, names: [Name], openings: [Opening], title: Str) -> List<
   checked
 }
 
-fn loading(entry: LoadingEntry, sea_density: Density) -> Loading {
-  Loading { name: entry.name, weights: entry.weights.map(item => item.bulk(sea_density)) }
+fn loading(entry: LoadingEntry, sea_density: Density, compartments: [Compartment]) -> Loading {
+  Loading {
+    name: entry.name,
+    weights: entry.weights.map(item => item.bulk(sea_density)),
+    ballast: ballast_of(entry, compartments),
+  }
+}
+
+const least_ballast = 0.001  // cubic metres
+
+fn ballast_of(entry: LoadingEntry, compartments: [Compartment]) -> List<Ballast> {
+  // No tank is given twice, or given less than a litre or more than it holds.
+  claim if succeeds {
+    every at, item in result {
+      item.tank < compartments.size
+        and 1000 <= item.amount <= compartments[item.tank].capacity
+        and every earlier in result[..at] { earlier.tank != item.tank }
+    }
+  }
+
+  var checked = List<Ballast>()
+  for item in entry.ballast {
+    title = "loading \"{entry.name}\" has ballast in \"{item.tank}\""
+    tank = compartments.find_where(candidate => candidate.name == item.tank)
+      else fail Invalid { reason: "{title}, which isn't a compartment" }
+    if checked.any(earlier => earlier.tank == tank) { fail Invalid { reason: "{title} twice" } }
+
+    capacity = compartments[tank].capacity
+    rounded = (item.m3 * millilitres_per_m3).round().to_int(1000, capacity)
+    if item.m3 >= least_ballast and rounded is some(amount) {
+      checked.push(Ballast { tank, amount })
+    } else {
+      fail Invalid {
+        reason: "{title}, whose m3 must be from {least_ballast} to the {cubic_metres(capacity)} that it holds",
+      }
+    }
+  }
+
+  checked
 }

@@ -373,3 +373,47 @@ test "two cases can't have one name, even if their damages and loadings differ" 
     `))
     == `two cases are named "a / b / c"`
 }
+
+// The barge in one loading, with this list of ballast. Her hold has room for 2,592 m³ of water.
+fn file_with_ballast(list: Str) -> Text {
+  barge_file(`, "loadings": [{"name": "deep", "ballast": LIST}]`.replace("LIST", list))
+}
+
+fn ballast_from(list: Str) -> List<Size> {
+  file = parse(file_with_ballast(list))
+  file.cases[0].applied_to(file.ship).ballast()
+}
+
+test "ballast is counted as water, and not as the space that it covers, from a litre to a full tank" {
+  expect ballast_from("[]") == [0, 0, 0]
+  expect ballast_from(`[{"in": "port", "m3": 0.001}, {"in": "hold", "m3": 2592}]`)
+    == [0, 2_592_000_000, 1000]
+  expect ballast_from(`[{"in": "starboard", "m3": 1.0000006}]`) == [1_000_001, 0, 0]
+}
+
+test "ballast is refused if it's under a litre, or more than its tank holds" {
+  amount = each("0.0009999999", "0", "-5", "2592.000001", "2880", "1e300", `"NaN"`)
+  expect refusal(file_with_ballast(`[{"in": "hold", "m3": ` + amount + "}]"))
+    == `loading "deep" has ballast in "hold", whose m3 must be from 0.001 to the 2592 that it holds`
+}
+
+test "ballast is in a known compartment, which is given once in a loading" {
+  name = each("forepeak", "sea")
+  expect refusal(file_with_ballast(`[{"in": "NAME", "m3": 1}]`.replace("NAME", name)))
+    == "loading \"deep\" has ballast in \"{name}\", which isn't a compartment"
+  expect refusal(
+    file_with_ballast(`[{"in": "port", "m3": 1}, {"in": "hold", "m3": 1}, {"in": "port", "m3": 1}]`)
+  ) == `loading "deep" has ballast in "port" twice`
+}
+
+test "each loading has its own ballast, with every damage" {
+  file = parse(file_with(`
+    "damages": [{"name": "holed", "breaches": ["gash"]}, {"name": "whole"}],
+    "loadings": [{"name": "deep", "ballast": [{"in": "hold", "m3": 0.002}, {"in": "port", "m3": 0.003}]},
+                 {"name": "light"},
+                 {"name": "trimmed", "ballast": [{"in": "hold", "m3": 0.001}]}]
+    `))
+
+  by_loading: List<List<Size>> = [[0, 2000, 3000], [0, 0, 0], [0, 1000, 0]]
+  expect file.cases.map(case => case.applied_to(file.ship).ballast()) == by_loading + by_loading
+}

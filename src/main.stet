@@ -140,17 +140,23 @@ fn report_on_case(file: ShipFile, name: Str, options: Options) -> Text {
 }
 
 // This is a mistake in the file, so it's looked for before any case is run, even with --case.
-fn refuse_if_lost_dry(file: ShipFile, off_centre: OffCentre) {
+fn refuse_if_lost_intact(file: ShipFile, off_centre: OffCentre) {
   for case in file.cases {
-    loss = sides.dry_loss(case.applied_to(copy file.ship), off_centre) else continue
+    loss = sides.intact_loss(case.applied_to(copy file.ship), off_centre) else continue
     problem = Problem.lost_intact(loss)
     loading = case.loading else fail problem
-    fail Invalid { reason: "in loading \"{loading.name}\", {describe(problem)}" }
+    reason = if loading.ballast.is_empty() {
+      describe(problem)
+    } else {
+      "the ship {wording.loss(loss)} with her ballast aboard, before any damage"
+    }
+
+    fail Invalid { reason: "in loading \"{loading.name}\", {reason}" }
   }
 }
 
 fn report_on_file(file: ShipFile, options: Options) -> Text {
-  refuse_if_lost_dry(file, options.off_centre)
+  refuse_if_lost_intact(file, options.off_centre)
   if options.case is some(name) { return report_on_case(file, name, options) }
   if not file.cases.is_empty() { return report_on_all(file, options) }
   report(file.ship, file.ship.name, options)

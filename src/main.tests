@@ -1,7 +1,9 @@
 // These tests run the real main on a simulated machine.
 import server/scenarios { CommandResult, run_command, start_command }
 import ./ending
-import ./samples { Tenths, barge_file, gash_and_dent, two_damages, two_loadings, winged_barge_file }
+import ./samples {
+  Tenths, barge_file, gash_and_dent, tank_barge_file, two_damages, two_loadings, winged_barge_file,
+}
 
 fn with_ship(file: Str, scene: fn()) {
   scenarios.run(main, autostart: false, files: [("ship.json", file)], scene)
@@ -1155,5 +1157,46 @@ test "the other options apply to every case, and --show adds no size to those co
     }
 
     expect not output.contains("\n3  ")
+  })
+}
+
+const pressed_up = `{"name": "pressed up", "ballast": [{"in": "centre", "m3": 360}]}`
+
+test "a loading that loses her with its ballast aboard is refused, whichever case is asked for"
+    with scenarios {
+  slack = `{"name": "slack", "ballast": [{"in": "centre", "m3": 20}]}`
+  with_ship(tank_barge_file(", \"loadings\": [{pressed_up}, {slack}]", 5.25), () => {
+    expect run_command(each("ship.json", `ship.json --case "pressed up"`))
+      == refusal(`in loading "slack", the ship capsizes with her ballast aboard, before any damage`)
+  })
+}
+
+test "a ship that needs her ballast is refused only in a loading that has none" with scenarios {
+  with_ship(tank_barge_file(", \"loadings\": [{pressed_up}]", 5.25), () => {
+    expect run_command("ship.json").exit_code == 0
+    empty = `{"name": "empty", "ballast": []}`
+    scenarios.write_file(
+      "ship.json",
+      tank_barge_file(", \"loadings\": [{pressed_up}, {empty}]", 5.25),
+    )
+    expect run_command("ship.json")
+      == refusal(`in loading "empty", the ship capsizes even with no water in her`)
+  })
+}
+
+test "a ship that floats dry is refused if her ballast sinks her" with scenarios {
+  with_ship(tank_barge_file(", \"loadings\": [{pressed_up}]", 1.0).replace("1000", "2200"), () => {
+    expect run_command("ship.json") == refusal(
+      `in loading "pressed up", the ship sinks with her ballast aboard, before any damage`
+    )
+  })
+}
+
+test "pumping out the ballast that she needs loses her, and isn't a mistake in the file"
+    with scenarios {
+  pump = `, "pumps": [{"name": "stripper", "drains": "centre", "intake": [20, -3, 0], "m3_per_hour": 600}]`
+  with_ship(tank_barge_file("{pump}, \"loadings\": [{pressed_up}]", 5.25), () => {
+    result = run_command("ship.json")
+    expect result.exit_code == 0 and result.stdout.contains("The ship is lost: she capsizes at ")
   })
 }

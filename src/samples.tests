@@ -197,3 +197,18 @@ pub const two_loadings = `
   , "loadings": [{"name": "light", "weights": []},
                  {"name": "laden", "weights": [{"name": "cargo", "tonnes": 2050, "at": [50, 0.2, 11]}]}]
   `
+
+// A barge of 40 × 10 × 6 m with a tank on each side and a wide one between them, and her centre of
+// gravity at this height. `more` has further members, each after a comma.
+pub fn tank_barge_file(more: Str, gravity_height: F64 = 3.2) -> Text {
+  start = `
+    {"name": "Barge", "hull": [{"x": [0, 40], "y": [-5, 5], "z": [0, 6]}],
+     "weights": [{"name": "lightship", "tonnes": 1000, "at": [20, 0, HEIGHT]}],
+     "compartments": [
+       {"name": "starboard", "boxes": [{"x": [15, 25], "y": [-5, -3], "z": [0, 4]}]},
+       {"name": "port", "boxes": [{"x": [15, 25], "y": [3, 5], "z": [0, 4]}]},
+       {"name": "centre", "boxes": [{"x": [5, 35], "y": [-3, 3], "z": [0, 2]}]}]
+    `
+
+  start.replace("HEIGHT", "{gravity_height}") + more + "}"
+}

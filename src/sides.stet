@@ -26,11 +26,12 @@ pub fn flood(ship: Ship, off_centre: OffCentre, settings: Settings) -> Runs {
   }
 }
 
-// How she is lost with no water in her, if she is on either side.
-pub fn dry_loss(ship: Ship, off_centre: OffCentre) -> Loss? {
-  dry: List<Size> = ship.compartments.map(_ => 0)
+// How she is lost with no water in her but her ballast, if she is on either side.
+pub fn intact_loss(ship: Ship, off_centre: OffCentre) -> Loss? {
   for side in Flank.all {
-    _ = ship.off_centre(side, off_centre).float(dry, Attitude {}) catch loss { return loss }
+    _ = ship.off_centre(side, off_centre).float(ship.ballast(), Attitude {}) catch loss {
+      return loss
+    }
   }
 
   none

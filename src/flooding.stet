@@ -293,9 +293,7 @@ fn first_floods(water: Ledger, amounts: [Int]) -> List<Size> {
   var found = List<Size>()
   for at, amount in amounts {
     link = water.meters[at].link
-    if amount != 0 and is_unflooded(water, if amount > 0 { link.to } else { link.from }) {
-      found.push(at)
-    }
+    if amount != 0 and is_unflooded(water, link.destination(amount)) { found.push(at) }
   }
 
   found

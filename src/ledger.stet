@@ -12,6 +12,11 @@ pub type Side = sea | compartment(Size)
 // The two sides of an opening. An amount is positive if it goes from `from` to `to`.
 pub data Link { from: Side, to: Side }
 
+// The side that gets an amount.
+pub fn Link.destination(self, amount: Int) -> Side {
+  if amount > 0 { @to } else { @from }
+}
+
 pub data Account {
   capacity: Millilitres,
   ballast: Millilitres,  // what it held at the start
@@ -193,7 +198,7 @@ pub fn Ledger.pass(edit self, opening: Size, wanted: Int) -> Int {
 //
 // They really flow at once, so a full compartment can take water as fast as it passes water on.
 // Taking turns until nothing more fits has the same effect. The largest goes first, so that it's
-// the one named if two openings reach a dry compartment in the same step.
+// the one named if two openings first reach a compartment in the same step.
 pub fn Ledger.pass_all(edit self, amounts: [Int]) {
   require amounts.size == @meters.size
 
@@ -215,8 +220,15 @@ pub fn Ledger.pass_all(edit self, amounts: [Int]) {
   while has_moved {
     invariant is_partway(old self, self, amounts, waiting)
 
+    // A tank that is full of ballast takes nothing until the round after some has left. Otherwise
+    // the room could go to a smaller flow, whose turn is later, and that would be named.
+    is_pressed_up =
+      @accounts.map(account => account.first_opening is none and account.held == account.capacity)
+
     has_moved = false
     for opening in turns {
+      destination = @meters[opening].link.destination(amounts[opening])
+      if destination is :compartment(at) and is_pressed_up[at] { continue }
       moved = @pass(opening, waiting[opening])
       waiting[opening] -= moved
       if moved != 0 { has_moved = true }

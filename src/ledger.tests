@@ -64,3 +64,12 @@ test "a tank that is full of ballast admits nothing, and so names no opening" {
   ledger.pass_all([5, 0, 0])
   expect ledger.held() == [10, 0] and ledger.accounts[0].first_opening is none
 }
+
+test "a tank that is full of ballast names the larger flow too, though it has to wait for room" {
+  (inward, outward) =
+    (Link { from: :sea, to: :compartment(0) }, Link { from: :compartment(0), to: :sea })
+  var ledger = Ledger([100], [100], [inward, inward, outward, outward])
+  ledger.pass_all([2, 8, 5, 5])
+  expect ledger.accounts[0].first_opening == 1
+  expect ledger.meters.map(meter => meter.total) == [2, 8, 5, 5]
+}

@@ -233,8 +233,28 @@ test "any ship's run ends, her water runs downhill, and she is in stable balance
 ) {
   set_time_limit(120s)
   ship = honeycomb(fittings, 5.0 + F64(top_heaviness) * 0.3)
-  run = flood(ship, Settings { until: 10m })
-  expect run.loss is not none or run.last().time == 10m
+  expect_sound(ship, flood(ship, Settings { until: 10m }), 10m)
+}
+
+test "that is so with ballast too, in slack tanks and in full ones" (
+  fittings: [Fitting; 8],
+  fills: [Tenths; 4],
+  top_heaviness: Tenths,
+) {
+  set_time_limit(120s)
+  var ship = honeycomb(fittings, 4.0 + F64(top_heaviness) * 0.2)
+  for at, fill in fills {
+    edit tank = ship.compartments[fittings[at].cell]
+    tank.ballast = tank.capacity * min(fill, 8) / 8
+  }
+
+  run = flood(ship, Settings { until: 2m }) catch :lost_intact(_) { return }
+  expect run.frames[0].water.held() == ship.ballast()
+  expect_sound(ship, run, 2m)
+}
+
+fn expect_sound(ship: Ship, run: Run, until: Duration) {
+  expect run.loss is not none or run.last().time == until
   for at in 1..run.frames.size {
     expect_downhill(ship, run.frames[at - 1], run.frames[at])
     expect_reached(ship, run.frames[at - 1], run.frames[at])

@@ -106,7 +106,24 @@ test "a ship stays only where she'd come back from a push, with her water free t
   undone_side: Flank?,
 ) {
   set_time_limit(120s)
-  var ship = pontoon(damage, 10.0 + F64(wing_size) * 2, 8.0 + F64(top_heaviness) * 0.1, is_turned)
+  ship = pontoon(damage, 10.0 + F64(wing_size) * 2, 8.0 + F64(top_heaviness) * 0.1, is_turned)
+  expect_steady_on_both_sides(ship, undone_side)
+}
+
+test "so does a ship with the same ballast in both wings, and a duct between them" (
+  wing_size: Tenths,
+  top_heaviness: Tenths,
+  is_turned: Bool,
+  undone_side: Flank?,
+) {
+  set_time_limit(120s)
+  length = 10 + wing_size * 2
+  var ship = pontoon(:shut_wings, F64(length), 8.0 + F64(top_heaviness) * 0.1, is_turned)
+  ship.openings.retain(item => item.kind == :duct)
+  expect_steady_on_both_sides(samples.ballasted(ship, [length * 12, 0, length * 12]), undone_side)
+}
+
+fn expect_steady_on_both_sides(take ship: Ship, undone_side: Flank?) {
   if undone_side is some(side) {
     ship.weight.moment.y += side.sign * hair / 1000 * ship.weight.volume
   }

@@ -46,16 +46,22 @@ fn expect_same_state(run: Run, model: Model, degrees: F64, cubic: F64) {
 const tick = 50ms
 
 // The ship and her model, with her weight a millimetre to each side in turn.
-fn loaded(file: Str) -> (Ship, Model) {
+fn loaded(file: Str, loading: Str = "") -> (Ship, Model) {
   (side, metres_to_port) = each((Flank.starboard, -0.001), (Flank.port, 0.001))
-  (ship_file.parse(file).ship.off_centre(side, 1.0), Model(file, metres_to_port))
+  parsed = ship_file.parse(file)
+  var ship = copy parsed.ship
+  if parsed.cases.first_where(listed => listed.name == loading) is some(case) {
+    ship = case.applied_to(ship)
+  }
+
+  (ship.off_centre(side, 1.0), Model(file, loading, metres_to_port))
 }
 
 // Expects the program to agree with the model throughout, and more closely with shorter steps, so
 // that a small mistake in the physics can't hide behind the steps' error. Returns the first opening
 // of each compartment.
-fn follow(file: Str, until: Duration) -> List<Text> {
-  (ship, intact) = loaded(file)
+fn follow(file: Str, until: Duration, loading: Str = "") -> List<Text> {
+  (ship, intact) = loaded(file, loading)
   (usual, fine) = (flood(ship, Settings { until }), flood(ship, Settings { until, refinement: 8 }))
   var model = intact, worst = 0.0
   for _ in 0..until / tick {
@@ -99,4 +105,20 @@ test "the coaster follows the model through a full tank, and names the winner of
   (mouth, winner) = each(("4.6", "hawse pipe"), ("5.6", "peak door"))
   expect follow(samples.coaster_file.replace("5.6]", "{mouth}]"), 5m)
     == ["rock", "hatch", winner, "pilot door"]
+}
+
+test "the ferry follows the model with a slack double bottom" {
+  file = samples.ferry_ballast_file.replace(`"area": 0.5`, `"area": 1`)
+  expect follow(file, 50s, "half full")
+    == ["collision", "cross duct", "wing access", "dry", "car deck starboard", "dry"]
+}
+
+test "the coaster follows the model as the sea presses on a full tank, and ballast runs out by a door" {
+  loading = `
+    "loadings": [{"name": "deep", "weights": [{"name": "stores", "tonnes": 50, "at": [8, -1, 2]}],
+                  "ballast": [{"in": "tank", "m3": 86.4}, {"in": "cabin", "m3": 150}]}],
+    `
+
+  expect follow(samples.coaster_file.replace(`"pumps"`, loading + `"pumps"`), 3m, "deep")
+    == ["rock", "hatch", "peak door", "pilot door"]
 }

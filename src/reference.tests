@@ -37,6 +37,12 @@ data Duct is Json {
   discharge: F64 = 0.6,
 }
 
+data Ballast { room: Text, m3: F64 }
+
+Ballast is Json { room as "in" }
+
+data Loading is Json { name: Text, weights: List<Weight> = [], ballast: List<Ballast> = [] }
+
 data Plan is Json {
   sea_density: F64 = 1.025,
   hull: List<Extent>,
@@ -47,6 +53,7 @@ data Plan is Json {
   vents: List<Vent> = [],
   ducts: List<Duct> = [],
   pumps: List<Pump> = [],
+  loadings: List<Loading> = [],
 }
 
 data Tilt { fore: F64 = 0.0, side: F64 = 0.0 }
@@ -120,11 +127,18 @@ pub type Model {
   pub readonly is_lost: Bool = false,
 }
 
-pub fn Model.new(file: Str, metres_to_port: F64) -> Model {
+// She is in the named loading, if the file has any.
+pub fn Model.new(file: Str, loading_name: Str, metres_to_port: F64) -> Model {
   var plan = json.decode<Plan>(file) catch e { panic("not a ship's file") }
-  for edit weight in plan.weights { weight.at[1] += metres_to_port }
   rooms = plan.compartments.size
-  var model = Model { plan, water: List.filled(rooms, 0.0), first: List.filled(rooms, none) }
+  var water = List.filled(rooms, 0.0)
+  if plan.loadings.first_where(listed => listed.name == loading_name) is some(loading) {
+    for item in loading.ballast { water[plan.side(item.room)] = item.m3 }
+    plan.weights += loading.weights
+  }
+
+  for edit weight in plan.weights { weight.at[1] += metres_to_port }
+  var model = Model { plan, water, first: List.filled(rooms, none) }
   model.rebalance()
   model
 }
@@ -298,7 +312,7 @@ pub fn Model.step(edit self, seconds: F64) {
   for at, room in @plan.compartments {
     inflows = ways.map(way => way.inflow(at, levels, metres))
     @water[at] = (@water[at] + inflows.sum() * seconds).clamp(0.0, room.capacity())
-    if @first[at] is none and @water[at] > 0.0 {
+    if @first[at] is none and inflows.any(flow => flow > 0.0) {
       largest = inflows.find_max_by(flow => flow) else panic("the water came through something")
       @first[at] = (copy ways[largest].name, @time)
     }

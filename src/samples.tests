@@ -7,6 +7,7 @@ import ./ship_file
 
 pub const ferry_file: Str = embed "../examples/ferry.json"
 pub const ferry_cases_file: Str = embed "../examples/ferry_cases.json"
+pub const ferry_ballast_file: Str = embed "../examples/ferry_ballast.json"
 
 // Holed in a bottom tank on her port bow, which fills and forces water up a hatch into the hold.
 // She then goes down by the head, and two openings race to flood the forepeak.

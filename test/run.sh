@@ -31,6 +31,11 @@ expect_text out 'Ferry, worst case "wing and store"'
 expect_text out '17.80°'
 expect_text out 'Smallest that stays within 15.00°: 3 m².'
 
+expect_exit 0 "$PROGRAM" "$examples/ferry_ballast.json" --show 1 --size 1 --size 3
+expect_text out 'as a weight      13.16°'
+expect_text out 'half full        16.72°'
+expect_text out 'Smallest that stays within 15.00°: 3 m².'
+
 expect_exit 2 "$PROGRAM" missing
 expect_text err 'no such file or folder'
 

@@ -60,6 +60,16 @@ The report begins with the timeline of the worst case, and ends:
 "Smallest that serves" is for that case alone. A larger duct can be worse, so sometimes each case has a
 size and none serves them all. Add `--case port` for that one case's whole report.
 
+A loading can carry water ballast. Entering it as a weight flatters her, because water in a slack tank
+runs to the low side. Here the ferry has a double bottom aft, and a duct of 1 m²:
+
+    tmp/main examples/ferry_ballast.json --show 1 --size 1 --size 3
+
+    case         worst lean         at  final lean  outcome           smallest that serves
+    as a weight      13.16°  0:00:21.6       0.09°  within the limit  0.5 m²
+    half full        16.72°  0:00:21.5      10.19°  OVER the limit    3 m²
+    pressed up       12.57°  0:00:22.0       0.08°  within the limit  0.5 m²
+
 | Option | Meaning |
 |-|-|
 | `--case NAME` | Runs only this case, as if it had a file of its own. Without it all are run, and each option below applies to every one. |
@@ -67,7 +77,7 @@ size and none serves them all. Add `--case port` for that one case's whole repor
 | `--duct NAME` | Resizes only this duct. It can be repeated. Without it, all are resized together. |
 | `--show M2` | Prints the timeline for this area, in place of the drawn one. |
 | `--limit DEGREES` | The lean that counts as dangerous, 15 by default. |
-| `--off-centre MM` | How far to each side her centre of gravity is tried, from 0.01 to 1000. It's 1 by default. |
+| `--off-centre MM` | How far to each side her centre of gravity is tried, from 0.01 to 1000. It's 1 by default. It moves her weights, and not her ballast. |
 | `--until TIME` | How long to follow her, as in `90s` or `2h`. It's 24 hours by default. |
 | `--refine N` | Takes steps N times shorter. If that changes a result, the result is a close call. |
 
@@ -92,7 +102,7 @@ A hole is a box that's flat on one axis, as with `"y": [-9, -9]`.
 | `ducts` | A `name`, the two compartments that it's `between`, its two `ends`, which are places in them, and an `area`. |
 | `pumps` | A `name`, the compartment that it `drains` overboard, the place of its `intake`, `m3_per_hour`, and `starts_at` seconds, 0 by default. |
 | `damages` | A `name`, and three optional lists of names. Only its `breaches` exist, its `stuck_open` doors never close, even if drawn shut, and its `failed_pumps` don't exist. Every breach has to be in some damage. |
-| `loadings` | A `name`, and `weights`, possibly none, that she carries on top of her own. |
+| `loadings` | A `name`, and two optional lists: `weights` that she carries on top of her own, and `ballast`. |
 
 The lists of openings may be left out. Any opening but a pump may have a `discharge` coefficient,
 which is 0.6 by default. Give a long duct a lower one for its friction.
@@ -101,6 +111,21 @@ which is 0.6 by default. Give a long duct a lower one for its friction.
 and is named as in `gash / laden`. With one list alone, a case has its entry's name, and the rest of the
 ship is as drawn. The cases are in the damages' order, each through all the loadings, and no two may
 have one name.
+
+### Ballast
+    "ballast": [{"in": "centre", "m3": 180}]
+
+`in` names a compartment, at most once in a loading. `m3` is the sea water that it holds when the run
+starts, from 0.001 up to all that it holds. That is the water itself, as in the report, so a tank of
+80 m³ with a permeability of 0.5 is full with 40.
+
+- Ballast is water like any other. It weighs her down, runs to the low side, and can leave by an opening
+  or a pump. It counts in `water m³`, `most m³` and `final m³`.
+- The timeline's first row, `intact`, has her balanced with it aboard, and notes any tank that starts full.
+- In the table of compartments, a ballasted tank says `ballast` in place of `dry`. If more water comes
+  into it, it gives the time and the first opening, as any other does.
+- A loading that loses her before any damage, with its ballast aboard, refuses the file, whichever case
+  `--case` asks for. She doesn't have to stay upright without that ballast.
 
 ## How it works
 In each step, water runs through the openings by Torricelli's law, and a full compartment passes
@@ -130,13 +155,14 @@ run finishes, or that any water moves at all.
 
 Proved, for every step of every run:
 - No compartment holds more than its volume, or less than nothing.
-- Each compartment starts dry, and holds exactly what came in through its listed openings, less
-  what left through them.
+- Each compartment starts with its ballast and no other water. It holds exactly that and what came in
+  through its listed openings, less what left through them.
 - No water goes through a door once it has closed, a duct of area 0, or a pump before it starts. A
   pump moves water only overboard.
 - Each flooded compartment names an opening that let water in during the first step in which any
-  came, and that name never changes.
-- She is rebalanced for the water that she then holds, and her lean is that of the balance found.
+  came, and that name never changes. That goes for a ballasted tank too, even if more has left than came.
+- She is balanced for the water that she then holds, ballast included, from the start. Her lean is that
+  of the balance found.
 
 Proved, for the comparison:
 - Each row is for two runs of this ship with that size fitted, one off centre to each side, and
@@ -153,7 +179,9 @@ Proved, for the comparison:
 
 Proved, for a file with cases:
 - Each case is run to both sides with every size, on a ship that's made from the drawn one and that
-  case alone. Only her weight and her openings differ.
+  case alone. Only her weight, her ballast and her openings differ. Each tank has the ballast that the
+  loading, as it was read, lists for it.
+- A loading that is accepted gives no tank ballast twice, or less than a litre, or more than it holds.
 - That ship has no breach that its damage doesn't list, no failed pump, and no stuck door that closes.
 - Without `--case`, the advice is worked out from every size in every case. With a size she is judged to
   be lost if she is in any case, and at rest only if she is in all. Unless she is lost, its worst lean is
@@ -170,11 +198,12 @@ Only tested:
 - Pairing the damages with the loadings, adding a loading's weights, and that a damage leaves her other
   openings alone. Which of two lost cases is the worse, and finding the case for `--case`. Drawn cases
   are compared with files of their own.
-- The physics: how much water flows, that it runs downhill and only over a sill, that each balance
-  is stable, and when she is lost. These are checked against textbook formulas, on random ships, and
-  against two separate plain models. One of those follows the ferry and a coaster through trim,
-  doors, vents, pumps, a full tank and a capsize. Two full compartments that are joined are checked
-  only against a formula.
+- Reading the tank and the amount of each ballast, and refusing a loading that loses her before any damage.
+- The physics: how much water flows, that it runs downhill and only over a sill, that flood water and
+  ballast find their level, that each balance is stable, and when she is lost. These are checked against
+  textbook formulas, on random ships, and against two separate plain models. One of those follows the
+  ferry and a coaster through trim, doors, vents, pumps, ballast, a full tank and a capsize. Two full
+  compartments that are joined are checked only against a formula.
 - That steps are short enough to catch the peak of the lean, and to tell which of two openings came
   first. On the ships that stay afloat, the lean is within 0.1° of the models' throughout. The first
   openings are the same, and so are their times, to a second. A ship that is unstable only for a

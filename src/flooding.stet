@@ -97,7 +97,7 @@ pub fn flood(ship: Ship, settings: Settings) -> Run {
   claim if succeeds {
     every at, account in result.frames[0].water.accounts {
       account.held == ship.compartments[at].ballast
-        and account.ballast == account.held
+        and result.frames[0].water.ballast[at] == account.held
         and account.first_opening is none
     }
   }
@@ -285,7 +285,7 @@ fn is_unflooded(water: Ledger, side: Side) -> Bool {
 
 // Whether a side is a compartment that has never been wet.
 fn is_dry(water: Ledger, side: Side) -> Bool {
-  is_unflooded(water, side) and side is :compartment(at) and water.accounts[at].ballast == 0
+  is_unflooded(water, side) and side is :compartment(at) and water.ballast[at] == 0
 }
 
 // The openings whose amounts would reach a compartment that has never admitted water.

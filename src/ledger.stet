@@ -19,7 +19,6 @@ pub fn Link.destination(self, amount: Int) -> Side {
 
 pub data Account {
   capacity: Millilitres,
-  ballast: Millilitres,  // what it held at the start
   held: Millilitres,
   first_opening: Size? = none,  // the one that first admitted water
 }
@@ -27,19 +26,27 @@ pub data Account {
 // An opening, and the net amount that has gone through it.
 pub data Meter { link: Link, total: Int = 0 }
 
-pub type Ledger { pub readonly accounts: List<Account>, pub readonly meters: List<Meter> }
+// `ballast` is what each compartment held at the start. A run keeps a ledger for every step, and
+// they all share it.
+pub type Ledger {
+  pub readonly accounts: List<Account>,
+  pub readonly meters: List<Meter>,
+  pub readonly ballast: Frozen<List<Millilitres>>,
+}
+  claim @ballast.size == @accounts.size
+
   // No compartment holds more than its volume.
   claim every account in @accounts { account.held <= account.capacity }
 
   // A compartment holds exactly its ballast and what came in by the listed openings, less what left
   // by them.
   claim every at, account in @accounts {
-    account.held == account.ballast + @meters.sum(meter => delivered(meter, at))
+    account.held == @ballast[at] + @meters.sum(meter => delivered(meter, at))
   }
 
   // A flooded compartment names an opening, and it's one of its own.
-  claim every account in @accounts {
-    account.held <= account.ballast or account.first_opening is not none
+  claim every at, account in @accounts {
+    account.held <= @ballast[at] or account.first_opening is not none
   }
   claim every at, account in @accounts {
     if account.first_opening is some(opening) {
@@ -51,7 +58,7 @@ pub type Ledger { pub readonly accounts: List<Account>, pub readonly meters: Lis
   claim every at, account in @accounts {
     if account.first_opening is none {
       every meter in @meters {
-        delivered(meter, at) == 0 or account.ballast > 0 and delivered(meter, at) < 0
+        delivered(meter, at) == 0 or @ballast[at] > 0 and delivered(meter, at) < 0
       }
     }
   }
@@ -67,7 +74,7 @@ pub spec fn continues(earlier: Ledger, later: Ledger) -> Bool {
     and (every at, was in earlier.meters { later.meters[at].link == was.link })
     and every at, was in earlier.accounts {
       later.accounts[at].capacity == was.capacity
-        and later.accounts[at].ballast == was.ballast
+        and later.ballast[at] == earlier.ballast[at]
         and (was.first_opening is none or later.accounts[at].first_opening == was.first_opening)
     }
 }
@@ -111,7 +118,8 @@ pub fn Ledger.new(capacities: [Millilitres], ballast: [Millilitres], links: [Lin
 
   claim result.accounts.size == capacities.size
   claim every at, account in result.accounts {
-    account == Account { capacity: capacities[at], ballast: ballast[at], held: ballast[at] }
+    account == Account { capacity: capacities[at], held: ballast[at] }
+      and result.ballast[at] == ballast[at]
   }
 
   claim result.meters == links.map(link => Meter { link })
@@ -119,10 +127,10 @@ pub fn Ledger.new(capacities: [Millilitres], ballast: [Millilitres], links: [Lin
   Ledger {
     accounts: List.filled_by(capacities.size, at => Account {
       capacity: capacities[at],
-      ballast: ballast[at],
       held: ballast[at],
     }),
     meters: links.map(link => Meter { link }),
+    ballast: Frozen.of(copy ballast),
   }
 }
 

@@ -110,7 +110,7 @@ fn compartments(ship: Ship, run: Run) -> Text {
         else panic("the last frame is one")
       row.append([clock(wetted.time), opening_title(ship, first)])
     } else {
-      row.push(if account.ballast > 0 { "ballast" } else { "dry" })
+      row.push(if ship.compartments[at].ballast > 0 { "ballast" } else { "dry" })
     }
 
     rows.push(row)

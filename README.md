@@ -151,7 +151,8 @@ less time together than in separate files.
 
 ## What's proved, and what's tested
 The proofs start from the ship as it was read, and cover runs that finish. They don't show that a
-run finishes, or that any water moves at all.
+run finishes, or that any water moves at all. They are about the results that are worked out, and
+printing those is only tested.
 
 Proved, for every step of every run:
 - No compartment holds more than its volume, or less than nothing.
@@ -160,9 +161,11 @@ Proved, for every step of every run:
 - No water goes through a door once it has closed, a duct of area 0, or a pump before it starts. A
   pump moves water only overboard.
 - Each flooded compartment names an opening that let water in during the first step in which any
-  came, and that name never changes. That goes for a ballasted tank too, even if more has left than came.
-- She is balanced for the water that she then holds, ballast included, from the start. Her lean is that
-  of the balance found.
+  came, and that name never changes. A ballasted tank names one as soon as a step puts any water into
+  it. That the water should have come isn't proved: a tank that only drains can be reported as flooded
+  (see [REVIEWS.md](REVIEWS.md)).
+- Her balance is worked out at the start and whenever water has moved, from the water that she then
+  holds, ballast included. Her lean is taken from it. That she would really float so is only tested.
 
 Proved, for the comparison:
 - Each row is for two runs of this ship with that size fitted, one off centre to each side, and
@@ -178,15 +181,15 @@ Proved, for the comparison:
 - The run that is chosen as the worse loses her if either does. If neither does, it has the greatest lean.
 
 Proved, for a file with cases:
-- Each case is run to both sides with every size, on a ship that's made from the drawn one and that
-  case alone. Only her weight, her ballast and her openings differ. Each tank has the ballast that the
-  loading, as it was read, lists for it.
+- A case's ship is made from the drawn one and that case alone. Only her weight, her ballast and her
+  openings differ. Each tank has the ballast that the loading, as it was read, lists for it.
+- She has no breach that the case's damage doesn't list, no failed pump, and no stuck door that closes.
 - A loading that is accepted gives no tank ballast twice, or less than a litre, or more than it holds.
-- That ship has no breach that its damage doesn't list, no failed pump, and no stuck door that closes.
+- Without `--case`, each case's ship is run to both sides with every size.
 - Without `--case`, the advice is worked out from every size in every case. With a size she is judged to
   be lost if she is in any case, and at rest only if she is in all. Unless she is lost, its worst lean is
   the greatest of them all.
-- The case that is chosen as the worst loses her if any does. If none does, it has the greatest lean.
+- The case that is ranked worst loses her if any does. If none does, it has the greatest lean.
 
 Checked as the program runs: that a pump leads to the sea, and that its rate isn't negative.
 
@@ -195,12 +198,12 @@ Only tested:
   water is one pool, and that each opening is where it says that it leads.
 - That her weight is moved by the right amount and to the right side, which of two losses is shown,
   which side a tie goes to, and that a mirror image gets the same verdict.
-- Pairing the damages with the loadings, adding a loading's weights, and that a damage leaves her other
-  openings alone. Which of two lost cases is the worse, and finding the case for `--case`. Drawn cases
-  are compared with files of their own.
+- Pairing the damages with the loadings, and adding a loading's weights. That she has the breaches that
+  a damage lists, and that it leaves her other openings alone. Which of two lost cases is the worse, and
+  that `--case` runs the case that it names. Generated cases are compared with files of their own.
 - Reading the tank and the amount of each ballast, and refusing a loading that loses her before any damage.
 - The physics: how much water flows, that it runs downhill and only over a sill, that flood water and
-  ballast find their level, that each balance is stable, and when she is lost. These are checked against
+  ballast find their level, that each balance is true and stable, and when she is lost. These are checked against
   textbook formulas, on random ships, and against two separate plain models. One of those follows the
   ferry and a coaster through trim, doors, vents, pumps, ballast, a full tank and a capsize. Two full
   compartments that are joined are checked only against a formula.
@@ -212,4 +215,5 @@ Only tested:
 - That the water had really reached the opening that a compartment names.
 - That the water has stopped moving when she is said to be at rest, and that she'd come back from a
   small push.
-- Fitting the size for `--show`, and turning the results into the printed report.
+- Fitting the size for `--show`, and turning the results into the printed report. That includes showing
+  the timeline of the worst case and its worse run.

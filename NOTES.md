@@ -1,13 +1,7 @@
 # Notes
 
 ## Open questions
-These were decided without the owner.
-
-- **What if a tank is given more ballast than it holds?** The ticket gives no upper bound, but rule 3 does. So
-  the file is refused, and the message says how much the tank holds. It isn't quietly cut down to a full tank.
-- **What does a ballasted tank say once more water has come into it?** By rule 2 it gives the time and the opening,
-  like any other compartment, even if that water is another tank's ballast. It says `ballast` only where it
-  would have said `dry`.
+None.
 
 ## Rules that must always hold
 1. A compartment starts with its ballast and no other water. After that, water enters it only through an
@@ -41,6 +35,9 @@ These were decided without the owner.
 - That check has each tank's ballast still in it. If she is lost because it then runs out, or is pumped out,
   that is reported like any other loss.
 - Ballast is rounded to the nearest millilitre.
+- A file that gives a tank more ballast than it holds is refused, and the message says how much it holds.
+- A ballasted tank that more water has come into gives the time and the opening, like any other compartment,
+  even if that water is another tank's ballast. It says `ballast` only where it would have said `dry`.
 - In both runs her centre of gravity is also about 0.01 mm forward of where the file has it. A ship that
   is upright but unstable, with nothing to choose between the sides, lolls to the side that is being tried.
 - A run that starts with no lever at all, never leans and stays afloat is done again 0.01 mm further over,

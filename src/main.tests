@@ -2,7 +2,8 @@
 import server/scenarios { CommandResult, run_command, start_command }
 import ./ending
 import ./samples {
-  Tenths, barge_file, gash_and_dent, tank_barge_file, two_damages, two_loadings, winged_barge_file,
+  Tenths, barge_file, gash_and_dent, short_barge_file, tank_barge_file, two_damages, two_loadings,
+  winged_barge_file,
 }
 
 fn with_ship(file: Str, scene: fn()) {
@@ -690,7 +691,7 @@ test "the worst case is shown, then all the cases, and then the sizes over them 
     with scenarios {
   expected = """
     Barge, worst case "gash / laden"
-    Shown with her centre of gravity 1 mm to starboard. The other side is no worse.
+    Shown with her centre of gravity 1 mm to starboard.
 
           time        heel   trim  draft m  water m³  lean          event
      0:00:00.0  1.03° port  level     5.00       0.0  ##            intact
@@ -730,12 +731,13 @@ test "the worst case is shown, then all the cases, and then the sizes over them 
 
     Worst lean: 6.95° stbd at 0:00:40.5, within the limit of 10.00°.
     Final lean: 1.67° port, at rest from 0:05:48.2.
+    With her centre of gravity to port, her final lean is 1.75° port.
 
     All cases, with "cross" at 0.5 m²
 
     case          worst lean         at  final lean  outcome           smallest that serves
     gash / light       3.95°  0:00:34.5       0.02°  within the limit  no duct
-    gash / laden       6.95°  0:00:40.5       1.67°  within the limit  no duct
+    gash / laden       6.95°  0:00:40.5       1.75°  within the limit  no duct
     dent / light       1.86°  0:01:23.3       0.02°  within the limit  no duct
     dent / laden       5.64°  0:01:45.0       1.75°  within the limit  0.5 m²
 
@@ -743,8 +745,8 @@ test "the worst case is shown, then all the cases, and then the sizes over them 
 
     area m²      worst lean         at  final lean  outcome           worst case
     no duct          11.43°  0:03:03.0      11.43°  OVER the limit    dent / laden
-    0.5 (drawn)       6.95°  0:00:40.5       1.67°  within the limit  gash / laden
-    1                 5.05°  0:00:34.3       1.67°  within the limit  gash / laden
+    0.5 (drawn)       6.95°  0:00:40.5       1.75°  within the limit  gash / laden
+    1                 5.05°  0:00:34.3       1.75°  within the limit  gash / laden
     2                 2.63°  0:00:29.7       1.75°  within the limit  dent / laden
 
     Least worst lean: 2.63°, with 2 m².
@@ -1429,5 +1431,121 @@ test "a tank that is pumped empty still says that it had ballast" with scenarios
   with_ship(barge_file(samples.pump + loading), () => {
     expect cells_after(run_command("ship.json").stdout, "hold")
       == ["2592.0", "50.0", "0.0", "ballast"]
+  })
+}
+
+test "a greater final lean on the side that isn't shown is reported" with scenarios {
+  gash = `, "breaches": [{"name": "gash", "into": "stbd", "hole": {"x": [30, 30.5], "y": [-6, -6], "z": [3.5, 4]}}]`
+  with_ship(short_barge_file(gash, 4.5, "[-4, 4]"), () => {
+    output = run_command("ship.json --size 1").stdout
+    expect output.lines()[1] == "Shown with her centre of gravity 1 mm to starboard."
+    expect output.contains("""
+      Final lean: 1.22° stbd, at rest from 0:10:21.2.
+      With her centre of gravity to port, her final lean is 5.12° port.
+
+      """)
+    expect has_line(output, "1 (drawn) 14.30° 0:02:54.9 5.12° within the limit")
+
+    // With no final lean to compare, the sentence is about the worst lean alone.
+    short = run_command("ship.json --size 1 --until 5s").stdout
+    expect short.contains("The other side is no worse.") and not short.contains("her final lean")
+  })
+}
+
+test "a size's final lean is the greater of both sides', whichever is shown" with scenarios {
+  expected = """
+    Barge, case "swing", without "cross"
+    Shown with her centre of gravity 20 mm to starboard. The other side is no worse.
+
+          time        heel   trim  draft m  water m³  lean        event
+     0:00:00.0  9.14° stbd  level     4.10     100.0  ##########  intact
+                                                                  WORST LEAN
+                                                                  at rest
+    24:00:00.0  9.14° stbd  level     4.10     100.0  ##########  end of the run
+
+    compartment  holds m³  most m³  final m³  flooded at  first through
+    stbd            320.0    100.0     100.0     ballast
+    port            320.0      0.0       0.0         dry
+
+    Worst lean: 9.14° stbd at 0:00:00.0, within the limit of 15.00°.
+    Final lean: 9.14° stbd, at rest from 0:00:00.0.
+
+    Sizes of "cross", judged by the worst lean of the entire run
+
+    area m²    worst lean         at  final lean  outcome
+    no duct         9.14°  0:00:00.0       9.14°  within the limit
+    1 (drawn)       9.14°  0:00:00.0       4.68°  within the limit
+
+    Least worst lean: 9.14°, with no duct.
+    Smallest that stays within 15.00°: no duct.
+
+    """
+
+  loading = `
+    , "loadings": [{"name": "swing", "weights": [{"name": "crane", "tonnes": 10, "at": [30, 4, 8]}],
+                    "ballast": [{"in": "stbd", "m3": 100}]}]
+    `
+
+  mirrored = (
+    loading.replace("[30, 4, 8]", "[30, -4, 8]").replace("stbd", "port"),
+    expected
+      .replace("starboard", "port")
+      .replace("° stbd", "° port")
+      .replace(
+        "100.0     100.0     ballast\nport            320.0      0.0       0.0         dry",
+        "  0.0       0.0         dry\nport            320.0    100.0     100.0     ballast",
+      ),
+  )
+
+  (members, stdout) = each((copy loading, copy expected), mirrored)
+  with_ship(short_barge_file(members), () => {
+    expect run_command("ship.json --case swing --show 0 --size 1 --off-centre 20")
+      == CommandResult { stdout }
+  })
+}
+
+test "a size's final lean is the greatest of every case, and not just its worst case's"
+    with scenarios {
+  expected = """
+    Barge, worst case "one wing", without "cross"
+    Shown with her centre of gravity 1 mm to starboard. The other side is no worse.
+
+          time        heel   trim  draft m  water m³  lean        event
+     0:00:00.0  8.79° stbd  level     4.09     100.0  ##########  intact
+                                                                  WORST LEAN
+                                                                  at rest
+    24:00:00.0  8.79° stbd  level     4.09     100.0  ##########  end of the run
+
+    compartment  holds m³  most m³  final m³  flooded at  first through
+    stbd            320.0    100.0     100.0     ballast
+    port            320.0      0.0       0.0         dry
+
+    Worst lean: 8.79° stbd at 0:00:00.0, within the limit of 15.00°.
+    Final lean: 8.79° stbd, at rest from 0:00:00.0.
+
+    All cases, without "cross"
+
+    case      worst lean         at  final lean  outcome           smallest that serves
+    one wing       8.79°  0:00:00.0       8.79°  within the limit  no duct
+    crane          4.12°  0:00:00.0       4.12°  within the limit  no duct
+
+    Sizes of "cross", judged by the worst lean of every case
+
+    area m²    worst lean         at  final lean  outcome           worst case
+    no duct         8.79°  0:00:00.0       8.79°  within the limit  one wing
+    1 (drawn)       8.79°  0:00:00.0       4.12°  within the limit  one wing
+
+    Least worst lean: 8.79°, with no duct.
+    Smallest that stays within 15.00°: no duct.
+
+    """
+
+  loadings = `
+    , "loadings": [{"name": "one wing", "ballast": [{"in": "stbd", "m3": 100}]},
+                   {"name": "crane", "weights": [{"name": "crane", "tonnes": 40, "at": [30, 5, 8]}]}]
+    `
+
+  with_ship(short_barge_file(loadings), () => {
+    expect run_command("ship.json --show 0 --size 1") == CommandResult { stdout: expected }
   })
 }

@@ -213,3 +213,21 @@ pub fn tank_barge_file(more: Str, gravity_height: F64 = 3.2) -> Text {
 
   start.replace("HEIGHT", "{gravity_height}") + more + "}"
 }
+
+// A barge of 60 × 12 × 8 m that floats level at 4 m, with a tank on each side and a duct between
+// them. `more` has further members, each after a comma, and `hold` is the y of a hold amidships.
+pub fn short_barge_file(more: Str, gravity_height: F64 = 4.0, hold: Str = "") -> Text {
+  start = `
+    {"name": "Barge", "hull": [{"x": [0, 60], "y": [-6, 6], "z": [0, 8]}],
+     "weights": [{"name": "all", "tonnes": 2952, "at": [30, 0, HEIGHT]}],
+     "compartments": [
+       {"name": "stbd", "boxes": [{"x": [20, 40], "y": [-6, -4], "z": [0, 8]}]},
+       {"name": "port", "boxes": [{"x": [20, 40], "y": [4, 6], "z": [0, 8]}]}HOLD],
+     "ducts": [{"name": "cross", "between": ["stbd", "port"], "ends": [[30, -4, 0], [30, 4, 0]], "area": 1}]
+    `
+
+  room = `, {"name": "hold", "boxes": [{"x": [20, 40], "y": Y, "z": [0, 8]}]}`.replace("Y", hold)
+  start.replace("HEIGHT", "{gravity_height}").replace("HOLD", if hold == "" { "" } else { room })
+    + more
+    + "}"
+}

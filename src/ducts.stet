@@ -87,11 +87,12 @@ pub type Trial {
   claim @ending is :lost(_) or @severity.worst_lean == @worst_lean
 
 // Whether a trial tells the truth about its runs. Its worst lean is the greatest of both entire
-// runs, to either side, and happened when it says.
+// runs, to either side, and happened when it says. Its final lean is the greater of theirs.
 spec fn sums_up(trial: Trial, runs: Runs) -> Bool {
   runs.stays_within(trial.worst_lean)
     and (has_worst_lean(trial, runs.starboard) or has_worst_lean(trial, runs.port))
-    and trial.final_lean == runs.worse().last().heel.abs()
+    and runs.ends_within(trial.final_lean)
+    and not runs.ends_within(trial.final_lean - 1)
     and (trial.ending is :lost(_)) == not runs.is_afloat()
 }
 
@@ -197,6 +198,8 @@ pub spec fn covers(whole: Trial, by_case: [Trial]) -> Bool {
     and (whole.ending is :at_rest(_)) == (every trial in by_case { trial.ending is :at_rest(_) })
     and (whole.ending is :lost(_)
       or every trial in by_case { trial.worst_lean <= whole.worst_lean })
+    and (every trial in by_case { trial.final_lean <= whole.final_lean })
+    and any trial in by_case { trial.final_lean == whole.final_lean }
 }
 
 // The worst case's trial, except that she is at rest only if she is in every case.

@@ -72,6 +72,11 @@ pub spec fn Runs.stays_within(self, lean: Int) -> Bool {
     and every frame in @port.frames { -lean <= frame.heel <= lean }
 }
 
+// Whether neither run ended with more lean than this, either way.
+pub spec fn Runs.ends_within(self, lean: Int) -> Bool {
+  -lean <= @starboard.last().heel <= lean and -lean <= @port.last().heel <= lean
+}
+
 // What sides and cases are ranked by. Times and leans count only as they're printed, so `lost_at`
 // is in tenths of a second.
 pub data Severity { lost_at: Int?, worst_lean: Centidegrees }

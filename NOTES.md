@@ -24,6 +24,8 @@ None.
 11. Water never enters through a breach that the case's damage doesn't list.
 12. Ballast finds its level as she leans, just as flood water does.
 13. A file with no ballast gets the report that it got before there was ballast, to the byte.
+14. No run ends at a greater lean than its row's final lean, unless she is lost. That is the greatest of both
+    sides, and in a size's row of every case. It plays no part in the ranking or the advice.
 
 ## Other rules
 - She sinks when she outweighs her whole hull's buoyancy, capsizes when she has no balance short of
@@ -45,9 +47,11 @@ None.
   gives the amount that was asked for.
 - Of the two runs, lost is worse than afloat. Of two losses the sooner is worse, to a tenth of a second as
   it's printed. Otherwise, even for two losses in the same tenth, it's the greater worst lean. A tie goes
-  to starboard. The times and the final lean in a size's row are those of its worse run.
+  to starboard. The time in a size's row is that of its worse run.
+- `Final lean:` is the shown run's. If the other run's is greater, to a hundredth of a degree, the next line gives
+  it, and "The other side is no worse." is left out. Where there's no `Final lean:` line, that sentence stays.
 - Cases are ranked in the same way, each by its worse run, and a tie goes to the earlier case. A size's row
-  has the figures of its worst case, but is "not yet at rest" if any case is and none loses her.
+  has the worst lean and the time of its worst case, and is "not yet at rest" if any case is and none loses her.
 - "Smallest that serves" chooses among the sizes that are compared. `--show` doesn't add one.
 - Leans are compared to a hundredth of a degree. A lean equal to the limit is within it, and of two
   sizes with the same worst lean the smaller wins.

@@ -143,7 +143,7 @@ pub fn Trial.of(sizing: Sizing, fitted: Ship, runs: Runs) -> Trial {
     sizing,
     worst_lean: worst.lean(),
     worst_time: worst.time,
-    final_lean: runs.worse().last().lean(),
+    final_lean: max(runs.starboard.last().lean(), runs.port.last().lean()),
     ending: runs.ending(fitted),
     severity: Severity.of(runs.worse()),
   }
@@ -202,19 +202,25 @@ pub spec fn covers(whole: Trial, by_case: [Trial]) -> Bool {
     and any trial in by_case { trial.final_lean == whole.final_lean }
 }
 
-// The worst case's trial, except that she is at rest only if she is in every case.
+// The worst case's trial, except that she is at rest only if she is in every case, and that the
+// final lean is the greatest of them all.
 pub fn over_all(by_case: [Trial]) -> Trial {
   require by_case.size > 0
 
   claim covers(result, by_case)
-  claim identical(result, Trial { ..by_case[worst_case(by_case)], ending: result.ending })
+  claim identical(result, Trial {
+    ..by_case[worst_case(by_case)],
+    final_lean: result.final_lean,
+    ending: result.ending,
+  })
 
   worst = by_case[worst_case(by_case)]
+  final_lean = by_case.map(trial => trial.final_lean).max() else panic("there's a case")
   if worst.ending is :at_rest(_) and by_case.any(trial => trial.ending == :unfinished) {
-    return Trial { ..worst, ending: :unfinished }
+    return Trial { ..worst, final_lean, ending: :unfinished }
   }
 
-  worst
+  Trial { ..worst, final_lean }
 }
 
 pub spec fn is_in_order(tried: [Trial]) -> Bool { is_ascending(tried.map(trial => trial.sizing)) }

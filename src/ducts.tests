@@ -77,8 +77,10 @@ test "cases are ranked as sides are, and a tie goes to the earlier" {
   expect worst_case([trial(10, 0, :unfinished), trial(11, 0), trial(11, 5, :unfinished)]) == 1
 }
 
-test "a size has its worst case's figures, but is at rest only if every case is" {
-  expect over_all([trial(10, 9), trial(500, 3)]) == trial(500, 3)
-  expect over_all([trial(10, 9, :unfinished), trial(500, 3)]) == trial(500, 3, :unfinished)
-  expect over_all([trial(10, 9, :unfinished), lost(900, 3)]) == lost(900, 3)
+test "a size has its worst case's figures, but every case's final lean and rest" {
+  expect over_all([trial(10, 2), trial(500, 3)]) == trial(500, 3)
+  expect over_all([trial(10, 9), trial(500, 3)]) == trial(500, 9)
+  expect over_all([trial(10, 9, :unfinished), trial(500, 3)]) == trial(500, 9, :unfinished)
+  expect over_all([trial(10, 9, :unfinished), lost(900, 3)])
+    == Trial { ..lost(900, 3), final_lean: 9 }
 }

@@ -1095,6 +1095,7 @@ test "each case has the figures of a file of its own, and a size those of its wo
     options = "--size 0.5 --until 2s --limit 3"
     output = run_command("ship.json {options}").stdout
     var worst_row = List<Text>(), worst_lean = -1.0, worst_report = "", is_at_rest = true
+    var final_lean = 0.0
     for at, hit in hits {
       for (loading, more) in [("laden", ", {cargo}"), ("light", "")] {
         name = "{at} / {loading}"
@@ -1107,6 +1108,7 @@ test "each case has the figures of a file of its own, and a size those of its wo
         expect cells_after(output, name)[4] == smallest
 
         if row[3].contains("not yet") { is_at_rest = false }
+        final_lean = max(final_lean, row[2].trim_suffix("°").to_float() else panic("she is afloat"))
         lean = row[0].trim_suffix("°").to_float() else panic("she is afloat")
         if lean <= worst_lean { continue }
         (worst_lean, worst_row) = (lean, row + [name])
@@ -1116,7 +1118,8 @@ test "each case has the figures of a file of its own, and a size those of its wo
 
     expect output.starts_with(worst_report + "All cases")
     whole = cells_after(output, "0.5 (drawn)")
-    expect whole[..3] == worst_row[..3] and whole[4] == worst_row[4]
+    expect whole[..2] == worst_row[..2] and whole[4] == worst_row[4]
+    expect whole[2] == "{final_lean.to_fixed(2)}°"
     expect whole[3].contains("not yet") == not is_at_rest
   })
 }

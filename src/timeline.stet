@@ -1,5 +1,6 @@
 // The report on the worse of two runs: its timeline, its compartments and its worst lean.
 import unicode
+import ./balance { Flank }
 import ./ending { Ending }
 import ./events { Event }
 import ./flooding { Centidegrees, Frame, Run, centidegrees }
@@ -10,10 +11,28 @@ import ./wording { clock, degrees, heel, volume }
 pub fn report(ship: Ship, runs: Runs, off_centre: OffCentre, limit: Centidegrees) -> Text {
   run = runs.worse()
   end = runs.ending(ship)
-  side = "Shown with her centre of gravity {off_centre.without_exponent()} mm to {runs.worse_side().name}. The other side is no worse.\n"
-  [side, timeline(ship, run, end, limit), compartments(ship, run), summary(runs, end, limit)].join(
-    "\n"
-  )
+  var opening = "Shown with her centre of gravity {off_centre.without_exponent()} mm to {runs.worse_side().name}."
+  var closing = summary(runs, end, limit)
+  if end is :at_rest(_) and hidden_final_lean(runs) is some((side, final_heel)) {
+    closing += "With her centre of gravity to {side.name}, her final lean is {heel(final_heel)}.\n"
+  } else {
+    opening += " The other side is no worse."
+  }
+
+  [opening + "\n", timeline(ship, run, end, limit), compartments(ship, run), closing].join("\n")
+}
+
+// The side and the final heel of the run that isn't shown, if she ends with more lean in that one.
+fn hidden_final_lean(runs: Runs) -> (Flank, Centidegrees)? {
+  claim (result is none) == runs.ends_within(runs.worse().last().lean())
+
+  (side, last) = if runs.worse_side() == :port {
+    (Flank.starboard, runs.starboard.last().heel)
+  } else {
+    (Flank.port, runs.port.last().heel)
+  }
+
+  if last.abs() > runs.worse().last().lean() { (side, last) } else { none }
 }
 
 // A frame gets a row if something happened, or if the heel or the water has changed by about a

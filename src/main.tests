@@ -1552,3 +1552,45 @@ test "a size's final lean is the greatest of every case, and not just its worst 
     expect run_command("ship.json --show 0 --size 1") == CommandResult { stdout: expected }
   })
 }
+
+test "a weep into a ballasted tank is named and isn't rest, however short the steps"
+    with scenarios {
+  expected = """
+    Barge, worst case "slack"
+    Shown with her centre of gravity 1 mm to starboard. The other side is no worse.
+
+         time        heel   trim  draft m  water m³  lean  event
+    0:00:00.0  0.06° stbd  level     4.01       8.0  #     intact
+                                                           breach "pinhole" is under water
+                                                           WORST LEAN
+    0:00:00.0  0.06° stbd  level     4.01       8.0  #     tank floods through breach "pinhole"
+    0:01:00.0  0.06° stbd  level     4.01       8.0  #     end of the run, not yet at rest
+
+    compartment  holds m³  most m³  final m³  flooded at  first through
+    tank             16.0      8.0       8.0   0:00:00.0  breach "pinhole"
+
+    Worst lean: 0.06° stbd at 0:00:00.0, within the limit of 15.00°.
+    She is not at rest by 0:01:00.0, so worse may follow. Try a later --until.
+
+    All cases
+
+    case   worst lean         at  final lean  outcome
+    slack       0.06°  0:00:00.0       0.06°  not yet at rest
+
+    """
+
+  loading = `, "loadings": [{"name": "slack", "ballast": [{"in": "tank", "m3": 8}]}]`
+  with_ship(samples.weeping_barge_file(0.004, loading), () => {
+    expect run_command("ship.json --until 1m" + each("", " --refine 100"))
+      == CommandResult { stdout: expected }
+  })
+}
+
+test "a weep of a square millimetre reaches an empty tank at once, however short the steps"
+    with scenarios {
+  // It takes 0.19 s to admit a millilitre.
+  with_ship(samples.weeping_barge_file(0.001), () => {
+    output = run_command("ship.json --until 5m --refine 10").stdout
+    expect cells_after(output, "tank")[3..] == ["0:00:00.2", `breach "pinhole"`]
+  })
+}

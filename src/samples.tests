@@ -231,3 +231,16 @@ pub fn short_barge_file(more: Str, gravity_height: F64 = 4.0, hold: Str = "") ->
     + more
     + "}"
 }
+
+// A barge that floats level at 4 m, with a tank of 16 m³ on her bottom. A square hole this many
+// metres across leads into it. `more` has further members, each after a comma.
+pub fn weeping_barge_file(width: F64, more: Str = "") -> Text {
+  start = `
+    {"name": "Barge", "hull": [{"x": [0, 60], "y": [-6, 6], "z": [0, 8]}],
+     "weights": [{"name": "all", "tonnes": 2952, "at": [30, 0, 4]}],
+     "compartments": [{"name": "tank", "boxes": [{"x": [28, 32], "y": [-1, 1], "z": [0, 2]}]}],
+     "breaches": [{"name": "pinhole", "into": "tank", "hole": {"x": [30, FORE], "y": [0, WIDTH], "z": [0, 0]}}]
+    `
+
+  start.replace("FORE", "{30.0 + width}").replace("WIDTH", "{width}") + more + "}"
+}

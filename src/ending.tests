@@ -1,5 +1,6 @@
-import ./flooding { Settings, flood }
-import ./samples { barge }
+import ./flooding { Refinement, Settings, flood }
+import ./samples { Tenths, barge }
+import ./ship_file
 
 fn ending_at(ship: Ship, until: Duration) -> Ending { of(ship, flood(ship, Settings { until })) }
 
@@ -55,4 +56,34 @@ test "a ship comes to rest where the water that she takes lifts the vent that ad
   run = flood(ship, Settings {})
   expect of(ship, run) is :at_rest(since) and run.frames[since].time < 1h
   expect run.frames[run.worst()].heel == run.last().heel
+}
+
+// What a weep finds behind it. A full tank passes it on through a hatch, to a locker above.
+table Behind | ballast: Size | depth: F64 {
+  empty_tank | 0             | 0.0
+  slack_tank | 8             | 1.0
+  full_tank  | 16            | 2.0
+}
+
+test "any weep admits what Torricelli's law says with any steps, and is rest only if it's too slow to show" (
+  size: Tenths,
+  behind: Behind,
+  refinement: Refinement,
+) {
+  width = 0.0001 * 1.6.pow(F64(size))
+  hatch = `, "doors": [{"name": "hatch", "between": ["tank", "locker"], "hole": {"x": [29, 30], "y": [-1, 0], "z": [2, 2]}}]`
+  locker = `[0, 2]}]}, {"name": "locker", "boxes": [{"x": [28, 32], "y": [-1, 1], "z": [2, 4]}]}`
+  file = samples.weeping_barge_file(width, hatch).replace("[0, 2]}]}", locker)
+  ship = samples.ballasted(ship_file.parse(file).ship, [behind.ballast, 0])
+  run = flood(ship, Settings { until: 2s, refinement })
+
+  head = 4.0 + F64(behind.ballast) / 720 - behind.depth
+  millilitres_a_second = 0.6 * width * width * (2 * 9.81 * head).sqrt() * 1e6
+  for frame in run.frames {
+    expected = millilitres_a_second * frame.time.float_seconds()
+    expect F64(frame.water.meters[0].total).is_near(expected, 2.0 + expected / 100)
+  }
+
+  // A thousandth of either compartment is 16 litres.
+  expect (of(ship, run) == :unfinished) == (millilitres_a_second * 86_400 > 16_000.0)
 }

@@ -23,9 +23,10 @@ None.
     worst lean is the greatest of them all.
 11. Water never enters through a breach that the case's damage doesn't list.
 12. Ballast finds its level as she leans, just as flood water does.
-13. A file with no ballast gets the report that it got before there was ballast, to the byte.
+13. The rules for ballast change nothing in the report of a file that has none.
 14. No run ends at a greater lean than its row's final lean, unless she is lost. That is the greatest of both
     sides, and in a size's row of every case. It plays no part in the ranking or the advice.
+15. Shorter steps never stop or delay a leak, and she is never at rest while one is gaining on her.
 
 ## Other rules
 - She sinks when she outweighs her whole hull's buoyancy, capsizes when she has no balance short of
@@ -64,6 +65,8 @@ None.
   Such a step is at most a millisecond, or passes at most 0.1 litre by each. An opening counts only if
   the water is over it with the ship in balance, and comes from the sea or a compartment already wet,
   as one with ballast is from the start.
+- Water moves in whole millilitres, and what is left over is saved up for a later step. So a weep is named at
+  the end of the step in which it has admitted one. Parts of a millilitre count toward whether she is at rest.
 - A compartment has to hold at least a litre.
 - A vent is a pipe from its mouth to the nearest point on the floor of each box of its compartment. It
   admits water as soon as its mouth is under, unless all of those points are still above the sea. A duct

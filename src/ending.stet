@@ -1,7 +1,7 @@
 // Says how a run ended: at rest, still changing, or with the ship lost.
 import ./balance { Loss }
 import ./flooding { Frame, Run }
-import ./ship { Ship }
+import ./ship { Ship, cubic_metres }
 
 // `since` is the index of the frame after which nothing changes that would show.
 pub type Ending = at_rest(since: Size) | unfinished | lost(Loss)
@@ -40,11 +40,19 @@ pub fn of(ship: Ship, run: Run) -> Ending {
 const unseen_fill = 0.001  // of a compartment's capacity
 
 // Whether another day at the pace of the run's last tenth would make a change that shows. It goes
-// by the pace, so that a slow leak doesn't pass for rest in a short run.
+// by the pace, and counts parts of a millilitre, so that a slow leak doesn't pass for rest in a
+// short run.
 fn is_drifting(run: Run) -> Bool {
   last = run.last()
   earlier = run.frames.last_where(frame => frame.time <= last.time - last.time / 10)
     else panic("a run starts at 0")
-  last.water.largest_fill_change(earlier.water) * 24h.float_seconds()
-    > unseen_fill * (last.time - earlier.time).float_seconds()
+  days = (last.time - earlier.time).float_seconds() / 24h.float_seconds()
+  (was, now) = (earlier.volumes(), last.volumes())
+  for at, account in last.water.accounts {
+    if (now[at] - was[at]).abs() > unseen_fill * cubic_metres(account.capacity) * days {
+      return true
+    }
+  }
+
+  false
 }

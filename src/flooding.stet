@@ -3,6 +3,7 @@ import ./balance { Attitude, Loss, Position }
 import ./hydraulics
 import ./ledger { Ledger, Link, Side }
 import ./opening { Opening }
+import ./rounding
 import ./ship { Ship, cubic_metres }
 
 // An angle in hundredths of a degree. Leans are printed and compared in these.
@@ -13,21 +14,31 @@ pub fn centidegrees(radians: F64) -> Centidegrees {
     else panic("a balance is within 90 degrees")
 }
 
-// The ship in balance at one moment.
+// The ship in balance at one moment. `owed` has the part of a millilitre that each opening has yet
+// to pass.
 pub type Frame {
   pub readonly time: Duration,
   pub readonly position: Position,
   pub readonly heel: Centidegrees,
   pub readonly water: Ledger,
+  owed: List<F64>,
 }
   // The heel that ducts are judged by is that of her balance.
   claim @heel == centidegrees(@position.attitude.heel)
 
-fn Frame.new(time: Duration, position: Position, take water: Ledger) -> Frame {
-  Frame { time, position, heel: centidegrees(position.attitude.heel), water }
+fn Frame.new(
+  time: Duration,
+  position: Position,
+  take water: Ledger,
+  take owed: List<F64>,
+) -> Frame {
+  Frame { time, position, heel: centidegrees(position.attitude.heel), water, owed }
 }
 
 pub fn Frame.lean(self) -> Centidegrees { @heel.abs() }
+
+// The cubic metres in each compartment, to less than a millilitre.
+pub fn Frame.volumes(self) -> List<F64> { rounding.volumes(@water, @owed) }
 
 // There's a frame for the intact ship and one for every step. If she is lost, the last is her last
 // balance.
@@ -139,7 +150,8 @@ pub fn flood(ship: Ship, settings: Settings) -> Run {
   )
   intact = ship.float(start.held(), Attitude {}) catch loss { fail Problem.lost_intact(loss) }
 
-  var frames: List<Frame> = [Frame(0s, intact, start)], stride = shortest_step, is_held_back = false
+  var frames: List<Frame> = [Frame(0s, intact, start, List.filled(ship.openings.size, 0.0))]
+  var stride = shortest_step, is_held_back = false
   loop {
     now = frames[frames.size - 1]
     if now.time >= settings.until { return Run { frames, loss: none } }
@@ -237,8 +249,8 @@ fn turn(before: Frame, after: Frame) -> F64 {
 
 type Attempt = taken(Frame, strain: F64) | too_long | lost(Loss)
 
-// A step that moves no more millilitres than this is never shortened. Its flows would be rounded
-// away.
+// A step that moves no more millilitres than this is never shortened. What it changed would be
+// mostly rounding.
 const trickle = 100
 
 fn try_step(ship: Ship, now: Frame, step: Duration, settings: Settings) -> Attempt {
@@ -252,28 +264,37 @@ fn try_step(ship: Ship, now: Frame, step: Duration, settings: Settings) -> Attem
   claim if succeeds and result is :taken(next, _) { ledger.names_inflows(now.water, next.water) }
 
   can_shorten = step > shortest_step
-  amounts = hydraulics.amounts(ship, now.water.held(), now.position, now.time, step) else {
+  flows = hydraulics.flows(ship, now.volumes(), now.position, now.time, step) else {
     if can_shorten { return :too_long }
     fail Problem.unsolved(now.time)
   }
+
+  amounts = rounding.amounts(now.owed, flows) else fail Problem.unsolved(now.time)
 
   // A sudden flood is shortened, to find just when it happened and which opening came first.
   is_sudden = first_floods(now.water, amounts).any(at => amounts[at].abs() > trickle)
   if can_shorten and is_sudden { return :too_long }
 
+  kept = confirmed(ship, now, step, amounts)
   var water = now.water
-  water.pass_all(confirmed(ship, now, step, amounts))
+  water.pass_all(kept)
+
+  // A flood that was left out never happened, so nothing is owed for it.
+  var owed = rounding.still_owed(rounding.due(now.owed, flows), now.water, water)
+  for at, amount in amounts {
+    if kept[at] != amount { owed[at] = 0.0 }
+  }
 
   change = largest_change(now.water, water)
   if change == 0 {
-    return :taken(Frame(now.time + step, now.position, water), 0.0)
+    return :taken(Frame(now.time + step, now.position, water, owed), 0.0)
   }
 
   position = ship.float(water.held(), now.position.attitude) catch loss {
     return if can_shorten and change > trickle { :too_long } else { :lost(loss) }
   }
 
-  next = Frame(now.time + step, position, water)
+  next = Frame(now.time + step, position, water, owed)
   load = if change > trickle { strain(now, next) * F64(settings.refinement) } else { 0.0 }
   if can_shorten and load > 1.0 { :too_long } else { :taken(next, load) }
 }
@@ -315,7 +336,8 @@ fn confirmed(ship: Ship, now: Frame, step: Duration, amounts: [Int]) -> List<Int
 
   // If she is lost even so, or the flows can't be found, there's nothing to check them against.
   position = ship.float(water.held(), now.position.attitude) catch _ { return amounts }
-  again = hydraulics.amounts(ship, now.water.held(), position, now.time, step) else return amounts
+  flows = hydraulics.flows(ship, now.volumes(), position, now.time, step) else return amounts
+  again = rounding.amounts(now.owed, flows) else return amounts
   for at in firsts {
     Link { from, to } = water.meters[at].link
     source = if amounts[at] > 0 { from } else { to }

@@ -5,40 +5,41 @@
 // compartment passes the sea's pressure on to the next one: its head just rises above its top.
 import ./balance { Position }
 import ./geometry { Point, Solid, Span }
-import ./ledger { Link, Millilitres, Side }
+import ./ledger { Link, Side }
 import ./linear { Matrix }
 import ./opening { Channel }
 import ./roots { Sample }
-import ./ship { Ship, cubic_metres, millilitres_per_m3 }
+import ./ship { Ship, cubic_metres }
 
-// Returns the millilitres for each of the ship's openings, or none if the heads weren't found,
-// which a shorter step makes easier.
-pub fn amounts(
+// Whether nothing goes through an opening that's shut, and no pump runs backward.
+pub spec fn are_possible(found: [F64], ship: Ship, time: Duration) -> Bool {
+  found.size == ship.openings.size and every at, item in ship.openings {
+    found[at] == 0.0 or item.is_open(time) and (item.device is :hole(_) or not (found[at] < 0.0))
+  }
+}
+
+// Returns the cubic metres for each of the ship's openings, or none if the heads weren't found,
+// which a shorter step makes easier. `water` has the cubic metres in each compartment.
+pub fn flows(
   ship: Ship,
-  water: [Millilitres],
+  water: [F64],
   position: Position,
   time: Duration,
   step: Duration,
-) -> List<Int>? {
+) -> List<F64>? {
   require step >= 0s
 
-  // Nothing goes through an opening that's shut, and no pump runs backward.
-  claim if result is some(found) {
-    found.size == ship.openings.size and every at, item in ship.openings {
-      found[at] == 0 or item.is_open(time) and (item.device is :hole(_) or found[at] > 0)
-    }
-  }
+  claim if result is some(found) { are_possible(found, ship, time) }
 
   network = Network(ship, water, position, time, step)
   heads = try network.solve()
-  var found = List.filled(ship.openings.size, 0)
+  var found = List.filled(ship.openings.size, 0.0)
   for passage in network.passages {
-    volume = network.passed(
+    found[passage.opening] = network.passed(
       passage,
       network.head(heads, passage.link.from),
       network.head(heads, passage.link.to),
     )
-    found[passage.opening] = try (volume * millilitres_per_m3).round().to_int()
   }
 
   found
@@ -74,7 +75,7 @@ data Network {
 
 fn Network.new(
   ship: Ship,
-  water: [Millilitres],
+  water: [F64],
   position: Position,
   time: Duration,
   step: Duration,
@@ -89,7 +90,7 @@ fn Network.new(
   up = position.attitude.up()
   var tanks = List<Tank>(), passages = List<Passage>(), highest = position.sea_level
   for at, compartment in ship.compartments {
-    (held, capacity) = (cubic_metres(water[at]), cubic_metres(compartment.capacity))
+    (held, capacity) = (water[at], cubic_metres(compartment.capacity))
     volume = compartment.space.volume()
     level = compartment.space.level_of(up, held / capacity * volume)
     if held > 0.0 { highest = max(highest, level) }
@@ -99,7 +100,7 @@ fn Network.new(
       held,
       level,
       floor: compartment.space.heights(up).low,
-      tolerance: 1e-7 + capacity * 1e-12,
+      tolerance: 1e-9 + capacity * 1e-12,
     })
   }
 

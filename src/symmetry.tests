@@ -91,10 +91,9 @@ fn turned(file: Str) -> Text {
 fn let_go_from(ship: Ship, rest: Frame, attitude: Attitude) -> Attitude {
   displaced = ship.weight.volume + cubic_metres(rest.water.held().sum())
   held = Position { attitude, sea_level: ship.hull.level_of(attitude.up(), displaced) }
+  flows = hydraulics.flows(ship, rest.volumes(), held, rest.time, 1h) else panic("not solved")
   var water = rest.water
-  water.pass_all(
-    hydraulics.amounts(ship, water.held(), held, rest.time, 1h) else panic("not solved")
-  )
+  water.pass_all(flows.map(flow => (flow * 1e6).round().to_int() else panic("not a number")))
   ship.float(water.held(), attitude).attitude
 }
 

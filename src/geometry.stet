@@ -121,6 +121,7 @@ const gauss_offset = 0.5 / 3.0.sqrt()
 // places where the surface passes a corner, a slice's moments are cubics in x, so two samples are
 // exact.
 fn cube_below(rise: Point, depth: F64) -> Bulk {
+  if rise.x + rise.y < depth < rise.z { return wall_sided_below(rise, depth) }
   if rise.x == 0.0 { return slice_below(0.5, rise, depth) }
   var total = Bulk.zero(), start = 0.0
   for corner in [rise.y + rise.z, max(rise.y, rise.z), min(rise.y, rise.z), 0.0] {
@@ -136,6 +137,14 @@ fn cube_below(rise: Point, depth: F64) -> Bulk {
   }
 
   total
+}
+
+// The same, if the surface covers the whole floor and reaches none of the ceiling.
+fn wall_sided_below(rise: Point, depth: F64) -> Bulk {
+  (along, across) = (rise.x / rise.z, rise.y / rise.z)
+  mean = depth / rise.z - (along + across) / 2
+  mean_square = mean * mean + (along * along + across * across) / 12
+  Bulk { volume: mean, moment: point(mean - along / 6, mean - across / 6, mean_square) / 2 }
 }
 
 // The area and moment of the part of the unit square at x where rise.y * y + rise.z * z <= depth.
@@ -197,12 +206,27 @@ pub fn Solid.level_of(self, up: Point, volume: F64) -> F64 {
   spare = @volume() - volume
   if volume <= 0.0 { return heights.low }
   if spare <= 0.0 { return heights.high }
-  roots.between(
-    Sample { x: heights.low, y: -volume },
-    Sample { x: heights.high, y: spare },
-    volume * 1e-13,
-    level => @below(up, level).volume - volume,
-  )
+
+  var low = Sample { x: heights.low, y: -volume }, high = Sample { x: heights.high, y: spare }
+  guess = @wall_sided_level(up, volume)
+  if low.x < guess < high.x {
+    tried = Sample { x: guess, y: @below(up, guess).volume - volume }
+    if tried.y < 0.0 { low = tried } else { high = tried }
+  }
+
+  roots.between(low, high, volume * 1e-13, level => @below(up, level).volume - volume)
+}
+
+// The level with this volume under it, if that covers every floor and reaches no ceiling. It
+// usually does, and then there's nothing to search for.
+fn Solid.wall_sided_level(self, up: Point, volume: F64) -> F64 {
+  var floors = Bulk.zero()
+  for box in @boxes {
+    size = box.size()
+    floors += Bulk.at(box.low + point(size.x, size.y, 0.0) / 2, size.x * size.y)
+  }
+
+  floors.centre().dot(up) + volume / floors.volume * up.z
 }
 
 // Whether every point of `part`, which may be flat, is inside the solid or on its surface.

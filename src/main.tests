@@ -1594,3 +1594,54 @@ test "a weep of a square millimetre reaches an empty tank at once, however short
     expect cells_after(output, "tank")[3..] == ["0:00:00.2", `breach "pinhole"`]
   })
 }
+
+test "a case that settles with a vent just awash is at rest" with scenarios {
+  set_time_limit(120s)
+  expected = """
+    Barge, worst case "listing"
+    Shown with her centre of gravity 1 mm to port. The other side is no worse.
+
+          time         heel   trim  draft m  water m³  lean           event
+     0:00:00.0  15.53° port  level     4.05       0.0  #############  intact
+                                                                      pump "bilge" starts
+                                                                      WORST LEAN
+                                                                      at rest
+    24:00:00.0  15.53° port  level     4.05       0.0  #############  end of the run
+
+    compartment  holds m³  most m³  final m³  flooded at  first through
+    stbd            320.0      0.0       0.0         dry
+    port            320.0      0.0       0.0         dry
+    hold            640.0      0.0       0.0         dry
+
+    Worst lean: 15.53° port at 0:00:00.0, within the limit of 20.00°.
+    Final lean: 15.53° port, at rest from 0:00:00.0.
+
+    All cases, with "cross" at 1 m²
+
+    case     worst lean         at  final lean  outcome           smallest that serves
+    listing      15.53°  0:00:00.0      15.53°  within the limit  no duct
+    awash        13.52°  0:00:00.0       3.44°  within the limit  no duct
+
+    Sizes of "cross", judged by the worst lean of every case
+
+    area m²    worst lean         at  final lean  outcome           worst case
+    no duct        15.53°  0:00:00.0      15.53°  within the limit  listing
+    1 (drawn)      15.53°  0:00:00.0      15.53°  within the limit  listing
+
+    Least worst lean: 15.53°, with no duct.
+    Smallest that stays within 20.00°: no duct.
+
+    """
+
+  loadings = `
+    , "loadings": [
+        {"name": "listing", "weights": [{"name": "crane", "tonnes": 150, "at": [30, 5, 8]}]},
+        {"name": "awash", "weights": [{"name": "crane", "tonnes": 30, "at": [30, -5, 8]}],
+         "ballast": [{"in": "stbd", "m3": 130}]}]
+    `
+
+  members = samples.air_pipe_and_pump.replace("-6, 5]", "-6, 4.63]") + loadings
+  with_ship(short_barge_file(members, hold: "[0, 4]"), () => {
+    expect run_command("ship.json --size 1 --limit 20") == CommandResult { stdout: expected }
+  })
+}

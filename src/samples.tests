@@ -244,3 +244,9 @@ pub fn weeping_barge_file(width: F64, more: Str = "") -> Text {
 
   start.replace("FORE", "{30.0 + width}").replace("WIDTH", "{width}") + more + "}"
 }
+
+// Members for the short barge's file. The pump takes out of her hold what the air pipe admits.
+pub const air_pipe_and_pump = `
+  , "vents": [{"name": "air pipe", "into": "hold", "mouth": [30, -6, 5], "area": 0.5}]
+  , "pumps": [{"name": "bilge", "drains": "hold", "intake": [30, 0, 0], "m3_per_hour": 100}]
+  `

@@ -1,4 +1,5 @@
 import ./flooding { Refinement, Settings, flood }
+import ./geometry { point }
 import ./samples { Tenths, barge }
 import ./ship_file
 
@@ -86,4 +87,42 @@ test "any weep admits what Torricelli's law says with any steps, and is rest onl
 
   // A thousandth of either compartment is 16 litres.
   expect (of(ship, run) == :unfinished) == (millilitres_a_second * 86_400 > 16_000.0)
+}
+
+// The short barge, leaning on her air pipe. What it admits runs to port, and so lifts it.
+fn awash_barge(vent_area: F64, m3_per_hour: F64, duct_area: F64) -> Ship {
+  members = samples.air_pipe_and_pump
+    .replace(`5], "area": 0.5`, "4.63], \"area\": {vent_area}")
+    .replace("100", "{m3_per_hour}")
+  file = samples.short_barge_file(members, hold: "[0, 4]")
+    .replace("[30, 0, 4]", "[30, -0.03, 4.2]")
+    .replace(`"area": 1}`, "\"area\": {duct_area}\}")
+  samples.ballasted(ship_file.parse(file).ship, [60, 60, 0]).off_centre(:starboard, 20.0)
+}
+
+test "a ship rests where her vent admits just what her pump takes out, however long the run" (
+  vent_size: Tenths,
+  pump_size: Tenths,
+  duct_size: Tenths,
+  length: Tenths,
+) {
+  set_time_limit(120s)
+  (area, rate) = (0.1 * 1.4.pow(F64(vent_size)), 20.0 * 1.3.pow(F64(pump_size)))
+  ship = awash_barge(area, rate, 0.2 * 1.3.pow(F64(duct_size)))
+  speed = rate / 3600 / (0.6 * area)
+  for until in [24h, 8h * 2.pow(length)] {
+    run = flood(ship, Settings { until })
+    expect of(ship, run) is :at_rest(since) and run.frames[since].time < 7h
+
+    // A vent's mouth is given a millimetre of height.
+    depth = run.last().position.depth_of(point(30.0, -6.0, 4.63))
+    expect depth > 0.0 and depth.is_near(speed * speed / (2 * 9.81), 0.001)
+  }
+}
+
+test "a leak that gains on its pump isn't rest" (surplus: Tenths, length: Tenths) {
+  // The pump takes out a cubic metre an hour, and the leak admits from 1.04 to 1.14 at first.
+  pump = `, "pumps": [{"name": "bilge", "drains": "tank", "intake": [30, 0, 0], "m3_per_hour": 1}]`
+  ship = ship_file.parse(samples.weeping_barge_file(0.00738 + F64(surplus) * 0.000035, pump)).ship
+  expect ending_at(ship, 1m * 2.pow(length)) == :unfinished
 }

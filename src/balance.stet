@@ -10,6 +10,13 @@ pub fn Attitude.up(self) -> Point {
   point(-@trim.sin(), @trim.cos() * @heel.sin(), @trim.cos() * @heel.cos())
 }
 
+// The two level directions, in the ship's axes.
+fn Attitude.to_starboard(self) -> Point { point(0.0, -@heel.cos(), @heel.sin()) }
+
+fn Attitude.ahead(self) -> Point {
+  point(@trim.cos(), @trim.sin() * @heel.sin(), @trim.sin() * @heel.cos())
+}
+
 pub data Position { attitude: Attitude, sea_level: F64 }
 
 // How far the sea is above a point of the ship. It's negative for a point in the air.
@@ -49,6 +56,18 @@ pub fn Load.balance(self, start: Attitude) -> Position {
   Position { attitude, sea_level: @hull.level_of(attitude.up(), @displacement()) }
 }
 
+// How far she is from floating at a position, in metres: the levers that would take off some heel
+// and some trim, and how much too deep she lies. In a stable balance each grows with its own cause.
+pub fn Load.misfit(self, position: Position) -> Point {
+  Position { attitude, sea_level } = position
+  imbalance = @imbalance(attitude.up())
+  point(
+    -imbalance.dot(attitude.to_starboard()),
+    -imbalance.dot(attitude.ahead()),
+    sea_level - @hull.level_of(attitude.up(), @displacement()),
+  )
+}
+
 fn Load.displacement(self) -> F64 { @weight.volume + @pools.sum(pool => pool.volume) }
 
 // The trim at which the ship settles if her heel is held.
@@ -60,13 +79,12 @@ fn Load.free_trim(self, start: Attitude) -> F64 {
 
 // How far the centre of gravity is to starboard of the centre of buoyancy, measured level.
 fn Load.heeling_lever(self, attitude: Attitude) -> F64 {
-  @imbalance(attitude.up()).dot(point(0.0, -attitude.heel.cos(), attitude.heel.sin()))
+  @imbalance(attitude.up()).dot(attitude.to_starboard())
 }
 
 // How far the centre of gravity is ahead of the centre of buoyancy, measured level.
 fn Load.trimming_lever(self, attitude: Attitude) -> F64 {
-  Attitude { heel, trim } = attitude
-  @imbalance(attitude.up()).dot(point(trim.cos(), trim.sin() * heel.sin(), trim.sin() * heel.cos()))
+  @imbalance(attitude.up()).dot(attitude.ahead())
 }
 
 // From the centre of buoyancy to the centre of gravity, when the ship displaces her own weight.

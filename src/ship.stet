@@ -51,18 +51,23 @@ pub fn Ship.ballast(self) -> List<Millilitres> {
 pub fn Ship.float(self, water: [Millilitres], start: Attitude) -> Position {
   require water.size == @compartments.size
 
+  @load(water.map(held => cubic_metres(held))).balance(start)
+}
+
+// The ship with this many cubic metres in each compartment.
+pub fn Ship.load(self, volumes: [F64]) -> Load {
   var pools = List<Pool>()
   for at, compartment in @compartments {
-    if water[at] == 0 { continue }
+    if volumes[at] <= 0.0 { continue }
     pools.push(Pool {
       space: compartment.space,
       permeability: compartment.permeability,
-      volume: cubic_metres(water[at]),
+      volume: volumes[at],
     })
   }
 
   // A file can undo the offset exactly, and even then she has to be tried on that side.
-  Load { hull: @hull, weight: @weight_as_loaded(), pools, lolls_to: @offset.side }.balance(start)
+  Load { hull: @hull, weight: @weight_as_loaded(), pools, lolls_to: @offset.side }
 }
 
 // The depth of the keel amidships: the middle of the hull's length and breadth, at its lowest z.

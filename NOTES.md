@@ -26,7 +26,9 @@ None.
 13. The rules for ballast change nothing in the report of a file that has none.
 14. No run ends at a greater lean than its row's final lean, unless she is lost. That is the greatest of both
     sides, and in a size's row of every case. It plays no part in the ranking or the advice.
-15. Shorter steps never stop or delay a leak, and she is never at rest while one is gaining on her.
+15. Shorter steps never stop or delay a leak.
+16. She is called at rest once she has settled, however late `--until` is, and never while a leak is gaining on
+    her. A pump that takes out just what an opening admits is rest.
 
 ## Other rules
 - She sinks when she outweighs her whole hull's buoyancy, capsizes when she has no balance short of

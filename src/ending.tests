@@ -124,5 +124,6 @@ test "a leak that gains on its pump isn't rest" (surplus: Tenths, length: Tenths
   // The pump takes out a cubic metre an hour, and the leak admits from 1.04 to 1.14 at first.
   pump = `, "pumps": [{"name": "bilge", "drains": "tank", "intake": [30, 0, 0], "m3_per_hour": 1}]`
   ship = ship_file.parse(samples.weeping_barge_file(0.00738 + F64(surplus) * 0.000035, pump)).ship
-  expect ending_at(ship, 1m * 2.pow(length)) == :unfinished
+  settings = Settings { until: 1m * 2.pow(length), is_coupled: each(false, true) }
+  expect of(ship, flood(ship, settings)) == :unfinished
 }

@@ -1,5 +1,6 @@
 // Floods a ship step by step: water moves with the ship held still, and then she is rebalanced.
 import ./balance { Attitude, Loss, Position }
+import ./coupling
 import ./hydraulics
 import ./ledger { Ledger, Link, Side }
 import ./opening { Opening }
@@ -61,8 +62,9 @@ pub fn Run.worst(self) -> Size {
   worst
 }
 
-// `refinement` divides every limit on the size of a step.
-pub data Settings { until: Duration = 24h, refinement: Refinement = 1 }
+// `refinement` divides every limit on the size of a step. If the steps are coupled, the ship isn't
+// held still in them.
+pub data Settings { until: Duration = 24h, refinement: Refinement = 1, is_coupled: Bool = false }
 
 pub type Refinement = Int where 1 <= it <= 100
 
@@ -151,23 +153,28 @@ pub fn flood(ship: Ship, settings: Settings) -> Run {
   intact = ship.float(start.held(), Attitude {}) catch loss { fail Problem.lost_intact(loss) }
 
   var frames: List<Frame> = [Frame(0s, intact, start, List.filled(ship.openings.size, 0.0))]
-  var stride = shortest_step, is_held_back = false
+  var used = settings, stride = shortest_step, is_held_back = false
   loop {
+    // Long steps can keep her rocking for ever, and coupled ones don't. She starts again, so that
+    // none of that rocking is in the report.
+    if not used.is_coupled and is_rocking(frames, used) {
+      frames.truncate(1)
+      (used.is_coupled, stride, is_held_back) = (true, shortest_step, false)
+    }
+
     now = frames[frames.size - 1]
-    if now.time >= settings.until { return Run { frames, loss: none } }
-    step = min(stride, longest_step(ship, now.time, settings))
-    match take try_step(ship, now, step, settings) {
+    if now.time >= used.until { return Run { frames, loss: none } }
+    step = min(stride, longest_step(ship, now.time, used))
+    match take try_step(ship, now, step, used) {
       :too_long => stride = max(step / 4, shortest_step)
       :lost(loss) => return Run { frames, loss }
       :taken(next, strain) => {
         has_overshot =
           strain > 0.0 and frames.size > 1 and reverses(frames[frames.size - 2], now, next)
         stride = if has_overshot { max(step / 2, shortest_step) } else { next_stride(step, strain) }
-        if frames.size % steps_between_checks == 0 {
-          is_held_back = holds_back(ship, next, settings)
-        }
+        if frames.size % steps_between_checks == 0 { is_held_back = holds_back(ship, next, used) }
 
-        if is_held_back { stride = min(stride, closer_step(next.time, settings)) }
+        if is_held_back { stride = min(stride, closer_step(next.time, used)) }
         frames.push(next)
       }
     }
@@ -208,8 +215,7 @@ fn next_stride(step: Duration, strain: F64) -> Duration {
 }
 
 // Whether the water went back the way that it had just come. Where taking water lifts the opening
-// that admits it, long steps would overshoot to and fro for ever, since the ship is held still in
-// each.
+// that admits it, a long step overshoots if the ship is held still in it.
 fn reverses(first: Frame, second: Frame, third: Frame) -> Bool {
   var agreement = 0.0
   for at, account in second.water.accounts {
@@ -218,6 +224,24 @@ fn reverses(first: Frame, second: Frame, third: Frame) -> Bool {
   }
 
   agreement < 0.0
+}
+
+// Whether she has been going to and fro in the last tenth of the run so far. At the end, one swing
+// is enough to spoil her rest. Rocking also makes a long run slow, so it's looked for now and then
+// on the way, when it takes several swings to tell it from a peak of the lean.
+fn is_rocking(frames: [Frame], settings: Settings) -> Bool {
+  now = frames[frames.size - 1].time
+  has_ended = now >= settings.until
+  if not has_ended and (now < 1h or frames.size % 256 != 0) { return false }
+
+  first = frames.partition_point(frame => frame.time < now - now / 10)
+  var travelled = 0.0, furthest = 0.0
+  for at in first + 1..frames.size {
+    travelled += turn(frames[at - 1], frames[at])
+    furthest = max(furthest, turn(frames[first], frames[at]))
+  }
+
+  furthest > least_turn and travelled > furthest * if has_ended { 1.5 } else { 4.0 }
 }
 
 // Whether steps of the usual length would slow her down. Where she leans only because her water is
@@ -264,7 +288,7 @@ fn try_step(ship: Ship, now: Frame, step: Duration, settings: Settings) -> Attem
   claim if succeeds and result is :taken(next, _) { ledger.names_inflows(now.water, next.water) }
 
   can_shorten = step > shortest_step
-  flows = hydraulics.flows(ship, now.volumes(), now.position, now.time, step) else {
+  flows = flows_in(ship, now, step, settings) else {
     if can_shorten { return :too_long }
     fail Problem.unsolved(now.time)
   }
@@ -297,6 +321,31 @@ fn try_step(ship: Ship, now: Frame, step: Duration, settings: Settings) -> Attem
   next = Frame(now.time + step, position, water, owed)
   load = if change > trickle { strain(now, next) * F64(settings.refinement) } else { 0.0 }
   if can_shorten and load > 1.0 { :too_long } else { :taken(next, load) }
+}
+
+// The cubic metres that go through each opening in a step, or none if they weren't found.
+fn flows_in(ship: Ship, now: Frame, step: Duration, settings: Settings) -> List<F64>? {
+  require step >= 0s
+
+  claim if result is some(found) { hydraulics.are_possible(found, ship, now.time) }
+
+  if settings.is_coupled {
+    coupled = coupling.Step {
+      ship,
+      water: now.water,
+      owed: now.owed,
+      start: now.position,
+      time: now.time,
+      length: step,
+    }
+
+    if coupled.flows() is some(found) { return found }
+
+    // If even the shortest step has no balance nearby, she is about to lurch to another or be lost.
+    if step > shortest_step { return none }
+  }
+
+  hydraulics.flows(ship, now.volumes(), now.position, now.time, step)
 }
 
 // Whether a side is a compartment that has never admitted water, though it may have ballast.

@@ -149,8 +149,15 @@ fn head_on(ship: Ship, side: Side, water: Ledger, position: Position, extra: Int
 }
 
 // Expects whatever went through a hole in one step to have come from over its sill, and to have
-// left the side that it came from no lower than the other. Each flow is rounded to a millilitre.
+// left the side that it came from no lower than the other. That's with the ship where she was, or
+// if the step was coupled, where it left her. Her balance is only as exact as her millilitres.
 fn expect_downhill(ship: Ship, before: Frame, after: Frame) {
+  expect is_downhill(ship, before, after, before.position, 0.0)
+    or is_downhill(ship, before, after, after.position, 1e-5)
+}
+
+// Each flow is rounded to a millilitre, and a head may be `slack` metres out.
+fn is_downhill(ship: Ship, before: Frame, after: Frame, position: Position, slack: F64) -> Bool {
   for at, item in ship.openings {
     moved = after.water.meters[at].total - before.water.meters[at].total
     :hole(hole) = item.device else continue
@@ -158,12 +165,15 @@ fn expect_downhill(ship: Ship, before: Frame, after: Frame) {
     Link { from, to } = item.link
     (source, destination) = if moved > 0 { (from, to) } else { (to, from) }
     rounding = ship.openings.size
-    upper = head_on(ship, source, after.water, before.position, rounding).high
-    expect upper >= head_on(ship, destination, after.water, before.position, -rounding).low
-    up = before.position.attitude.up()
-    expect upper >= hole.mouth.heights(up).low
-    expect hole.far_ends.is_empty() or hole.far_ends.any(end => upper >= end.dot(up))
+    upper = head_on(ship, source, after.water, position, rounding).high + slack
+    up = position.attitude.up()
+    is_right = upper >= head_on(ship, destination, after.water, position, -rounding).low
+      and upper >= hole.mouth.heights(up).low
+      and (hole.far_ends.is_empty() or hole.far_ends.any(end => upper >= end.dot(up)))
+    if not is_right { return false }
   }
+
+  true
 }
 
 // Expects each opening that is named in a step to have had water over its sill while the ship was
@@ -251,6 +261,12 @@ test "that is so with ballast too, in slack tanks and in full ones" (
   run = flood(ship, Settings { until: 2m }) catch :lost_intact(_) { return }
   expect run.frames[0].water.held() == ship.ballast()
   expect_sound(ship, run, 2m)
+}
+
+test "and with coupled steps" (fittings: [Fitting; 8], top_heaviness: Tenths) {
+  set_time_limit(120s)
+  ship = honeycomb(fittings, 5.0 + F64(top_heaviness) * 0.3)
+  expect_sound(ship, flood(ship, Settings { until: 2m, is_coupled: true }), 2m)
 }
 
 fn expect_sound(ship: Ship, run: Run, until: Duration) {

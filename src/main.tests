@@ -1645,3 +1645,12 @@ test "a case that settles with a vent just awash is at rest" with scenarios {
     expect run_command("ship.json --size 1 --limit 20") == CommandResult { stdout: expected }
   })
 }
+
+test "a tank that only drains says that it had ballast, with any steps" with scenarios {
+  set_time_limit(120s)
+  with_ship(samples.draining_barge_file(), () => {
+    output = run_command("ship.json --size 0.02 --refine {each(1, 2, 5)}").stdout
+    expect cells_after(output, "centre") == ["960.0", "480.0", "320.0", "ballast"]
+    expect not output.contains("centre floods")
+  })
+}

@@ -250,3 +250,21 @@ pub const air_pipe_and_pump = `
   , "vents": [{"name": "air pipe", "into": "hold", "mouth": [30, -6, 5], "area": 0.5}]
   , "pumps": [{"name": "bilge", "drains": "hold", "intake": [30, 0, 0], "m3_per_hour": 100}]
   `
+
+// An undamaged barge whose centre tank has ballast. It runs out by a door to her port wing, and on
+// to starboard by a narrow duct. `more` has further members, each after a comma.
+pub fn draining_barge_file(more: Str = "") -> Text {
+  start = `
+    {"name": "Barge", "hull": [{"x": [0, 60], "y": [-6, 6], "z": [0, 8]}],
+     "weights": [{"name": "all", "tonnes": 2500, "at": [30, 0, 4]}],
+     "compartments": [
+       {"name": "stbd", "boxes": [{"x": [20, 40], "y": [-6, -4], "z": [0, 6]}]},
+       {"name": "port", "boxes": [{"x": [20, 40], "y": [4, 6], "z": [0, 6]}]},
+       {"name": "centre", "boxes": [{"x": [20, 40], "y": [-4, 4], "z": [0, 6]}]}],
+     "doors": [{"name": "door", "between": ["centre", "port"], "hole": {"x": [29.5, 30.5], "y": [4, 4], "z": [0, 1]}}],
+     "ducts": [{"name": "cross", "between": ["stbd", "port"], "ends": [[30, -4, 0], [30, 4, 0]], "area": 0.02}],
+     "loadings": [{"name": "l", "ballast": [{"in": "centre", "m3": 480}]}]
+    `
+
+  start + more + "}"
+}

@@ -1,3 +1,4 @@
+import ./balance { Flank }
 import ./geometry { Span, point }
 import ./ledger { Link, Side }
 import ./samples { Fitting, Tenths, ballasted, barge, honeycomb }
@@ -354,4 +355,62 @@ test "a pump takes ballast overboard" {
   run = flood(ballasted(barge(samples.pump), [0, 500, 0]), Settings { until: 10m })
   expect cubic_metres(run.last().water.held()[1]).is_near(500.0 - 0.1 * 480, 1e-3)
   expect run.last().water.accounts[1].first_opening is none
+}
+
+// The draining barge, whose door and duct are this many times as large as they're drawn.
+fn draining_barge(door_scale: F64, duct_scale: F64, more: Str = "") -> Ship {
+  var ship = ballasted(ship_file.parse(samples.draining_barge_file(more)).ship, [0, 0, 480])
+  for edit item in ship.openings {
+    if edit item.device is :hole(hole) {
+      if item.kind == :door { hole.area *= door_scale }
+      if item.kind == :duct { hole.area *= duct_scale }
+    }
+  }
+
+  ship
+}
+
+type Few = Int where 1 <= it <= 4
+
+test "ballast that is only ever drawn out of a tank never goes back in, or names its door" (
+  door_size: Tenths,
+  duct_size: Tenths,
+  is_pumped: Bool,
+  side: Flank,
+  refinement: Few,
+  length: Tenths,
+) {
+  set_time_limit(120s)
+
+  // As she comes upright, the duct takes more from the port wing than the lean gives back to it.
+  pump =
+    `, "pumps": [{"name": "stripper", "drains": "stbd", "intake": [30, -5, 0], "m3_per_hour": 20}]`
+  ship = draining_barge(
+    0.2 * 1.6.pow(F64(door_size)),
+    0.25 * 1.3.pow(F64(duct_size)),
+    if is_pumped { pump } else { "" },
+  )
+  run = flood(ship.off_centre(side, 1.0), Settings { until: 8h * 2.pow(length), refinement })
+  expect run.first_opening(ship, 2) is none
+  for at in 1..run.frames.size {
+    expect run.frames[at].water.accounts[2].held <= run.frames[at - 1].water.accounts[2].held
+  }
+}
+
+test "a draining tank names a weep that comes in, and its door if the ballast really comes back" (
+  refinement: Few,
+) {
+  set_time_limit(120s)
+  weep = `, "breaches": [{"name": "weep", "into": "centre", "hole": {"x": [30, 30.001], "y": [0, 0.001], "z": [0, 0]}}]`
+  holed = draining_barge(1.0, 1.0, weep)
+  expect flood(holed, Settings { until: 1s, refinement }).first_opening(holed, 2) == some("weep")
+
+  // Once the water has settled, the sea comes in next door.
+  side_door = `, "breaches": [{"name": "late", "into": "port", "hole": {"x": [30, 30.01], "y": [5, 5.01], "z": [0, 0]}}]`
+  var ship = draining_barge(1.0, 10.0, side_door)
+  ship.openings[0].opens_at = 1h
+  run = flood(ship, Settings { until: 2h, refinement })
+  named = run.frames.first_where(frame => frame.water.accounts[2].first_opening is not none)
+    else panic("never named")
+  expect run.first_opening(ship, 2) == some("door") and 1h < named.time < 1h + 20s
 }

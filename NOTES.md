@@ -29,6 +29,8 @@ None.
 15. Shorter steps never stop or delay a leak.
 16. She is called at rest once she has settled, however late `--until` is, and never while a leak is gaining on
     her. A pump that takes out just what an opening admits is rest.
+17. A compartment names an opening only if water really came in through it, with any `--refine`. A ballasted tank
+    that only drains names none, and one that takes even a weep does.
 
 ## Other rules
 - She sinks when she outweighs her whole hull's buoyancy, capsizes when she has no balance short of

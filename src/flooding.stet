@@ -329,23 +329,39 @@ fn flows_in(ship: Ship, now: Frame, step: Duration, settings: Settings) -> List<
 
   claim if result is some(found) { hydraulics.are_possible(found, ship, now.time) }
 
-  if settings.is_coupled {
-    coupled = coupling.Step {
-      ship,
-      water: now.water,
-      owed: now.owed,
-      start: now.position,
-      time: now.time,
-      length: step,
-    }
-
-    if coupled.flows() is some(found) { return found }
-
-    // If even the shortest step has no balance nearby, she is about to lurch to another or be lost.
-    if step > shortest_step { return none }
+  if not settings.is_coupled {
+    held_still = try hydraulics.flows(ship, now.volumes(), now.position, now.time, step)
+    if not stirs_ballast(ship, now.water, held_still) { return held_still }
   }
 
+  coupled = coupling.Step {
+    ship,
+    water: now.water,
+    owed: now.owed,
+    start: now.position,
+    time: now.time,
+    length: step,
+  }
+
+  if coupled.flows() is some(found) { return found }
+
+  // If even the shortest step has no balance nearby, she is about to lurch to another or be lost.
+  if step > shortest_step { return none }
   hydraulics.flows(ship, now.volumes(), now.position, now.time, step)
+}
+
+// Whether water goes through a hole of a ballasted tank that has admitted none yet. Such a step has
+// to be coupled. Water that is a step behind the ship catches up whenever the steps shorten, and if
+// that took it back into the tank, the hole would be named for good.
+fn stirs_ballast(ship: Ship, water: Ledger, flows: [F64]) -> Bool {
+  for at, item in ship.openings {
+    if flows[at] == 0.0 or item.device is :pump(_) { continue }
+    for side in [item.link.from, item.link.to] {
+      if is_unflooded(water, side) and not is_dry(water, side) { return true }
+    }
+  }
+
+  false
 }
 
 // Whether a side is a compartment that has never admitted water, though it may have ballast.

@@ -1654,3 +1654,21 @@ test "a tank that only drains says that it had ballast, with any steps" with sce
     expect not output.contains("centre floods")
   })
 }
+
+test "a barge that is unstable for a time is over the limit, as she is with the shortest steps"
+    with scenarios {
+  set_time_limit(120s)
+  with_ship(samples.unstable_barge_file, () => {
+    output = run_command("ship.json --size 1.5").stdout
+    for (size, expected, outcome) in [
+      ("1.5", 11.08, "within the limit"),
+      ("2 (drawn)", 15.24, "OVER the limit"),
+    ] {
+      cells = cells_after(output, size)
+      expect cells[0].trim_suffix("°").to_float() is some(lean) and lean.is_near(expected, 0.1)
+      expect cells[3] == outcome
+    }
+
+    expect output.contains("OVER the limit of 15.00°.")
+  })
+}

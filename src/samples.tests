@@ -268,3 +268,18 @@ pub fn draining_barge_file(more: Str = "") -> Text {
 
   start + more + "}"
 }
+
+// A barge with ballast in two long wings, which are both holed. She is unstable for a time as they
+// fill.
+pub const unstable_barge_file = `
+  {"name": "Barge", "hull": [{"x": [0, 60], "y": [-6, 6], "z": [0, 8]}],
+   "weights": [{"name": "all", "tonnes": 2500, "at": [30, 0, 4.3]}],
+   "compartments": [
+     {"name": "stbd", "boxes": [{"x": [15, 45], "y": [-6, -2], "z": [0, 8]}]},
+     {"name": "port", "boxes": [{"x": [15, 45], "y": [2, 6], "z": [0, 8]}]}],
+   "breaches": [
+     {"name": "s", "into": "stbd", "hole": {"x": [30, 31], "y": [-5.5, -4.5], "z": [0, 0]}},
+     {"name": "p", "into": "port", "hole": {"x": [30, 31], "y": [4.5, 5.5], "z": [0, 0]}}],
+   "ducts": [{"name": "cross", "between": ["stbd", "port"], "ends": [[30, -2, 0], [30, 2, 0]], "area": 2}],
+   "loadings": [{"name": "l", "ballast": [{"in": "stbd", "m3": 75.6}, {"in": "port", "m3": 75.6}]}]}
+  `

@@ -1,5 +1,5 @@
 import ./balance { Loss }
-import ./samples { barge }
+import ./samples { Tenths, barge }
 import ./ship_file
 
 // A run of the dry barge, who leans 0.0264° for each millimetre, made to end as it's told.
@@ -47,4 +47,32 @@ test "the offset is exact if her damage makes her lean, even where the file undo
   ship =
     ship_file.parse(samples.barge_file(samples.gash).replace("[50, 0, 7]", "[50, 0.001, 7]")).ship
   expect flood(ship, 1.0, Settings { until: 1s }).starboard.frames[0].position.attitude.heel == 0.0
+}
+
+test "a ship that is tender or unstable for a time leans as far as with far shorter steps, to 0.1°" (
+  top_heaviness: Tenths,
+  duct_size: Tenths,
+  narrower: Tenths,
+  has_ballast: Bool,
+  is_barely_off_centre: Bool,
+) {
+  set_time_limit(120s)
+
+  // Her port breach may be a little narrower, which starts her off at once.
+  file = samples.unstable_barge_file
+    .replace("4.3]", "{4.3 + F64(top_heaviness) * 0.02}]")
+    .replace(`"area": 2`, "\"area\": {2.5 - F64(duct_size) * 0.2}")
+    .replace("[4.5, 5.5]", "[4.5, {5.5 - F64(narrower * narrower) / 1000}]")
+  amount: Size = if has_ballast { 75 } else { 0 }
+  ship = samples.ballasted(ship_file.parse(file).ship, [amount, amount])
+  off_centre: OffCentre = if is_barely_off_centre { 0.01 } else { 1.0 }
+
+  run = flood(ship, off_centre, Settings { until: 150s }).starboard
+  fine = flooding.flood(ship.off_centre(:starboard, off_centre), Settings {
+    until: 150s,
+    refinement: 50,
+  })
+
+  expect run.loss == fine.loss
+  expect (run.frames[run.worst()].lean() - fine.frames[fine.worst()].lean()).abs() <= 10
 }

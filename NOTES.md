@@ -31,6 +31,8 @@ None.
     her. A pump that takes out just what an opening admits is rest.
 17. A compartment names an opening only if water really came in through it, with any `--refine`. A ballasted tank
     that only drains names none, and one that takes even a weep does.
+18. Without `--refine`, the worst lean of a ship that stays afloat is right to 0.1°, even if she is unstable for a
+    time. README.md gives the limits of that.
 
 ## Other rules
 - She sinks when she outweighs her whole hull's buoyancy, capsizes when she has no balance short of

@@ -64,7 +64,16 @@ pub fn Run.worst(self) -> Size {
 
 // `refinement` divides every limit on the size of a step. If the steps are coupled, the ship isn't
 // held still in them.
-pub data Settings { until: Duration = 24h, refinement: Refinement = 1, is_coupled: Bool = false }
+pub data Settings {
+  until: Duration = 24h,
+  refinement: Refinement = 1,
+  is_coupled: Bool = false,
+  is_rough: Bool = false,  // for a quick look, with steps that are several times too long
+}
+
+fn Settings.coarseness(self) -> Int {
+  if @is_rough { 4 } else { 1 }
+}
 
 pub type Refinement = Int where 1 <= it <= 100
 
@@ -187,7 +196,7 @@ spec fn closes_within(item: Opening, start: Duration, end: Duration) -> Bool {
 
 // Steps may lengthen as the run goes on, so that a day costs little more than an hour.
 fn usual_step(time: Duration, settings: Settings) -> Duration {
-  max(250ms, time / 200) / settings.refinement
+  max(250ms, time / 200) * settings.coarseness() / settings.refinement
 }
 
 // No step runs past the moment that a door closes or a pump starts.
@@ -231,7 +240,7 @@ fn reverses(first: Frame, second: Frame, third: Frame) -> Bool {
 // on the way, when it takes several swings to tell it from a peak of the lean.
 fn is_rocking(frames: [Frame], settings: Settings) -> Bool {
   now = frames[frames.size - 1].time
-  has_ended = now >= settings.until
+  has_ended = now >= settings.until and not settings.is_rough
   if not has_ended and (now < 1h or frames.size % 256 != 0) { return false }
 
   first = frames.partition_point(frame => frame.time < now - now / 10)
@@ -248,7 +257,7 @@ fn is_rocking(frames: [Frame], settings: Settings) -> Bool {
 // following her lean, it catches up early in each step, and then waits for her to be rebalanced. So
 // half a step takes her well over half as far as a whole one.
 fn holds_back(ship: Ship, now: Frame, settings: Settings) -> Bool {
-  if now.time >= settings.until { return false }
+  if settings.is_rough or now.time >= settings.until { return false }
   step = longest_step(ship, now.time, settings)
   if step / 2 <= shortest_step { return false }
 
@@ -319,7 +328,8 @@ fn try_step(ship: Ship, now: Frame, step: Duration, settings: Settings) -> Attem
   }
 
   next = Frame(now.time + step, position, water, owed)
-  load = if change > trickle { strain(now, next) * F64(settings.refinement) } else { 0.0 }
+  fineness = F64(settings.refinement) / F64(settings.coarseness())
+  load = if change > trickle { strain(now, next) * fineness } else { 0.0 }
   if can_shorten and load > 1.0 { :too_long } else { :taken(next, load) }
 }
 

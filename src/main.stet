@@ -2,6 +2,7 @@
 import cli
 import io
 import system
+import ./accuracy
 import ./cases { CaseProblem }
 import ./comparison
 import ./ducts { Area, Sizing }
@@ -90,7 +91,7 @@ fn report(ship: Ship, title: Str, options: Options) -> Text {
     identical(tried, ship) and millimetres == options.off_centre and used.until == options.until
   }
 
-  claim before flooding.flood(_, used) { used.until == options.until }
+  claim before accuracy.flood(_, used) { used.until == options.until }
   claim before sides.flood(_, millimetres, _) { millimetres == options.off_centre }
 
   plan = plan_for(ship, options)

@@ -1,4 +1,5 @@
 // Floods a ship twice, with her weight off centre to each side, and finds the worse run.
+import ./accuracy
 import ./balance { Attitude, Flank, Loss }
 import ./ending { Ending }
 import ./flooding { Centidegrees, Frame, Run, Settings }
@@ -41,18 +42,18 @@ pub fn intact_loss(ship: Ship, off_centre: OffCentre) -> Loss? {
 // so she is run again a hair further over.
 fn flood_toward(side: Flank, ship: Ship, off_centre: OffCentre, settings: Settings) -> Run {
   claim if succeeds {
-    flooding.flood(ship.off_centre(side, off_centre), settings) returns exact
+    accuracy.flood(ship.off_centre(side, off_centre), settings) returns exact
       and if stays_centred(exact) {
-        flooding.flood(ship.off_centre(side, off_centre + hair), settings) returns further
+        accuracy.flood(ship.off_centre(side, off_centre + hair), settings) returns further
           and identical(result, further)
       } else {
         identical(result, exact)
       }
   }
 
-  run = flooding.flood(ship.off_centre(side, off_centre), settings)
+  run = accuracy.flood(ship.off_centre(side, off_centre), settings)
   if not stays_centred(run) { return run }
-  flooding.flood(ship.off_centre(side, off_centre + hair), settings)
+  accuracy.flood(ship.off_centre(side, off_centre + hair), settings)
 }
 
 const hair = 0.01  // millimetres

@@ -75,8 +75,6 @@ fn Step.guess(self, shift: Point) -> Guess? {
 // How the misfit changes with each part of the shift.
 data Slopes { heel: Point, trim: Point, depth: Point }
 
-const nudge = 1e-6  // metres
-
 fn Step.slopes(self, here: Guess) -> Slopes? {
   Slopes {
     heel: try @slope(here, point(1.0, 0.0, 0.0)),
@@ -86,6 +84,8 @@ fn Step.slopes(self, here: Guess) -> Slopes? {
 }
 
 fn Step.slope(self, here: Guess, direction: Point) -> Point? {
+  // In metres. In a step of hours, the usual nudge would move far too much water through a vent.
+  nudge = (1e-4 / @length.float_seconds()).clamp(1e-8, 1e-6)
   nudged = try @guess(here.shift + direction * nudge)
   (nudged.misfit - here.misfit) / nudge
 }

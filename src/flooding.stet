@@ -1,4 +1,5 @@
-// Floods a ship step by step: water moves with the ship held still, and then she is rebalanced.
+// Floods a ship step by step: water moves, usually with the ship held still, and then she is
+// rebalanced.
 import ./balance { Attitude, Loss, Position }
 import ./coupling
 import ./hydraulics

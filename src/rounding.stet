@@ -34,14 +34,10 @@ pub fn amounts(owed: [F64], flows: [F64]) -> List<Int>? {
 
   var found = List.filled(flows.size, 0)
   for at, flow in flows {
-    // A smaller flow has to add up to a whole millilitre, so that the solver's noise can't tip it.
+    // A slight flow has to add up to a whole millilitre, so that the solver's noise can't tip it.
+    is_slight = flow.abs() * millilitres_per_m3 < 0.5
     exact = (owed[at] + flow) * millilitres_per_m3
-    whole = try (if flow.abs() * millilitres_per_m3 >= 0.5 {
-      exact.round()
-    } else {
-      exact.trunc()
-    }).to_int()
-
+    whole = try (if is_slight { exact.trunc() } else { exact.round() }).to_int()
     if whole > 0 and flow > 0.0 or whole < 0 and flow < 0.0 { found[at] = whole }
   }
 

@@ -6,6 +6,8 @@ cross-flooding duct by the worst lean of the entire run.
 
 No ship is loaded exactly as drawn, so she is run twice, for the timeline and for each size: with her
 centre of gravity 1 mm to starboard of where the file has it, and 1 mm to port. The worse run is reported.
+If she ends with more lean in the other run, a line after `Final lean:` says so. In the tables, `final lean`
+is the greatest of all the runs that the row stands for.
 
     stet build                    # writes tmp/main
     tmp/main examples/ferry.json
@@ -132,9 +134,17 @@ In each step, water runs through the openings by Torricelli's law, and a full co
 pressure on to the next. Then the ship is let go, and settles at the first stable depth, heel and
 trim that she comes to, with the water in each compartment running to the low side. Steps shorten
 when she moves quickly, or when her water is only waiting to follow her lean.
-[NOTES.md](NOTES.md) has the finer rules. The ferry takes a second or two, and the ship of 240
-compartments in slow/liner.sh about 25 seconds for each size of duct. Cases share the cores, and take
-less time together than in separate files.
+
+She is usually held still while the water runs, which leaves it a step behind her. In a *coupled* step
+her position is found together with the flows, which takes several times as long. Those are used:
+- while water passes a hole of a ballasted tank that has admitted none;
+- for the whole run, if the usual steps keep her rocking, as they can with a vent just awash;
+- for the whole run, and four times shorter, if the usual steps get her worst lean wrong. To find that
+  out, she is followed to her worst lean again with other steps.
+
+[NOTES.md](NOTES.md) has the finer rules. The ferry takes about a second, and the ship of 240
+compartments in slow/liner.sh about 20 seconds for each size of duct. A tender ship can take ten times as
+long as a stiff one. Cases share the cores, and take less time together than in separate files.
 
 ## Limits
 - One compartment has one water level, however narrow the join between its boxes and however she
@@ -145,9 +155,15 @@ less time together than in separate files.
 - Air isn't trapped. A tank with a small air pipe would cross-flood more slowly than shown.
 - A breach may be in an inner wall, to stand for a burst sea pipe. One that is put there by mistake
   lets the sea in, with no warning.
-- Scale models aren't catered for. Water is counted in whole millilitres, and less than half of one
-  doesn't move in a step. So a model at 1:60 can lean 0.3° too little, and with very short steps a
-  weeping leak admits nothing.
+- The worst lean is right to 0.1°, even if she is unstable for a time, but that is an estimate from runs
+  with other steps. It isn't made for a run that loses her, and it can miss a swing that the usual steps
+  don't show at all. A lean within 0.1° of the limit is a close call, which `--refine` can settle.
+- A pump and a vent can really keep her swinging from side to side, and then she is never at rest. A very
+  slight swing of that kind may be smoothed away, and called rest.
+- A weep is named once it has admitted a millilitre, at the end of that step. An opening that admits only
+  a few in all may be named with some steps and not with others.
+- Scale models aren't catered for. Steps and flows are sized for ships, so a model at 1:20 or 1:60 can lean
+  0.2° too much or too little.
 
 ## What's proved, and what's tested
 The proofs start from the ship as it was read, and cover runs that finish. They don't show that a
@@ -162,8 +178,7 @@ Proved, for every step of every run:
   pump moves water only overboard.
 - Each flooded compartment names an opening that let water in during the first step in which any
   came, and that name never changes. A ballasted tank names one as soon as a step puts any water into
-  it. That the water should have come isn't proved: a tank that only drains can be reported as flooded
-  (see [REVIEWS.md](REVIEWS.md)).
+  it. That the water should have come is only tested.
 - Her balance is worked out at the start and whenever water has moved, from the water that she then
   holds, ballast included. Her lean is taken from it. That she would really float so is only tested.
 
@@ -171,6 +186,7 @@ Proved, for the comparison:
 - Each row is for two runs of this ship with that size fitted, one off centre to each side, and
   nothing else changed. Each run starts at 0, and lasts for the whole of `--until` unless she is lost.
 - A size's worst lean is the greatest of any step of both its runs, to either side.
+- A size's final lean is the greater of the two that its runs end with.
 - She is judged to be lost if she is in either run, and at rest only if she is in both.
 - The rows are in order of the ducts' total area.
 - No size is advised unless she is judged to be afloat and at rest with it. The one with the "least
@@ -188,7 +204,7 @@ Proved, for a file with cases:
 - Without `--case`, each case's ship is run to both sides with every size.
 - Without `--case`, the advice is worked out from every size in every case. With a size she is judged to
   be lost if she is in any case, and at rest only if she is in all. Unless she is lost, its worst lean is
-  the greatest of them all.
+  the greatest of them all, and so is its final lean.
 - The case that is ranked worst loses her if any does. If none does, it has the greatest lean.
 
 Checked as the program runs: that a pump leads to the sea, and that its rate isn't negative.
@@ -209,11 +225,13 @@ Only tested:
   compartments that are joined are checked only against a formula.
 - That steps are short enough to catch the peak of the lean, and to tell which of two openings came
   first. On the ships that stay afloat, the lean is within 0.1° of the models' throughout. The first
-  openings are the same, and so are their times, to a second. A ship that is unstable only for a
-  time can be out by a degree or more, and two openings that are a moment apart can swap. `--refine`
-  shows both.
-- That the water had really reached the opening that a compartment names.
+  openings are the same, and so are their times, to a second. Barges that are unstable for a time are
+  checked against steps 50 times shorter, to 0.1°. Two openings that are a moment apart can swap, which
+  `--refine` shows.
+- That the water had really reached the opening that a compartment names. That a tank that only drains
+  names none, and one that takes a weep does.
+- That a weep admits what it should, however short the steps.
 - That the water has stopped moving when she is said to be at rest, and that she'd come back from a
-  small push.
+  small push. That she is at rest once a pump keeps pace with a vent, and not while a leak gains on one.
 - Fitting the size for `--show`, and turning the results into the printed report. That includes showing
-  the timeline of the worst case and its worse run.
+  the timeline of the worst case and its worse run, and the line on the other run's final lean.

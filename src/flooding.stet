@@ -165,6 +165,9 @@ pub fn flood(ship: Ship, settings: Settings) -> Run {
   var frames: List<Frame> = [Frame(0s, intact, start, List.filled(ship.openings.size, 0.0))]
   var used = settings, stride = shortest_step, is_held_back = false
   loop {
+    // The prover can find this by itself, but only by its longer search.
+    invariant frames.size > 0 and is_history(ship, frames)
+
     // Long steps can keep her rocking for ever, and coupled ones don't. She starts again, so that
     // none of that rocking is in the report.
     if not used.is_coupled and is_rocking(frames, used) {

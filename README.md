@@ -164,6 +164,9 @@ long as a stiff one. Cases share the cores, and take less time together than in 
   a few in all may be named with some steps and not with others.
 - Scale models aren't catered for. Steps and flows are sized for ships, so a model at 1:20 or 1:60 can lean
   0.2° too much or too little.
+- If `--case` is given twice, only the second is run, though `--size` and `--duct` add up.
+- A tiny full compartment in a steady flow makes a long run slow. A sea chest of one litre that feeds a
+  pumped room can take over a minute with `--until 8760h`.
 
 ## What's proved, and what's tested
 The proofs start from the ship as it was read, and cover runs that finish. They don't show that a

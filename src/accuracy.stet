@@ -5,7 +5,7 @@
 import ./flooding { Run, Settings }
 import ./ship { Ship }
 
-pub fn flood(ship: Ship, settings: Settings) -> Run {
+pub fn checked_run(ship: Ship, settings: Settings) -> Run {
   // Whichever steps are taken, it's one whole run of this ship.
   claim if succeeds {
     flooding.flood(ship, settings) returns usual and identical(result, usual)
@@ -42,7 +42,7 @@ const near_worst = 200  // hundredths of a degree
 // The last time at which her lean was growing, and near enough to the worst that it may really be
 // the worst.
 fn last_peak(run: Run) -> Duration? {
-  worst = run.frames[run.worst()].lean()
+  worst = run.worst().lean()
   for at in reverse 1..run.frames.size {
     lean = run.frames[at].lean()
     if lean > run.frames[at - 1].lean() and lean >= worst - near_worst {

@@ -47,14 +47,14 @@ const tick = 50ms
 
 // The ship and her model, with her weight a millimetre to each side in turn.
 fn loaded(file: Str, loading: Str = "") -> (Ship, Model) {
-  (side, metres_to_port) = each((Flank.starboard, -0.001), (Flank.port, 0.001))
+  (flank, metres_to_port) = each((Flank.starboard, -0.001), (Flank.port, 0.001))
   parsed = ship_file.parse(file)
   var ship = copy parsed.ship
   if parsed.cases.first_where(listed => listed.name == loading) is some(case) {
     ship = case.applied_to(ship)
   }
 
-  (ship.off_centre(side, 1.0), Model(file, loading, metres_to_port))
+  (ship.off_centre(flank, 1.0), Model(file, loading, metres_to_port))
 }
 
 // Expects the program to agree with the model throughout, and more closely with shorter steps, so
@@ -72,7 +72,7 @@ fn follow(file: Str, until: Duration, loading: Str = "") -> List<Text> {
     expect_same_state(fine, model, degrees: 0.025, cubic: 0.5)
   }
 
-  expect (F64(usual.frames[usual.worst()].lean()) / 100).is_near(worst, 0.1)
+  expect (F64(usual.worst().lean()) / 100).is_near(worst, 0.1)
   expect_same_floods(ship, usual, model)
   first_floods(ship, usual).map(first => copy first?.0 else "dry")
 }

@@ -26,7 +26,8 @@ pub fn Position.depth_of(self, place: Point) -> F64 { @sea_level - place.dot(@at
 // it covers, and the rest is structure and cargo.
 pub data Pool { space: read Solid, permeability: F64, volume: F64 }
 
-// A side of the ship, with the sign of a heel that puts it down.
+// A side of the ship, with the sign of a heel that puts it down. The reports call it a side, but in
+// the code a Side belongs to an opening.
 pub table Flank | sign: F64 {
   starboard     | 1.0
   port          | -1.0

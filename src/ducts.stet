@@ -4,7 +4,7 @@ import ./ending { Ending }
 import ./flooding { Centidegrees, Run, Settings }
 import ./opening { Hole, Opening }
 import ./ship { Ship }
-import ./sides { OffCentre, Runs, Severity }
+import ./flanks { OffCentre, Runs, Severity }
 
 // The areas in square metres of the ducts that are being sized. They're given by name, since a
 // damage that leaves an opening out changes the places of the rest. An area of 0 leaves a duct out.
@@ -114,7 +114,7 @@ pub spec fn is_trial_of(
   off_centre: OffCentre,
   settings: Settings,
 ) -> Bool {
-  sides.flood(trial.sizing.fitted_to(ship), off_centre, settings) returns runs
+  flanks.both_runs(trial.sizing.fitted_to(ship), off_centre, settings) returns runs
     and sums_up(trial, runs)
     and trial.ending == runs.ending(trial.sizing.fitted_to(ship))
     and is_entire(runs.starboard, settings)
@@ -124,13 +124,13 @@ pub spec fn is_trial_of(
 fn Trial.new(ship: Ship, sizing: Sizing, off_centre: OffCentre, settings: Settings) -> Trial {
   claim if succeeds {
     identical(result.sizing, sizing)
-      and sides.flood(sizing.fitted_to(ship), off_centre, settings) returns runs
+      and flanks.both_runs(sizing.fitted_to(ship), off_centre, settings) returns runs
       and sums_up(result, runs)
       and result.ending == runs.ending(sizing.fitted_to(ship))
   }
 
   fitted = sizing.fitted_to(ship)
-  Trial.of(sizing, fitted, sides.flood(fitted, off_centre, settings))
+  Trial.of(sizing, fitted, flanks.both_runs(fitted, off_centre, settings))
 }
 
 // Sums up the runs of a ship that has this size fitted.

@@ -56,7 +56,7 @@ test "a ship comes to rest where the water that she takes lifts the vent that ad
 
   run = flood(ship, Settings {})
   expect of(ship, run) is :at_rest(since) and run.frames[since].time < 1h
-  expect run.frames[run.worst()].heel == run.last().heel
+  expect run.worst().heel == run.last().heel
 }
 
 // What a weep finds behind it. A full tank passes it on through a hatch, to a locker above.

@@ -49,7 +49,7 @@ pub data Run { frames: List<Frame>, loss: Loss? } where frames.size > 0
 pub fn Run.last(self) -> read Frame { @frames[@frames.size - 1] }
 
 // The index of the first frame with the greatest lean.
-pub fn Run.worst(self) -> Size {
+pub fn Run.worst_index(self) -> Size {
   claim result < @frames.size
   claim every frame in @frames {
     -@frames[result].heel.abs() <= frame.heel <= @frames[result].heel.abs()
@@ -62,6 +62,8 @@ pub fn Run.worst(self) -> Size {
 
   worst
 }
+
+pub fn Run.worst(self) -> read Frame { @frames[@worst_index()] }
 
 // `refinement` divides every limit on the size of a step. If the steps are coupled, the ship isn't
 // held still in them.

@@ -37,7 +37,7 @@ test "a hold fills as Torricelli's law says, and the ship settles by her lost bu
 test "a ship that ends up level leans on the way" {
   run = flood(barge(samples.gash + samples.duct), Settings { until: 1h })
   expect run.last().heel == 0
-  expect run.frames[run.worst()].heel > 800
+  expect run.worst().heel > 800
 }
 
 test "a vent admits water only once the lean has put it under" {
@@ -125,7 +125,7 @@ test "finer steps hardly change the worst lean" {
   (usual, fine) =
     (flood(ship, Settings { until: 10m }), flood(ship, Settings { until: 10m, refinement: 8 }))
   expect fine.frames.size > 4 * usual.frames.size
-  expect (usual.frames[usual.worst()].heel - fine.frames[fine.worst()].heel).abs() <= 5
+  expect (usual.worst().heel - fine.worst().heel).abs() <= 5
 }
 
 // The ship's potential energy, up to a constant, with all her water aboard at this attitude.
@@ -300,7 +300,7 @@ test "damage to port mirrors damage to starboard" {
     flood(barge(samples.gash + samples.duct), settings),
     flood(barge(mirrored + samples.duct), settings),
   )
-  expect port.frames[port.worst()].heel == -starboard.frames[starboard.worst()].heel
+  expect port.worst().heel == -starboard.worst().heel
 }
 
 test "the largest hull, hole and pump that a file may have are flooded for a year" {
@@ -376,7 +376,7 @@ test "ballast that is only ever drawn out of a tank never goes back in, or names
   door_size: Tenths,
   duct_size: Tenths,
   is_pumped: Bool,
-  side: Flank,
+  flank: Flank,
   refinement: Few,
   length: Tenths,
 ) {
@@ -390,7 +390,7 @@ test "ballast that is only ever drawn out of a tank never goes back in, or names
     0.25 * 1.3.pow(F64(duct_size)),
     if is_pumped { pump } else { "" },
   )
-  run = flood(ship.off_centre(side, 1.0), Settings { until: 8h * 2.pow(length), refinement })
+  run = flood(ship.off_centre(flank, 1.0), Settings { until: 8h * 2.pow(length), refinement })
   expect run.first_opening(ship, 2) is none
   for at in 1..run.frames.size {
     expect run.frames[at].water.accounts[2].held <= run.frames[at - 1].water.accounts[2].held

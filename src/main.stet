@@ -9,7 +9,7 @@ import ./ducts { Area, Sizing }
 import ./flooding { Centidegrees, Problem, Refinement, Settings }
 import ./ship { Ship }
 import ./ship_file { Invalid, ShipFile }
-import ./sides { OffCentre }
+import ./flanks { OffCentre }
 import ./survey { Plan }
 import ./timeline
 import ./wording
@@ -91,12 +91,12 @@ fn report(ship: Ship, title: Str, options: Options) -> Text {
     identical(tried, ship) and millimetres == options.off_centre and used.until == options.until
   }
 
-  claim before accuracy.flood(_, used) { used.until == options.until }
-  claim before sides.flood(_, millimetres, _) { millimetres == options.off_centre }
+  claim before accuracy.checked_run(_, used) { used.until == options.until }
+  claim before flanks.both_runs(_, millimetres, _) { millimetres == options.off_centre }
 
   plan = plan_for(ship, options)
   fitted = plan.shown.fitted_to(ship)
-  runs = sides.flood(fitted, plan.off_centre, plan.settings)
+  runs = flanks.both_runs(fitted, plan.off_centre, plan.settings)
   text = heading(title, plan) + timeline.report(fitted, runs, plan.off_centre, plan.limit)
   if plan.sizings.is_empty() { return text }
 
@@ -143,7 +143,7 @@ fn report_on_case(file: ShipFile, name: Str, options: Options) -> Text {
 // This is a mistake in the file, so it's looked for before any case is run, even with --case.
 fn refuse_if_lost_intact(file: ShipFile, off_centre: OffCentre) {
   for case in file.cases {
-    loss = sides.intact_loss(case.applied_to(copy file.ship), off_centre) else continue
+    loss = flanks.intact_loss(case.applied_to(copy file.ship), off_centre) else continue
     problem = Problem.lost_intact(loss)
     loading = case.loading else fail problem
     reason = if loading.ballast.is_empty() {

@@ -108,7 +108,7 @@ test "a damaged file is refused or flooded, and never panics or hangs" (
   index = Int(position) % file.size
   if new_byte is some(byte) { file[index] = byte } else { file.truncate(index) }
   ship = ship_file.parse(file).ship catch _ { return }
-  runs = sides.flood(ship, 1.0, Settings { until: 20s }) catch :lost_intact(_) { return }
+  runs = flanks.both_runs(ship, 1.0, Settings { until: 20s }) catch :lost_intact(_) { return }
   expect timeline.report(ship, runs, 1.0, 1500).contains("lean")
 }
 
@@ -559,7 +559,7 @@ test "a size is judged by the worse of a millimetre to port and a millimetre to 
       ship = ship_file.parse(drawn.file(millimetres)).ship
       run = flooding.flood(ship, Settings { until: 10s })
       if verdict.worst_lean is some(lean) {
-        expect run.loss is none and lean >= F64(run.frames[run.worst()].lean()) / 100
+        expect run.loss is none and lean >= F64(run.worst().lean()) / 100
       }
 
       if not verdict.outcome.contains("not yet") and verdict.worst_lean is not none {

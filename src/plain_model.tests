@@ -82,9 +82,9 @@ fn Model.step(edit self, seconds: F64, duct_area: F64) {
 
 test "the lean follows the plain model's, from the breach to past its peak" {
   duct_area = each(0.3, 2.0)
-  (side, gravity_y) = each((Flank.starboard, -0.001), (Flank.port, 0.001))
+  (flank, gravity_y) = each((Flank.starboard, -0.001), (Flank.port, 0.001))
   ship = samples.barge(samples.gash + samples.duct.replace("0.5}", "{duct_area}\}"))
-    .off_centre(side, 1.0)
+    .off_centre(flank, 1.0)
   var model = Model { gravity_y }
   for stage in 1..=6 {
     for _ in 0..100 { model.step(0.15, duct_area) }

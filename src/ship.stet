@@ -14,7 +14,7 @@ pub data Ship {
 }
 
 // How far to one side of `weight` her centre of gravity is taken to be.
-pub data Offset { side: Flank = :starboard, millimetres: F64 = 0.0 }
+pub data Offset { flank: Flank = :starboard, millimetres: F64 = 0.0 }
 
 pub data Compartment {
   name: Text,
@@ -33,12 +33,12 @@ pub fn cubic_metres(amount: Int) -> F64 { F64(amount) / millilitres_per_m3 }
 // by her offset, and this many metres forward. That's uneven so that no file is likely to undo it.
 const forward_nudge = 7.3e-6
 
-pub fn Ship.off_centre(self, side: Flank, millimetres: F64) -> Ship {
-  Ship { ..self, offset: Offset { side, millimetres } }
+pub fn Ship.off_centre(self, flank: Flank, millimetres: F64) -> Ship {
+  Ship { ..self, offset: Offset { flank, millimetres } }
 }
 
 pub fn Ship.weight_as_loaded(self) -> Bulk {
-  misloading = point(forward_nudge, -@offset.side.sign * @offset.millimetres / 1000, 0.0)
+  misloading = point(forward_nudge, -@offset.flank.sign * @offset.millimetres / 1000, 0.0)
   Bulk.at(@weight.centre() + misloading, @weight.volume)
 }
 
@@ -67,7 +67,7 @@ pub fn Ship.load(self, volumes: [F64]) -> Load {
   }
 
   // A file can undo the offset exactly, and even then she has to be tried on that side.
-  Load { hull: @hull, weight: @weight_as_loaded(), pools, lolls_to: @offset.side }
+  Load { hull: @hull, weight: @weight_as_loaded(), pools, lolls_to: @offset.flank }
 }
 
 // The depth of the keel amidships: the middle of the hull's length and breadth, at its lowest z.

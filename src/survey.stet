@@ -4,7 +4,7 @@ import ./cases { Case, CaseProblem }
 import ./ducts { Sizing, Trial }
 import ./flooding { Centidegrees, Settings }
 import ./ship { Ship }
-import ./sides { OffCentre }
+import ./flanks { OffCentre }
 import ./timeline
 
 // What the options ask for, which is the same in every case. A ship with no ducts has no `sizings`.
@@ -109,7 +109,7 @@ fn try_size(ship: Ship, case: Case, sizing: Sizing, plan: Plan) -> Tried {
   }
 
   fitted = sizing.fitted_to(case.applied_to(ship))
-  runs = sides.flood(fitted, plan.off_centre, plan.settings) catch problem {
+  runs = flanks.both_runs(fitted, plan.off_centre, plan.settings) catch problem {
     fail CaseProblem { name: case.name, problem }
   }
 

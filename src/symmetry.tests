@@ -5,7 +5,7 @@ import ./hydraulics
 import ./samples { Tenths }
 import ./ship { Ship, cubic_metres }
 import ./ship_file
-import ./sides
+import ./flanks
 
 // The least that --off-centre allows, in millimetres, which leaves her nearest to a knife's edge.
 const hair = 0.01
@@ -18,21 +18,23 @@ const breaches = `
 
 test "a barge that is holed in both wings lolls as far as her lost buoyancy says" {
   ship = ship_file.parse(samples.barge_file(breaches).replace("[50, 0, 7]", "[50, 0, 8.7]")).ship
-  side = each(Flank.all)
-  run = flood(ship.off_centre(side, hair), Settings {})
+  flank = each(Flank.all)
+  run = flood(ship.off_centre(flank, hair), Settings {})
 
   // She displaces 10,000 m³, and each wing takes 20 × 4 m of her waterplane, 8 m off the middle.
   draft = 10_000.0 / (100 * 20 - 2 * 20 * 4)
   radius = (100.0 * 8000 / 12 - 2 * (20.0 * 64 / 12 + 80 * 64)) / 10_000
   loll = (2 * (8.7 - draft / 2 - radius) / radius).sqrt().atan()
   expect run.frames[0].heel == 0
-  expect run.last().position.attitude.heel.to_degrees().is_near(side.sign * loll.to_degrees(), 0.01)
+  expect run.last().position.attitude.heel
+    .to_degrees()
+    .is_near(flank.sign * loll.to_degrees(), 0.01)
 }
 
 test "a file that undoes the offset exactly doesn't hide a vent on that side" {
   file = samples.barge_file(breaches + samples.vent).replace("[50, 0, 7]", "[50, 0.001, 8.4]")
-  runs = sides.flood(ship_file.parse(file).ship, 1.0, Settings { until: 1h })
-  expect runs.worse_side() == :starboard
+  runs = flanks.both_runs(ship_file.parse(file).ship, 1.0, Settings { until: 1h })
+  expect runs.worse_flank() == :starboard
   expect runs.worse().last().water.accounts[1].first_opening is not none
 }
 
@@ -102,35 +104,35 @@ test "a ship stays only where she'd come back from a push, with her water free t
   wing_size: Tenths,
   top_heaviness: Tenths,
   is_turned: Bool,
-  undone_side: Flank?,
+  undone_flank: Flank?,
 ) {
   set_time_limit(120s)
   ship = pontoon(damage, 10.0 + F64(wing_size) * 2, 8.0 + F64(top_heaviness) * 0.1, is_turned)
-  expect_steady_on_both_sides(ship, undone_side)
+  expect_steady_on_both_sides(ship, undone_flank)
 }
 
 test "so does a ship with the same ballast in both wings, and a duct between them" (
   wing_size: Tenths,
   top_heaviness: Tenths,
   is_turned: Bool,
-  undone_side: Flank?,
+  undone_flank: Flank?,
 ) {
   set_time_limit(120s)
   length = 10 + wing_size * 2
   var ship = pontoon(:shut_wings, F64(length), 8.0 + F64(top_heaviness) * 0.1, is_turned)
   ship.openings.retain(item => item.kind == :duct)
-  expect_steady_on_both_sides(samples.ballasted(ship, [length * 12, 0, length * 12]), undone_side)
+  expect_steady_on_both_sides(samples.ballasted(ship, [length * 12, 0, length * 12]), undone_flank)
 }
 
-fn expect_steady_on_both_sides(take ship: Ship, undone_side: Flank?) {
-  if undone_side is some(side) {
-    ship.weight.moment.y += side.sign * hair / 1000 * ship.weight.volume
+fn expect_steady_on_both_sides(take ship: Ship, undone_flank: Flank?) {
+  if undone_flank is some(flank) {
+    ship.weight.moment.y += flank.sign * hair / 1000 * ship.weight.volume
   }
 
-  runs = sides.flood(ship, hair, Settings {})
-  for (side, run) in [(Flank.starboard, copy runs.starboard), (Flank.port, copy runs.port)] {
+  runs = flanks.both_runs(ship, hair, Settings {})
+  for (flank, run) in [(Flank.starboard, copy runs.starboard), (Flank.port, copy runs.port)] {
     // Where the offset is undone, she is run a second hair further over.
-    expect_steady(ship.off_centre(side, if undone_side == side { 2 * hair } else { hair }), run)
+    expect_steady(ship.off_centre(flank, if undone_flank == flank { 2 * hair } else { hair }), run)
   }
 }
 

@@ -5,40 +5,40 @@ import ./ending { Ending }
 import ./events { Event }
 import ./flooding { Centidegrees, Frame, Run, centidegrees }
 import ./ship { Ship }
-import ./sides { OffCentre, Runs }
+import ./flanks { OffCentre, Runs }
 import ./wording { clock, degrees, heel, volume }
 
 pub fn report(ship: Ship, runs: Runs, off_centre: OffCentre, limit: Centidegrees) -> Text {
   run = runs.worse()
   end = runs.ending(ship)
-  var opening = "Shown with her centre of gravity {off_centre.without_exponent()} mm to {runs.worse_side().name}."
+  var preamble = "Shown with her centre of gravity {off_centre.without_exponent()} mm to {runs.worse_flank().name}."
   var closing = summary(runs, end, limit)
-  if end is :at_rest(_) and hidden_final_lean(runs) is some((side, final_heel)) {
-    closing += "With her centre of gravity to {side.name}, her final lean is {heel(final_heel)}.\n"
+  if end is :at_rest(_) and hidden_final_lean(runs) is some((flank, final_heel)) {
+    closing += "With her centre of gravity to {flank.name}, her final lean is {heel(final_heel)}.\n"
   } else {
-    opening += " The other side is no worse."
+    preamble += " The other side is no worse."
   }
 
-  [opening + "\n", timeline(ship, run, end, limit), compartments(ship, run), closing].join("\n")
+  [preamble + "\n", timeline(ship, run, end, limit), compartments(ship, run), closing].join("\n")
 }
 
 // The side and the final heel of the run that isn't shown, if she ends with more lean in that one.
 fn hidden_final_lean(runs: Runs) -> (Flank, Centidegrees)? {
   claim (result is none) == runs.ends_within(runs.worse().last().lean())
 
-  (side, last) = if runs.worse_side() == :port {
+  (flank, last) = if runs.worse_flank() == :port {
     (Flank.starboard, runs.starboard.last().heel)
   } else {
     (Flank.port, runs.port.last().heel)
   }
 
-  if last.abs() > runs.worse().last().lean() { (side, last) } else { none }
+  if last.abs() > runs.worse().last().lean() { (flank, last) } else { none }
 }
 
 // A frame gets a row if something happened, or if the heel or the water has changed by about a
 // tenth of its range since the row before.
 fn timeline(ship: Ship, run: Run, end: Ending, limit: Centidegrees) -> Text {
-  worst = run.worst()
+  worst = run.worst_index()
   worst_lean = run.frames[worst].lean()
   most_water = run.frames.map(frame => total_water(frame)).max() else panic("a run has a frame")
 
@@ -147,7 +147,7 @@ fn judgement(runs: Runs, limit: Centidegrees) -> Str {
 
 fn summary(runs: Runs, end: Ending, limit: Centidegrees) -> Text {
   run = runs.worse()
-  (worst, last) = (run.frames[run.worst()], run.last())
+  (worst, last) = (run.worst(), run.last())
   worst_line = "Worst lean: {heel(worst.heel)} at {clock(worst.time)}, {judgement(runs, limit)} the limit of {degrees(limit)}.\n"
   match end {
     :at_rest(since) =>

@@ -8,13 +8,13 @@ fn run_of(millimetres: F64, until: Duration, loss: Loss? = none) -> Run {
 }
 
 fn expect_worse(worse: Run, better: Run) {
-  expect Runs { starboard: worse, port: better }.worse_side() == :starboard
-  expect Runs { starboard: better, port: worse }.worse_side() == :port
+  expect Runs { starboard: worse, port: better }.worse_flank() == :starboard
+  expect Runs { starboard: better, port: worse }.worse_flank() == :port
 }
 
 fn expect_tie(one: Run, other: Run) {
-  expect Runs { starboard: one, port: other }.worse_side() == :starboard
-  expect Runs { starboard: other, port: one }.worse_side() == :starboard
+  expect Runs { starboard: one, port: other }.worse_flank() == :starboard
+  expect Runs { starboard: other, port: one }.worse_flank() == :starboard
 }
 
 test "lost is worse than afloat, however little she leaned" {
@@ -39,14 +39,15 @@ test "the worst lean is the greatest of both runs, even if the other lost her so
 
 test "a file that undoes the offset exactly doesn't keep her from lolling to that side" {
   file = samples.lolling_barge_file.replace("[50, 0, 9.4]", "[50, {each(-0.001, 0.001)}, 9.4]")
-  runs = flood(ship_file.parse(file).ship, 1.0, Settings { until: 1s })
+  runs = both_runs(ship_file.parse(file).ship, 1.0, Settings { until: 1s })
   expect runs.starboard.frames[0].heel > 1400 and runs.port.frames[0].heel < -1400
 }
 
 test "the offset is exact if her damage makes her lean, even where the file undoes it" {
   ship =
     ship_file.parse(samples.barge_file(samples.gash).replace("[50, 0, 7]", "[50, 0.001, 7]")).ship
-  expect flood(ship, 1.0, Settings { until: 1s }).starboard.frames[0].position.attitude.heel == 0.0
+  expect both_runs(ship, 1.0, Settings { until: 1s }).starboard.frames[0].position.attitude.heel
+    == 0.0
 }
 
 test "a ship that is tender or unstable for a time leans as far as with far shorter steps, to 0.1°" (
@@ -67,12 +68,12 @@ test "a ship that is tender or unstable for a time leans as far as with far shor
   ship = samples.ballasted(ship_file.parse(file).ship, [amount, amount])
   off_centre: OffCentre = if is_barely_off_centre { 0.01 } else { 1.0 }
 
-  run = flood(ship, off_centre, Settings { until: 150s }).starboard
+  run = both_runs(ship, off_centre, Settings { until: 150s }).starboard
   fine = flooding.flood(ship.off_centre(:starboard, off_centre), Settings {
     until: 150s,
     refinement: 50,
   })
 
   expect run.loss == fine.loss
-  expect (run.frames[run.worst()].lean() - fine.frames[fine.worst()].lean()).abs() <= 10
+  expect (run.worst().lean() - fine.worst().lean()).abs() <= 10
 }

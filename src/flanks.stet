@@ -1,4 +1,4 @@
-// Floods a ship twice, with her weight off centre to each side, and finds the worse run.
+// Floods a ship twice, with her weight off centre to each flank, and finds the worse run.
 import ./accuracy
 import ./balance { Attitude, Flank, Loss }
 import ./ending { Ending }
@@ -8,29 +8,29 @@ import ./wording { tenths }
 
 pub type OffCentre = F64 where 0.01 <= it <= 1000.0, "must be from 0.01 to 1000 millimetres"
 
-// Only `flood` gives these out, so no report can be made from one side alone.
+// Only `both_runs` gives these out, so no report can be made from one side alone.
 pub type Runs { pub readonly starboard: Run, pub readonly port: Run }
 
-pub fn flood(ship: Ship, off_centre: OffCentre, settings: Settings) -> Runs {
+pub fn both_runs(ship: Ship, off_centre: OffCentre, settings: Settings) -> Runs {
   claim if succeeds {
-    flood_toward(:starboard, ship, off_centre, settings) returns run
+    run_toward(:starboard, ship, off_centre, settings) returns run
       and identical(result.starboard, run)
   }
 
   claim if succeeds {
-    flood_toward(:port, ship, off_centre, settings) returns run and identical(result.port, run)
+    run_toward(:port, ship, off_centre, settings) returns run and identical(result.port, run)
   }
 
   Runs {
-    starboard: flood_toward(:starboard, ship, off_centre, settings),
-    port: flood_toward(:port, ship, off_centre, settings),
+    starboard: run_toward(:starboard, ship, off_centre, settings),
+    port: run_toward(:port, ship, off_centre, settings),
   }
 }
 
 // How she is lost with no water in her but her ballast, if she is on either side.
 pub fn intact_loss(ship: Ship, off_centre: OffCentre) -> Loss? {
-  for side in Flank.all {
-    _ = ship.off_centre(side, off_centre).float(ship.ballast(), Attitude {}) catch loss {
+  for flank in Flank.all {
+    _ = ship.off_centre(flank, off_centre).float(ship.ballast(), Attitude {}) catch loss {
       return loss
     }
   }
@@ -40,29 +40,27 @@ pub fn intact_loss(ship: Ship, off_centre: OffCentre) -> Loss? {
 
 // A file can undo the offset exactly. If nothing then makes her lean, she may be on a knife's edge,
 // so she is run again a hair further over.
-fn flood_toward(side: Flank, ship: Ship, off_centre: OffCentre, settings: Settings) -> Run {
+fn run_toward(flank: Flank, ship: Ship, off_centre: OffCentre, settings: Settings) -> Run {
   claim if succeeds {
-    accuracy.flood(ship.off_centre(side, off_centre), settings) returns exact
+    accuracy.checked_run(ship.off_centre(flank, off_centre), settings) returns exact
       and if stays_centred(exact) {
-        accuracy.flood(ship.off_centre(side, off_centre + hair), settings) returns further
+        accuracy.checked_run(ship.off_centre(flank, off_centre + hair), settings) returns further
           and identical(result, further)
       } else {
         identical(result, exact)
       }
   }
 
-  run = accuracy.flood(ship.off_centre(side, off_centre), settings)
+  run = accuracy.checked_run(ship.off_centre(flank, off_centre), settings)
   if not stays_centred(run) { return run }
-  accuracy.flood(ship.off_centre(side, off_centre + hair), settings)
+  accuracy.checked_run(ship.off_centre(flank, off_centre + hair), settings)
 }
 
 const hair = 0.01  // millimetres
 
 // An intact ship's heel is exactly 0 only if she has no lever at all.
 fn stays_centred(run: Run) -> Bool {
-  run.frames[0].position.attitude.heel == 0.0
-    and run.frames[run.worst()].heel == 0
-    and run.loss is none
+  run.frames[0].position.attitude.heel == 0.0 and run.worst().heel == 0 and run.loss is none
 }
 
 pub spec fn Runs.is_afloat(self) -> Bool { @starboard.loss is none and @port.loss is none }
@@ -78,15 +76,12 @@ pub spec fn Runs.ends_within(self, lean: Int) -> Bool {
   -lean <= @starboard.last().heel <= lean and -lean <= @port.last().heel <= lean
 }
 
-// What sides and cases are ranked by. Times and leans count only as they're printed, so `lost_at`
+// What runs and cases are ranked by. Times and leans count only as they're printed, so `lost_at`
 // is in tenths of a second.
 pub data Severity { lost_at: Int?, worst_lean: Centidegrees }
 
 pub fn Severity.of(run: Run) -> Severity {
-  Severity {
-    lost_at: run.loss.map(_ => tenths(run.last().time)),
-    worst_lean: run.frames[run.worst()].lean(),
-  }
+  Severity { lost_at: run.loss.map(_ => tenths(run.last().time)), worst_lean: run.worst().lean() }
 }
 
 pub fn Severity.is_worse_than(self, other: Severity) -> Bool {
@@ -96,7 +91,7 @@ pub fn Severity.is_worse_than(self, other: Severity) -> Bool {
   end < other_end
 }
 
-pub fn Runs.worse_side(self) -> Flank {
+pub fn Runs.worse_flank(self) -> Flank {
   if Severity.of(@port).is_worse_than(Severity.of(@starboard)) { :port } else { :starboard }
 }
 
@@ -104,20 +99,16 @@ pub fn Runs.worse_side(self) -> Flank {
 pub fn Runs.worse(self) -> read Run {
   claim (result.loss is none) == @is_afloat()
 
-  if @worse_side() == :port { @port } else { @starboard }
+  if @worse_flank() == :port { @port } else { @starboard }
 }
 
 // The frame with the greatest lean of both runs. If she stays afloat, it's in the worse one.
 pub fn Runs.worst(self) -> read Frame {
   claim @stays_within(result.heel.abs())
-  claim if @is_afloat() { identical(result, @worse().frames[@worse().worst()]) }
+  claim if @is_afloat() { identical(result, @worse().worst()) }
 
   (starboard, port) = (@starboard.worst(), @port.worst())
-  if @port.frames[port].lean() > @starboard.frames[starboard].lean() {
-    @port.frames[port]
-  } else {
-    @starboard.frames[starboard]
-  }
+  if port.lean() > starboard.lean() { port } else { starboard }
 }
 
 // How the worse run ended, except that she is at rest only if she is in both.
@@ -128,6 +119,6 @@ pub fn Runs.ending(self, ship: Ship) -> Ending {
   claim result == :unfinished or result == ending.of(ship, @worse())
 
   (starboard, port) = (ending.of(ship, @starboard), ending.of(ship, @port))
-  (worse, other) = if @worse_side() == :port { (port, starboard) } else { (starboard, port) }
+  (worse, other) = if @worse_flank() == :port { (port, starboard) } else { (starboard, port) }
   if worse is :at_rest(_) and other == :unfinished { :unfinished } else { worse }
 }

@@ -33,6 +33,11 @@ pub table Flank | sign: F64 {
   port          | -1.0
 }
 
+pub table Flank.opposite(self) -> Flank {
+  :starboard => :port
+  :port      => :starboard
+}
+
 // `weight` is the volume of sea water that weighs as much as the dry ship, at her centre of
 // gravity. She goes over to `lolls_to` if she is unstable with nothing to choose between the sides.
 pub data Load { hull: read Solid, weight: Bulk, pools: List<Pool>, lolls_to: Flank = :starboard }

@@ -99,7 +99,14 @@ pub fn Runs.worse_flank(self) -> Flank {
 pub fn Runs.worse(self) -> read Run {
   claim (result.loss is none) == @is_afloat()
 
-  if @worse_flank() == :port { @port } else { @starboard }
+  @toward(@worse_flank())
+}
+
+// The run that isn't reported.
+pub fn Runs.other(self) -> read Run { @toward(@worse_flank().opposite()) }
+
+fn Runs.toward(self, flank: Flank) -> read Run {
+  if flank == :port { @port } else { @starboard }
 }
 
 // The frame with the greatest lean of both runs. If she stays afloat, it's in the worse one.
@@ -118,7 +125,6 @@ pub fn Runs.ending(self, ship: Ship) -> Ending {
     == (ending.of(ship, @starboard) is :at_rest(_) and ending.of(ship, @port) is :at_rest(_))
   claim result == :unfinished or result == ending.of(ship, @worse())
 
-  (starboard, port) = (ending.of(ship, @starboard), ending.of(ship, @port))
-  (worse, other) = if @worse_flank() == :port { (port, starboard) } else { (starboard, port) }
+  (worse, other) = (ending.of(ship, @worse()), ending.of(ship, @other()))
   if worse is :at_rest(_) and other == :unfinished { :unfinished } else { worse }
 }

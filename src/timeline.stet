@@ -1,6 +1,5 @@
 // The report on the worse of two runs: its timeline, its compartments and its worst lean.
 import unicode
-import ./balance { Flank }
 import ./ending { Ending }
 import ./events { Event }
 import ./flooding { Centidegrees, Frame, Run, centidegrees }
@@ -13,7 +12,8 @@ pub fn report(ship: Ship, runs: Runs, off_centre: OffCentre, limit: Centidegrees
   end = runs.ending(ship)
   var preamble = "Shown with her centre of gravity {off_centre.without_exponent()} mm to {runs.worse_flank().name}."
   var closing = summary(runs, end, limit)
-  if end is :at_rest(_) and hidden_final_lean(runs) is some((flank, final_heel)) {
+  if end is :at_rest(_) and hidden_final_lean(runs) is some(final_heel) {
+    flank = runs.worse_flank().opposite()
     closing += "With her centre of gravity to {flank.name}, her final lean is {heel(final_heel)}.\n"
   } else {
     preamble += " The other side is no worse."
@@ -22,17 +22,12 @@ pub fn report(ship: Ship, runs: Runs, off_centre: OffCentre, limit: Centidegrees
   [preamble + "\n", timeline(ship, run, end, limit), compartments(ship, run), closing].join("\n")
 }
 
-// The side and the final heel of the run that isn't shown, if she ends with more lean in that one.
-fn hidden_final_lean(runs: Runs) -> (Flank, Centidegrees)? {
+// The final heel of the run that isn't shown, if she ends with more lean in that one.
+fn hidden_final_lean(runs: Runs) -> Centidegrees? {
   claim (result is none) == runs.ends_within(runs.worse().last().lean())
 
-  (flank, last) = if runs.worse_flank() == :port {
-    (Flank.starboard, runs.starboard.last().heel)
-  } else {
-    (Flank.port, runs.port.last().heel)
-  }
-
-  if last.abs() > runs.worse().last().lean() { (flank, last) } else { none }
+  last = runs.other().last()
+  if last.lean() > runs.worse().last().lean() { last.heel } else { none }
 }
 
 // A frame gets a row if something happened, or if the heel or the water has changed by about a

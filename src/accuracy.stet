@@ -2,7 +2,8 @@
 //
 // While she is unstable her lean feeds on itself, and so does the error of each step. That can add
 // up to more than a degree, and no one step shows it. So she is followed to her worst lean again.
-import ./flooding { Run, Settings }
+import ./flooding { Settings }
+import ./run { Run }
 import ./ship { Ship }
 
 pub fn checked_run(ship: Ship, settings: Settings) -> Run {

@@ -1,7 +1,8 @@
 // Follows ships through the program and through the model in reference.tests, side by side.
 import ./balance { Flank }
-import ./flooding { Frame, Run, Settings, flood }
+import ./flooding { Settings, flood }
 import ./reference { Model }
+import ./run { Frame, Run }
 import ./samples
 import ./ship { Ship, cubic_metres }
 import ./ship_file

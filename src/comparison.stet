@@ -1,7 +1,7 @@
 // The reports that compare sizes of duct, and cases.
 import unicode
 import ./ducts { Sizing, Trial }
-import ./flooding { Centidegrees }
+import ./run { Centidegrees }
 import ./survey { Finding, Plan }
 import ./wording { clock, degrees }
 

@@ -1,10 +1,11 @@
 // Floods a ship for each size of her cross-flooding ducts, and judges the sizes.
 import cores
 import ./ending { Ending }
-import ./flooding { Centidegrees, Run, Settings }
-import ./opening { Hole, Opening }
-import ./ship { Ship }
 import ./flanks { OffCentre, Runs, Severity }
+import ./flooding { Settings }
+import ./opening { Hole, Opening }
+import ./run { Centidegrees, Run }
+import ./ship { Ship }
 
 // The areas in square metres of the ducts that are being sized. They're given by name, since a
 // damage that leaves an opening out changes the places of the rest. An area of 0 leaves a duct out.

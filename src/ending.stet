@@ -1,6 +1,6 @@
 // Says how a run ended: at rest, still changing, or with the ship lost.
 import ./balance { Loss }
-import ./flooding { Frame, Run }
+import ./run { Frame, Run }
 import ./ship { Ship, cubic_metres }
 
 // `since` is the index of the frame after which nothing changes that would show.

@@ -1,6 +1,6 @@
 // Picks out what happened at each frame of a run.
-import ./flooding { Centidegrees, Frame, Run }
 import ./opening { Opening }
+import ./run { Centidegrees, Frame, Run }
 import ./ship { Ship }
 
 // Compartments and openings are given by their places in the ship's lists.

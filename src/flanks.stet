@@ -2,7 +2,8 @@
 import ./accuracy
 import ./balance { Attitude, Flank, Loss }
 import ./ending { Ending }
-import ./flooding { Centidegrees, Frame, Run, Settings }
+import ./flooding { Settings }
+import ./run { Centidegrees, Frame, Run }
 import ./ship { Ship }
 import ./wording { tenths }
 

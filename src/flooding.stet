@@ -2,68 +2,13 @@
 // rebalanced.
 import ./balance { Attitude, Loss, Position }
 import ./coupling
+import ./first_floods
 import ./hydraulics
 import ./ledger { Ledger, Link, Side }
 import ./opening { Opening }
 import ./rounding
+import ./run { Frame, Run }
 import ./ship { Ship, cubic_metres }
-
-// An angle in hundredths of a degree. Leans are printed and compared in these.
-pub type Centidegrees = Int where -9000 <= it <= 9000
-
-pub fn centidegrees(radians: F64) -> Centidegrees {
-  (radians.to_degrees() * 100).round().to_int(-9000, 9000)
-    else panic("a balance is within 90 degrees")
-}
-
-// The ship in balance at one moment. `owed` has the part of a millilitre that each opening has yet
-// to pass.
-pub type Frame {
-  pub readonly time: Duration,
-  pub readonly position: Position,
-  pub readonly heel: Centidegrees,
-  pub readonly water: Ledger,
-  owed: List<F64>,
-}
-  // The heel that ducts are judged by is that of her balance.
-  claim @heel == centidegrees(@position.attitude.heel)
-
-fn Frame.new(
-  time: Duration,
-  position: Position,
-  take water: Ledger,
-  take owed: List<F64>,
-) -> Frame {
-  Frame { time, position, heel: centidegrees(position.attitude.heel), water, owed }
-}
-
-pub fn Frame.lean(self) -> Centidegrees { @heel.abs() }
-
-// The cubic metres in each compartment, to less than a millilitre.
-pub fn Frame.volumes(self) -> List<F64> { rounding.volumes(@water, @owed) }
-
-// There's a frame for the intact ship and one for every step. If she is lost, the last is her last
-// balance.
-pub data Run { frames: List<Frame>, loss: Loss? } where frames.size > 0
-
-pub fn Run.last(self) -> read Frame { @frames[@frames.size - 1] }
-
-// The index of the first frame with the greatest lean.
-pub fn Run.worst_index(self) -> Size {
-  claim result < @frames.size
-  claim every frame in @frames {
-    -@frames[result].heel.abs() <= frame.heel <= @frames[result].heel.abs()
-  }
-
-  var worst: Size = 0
-  for at, frame in @frames {
-    if frame.lean() > @frames[worst].lean() { worst = at }
-  }
-
-  worst
-}
-
-pub fn Run.worst(self) -> read Frame { @frames[@worst_index()] }
 
 // `refinement` divides every limit on the size of a step. If the steps are coupled, the ship isn't
 // held still in them.
@@ -311,10 +256,10 @@ fn try_step(ship: Ship, now: Frame, step: Duration, settings: Settings) -> Attem
   amounts = rounding.amounts(now.owed, flows) else fail Problem.unsolved(now.time)
 
   // A sudden flood is shortened, to find just when it happened and which opening came first.
-  is_sudden = first_floods(now.water, amounts).any(at => amounts[at].abs() > trickle)
+  is_sudden = first_floods.among(now.water, amounts).any(at => amounts[at].abs() > trickle)
   if can_shorten and is_sudden { return :too_long }
 
-  kept = confirmed(ship, now, step, amounts)
+  kept = first_floods.confirmed(ship, now, step, amounts)
   var water = now.water
   water.pass_all(kept)
 
@@ -373,77 +318,11 @@ fn stirs_ballast(ship: Ship, water: Ledger, flows: [F64]) -> Bool {
   for at, item in ship.openings {
     if flows[at] == 0.0 or item.device is :pump(_) { continue }
     for side in [item.link.from, item.link.to] {
-      if is_unflooded(water, side) and not is_dry(water, side) { return true }
+      if first_floods.has_only_ballast(water, side) { return true }
     }
   }
 
   false
-}
-
-// Whether a side is a compartment that has never admitted water, though it may have ballast.
-fn is_unflooded(water: Ledger, side: Side) -> Bool {
-  side is :compartment(at) and water.accounts[at].first_opening is none
-}
-
-// Whether a side is a compartment that has never been wet.
-fn is_dry(water: Ledger, side: Side) -> Bool {
-  is_unflooded(water, side) and side is :compartment(at) and water.ballast[at] == 0
-}
-
-// The openings whose amounts would reach a compartment that has never admitted water.
-fn first_floods(water: Ledger, amounts: [Int]) -> List<Size> {
-  var found = List<Size>()
-  for at, amount in amounts {
-    link = water.meters[at].link
-    if amount != 0 and is_unflooded(water, link.destination(amount)) { found.push(at) }
-  }
-
-  found
-}
-
-// Leaves out each first flood that happens only because the ship is held still. The water may rise
-// over a sill that her lean is lifting faster, and a few drops would name that opening for good. So
-// it has to flow where the rest of the step leaves her too, and from a side that is already wet.
-fn confirmed(ship: Ship, now: Frame, step: Duration, amounts: [Int]) -> List<Int> {
-  claim result.size == amounts.size
-  claim every at, amount in amounts { result[at] == 0 or result[at] == amount }
-
-  firsts = first_floods(now.water, amounts)
-  if firsts.is_empty() { return amounts }
-
-  var kept = copy amounts, water = now.water
-  for at in firsts { kept[at] = 0 }
-  water.pass_all(kept)
-
-  // If she is lost even so, or the flows can't be found, there's nothing to check them against.
-  position = ship.float(water.held(), now.position.attitude) catch _ { return amounts }
-  flows = hydraulics.flows(ship, now.volumes(), position, now.time, step) else return amounts
-  again = rounding.amounts(now.owed, flows) else return amounts
-  for at in firsts {
-    Link { from, to } = water.meters[at].link
-    source = if amounts[at] > 0 { from } else { to }
-    if is_dry(now.water, source) { continue }
-    if again[at].sign() != amounts[at].sign() { continue }
-
-    // The other flows were found again too, and may have brought water that the step didn't.
-    if is_over_sill(ship, at, source, now.water, now.position)
-        or is_over_sill(ship, at, source, water, position) {
-      kept[at] = amounts[at]
-    }
-  }
-
-  kept
-}
-
-// Whether the water on one side of an opening stands over its sill, or fills that side and so may
-// be under pressure. Each opening's flow may have been rounded by a millilitre.
-fn is_over_sill(ship: Ship, opening: Size, side: Side, water: Ledger, position: Position) -> Bool {
-  up = position.attitude.up()
-  sill = ship.openings[opening].device.channel(up).sill()
-  :compartment(at) = side else return position.sea_level > sill
-  room = ship.compartments[at]
-  held = water.accounts[at].held + ship.openings.size
-  held >= room.capacity or room.space.level_of(up, cubic_metres(held) / room.permeability) > sill
 }
 
 fn largest_change(before: Ledger, after: Ledger) -> Int {

@@ -9,13 +9,8 @@ const bottom_hole = `
   , "breaches": [{"name": "hole", "into": "hold", "hole": {"x": [49.5, 50.5], "y": [-0.5, 0.5], "z": [0, 0]}}]
   `
 
-fn Run.first_opening(self, ship: Ship, compartment: Size) -> Text? {
-  @last().water.accounts[compartment].first_opening.map(at => copy ship.openings[at].name)
-}
-
-test "an angle is rounded to the nearest hundredth of a degree, alike on both sides" {
-  expect [15.004, 15.006, -15.004, -15.006, 90.0].map(angle => centidegrees(angle.to_radians()))
-    == [1500, 1501, -1500, -1501, 9000]
+fn first_opening(run: Run, ship: Ship, compartment: Size) -> Text? {
+  run.last().water.accounts[compartment].first_opening.map(at => copy ship.openings[at].name)
 }
 
 test "a hold fills as Torricelli's law says, and the ship settles by her lost buoyancy" {
@@ -43,7 +38,7 @@ test "a ship that ends up level leans on the way" {
 test "a vent admits water only once the lean has put it under" {
   ship = barge(samples.gash + samples.vent)
   run = flood(ship, Settings { until: 5m })
-  expect [run.first_opening(ship, 0), run.first_opening(ship, 1)]
+  expect [first_opening(run, ship, 0), first_opening(run, ship, 1)]
     == [some("gash"), some("hold vent")]
   expect run.last().water.accounts[2].first_opening is none
 
@@ -66,7 +61,7 @@ test "a vent that is under water floods a deep hold whose upper part overhangs i
   )
 
   ship = ship_file.parse(file).ship
-  expect flood(ship, Settings { until: 1s }).first_opening(ship, 0) == some("starboard vent")
+  expect first_opening(flood(ship, Settings { until: 1s }), ship, 0) == some("starboard vent")
 }
 
 test "a duct that the lean lifts clear of the water isn't named before the vent that goes under" {
@@ -74,7 +69,7 @@ test "a duct that the lean lifts clear of the water isn't named before the vent 
   vent = samples.vent.replace("hold", "port").replace("6.5", "5.5")
   file = samples.barge_file(samples.gash + samples.duct.replace("0.5]", "0]") + vent)
   ship = ship_file.parse(file.replace("[50, 0, 7]", "[50, 0, 8.5]")).ship
-  expect flood(ship, Settings { until: 5s }).first_opening(ship, 2) == some("port vent")
+  expect first_opening(flood(ship, Settings { until: 5s }), ship, 2) == some("port vent")
 }
 
 test "a door stops the water as it closes, and a pump takes it out from when it starts" {
@@ -235,7 +230,7 @@ test "a door isn't named while the water behind it is still short of its sill" {
 
   run = flood(ship.off_centre(:starboard, each(0.0097, 0.0)), Settings { until: 10m })
   for at in 1..run.frames.size { expect_reached(ship, run.frames[at - 1], run.frames[at]) }
-  expect run.first_opening(ship, 1) == some("door of 0")
+  expect first_opening(run, ship, 1) == some("door of 0")
 }
 
 test "any ship's run ends, her water runs downhill, and she is in stable balance throughout" (
@@ -338,7 +333,7 @@ test "ballast crosses by a duct, which the dry side names" {
   run = flood(ship, Settings { until: 1h })
   expect run.frames[0].heel > 500 and run.last().heel == 0
   expect run.last().water.held().sum() == 400_000_000
-  expect [run.first_opening(ship, 0), run.first_opening(ship, 2)] == [none, some("cross")]
+  expect [first_opening(run, ship, 0), first_opening(run, ship, 2)] == [none, some("cross")]
 }
 
 test "a holed tank of ballast comes to the sea's level, and names the breach only if it gains" {
@@ -348,7 +343,7 @@ test "a holed tank of ballast comes to the sea's level, and names the breach onl
     (flood(ship, Settings { until: 1h }), flood(barge(samples.gash), Settings { until: 1h }))
   expect run.last().heel == from_dry.last().heel
   expect (run.last().water.held()[0] - from_dry.last().water.held()[0]).abs() < 1000
-  expect run.first_opening(ship, 0) == first.map(name => copy name)
+  expect first_opening(run, ship, 0) == first.map(name => copy name)
 }
 
 test "a pump takes ballast overboard" {
@@ -391,7 +386,7 @@ test "ballast that is only ever drawn out of a tank never goes back in, or names
     if is_pumped { pump } else { "" },
   )
   run = flood(ship.off_centre(flank, 1.0), Settings { until: 8h * 2.pow(length), refinement })
-  expect run.first_opening(ship, 2) is none
+  expect first_opening(run, ship, 2) is none
   for at in 1..run.frames.size {
     expect run.frames[at].water.accounts[2].held <= run.frames[at - 1].water.accounts[2].held
   }
@@ -403,7 +398,7 @@ test "a draining tank names a weep that comes in, and its door if the ballast re
   set_time_limit(120s)
   weep = `, "breaches": [{"name": "weep", "into": "centre", "hole": {"x": [30, 30.001], "y": [0, 0.001], "z": [0, 0]}}]`
   holed = draining_barge(1.0, 1.0, weep)
-  expect flood(holed, Settings { until: 1s, refinement }).first_opening(holed, 2) == some("weep")
+  expect first_opening(flood(holed, Settings { until: 1s, refinement }), holed, 2) == some("weep")
 
   // Once the water has settled, the sea comes in next door.
   side_door = `, "breaches": [{"name": "late", "into": "port", "hole": {"x": [30, 30.01], "y": [5, 5.01], "z": [0, 0]}}]`
@@ -412,5 +407,5 @@ test "a draining tank names a weep that comes in, and its door if the ballast re
   run = flood(ship, Settings { until: 2h, refinement })
   named = run.frames.first_where(frame => frame.water.accounts[2].first_opening is not none)
     else panic("never named")
-  expect run.first_opening(ship, 2) == some("door") and 1h < named.time < 1h + 20s
+  expect first_opening(run, ship, 2) == some("door") and 1h < named.time < 1h + 20s
 }

@@ -6,10 +6,11 @@ import ./accuracy
 import ./cases { CaseProblem }
 import ./comparison
 import ./ducts { Area, Sizing }
-import ./flooding { Centidegrees, Problem, Refinement, Settings }
+import ./flanks { OffCentre }
+import ./flooding { Problem, Refinement, Settings }
+import ./run { centidegrees }
 import ./ship { Ship }
 import ./ship_file { Invalid, ShipFile }
-import ./flanks { OffCentre }
 import ./survey { Plan }
 import ./timeline
 import ./wording
@@ -72,7 +73,7 @@ fn plan_for(ship: Ship, options: Options) -> Plan {
     sizings: if drawn.ducts.is_empty() { [] } else { ducts.candidates(drawn, options.sizes) },
     off_centre: options.off_centre,
     settings: Settings { until: options.until, refinement: options.refine },
-    limit: flooding.centidegrees(options.limit.to_radians()),
+    limit: centidegrees(options.limit.to_radians()),
   }
 }
 

@@ -2,9 +2,10 @@
 import cores
 import ./cases { Case, CaseProblem }
 import ./ducts { Sizing, Trial }
-import ./flooding { Centidegrees, Settings }
-import ./ship { Ship }
 import ./flanks { OffCentre }
+import ./flooding { Settings }
+import ./run { Centidegrees }
+import ./ship { Ship }
 import ./timeline
 
 // What the options ask for, which is the same in every case. A ship with no ducts has no `sizings`.

@@ -1,11 +1,12 @@
 // Ships that are the same on both sides, damage and all, so that nothing makes them lean one way.
 import ./balance { Attitude, Flank, Position }
-import ./flooding { Frame, Run, Settings, flood }
+import ./flanks
+import ./flooding { Settings, flood }
 import ./hydraulics
+import ./run { Frame, Run }
 import ./samples { Tenths }
 import ./ship { Ship, cubic_metres }
 import ./ship_file
-import ./flanks
 
 // The least that --off-centre allows, in millimetres, which leaves her nearest to a knife's edge.
 const hair = 0.01

@@ -2,9 +2,9 @@
 import unicode
 import ./ending { Ending }
 import ./events { Event }
-import ./flooding { Centidegrees, Frame, Run, centidegrees }
-import ./ship { Ship }
 import ./flanks { OffCentre, Runs }
+import ./run { Centidegrees, Frame, Run, centidegrees }
+import ./ship { Ship }
 import ./wording { clock, degrees, heel, volume }
 
 pub fn report(ship: Ship, runs: Runs, off_centre: OffCentre, limit: Centidegrees) -> Text {

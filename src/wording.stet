@@ -1,6 +1,6 @@
 // How numbers and endings are written in the reports.
 import ./balance { Loss }
-import ./flooding { Centidegrees }
+import ./run { Centidegrees }
 import ./ship { cubic_metres }
 
 // Times are printed and compared in tenths of a second.

@@ -2,23 +2,21 @@
 //
 // While she is unstable her lean feeds on itself, and so does the error of each step. That can add
 // up to more than a degree, and no one step shows it. So she is followed to her worst lean again.
-import ./flooding { Settings }
+import ./flooding
+import ./method { Method }
 import ./run { Run }
+import ./settings { Settings }
 import ./ship { Ship }
 
 pub fn checked_run(ship: Ship, settings: Settings) -> Run {
   // Whichever steps are taken, it's one whole run of this ship.
   claim if succeeds {
     flooding.flood(ship, settings) returns usual and identical(result, usual)
-      or flooding.flood(ship, careful(settings)) returns closer and identical(result, closer)
+      or flooding.flood(ship, settings, :careful) returns closer and identical(result, closer)
   }
 
   run = flooding.flood(ship, settings)
-  if is_trusted(ship, run, settings) { run } else { flooding.flood(ship, careful(settings)) }
-}
-
-fn careful(settings: Settings) -> Settings {
-  Settings { ..settings, refinement: min(settings.refinement * 4, 100), is_coupled: true }
+  if is_trusted(ship, run, settings) { run } else { flooding.flood(ship, settings, :careful) }
 }
 
 // In degrees. Rough steps have about four times the error of the usual ones, and careful steps
@@ -34,8 +32,8 @@ fn is_trusted(ship: Ship, run: Run, settings: Settings) -> Bool {
 
   // Careful steps are slow, and most ships don't need them. But a small lean may be only the start
   // of one that the steps have held back, so that has to agree to a tenth of itself.
-  agrees(ship, Settings { ..check, is_rough: true }, lean, min(rough_agreement, lean / 10))
-    or agrees(ship, careful(check), lean, careful_agreement)
+  agrees(ship, check, :rough, lean, min(rough_agreement, lean / 10))
+    or agrees(ship, check, :careful, lean, careful_agreement)
 }
 
 const near_worst = 200  // hundredths of a degree
@@ -54,9 +52,9 @@ fn last_peak(run: Run) -> Duration? {
   none
 }
 
-// Whether she stays afloat with these settings, and her worst lean is that near to `lean`.
-fn agrees(ship: Ship, settings: Settings, lean: F64, within: F64) -> Bool {
-  other = flooding.flood(ship, settings)
+// Whether she stays afloat with these steps, and her worst lean is that near to `lean`.
+fn agrees(ship: Ship, settings: Settings, method: Method, lean: F64, within: F64) -> Bool {
+  other = flooding.flood(ship, settings, method)
   other.loss is none and (worst_lean(other, settings.until) - lean).abs() <= within
 }
 

@@ -1,9 +1,10 @@
 // Follows ships through the program and through the model in reference.tests, side by side.
 import ./balance { Flank }
-import ./flooding { Settings, flood }
+import ./flooding { flood }
 import ./reference { Model }
 import ./run { Frame, Run }
 import ./samples
+import ./settings { Settings }
 import ./ship { Ship, cubic_metres }
 import ./ship_file
 

@@ -1,8 +1,8 @@
 // The damages and loadings that a ship is tried with, and the ship that each case makes of her.
-import ./flooding { Problem }
 import ./geometry { Bulk }
 import ./ledger { Millilitres }
 import ./opening { Opening }
+import ./run { Problem }
 import ./ship { Compartment, Ship }
 
 // The lists have the names of openings.

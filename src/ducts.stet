@@ -2,9 +2,9 @@
 import cores
 import ./ending { Ending }
 import ./flanks { OffCentre, Runs, Severity }
-import ./flooding { Settings }
 import ./opening { Hole, Opening }
 import ./run { Centidegrees, Run }
+import ./settings { Settings }
 import ./ship { Ship }
 
 // The areas in square metres of the ducts that are being sized. They're given by name, since a

@@ -1,6 +1,8 @@
-import ./flooding { Refinement, Settings, flood }
+import ./flooding { flood }
 import ./geometry { point }
+import ./method { Method }
 import ./samples { Tenths, barge }
+import ./settings { Refinement, Settings }
 import ./ship_file
 
 fn ending_at(ship: Ship, until: Duration) -> Ending { of(ship, flood(ship, Settings { until })) }
@@ -124,6 +126,6 @@ test "a leak that gains on its pump isn't rest" (surplus: Tenths, length: Tenths
   // The pump takes out a cubic metre an hour, and the leak admits from 1.04 to 1.14 at first.
   pump = `, "pumps": [{"name": "bilge", "drains": "tank", "intake": [30, 0, 0], "m3_per_hour": 1}]`
   ship = ship_file.parse(samples.weeping_barge_file(0.00738 + F64(surplus) * 0.000035, pump)).ship
-  settings = Settings { until: 1m * 2.pow(length), is_coupled: each(false, true) }
-  expect of(ship, flood(ship, settings)) == :unfinished
+  settings = Settings { until: 1m * 2.pow(length) }
+  expect of(ship, flood(ship, settings, each(Method.usual, Method.coupled))) == :unfinished
 }

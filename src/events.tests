@@ -1,5 +1,6 @@
-import ./flooding { Settings, flood }
+import ./flooding { flood }
 import ./samples { barge }
+import ./settings { Settings }
 import ./ship_file
 
 fn in_order(ship: Ship, limit: Centidegrees) -> List<Event> {

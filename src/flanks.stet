@@ -2,8 +2,8 @@
 import ./accuracy
 import ./balance { Attitude, Flank, Loss }
 import ./ending { Ending }
-import ./flooding { Settings }
 import ./run { Centidegrees, Frame, Run }
+import ./settings { Settings }
 import ./ship { Ship }
 import ./wording { tenths }
 

@@ -1,4 +1,4 @@
-import ./balance { Flank }
+import ./balance { Flank, Position }
 import ./geometry { Span, point }
 import ./ledger { Link, Side }
 import ./samples { Fitting, Tenths, ballasted, barge, honeycomb }
@@ -262,7 +262,7 @@ test "that is so with ballast too, in slack tanks and in full ones" (
 test "and with coupled steps" (fittings: [Fitting; 8], top_heaviness: Tenths) {
   set_time_limit(120s)
   ship = honeycomb(fittings, 5.0 + F64(top_heaviness) * 0.3)
-  expect_sound(ship, flood(ship, Settings { until: 2m, is_coupled: true }), 2m)
+  expect_sound(ship, flood(ship, Settings { until: 2m }, :coupled), 2m)
 }
 
 fn expect_sound(ship: Ship, run: Run, until: Duration) {

@@ -7,8 +7,8 @@ import ./cases { CaseProblem }
 import ./comparison
 import ./ducts { Area, Sizing }
 import ./flanks { OffCentre }
-import ./flooding { Problem, Refinement, Settings }
-import ./run { centidegrees }
+import ./run { Problem, centidegrees }
+import ./settings { Refinement, Settings }
 import ./ship { Ship }
 import ./ship_file { Invalid, ShipFile }
 import ./survey { Plan }

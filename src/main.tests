@@ -5,6 +5,7 @@ import ./samples {
   Tenths, barge_file, gash_and_dent, short_barge_file, tank_barge_file, two_damages, two_loadings,
   winged_barge_file,
 }
+import ./flooding
 
 fn with_ship(file: Str, scene: fn()) {
   scenarios.run(main, autostart: false, files: [("ship.json", file)], scene)

@@ -4,8 +4,9 @@
 // cross-sections as polygons, bisects for every level and for the heel, and takes short steps of
 // forward Euler.
 import ./balance { Flank }
-import ./flooding { Settings, flood }
+import ./flooding { flood }
 import ./samples
+import ./settings { Settings }
 
 data Section { left: F64, right: F64 }  // in y, from the keel to the deck at 12 m
 

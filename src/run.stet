@@ -41,6 +41,9 @@ pub fn Frame.volumes(self) -> List<F64> { rounding.volumes(@water, @owed) }
 // balance.
 pub data Run { frames: List<Frame>, loss: Loss? } where frames.size > 0
 
+// Why there's no run: she has no balance to start from, or the flows at this time weren't found.
+pub type Problem = lost_intact(Loss) | unsolved(Duration)
+
 pub fn Run.last(self) -> read Frame { @frames[@frames.size - 1] }
 
 // The index of the first frame with the greatest lean.

@@ -3,8 +3,8 @@ import cores
 import ./cases { Case, CaseProblem }
 import ./ducts { Sizing, Trial }
 import ./flanks { OffCentre }
-import ./flooding { Settings }
 import ./run { Centidegrees }
+import ./settings { Settings }
 import ./ship { Ship }
 import ./timeline
 

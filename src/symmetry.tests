@@ -1,10 +1,11 @@
 // Ships that are the same on both sides, damage and all, so that nothing makes them lean one way.
 import ./balance { Attitude, Flank, Position }
 import ./flanks
-import ./flooding { Settings, flood }
+import ./flooding { flood }
 import ./hydraulics
 import ./run { Frame, Run }
 import ./samples { Tenths }
+import ./settings { Settings }
 import ./ship { Ship, cubic_metres }
 import ./ship_file
 

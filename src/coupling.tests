@@ -1,18 +1,19 @@
+import ./flooding
 import ./samples { Tenths, ballasted, barge }
 import ./ship { cubic_metres }
 import ./ship_file
 
 // The flows of a ship's first step.
 fn first_flows(ship: Ship, length: Duration) -> List<F64>? {
-  water = Ledger(
-    ship.compartments.map(compartment => compartment.capacity),
-    ship.ballast(),
-    ship.openings.map(item => item.link),
-  )
-
-  start = ship.float(ship.ballast(), Attitude {})
-  owed = ship.openings.map(_ => 0.0)
-  Step { ship, water, owed, start, time: 0s, length }.flows()
+  first = flooding.intact(ship)
+  Step {
+    ship,
+    water: first.water,
+    owed: first.owed,
+    start: first.position,
+    time: 0s,
+    length,
+  }.flows()
 }
 
 test "a step's flows are those of the position that they leave her in" (length: Tenths) {

@@ -34,6 +34,13 @@ pub fn Frame.new(
 
 pub fn Frame.lean(self) -> Centidegrees { @heel.abs() }
 
+// The angle in radians through which she has tilted since `earlier`, in any direction.
+pub fn Frame.turn_since(self, earlier: Frame) -> F64 {
+  (@position.attitude.up() - earlier.position.attitude.up()).length()
+}
+
+pub const least_turn = 1e-7  // radians, below which it's mostly rounding
+
 // The cubic metres in each compartment, to less than a millilitre.
 pub fn Frame.volumes(self) -> List<F64> { rounding.volumes(@water, @owed) }
 

@@ -115,5 +115,5 @@ pub fn intact(ship: Ship) -> Frame {
   )
 
   position = ship.float(water.held(), Attitude {}) catch loss { fail Problem.lost_intact(loss) }
-  Frame(0s, position, water, List.filled(ship.openings.size, 0.0))
+  Frame(0s, position, water, List.filled(ship.openings.size, 0.0), is_coupled: false)
 }

@@ -145,11 +145,11 @@ fn head_on(ship: Ship, side: Side, water: Ledger, position: Position, extra: Int
 }
 
 // Expects whatever went through a hole in one step to have come from over its sill, and to have
-// left the side that it came from no lower than the other. That's with the ship where she was, or
-// if the step was coupled, where it left her. Her balance is only as exact as her millilitres.
+// left the side that it came from no lower than the other. That's with the ship where she was. Only
+// a coupled step may go by where it left her, which is only as exact as her millilitres.
 fn expect_downhill(ship: Ship, before: Frame, after: Frame) {
+  if after.is_coupled and is_downhill(ship, before, after, after.position, 1e-5) { return }
   expect is_downhill(ship, before, after, before.position, 0.0)
-    or is_downhill(ship, before, after, after.position, 1e-5)
 }
 
 // Each flow is rounded to a millilitre, and a head may be `slack` metres out.
@@ -239,7 +239,13 @@ test "any ship's run ends, her water runs downhill, and she is in stable balance
 ) {
   set_time_limit(120s)
   ship = honeycomb(fittings, 5.0 + F64(top_heaviness) * 0.3)
-  expect_sound(ship, flood(ship, Settings { until: 10m }), 10m)
+  run = flood(ship, Settings { until: 10m })
+  expect_sound(ship, run, 10m)
+
+  // With no ballast, a step is coupled only if she kept rocking.
+  if run.frames.any(frame => frame.is_coupled) {
+    expect follow(ship, Settings { until: 10m }, :usual) is none
+  }
 }
 
 test "that is so with ballast too, in slack tanks and in full ones" (

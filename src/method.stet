@@ -39,15 +39,20 @@ pub fn Method.refinement(self, settings: Settings) -> Int {
 
 pub const shortest_step = 1ms
 
-// The cubic metres that go through each opening in a step, or none if they weren't found.
-pub fn Method.flows(self, ship: Ship, now: Frame, step: Duration) -> List<F64>? {
+// The cubic metres that go through each opening in a step, and how they were found.
+pub data Flows { volumes: List<F64>, is_coupled: Bool }
+
+// Returns none if the flows weren't found.
+pub fn Method.flows(self, ship: Ship, now: Frame, step: Duration) -> Flows? {
   require step >= 0s
 
-  claim if result is some(found) { hydraulics.are_possible(found, ship, now.time) }
+  claim if result is some(found) { hydraulics.are_possible(found.volumes, ship, now.time) }
 
   if not @is_coupled {
     held_still = try hydraulics.flows(ship, now.volumes(), now.position, now.time, step)
-    if not stirs_ballast(ship, now.water, held_still) { return held_still }
+    if not stirs_ballast(ship, now.water, held_still) {
+      return Flows { volumes: held_still, is_coupled: false }
+    }
   }
 
   coupled = coupling.Step {
@@ -59,11 +64,12 @@ pub fn Method.flows(self, ship: Ship, now: Frame, step: Duration) -> List<F64>? 
     length: step,
   }
 
-  if coupled.flows() is some(found) { return found }
+  if coupled.flows() is some(volumes) { return Flows { volumes, is_coupled: true } }
 
   // If even the shortest step has no balance nearby, she is about to lurch to another or be lost.
   if step > shortest_step { return none }
-  hydraulics.flows(ship, now.volumes(), now.position, now.time, step)
+  volumes = try hydraulics.flows(ship, now.volumes(), now.position, now.time, step)
+  Flows { volumes, is_coupled: false }
 }
 
 // Whether water goes through a hole of a ballasted tank that has admitted none yet. Such a step has

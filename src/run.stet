@@ -12,13 +12,14 @@ pub fn centidegrees(radians: F64) -> Centidegrees {
 }
 
 // The ship in balance at one moment. `owed` has the part of a millilitre that each opening has yet
-// to pass.
+// to pass. `is_coupled` says whether the step that led here found her position with its flows.
 pub type Frame {
   pub readonly time: Duration,
   pub readonly position: Position,
   pub readonly heel: Centidegrees,
   pub readonly water: Ledger,
   pub readonly owed: List<F64>,
+  pub readonly is_coupled: Bool,
 }
   // The heel that ducts are judged by is that of her balance.
   claim @heel == centidegrees(@position.attitude.heel)
@@ -28,8 +29,9 @@ pub fn Frame.new(
   position: Position,
   take water: Ledger,
   take owed: List<F64>,
+  is_coupled: Bool,
 ) -> Frame {
-  Frame { time, position, heel: centidegrees(position.attitude.heel), water, owed }
+  Frame { time, position, heel: centidegrees(position.attitude.heel), water, owed, is_coupled }
 }
 
 pub fn Frame.lean(self) -> Centidegrees { @heel.abs() }

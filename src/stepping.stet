@@ -58,7 +58,7 @@ pub fn try_step(
     fail Problem.unsolved(now.time)
   }
 
-  amounts = rounding.amounts(now.owed, flows) else fail Problem.unsolved(now.time)
+  amounts = rounding.amounts(now.owed, flows.volumes) else fail Problem.unsolved(now.time)
 
   // A sudden flood is shortened, to find just when it happened and which opening came first.
   is_sudden = first_floods.among(now.water, amounts).any(at => amounts[at].abs() > trickle)
@@ -69,21 +69,21 @@ pub fn try_step(
   water.pass_all(kept)
 
   // A flood that was left out never happened, so nothing is owed for it.
-  var owed = rounding.still_owed(rounding.due(now.owed, flows), now.water, water)
+  var owed = rounding.still_owed(rounding.due(now.owed, flows.volumes), now.water, water)
   for at, amount in amounts {
     if kept[at] != amount { owed[at] = 0.0 }
   }
 
   change = largest_change(now.water, water)
   if change == 0 {
-    return :taken(Frame(now.time + step, now.position, water, owed), 0.0)
+    return :taken(Frame(now.time + step, now.position, water, owed, flows.is_coupled), 0.0)
   }
 
   position = ship.float(water.held(), now.position.attitude) catch loss {
     return if can_shorten and change > trickle { :too_long } else { :lost(loss) }
   }
 
-  next = Frame(now.time + step, position, water, owed)
+  next = Frame(now.time + step, position, water, owed, flows.is_coupled)
   fineness = F64(method.refinement(settings)) / F64(method.times_longer)
   load = if change > trickle { strain(now, next) * fineness } else { 0.0 }
   if can_shorten and load > 1.0 { :too_long } else { :taken(next, load) }

@@ -22,6 +22,9 @@ pub data Ballast { tank: Size, amount: Millilitres }
 // With no damage her openings are as drawn, and with no loading she has only her own weights.
 pub data Case { name: Text, damage: Damage? = none, loading: Loading? = none }
 
+// The one case of a file that lists none.
+pub const as_drawn = Case { name: "as drawn" }
+
 // What stopped a run of the named case.
 pub data CaseProblem { name: Text, problem: Problem }
 

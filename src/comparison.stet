@@ -5,25 +5,16 @@ import ./run { Centidegrees }
 import ./survey { Finding, Plan }
 import ./wording { clock, degrees }
 
-pub fn report(drawn: Sizing, tried: [Trial], limit: Centidegrees) -> Text {
-  proved require ducts.is_in_order(tried)
-
-  var rows: List<List<Text>> = [headings("area m²")]
-  for trial in tried { rows.push(row(label(trial.sizing, drawn), trial, limit)) }
-
-  "Sizes of {names(drawn)}, judged by the worst lean of the entire run\n\n"
-    + table_of(rows)
-    + "\n"
-    + advice(tried, limit)
-}
-
-// Each case at the size that is shown, and then each size in its worst case.
-pub fn report_on_cases(plan: Plan, found: [Finding]) -> Text {
+// The sections that follow the timeline: each case at the size that is shown, and then each size in
+// its worst case.
+pub fn sections(plan: Plan, found: [Finding]) -> List<Text> {
   proved require ducts.is_ascending(plan.sizings)
   proved require every finding in found { survey.has_each_size(finding.tried, plan) }
 
-  if plan.sizings.is_empty() { return all_cases(plan, found) }
-  all_cases(plan, found) + "\n" + sizes_over_cases(plan, found)
+  var written = List<Text>()
+  if plan.scope == :all_cases { written.push(all_cases(plan, found)) }
+  if not plan.sizings.is_empty() { written.push(all_sizes(plan, found)) }
+  written
 }
 
 fn all_cases(plan: Plan, found: [Finding]) -> Text {
@@ -49,7 +40,7 @@ fn smallest_that_serves(tried: [Trial], limit: Centidegrees) -> Text {
   size(tried[safe].sizing)
 }
 
-fn sizes_over_cases(plan: Plan, found: [Finding]) -> Text {
+fn all_sizes(plan: Plan, found: [Finding]) -> Text {
   proved require ducts.is_ascending(plan.sizings)
   proved require every finding in found { survey.has_each_size(finding.tried, plan) }
 
@@ -61,18 +52,25 @@ fn sizes_over_cases(plan: Plan, found: [Finding]) -> Text {
       and every at, whole in judged { ducts.covers(whole, survey.by_case(found, at)) }
   }
 
-  var rows: List<List<Text>> = [headings("area m²") + ["worst case"]], tried = List<Trial>()
+  var rows: List<List<Text>> = [headings("area m²")], tried = List<Trial>()
   for at, sizing in plan.sizings {
-    by_case = survey.by_case(found, at)
-    (trial, worst) = (ducts.over_all(by_case), ducts.worst_case(by_case))
-    rows.push(row(label(sizing, plan.drawn), trial, plan.limit) + [found[worst].case])
+    trial = ducts.over_all(survey.by_case(found, at))
+    rows.push(row(label(sizing, plan.drawn), trial, plan.limit))
     tried.push(trial)
+  }
+
+  if plan.scope == :all_cases {
+    rows[0].push("worst case")
+    for at in 0..tried.size {
+      rows[at + 1].push(found[ducts.worst_case(survey.by_case(found, at))].case)
+    }
   }
 
   // The advice takes the first size that will do to be the smallest.
   proof survey.keeps_order(tried, plan)
 
-  "Sizes of {names(plan.drawn)}, judged by the worst lean of every case\n\n"
+  basis = if plan.scope == :all_cases { "every case" } else { "the entire run" }
+  "Sizes of {names(plan.drawn)}, judged by the worst lean of {basis}\n\n"
     + table_of(rows)
     + "\n"
     + advice(tried, plan.limit)

@@ -1,5 +1,4 @@
-// Floods a ship for each size of her cross-flooding ducts, and judges the sizes.
-import cores
+// The sizes of a ship's cross-flooding ducts, what comes of each, and which are best.
 import ./ending { Ending }
 import ./flanks { OffCentre, Runs, Severity }
 import ./opening { Hole, Opening }
@@ -122,18 +121,6 @@ pub spec fn is_trial_of(
     and is_entire(runs.port, settings)
 }
 
-fn Trial.new(ship: Ship, sizing: Sizing, off_centre: OffCentre, settings: Settings) -> Trial {
-  claim if succeeds {
-    identical(result.sizing, sizing)
-      and flanks.both_runs(sizing.fitted_to(ship), off_centre, settings) returns runs
-      and sums_up(result, runs)
-      and result.ending == runs.ending(sizing.fitted_to(ship))
-  }
-
-  fitted = sizing.fitted_to(ship)
-  Trial.of(sizing, fitted, flanks.both_runs(fitted, off_centre, settings))
-}
-
 // Sums up the runs of a ship that has this size fitted.
 pub fn Trial.of(sizing: Sizing, fitted: Ship, runs: Runs) -> Trial {
   claim identical(result.sizing, sizing)
@@ -148,24 +135,6 @@ pub fn Trial.of(sizing: Sizing, fitted: Ship, runs: Runs) -> Trial {
     ending: runs.ending(fitted),
     severity: Severity.of(runs.worse()),
   }
-}
-
-pub fn trials(
-  ship: Ship,
-  sizings: [Sizing],
-  off_centre: OffCentre,
-  settings: Settings,
-) -> List<Trial> {
-  claim if succeeds { result.size == sizings.size }
-  claim if succeeds {
-    every at, trial in result { identical(trial.sizing, sizings[at]) }
-  }
-
-  claim if succeeds {
-    every trial in result { is_trial_of(trial, ship, off_centre, settings) }
-  }
-
-  cores.map(sizings, sizing => Trial(ship, sizing, off_centre, settings))
 }
 
 // The index of the worst of one size's trials, which has one for each case. A tie goes to the

@@ -1,5 +1,7 @@
+import ./cases
 import ./samples { barge }
 import ./ship_file
+import ./survey { Plan }
 
 fn trial(worst_lean: Centidegrees, final_lean: Centidegrees, end: Ending = :at_rest(0)) -> Trial {
   sizing = Sizing { ducts: [], areas: [] }
@@ -39,9 +41,25 @@ test "with several ducts, the smaller size is the one with less area in all" {
     == [[0.0, 0.0], [1.0, 1.0], [0.1, 3.0], [2.0, 2.0]]
 }
 
+// The trials of her only duct, as drawn, with no duct and at these areas.
+fn trials(ship: Ship, asked: [Area], off_centre: OffCentre) -> List<Trial> {
+  drawn = Sizing.as_drawn(ship, [1])
+  plan = Plan {
+    scope: :one_case,
+    drawn,
+    shown: drawn,
+    sizings: candidates(drawn, asked),
+    off_centre,
+    settings: Settings {},
+    limit: 1500,
+  }
+
+  survey.findings(ship, [cases.as_drawn], plan)[0].tried
+}
+
 test "every duct levels the barge in the end, but a wider one leans her less on the way" {
   ship = barge(samples.gash + samples.duct)
-  tried = trials(ship, candidates(Sizing.as_drawn(ship, [1]), []), 0.01, Settings {})
+  tried = trials(ship, [], 0.01)
   expect tried.map(each => each.final_lean) == [tried[0].worst_lean, 0, 0, 0, 0, 0]
   for at in 1..tried.size { expect 0 < tried[at].worst_lean < tried[at - 1].worst_lean }
   expect best(tried) == 5
@@ -52,7 +70,7 @@ test "a duct that levels the ship can also sink her" {
     .replace("10250", "23100")
     .replace("[50, 0, 7]", "[50, 0, 2]")
   ship = ship_file.parse(file).ship
-  tried = trials(ship, candidates(Sizing.as_drawn(ship, [1]), [50.0]), 1.0, Settings {})
+  tried = trials(ship, [50.0], 1.0)
   expect tried[2].ending == :lost(:sinks)
   expect best(tried) == 0
 }

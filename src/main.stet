@@ -3,7 +3,7 @@ import cli
 import io
 import system
 import ./accuracy
-import ./cases { CaseProblem }
+import ./cases { Case, CaseProblem }
 import ./comparison
 import ./ducts { Area, Sizing }
 import ./flanks { OffCentre }
@@ -12,7 +12,6 @@ import ./settings { Refinement, Settings }
 import ./ship { Ship }
 import ./ship_file { Invalid, ShipFile }
 import ./survey { Plan }
-import ./timeline
 import ./wording
 
 // Floods a damaged ship step by step, prints a timeline, and compares sizes of duct.
@@ -65,9 +64,37 @@ fn chosen_ducts(ship: Ship, options: Options) -> List<Size> {
   chosen
 }
 
-fn plan_for(ship: Ship, options: Options) -> Plan {
-  drawn = Sizing.as_drawn(ship, chosen_ducts(ship, options))
+// The cases to run.
+fn chosen_cases(file: ShipFile, options: Options) -> List<Case> {
+  claim if succeeds { is_as_asked(result, file, options) }
+
+  if options.case is some(name) {
+    case = file.cases.first_where(listed => listed.name == name)
+      else fail Invalid { reason: "the ship has no case named \"{name}\"" }
+    return [case]
+  }
+
+  if file.cases.is_empty() { [cases.as_drawn] } else { file.cases }
+}
+
+// Whether these are just the case that --case names, or else all that the file has. With none, she
+// is run with no damage or loading of any list.
+spec fn is_as_asked(listed: [Case], file: ShipFile, options: Options) -> Bool {
+  if options.case is some(name) {
+    listed.size == 1
+      and listed[0].name == name
+      and any case in file.cases { identical(case, listed[0]) }
+  } else if file.cases.is_empty() {
+    listed.size == 1 and listed[0].damage is none and listed[0].loading is none
+  } else {
+    identical(listed, file.cases[..])
+  }
+}
+
+fn plan_for(file: ShipFile, options: Options) -> Plan {
+  drawn = Sizing.as_drawn(file.ship, chosen_ducts(file.ship, options))
   Plan {
+    scope: if options.case is none and not file.cases.is_empty() { :all_cases } else { :one_case },
     drawn,
     shown: if options.show is some(area) { drawn.all_at(area) } else { drawn },
     sizings: if drawn.ducts.is_empty() { [] } else { ducts.candidates(drawn, options.sizes) },
@@ -77,68 +104,51 @@ fn plan_for(ship: Ship, options: Options) -> Plan {
   }
 }
 
-fn heading(title: Str, plan: Plan) -> Text {
-  if plan.shown == plan.drawn { "{title}\n" } else { "{title}, {comparison.caption(plan.shown)}\n" }
-}
-
-fn report(ship: Ship, title: Str, options: Options) -> Text {
-  // The comparison is given all the trials of this ship. Every run is as far off centre as was
-  // asked, and covers the whole of --until.
-  claim before comparison.report(_, rows, _) {
-    last ducts.trials returned made and identical(made, rows)
+fn heading(file: ShipFile, shown_case: Str, plan: Plan) -> Text {
+  var title = copy file.ship.name
+  if plan.scope == :all_cases {
+    title += ", worst case \"{shown_case}\""
+  } else if not file.cases.is_empty() {
+    title += ", case \"{shown_case}\""
   }
 
-  claim before ducts.trials(tried, _, millimetres, used) {
-    identical(tried, ship) and millimetres == options.off_centre and used.until == options.until
-  }
-
-  claim before accuracy.checked_run(_, used) { used.until == options.until }
-  claim before flanks.both_runs(_, millimetres, _) { millimetres == options.off_centre }
-
-  plan = plan_for(ship, options)
-  fitted = plan.shown.fitted_to(ship)
-  runs = flanks.both_runs(fitted, plan.off_centre, plan.settings)
-  text = heading(title, plan) + timeline.report(fitted, runs, plan.off_centre, plan.limit)
-  if plan.sizings.is_empty() { return text }
-
-  tried = ducts.trials(ship, plan.sizings, plan.off_centre, plan.settings)
-  text + "\n" + comparison.report(plan.drawn, tried, plan.limit)
+  if plan.shown != plan.drawn { title += ", {comparison.caption(plan.shown)}" }
+  title + "\n"
 }
 
-fn report_on_all(file: ShipFile, options: Options) -> Text {
-  // The comparison is given the findings of all the file's cases, with the options that were asked
-  // for.
-  claim before comparison.report_on_cases(_, given) {
+fn report(file: ShipFile, options: Options) -> Text {
+  // The comparison is given the findings of all the cases that were asked for.
+  claim before comparison.sections(_, given) {
     last survey.findings returned made and identical(made, given)
   }
 
   claim before survey.findings(ship, listed, used) {
     identical(ship, file.ship)
-      and identical(listed, file.cases)
+      and is_as_asked(listed, file, options)
       and used.off_centre == options.off_centre
       and used.settings.until == options.until
   }
 
-  plan = plan_for(file.ship, options)
-  found = survey.findings(file.ship, file.cases, plan)
-  worst = survey.worst(found)
-  heading("{file.ship.name}, worst case \"{worst.case}\"", plan)
-    + worst.timeline
-    + "\n"
-    + comparison.report_on_cases(plan, found)
-}
+  // Every run is as far off centre as was asked, and covers the whole of --until.
+  claim before flanks.both_runs(_, millimetres, _) { millimetres == options.off_centre }
+  claim before accuracy.checked_run(_, used) { used.until == options.until }
 
-fn report_on_case(file: ShipFile, name: Str, options: Options) -> Text {
-  case = file.cases.first_where(listed => listed.name == name)
-    else fail Invalid { reason: "the ship has no case named \"{name}\"" }
-
-  title = "{file.ship.name}, case \"{name}\""
-  text = report(case.applied_to(file.ship), title, options) catch Problem(problem) {
-    fail CaseProblem { name, problem }
+  refuse_if_lost_intact(file, options.off_centre)
+  listed = chosen_cases(file, options)
+  plan = plan_for(file, options)
+  found = survey.findings(file.ship, listed, plan) catch CaseProblem(stop) {
+    if file.cases.is_empty() { fail stop.problem }
+    fail stop
   }
 
-  if file.cases.size == 1 { return text }
-  text + "\nThis is one case of {file.cases.size}, and another may be worse.\n"
+  worst = survey.worst(found)
+  var sections: List<Text> = [heading(file, worst.case, plan) + worst.timeline]
+  sections += comparison.sections(plan, found)
+  if listed.size < file.cases.size {
+    sections.push("This is one case of {file.cases.size}, and another may be worse.\n")
+  }
+
+  sections.join("\n")
 }
 
 // This is a mistake in the file, so it's looked for before any case is run, even with --case.
@@ -155,13 +165,6 @@ fn refuse_if_lost_intact(file: ShipFile, off_centre: OffCentre) {
 
     fail Invalid { reason: "in loading \"{loading.name}\", {reason}" }
   }
-}
-
-fn report_on_file(file: ShipFile, options: Options) -> Text {
-  refuse_if_lost_intact(file, options.off_centre)
-  if options.case is some(name) { return report_on_case(file, name, options) }
-  if not file.cases.is_empty() { return report_on_all(file, options) }
-  report(file.ship, file.ship.name, options)
 }
 
 fn describe(problem: Problem) -> Text {
@@ -183,7 +186,7 @@ fn complain(exit_code: u8, message: Str) -> u8 {
 fn main() -> u8 {
   options = cli.read<Options>("flood") catch e { return cli.report(e) }
   source = io.read(options.file.path()) catch e { return complain(2, "{e}") }
-  text = report_on_file(ship_file.parse(source), options) catch e {
+  text = report(ship_file.parse(source), options) catch e {
     return match e {
       Invalid(invalid) => complain(2, invalid.reason)
       Problem(problem) => complain(exit_code_for(problem), describe(problem))

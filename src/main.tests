@@ -1,11 +1,12 @@
 // These tests run the real main on a simulated machine.
 import server/scenarios { CommandResult, run_command, start_command }
 import ./ending
+import ./flooding
 import ./samples {
   Tenths, barge_file, gash_and_dent, short_barge_file, tank_barge_file, two_damages, two_loadings,
   winged_barge_file,
 }
-import ./flooding
+import ./timeline
 
 fn with_ship(file: Str, scene: fn()) {
   scenarios.run(main, autostart: false, files: [("ship.json", file)], scene)

@@ -1,4 +1,5 @@
-// Floods a ship in every case, for the size that is shown and for each size that is compared.
+// Floods a ship in each case that is asked for, with the size that is shown and each size that is
+// compared.
 import cores
 import ./cases { Case, CaseProblem }
 import ./ducts { Sizing, Trial }
@@ -8,8 +9,13 @@ import ./settings { Settings }
 import ./ship { Ship }
 import ./timeline
 
+// A report is on all of a file's cases, or on one: that of --case, or a ship with none as she's
+// drawn.
+pub type Scope = one_case | all_cases
+
 // What the options ask for, which is the same in every case. A ship with no ducts has no `sizings`.
 pub data Plan {
+  scope: Scope,
   drawn: Sizing,
   shown: Sizing,
   sizings: List<Sizing>,
@@ -61,7 +67,12 @@ pub fn findings(ship: Ship, listed: [Case], plan: Plan) -> List<Finding> {
   sizings.push_unique(plan.shown)
   shown = sizings.find(plan.shown) else panic("it was just added")
 
-  done = try_all(ship, listed, sizings, plan)
+  // If several runs can't be made, the first is the one that is reported. A report on one case is
+  // mainly its timeline, so there the size that is shown comes first.
+  var order = List.filled_by(sizings.size, size => size)
+  if plan.scope == :one_case { order.sort_by(size => size != shown) }
+
+  done = try_all(ship, listed, sizings, order, plan)
   List.filled_by(listed.size, at => Finding {
     case: listed[at].name,
     timeline: done[at][shown].timeline else panic("this size is shown"),
@@ -71,8 +82,16 @@ pub fn findings(ship: Ship, listed: [Case], plan: Plan) -> List<Finding> {
 }
 
 // A list for each case, with an item for each size. Each item is a job of its own, so that all the
-// cores have work.
-fn try_all(ship: Ship, listed: [Case], sizings: [Sizing], plan: Plan) -> List<List<Tried>> {
+// cores have work. A case's jobs are started in this `order` of its sizes.
+fn try_all(
+  ship: Ship,
+  listed: [Case],
+  sizings: [Sizing],
+  order: [Int],
+  plan: Plan,
+) -> List<List<Tried>> {
+  require order.size == sizings.size
+
   claim if succeeds { result.size == listed.size }
   claim if succeeds {
     every at, row in result {
@@ -83,21 +102,21 @@ fn try_all(ship: Ship, listed: [Case], sizings: [Sizing], plan: Plan) -> List<Li
   }
 
   count = sizings.size
-  jobs = List.filled_by(listed.size * count, job => (job / count, job % count))
+  jobs = List.filled_by(listed.size * count, job => (job / count, order[job % count]))
   done = cores.map(jobs, ((at, size)) => try_size(ship, listed[at], sizings[size], plan))
 
-  List.filled_by(
-    listed.size,
-    at => List.filled_by(count, size => copy done[job_of(at, size, count)]),
-  )
+  List.filled_by(listed.size, at => List.filled_by(count, size => {
+    turn = order.find(size) else panic("each size has a turn")
+    copy done[job_of(at, turn, count)]
+  }))
 }
 
-fn job_of(case: Size, size: Size, count: Size) -> Int {
-  require size < count
+fn job_of(case: Size, turn: Size, count: Size) -> Int {
+  require turn < count
 
-  claim result / count == case and result % count == size
+  claim result / count == case and result % count == turn
 
-  case * count + size
+  case * count + turn
 }
 
 // Only the worst case's timeline is printed. But each is written while its runs are at hand, since

@@ -11,6 +11,7 @@ test "a run that can't be made names the first case that it happens in" {
 
   drawn = Sizing.as_drawn(file.ship, [])
   plan = Plan {
+    scope: :all_cases,
     drawn,
     shown: drawn,
     sizings: [],

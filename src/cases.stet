@@ -2,7 +2,6 @@
 import ./geometry { Bulk }
 import ./ledger { Millilitres }
 import ./opening { Opening }
-import ./run { Problem }
 import ./ship { Compartment, Ship }
 
 // The lists have the names of openings.
@@ -24,9 +23,6 @@ pub data Case { name: Text, damage: Damage? = none, loading: Loading? = none }
 
 // The one case of a file that lists none.
 pub const as_drawn = Case { name: "as drawn" }
-
-// What stopped a run of the named case.
-pub data CaseProblem { name: Text, problem: Problem }
 
 // The damages in order, each through all the loadings. An empty list is one that the file left out.
 pub fn of(damages: [Damage], loadings: [Loading]) -> List<Case> {

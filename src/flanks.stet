@@ -1,7 +1,8 @@
 // Floods a ship twice, with her weight off centre to each flank, and finds the worse run.
 import ./accuracy
-import ./balance { Attitude, Flank, Loss }
+import ./balance { Flank }
 import ./ending { Ending }
+import ./flooding
 import ./run { Centidegrees, Frame, Run }
 import ./settings { Settings }
 import ./ship { Ship }
@@ -28,15 +29,9 @@ pub fn both_runs(ship: Ship, off_centre: OffCentre, settings: Settings) -> Runs 
   }
 }
 
-// How she is lost with no water in her but her ballast, if she is on either side.
-pub fn intact_loss(ship: Ship, off_centre: OffCentre) -> Loss? {
-  for flank in Flank.all {
-    _ = ship.off_centre(flank, off_centre).float(ship.ballast(), Attitude {}) catch loss {
-      return loss
-    }
-  }
-
-  none
+// Fails as `both_runs` would, if she has no balance to start from on either flank.
+pub fn balance_intact(ship: Ship, off_centre: OffCentre) {
+  for flank in Flank.all { _ = flooding.intact(ship.off_centre(flank, off_centre)) }
 }
 
 // A file can undo the offset exactly. If nothing then makes her lean, she may be on a knife's edge,

@@ -1,7 +1,6 @@
 import ./balance { Loss }
 import ./samples { Tenths, barge }
 import ./ship_file
-import ./flooding
 
 // A run of the dry barge, who leans 0.0264° for each millimetre, made to end as it's told.
 fn run_of(millimetres: F64, until: Duration, loss: Loss? = none) -> Run {

@@ -3,7 +3,7 @@ import cli
 import io
 import system
 import ./accuracy
-import ./cases { Case, CaseProblem }
+import ./cases { Case }
 import ./comparison
 import ./ducts { Area, Sizing }
 import ./flanks { OffCentre }
@@ -11,8 +11,8 @@ import ./run { Problem, centidegrees }
 import ./settings { Refinement, Settings }
 import ./ship { Ship }
 import ./ship_file { Invalid, ShipFile }
+import ./stops { Stop }
 import ./survey { Plan }
-import ./wording
 
 // Floods a damaged ship step by step, prints a timeline, and compares sizes of duct.
 data Options {
@@ -64,17 +64,33 @@ fn chosen_ducts(ship: Ship, options: Options) -> List<Size> {
   chosen
 }
 
+// This is a mistake in the file, so it's looked for before anything is run, and in every case even
+// with --case.
+fn refuse_if_lost_intact(file: ShipFile, options: Options) {
+  // In a file with no cases, an option that doesn't fit her is named first.
+  if file.cases.is_empty() {
+    _ = (chosen_cases(file, options), chosen_ducts(file.ship, options))
+  }
+
+  for case in every_case(file) {
+    flanks.balance_intact(case.applied_to(copy file.ship), options.off_centre) catch problem {
+      fail stops.before_damage(case, problem)
+    }
+  }
+}
+
+fn every_case(file: ShipFile) -> List<Case> {
+  if file.cases.is_empty() { [cases.as_drawn] } else { file.cases }
+}
+
 // The cases to run.
 fn chosen_cases(file: ShipFile, options: Options) -> List<Case> {
   claim if succeeds { is_as_asked(result, file, options) }
 
-  if options.case is some(name) {
-    case = file.cases.first_where(listed => listed.name == name)
-      else fail Invalid { reason: "the ship has no case named \"{name}\"" }
-    return [case]
-  }
-
-  if file.cases.is_empty() { [cases.as_drawn] } else { file.cases }
+  name = options.case else return every_case(file)
+  case = file.cases.first_where(listed => listed.name == name)
+    else fail Invalid { reason: "the ship has no case named \"{name}\"" }
+  [case]
 }
 
 // Whether these are just the case that --case names, or else all that the file has. With none, she
@@ -133,14 +149,10 @@ fn report(file: ShipFile, options: Options) -> Text {
   claim before flanks.both_runs(_, millimetres, _) { millimetres == options.off_centre }
   claim before accuracy.checked_run(_, used) { used.until == options.until }
 
-  refuse_if_lost_intact(file, options.off_centre)
+  refuse_if_lost_intact(file, options)
   listed = chosen_cases(file, options)
   plan = plan_for(file, options)
-  found = survey.findings(file.ship, listed, plan) catch CaseProblem(stop) {
-    if file.cases.is_empty() { fail stop.problem }
-    fail stop
-  }
-
+  found = survey.findings(file.ship, listed, plan)
   worst = survey.worst(found)
   var sections: List<Text> = [heading(file, worst.case, plan) + worst.timeline]
   sections += comparison.sections(plan, found)
@@ -149,29 +161,6 @@ fn report(file: ShipFile, options: Options) -> Text {
   }
 
   sections.join("\n")
-}
-
-// This is a mistake in the file, so it's looked for before any case is run, even with --case.
-fn refuse_if_lost_intact(file: ShipFile, off_centre: OffCentre) {
-  for case in file.cases {
-    loss = flanks.intact_loss(case.applied_to(copy file.ship), off_centre) else continue
-    problem = Problem.lost_intact(loss)
-    loading = case.loading else fail problem
-    reason = if loading.ballast.is_empty() {
-      describe(problem)
-    } else {
-      "the ship {wording.loss(loss)} with her ballast aboard, before any damage"
-    }
-
-    fail Invalid { reason: "in loading \"{loading.name}\", {reason}" }
-  }
-}
-
-fn describe(problem: Problem) -> Text {
-  match problem {
-    :lost_intact(loss) => "the ship {wording.loss(loss)} even with no water in her"
-    :unsolved(time) => "the flows at {wording.clock(time)} couldn't be worked out"
-  }
 }
 
 table exit_code_for(problem: Problem) -> u8 {
@@ -189,9 +178,7 @@ fn main() -> u8 {
   text = report(ship_file.parse(source), options) catch e {
     return match e {
       Invalid(invalid) => complain(2, invalid.reason)
-      Problem(problem) => complain(exit_code_for(problem), describe(problem))
-      CaseProblem { name, problem } =>
-        complain(exit_code_for(problem), "in case \"{name}\", {describe(problem)}")
+      Stop(stop) => complain(exit_code_for(stop.problem), stop.message())
     }
   }
 

@@ -95,6 +95,21 @@ test "what can't be flooded is refused" with scenarios {
   })
 }
 
+test "of two mistakes, an option's is named first only in a file with no cases" with scenarios {
+  (option, reason) = each(
+    ("--duct aft", `the ship has no duct named "aft"`),
+    ("--case deep", `the ship has no case named "deep"`),
+  )
+  with_ship(barge_file().replace("10250", "25000"), () => {
+    expect run_command("ship.json {option}") == refusal(reason)
+    scenarios.write_file(
+      "ship.json",
+      barge_file(`, "damages": [{"name": "none"}]`).replace("10250", "25000"),
+    )
+    expect run_command("ship.json {option}") == refusal("the ship sinks even with no water in her")
+  })
+}
+
 test "a mistake in the file is named" with scenarios {
   with_ship(barge_file().replace("[6, 10]", "[5, 10]"), () => {
     expect run_command("ship.json") == refusal(`compartment "port" overlaps "hold"`)

@@ -1,12 +1,13 @@
 // Floods a ship in each case that is asked for, with the size that is shown and each size that is
 // compared.
 import cores
-import ./cases { Case, CaseProblem }
+import ./cases { Case }
 import ./ducts { Sizing, Trial }
 import ./flanks { OffCentre }
 import ./run { Centidegrees }
 import ./settings { Settings }
 import ./ship { Ship }
+import ./stops
 import ./timeline
 
 // A report is on all of a file's cases, or on one: that of --case, or a ship with none as she's
@@ -130,7 +131,7 @@ fn try_size(ship: Ship, case: Case, sizing: Sizing, plan: Plan) -> Tried {
 
   fitted = sizing.fitted_to(case.applied_to(ship))
   runs = flanks.both_runs(fitted, plan.off_centre, plan.settings) catch problem {
-    fail CaseProblem { name: case.name, problem }
+    fail stops.in_run(case, problem)
   }
 
   trial = Trial.of(sizing, fitted, runs)

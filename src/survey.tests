@@ -1,5 +1,6 @@
 import ./samples
 import ./ship_file
+import ./stops { Stop }
 
 // No file is known whose flows can't be worked out, so the problem here is a ship that sinks dry.
 test "a run that can't be made names the first case that it happens in" {
@@ -20,8 +21,8 @@ test "a run that can't be made names the first case that it happens in" {
     limit: 1500,
   }
 
-  expect findings(file.ship, file.cases, plan) fails CaseProblem {
-    name: "ore",
+  expect findings(file.ship, file.cases, plan) fails Stop {
+    place: :case("ore"),
     problem: :lost_intact(:sinks),
   }
 }

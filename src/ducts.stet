@@ -1,6 +1,6 @@
 // The sizes of a ship's cross-flooding ducts, what comes of each, and which are best.
 import ./ending { Ending }
-import ./flanks { OffCentre, Runs, Severity }
+import ./flanks { OffCentre, Runs, Severity, Wreck }
 import ./opening { Hole, Opening }
 import ./run { Centidegrees, Run }
 import ./settings { Settings }
@@ -81,10 +81,14 @@ pub type Trial {
   pub readonly worst_time: Duration,
   pub readonly final_lean: Centidegrees,
   pub readonly ending: Ending,
-  severity: Severity,  // of the worse run
+  wreck: Wreck?,  // of the worse run, which may have leaned less than the other
 }
-  claim (@severity.lost_at is not none) == (@ending is :lost(_))
-  claim @ending is :lost(_) or @severity.worst_lean == @worst_lean
+  claim (@wreck is not none) == (@ending is :lost(_))
+
+// That of its worse run.
+fn Trial.severity(self) -> Severity {
+  if @wreck is some(wreck) { :lost(wreck) } else { :afloat(@worst_lean) }
+}
 
 // Whether a trial tells the truth about its runs. Its worst lean is the greatest of both entire
 // runs, to either side, and happened when it says. Its final lean is the greater of theirs.
@@ -125,6 +129,7 @@ pub spec fn is_trial_of(
 pub fn Trial.of(sizing: Sizing, fitted: Ship, runs: Runs) -> Trial {
   claim identical(result.sizing, sizing)
   claim sums_up(result, runs) and result.ending == runs.ending(fitted)
+  claim result.severity() == Severity.of(runs.worse())
 
   worst = runs.worst()
   Trial {
@@ -133,7 +138,7 @@ pub fn Trial.of(sizing: Sizing, fitted: Ship, runs: Runs) -> Trial {
     worst_time: worst.time,
     final_lean: max(runs.starboard.last().lean(), runs.port.last().lean()),
     ending: runs.ending(fitted),
-    severity: Severity.of(runs.worse()),
+    wreck: Wreck.of(runs.worse()),
   }
 }
 
@@ -144,8 +149,8 @@ pub fn worst_case(by_case: [Trial]) -> Size {
 
   claim result < by_case.size
   claim every at, other in by_case {
-    not other.severity.is_worse_than(by_case[result].severity)
-      and (at >= result or by_case[result].severity.is_worse_than(other.severity))
+    not other.severity().is_worse_than(by_case[result].severity())
+      and (at >= result or by_case[result].severity().is_worse_than(other.severity()))
   }
 
   // It loses her if any does, and otherwise none leans further.
@@ -155,7 +160,7 @@ pub fn worst_case(by_case: [Trial]) -> Size {
 
   var worst: Size = 0
   for at, trial in by_case {
-    if trial.severity.is_worse_than(by_case[worst].severity) { worst = at }
+    if trial.severity().is_worse_than(by_case[worst].severity()) { worst = at }
   }
 
   worst

@@ -5,8 +5,8 @@ import ./survey { Plan }
 
 fn trial(worst_lean: Centidegrees, final_lean: Centidegrees, end: Ending = :at_rest(0)) -> Trial {
   sizing = Sizing { ducts: [], areas: [] }
-  severity = Severity { lost_at: if end is :lost(_) { 600 } else { none }, worst_lean }
-  Trial { sizing, worst_lean, worst_time: 1m, final_lean, ending: end, severity }
+  wreck: Wreck? = if end is :lost(_) { Wreck { tenths: 600, lean: worst_lean } } else { none }
+  Trial { sizing, worst_lean, worst_time: 1m, final_lean, ending: end, wreck }
 }
 
 test "ending up level doesn't make up for a worse lean on the way" {
@@ -82,10 +82,7 @@ test "a size fits its duct wherever that is among the openings" {
 }
 
 fn lost(tenths: Int, worst_lean: Centidegrees) -> Trial {
-  Trial {
-    ..trial(worst_lean, 0, :lost(:sinks)),
-    severity: Severity { lost_at: tenths, worst_lean },
-  }
+  Trial { ..trial(worst_lean, 0, :lost(:sinks)), wreck: Wreck { tenths, lean: worst_lean } }
 }
 
 test "cases are ranked as sides are, and a tie goes to the earlier" {
@@ -93,6 +90,10 @@ test "cases are ranked as sides are, and a tie goes to the earlier" {
   expect worst_case([lost(901, 4000), lost(900, 10), lost(902, 5000)]) == 1
   expect worst_case([lost(900, 10), lost(900, 11), lost(900, 11)]) == 1
   expect worst_case([trial(10, 0, :unfinished), trial(11, 0), trial(11, 5, :unfinished)]) == 1
+}
+
+test "of two cases lost in the same tenth, only the leans of their worse runs count" {
+  expect worst_case([Trial { ..lost(900, 10), worst_lean: 4000 }, lost(900, 11)]) == 1
 }
 
 test "a size has its worst case's figures, but every case's final lean and rest" {

@@ -72,19 +72,28 @@ pub spec fn Runs.ends_within(self, lean: Int) -> Bool {
   -lean <= @starboard.last().heel <= lean and -lean <= @port.last().heel <= lean
 }
 
-// What runs and cases are ranked by. Times and leans count only as they're printed, so `lost_at`
-// is in tenths of a second.
-pub data Severity { lost_at: Int?, worst_lean: Centidegrees }
+// What runs and cases are ranked by. Times and leans count only as they're printed.
+pub type Severity = afloat(worst_lean: Centidegrees) | lost(Wreck)
+
+// When a run lost her, in tenths of a second, and the most that she had leaned in it.
+pub data Wreck { tenths: Int, lean: Centidegrees }
+
+pub fn Wreck.of(run: Run) -> Wreck? {
+  run.loss.map(_ => Wreck { tenths: tenths(run.last().time), lean: run.worst().lean() })
+}
 
 pub fn Severity.of(run: Run) -> Severity {
-  Severity { lost_at: run.loss.map(_ => tenths(run.last().time)), worst_lean: run.worst().lean() }
+  if Wreck.of(run) is some(wreck) { :lost(wreck) } else { :afloat(run.worst().lean()) }
 }
 
 pub fn Severity.is_worse_than(self, other: Severity) -> Bool {
-  if @lost_at == other.lost_at { return @worst_lean > other.worst_lean }
-  end = @lost_at else return false
-  other_end = other.lost_at else return true
-  end < other_end
+  match (self, other) {
+    (:afloat(lean), :afloat(other_lean)) => lean > other_lean
+    (:afloat(_), :lost(_)) => false
+    (:lost(_), :afloat(_)) => true
+    (:lost(own), :lost(theirs)) =>
+      own.tenths < theirs.tenths or own.tenths == theirs.tenths and own.lean > theirs.lean
+  }
 }
 
 pub fn Runs.worse_flank(self) -> Flank {

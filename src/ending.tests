@@ -1,60 +1,60 @@
 import ./flooding { flood }
 import ./geometry { point }
 import ./method { Method }
-import ./samples { Tenths, barge }
+import ./samples { Tenths }
+import ./samples/drawing { Door, Drawing, Duct, Pump, Vent, ballasted, box, room }
+import ./samples/long_barges { barge, door, ducted_barge, gash, pump, side_door }
+import ./samples/short_barges { air_pipe, short_barge, weeping_barge }
 import ./settings { Refinement, Settings }
-import ./ship_file
 
-fn ending_at(ship: Ship, until: Duration) -> Ending { of(ship, flood(ship, Settings { until })) }
+fn ending_at(drawn: Drawing, until: Duration) -> Ending {
+  ship = drawn.ship()
+  of(ship, flood(ship, Settings { until }))
+}
 
 test "a ship comes to rest when her water stops moving" {
-  ship = barge(samples.gash + samples.duct)
+  ship = ducted_barge.ship()
   run = flood(ship, Settings {})
   expect of(ship, run) is :at_rest(since) and 3m < run.frames[since].time < 6m
-  expect ending_at(ship, 2m) == :unfinished
-  expect ending_at(barge(), 1s) == :at_rest(0)
+  expect ending_at(ducted_barge, 2m) == :unfinished
+  expect ending_at(barge, 1s) == :at_rest(0)
 }
 
 test "a slow leak isn't taken for rest, however short the run" {
-  expect ending_at(barge(samples.gash.replace("[48, 52]", "[48, 48.0001]")), each(1s, 1h))
-    == :unfinished
+  expect ending_at(barge.plus(gash.along([48, 48.0001])), each(1s, 1h)) == :unfinished
 }
 
 test "she is at rest only if another day would change no compartment by a thousandth" {
   // These leaks admit 1.3 and 0.6 m³ a day to a tank of 960.
-  expect ending_at(barge(samples.gash.replace("[48, 52]", "[48, 48.000003]")), 2h) == :unfinished
-  expect ending_at(barge(samples.gash.replace("[48, 52]", "[48, 48.0000015]")), 2h) is :at_rest(_)
+  expect ending_at(barge.plus(gash.along([48, 48.000003])), 2h) == :unfinished
+  expect ending_at(barge.plus(gash.along([48, 48.0000015])), 2h) is :at_rest(_)
 }
 
 test "a compartment that is still being pumped out isn't at rest" {
-  side_door = samples.door
-    .replace(`"starboard"`, `"sea"`)
-    .replace(`"hold"`, `"starboard"`)
-    .replace("-6", "-10")
-  ship = barge(side_door + samples.pump.replace("hold", "starboard"))
-  expect ending_at(ship, 10m) == :unfinished
-  expect ending_at(ship, 24h) is :at_rest(_)
+  drawn = barge.plus(side_door).plus(Pump { ..pump, drains: "starboard" })
+  expect ending_at(drawn, 10m) == :unfinished
+  expect ending_at(drawn, 24h) is :at_rest(_)
 }
 
 test "a pump that has yet to start isn't taken for rest" {
-  expect ending_at(barge(samples.pump), 1m) == :unfinished
+  expect ending_at(barge.plus(pump), 1m) == :unfinished
 }
 
 test "a door that has yet to close isn't taken for rest" {
-  expect ending_at(barge(samples.door), 59s) == :unfinished
-  expect ending_at(barge(samples.door), 61s) == :at_rest(0)
+  expect ending_at(barge.plus(door), 59s) == :unfinished
+  expect ending_at(barge.plus(door), 61s) == :at_rest(0)
 }
 
 test "a pump that keeps pace with a leak is at rest" {
-  leak = samples.gash.replace("[48, 52]", "[48, 48.03]")
-  expect ending_at(barge(leak + samples.pump.replace("hold", "starboard")), 24h) is :at_rest(_)
+  leak = gash.along([48, 48.03])
+  expect ending_at(barge.plus(leak).plus(Pump { ..pump, drains: "starboard" }), 24h) is :at_rest(_)
 }
 
 test "a ship comes to rest where the water that she takes lifts the vent that admits it" {
-  ship = barge(`
-    , "vents": [{"name": "intake", "into": "port", "mouth": [50, -10, 4.5], "area": 0.5}]
-    , "pumps": [{"name": "bilge", "drains": "port", "intake": [50, 8, 0], "m3_per_hour": 500}]
-    `)
+  ship = barge
+    .plus(Vent { name: "intake", into: "port", mouth: [50, -10, 4.5], area: 0.5 })
+    .plus(Pump { name: "bilge", drains: "port", intake: [50, 8, 0], m3_per_hour: 500 })
+    .ship()
 
   run = flood(ship, Settings {})
   expect of(ship, run) is :at_rest(since) and run.frames[since].time < 1h
@@ -74,10 +74,10 @@ test "any weep admits what Torricelli's law says with any steps, and is rest onl
   refinement: Refinement,
 ) {
   width = 0.0001 * 1.6.pow(F64(size))
-  hatch = `, "doors": [{"name": "hatch", "between": ["tank", "locker"], "hole": {"x": [29, 30], "y": [-1, 0], "z": [2, 2]}}]`
-  locker = `[0, 2]}]}, {"name": "locker", "boxes": [{"x": [28, 32], "y": [-1, 1], "z": [2, 4]}]}`
-  file = samples.weeping_barge_file(width, hatch).replace("[0, 2]}]}", locker)
-  ship = samples.ballasted(ship_file.parse(file).ship, [behind.ballast, 0])
+  drawn = weeping_barge(width)
+    .plus(room("locker", [28, 32], [-1, 1], [2, 4]))
+    .plus(Door { name: "hatch", between: ("tank", "locker"), hole: box([29, 30], [-1, 0], [2, 2]) })
+  ship = ballasted(drawn.ship(), [behind.ballast, 0])
   run = flood(ship, Settings { until: 2s, refinement })
 
   head = 4.0 + F64(behind.ballast) / 720 - behind.depth
@@ -93,13 +93,13 @@ test "any weep admits what Torricelli's law says with any steps, and is rest onl
 
 // The short barge, leaning on her air pipe. What it admits runs to port, and so lifts it.
 fn awash_barge(vent_area: F64, m3_per_hour: F64, duct_area: F64) -> Ship {
-  members = samples.air_pipe_and_pump
-    .replace(`5], "area": 0.5`, "4.63], \"area\": {vent_area}")
-    .replace("100", "{m3_per_hour}")
-  file = samples.short_barge_file(members, hold: "[0, 4]")
-    .replace("[30, 0, 4]", "[30, -0.03, 4.2]")
-    .replace(`"area": 1}`, "\"area\": {duct_area}\}")
-  samples.ballasted(ship_file.parse(file).ship, [60, 60, 0]).off_centre(:starboard, 20.0)
+  drawn = short_barge.gravity_to_port(-0.03)
+    .gravity_height(4.2)
+    .plus(short_barges.hold.across([0, 4]))
+    .plus(Vent { ..air_pipe.at_height(4.63), area: vent_area })
+    .plus(Pump { ..short_barges.pump, m3_per_hour })
+    .plus(Duct { ..short_barges.duct, area: duct_area })
+  ballasted(drawn.ship(), [60, 60, 0]).off_centre(:starboard, 20.0)
 }
 
 test "a ship rests where her vent admits just what her pump takes out, however long the run" (
@@ -124,8 +124,9 @@ test "a ship rests where her vent admits just what her pump takes out, however l
 
 test "a leak that gains on its pump isn't rest" (surplus: Tenths, length: Tenths) {
   // The pump takes out a cubic metre an hour, and the leak admits from 1.04 to 1.14 at first.
-  pump = `, "pumps": [{"name": "bilge", "drains": "tank", "intake": [30, 0, 0], "m3_per_hour": 1}]`
-  ship = ship_file.parse(samples.weeping_barge_file(0.00738 + F64(surplus) * 0.000035, pump)).ship
+  ship = weeping_barge(0.00738 + F64(surplus) * 0.000035)
+    .plus(Pump { ..short_barges.pump, drains: "tank", m3_per_hour: 1 })
+    .ship()
   settings = Settings { until: 1m * 2.pow(length) }
   expect of(ship, flood(ship, settings, each(Method.usual, Method.coupled))) == :unfinished
 }

@@ -1,10 +1,12 @@
 import ./balance { Loss }
-import ./samples { Tenths, barge }
-import ./ship_file
+import ./samples { Tenths }
+import ./samples/drawing { ballasted }
+import ./samples/long_barges { barge, gash, lolling_barge }
+import ./samples/short_barges { unstable_barge }
 
 // A run of the dry barge, who leans 0.0264° for each millimetre, made to end as it's told.
 fn run_of(millimetres: F64, until: Duration, loss: Loss? = none) -> Run {
-  Run { ..flooding.flood(barge().off_centre(:port, millimetres), Settings { until }), loss }
+  Run { ..flooding.flood(barge.ship().off_centre(:port, millimetres), Settings { until }), loss }
 }
 
 fn expect_worse(worse: Run, better: Run) {
@@ -34,18 +36,17 @@ test "afloat, the greater lean is worse, to a hundredth of a degree" {
 
 test "the worst lean is the greatest of both runs, even if the other lost her sooner" {
   runs = Runs { starboard: run_of(1.0, 1s, :sinks), port: run_of(100.0, 2s) }
-  expect runs.worst().heel == -263 and runs.ending(barge()) == :lost(:sinks)
+  expect runs.worst().heel == -263 and runs.ending(barge.ship()) == :lost(:sinks)
 }
 
 test "a file that undoes the offset exactly doesn't keep her from lolling to that side" {
-  file = samples.lolling_barge_file.replace("[50, 0, 9.4]", "[50, {each(-0.001, 0.001)}, 9.4]")
-  runs = both_runs(ship_file.parse(file).ship, 1.0, Settings { until: 1s })
+  ship = lolling_barge.gravity_to_port(each(-0.001, 0.001)).ship()
+  runs = both_runs(ship, 1.0, Settings { until: 1s })
   expect runs.starboard.frames[0].heel > 1400 and runs.port.frames[0].heel < -1400
 }
 
 test "the offset is exact if her damage makes her lean, even where the file undoes it" {
-  ship =
-    ship_file.parse(samples.barge_file(samples.gash).replace("[50, 0, 7]", "[50, 0.001, 7]")).ship
+  ship = barge.plus(gash).gravity_to_port(0.001).ship()
   expect both_runs(ship, 1.0, Settings { until: 1s }).starboard.frames[0].position.attitude.heel
     == 0.0
 }
@@ -59,13 +60,13 @@ test "a ship that is tender or unstable for a time leans as far as with far shor
 ) {
   set_time_limit(120s)
 
+  var drawn = unstable_barge.gravity_height(4.3 + F64(top_heaviness) * 0.02)
+  drawn.ducts[0].area = 2.5 - F64(duct_size) * 0.2
+
   // Her port breach may be a little narrower, which starts her off at once.
-  file = samples.unstable_barge_file
-    .replace("4.3]", "{4.3 + F64(top_heaviness) * 0.02}]")
-    .replace(`"area": 2`, "\"area\": {2.5 - F64(duct_size) * 0.2}")
-    .replace("[4.5, 5.5]", "[4.5, {5.5 - F64(narrower * narrower) / 1000}]")
+  drawn.breaches[1] = drawn.breaches[1].across([4.5, 5.5 - F64(narrower * narrower) / 1000])
   amount: Size = if has_ballast { 75 } else { 0 }
-  ship = samples.ballasted(ship_file.parse(file).ship, [amount, amount])
+  ship = ballasted(drawn.ship(), [amount, amount])
   off_centre: OffCentre = if is_barely_off_centre { 0.01 } else { 1.0 }
 
   run = both_runs(ship, off_centre, Settings { until: 150s }).starboard

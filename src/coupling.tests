@@ -1,7 +1,7 @@
 import ./flooding
-import ./samples { Tenths, ballasted, barge }
+import ./samples/drawing { Tenths, ballasted }
+import ./samples/long_barges { barge, duct, ducted_barge }
 import ./ship { cubic_metres }
-import ./ship_file
 
 // The flows of a ship's first step.
 fn first_flows(ship: Ship, length: Duration) -> List<F64>? {
@@ -17,27 +17,27 @@ fn first_flows(ship: Ship, length: Duration) -> List<F64>? {
 }
 
 test "a step's flows are those of the position that they leave her in" (length: Tenths) {
-  ship = ballasted(barge(samples.gash + samples.duct), [200, 0, 100])
+  ship = ballasted(ducted_barge.ship(), [200, 0, 100])
   step = 1ms * 2.pow(length)
-  some([gash, duct]) = first_flows(ship, step) else panic("not solved")
+  some([inflow, crossing]) = first_flows(ship, step) else panic("not solved")
 
   start = ship.ballast().map(amount => cubic_metres(amount))
-  end = ship.load([200.0 + gash - duct, 0.0, 100.0 + duct]).balance(Attitude {})
-  some([expected_gash, expected_duct]) =
+  end = ship.load([200.0 + inflow - crossing, 0.0, 100.0 + crossing]).balance(Attitude {})
+  some([expected_inflow, expected_crossing]) =
     hydraulics.flows(ship, start, end, 0s, step) else panic("not solved")
-  expect gash.is_near(expected_gash, 1e-6) and duct.is_near(expected_duct, 1e-6)
+  expect inflow.is_near(expected_inflow, 1e-6) and crossing.is_near(expected_crossing, 1e-6)
 }
 
 test "one long step takes ballast to where she ends up with it" {
   // Held still at her first lean, she would pass only part of this.
-  ship = ballasted(barge(samples.duct), [210, 0, 190])
-  expect first_flows(ship, 100h) is some([duct]) and duct.is_near(10.0, 1e-3)
+  ship = ballasted(barge.plus(duct).ship(), [210, 0, 190])
+  expect first_flows(ship, 100h) is some([crossing]) and crossing.is_near(10.0, 1e-3)
 }
 
 test "a step is refused if it's long enough to keep her in a balance that is unstable" {
   // She is stable with her ballast held, but not with it free to cross.
-  file = samples.barge_file(samples.duct).replace("[50, 0, 7]", "[50, 0, 8.6]")
-  ship = ballasted(ship_file.parse(file).ship, [200, 0, 200]).off_centre(:starboard, 0.01)
-  expect first_flows(ship, 100ms) is some([duct]) and duct < 0.0
+  drawn = barge.plus(duct).gravity_height(8.6)
+  ship = ballasted(drawn.ship(), [200, 0, 200]).off_centre(:starboard, 0.01)
+  expect first_flows(ship, 100ms) is some([crossing]) and crossing < 0.0
   expect first_flows(ship, 1h) is none
 }

@@ -1,6 +1,6 @@
 import ./cases
-import ./samples { barge }
-import ./ship_file
+import ./samples/drawing { Duct }
+import ./samples/long_barges { barge, duct, ducted_barge, pump }
 import ./survey { Plan }
 
 fn trial(worst_lean: Centidegrees, final_lean: Centidegrees, end: Ending = :at_rest(0)) -> Trial {
@@ -58,7 +58,7 @@ fn trials(ship: Ship, asked: [Area], off_centre: OffCentre) -> List<Trial> {
 }
 
 test "every duct levels the barge in the end, but a wider one leans her less on the way" {
-  ship = barge(samples.gash + samples.duct)
+  ship = ducted_barge.ship()
   tried = trials(ship, [], 0.01)
   expect tried.map(each => each.final_lean) == [tried[0].worst_lean, 0, 0, 0, 0, 0]
   for at in 1..tried.size { expect 0 < tried[at].worst_lean < tried[at - 1].worst_lean }
@@ -66,19 +66,16 @@ test "every duct levels the barge in the end, but a wider one leans her less on 
 }
 
 test "a duct that levels the ship can also sink her" {
-  file = samples.barge_file(samples.gash + samples.duct)
-    .replace("10250", "23100")
-    .replace("[50, 0, 7]", "[50, 0, 2]")
-  ship = ship_file.parse(file).ship
+  ship = ducted_barge.weighing(23_100).gravity_height(2).ship()
   tried = trials(ship, [50.0], 1.0)
   expect tried[2].ending == :lost(:sinks)
   expect best(tried) == 0
 }
 
 test "a size fits its duct wherever that is among the openings" {
-  sizing = Sizing.as_drawn(barge(samples.gash + samples.duct), [1]).all_at(3.0)
-  expect sizing.fitted_to(barge(samples.duct + samples.pump))
-    == barge(samples.duct.replace(`"area": 0.5`, `"area": 3`) + samples.pump)
+  sizing = Sizing.as_drawn(ducted_barge.ship(), [1]).all_at(3.0)
+  expect sizing.fitted_to(barge.plus(duct).plus(pump).ship())
+    == barge.plus(Duct { ..duct, area: 3 }).plus(pump).ship()
 }
 
 fn lost(tenths: Int, worst_lean: Centidegrees) -> Trial {

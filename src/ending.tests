@@ -1,8 +1,7 @@
 import ./flooding { flood }
 import ./geometry { point }
 import ./method { Method }
-import ./samples { Tenths }
-import ./samples/drawing { Door, Drawing, Duct, Pump, Vent, ballasted, box, room }
+import ./samples/drawing { Door, Drawing, Duct, Pump, Tenths, Vent, ballasted, box, room }
 import ./samples/long_barges { barge, door, ducted_barge, gash, pump, side_door }
 import ./samples/short_barges { air_pipe, short_barge, weeping_barge }
 import ./settings { Refinement, Settings }

@@ -1,6 +1,5 @@
 import ./balance { Loss }
-import ./samples { Tenths }
-import ./samples/drawing { ballasted }
+import ./samples/drawing { Tenths, ballasted }
 import ./samples/long_barges { barge, gash, lolling_barge }
 import ./samples/short_barges { unstable_barge }
 

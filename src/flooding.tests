@@ -1,7 +1,9 @@
 import ./balance { Flank, Position }
 import ./geometry { Span, point }
 import ./ledger { Link, Side }
-import ./samples { Fitting, Tenths, ballasted, barge, honeycomb }
+import ./samples { ballasted, barge }
+import ./samples/drawing { Tenths }
+import ./samples/honeycomb { Fitting, honeycomb }
 import ./ship { cubic_metres }
 import ./ship_file
 

@@ -1,6 +1,8 @@
 import ./balance { Attitude }
 import ./ledger { Millilitres }
-import ./samples { Fitting, Tenths, barge, honeycomb }
+import ./samples/drawing { Door, Tenths, box }
+import ./samples/honeycomb { Fitting, honeycomb }
+import ./samples/long_barges { barge, door, ducted_barge, gash, pump, vent }
 
 const upright = Position { attitude: Attitude {}, sea_level: 5.0 }
 
@@ -24,29 +26,29 @@ fn upright_flows(ship: Ship, water: [F64], step: Duration, time: Duration = 0s) 
 }
 
 test "a short step passes what the heads at its start would" {
-  found = upright_flows(barge(samples.gash + samples.duct + samples.vent), [0.0, 0.0, 0.0], 10ms)
+  found = upright_flows(ducted_barge.plus(vent).ship(), [0.0, 0.0, 0.0], 10ms)
   expect found[0].is_near(0.01 * 0.6 * 4.0 * (2 * 9.81 * 3.5).sqrt(), 1e-3)
   expect found[1..] == [0.0, 0.0]
 }
 
 test "a long step fills a tank to the sea's level and no further" {
-  expect 399.99 < upright_flows(barge(samples.gash), [0.0, 0.0, 0.0], 10h)[0] <= 400.0
+  expect 399.99 < upright_flows(barge.plus(gash).ship(), [0.0, 0.0, 0.0], 10h)[0] <= 400.0
 }
 
 test "a tank drains only down to the sill, and not through a door that has closed" {
-  ship = barge(samples.door)
+  ship = barge.plus(door).ship()
   expect -90.0 < upright_flows(ship, [330.0, 0.0, 0.0], 1000h)[0] < -89.0
   expect upright_flows(ship, [330.0, 0.0, 0.0], 1h, time: 60s) == [0.0]
 }
 
 test "a pump takes no more than there is" {
-  ship = barge(samples.pump)
+  ship = barge.plus(pump).ship()
   expect upright_flows(ship, [0.0, 100.0, 0.0], 10s, time: 120s) == [1.0]
   expect 99.9 < upright_flows(ship, [0.0, 100.0, 0.0], 1000h, time: 120s)[0] <= 100.0
 }
 
 test "a full tank passes the sea's pressure on, through two holes in series" {
-  var ship = barge(samples.gash + samples.duct)
+  var ship = ducted_barge.ship()
   ship.compartments[0].space.boxes[0].high.z = 2.0
   ship.compartments[0].capacity = 160_000_000
   found = upright_flows(ship, [160.0, 0.0, 0.0], 1s)
@@ -56,12 +58,8 @@ test "a full tank passes the sea's pressure on, through two holes in series" {
 }
 
 test "two full tanks that are joined pass the pressure on, through three holes in series" {
-  var ship = barge(
-    samples.gash + samples.duct + `
-      , "doors": [{"name": "sluice", "between": ["port", "hold"], "hole": {"x": [50, 52], "y": [6, 6], "z": [0.5, 1]}}]
-      `
-  )
-
+  sluice = Door { name: "sluice", between: ("port", "hold"), hole: box([50, 52], [6, 6], [0.5, 1]) }
+  var ship = ducted_barge.plus(sluice).ship()
   for at in [0, 2] {
     ship.compartments[at].space.boxes[0].high.z = 2.0
     ship.compartments[at].capacity = 160_000_000
@@ -75,7 +73,7 @@ test "two full tanks that are joined pass the pressure on, through three holes i
 }
 
 test "two compartments with no wall between them fill as one" {
-  var ship = barge(samples.gash + samples.duct)
+  var ship = ducted_barge.ship()
   if edit ship.openings[1].device is :hole(hole) { hole.area = 240.0 }
   found = upright_flows(ship, [80.0, 0.0, 80.0], 1s)
   expect found[1].is_near(found[0] / 2, 0.02)

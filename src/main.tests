@@ -3,9 +3,10 @@ import server/scenarios { CommandResult, run_command, start_command }
 import ./ending
 import ./flooding
 import ./samples {
-  Tenths, barge_file, gash_and_dent, short_barge_file, tank_barge_file, two_damages, two_loadings,
+  barge_file, gash_and_dent, short_barge_file, tank_barge_file, two_damages, two_loadings,
   winged_barge_file,
 }
+import ./samples/drawing { Tenths }
 import ./timeline
 
 fn with_ship(file: Str, scene: fn()) {

@@ -1,5 +1,6 @@
 import ./balance { Attitude }
-import ./samples { Tenths, barge, barge_file }
+import ./samples { barge, barge_file }
+import ./samples/drawing { Tenths }
 
 fn refusal(source: Str) -> Text {
   _ = parse(source) catch e { return e.reason }

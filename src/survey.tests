@@ -1,14 +1,13 @@
-import ./samples
-import ./ship_file
+import ./samples/drawing { loading }
+import ./samples/long_barges { barge }
 import ./stops { Stop }
 
-// No file is known whose flows can't be worked out, so the problem here is a ship that sinks dry.
 test "a run that can't be made names the first case that it happens in" {
-  file = ship_file.parse(samples.barge_file(`
-    , "loadings": [{"name": "light", "weights": []},
-                   {"name": "ore", "weights": [{"name": "ore", "tonnes": 20000, "at": [50, 0, 1]}]},
-                   {"name": "lead", "weights": [{"name": "lead", "tonnes": 30000, "at": [50, 0, 1]}]}]
-    `))
+  file = barge
+    .plus(loading("light"))
+    .plus(loading("ore").carrying(20_000, at: [50, 0, 1]))
+    .plus(loading("lead").carrying(30_000, at: [50, 0, 1]))
+    .parsed()
 
   drawn = Sizing.as_drawn(file.ship, [])
   plan = Plan {

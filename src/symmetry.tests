@@ -4,7 +4,8 @@ import ./flanks
 import ./flooding { flood }
 import ./hydraulics
 import ./run { Frame, Run }
-import ./samples { Tenths }
+import ./samples
+import ./samples/drawing { Tenths }
 import ./settings { Settings }
 import ./ship { Ship, cubic_metres }
 import ./ship_file

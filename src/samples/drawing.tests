@@ -6,6 +6,9 @@ import json { Json }
 import ../ship { Ship }
 import ../ship_file { ShipFile }
 
+// A generated amount, by which a test varies its ship.
+pub type Tenths = Int where 0 <= it <= 10
+
 pub type Range = [F64; 2]
 pub type Place = [F64; 3]
 

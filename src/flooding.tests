@@ -1,15 +1,21 @@
 import ./balance { Flank, Position }
 import ./geometry { Span, point }
 import ./ledger { Link, Side }
-import ./samples { ballasted, barge }
-import ./samples/drawing { Tenths }
+import ./samples/drawing {
+  Breach, Drawing, Pump, Range, Tenths, Vent, Weight, ballasted, box, room,
+}
 import ./samples/honeycomb { Fitting, honeycomb }
+import ./samples/long_barges {
+  barge, door, duct, ducted_barge, gash, port_gash, pump, side_door, vent,
+}
+import ./samples/short_barges { draining_barge }
 import ./ship { cubic_metres }
-import ./ship_file
 
-const bottom_hole = `
-  , "breaches": [{"name": "hole", "into": "hold", "hole": {"x": [49.5, 50.5], "y": [-0.5, 0.5], "z": [0, 0]}}]
-  `
+const bottom_hole = Breach {
+  name: "hole",
+  into: "hold",
+  hole: box([49.5, 50.5], [-0.5, 0.5], [0, 0]),
+}
 
 fn first_opening(run: Run, ship: Ship, compartment: Size) -> Text? {
   run.last().water.accounts[compartment].first_opening.map(at => copy ship.openings[at].name)
@@ -18,7 +24,7 @@ fn first_opening(run: Run, ship: Ship, compartment: Size) -> Text? {
 test "a hold fills as Torricelli's law says, and the ship settles by her lost buoyancy" {
   // The head is 5 m at first, and falls as the hold's level gains on the ship's sinking.
   fall_per_m3 = 1.0 / 216 - 1.0 / 2000
-  ship = barge(bottom_hole)
+  ship = barge.plus(bottom_hole).ship()
   run = flood(ship, Settings {})
   for frame in run.frames {
     root =
@@ -32,13 +38,13 @@ test "a hold fills as Torricelli's law says, and the ship settles by her lost bu
 }
 
 test "a ship that ends up level leans on the way" {
-  run = flood(barge(samples.gash + samples.duct), Settings { until: 1h })
+  run = flood(ducted_barge.ship(), Settings { until: 1h })
   expect run.last().heel == 0
   expect run.worst().heel > 800
 }
 
 test "a vent admits water only once the lean has put it under" {
-  ship = barge(samples.gash + samples.vent)
+  ship = barge.plus(gash).plus(vent).ship()
   run = flood(ship, Settings { until: 5m })
   expect [first_opening(run, ship, 0), first_opening(run, ship, 1)]
     == [some("gash"), some("hold vent")]
@@ -50,32 +56,34 @@ test "a vent admits water only once the lean has put it under" {
 }
 
 test "a vent doesn't lift the sea into a compartment that is above it" {
-  file = samples.barge_file(samples.vent.replace("6.5", "4"))
-    .replace(`[-6, 6], "z": [0, 12]`, `[-6, 6], "z": [6, 12]`)
-  run = flood(ship_file.parse(file).ship, Settings { until: 1m })
+  drawn = barge.with_room("hold", hold => hold.at_heights([6, 12])).plus(vent.at_height(4))
+  run = flood(drawn.ship(), Settings { until: 1m })
   expect run.last().water.accounts[1].first_opening is none
 }
 
 test "a vent that is under water floods a deep hold whose upper part overhangs it" {
-  file = samples.barge_file(samples.vent.replace("hold", "starboard").replace("6.5", "4")).replace(
-    `[-10, -6], "z": [0, 12]}`,
-    `[-10, -6], "z": [5.5, 12]}, {"x": [60, 70], "y": [-10, -6], "z": [0, 12]}`,
-  )
-
-  ship = ship_file.parse(file).ship
+  ship = barge
+    .with_room(
+      "starboard",
+      tank => tank.at_heights([5.5, 12]).with_box(box([60, 70], [-10, -6], [0, 12])),
+    )
+    .plus(Vent { ..vent.at_height(4), name: "starboard vent", into: "starboard" })
+    .ship()
   expect first_opening(flood(ship, Settings { until: 1s }), ship, 0) == some("starboard vent")
 }
 
 test "a duct that the lean lifts clear of the water isn't named before the vent that goes under" {
   // Each m³ raises the water in the starboard tank by 12.5 mm, and the duct's far end by 17 mm.
-  vent = samples.vent.replace("hold", "port").replace("6.5", "5.5")
-  file = samples.barge_file(samples.gash + samples.duct.replace("0.5]", "0]") + vent)
-  ship = ship_file.parse(file.replace("[50, 0, 7]", "[50, 0, 8.5]")).ship
+  ship = barge.gravity_height(8.5)
+    .plus(gash)
+    .plus(duct.at_height(0))
+    .plus(Vent { ..vent.at_height(5.5), name: "port vent", into: "port" })
+    .ship()
   expect first_opening(flood(ship, Settings { until: 5s }), ship, 2) == some("port vent")
 }
 
 test "a door stops the water as it closes, and a pump takes it out from when it starts" {
-  run = flood(barge(samples.gash + samples.door + samples.pump), Settings { until: 2h })
+  run = flood(barge.plus(gash).plus(door).plus(pump).ship(), Settings { until: 2h })
   [closing, starting] =
     run.frames.filter(frame => frame.time == 60s or frame.time == 120s) else panic("no frames then")
   trapped = closing.water.held()[1]
@@ -88,22 +96,21 @@ test "a door stops the water as it closes, and a pump takes it out from when it 
 }
 
 test "a door in the ship's side admits the sea until it closes, and a shut one admits nothing" {
-  side_door = samples.door.replace(`"hold", "starboard"`, `"starboard", "sea"`).replace("-6", "-10")
-  run = flood(barge(side_door), Settings { until: 5m })
+  run = flood(barge.plus(side_door).ship(), Settings { until: 5m })
   closing = run.frames.first_where(frame => frame.time == 60s) else panic("no frame then")
   expect closing.water.held()[0] > 100_000_000 and run.last().water == closing.water
 
-  shut = flood(barge(side_door.replace("60", "0")), Settings { until: 5m })
+  shut = flood(barge.plus(side_door.shut()).ship(), Settings { until: 5m })
   expect shut.last().water.accounts[0].first_opening is none
 }
 
 test "a breach above the sea lets nothing in" {
-  run = flood(barge(samples.gash.replace("[1, 2]", "[5.01, 6]")), Settings {})
+  run = flood(barge.plus(gash.at_heights([5.01, 6])).ship(), Settings {})
   expect run.last().water.accounts.all(account => account.first_opening is none)
 }
 
 test "a ship is lost at the same load through a gash or a pinhole" {
-  var ship = barge(bottom_hole)
+  var ship = barge.plus(bottom_hole).ship()
   ship.weight = geometry.Bulk.at(point(50.0, 0.0, 3.0), 23_990.0)
   if edit ship.openings[0].device is :hole(hole) { hole.area = each(10.0, 2e-5) }
   run = flood(ship, Settings {})
@@ -112,13 +119,13 @@ test "a ship is lost at the same load through a gash or a pinhole" {
 }
 
 test "a ship that can't float undamaged isn't flooded" {
-  var ship = barge()
+  var ship = barge.ship()
   ship.weight *= 3.0
   expect flood(ship, Settings {}) fails :lost_intact(:sinks)
 }
 
 test "finer steps hardly change the worst lean" {
-  ship = barge(samples.gash + samples.duct + samples.door + samples.vent)
+  ship = ducted_barge.plus(door).plus(vent).ship()
   (usual, fine) =
     (flood(ship, Settings { until: 10m }), flood(ship, Settings { until: 10m, refinement: 8 }))
   expect fine.frames.size > 4 * usual.frames.size
@@ -191,15 +198,15 @@ fn expect_reached(ship: Ship, before: Frame, after: Frame) {
 
 test "a compartment first floods through a duct only once the water has reached it" (
   breach: Fitting,
-  duct: Fitting,
+  pipe: Fitting,
   is_along_floor: Bool,
   top_heaviness: Tenths,
 ) {
-  reach = if is_along_floor { 0 } else { duct.reach }
+  reach = if is_along_floor { 0 } else { pipe.reach }
   ship = honeycomb(
     [
       Fitting { ..breach, kind: :breach, reach: 0 },
-      Fitting { ..duct, kind: :duct, cell: breach.cell, reach },
+      Fitting { ..pipe, kind: :duct, cell: breach.cell, reach },
     ],
     6.8 + F64(top_heaviness) * 0.1,
   )
@@ -210,18 +217,18 @@ test "a compartment first floods through a duct only once the water has reached 
 
 test "a door isn't named while the water behind it is still short of its sill" {
   // Cell 0 is fed by a wide duct, so a little more lean would bring it much more water.
-  vent = Fitting { kind: :vent, cell: 0, other: 0, reach: 0, scale: 0 }
-  leak = Fitting { ..vent, kind: :breach }
+  tiny = Fitting { kind: :vent, cell: 0, other: 0, reach: 0, scale: 0 }
+  leak = Fitting { ..tiny, kind: :breach }
   ship = honeycomb(
     [
-      vent,
-      Fitting { ..vent, kind: :duct, cell: 7, scale: 7 },
+      tiny,
+      Fitting { ..tiny, kind: :duct, cell: 7, scale: 7 },
       Fitting { ..leak, cell: 7, reach: 4, scale: 4, breadth: 1 },
-      Fitting { ..vent, kind: :duct, cell: 1, other: 1 },
-      Fitting { ..vent, kind: :pump, scale: 1 },
-      Fitting { ..vent, kind: :door, reach: 5, scale: 3 },
-      Fitting { ..vent, kind: :pump, cell: 1 },
-      vent,
+      Fitting { ..tiny, kind: :duct, cell: 1, other: 1 },
+      Fitting { ..tiny, kind: :pump, scale: 1 },
+      Fitting { ..tiny, kind: :door, reach: 5, scale: 3 },
+      Fitting { ..tiny, kind: :pump, cell: 1 },
+      tiny,
       leak,
       leak,
       leak,
@@ -297,31 +304,32 @@ fn expect_sound(ship: Ship, run: Run, until: Duration) {
 }
 
 test "damage to port mirrors damage to starboard" {
-  mirrored = samples.gash.replace("starboard", "port").replace("[-10, -10]", "[10, 10]")
   settings = Settings { until: 10m }
-  (starboard, port) = (
-    flood(barge(samples.gash + samples.duct), settings),
-    flood(barge(mirrored + samples.duct), settings),
-  )
+  (starboard, port) =
+    (flood(ducted_barge.ship(), settings), flood(barge.plus(port_gash).plus(duct).ship(), settings))
   expect port.worst().heel == -starboard.worst().heel
 }
 
 test "the largest hull, hole and pump that a file may have are flooded for a year" {
   set_time_limit(120s)
-  ship = ship_file.parse(`
-    {"name": "Cube", "hull": [{"x": [-1000, 1000], "y": [-1000, 1000], "z": [-1000, 1000]}],
-     "weights": [{"name": "all", "tonnes": 2.05e9, "at": [0, 0, -1000]}],
-     "compartments": [{"name": "hold", "boxes": [{"x": [-500, 500], "y": [-1000, 1000], "z": [-1000, 1000]}]}],
-     "breaches": [{"name": "hole", "into": "hold", "hole": {"x": [-500, 500], "y": [-1000, 1000], "z": [-1000, -1000]}}],
-     "pumps": [{"name": "bilge", "drains": "hold", "intake": [0, 0, -1000], "m3_per_hour": 1e6}]}
-    `).ship
+  whole: Range = [-1000, 1000]
+  ship = Drawing {
+    name: "Cube",
+    hull: [box(whole, whole, whole)],
+    weights: [Weight { name: "all", tonnes: 2.05e9, at: [0, 0, -1000] }],
+    compartments: [room("hold", [-500, 500], whole, whole)],
+    breaches: [
+      Breach { name: "hole", into: "hold", hole: box([-500, 500], whole, [-1000, -1000]) },
+    ],
+    pumps: [Pump { name: "bilge", drains: "hold", intake: [0, 0, -1000], m3_per_hour: 1e6 }],
+  }.ship()
 
   run = flood(ship, Settings { until: 8760h })
   expect run.loss is none and ship.draft(run.last().position).is_near(1000.0, 1e-3)
 }
 
 test "slack ballast weighs her down and runs to the low side, as the wall-sided formula says" {
-  ship = ballasted(barge(), [0, 1080, 0]).off_centre(:starboard, 200.0)
+  ship = ballasted(barge.ship(), [0, 1080, 0]).off_centre(:starboard, 200.0)
   start = flood(ship, Settings { until: 1s }).frames[0]
   expect start.water.held() == [0, 1_080_000_000, 0]
 
@@ -337,7 +345,7 @@ test "slack ballast weighs her down and runs to the low side, as the wall-sided 
 }
 
 test "ballast crosses by a duct, which the dry side names" {
-  ship = ballasted(barge(samples.duct), [400, 0, 0])
+  ship = ballasted(barge.plus(duct).ship(), [400, 0, 0])
   run = flood(ship, Settings { until: 1h })
   expect run.frames[0].heel > 500 and run.last().heel == 0
   expect run.last().water.held().sum() == 400_000_000
@@ -346,23 +354,23 @@ test "ballast crosses by a duct, which the dry side names" {
 
 test "a holed tank of ballast comes to the sea's level, and names the breach only if it gains" {
   (amount, first) = each((100, some("gash")), (960, none))
-  ship = ballasted(barge(samples.gash), [amount, 0, 0])
+  ship = ballasted(barge.plus(gash).ship(), [amount, 0, 0])
   (run, from_dry) =
-    (flood(ship, Settings { until: 1h }), flood(barge(samples.gash), Settings { until: 1h }))
+    (flood(ship, Settings { until: 1h }), flood(barge.plus(gash).ship(), Settings { until: 1h }))
   expect run.last().heel == from_dry.last().heel
   expect (run.last().water.held()[0] - from_dry.last().water.held()[0]).abs() < 1000
   expect first_opening(run, ship, 0) == first.map(name => copy name)
 }
 
 test "a pump takes ballast overboard" {
-  run = flood(ballasted(barge(samples.pump), [0, 500, 0]), Settings { until: 10m })
+  run = flood(ballasted(barge.plus(pump).ship(), [0, 500, 0]), Settings { until: 10m })
   expect cubic_metres(run.last().water.held()[1]).is_near(500.0 - 0.1 * 480, 1e-3)
   expect run.last().water.accounts[1].first_opening is none
 }
 
-// The draining barge, whose door and duct are this many times as large as they're drawn.
-fn draining_barge(door_scale: F64, duct_scale: F64, more: Str = "") -> Ship {
-  var ship = ballasted(ship_file.parse(samples.draining_barge_file(more)).ship, [0, 0, 480])
+// The draining barge's ship, whose door and duct are this many times as large as they're drawn.
+fn draining(drawn: Drawing, door_scale: F64, duct_scale: F64) -> Ship {
+  var ship = ballasted(drawn.ship(), [0, 0, 480])
   for edit item in ship.openings {
     if edit item.device is :hole(hole) {
       if item.kind == :door { hole.area *= door_scale }
@@ -386,12 +394,11 @@ test "ballast that is only ever drawn out of a tank never goes back in, or names
   set_time_limit(120s)
 
   // As she comes upright, the duct takes more from the port wing than the lean gives back to it.
-  pump =
-    `, "pumps": [{"name": "stripper", "drains": "stbd", "intake": [30, -5, 0], "m3_per_hour": 20}]`
-  ship = draining_barge(
+  stripper = Pump { name: "stripper", drains: "stbd", intake: [30, -5, 0], m3_per_hour: 20 }
+  ship = draining(
+    if is_pumped { draining_barge.plus(stripper) } else { draining_barge },
     0.2 * 1.6.pow(F64(door_size)),
     0.25 * 1.3.pow(F64(duct_size)),
-    if is_pumped { pump } else { "" },
   )
   run = flood(ship.off_centre(flank, 1.0), Settings { until: 8h * 2.pow(length), refinement })
   expect first_opening(run, ship, 2) is none
@@ -404,13 +411,13 @@ test "a draining tank names a weep that comes in, and its door if the ballast re
   refinement: Few,
 ) {
   set_time_limit(120s)
-  weep = `, "breaches": [{"name": "weep", "into": "centre", "hole": {"x": [30, 30.001], "y": [0, 0.001], "z": [0, 0]}}]`
-  holed = draining_barge(1.0, 1.0, weep)
+  weep = Breach { name: "weep", into: "centre", hole: box([30, 30.001], [0, 0.001], [0, 0]) }
+  holed = draining(draining_barge.plus(weep), 1.0, 1.0)
   expect first_opening(flood(holed, Settings { until: 1s, refinement }), holed, 2) == some("weep")
 
   // Once the water has settled, the sea comes in next door.
-  side_door = `, "breaches": [{"name": "late", "into": "port", "hole": {"x": [30, 30.01], "y": [5, 5.01], "z": [0, 0]}}]`
-  var ship = draining_barge(1.0, 10.0, side_door)
+  late = Breach { name: "late", into: "port", hole: box([30, 30.01], [5, 5.01], [0, 0]) }
+  var ship = draining(draining_barge.plus(late), 1.0, 10.0)
   ship.openings[0].opens_at = 1h
   run = flood(ship, Settings { until: 2h, refinement })
   named = run.frames.first_where(frame => frame.water.accounts[2].first_opening is not none)

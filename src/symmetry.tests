@@ -4,23 +4,22 @@ import ./flanks
 import ./flooding { flood }
 import ./hydraulics
 import ./run { Frame, Run }
-import ./samples
-import ./samples/drawing { Tenths }
+import ./samples/drawing {
+  Breach, Door, Drawing, Duct, Extent, Range, Room, Tenths, Weight, ballasted, box, room,
+}
+import ./samples/long_barges { barge, low_gash, port_gash, vent }
 import ./settings { Settings }
 import ./ship { Ship, cubic_metres }
-import ./ship_file
 
 // The least that --off-centre allows, in millimetres, which leaves her nearest to a knife's edge.
 const hair = 0.01
 
-const breaches = `
-  , "breaches": [
-    {"name": "starboard gash", "into": "starboard", "hole": {"x": [48, 52], "y": [-10, -10], "z": [0, 1]}},
-    {"name": "port gash", "into": "port", "hole": {"x": [48, 52], "y": [10, 10], "z": [0, 1]}}]
-  `
+const twice_holed = barge
+  .plus(Breach { ..low_gash, name: "starboard gash" })
+  .plus(Breach { ..port_gash.at_heights([0, 1]), name: "port gash" })
 
 test "a barge that is holed in both wings lolls as far as her lost buoyancy says" {
-  ship = ship_file.parse(samples.barge_file(breaches).replace("[50, 0, 7]", "[50, 0, 8.7]")).ship
+  ship = twice_holed.gravity_height(8.7).ship()
   flank = each(Flank.all)
   run = flood(ship.off_centre(flank, hair), Settings {})
 
@@ -35,8 +34,8 @@ test "a barge that is holed in both wings lolls as far as her lost buoyancy says
 }
 
 test "a file that undoes the offset exactly doesn't hide a vent on that side" {
-  file = samples.barge_file(breaches + samples.vent).replace("[50, 0, 7]", "[50, 0.001, 8.4]")
-  runs = flanks.both_runs(ship_file.parse(file).ship, 1.0, Settings { until: 1h })
+  ship = twice_holed.plus(vent).gravity_to_port(0.001).gravity_height(8.4).ship()
+  runs = flanks.both_runs(ship, 1.0, Settings { until: 1h })
   expect runs.worse_flank() == :starboard
   expect runs.worse().last().water.accounts[1].first_opening is not none
 }
@@ -48,49 +47,84 @@ type Damage = open_wings | holed_hold | shut_wings
 // A pontoon of 100 × 20 × 12 m that floats at 5 m, with a wing 4 m wide on each of her long sides.
 // If she `is_turned`, those are her bow and stern, so that it's her trim that is tender.
 fn pontoon(damage: Damage, wing_length: F64, gravity_height: F64, is_turned: Bool) -> Ship {
-  doors = `
-    "doors": [
-      {"name": "door 1", "between": ["sea", "one"], "closes_at": CLOSING, "hole": {"x": [-2, 2], "y": [-10, -10], "z": [0, 1]}},
-      {"name": "door 2", "between": ["sea", "two"], "closes_at": CLOSING, "hole": {"x": [-2, 2], "y": [10, 10], "z": [0, 1]}}]
-    `
-
-  openings: Text = match damage {
-    :open_wings => doors.replace("CLOSING", "null")
-    :shut_wings => doors.replace("CLOSING", "20") + `
-      , "ducts": [{"name": "cross", "between": ["one", "two"], "ends": [[0, -6, 0.5], [0, 6, 0.5]], "area": 0.2}]
-      `
-    :holed_hold => `
-      "breaches": [{"name": "rock", "into": "hold", "hole": {"x": [-1, 1], "y": [-1, 1], "z": [0, 0]}}],
-      "ducts": [{"name": "duct 1", "between": ["hold", "one"], "ends": [[0, -6, 0.5], [0, -6, 0.5]], "area": 1},
-                {"name": "duct 2", "between": ["hold", "two"], "ends": [[0, 6, 0.5], [0, 6, 0.5]], "area": 1}]
-      `
+  wings: Range = [-wing_length / 2, wing_length / 2]
+  var drawn = Drawing {
+    name: "Pontoon",
+    hull: [box([-50, 50], [-10, 10], [0, 12])],
+    weights: [Weight { name: "all", tonnes: 10_250, at: [0, 0, gravity_height] }],
+    compartments: [
+      room("one", wings, [-10, -6], [0, 12]),
+      Room { ..room("hold", wings, [-6, 6], [0, 12]), permeability: 0.3 },
+      room("two", wings, [6, 10], [0, 12]),
+    ],
   }
 
-  file = `
-    {"name": "Pontoon", "hull": [{"x": [-50, 50], "y": [-10, 10], "z": [0, 12]}],
-     "weights": [{"name": "all", "tonnes": 10250, "at": [0, 0, HEIGHT]}],
-     "compartments": [
-       {"name": "one", "boxes": [{"x": LENGTH, "y": [-10, -6], "z": [0, 12]}]},
-       {"name": "hold", "permeability": 0.3, "boxes": [{"x": LENGTH, "y": [-6, 6], "z": [0, 12]}]},
-       {"name": "two", "boxes": [{"x": LENGTH, "y": [6, 10], "z": [0, 12]}]}],
-     OPENINGS}
-    `
-    .replace("HEIGHT", "{gravity_height}")
-    .replace("LENGTH", "[{-wing_length / 2}, {wing_length / 2}]")
-    .replace("OPENINGS", openings)
+  match damage {
+    :open_wings => drawn.doors = wing_doors(closes_at: none)
+    :shut_wings => {
+      drawn.doors = wing_doors(closes_at: 20.0)
+      drawn.ducts = [
+        Duct {
+          name: "cross",
+          between: ("one", "two"),
+          ends: ([0, -6, 0.5], [0, 6, 0.5]),
+          area: 0.2,
+        },
+      ]
+    }
+    :holed_hold => {
+      drawn.breaches = [Breach { name: "rock", into: "hold", hole: box([-1, 1], [-1, 1], [0, 0]) }]
+      drawn.ducts = [
+        Duct {
+          name: "duct 1",
+          between: ("hold", "one"),
+          ends: ([0, -6, 0.5], [0, -6, 0.5]),
+          area: 1,
+        },
+        Duct {
+          name: "duct 2",
+          between: ("hold", "two"),
+          ends: ([0, 6, 0.5], [0, 6, 0.5]),
+          area: 1,
+        },
+      ]
+    }
+  }
 
-  ship_file.parse(if is_turned { turned(file) } else { file }).ship.off_centre(:starboard, hair)
+  if is_turned { turn(edit drawn) }
+  drawn.ship().off_centre(:starboard, hair)
+}
+
+fn wing_doors(closes_at: F64?) -> List<Door> {
+  [
+    Door {
+      name: "door 1",
+      between: ("sea", "one"),
+      hole: box([-2, 2], [-10, -10], [0, 1]),
+      closes_at,
+    },
+    Door {
+      name: "door 2",
+      between: ("sea", "two"),
+      hole: box([-2, 2], [10, 10], [0, 1]),
+      closes_at,
+    },
+  ]
 }
 
 // Exchanges x and y in the pontoon's boxes and in her ducts' ends.
-fn turned(file: Str) -> Text {
-  file
-    .replace(`"x"`, "WAS_X")
-    .replace(`"y"`, `"x"`)
-    .replace("WAS_X", `"y"`)
-    .replace("[0, -6, 0.5]", "[-6, 0, 0.5]")
-    .replace("[0, 6, 0.5]", "[6, 0, 0.5]")
+fn turn(edit drawn: Drawing) {
+  drawn.hull = drawn.hull.map(extent => turned(extent))
+  for edit item in drawn.compartments { item.boxes = item.boxes.map(extent => turned(extent)) }
+  for edit item in drawn.breaches { item.hole = turned(item.hole) }
+  for edit item in drawn.doors { item.hole = turned(item.hole) }
+  for edit item in drawn.ducts {
+    item.ends.0.swap(0, 1)
+    item.ends.1.swap(0, 1)
+  }
 }
+
+fn turned(extent: Extent) -> Extent { box(extent.y, extent.x, extent.z) }
 
 // Holds the ship at an attitude until her water has run wherever it can, and then lets her go.
 fn let_go_from(ship: Ship, rest: Frame, attitude: Attitude) -> Attitude {
@@ -124,7 +158,7 @@ test "so does a ship with the same ballast in both wings, and a duct between the
   length = 10 + wing_size * 2
   var ship = pontoon(:shut_wings, F64(length), 8.0 + F64(top_heaviness) * 0.1, is_turned)
   ship.openings.retain(item => item.kind == :duct)
-  expect_steady_on_both_sides(samples.ballasted(ship, [length * 12, 0, length * 12]), undone_flank)
+  expect_steady_on_both_sides(ballasted(ship, [length * 12, 0, length * 12]), undone_flank)
 }
 
 fn expect_steady_on_both_sides(take ship: Ship, undone_flank: Flank?) {

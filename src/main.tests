@@ -7,6 +7,7 @@ import ./samples {
   winged_barge_file,
 }
 import ./samples/drawing { Tenths }
+import ./samples/ships
 import ./timeline
 
 fn with_ship(file: Str, scene: fn()) {
@@ -212,10 +213,11 @@ test "no size is advised if each loses the ship, or called safe if the run was c
   })
 }
 
-// agreement.tests checks this run against a model, and this checks that it's printed as it was.
+// any_ship_agreement.tests checks this run against a model, and this checks that it's printed as it
+// was.
 test "the report of a ship that leans to port names each event and each first opening"
     with scenarios {
-  with_ship(samples.coaster_file, () => {
+  with_ship(ships.coaster_file, () => {
     output = run_command("ship.json --limit 8").stdout
     for line in [
       `0:00:18.8 3.93° port 0.46° fwd 3.41 85.5 ####### hold floods through door "hatch"`,
@@ -237,7 +239,7 @@ test "the report of a ship that leans to port names each event and each first op
 }
 
 test "a lean equal to the limit is within it everywhere in the report" with scenarios {
-  with_ship(samples.ferry_file, () => {
+  with_ship(ships.ferry_file, () => {
     equal = run_command("ship.json --size 0.5 --limit 15.13").stdout
     expect has_line(equal, "Smallest that stays within 15.13°: 0.5 m².")
     expect not equal.contains("OVER") and not equal.contains("over the limit")
@@ -250,7 +252,7 @@ test "a lean equal to the limit is within it everywhere in the report" with scen
 
 test "a size that loses the ship says so, or that she isn't at rest if the run ends first"
     with scenarios {
-  with_ship(samples.ferry_file, () => {
+  with_ship(ships.ferry_file, () => {
     whole = run_command("ship.json --size 1 --show 0").stdout
     expect has_line(whole, "no duct lost - - she capsizes")
     expect has_line(
@@ -265,7 +267,7 @@ test "a size that loses the ship says so, or that she isn't at rest if the run e
 }
 
 test "--refine shortens the steps of the timeline and of the comparison" with scenarios {
-  with_ship(samples.ferry_file, () => {
+  with_ship(ships.ferry_file, () => {
     output = run_command("ship.json --size 0.5 --until 30s --refine 8").stdout
     expect has_line(output, "Worst lean: 15.14° stbd at 0:00:23.7, OVER the limit of 15.00°.")
     expect output.lines().any(line => line.starts_with("0.5 (drawn)") and line.contains("15.14°"))
@@ -273,7 +275,7 @@ test "--refine shortens the steps of the timeline and of the comparison" with sc
 }
 
 test "a ship that goes down by one end is told from one that sinks" with scenarios {
-  with_ship(samples.coaster_file.replace("2400", "4000").replace("3.8]", "3]"), () => {
+  with_ship(ships.coaster_file.replace("2400", "4000").replace("3.8]", "3]"), () => {
     expect run_command("ship.json").stdout.contains("SHIP LOST: she goes down by one end")
   })
 }
@@ -359,7 +361,7 @@ test "a coaster that is unstable for a time leans as far as a millimetre takes h
 
     """
 
-  with_ship(samples.tender_coaster_file, () => {
+  with_ship(ships.tender_coaster_file, () => {
     expect run_command("ship.json") == CommandResult { stdout: expected }
   })
 }
@@ -843,7 +845,7 @@ test "the ferry needs a wider duct if the gash reaches her store" with scenarios
 
     """
 
-  with_ship(samples.ferry_cases_file, () => {
+  with_ship(ships.ferry_cases_file, () => {
     expect run_command("ship.json --size 3 --until 1h") == CommandResult { stdout: expected }
   })
 }

@@ -1,6 +1,7 @@
 import ./balance { Attitude }
 import ./samples { barge, barge_file }
 import ./samples/drawing { Tenths }
+import ./samples/ships
 
 fn refusal(source: Str) -> Text {
   _ = parse(source) catch e { return e.reason }
@@ -163,7 +164,7 @@ test "only its mouth and the bottom of its compartment keep the sea out of a ven
 }
 
 test "a door to the sea is refused in an inner wall, and lets the sea in through the ship's side" {
-  inner = samples.ferry_file.replace(`["engine room", "store"]`, `["sea", "store"]`)
+  inner = ships.ferry_file.replace(`["engine room", "store"]`, `["sea", "store"]`)
   expect refusal(inner)
     == `door "store door" leads to the sea, but isn't in the outside of the hull`
 

@@ -1,11 +1,13 @@
-// Checks the whole simulation against a plain model that shares none of its code or its methods.
+// Checks the whole simulation against a plain model of one barge's cross-section. It shares no code
+// or methods with the program, or with any_ship_model.tests.
 //
 // The model is the sample barge with her gash and her duct, which can't trim. It cuts
 // cross-sections as polygons, bisects for every level and for the heel, and takes short steps of
 // forward Euler.
 import ./balance { Flank }
 import ./flooding { flood }
-import ./samples
+import ./samples/drawing { Duct }
+import ./samples/long_barges { barge, duct, gash }
 import ./settings { Settings }
 
 data Section { left: F64, right: F64 }  // in y, from the keel to the deck at 12 m
@@ -84,8 +86,7 @@ fn Model.step(edit self, seconds: F64, duct_area: F64) {
 test "the lean follows the plain model's, from the breach to past its peak" {
   duct_area = each(0.3, 2.0)
   (flank, gravity_y) = each((Flank.starboard, -0.001), (Flank.port, 0.001))
-  ship = samples.barge(samples.gash + samples.duct.replace("0.5}", "{duct_area}\}"))
-    .off_centre(flank, 1.0)
+  ship = barge.plus(gash).plus(Duct { ..duct, area: duct_area }).ship().off_centre(flank, 1.0)
   var model = Model { gravity_y }
   for stage in 1..=6 {
     for _ in 0..100 { model.step(0.15, duct_area) }

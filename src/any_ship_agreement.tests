@@ -1,9 +1,10 @@
-// Follows ships through the program and through the model in reference.tests, side by side.
+// Follows ships through the program and through the model in any_ship_model.tests, side by side.
+import ./any_ship_model { Model }
 import ./balance { Flank }
 import ./flooding { flood }
-import ./reference { Model }
 import ./run { Frame, Run }
-import ./samples
+import ./samples/drawing { Drawing }
+import ./samples/ships { coaster_file, ferry_ballast_file, ferry_file }
 import ./settings { Settings }
 import ./ship { Ship, cubic_metres }
 import ./ship_file
@@ -79,22 +80,25 @@ fn follow(file: Str, until: Duration, loading: Str = "") -> List<Text> {
   first_floods(ship, usual).map(first => copy first?.0 else "dry")
 }
 
-fn ferry(duct_area: F64) -> Text {
-  samples.ferry_file.replace(`"area": 0.5`, "\"area\": {duct_area}")
+fn with_duct_area(file: Str, area: F64) -> Drawing {
+  var drawn = Drawing.of(file)
+  drawn.ducts[0].area = area
+  drawn
 }
 
 test "the ferry follows the model as her door closes and her pump starts" {
-  expect follow(samples.ferry_file, 4m) == ["collision", "cross duct", "wing access", "dry", "dry"]
+  expect follow(ferry_file, 4m) == ["collision", "cross duct", "wing access", "dry", "dry"]
 }
 
 test "with a narrow duct, the lean puts a vent of the car deck under" {
-  expect follow(ferry(0.05), 4m)
+  expect follow(with_duct_area(ferry_file, 0.05).file(), 4m)
     == ["collision", "cross duct", "wing access", "dry", "car deck starboard"]
 }
 
 test "with wide vents too, the ferry capsizes when the model has no balance left" {
-  file = ferry(0.05).replace(`"area": 0.4`, `"area": 4`)
-  (ship, intact) = loaded(file)
+  var drawn = with_duct_area(ferry_file, 0.05)
+  for edit vent in drawn.vents { vent.area = 4 }
+  (ship, intact) = loaded(drawn.file())
   run = flood(ship, Settings {})
   var model = intact
   while not model.is_lost and model.time < 600.0 { model.step(tick.float_seconds()) }
@@ -104,23 +108,23 @@ test "with wide vents too, the ferry capsizes when the model has no balance left
 }
 
 test "the coaster follows the model through a full tank, and names the winner of the race" {
-  (mouth, winner) = each(("4.6", "hawse pipe"), ("5.6", "peak door"))
-  expect follow(samples.coaster_file.replace("5.6]", "{mouth}]"), 5m)
-    == ["rock", "hatch", winner, "pilot door"]
+  (mouth, winner) = each((4.6, "hawse pipe"), (5.6, "peak door"))
+  var drawn = Drawing.of(coaster_file)
+  drawn.vents[0] = drawn.vents[0].at_height(mouth)
+  expect follow(drawn.file(), 5m) == ["rock", "hatch", winner, "pilot door"]
 }
 
 test "the ferry follows the model with a slack double bottom" {
-  file = samples.ferry_ballast_file.replace(`"area": 0.5`, `"area": 1`)
+  file = with_duct_area(ferry_ballast_file, 1).file()
   expect follow(file, 50s, "half full")
     == ["collision", "cross duct", "wing access", "dry", "car deck starboard", "dry"]
 }
 
 test "the coaster follows the model as the sea presses on a full tank, and ballast runs out by a door" {
-  loading = `
-    "loadings": [{"name": "deep", "weights": [{"name": "stores", "tonnes": 50, "at": [8, -1, 2]}],
-                  "ballast": [{"in": "tank", "m3": 86.4}, {"in": "cabin", "m3": 150}]}],
-    `
-
-  expect follow(samples.coaster_file.replace(`"pumps"`, loading + `"pumps"`), 3m, "deep")
+  deep = drawing.loading("deep")
+    .carrying(50, at: [8, -1, 2])
+    .with_ballast("tank", 86.4)
+    .with_ballast("cabin", 150)
+  expect follow(Drawing.of(coaster_file).plus(deep).file(), 3m, "deep")
     == ["rock", "hatch", "peak door", "pilot door"]
 }

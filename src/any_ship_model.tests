@@ -1,5 +1,6 @@
 // A plain model of any ship that stays well short of her beam ends, written from README.md and
-// NOTES.md. It shares no code with the program, and even reads the file for itself.
+// NOTES.md. It shares no code with the program or with cross_section_model.tests, and even reads
+// the file for itself. any_ship_agreement.tests compares it with the program.
 //
 // A water surface is a plane z = level - fore * x - side * y. Volumes under it come from clipped
 // polygons, the balance from Newton's method, and flows from short steps of forward Euler.

@@ -1,17 +1,22 @@
 import ./balance { Attitude }
-import ./samples { barge, barge_file }
-import ./samples/drawing { Tenths }
+import ./samples/drawing { Breach, Door, Drawing, Duct, Room, Tenths, Vent, Weight, box, room }
+import ./samples/long_barges { barge, fitted_barge, gash, long_hull }
 import ./samples/ships
 
-fn refusal(source: Str) -> Text {
+fn refusal_of_text(source: Str) -> Text {
   _ = parse(source) catch e { return e.reason }
   "accepted"
 }
 
-fn refusal_with(was: Str, now: Str) -> Text { refusal(barge_file().replace(was, now)) }
+fn refusal(drawn: Drawing) -> Text { refusal_of_text(drawn.file()) }
+
+// Her file with one more member, for what a Drawing can't say.
+fn with_member(drawn: Drawing, member: Str) -> Text {
+  drawn.file().trim_suffix("}") + ", {member}\}"
+}
 
 test "a ship is read with her capacities, and floats at her draft" {
-  ship = barge()
+  ship = barge.ship()
   expect ship.compartments.map(each => each.capacity / 1_000_000) == [960, 2592, 960]
   expect ship.draft(ship.float([0, 0, 0], Attitude {})).is_near(5.0, 1e-9)
   expect ship.draft(ship.float([0, 1_000_000_000, 0], Attitude {})).is_near(5.5, 1e-9)
@@ -29,56 +34,62 @@ test "the draft is taken at the middle of the hull, wherever the origin is" {
   expect ship.draft(position).is_near(3.0 * upright_share, 1e-9)
 }
 
-test "numbers and names are checked" {
-  expect refusal_with("10250", "-1") == `"weights[0].tonnes": must be from a gram to 1e10 tonnes`
-  expect refusal_with("0.9", "1.1")
-    == `"compartments[1].permeability": must be above 0 and at most 1`
-  expect refusal_with("[0, 100]", "[0, 1e9]") == `"hull[0].x[1]": must be from -1000 to 1000 metres`
-  expect refusal_with("[0, 100]", `[0, "NaN"]`)
-    == `"hull[0].x[1]": must be from -1000 to 1000 metres`
-  expect refusal_with("[0, 100]", "[100, 0]") == `"hull[0].x": must have its lower end first`
-  expect refusal_with("[0, 100]", "[0, 0]")
-    == `"hull[0]": must have a length, a breadth and a height`
-  expect refusal_with("Barge", `\u001b[2J`) == `"name": must be one line that isn't blank`
-  expect refusal_with("permeability", "permeable")
-    == `"compartments[1]": line 6: the name at column 20 isn't allowed here`
+fn with_hull_along(x: drawing.Range) -> Drawing {
+  Drawing { ..barge, hull: [drawing.Extent { ..barge.hull[0], x }] }
 }
 
+test "numbers and names are checked" {
+  expect refusal(barge.weighing(-1)) == `"weights[0].tonnes": must be from a gram to 1e10 tonnes`
+  expect refusal(barge.with_room("hold", hold => Room { ..hold, permeability: 1.1 }))
+    == `"compartments[1].permeability": must be above 0 and at most 1`
+  expect refusal(with_hull_along([0, each(1e9, F64.nan())]))
+    == `"hull[0].x[1]": must be from -1000 to 1000 metres`
+  expect refusal(with_hull_along([100, 0])) == `"hull[0].x": must have its lower end first`
+  expect refusal(with_hull_along([0, 0])) == `"hull[0]": must have a length, a breadth and a height`
+  expect refusal(Drawing { ..barge, name: "\u{1b}[2J" })
+    == `"name": must be one line that isn't blank`
+}
+
+test "a misspelled member is refused, with its line and column" {
+  misspelled = json.pretty(barge.file()).replace(`"permeability"`, `"permeable"`)
+  above =
+    misspelled.lines().find(`      "permeable": 0.9`) else panic("it isn't on a line of its own")
+  expect refusal_of_text(misspelled)
+    == "\"compartments[1]\": line {above + 1}: the name at column 7 isn't allowed here"
+}
+
+fn port_tank_across(y: drawing.Range) -> Drawing { barge.with_room("port", tank => tank.across(y)) }
+
+fn port_tank_named(name: Str) -> Drawing { barge.with_room("port", tank => Room { ..tank, name }) }
+
 test "boxes have to fit together" {
-  expect refusal_with(`"hull": [`, `"hull": [{"x": [99, 101], "y": [0, 1], "z": [0, 1]},`)
+  expect refusal(Drawing { ..barge, hull: [box([99, 101], [0, 1], [0, 1]), barge.hull[0]] })
     == "boxes[0] and boxes[1] of the hull overlap"
-  expect refusal_with("[6, 10]", "[6, 10.01]") == `compartment "port" sticks out of the hull`
-  expect refusal_with("[6, 10]", "[5.99, 10]") == `compartment "port" overlaps "hold"`
-  expect refusal_with("[6, 10]", "[6, 6.000001]") == `compartment "port" holds less than a litre`
-  expect refusal_with(`"port"`, `"hold"`) == `compartment "hold" is listed twice`
-  expect refusal_with(`"port"`, `"sea"`) == `compartment "sea" has the name that stands for the sea`
+  expect refusal(port_tank_across([6, 10.01])) == `compartment "port" sticks out of the hull`
+  expect refusal(port_tank_across([5.99, 10])) == `compartment "port" overlaps "hold"`
+  expect refusal(port_tank_across([6, 6.000001])) == `compartment "port" holds less than a litre`
+  expect refusal(port_tank_named("hold")) == `compartment "hold" is listed twice`
+  expect refusal(port_tank_named("sea")) == `compartment "sea" has the name that stands for the sea`
 }
 
 // The barge, with a second box in her port tank.
-fn with_second_box(box: Str) -> Text {
-  first = `"y": [6, 10], "z": [0, 12]}`
-  barge_file().replace(first, "{first}, {box}")
+fn with_second_box(extra: drawing.Extent) -> Drawing {
+  barge.with_room("port", tank => tank.with_box(extra))
 }
 
 test "every box of a compartment counts toward its volume, and has to fit" {
-  ship = parse(with_second_box(`{"x": [60, 65], "y": [0, 10], "z": [0, 2]}`)).ship
+  ship = with_second_box(box([60, 65], [0, 10], [0, 2])).ship()
   expect ship.compartments[2].capacity == 1_060_000_000
-  expect refusal(with_second_box(`{"x": [60, 65], "y": [0, 11], "z": [0, 2]}`))
+  expect refusal(with_second_box(box([60, 65], [0, 11], [0, 2])))
     == `compartment "port" sticks out of the hull`
-  expect refusal(with_second_box(`{"x": [59, 65], "y": [0, 6], "z": [0, 2]}`))
+  expect refusal(with_second_box(box([59, 65], [0, 6], [0, 2])))
     == `compartment "port" overlaps "hold"`
-  expect refusal(with_second_box(`{"x": [59, 65], "y": [6, 10], "z": [0, 2]}`))
+  expect refusal(with_second_box(box([59, 65], [6, 10], [0, 2])))
     == `boxes[0] and boxes[1] of compartment "port" overlap`
 }
 
-const fittings = samples.gash + samples.door + samples.vent + samples.duct + samples.pump
-
-fn refusal_of_fittings(was: Str, now: Str) -> Text {
-  refusal(barge_file(fittings.replace(was, now)))
-}
-
 test "each kind of opening is read with its sides, its size and its times" {
-  openings = barge(fittings).openings
+  openings = fitted_barge.ship().openings
   expect openings.map(item => item.link) == [
     Link { from: :sea, to: :compartment(0) },
     Link { from: :compartment(1), to: :compartment(0) },
@@ -95,54 +106,59 @@ test "each kind of opening is read with its sides, its size and its times" {
 }
 
 test "each kind of hole has the discharge coefficient that it's given, or else 0.6" {
-  holes = samples.gash + samples.door + samples.vent + samples.duct
-  (members, expected) =
-    each((holes, 0.6), (holes.replace(`"name"`, `"discharge": 0.25, "name"`), 0.25))
-  for item in barge(members).openings {
+  (given, expected): (F64?, F64) = each((none, 0.6), (some(0.25), 0.25))
+  drawn = barge
+    .plus(Breach { ..gash, discharge: given })
+    .plus(Door { ..long_barges.door, discharge: given })
+    .plus(Vent { ..long_barges.vent, discharge: given })
+    .plus(Duct { ..long_barges.duct, discharge: given })
+  for item in drawn.ship().openings {
     expect item.device is :hole(hole) and hole.discharge == expected
   }
 }
 
+// Why the barge with one opening of each kind is refused, once she has been changed.
+fn refusal_if(change: fn(edit Drawing)) -> Text {
+  var drawn = fitted_barge
+  change(edit drawn)
+  refusal(drawn)
+}
+
 test "an opening has to be where it says that it leads" {
-  expect refusal_of_fittings("[-10, -10]", "[10, 10]")
+  expect refusal_if((edit drawn) => drawn.breaches[0].hole.y = [10, 10])
     == `breach "gash" isn't within the walls of "starboard"`
-  expect refusal_of_fittings("[-6, -6]", "[-5, -5]")
+  expect refusal_if((edit drawn) => drawn.doors[0].hole.y = [-5, -5])
     == `door "hold door" isn't within the walls of "starboard"`
-  expect refusal_of_fittings("[50, 6, 0.5]", "[50, 5, 0.5]")
+  expect refusal_if((edit drawn) => drawn.ducts[0].ends.1 = [50, 5, 0.5])
     == `duct "cross" isn't within the walls of "port"`
-  expect refusal_of_fittings("[50, -6, 0.5]", "[50, -5, 0.5]")
+  expect refusal_if((edit drawn) => drawn.ducts[0].ends.0 = [50, -5, 0.5])
     == `duct "cross" isn't within the walls of "starboard"`
-  expect refusal_of_fittings("[50, -6, 0]", "[50, -6, -1]")
+  expect refusal_if((edit drawn) => drawn.pumps[0].intake = [50, -6, -1])
     == `pump "bilge" isn't within the walls of "hold"`
-  expect refusal_of_fittings("[50, -10, 6.5]", "[50, -9, 6.5]")
+  expect refusal_if((edit drawn) => drawn.vents[0].mouth = [50, -9, 6.5])
     == `vent "hold vent" has its mouth inside the hull`
-  expect refusal_of_fittings(`"port"`, `"sea"`)
+  expect refusal_if((edit drawn) => drawn.ducts[0].between.1 = "sea")
     == `duct "cross" leads to "sea", which isn't a compartment`
-  expect refusal_of_fittings(`["hold", "starboard"]`, `["hold", "hold"]`)
+  expect refusal_if((edit drawn) => drawn.doors[0].between = ("hold", "hold"))
     == `door "hold door" has the same place on both sides`
-  expect refusal_of_fittings("bilge", "gash") == `pump "gash" has the name of another opening`
-  expect refusal_of_fittings("[-10, -10]", "[-10, -9]")
+  expect refusal_if((edit drawn) => drawn.pumps[0].name = "gash")
+    == `pump "gash" has the name of another opening`
+  expect refusal_if((edit drawn) => drawn.breaches[0].hole.y = [-10, -9])
     == `"breaches[0].hole": must be flat: a single value on one axis, as in [10, 10]`
 }
 
 // The height that the sea has to pass to go down a vent in the barge's side. It leads into a row of
 // boxes, each given by the y of its starboard side and the z of its floor.
 fn vent_sill(mouth_height: Int, boxes: [(Tenths, Tenths)], attitude: Attitude) -> F64 {
-  var listed = List<Text>()
+  var hold = Room { name: "hold", boxes: [] }
   for at, (side, floor) in boxes {
-    listed.push("\{\"x\": [{48 + at}, {49 + at}], \"y\": [{side - 10}, 2], \"z\": [{floor}, 12]\}")
+    hold.boxes.push(box([F64(48 + at), F64(49 + at)], [F64(side - 10), 2], [F64(floor), 12]))
   }
 
-  ship = parse(
-    `
-      {"name": "Barge", "hull": [{"x": [0, 100], "y": [-10, 10], "z": [0, 12]}],
-       "weights": [{"name": "all", "tonnes": 10250, "at": [50, 0, 7]}],
-       "compartments": [{"name": "hold", "boxes": [BOXES]}],
-       "vents": [{"name": "vent", "into": "hold", "mouth": [50, -10, HEIGHT], "area": 0.2}]}
-      `
-      .replace("BOXES", listed.join(", "))
-      .replace("HEIGHT", "{mouth_height}")
-  ).ship
+  ship = long_hull
+    .plus(hold)
+    .plus(Vent { ..long_barges.vent.at_height(F64(mouth_height)), name: "vent" })
+    .ship()
 
   ship.openings[0].device.channel(attitude.up()).sill()
 }
@@ -155,7 +171,7 @@ test "only its mouth and the bottom of its compartment keep the sea out of a ven
   // An arch would hold two pools, and is refused.
   if boxes[1].1 > max(boxes[0].1, boxes[2].1) { return }
 
-  bottom = boxes.map(box => box.1).min() else panic("there are three")
+  bottom = boxes.map(((_, floor)) => floor).min() else panic("there are three")
   expect vent_sill(mouth_height, boxes, Attitude {}) == F64(max(mouth_height, bottom))
 
   // However she leans, one more box never keeps the sea out.
@@ -164,23 +180,27 @@ test "only its mouth and the bottom of its compartment keep the sea out of a ven
 }
 
 test "a door to the sea is refused in an inner wall, and lets the sea in through the ship's side" {
-  inner = ships.ferry_file.replace(`["engine room", "store"]`, `["sea", "store"]`)
-  expect refusal(inner)
+  var drawn = Drawing.of(ships.ferry_file)
+  drawn.doors[1].between = ("sea", "store")
+  expect refusal(drawn)
     == `door "store door" leads to the sea, but isn't in the outside of the hull`
 
-  outer = inner.replace(`"x": [58, 58], "y": [-0.5, 0.5]`, `"x": [60, 61], "y": [9, 9]`)
-  expect parse(outer).ship.openings[2].link == Link { from: :sea, to: :compartment(3) }
+  drawn.doors[1].hole = box([60, 61], [9, 9], [2, 4])
+  expect drawn.ship().openings[2].link == Link { from: :sea, to: :compartment(3) }
 }
 
 // A ship on a grid of metre cubes. Her hull has a step in it, and some of it is in no compartment.
-const stepped = `
-  {"name": "Stepped", "weights": [{"name": "all", "tonnes": 1, "at": [1, 1, 0]}],
-   "hull": [{"x": [0, 2], "y": [0, 3], "z": [0, 3]}, {"x": [2, 3], "y": [0, 2], "z": [0, 2]}],
-   "compartments": [
-     {"name": "aft", "boxes": [{"x": [0, 1], "y": [0, 3], "z": [0, 2]}, {"x": [1, 2], "y": [0, 3], "z": [0, 1]}]},
-     {"name": "fore", "boxes": [{"x": [1, 2], "y": [0, 3], "z": [1, 3]}, {"x": [2, 3], "y": [0, 1], "z": [0, 2]}]}],
-   "doors": [{"name": "door", "between": BETWEEN, "hole": HOLE}]}
-  `
+const stepped = Drawing {
+  name: "Stepped",
+  hull: [box([0, 2], [0, 3], [0, 3]), box([2, 3], [0, 2], [0, 2])],
+  weights: [Weight { name: "all", tonnes: 1, at: [1, 1, 0] }],
+  compartments: [
+    room("aft", [0, 1], [0, 3], [0, 2]).with_box(box([1, 2], [0, 3], [0, 1])),
+    room("fore", [1, 2], [0, 3], [1, 3]).with_box(box([2, 3], [0, 1], [0, 2])),
+  ],
+}
+
+fn on_grid(span: (Int, Int)) -> drawing.Range { [F64(span.0), F64(span.1)] }
 
 // What's in the cube of that ship whose lowest corner is here.
 table filling(x: Int, y: Int, z: Int) -> Str {
@@ -219,10 +239,9 @@ test "a door is accepted exactly if all of its hole has the two places on its tw
       }
 
       (x, y, z) = turned(axis, (wall, wall), wide, tall)
-      file = stepped
-        .replace("BETWEEN", "[\"{one}\", \"{other}\"]")
-        .replace("HOLE", "\{\"x\": [{x.0}, {x.1}], \"y\": [{y.0}, {y.1}], \"z\": [{z.0}, {z.1}]\}")
-      expect (refusal(file) == "accepted") == is_between
+      hole = box(on_grid(x), on_grid(y), on_grid(z))
+      drawn = stepped.plus(Door { name: "door", between: (one, other), hole })
+      expect (refusal(drawn) == "accepted") == is_between
     }
   }
 }
@@ -268,22 +287,23 @@ fn is_one_pool(cubes: [Cube]) -> Bool {
 
 // Makes a compartment of the blocks, leaving out any that would overlap an earlier one.
 fn expect_refused_only_for_pools(blocks: [Block]) {
-  var cubes = List<Cube>(), listed = List<Text>()
+  var cubes = List<Cube>(), tank = Room { name: "tank", boxes: [] }
   for block in blocks {
     if block.cubes().any(cube => cubes.has(cube)) { continue }
     cubes += block.cubes()
     [x, y, z] =
-      [0, 1, 2].map(axis => "[{block.corner[axis]}, {block.end(axis)}]") else panic("three")
-    listed.push("\{\"x\": {x}, \"y\": {y}, \"z\": {z}\}")
+      [0, 1, 2].map(axis => on_grid((block.corner[axis], block.end(axis)))) else panic("three")
+    tank.boxes.push(box(x, y, z))
   }
 
-  file = `
-    {"name": "Cube", "hull": [{"x": [0, 4], "y": [0, 4], "z": [0, 4]}],
-     "weights": [{"name": "all", "tonnes": 1, "at": [2, 2, 0]}],
-     "compartments": [{"name": "tank", "boxes": [BOXES]}]}
-    `.replace("BOXES", listed.join(", "))
+  drawn = Drawing {
+    name: "Cube",
+    hull: [box([0, 4], [0, 4], [0, 4])],
+    weights: [Weight { name: "all", tonnes: 1, at: [2, 2, 0] }],
+    compartments: [tank],
+  }
 
-  expect refusal(file)
+  expect refusal(drawn)
     == if [1, 2, 3, 4].all(level => is_one_pool(cubes.filter(cube => cube.2 < level))) {
       "accepted"
     } else {
@@ -311,110 +331,130 @@ test "each shape in a wall of nine cubes is accepted exactly if its water is one
   }
 }
 
-// The barge with one of each kind of opening, and these members as well.
-fn file_with(members: Str) -> Text { barge_file(fittings + ", " + members) }
-
-fn refusal_of_damages(list: Str) -> Text { refusal(file_with(`"damages": ` + list)) }
+const holed = drawing.Damage { name: "holed", breaches: ["gash"] }
 
 test "a case is exactly the ship that a file of its own gives" {
-  cargo = `{"name": "ore", "tonnes": 700.1, "at": [41.3, 0.7, 2.9]}, {"name": "oil", "tonnes": 33.3, "at": [7.7, -3.1, 9]}`
-  file = parse(
-    file_with(
-      `
-        "sea_density": 1.013,
-        "damages": [{"name": "all", "breaches": ["gash"], "stuck_open": ["hold door"], "failed_pumps": ["bilge"]},
-                    {"name": "none"}],
-        "loadings": [{"name": "laden", "weights": [CARGO]}, {"name": "light", "weights": []}]
-        `.replace("CARGO", cargo)
-    )
-  )
+  cargo = drawing.loading("laden")
+    .carrying(700.1, at: [41.3, 0.7, 2.9])
+    .carrying(33.3, at: [7.7, -3.1, 9])
+  drawn = Drawing { ..fitted_barge, sea_density: 1.013 }
+  file = drawn
+    .plus(drawing.Damage { ..holed, stuck_open: ["hold door"], failed_pumps: ["bilge"] })
+    .plus(drawing.Damage { name: "none" })
+    .plus(cargo)
+    .plus(drawing.loading("light"))
+    .parsed()
 
-  drawn = file_with(`"sea_density": 1.013`)
-  all = drawn.replace(samples.pump, "").replace(`"closes_at": 60,`, "")
-  whole = drawn.replace(samples.gash, "")
-  (own, laden) = ("[50, 0, 7]}", "[50, 0, 7]}, {cargo}")
+  wrecked = Drawing { ..drawn, doors: [long_barges.door.never_closing()], pumps: [] }
+  whole = Drawing { ..drawn, breaches: [] }
+  weights = drawn.weights + cargo.weights
   expect file.cases.map(case => case.applied_to(file.ship))
-    == [all.replace(own, laden), all, whole.replace(own, laden), whole].map(
-      alone => parse(alone).ship
+    == [Drawing { ..wrecked, weights }, wrecked, Drawing { ..whole, weights }, whole].map(
+      alone => alone.ship()
     )
 }
 
 test "a file with neither list has no cases, and a list can't be empty" {
-  expect parse(barge_file(fittings)).cases.is_empty()
-  expect refusal_of_damages("[]") == `"damages": must have at least one damage`
-  expect refusal(file_with(`"loadings": []`)) == `"loadings": must have at least one loading`
-  expect refusal_of_damages("null").starts_with(`"damages": `)
+  expect fitted_barge.parsed().cases.is_empty()
+  expect refusal_of_text(with_member(fitted_barge, `"damages": []`))
+    == `"damages": must have at least one damage`
+  expect refusal_of_text(with_member(fitted_barge, `"loadings": []`))
+    == `"loadings": must have at least one loading`
+  expect refusal_of_text(with_member(fitted_barge, `"damages": null`)).starts_with(`"damages": `)
+}
+
+test "an empty list in a damage or a loading, or a closing time of null, is as if it were left out" {
+  expect parse(
+    with_member(
+      barge,
+      `"damages": [{"name": "none", "breaches": [], "stuck_open": [], "failed_pumps": []}]`,
+    )
+  ) == barge.plus(drawing.Damage { name: "none" }).parsed()
+  expect parse(with_member(barge, `"loadings": [{"name": "light", "weights": [], "ballast": []}]`))
+    == barge.plus(drawing.loading("light")).parsed()
+
+  doors = `
+    "doors": [{"name": "hold door", "between": ["hold", "starboard"], "closes_at": null,
+               "hole": {"x": [49.5, 50.5], "y": [-6, -6], "z": [3, 5]}}]
+    `
+
+  expect parse(with_member(barge, doors)) == barge.plus(long_barges.door.never_closing()).parsed()
 }
 
 test "a damage lists known openings of the right kind, each once" {
-  (members, reason) = each(
-    (`"breaches": ["gash", "hole"]`, `"hole", which isn't a breach`),
-    (`"breaches": ["gash", "hold vent"]`, `"hold vent", which isn't a breach`),
-    (`"stuck_open": ["cross"]`, `"cross", which isn't a door`),
-    (`"failed_pumps": ["hold door"]`, `"hold door", which isn't a pump`),
-    (`"breaches": ["gash", "gash"]`, `"gash" twice`),
-    (`"stuck_open": ["hold door", "hold door"]`, `"hold door" twice`),
-    (`"failed_pumps": ["bilge", "bilge"]`, `"bilge" twice`),
+  hit = drawing.Damage { name: "hit" }
+  (listed, reason) = each(
+    (drawing.Damage { ..hit, breaches: ["gash", "hole"] }, `"hole", which isn't a breach`),
+    (
+      drawing.Damage { ..hit, breaches: ["gash", "hold vent"] },
+      `"hold vent", which isn't a breach`,
+    ),
+    (drawing.Damage { ..hit, stuck_open: ["cross"] }, `"cross", which isn't a door`),
+    (drawing.Damage { ..hit, failed_pumps: ["hold door"] }, `"hold door", which isn't a pump`),
+    (drawing.Damage { ..hit, breaches: ["gash", "gash"] }, `"gash" twice`),
+    (drawing.Damage { ..hit, stuck_open: ["hold door", "hold door"] }, `"hold door" twice`),
+    (drawing.Damage { ..hit, failed_pumps: ["bilge", "bilge"] }, `"bilge" twice`),
   )
-  expect refusal_of_damages(`[{"name": "hit", ` + members + "}]") == `damage "hit" lists ` + reason
+  expect refusal(fitted_barge.plus(listed)) == `damage "hit" lists ` + reason
 }
 
 test "a breach has to be in some damage, if there are damages" {
-  expect refusal_of_damages(`[{"name": "none"}]`) == `breach "gash" isn't in any damage`
-  expect refusal(file_with(`"loadings": [{"name": "light", "weights": []}]`)) == "accepted"
+  expect refusal(fitted_barge.plus(drawing.Damage { name: "none" }))
+    == `breach "gash" isn't in any damage`
+  expect refusal(fitted_barge.plus(drawing.loading("light"))) == "accepted"
 }
 
 test "two cases can't have one name, even if their damages and loadings differ" {
-  expect refusal_of_damages(`[{"name": "a", "breaches": ["gash"]}, {"name": "a"}]`)
+  damaged = fitted_barge.plus(drawing.Damage { ..holed, name: "a" })
+  expect refusal(damaged.plus(drawing.Damage { name: "a" })) == `two cases are named "a"`
+  expect refusal(fitted_barge.plus(drawing.loading("a")).plus(drawing.loading("a")))
     == `two cases are named "a"`
-  expect refusal(file_with(`"loadings": [{"name": "a"}, {"name": "a"}]`))
-    == `two cases are named "a"`
-  expect refusal(file_with(`
-    "damages": [{"name": "a", "breaches": ["gash"]}, {"name": "a / b"}],
-    "loadings": [{"name": "b / c"}, {"name": "c"}]
-    `))
-    == `two cases are named "a / b / c"`
+  expect refusal(
+    damaged
+      .plus(drawing.Damage { name: "a / b" })
+      .plus(drawing.loading("b / c"))
+      .plus(drawing.loading("c"))
+  ) == `two cases are named "a / b / c"`
 }
 
-// The barge in one loading, with this list of ballast. Her hold has room for 2,592 m³ of water.
-fn file_with_ballast(list: Str) -> Text {
-  barge_file(`, "loadings": [{"name": "deep", "ballast": LIST}]`.replace("LIST", list))
-}
+// A loading for the barge, whose hold has room for 2,592 m³ of water.
+const deep = drawing.loading("deep")
 
-fn ballast_from(list: Str) -> List<Size> {
-  file = parse(file_with_ballast(list))
+fn ballast_from(listed: drawing.Loading) -> List<Size> {
+  file = barge.plus(listed).parsed()
   file.cases[0].applied_to(file.ship).ballast()
 }
 
 test "ballast is counted as water, and not as the space that it covers, from a litre to a full tank" {
-  expect ballast_from("[]") == [0, 0, 0]
-  expect ballast_from(`[{"in": "port", "m3": 0.001}, {"in": "hold", "m3": 2592}]`)
+  expect ballast_from(deep) == [0, 0, 0]
+  expect ballast_from(deep.with_ballast("port", 0.001).with_ballast("hold", 2592))
     == [0, 2_592_000_000, 1000]
-  expect ballast_from(`[{"in": "starboard", "m3": 1.0000006}]`) == [1_000_001, 0, 0]
+  expect ballast_from(deep.with_ballast("starboard", 1.0000006)) == [1_000_001, 0, 0]
 }
 
 test "ballast is refused if it's under a litre, or more than its tank holds" {
-  amount = each("0.0009999999", "0", "-5", "2592.000001", "2880", "1e300", `"NaN"`)
-  expect refusal(file_with_ballast(`[{"in": "hold", "m3": ` + amount + "}]"))
+  amount = each(0.0009999999, 0.0, -5.0, 2592.000001, 2880.0, 1e300, F64.nan())
+  expect refusal(barge.plus(deep.with_ballast("hold", amount)))
     == `loading "deep" has ballast in "hold", whose m3 must be from 0.001 to the 2592 that it holds`
 }
 
 test "ballast is in a known compartment, which is given once in a loading" {
   name = each("forepeak", "sea")
-  expect refusal(file_with_ballast(`[{"in": "NAME", "m3": 1}]`.replace("NAME", name)))
+  expect refusal(barge.plus(deep.with_ballast(name, 1)))
     == "loading \"deep\" has ballast in \"{name}\", which isn't a compartment"
   expect refusal(
-    file_with_ballast(`[{"in": "port", "m3": 1}, {"in": "hold", "m3": 1}, {"in": "port", "m3": 1}]`)
+    barge.plus(deep.with_ballast("port", 1).with_ballast("hold", 1).with_ballast("port", 1))
   ) == `loading "deep" has ballast in "port" twice`
 }
 
 test "each loading has its own ballast, with every damage" {
-  file = parse(file_with(`
-    "damages": [{"name": "holed", "breaches": ["gash"]}, {"name": "whole"}],
-    "loadings": [{"name": "deep", "ballast": [{"in": "hold", "m3": 0.002}, {"in": "port", "m3": 0.003}]},
-                 {"name": "light"},
-                 {"name": "trimmed", "ballast": [{"in": "hold", "m3": 0.001}]}]
-    `))
+  file = fitted_barge
+    .plus(holed)
+    .plus(drawing.Damage { name: "whole" })
+    .plus(deep.with_ballast("hold", 0.002).with_ballast("port", 0.003))
+    .plus(drawing.loading("light"))
+    .plus(drawing.loading("trimmed").with_ballast("hold", 0.001))
+    .parsed()
 
   by_loading: List<List<Size>> = [[0, 2000, 3000], [0, 0, 0], [0, 1000, 0]]
   expect file.cases.map(case => case.applied_to(file.ship).ballast()) == by_loading + by_loading

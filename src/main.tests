@@ -1,4 +1,5 @@
-// These tests run the real main on a simulated machine.
+// What the tests in command/ share. They run the real main on a simulated machine, with a file for
+// each subject.
 import server/scenarios { CommandResult, run_command, start_command }
 import ./ending
 import ./flooding
@@ -6,16 +7,31 @@ import ./samples {
   barge_file, gash_and_dent, short_barge_file, tank_barge_file, two_damages, two_loadings,
   winged_barge_file,
 }
-import ./samples/drawing { Tenths }
+import ./samples/drawing { Drawing, Tenths }
 import ./samples/ships
-import ./timeline
 
-fn with_ship(file: Str, scene: fn()) {
+// Runs a scene in which she is in ship.json.
+pub fn with_ship(drawn: Drawing, scene: fn()) { with_text(drawn.file(), scene) }
+
+pub fn with_text(file: Str, scene: fn()) {
   scenarios.run(main, autostart: false, files: [("ship.json", file)], scene)
 }
 
-fn has_line(output: Str, words: Str) -> Bool {
+pub fn save(name: Str, drawn: Drawing) { scenarios.write_file(name, drawn.file()) }
+
+// Whether a line has just these words, however they're spaced.
+pub fn has_line(output: Str, words: Str) -> Bool {
   output.lines().any(line => line.words().list().join(" ") == words)
+}
+
+// The cells after the first, in the last row that begins with it.
+pub fn cells_after(output: Str, first: Str) -> List<Text> {
+  line = output.lines().last_where(row => row.starts_with("{first}  ")) else panic("no such row")
+  line.split_text("  ").filter(cell => not cell.is_blank())[1..].map(cell => "{cell.trim()}")
+}
+
+pub fn refusal(message: Str) -> CommandResult {
+  CommandResult { exit_code: 2, stderr: "flood: {message}\n" }
 }
 
 test "an undamaged ship's whole report" with scenarios {
@@ -39,13 +55,13 @@ test "an undamaged ship's whole report" with scenarios {
 
     """
 
-  with_ship(barge_file(), () => {
+  with_text(barge_file(), () => {
     expect run_command("ship.json") == CommandResult { stdout: expected }
   })
 }
 
 test "the report shows the lean that the final position hides" with scenarios {
-  with_ship(barge_file(samples.gash + samples.duct), () => {
+  with_text(barge_file(samples.gash + samples.duct), () => {
     output = run_command("ship.json --limit 5").stdout
     for line in [
       `0:00:03.4 1.46° stbd level 5.03 68.6 ### port floods through duct "cross"`,
@@ -62,7 +78,7 @@ test "the report shows the lean that the final position hides" with scenarios {
 }
 
 test "a run that is cut short says so" with scenarios {
-  with_ship(barge_file(samples.gash), () => {
+  with_text(barge_file(samples.gash), () => {
     expect has_line(
       run_command("ship.json --until 5s").stdout,
       "She is not at rest by 0:00:05.0, so worse may follow. Try a later --until.",
@@ -71,7 +87,7 @@ test "a run that is cut short says so" with scenarios {
 }
 
 test "a lost ship is never said to be within the limit" with scenarios {
-  with_ship(
+  with_text(
     barge_file(samples.gash).replace("[50, 0, 7]", "[50, 0, 7.5]").replace("10250", "18000"),
     () => {
       output = run_command("ship.json --limit 90").stdout
@@ -82,57 +98,8 @@ test "a lost ship is never said to be within the limit" with scenarios {
   )
 }
 
-fn refusal(message: Str) -> CommandResult {
-  CommandResult { exit_code: 2, stderr: "flood: {message}\n" }
-}
-
-test "what can't be flooded is refused" with scenarios {
-  with_ship(barge_file().replace("10250", "25000"), () => {
-    expect run_command("ship.json") == refusal("the ship sinks even with no water in her")
-    expect run_command("other.json") == refusal(`"other.json": no such file or folder`)
-    expect run_command(
-      "ship.json "
-        + each("--limit 0", "--limit nan", "--off-centre nan", "--until 0s", "--refine 0")
-    ).exit_code == 2
-  })
-}
-
-test "of two mistakes, an option's is named first only in a file with no cases" with scenarios {
-  (option, reason) = each(
-    ("--duct aft", `the ship has no duct named "aft"`),
-    ("--case deep", `the ship has no case named "deep"`),
-  )
-  with_ship(barge_file().replace("10250", "25000"), () => {
-    expect run_command("ship.json {option}") == refusal(reason)
-    scenarios.write_file(
-      "ship.json",
-      barge_file(`, "damages": [{"name": "none"}]`).replace("10250", "25000"),
-    )
-    expect run_command("ship.json {option}") == refusal("the ship sinks even with no water in her")
-  })
-}
-
-test "a mistake in the file is named" with scenarios {
-  with_ship(barge_file().replace("[6, 10]", "[5, 10]"), () => {
-    expect run_command("ship.json") == refusal(`compartment "port" overlaps "hold"`)
-  })
-}
-
-test "a damaged file is refused or flooded, and never panics or hangs" (
-  position: u16,
-  new_byte: u8?,
-) {
-  var file =
-    copy barge_file(samples.gash + samples.door + samples.vent + samples.duct + samples.pump).bytes
-  index = Int(position) % file.size
-  if new_byte is some(byte) { file[index] = byte } else { file.truncate(index) }
-  ship = ship_file.parse(file).ship catch _ { return }
-  runs = flanks.both_runs(ship, 1.0, Settings { until: 20s }) catch :lost_intact(_) { return }
-  expect timeline.report(ship, runs, 1.0, 1500).contains("lean")
-}
-
 test "a reader that goes away ends the tool with 141" with scenarios {
-  with_ship(barge_file(), () => {
+  with_text(barge_file(), () => {
     process = start_command("ship.json")
     process.close_output()
     expect process.wait_for_exit(1m) == 141
@@ -140,7 +107,7 @@ test "a reader that goes away ends the tool with 141" with scenarios {
 }
 
 test "ducts are compared by their worst lean" with scenarios {
-  with_ship(barge_file(samples.gash + samples.duct), () => {
+  with_text(barge_file(samples.gash + samples.duct), () => {
     (_, some(compared)) = run_command("ship.json --size 4 --size 2 --limit 5").stdout
         .cut_text("Sizes of ")
       else panic("no comparison")
@@ -163,7 +130,7 @@ test "ducts are compared by their worst lean" with scenarios {
 test "a size's row agrees with its own timeline, even if the worst lean comes after hours"
     with scenarios {
   leak = samples.gash.replace("[48, 52]", "[48, 48.01]")
-  with_ship(barge_file(leak + samples.duct), () => {
+  with_text(barge_file(leak + samples.duct), () => {
     output = run_command("ship.json --size 0.001 --show 0.001 --until 100h").stdout
     expect output.starts_with("Barge, with \"cross\" at 0.001 m²\nShown with ")
     expect has_line(output, "Worst lean: 8.71° stbd at 4:40:39.4, within the limit of 15.00°.")
@@ -176,7 +143,7 @@ test "a size's row agrees with its own timeline, even if the worst lean comes af
 const second_duct = `{"name": "aft", "between": ["starboard", "port"], "ends": [[42, -6, 1], [42, 6, 1]], "area": 0.1}`
 
 test "the ducts are resized together, unless some are named" with scenarios {
-  with_ship(barge_file(samples.gash + samples.duct.replace("}]", "}, {second_duct}]")), () => {
+  with_text(barge_file(samples.gash + samples.duct.replace("}]", "}, {second_duct}]")), () => {
     together = run_command("ship.json --size 3 --until 1h").stdout
     expect together.contains("\n0.5 + 0.1 (drawn) ") and together.contains("with 3 + 3 m².")
     alone = run_command("ship.json --duct aft --show 0 --until 1h").stdout
@@ -188,19 +155,12 @@ test "the ducts are resized together, unless some are named" with scenarios {
   })
 }
 
-test "a size is refused for a ship with no duct" with scenarios {
-  with_ship(barge_file(samples.gash), () => {
-    expect run_command("ship.json " + each("--size 1", "--show 1"))
-      == refusal("the ship has no duct to resize")
-  })
-}
-
 test "no size is advised if each loses the ship, or called safe if the run was cut short"
     with scenarios {
   file = barge_file(samples.gash + samples.duct)
     .replace("10250", "24000")
     .replace("[50, 0, 7]", "[50, 0, 2]")
-  with_ship(file, () => {
+  with_text(file, () => {
     expect run_command("ship.json").stdout
       .ends_with("\n\nThe ship is lost with every size that was tried.\n")
     output = run_command("ship.json --until 2s").stdout
@@ -217,7 +177,7 @@ test "no size is advised if each loses the ship, or called safe if the run was c
 // was.
 test "the report of a ship that leans to port names each event and each first opening"
     with scenarios {
-  with_ship(ships.coaster_file, () => {
+  with_text(ships.coaster_file, () => {
     output = run_command("ship.json --limit 8").stdout
     for line in [
       `0:00:18.8 3.93° port 0.46° fwd 3.41 85.5 ####### hold floods through door "hatch"`,
@@ -239,7 +199,7 @@ test "the report of a ship that leans to port names each event and each first op
 }
 
 test "a lean equal to the limit is within it everywhere in the report" with scenarios {
-  with_ship(ships.ferry_file, () => {
+  with_text(ships.ferry_file, () => {
     equal = run_command("ship.json --size 0.5 --limit 15.13").stdout
     expect has_line(equal, "Smallest that stays within 15.13°: 0.5 m².")
     expect not equal.contains("OVER") and not equal.contains("over the limit")
@@ -252,7 +212,7 @@ test "a lean equal to the limit is within it everywhere in the report" with scen
 
 test "a size that loses the ship says so, or that she isn't at rest if the run ends first"
     with scenarios {
-  with_ship(ships.ferry_file, () => {
+  with_text(ships.ferry_file, () => {
     whole = run_command("ship.json --size 1 --show 0").stdout
     expect has_line(whole, "no duct lost - - she capsizes")
     expect has_line(
@@ -267,7 +227,7 @@ test "a size that loses the ship says so, or that she isn't at rest if the run e
 }
 
 test "--refine shortens the steps of the timeline and of the comparison" with scenarios {
-  with_ship(ships.ferry_file, () => {
+  with_text(ships.ferry_file, () => {
     output = run_command("ship.json --size 0.5 --until 30s --refine 8").stdout
     expect has_line(output, "Worst lean: 15.14° stbd at 0:00:23.7, OVER the limit of 15.00°.")
     expect output.lines().any(line => line.starts_with("0.5 (drawn)") and line.contains("15.14°"))
@@ -275,7 +235,7 @@ test "--refine shortens the steps of the timeline and of the comparison" with sc
 }
 
 test "a ship that goes down by one end is told from one that sinks" with scenarios {
-  with_ship(ships.coaster_file.replace("2400", "4000").replace("3.8]", "3]"), () => {
+  with_text(ships.coaster_file.replace("2400", "4000").replace("3.8]", "3]"), () => {
     expect run_command("ship.json").stdout.contains("SHIP LOST: she goes down by one end")
   })
 }
@@ -311,7 +271,7 @@ test "a barge that can loll either way is shown on the side where she capsizes" 
 
     """
 
-  with_ship(samples.lolling_barge_file, () => {
+  with_text(samples.lolling_barge_file, () => {
     expect run_command("ship.json") == CommandResult { stdout: expected }
   })
 }
@@ -361,7 +321,7 @@ test "a coaster that is unstable for a time leans as far as a millimetre takes h
 
     """
 
-  with_ship(ships.tender_coaster_file, () => {
+  with_text(ships.tender_coaster_file, () => {
     expect run_command("ship.json") == CommandResult { stdout: expected }
   })
 }
@@ -388,7 +348,7 @@ test "she isn't at rest while she is flooding on the side that isn't shown" with
   file = samples.lolling_barge_file
     .replace("[50, 0, 9.4]", "[50, -0.0005, 9.4]")
     .replace(`"area": 0.5`, `"area": 0.05`)
-  with_ship(file, () => {
+  with_text(file, () => {
     expect run_command("ship.json --until 2s") == CommandResult { stdout: expected }
   })
 }
@@ -443,7 +403,7 @@ test "a duct with which she is still sinking isn't advised" with scenarios {
      "ducts": [{"name": "cross", "between": ["starboard", "port"], "ends": [[50, -6, 0], [50, 6, 0]], "area": 0.5}]}
     `
 
-  with_ship(file, () => {
+  with_text(file, () => {
     expect run_command("ship.json --size 0.5") == CommandResult { stdout: expected }
   })
 }
@@ -458,17 +418,6 @@ fn wings_file(join: Str, more: Str = "") -> Text {
     `
     .replace("JOIN", join)
     .replace("MORE", more)
-}
-
-test "two wings are refused as one compartment, even if they're joined under the deck"
-    with scenarios {
-  join = each("", `, {"x": [40, 60], "y": [-6, 6], "z": [11, 12]}`)
-  gash = samples.gash.replace("starboard", "wings").replace("[1, 2]", "[0, 1]")
-  with_ship(wings_file(join, gash), () => {
-    expect run_command("ship.json") == refusal(
-      `compartment "wings" would hold separate pools, so enter them as separate compartments`
-    )
-  })
 }
 
 test "two wings that are joined along the bottom are one compartment" with scenarios {
@@ -492,7 +441,7 @@ test "two wings that are joined along the bottom are one compartment" with scena
 
   file = wings_file(`, {"x": [40, 60], "y": [-6, 6], "z": [0, 1]}`)
     .replace("[50, 0, 7]", "[50, 0.05, 7]")
-  with_ship(file, () => {
+  with_text(file, () => {
     expect run_command("ship.json --off-centre 10 --until 1m") == CommandResult { stdout: expected }
   })
 }
@@ -500,28 +449,12 @@ test "two wings that are joined along the bottom are one compartment" with scena
 test "--off-centre moves her weight for the timeline and for the comparison" with scenarios {
   // The wall-sided formula gives these leans, for a metacentric height of 2.17 m.
   (amount, lean) = each(("0.01", "0.00°"), ("2.5", "0.07°"), ("1000", "20.72°"))
-  with_ship(barge_file(samples.duct), () => {
+  with_text(barge_file(samples.duct), () => {
     output = run_command("ship.json --off-centre {amount} --size 0.5 --limit 30 --until 1s").stdout
     expect output.lines()[1]
       == "Shown with her centre of gravity {amount} mm to starboard. The other side is no worse."
     expect has_line(output, "0.5 (drawn) {lean} 0:00:00.0 {lean} within the limit")
     expect output.contains(if lean == "0.00°" { "Worst lean: level" } else { "Worst lean: {lean}" })
-  })
-}
-
-test "--off-centre is refused outside its range" with scenarios {
-  with_ship(barge_file(), () => {
-    result = run_command("ship.json --off-centre " + each("0", "0.009", "1000.1", "-1"))
-    expect result.exit_code == 2 and result.stdout == ""
-    expect result.stderr.contains("must be from 0.01 to 1000 millimetres")
-  })
-}
-
-test "a ship that is lost dry on either side is refused" with scenarios {
-  with_ship(barge_file().replace("[50, 0, 7]", "[50, {each(-0.5, 0.5)}, 9]"), () => {
-    expect run_command("ship.json --until 1s").exit_code == 0
-    expect run_command("ship.json --off-centre 600")
-      == refusal("the ship capsizes even with no water in her")
   })
 }
 
@@ -573,7 +506,7 @@ test "a size is judged by the worse of a millimetre to port and a millimetre to 
   drawn: TenderBarge,
 ) with scenarios {
   set_time_limit(120s)
-  with_ship("", () => {
+  with_text("", () => {
     verdict = verdict_on(drawn.file())
     for millimetres in [-1.0, 1.0] {
       ship = ship_file.parse(drawn.file(millimetres)).ship
@@ -592,7 +525,7 @@ test "a size is judged by the worse of a millimetre to port and a millimetre to 
 test "a ship and her mirror image get the same outcome, advice and worst lean" (drawn: TenderBarge)
     with scenarios {
   set_time_limit(120s)
-  with_ship("", () => {
+  with_text("", () => {
     (own, mirrored) = (verdict_on(drawn.file()), verdict_on(drawn.mirrored_file()))
     expect (own.outcome, own.advice) == (mirrored.outcome, mirrored.advice)
     if own.worst_lean is some(lean) {
@@ -649,61 +582,17 @@ test "--case gives one case's whole report, and says that there are others" with
 
     """
 
-  with_ship(four_cases_file(), () => {
+  with_text(four_cases_file(), () => {
     expect run_command(`ship.json --case "dent / light" --show 0 --size 2`)
       == CommandResult { stdout: expected }
   })
 }
 
 test "--case doesn't speak of others if there are none" with scenarios {
-  with_ship(barge_file(samples.gash + `, "loadings": [{"name": "light", "weights": []}]`), () => {
+  with_text(barge_file(samples.gash + `, "loadings": [{"name": "light", "weights": []}]`), () => {
     scenarios.write_file("alone.json", barge_file(samples.gash))
     expect run_command("ship.json --case light --until 5s").stdout
       == run_command("alone.json --until 5s").stdout.replace("Barge", `Barge, case "light"`)
-  })
-}
-
-test "--case is refused for a name that isn't a case" with scenarios {
-  with_ship(each(four_cases_file(), barge_file(samples.gash)), () => {
-    expect run_command("ship.json --case gash") == refusal(`the ship has no case named "gash"`)
-  })
-}
-
-test "a breach that no damage lists is refused" with scenarios {
-  with_ship(four_cases_file().replace(`, {"name": "dent", "breaches": ["dent"]}`, ""), () => {
-    expect run_command("ship.json") == refusal(`breach "dent" isn't in any damage`)
-  })
-}
-
-test "a loading in which she is lost dry is refused, whichever case is asked for" with scenarios {
-  loadings = `
-    , "loadings": [{"name": "light", "weights": []},
-                   {"name": "top heavy", "weights": [{"name": "cargo", "tonnes": 6000, "at": [50, 0, 40]}]}]
-    `
-
-  with_ship(winged_barge_file(gash_and_dent + loadings), () => {
-    expect run_command(each("ship.json", "ship.json --case light"))
-      == refusal(`in loading "top heavy", the ship capsizes even with no water in her`)
-  })
-}
-
-test "a loading is refused if she is lost dry on either side" with scenarios {
-  file = barge_file(`, "loadings": [{"name": "light", "weights": []}]`)
-  with_ship(file.replace("[50, 0, 7]", "[50, {each(-0.5, 0.5)}, 9]"), () => {
-    expect run_command("ship.json --case light --until 1s").exit_code == 0
-    expect run_command("ship.json --off-centre 600")
-      == refusal(`in loading "light", the ship capsizes even with no water in her`)
-  })
-}
-
-test "a ship that can't float by her own weights is refused, unless every loading ballasts her"
-    with scenarios {
-  ballast = `, "loadings": [{"name": "ballast", "weights": [{"name": "lead", "tonnes": 5000, "at": [50, 0, 0]}]}]`
-  file = barge_file(`, "damages": [{"name": "none"}]`).replace("[50, 0, 7]", "[50, 0, 11]")
-  with_ship(file, () => {
-    expect run_command("ship.json") == refusal("the ship capsizes even with no water in her")
-    scenarios.write_file("ship.json", file.replace(`, "damages"`, ballast + `, "damages"`))
-    expect run_command(`ship.json --case "none / ballast" --until 1s`).exit_code == 0
   })
 }
 
@@ -774,7 +663,7 @@ test "the worst case is shown, then all the cases, and then the sizes over them 
 
     """
 
-  with_ship(four_cases_file(), () => {
+  with_text(four_cases_file(), () => {
     expect run_command("ship.json --size 1 --size 2 --limit 10")
       == CommandResult { stdout: expected }
   })
@@ -845,7 +734,7 @@ test "the ferry needs a wider duct if the gash reaches her store" with scenarios
 
     """
 
-  with_ship(ships.ferry_cases_file, () => {
+  with_text(ships.ferry_cases_file, () => {
     expect run_command("ship.json --size 3 --until 1h") == CommandResult { stdout: expected }
   })
 }
@@ -921,7 +810,7 @@ test "each case can have a size that serves, though none serves them all" with s
      "damages": [{"name": "one side", "breaches": ["gash"]}, {"name": "both sides", "breaches": ["gash", "aft gash"]}]}
     `
 
-  with_ship(file, () => {
+  with_text(file, () => {
     expect run_command("ship.json --size 4 --limit 4") == CommandResult { stdout: expected }
   })
 }
@@ -992,7 +881,7 @@ test "no size is advised while a case that isn't the worst is still flooding" wi
       "damages": [{"name": "crack", "breaches": ["crack"]}, {"name": "gash", "breaches": ["gash"]}]
     `
 
-  with_ship(winged_barge_file(crack), () => {
+  with_text(winged_barge_file(crack), () => {
     expect run_command("ship.json --size 2 --show 2") == CommandResult { stdout: expected }
   })
 }
@@ -1065,7 +954,7 @@ test "a ship with no ducts has a row for each case, and a tie goes to the earlie
        {"name": "no hole", "failed_pumps": ["bilge"]}]}
     `
 
-  with_ship(file, () => {
+  with_text(file, () => {
     expect run_command("ship.json") == CommandResult { stdout: expected }
   })
 }
@@ -1093,12 +982,6 @@ fn Hit.own_file(self, cargo: Str) -> Text {
   barge_file(members).replace("[50, 0, 7]}", "[50, 0, 7]}" + cargo)
 }
 
-// The cells after the first, in the last row that begins with it.
-fn cells_after(output: Str, first: Str) -> List<Text> {
-  line = output.lines().last_where(row => row.starts_with("{first}  ")) else panic("no such row")
-  line.split_text("  ").filter(cell => not cell.is_blank())[1..].map(cell => "{cell.trim()}")
-}
-
 test "each case has the figures of a file of its own, and a size those of its worst case" (
   first: Hit,
   second: Hit,
@@ -1111,7 +994,7 @@ test "each case has the figures of a file of its own, and a size those of its wo
     .replace("HITS", hits[0].entry("0") + ", " + hits[1].entry("1"))
     .replace("CARGO", cargo)
 
-  with_ship(barge_file(samples.gash + samples.duct + shut_door + running_pump + lists), () => {
+  with_text(barge_file(samples.gash + samples.duct + shut_door + running_pump + lists), () => {
     options = "--size 0.5 --until 2s --limit 3"
     output = run_command("ship.json {options}").stdout
     var worst_row = List<Text>(), worst_lean = -1.0, worst_report = "", is_at_rest = true
@@ -1153,7 +1036,7 @@ test "of cases that lose her, the one that does so soonest is the worst" with sc
   file = barge_file(samples.gash + samples.duct + loadings)
     .replace("10250", "24000")
     .replace("[50, 0, 7]", "[50, 0, 2]")
-  with_ship(file, () => {
+  with_text(file, () => {
     output = run_command("ship.json --size 0.5").stdout
     expect output.starts_with("Barge, worst case \"laden\"\n")
     expect cells_after(output, "light")[0] == "lost"
@@ -1167,7 +1050,7 @@ test "the other options apply to every case, and --show adds no size to those co
     with scenarios {
   ducts = samples.duct.replace("}]", "}, {second_duct}]")
   damages = `, "damages": [{"name": "none"}, {"name": "holed", "breaches": ["gash"]}]`
-  with_ship(barge_file(samples.gash + ducts + damages), () => {
+  with_text(barge_file(samples.gash + ducts + damages), () => {
     options = "--duct aft --size 1 --show {each(0, 3)} --off-centre 50 --refine 2 --until 10s"
     output = run_command("ship.json {options}").stdout
     scenarios.write_file("own.json", barge_file(samples.gash + ducts))
@@ -1187,40 +1070,10 @@ test "the other options apply to every case, and --show adds no size to those co
 
 const pressed_up = `{"name": "pressed up", "ballast": [{"in": "centre", "m3": 360}]}`
 
-test "a loading that loses her with its ballast aboard is refused, whichever case is asked for"
-    with scenarios {
-  slack = `{"name": "slack", "ballast": [{"in": "centre", "m3": 20}]}`
-  with_ship(tank_barge_file(", \"loadings\": [{pressed_up}, {slack}]", 5.25), () => {
-    expect run_command(each("ship.json", `ship.json --case "pressed up"`))
-      == refusal(`in loading "slack", the ship capsizes with her ballast aboard, before any damage`)
-  })
-}
-
-test "a ship that needs her ballast is refused only in a loading that has none" with scenarios {
-  with_ship(tank_barge_file(", \"loadings\": [{pressed_up}]", 5.25), () => {
-    expect run_command("ship.json").exit_code == 0
-    empty = `{"name": "empty", "ballast": []}`
-    scenarios.write_file(
-      "ship.json",
-      tank_barge_file(", \"loadings\": [{pressed_up}, {empty}]", 5.25),
-    )
-    expect run_command("ship.json")
-      == refusal(`in loading "empty", the ship capsizes even with no water in her`)
-  })
-}
-
-test "a ship that floats dry is refused if her ballast sinks her" with scenarios {
-  with_ship(tank_barge_file(", \"loadings\": [{pressed_up}]", 1.0).replace("1000", "2200"), () => {
-    expect run_command("ship.json") == refusal(
-      `in loading "pressed up", the ship sinks with her ballast aboard, before any damage`
-    )
-  })
-}
-
 test "pumping out the ballast that she needs loses her, and isn't a mistake in the file"
     with scenarios {
   pump = `, "pumps": [{"name": "stripper", "drains": "centre", "intake": [20, -3, 0], "m3_per_hour": 600}]`
-  with_ship(tank_barge_file("{pump}, \"loadings\": [{pressed_up}]", 5.25), () => {
+  with_text(tank_barge_file("{pump}, \"loadings\": [{pressed_up}]", 5.25), () => {
     result = run_command("ship.json")
     expect result.exit_code == 0 and result.stdout.contains("The ship is lost: she capsizes at ")
   })
@@ -1261,7 +1114,7 @@ test "slack ballast leans her further than the same water does as a weight" with
          "ballast": [{"in": "centre", "m3": 180}]}]
     `
 
-  with_ship(tank_barge_file(members), () => {
+  with_text(tank_barge_file(members), () => {
     expect run_command("ship.json") == CommandResult { stdout: expected }
   })
 }
@@ -1296,7 +1149,7 @@ test "each ballasted tank says so, and its water is counted as the report counts
         {"name": "listing", "ballast": [{"in": "port", "m3": 30}, {"in": "starboard", "m3": 16}]}]
     `
 
-  with_ship(
+  with_text(
     tank_barge_file(members).replace(`"name": "port",`, `"name": "port", "permeability": 0.5,`),
     () => {
       expect run_command("ship.json --case listing") == CommandResult { stdout: expected }
@@ -1331,7 +1184,7 @@ test "a tank that starts full is noted as full in the first row" with scenarios 
 
     """
 
-  with_ship(tank_barge_file(", \"loadings\": [{pressed_up}]", 5.25), () => {
+  with_text(tank_barge_file(", \"loadings\": [{pressed_up}]", 5.25), () => {
     expect run_command("ship.json") == CommandResult { stdout: expected }
   })
 }
@@ -1373,7 +1226,7 @@ test "ballast stays where it is without a duct, and crosses with one" with scena
         {"name": "listing", "ballast": [{"in": "starboard", "m3": 40}]}]
     `
 
-  with_ship(tank_barge_file(members), () => {
+  with_text(tank_barge_file(members), () => {
     expect run_command("ship.json --case listing --show 0 --size 1")
       == CommandResult { stdout: expected }
   })
@@ -1414,34 +1267,15 @@ test "ballast is pumped out, and none carries over to another loading" with scen
         {"name": "pumping out", "ballast": [{"in": "port", "m3": 20}]}]
     `
 
-  with_ship(tank_barge_file(members), () => {
+  with_text(tank_barge_file(members), () => {
     expect run_command("ship.json") == CommandResult { stdout: expected }
   })
-}
-
-test "ballast is refused in an unknown compartment, twice in one, or beyond what one holds"
-    with scenarios {
-  (list, reason) = each(
-    (`{"in": "forepeak", "m3": 10}`, `"forepeak", which isn't a compartment`),
-    (`{"in": "centre", "m3": 10}, {"in": "centre", "m3": 5}`, `"centre" twice`),
-    (
-      `{"in": "centre", "m3": 360.1}`,
-      `"centre", whose m3 must be from 0.001 to the 360 that it holds`,
-    ),
-  )
-
-  with_ship(
-    tank_barge_file(`, "loadings": [{"name": "trimmed", "ballast": [` + list + "]}]"),
-    () => {
-      expect run_command("ship.json") == refusal(`loading "trimmed" has ballast in ` + reason)
-    },
-  )
 }
 
 test "a ballasted tank that is holed names the breach, as any flooded compartment does"
     with scenarios {
   loading = `, "loadings": [{"name": "deep", "ballast": [{"in": "starboard", "m3": 100}, {"in": "port", "m3": 100}]}]`
-  with_ship(barge_file(samples.gash + loading), () => {
+  with_text(barge_file(samples.gash + loading), () => {
     output = run_command("ship.json --until 1s").stdout
     expect output.contains(`starboard floods through breach "gash"`)
     expect cells_after(output, "starboard")[3..] == ["0:00:00.0", `breach "gash"`]
@@ -1451,7 +1285,7 @@ test "a ballasted tank that is holed names the breach, as any flooded compartmen
 
 test "a tank that is pumped empty still says that it had ballast" with scenarios {
   loading = `, "loadings": [{"name": "deep", "ballast": [{"in": "hold", "m3": 50}]}]`
-  with_ship(barge_file(samples.pump + loading), () => {
+  with_text(barge_file(samples.pump + loading), () => {
     expect cells_after(run_command("ship.json").stdout, "hold")
       == ["2592.0", "50.0", "0.0", "ballast"]
   })
@@ -1459,7 +1293,7 @@ test "a tank that is pumped empty still says that it had ballast" with scenarios
 
 test "a greater final lean on the side that isn't shown is reported" with scenarios {
   gash = `, "breaches": [{"name": "gash", "into": "stbd", "hole": {"x": [30, 30.5], "y": [-6, -6], "z": [3.5, 4]}}]`
-  with_ship(short_barge_file(gash, 4.5, "[-4, 4]"), () => {
+  with_text(short_barge_file(gash, 4.5, "[-4, 4]"), () => {
     output = run_command("ship.json --size 1").stdout
     expect output.lines()[1] == "Shown with her centre of gravity 1 mm to starboard."
     expect output.contains("""
@@ -1521,7 +1355,7 @@ test "a size's final lean is the greater of both sides', whichever is shown" wit
   )
 
   (members, stdout) = each((copy loading, copy expected), mirrored)
-  with_ship(short_barge_file(members), () => {
+  with_text(short_barge_file(members), () => {
     expect run_command("ship.json --case swing --show 0 --size 1 --off-centre 20")
       == CommandResult { stdout }
   })
@@ -1568,7 +1402,7 @@ test "a size's final lean is the greatest of every case, and not just its worst 
                    {"name": "crane", "weights": [{"name": "crane", "tonnes": 40, "at": [30, 5, 8]}]}]
     `
 
-  with_ship(short_barge_file(loadings), () => {
+  with_text(short_barge_file(loadings), () => {
     expect run_command("ship.json --show 0 --size 1") == CommandResult { stdout: expected }
   })
 }
@@ -1600,7 +1434,7 @@ test "a weep into a ballasted tank is named and isn't rest, however short the st
     """
 
   loading = `, "loadings": [{"name": "slack", "ballast": [{"in": "tank", "m3": 8}]}]`
-  with_ship(samples.weeping_barge_file(0.004, loading), () => {
+  with_text(samples.weeping_barge_file(0.004, loading), () => {
     expect run_command("ship.json --until 1m" + each("", " --refine 100"))
       == CommandResult { stdout: expected }
   })
@@ -1609,7 +1443,7 @@ test "a weep into a ballasted tank is named and isn't rest, however short the st
 test "a weep of a square millimetre reaches an empty tank at once, however short the steps"
     with scenarios {
   // It takes 0.19 s to admit a millilitre.
-  with_ship(samples.weeping_barge_file(0.001), () => {
+  with_text(samples.weeping_barge_file(0.001), () => {
     output = run_command("ship.json --until 5m --refine 10").stdout
     expect cells_after(output, "tank")[3..] == ["0:00:00.2", `breach "pinhole"`]
   })
@@ -1661,14 +1495,14 @@ test "a case that settles with a vent just awash is at rest" with scenarios {
     `
 
   members = samples.air_pipe_and_pump.replace("-6, 5]", "-6, 4.63]") + loadings
-  with_ship(short_barge_file(members, hold: "[0, 4]"), () => {
+  with_text(short_barge_file(members, hold: "[0, 4]"), () => {
     expect run_command("ship.json --size 1 --limit 20") == CommandResult { stdout: expected }
   })
 }
 
 test "a tank that only drains says that it had ballast, with any steps" with scenarios {
   set_time_limit(120s)
-  with_ship(samples.draining_barge_file(), () => {
+  with_text(samples.draining_barge_file(), () => {
     output = run_command("ship.json --size 0.02 --refine {each(1, 2, 5)}").stdout
     expect cells_after(output, "centre") == ["960.0", "480.0", "320.0", "ballast"]
     expect not output.contains("centre floods")
@@ -1678,7 +1512,7 @@ test "a tank that only drains says that it had ballast, with any steps" with sce
 test "a barge that is unstable for a time is over the limit, as she is with the shortest steps"
     with scenarios {
   set_time_limit(120s)
-  with_ship(samples.unstable_barge_file, () => {
+  with_text(samples.unstable_barge_file, () => {
     output = run_command("ship.json --size 1.5").stdout
     for (size, expected, outcome) in [
       ("1.5", 11.08, "within the limit"),

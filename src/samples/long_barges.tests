@@ -1,5 +1,7 @@
 // The barge that most tests use, the openings that she can be given, and her sisters.
-import ./drawing { Breach, Door, Drawing, Duct, Pump, Range, Room, Vent, bare_hull, box, room }
+import ./drawing {
+  Breach, Damage, Door, Drawing, Duct, Pump, Range, Room, Vent, bare_hull, box, loading, room,
+}
 
 // She is 100 × 20 × 12 m, and floats level at 5 m.
 pub const long_hull = bare_hull(100, 20, 12, tonnes: 10_250, gravity_height: 7)
@@ -57,6 +59,20 @@ pub const winged_barge = long_hull.plus(starboard_wing).plus(port_wing)
 
 // She floats at 4 m, and has room for cargo.
 pub const light_barge = winged_barge.weighing(8200).gravity_height(6)
+
+// She can be hit on either side, light or laden.
+pub const four_cases = light_barge
+  .plus(low_gash)
+  .plus(Breach { name: "dent", into: "port", hole: box([49, 50], [10, 10], [0, 1]) })
+  .plus(duct.at_height(0))
+  .plus(Damage { name: "gash", breaches: ["gash"] })
+  .plus(Damage { name: "dent", breaches: ["dent"] })
+  .plus(loading("light"))
+  .plus(loading("laden").carrying(2050, at: [50, 0.2, 11]))
+
+// Both of her wings are entered as one compartment.
+pub const one_tank_barge =
+  long_hull.plus(Room { name: "wings", boxes: starboard_wing.boxes + port_wing.boxes })
 
 // She is so top-heavy that she lolls almost 15° to either side. Her only opening is a vent that
 // goes under if that's to port.

@@ -56,3 +56,7 @@ pub const tank_barge = bare_hull(40, 10, 6, tonnes: 1000, gravity_height: 3.2)
   .plus(room("starboard", [15, 25], [-5, -3], [0, 4]))
   .plus(room("port", [15, 25], [3, 5], [0, 4]))
   .plus(room("centre", [5, 35], [-3, 3], [0, 2]))
+
+// She capsizes unless her centre tank is pressed up.
+pub const top_heavy_tank_barge = tank_barge.gravity_height(5.25)
+pub const pressed_up = loading("pressed up").with_ballast("centre", 360)

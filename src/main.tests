@@ -34,49 +34,6 @@ pub fn refusal(message: Str) -> CommandResult {
   CommandResult { exit_code: 2, stderr: "flood: {message}\n" }
 }
 
-test "an undamaged ship's whole report" with scenarios {
-  expected = """
-    Barge
-    Shown with her centre of gravity 1 mm to starboard. The other side is no worse.
-
-          time        heel   trim  draft m  water m³  lean  event
-     0:00:00.0  0.03° stbd  level     5.00       0.0  #     intact
-                                                            WORST LEAN
-                                                            at rest
-    24:00:00.0  0.03° stbd  level     5.00       0.0  #     end of the run
-
-    compartment  holds m³  most m³  final m³  flooded at  first through
-    starboard       960.0      0.0       0.0         dry
-    hold           2592.0      0.0       0.0         dry
-    port            960.0      0.0       0.0         dry
-
-    Worst lean: 0.03° stbd at 0:00:00.0, within the limit of 15.00°.
-    Final lean: 0.03° stbd, at rest from 0:00:00.0.
-
-    """
-
-  with_text(barge_file(), () => {
-    expect run_command("ship.json") == CommandResult { stdout: expected }
-  })
-}
-
-test "the report shows the lean that the final position hides" with scenarios {
-  with_text(barge_file(samples.gash + samples.duct), () => {
-    output = run_command("ship.json --limit 5").stdout
-    for line in [
-      `0:00:03.4 1.46° stbd level 5.03 68.6 ### port floods through duct "cross"`,
-      "0:00:41.5 8.31° stbd level 5.23 567.8 #########!!!!!!! WORST LEAN",
-      `starboard 960.0 511.0 435.3 0:00:00.0 breach "gash"`,
-      "hold 2592.0 0.0 0.0 dry",
-      `port 960.0 434.3 434.3 0:00:03.4 duct "cross"`,
-      "Worst lean: 8.31° stbd at 0:00:41.5, OVER the limit of 5.00°.",
-      "Final lean: 0.04° stbd, at rest from 0:05:44.2.",
-    ] {
-      expect has_line(output, line)
-    }
-  })
-}
-
 test "a run that is cut short says so" with scenarios {
   with_text(barge_file(samples.gash), () => {
     expect has_line(
@@ -84,18 +41,6 @@ test "a run that is cut short says so" with scenarios {
       "She is not at rest by 0:00:05.0, so worse may follow. Try a later --until.",
     )
   })
-}
-
-test "a lost ship is never said to be within the limit" with scenarios {
-  with_text(
-    barge_file(samples.gash).replace("[50, 0, 7]", "[50, 0, 7.5]").replace("10250", "18000"),
-    () => {
-      output = run_command("ship.json --limit 90").stdout
-      expect output.contains("SHIP LOST: she capsizes")
-        and output.contains("The ship is lost: she capsizes at ")
-      expect not output.contains("within")
-    },
-  )
 }
 
 test "a reader that goes away ends the tool with 141" with scenarios {
@@ -106,137 +51,13 @@ test "a reader that goes away ends the tool with 141" with scenarios {
   })
 }
 
-test "ducts are compared by their worst lean" with scenarios {
-  with_text(barge_file(samples.gash + samples.duct), () => {
-    (_, some(compared)) = run_command("ship.json --size 4 --size 2 --limit 5").stdout
-        .cut_text("Sizes of ")
-      else panic("no comparison")
-    expect compared == """
-      "cross", judged by the worst lean of the entire run
-
-      area m²      worst lean         at  final lean  outcome
-      no duct          10.36°  0:00:45.6      10.36°  OVER the limit
-      0.5 (drawn)       8.31°  0:00:41.5       0.04°  OVER the limit
-      2                 4.31°  0:00:24.6       0.04°  within the limit
-      4                 2.35°  0:00:10.7       0.04°  within the limit
-
-      Least worst lean: 2.35°, with 4 m².
-      Smallest that stays within 5.00°: 2 m².
-
-      """
-  })
-}
-
-test "a size's row agrees with its own timeline, even if the worst lean comes after hours"
-    with scenarios {
-  leak = samples.gash.replace("[48, 52]", "[48, 48.01]")
-  with_text(barge_file(leak + samples.duct), () => {
-    output = run_command("ship.json --size 0.001 --show 0.001 --until 100h").stdout
-    expect output.starts_with("Barge, with \"cross\" at 0.001 m²\nShown with ")
-    expect has_line(output, "Worst lean: 8.71° stbd at 4:40:39.4, within the limit of 15.00°.")
-
-    // She takes two days to come level, so the usual 24 hours wouldn't give this row.
-    expect has_line(output, "0.001 8.71° 4:40:39.4 0.04° within the limit")
-  })
-}
-
 const second_duct = `{"name": "aft", "between": ["starboard", "port"], "ends": [[42, -6, 1], [42, 6, 1]], "area": 0.1}`
-
-test "the ducts are resized together, unless some are named" with scenarios {
-  with_text(barge_file(samples.gash + samples.duct.replace("}]", "}, {second_duct}]")), () => {
-    together = run_command("ship.json --size 3 --until 1h").stdout
-    expect together.contains("\n0.5 + 0.1 (drawn) ") and together.contains("with 3 + 3 m².")
-    alone = run_command("ship.json --duct aft --show 0 --until 1h").stdout
-    expect alone.starts_with("Barge, without \"aft\"\nShown with ")
-      and alone.contains("\n0.1 (drawn) ")
-    expect alone.contains("Worst lean: 8.31° stbd")
-      and has_line(alone, "no duct 8.31° 0:00:41.5 0.04° within the limit")
-    expect run_command("ship.json --duct gash") == refusal(`the ship has no duct named "gash"`)
-  })
-}
-
-test "no size is advised if each loses the ship, or called safe if the run was cut short"
-    with scenarios {
-  file = barge_file(samples.gash + samples.duct)
-    .replace("10250", "24000")
-    .replace("[50, 0, 7]", "[50, 0, 2]")
-  with_text(file, () => {
-    expect run_command("ship.json").stdout
-      .ends_with("\n\nThe ship is lost with every size that was tried.\n")
-    output = run_command("ship.json --until 2s").stdout
-    expect not output.contains("Least worst lean") and not output.contains("lost")
-    expect has_line(output, "No size that was tried brings her to rest without passing 15.00°.")
-    expect has_line(
-      output,
-      "Some runs ended before she was at rest, so a later --until may change this.",
-    )
-  })
-}
-
-// any_ship_agreement.tests checks this run against a model, and this checks that it's printed as it
-// was.
-test "the report of a ship that leans to port names each event and each first opening"
-    with scenarios {
-  with_text(ships.coaster_file, () => {
-    output = run_command("ship.json --limit 8").stdout
-    for line in [
-      `0:00:18.8 3.93° port 0.46° fwd 3.41 85.5 ####### hold floods through door "hatch"`,
-      `0:00:51.1 5.35° port 0.98° fwd 3.53 179.9 ########## door "pilot door" is under water`,
-      "0:02:20.1 8.02° port 2.11° fwd 3.82 400.1 ##############! lean is over the limit of 8.00°",
-      `0:02:30.0 9.09° port 2.27° fwd 3.85 433.4 ##############!! door "pilot door" closes`,
-      `0:02:40.0 9.07° port 2.40° fwd 3.88 453.0 ##############!! pump "bilge" starts`,
-      "0:03:09.9 7.99° port 2.82° fwd 3.96 506.1 ############### lean is back within the limit",
-      "0:07:19.3 5.15° port 6.48° fwd 4.71 970.8 ########## forepeak is full",
-      `tank 86.4 86.4 86.4 0:00:00.0 breach "rock"`,
-      `hold 584.6 572.2 572.2 0:00:18.8 door "hatch"`,
-      `forepeak 336.0 336.0 336.0 0:01:35.4 door "peak door"`,
-      `cabin 192.0 45.5 0.1 0:00:51.6 door "pilot door"`,
-      "Worst lean: 9.12° port at 0:02:34.2, OVER the limit of 8.00°.",
-    ] {
-      expect has_line(output, line)
-    }
-  })
-}
-
-test "a lean equal to the limit is within it everywhere in the report" with scenarios {
-  with_text(ships.ferry_file, () => {
-    equal = run_command("ship.json --size 0.5 --limit 15.13").stdout
-    expect has_line(equal, "Smallest that stays within 15.13°: 0.5 m².")
-    expect not equal.contains("OVER") and not equal.contains("over the limit")
-
-    over = run_command("ship.json --size 0.5 --limit 15.12").stdout
-    expect has_line(over, "0.5 (drawn) 15.13° 0:00:24.1 0.11° OVER the limit")
-    expect over.contains("lean is over the limit of 15.12°")
-  })
-}
-
-test "a size that loses the ship says so, or that she isn't at rest if the run ends first"
-    with scenarios {
-  with_text(ships.ferry_file, () => {
-    whole = run_command("ship.json --size 1 --show 0").stdout
-    expect has_line(whole, "no duct lost - - she capsizes")
-    expect has_line(
-      whole,
-      "The ship is lost: she capsizes at 0:49:44.5. Her worst lean until then is 43.58°.",
-    )
-
-    short = run_command("ship.json --size 1 --until 1m").stdout
-    expect has_line(short, "no duct 17.32° 0:00:59.9 17.32° OVER the limit, and not yet at rest")
-    expect has_line(short, "1 13.88° 0:00:21.8 10.47° not yet at rest")
-  })
-}
 
 test "--refine shortens the steps of the timeline and of the comparison" with scenarios {
   with_text(ships.ferry_file, () => {
     output = run_command("ship.json --size 0.5 --until 30s --refine 8").stdout
     expect has_line(output, "Worst lean: 15.14° stbd at 0:00:23.7, OVER the limit of 15.00°.")
     expect output.lines().any(line => line.starts_with("0.5 (drawn)") and line.contains("15.14°"))
-  })
-}
-
-test "a ship that goes down by one end is told from one that sinks" with scenarios {
-  with_text(ships.coaster_file.replace("2400", "4000").replace("3.8]", "3]"), () => {
-    expect run_command("ship.json").stdout.contains("SHIP LOST: she goes down by one end")
   })
 }
 
@@ -418,32 +239,6 @@ fn wings_file(join: Str, more: Str = "") -> Text {
     `
     .replace("JOIN", join)
     .replace("MORE", more)
-}
-
-test "two wings that are joined along the bottom are one compartment" with scenarios {
-  expected = """
-    Barge
-    Shown with her centre of gravity 10 mm to port. The other side is no worse.
-
-         time        heel   trim  draft m  water m³  lean  event
-    0:00:00.0  1.58° port  level     5.00       0.0  ##    intact
-                                                           WORST LEAN
-                                                           at rest
-    0:01:00.0  1.58° port  level     5.00       0.0  ##    end of the run
-
-    compartment  holds m³  most m³  final m³  flooded at  first through
-    wings          2160.0      0.0       0.0         dry
-
-    Worst lean: 1.58° port at 0:00:00.0, within the limit of 15.00°.
-    Final lean: 1.58° port, at rest from 0:00:00.0.
-
-    """
-
-  file = wings_file(`, {"x": [40, 60], "y": [-6, 6], "z": [0, 1]}`)
-    .replace("[50, 0, 7]", "[50, 0.05, 7]")
-  with_text(file, () => {
-    expect run_command("ship.json --off-centre 10 --until 1m") == CommandResult { stdout: expected }
-  })
 }
 
 test "--off-centre moves her weight for the timeline and for the comparison" with scenarios {

@@ -40,6 +40,8 @@ pub const duct = Duct {
   area: 0.5,
 }
 
+pub const aft_duct = Duct { ..duct, name: "aft", ends: ([42, -6, 1], [42, 6, 1]), area: 0.1 }
+
 pub const pump = Pump {
   name: "bilge",
   drains: "hold",
@@ -50,6 +52,9 @@ pub const pump = Pump {
 
 // She leans as her starboard tank floods, and the duct brings her level again.
 pub const ducted_barge = barge.plus(gash).plus(duct)
+
+// She is so deep in the water that the gash sinks her.
+pub const sinking_barge = ducted_barge.weighing(24_000).gravity_height(2)
 
 // She has one opening of each kind.
 pub const fitted_barge = ducted_barge.plus(door).plus(vent).plus(pump)

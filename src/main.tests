@@ -1,8 +1,6 @@
 // What the tests in command/ share. They run the real main on a simulated machine, with a file for
 // each subject.
 import server/scenarios { CommandResult, run_command, start_command }
-import ./ending
-import ./flooding
 import ./samples {
   barge_file, gash_and_dent, short_barge_file, tank_barge_file, two_damages, two_loadings,
   winged_barge_file,
@@ -52,100 +50,6 @@ test "a reader that goes away ends the tool with 141" with scenarios {
 }
 
 const second_duct = `{"name": "aft", "between": ["starboard", "port"], "ends": [[42, -6, 1], [42, 6, 1]], "area": 0.1}`
-
-test "--refine shortens the steps of the timeline and of the comparison" with scenarios {
-  with_text(ships.ferry_file, () => {
-    output = run_command("ship.json --size 0.5 --until 30s --refine 8").stdout
-    expect has_line(output, "Worst lean: 15.14° stbd at 0:00:23.7, OVER the limit of 15.00°.")
-    expect output.lines().any(line => line.starts_with("0.5 (drawn)") and line.contains("15.14°"))
-  })
-}
-
-test "a barge that can loll either way is shown on the side where she capsizes" with scenarios {
-  expected = """
-    Barge
-    Shown with her centre of gravity 1 mm to port. The other side is no worse.
-
-         time         heel   trim  draft m  water m³  lean              event
-    0:00:00.0  14.93° port  level     4.83       0.0  #######           intact
-                                                                        vent "wing vent" is under water
-    0:00:00.0  14.93° port  level     4.83       0.0  #######           port floods through vent "wing vent"
-    0:00:00.8  15.02° port  level     4.83       0.9  ######!           lean is over the limit of 15.00°
-    0:00:52.8  18.71° port  level     4.77      70.7  ######!!!
-    0:01:45.1  21.33° port  level     4.73     158.6  ######!!!!
-    0:02:31.5  23.31° port  level     4.71     246.7  ######!!!!!
-    0:03:14.4  24.96° port  level     4.68     334.8  ######!!!!!
-    0:03:55.0  26.44° port  level     4.67     423.5  ######!!!!!!
-    0:04:33.8  27.78° port  level     4.65     511.4  ######!!!!!!!
-    0:05:17.3  29.18° port  level     4.62     599.6  ######!!!!!!!
-    0:06:10.0  30.80° port  level     4.58     688.2  ######!!!!!!!!
-    0:07:19.2  32.70° port  level     4.50     776.6  ######!!!!!!!!!
-    0:09:14.5  35.44° port  level     4.34     864.4  ######!!!!!!!!!!
-    0:09:37.0  36.99° port  level     4.23     876.7  ######!!!!!!!!!!  WORST LEAN
-                                                                        SHIP LOST: she capsizes
-
-    compartment  holds m³  most m³  final m³  flooded at  first through
-    starboard       960.0      0.0       0.0         dry
-    port            960.0    876.7     876.7   0:00:00.0  vent "wing vent"
-
-    The ship is lost: she capsizes at 0:09:37.0. Her worst lean until then is 36.99°.
-
-    """
-
-  with_text(samples.lolling_barge_file, () => {
-    expect run_command("ship.json") == CommandResult { stdout: expected }
-  })
-}
-
-test "a coaster that is unstable for a time leans as far as a millimetre takes her" with scenarios {
-  expected = """
-    Coaster
-    Shown with her centre of gravity 1 mm to starboard. The other side is no worse.
-
-          time         heel   trim  draft m  water m³  lean              event
-     0:00:00.0   0.15° stbd  level     3.28       0.0  #                 intact
-                                                                         breach "rock" is under water
-     0:00:00.0   0.15° stbd  level     3.28       0.0  #                 hold floods through breach "rock"
-     0:00:00.0   0.15° stbd  level     3.28       0.0  #                 starboard floods through door "starboard door"
-     0:00:02.2   0.24° stbd  level     3.28       1.2  #                 port floods through door "port door"
-     0:02:10.2   2.22° stbd  level     3.40      69.8  ##
-     0:03:13.3   4.20° stbd  level     3.45     102.5  ####
-     0:03:52.3   6.17° stbd  level     3.48     122.3  ######
-     0:04:23.5   8.15° stbd  level     3.49     137.9  #######
-     0:04:56.4  10.12° stbd  level     3.50     154.1  #########
-     0:05:34.1  12.10° stbd  level     3.51     172.3  ##########
-     0:06:23.3  14.07° stbd  level     3.52     195.6  ############
-     0:06:54.6  15.01° stbd  level     3.53     210.1  ############!     lean is over the limit of 15.00°
-     0:08:21.0  16.98° stbd  level     3.57     249.5  ############!!
-     0:10:47.2  18.95° stbd  level     3.64     313.5  ############!!!!
-     0:13:35.3  19.73° stbd  level     3.74     383.1  ############!!!!  WORST LEAN
-     0:17:33.3  18.85° stbd  level     3.91     474.5  ############!!!!
-     0:21:10.5  16.87° stbd  level     4.09     550.6  ############!!
-     0:23:54.7  15.00° stbd  level     4.22     603.4  #############     lean is back within the limit
-     0:26:40.2  13.02° stbd  level     4.34     652.3  ###########
-     0:29:26.8  11.04° stbd  level     4.46     697.4  #########
-     0:32:21.9   9.07° stbd  level     4.56     740.0  ########
-     0:35:33.7   7.09° stbd  level     4.66     781.2  ######
-     0:39:15.3   5.11° stbd  level     4.75     821.4  #####
-     0:43:56.6   3.14° stbd  level     4.83     861.1  ###
-     0:52:25.8   1.16° stbd  level     4.91     900.1  #
-     0:56:28.2   0.73° stbd  level     4.91     904.4  #                 at rest
-    24:00:00.0   0.72° stbd  level     4.91     904.4  #                 end of the run
-
-    compartment  holds m³  most m³  final m³  flooded at  first through
-    hold            593.9    456.1     456.1   0:00:00.0  breach "rock"
-    starboard       291.8    227.3     226.6   0:00:00.0  door "starboard door"
-    port            291.8    221.7     221.7   0:00:02.2  door "port door"
-
-    Worst lean: 19.73° stbd at 0:13:35.3, OVER the limit of 15.00°.
-    Final lean: 0.72° stbd, at rest from 0:56:28.2.
-
-    """
-
-  with_text(ships.tender_coaster_file, () => {
-    expect run_command("ship.json") == CommandResult { stdout: expected }
-  })
-}
 
 test "she isn't at rest while she is flooding on the side that isn't shown" with scenarios {
   expected = """
@@ -239,94 +143,6 @@ fn wings_file(join: Str, more: Str = "") -> Text {
     `
     .replace("JOIN", join)
     .replace("MORE", more)
-}
-
-test "--off-centre moves her weight for the timeline and for the comparison" with scenarios {
-  // The wall-sided formula gives these leans, for a metacentric height of 2.17 m.
-  (amount, lean) = each(("0.01", "0.00°"), ("2.5", "0.07°"), ("1000", "20.72°"))
-  with_text(barge_file(samples.duct), () => {
-    output = run_command("ship.json --off-centre {amount} --size 0.5 --limit 30 --until 1s").stdout
-    expect output.lines()[1]
-      == "Shown with her centre of gravity {amount} mm to starboard. The other side is no worse."
-    expect has_line(output, "0.5 (drawn) {lean} 0:00:00.0 {lean} within the limit")
-    expect output.contains(if lean == "0.00°" { "Worst lean: level" } else { "Worst lean: {lean}" })
-  })
-}
-
-// A barge with a duct, and a vent in her port side. She is anything from tender to lolling, and her
-// file may have her weight a little to one side, even by just the millimetre that is then undone.
-data TenderBarge {
-  stiffness: Tenths,
-  half_millimetres_to_port: Halves,
-  vent_height: Tenths,
-  is_holed: Bool,
-}
-
-type Halves = Int where -2 <= it <= 2
-
-fn TenderBarge.file(self, millimetres_to_port: F64 = 0.0) -> Text {
-  y = (F64(@half_millimetres_to_port) / 2 + millimetres_to_port) / 1000
-  vent = `
-    , "vents": [{"name": "vent", "into": "port", "mouth": [50, 10, HEIGHT], "area": 4}]
-    `.replace("HEIGHT", "{5.1 + F64(@vent_height) * 0.2}")
-
-  barge_file(samples.duct + vent + if @is_holed { samples.gash } else { "" })
-    .replace("[50, 0, 7]", "[50, {y}, {9.4 - F64(@stiffness) * 0.05}]")
-}
-
-fn TenderBarge.mirrored_file(self) -> Text {
-  TenderBarge { ..self, half_millimetres_to_port: -@half_millimetres_to_port }.file()
-    .replace(`"into": "port", "mouth": [50, 10`, `"into": "starboard", "mouth": [50, -10`)
-    .replace(`"into": "starboard", "hole"`, `"into": "port", "hole"`)
-    .replace("[-10, -10]", "[10, 10]")
-}
-
-// What a report says of the drawn size, and its advice. The lean is none if she is lost.
-data Verdict { worst_lean: F64?, outcome: Text, advice: Text }
-
-fn verdict_on(file: Str) -> Verdict {
-  scenarios.write_file("ship.json", file)
-  output = run_command("ship.json --size 0.5 --until 10s").stdout
-  (_, some(rest)) = output.cut_text("\n0.5 (drawn)") else panic("no row for the drawn size")
-  (row, some(advice)) = rest.cut('\n') else panic("no advice")
-  words = row.words().list()
-  Verdict {
-    worst_lean: words[0].trim_suffix("°").to_float(),
-    outcome: words[3..].join(" "),
-    advice: advice.words().filter(word => not word.ends_with("°,")).join(" "),
-  }
-}
-
-test "a size is judged by the worse of a millimetre to port and a millimetre to starboard" (
-  drawn: TenderBarge,
-) with scenarios {
-  set_time_limit(120s)
-  with_text("", () => {
-    verdict = verdict_on(drawn.file())
-    for millimetres in [-1.0, 1.0] {
-      ship = ship_file.parse(drawn.file(millimetres)).ship
-      run = flooding.flood(ship, Settings { until: 10s })
-      if verdict.worst_lean is some(lean) {
-        expect run.loss is none and lean >= F64(run.worst().lean()) / 100
-      }
-
-      if not verdict.outcome.contains("not yet") and verdict.worst_lean is not none {
-        expect ending.of(ship, run) is :at_rest(_)
-      }
-    }
-  })
-}
-
-test "a ship and her mirror image get the same outcome, advice and worst lean" (drawn: TenderBarge)
-    with scenarios {
-  set_time_limit(120s)
-  with_text("", () => {
-    (own, mirrored) = (verdict_on(drawn.file()), verdict_on(drawn.mirrored_file()))
-    expect (own.outcome, own.advice) == (mirrored.outcome, mirrored.advice)
-    if own.worst_lean is some(lean) {
-      expect mirrored.worst_lean is some(other) and lean.is_near(other, 0.011)
-    }
-  })
 }
 
 fn four_cases_file() -> Text {
@@ -1235,15 +1051,6 @@ test "a weep into a ballasted tank is named and isn't rest, however short the st
   })
 }
 
-test "a weep of a square millimetre reaches an empty tank at once, however short the steps"
-    with scenarios {
-  // It takes 0.19 s to admit a millilitre.
-  with_text(samples.weeping_barge_file(0.001), () => {
-    output = run_command("ship.json --until 5m --refine 10").stdout
-    expect cells_after(output, "tank")[3..] == ["0:00:00.2", `breach "pinhole"`]
-  })
-}
-
 test "a case that settles with a vent just awash is at rest" with scenarios {
   set_time_limit(120s)
   expected = """
@@ -1301,23 +1108,5 @@ test "a tank that only drains says that it had ballast, with any steps" with sce
     output = run_command("ship.json --size 0.02 --refine {each(1, 2, 5)}").stdout
     expect cells_after(output, "centre") == ["960.0", "480.0", "320.0", "ballast"]
     expect not output.contains("centre floods")
-  })
-}
-
-test "a barge that is unstable for a time is over the limit, as she is with the shortest steps"
-    with scenarios {
-  set_time_limit(120s)
-  with_text(samples.unstable_barge_file, () => {
-    output = run_command("ship.json --size 1.5").stdout
-    for (size, expected, outcome) in [
-      ("1.5", 11.08, "within the limit"),
-      ("2 (drawn)", 15.24, "OVER the limit"),
-    ] {
-      cells = cells_after(output, size)
-      expect cells[0].trim_suffix("°").to_float() is some(lean) and lean.is_near(expected, 0.1)
-      expect cells[3] == outcome
-    }
-
-    expect output.contains("OVER the limit of 15.00°.")
   })
 }

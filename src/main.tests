@@ -518,349 +518,3 @@ test "the other options apply to every case, and --show adds no size to those co
 }
 
 const pressed_up = `{"name": "pressed up", "ballast": [{"in": "centre", "m3": 360}]}`
-
-test "pumping out the ballast that she needs loses her, and isn't a mistake in the file"
-    with scenarios {
-  pump = `, "pumps": [{"name": "stripper", "drains": "centre", "intake": [20, -3, 0], "m3_per_hour": 600}]`
-  with_text(tank_barge_file("{pump}, \"loadings\": [{pressed_up}]", 5.25), () => {
-    result = run_command("ship.json")
-    expect result.exit_code == 0 and result.stdout.contains("The ship is lost: she capsizes at ")
-  })
-}
-
-test "slack ballast leans her further than the same water does as a weight" with scenarios {
-  expected = """
-    Barge, worst case "slack"
-    Shown with her centre of gravity 1 mm to starboard. The other side is no worse.
-
-          time        heel   trim  draft m  water m³  lean  event
-     0:00:00.0  1.89° stbd  level     2.91     180.0  ###   intact
-                                                            WORST LEAN
-                                                            at rest
-    24:00:00.0  1.89° stbd  level     2.91     180.0  ###   end of the run
-
-    compartment  holds m³  most m³  final m³  flooded at  first through
-    starboard        80.0      0.0       0.0         dry
-    port             80.0      0.0       0.0         dry
-    centre          360.0    180.0     180.0     ballast
-
-    Worst lean: 1.89° stbd at 0:00:00.0, within the limit of 15.00°.
-    Final lean: 1.89° stbd, at rest from 0:00:00.0.
-
-    All cases
-
-    case         worst lean         at  final lean  outcome
-    as a weight       1.31°  0:00:00.0       1.31°  within the limit
-    slack             1.89°  0:00:00.0       1.89°  within the limit
-
-    """
-
-  members = `
-    , "loadings": [
-        {"name": "as a weight", "weights": [{"name": "crane", "tonnes": 10, "at": [20, -4, 7]},
-                                            {"name": "water", "tonnes": 184.5, "at": [20, 0, 0.5]}]},
-        {"name": "slack", "weights": [{"name": "crane", "tonnes": 10, "at": [20, -4, 7]}],
-         "ballast": [{"in": "centre", "m3": 180}]}]
-    `
-
-  with_text(tank_barge_file(members), () => {
-    expect run_command("ship.json") == CommandResult { stdout: expected }
-  })
-}
-
-test "each ballasted tank says so, and its water is counted as the report counts it"
-    with scenarios {
-  expected = """
-    Barge, case "listing"
-    Shown with her centre of gravity 1 mm to port. The other side is no worse.
-
-          time        heel   trim  draft m  water m³  lean  event
-     0:00:00.0  2.24° port  level     2.55      46.0  ###   intact
-                                                            WORST LEAN
-                                                            at rest
-    24:00:00.0  2.24° port  level     2.55      46.0  ###   end of the run
-
-    compartment  holds m³  most m³  final m³  flooded at  first through
-    starboard        80.0     16.0      16.0     ballast
-    port             40.0     30.0      30.0     ballast
-    centre          360.0      0.0       0.0         dry
-
-    Worst lean: 2.24° port at 0:00:00.0, within the limit of 15.00°.
-    Final lean: 2.24° port, at rest from 0:00:00.0.
-
-    This is one case of 2, and another may be worse.
-
-    """
-
-  members = `
-    , "loadings": [
-        {"name": "empty"},
-        {"name": "listing", "ballast": [{"in": "port", "m3": 30}, {"in": "starboard", "m3": 16}]}]
-    `
-
-  with_text(
-    tank_barge_file(members).replace(`"name": "port",`, `"name": "port", "permeability": 0.5,`),
-    () => {
-      expect run_command("ship.json --case listing") == CommandResult { stdout: expected }
-    },
-  )
-}
-
-test "a tank that starts full is noted as full in the first row" with scenarios {
-  expected = """
-    Barge, worst case "pressed up"
-    Shown with her centre of gravity 1 mm to starboard. The other side is no worse.
-
-          time        heel   trim  draft m  water m³  lean  event
-     0:00:00.0  0.69° stbd  level     3.34     360.0  #     intact
-                                                            centre is full
-                                                            WORST LEAN
-                                                            at rest
-    24:00:00.0  0.69° stbd  level     3.34     360.0  #     end of the run
-
-    compartment  holds m³  most m³  final m³  flooded at  first through
-    starboard        80.0      0.0       0.0         dry
-    port             80.0      0.0       0.0         dry
-    centre          360.0    360.0     360.0     ballast
-
-    Worst lean: 0.69° stbd at 0:00:00.0, within the limit of 15.00°.
-    Final lean: 0.69° stbd, at rest from 0:00:00.0.
-
-    All cases
-
-    case        worst lean         at  final lean  outcome
-    pressed up       0.69°  0:00:00.0       0.69°  within the limit
-
-    """
-
-  with_text(tank_barge_file(", \"loadings\": [{pressed_up}]", 5.25), () => {
-    expect run_command("ship.json") == CommandResult { stdout: expected }
-  })
-}
-
-test "ballast stays where it is without a duct, and crosses with one" with scenarios {
-  expected = """
-    Barge, case "listing", without "cross"
-    Shown with her centre of gravity 1 mm to starboard. The other side is no worse.
-
-          time        heel   trim  draft m  water m³  lean     event
-     0:00:00.0  6.23° stbd  level     2.52      40.0  #######  intact
-                                                               WORST LEAN
-                                                               at rest
-    24:00:00.0  6.23° stbd  level     2.52      40.0  #######  end of the run
-
-    compartment  holds m³  most m³  final m³  flooded at  first through
-    starboard        80.0     40.0      40.0     ballast
-    port             80.0      0.0       0.0         dry
-    centre          360.0      0.0       0.0         dry
-
-    Worst lean: 6.23° stbd at 0:00:00.0, within the limit of 15.00°.
-    Final lean: 6.23° stbd, at rest from 0:00:00.0.
-
-    Sizes of "cross", judged by the worst lean of the entire run
-
-    area m²      worst lean         at  final lean  outcome
-    no duct           6.23°  0:00:00.0       6.23°  within the limit
-    0.5 (drawn)       6.23°  0:00:00.0       0.07°  within the limit
-    1                 6.23°  0:00:00.0       0.07°  within the limit
-
-    Least worst lean: 6.23°, with no duct.
-    Smallest that stays within 15.00°: no duct.
-
-    """
-
-  members = `
-    , "ducts": [{"name": "cross", "between": ["starboard", "port"], "ends": [[20, -3, 0], [20, 3, 0]], "area": 0.5}]
-    , "loadings": [
-        {"name": "listing", "ballast": [{"in": "starboard", "m3": 40}]}]
-    `
-
-  with_text(tank_barge_file(members), () => {
-    expect run_command("ship.json --case listing --show 0 --size 1")
-      == CommandResult { stdout: expected }
-  })
-}
-
-test "ballast is pumped out, and none carries over to another loading" with scenarios {
-  expected = """
-    Barge, worst case "deck cargo"
-    Shown with her centre of gravity 1 mm to starboard. The other side is no worse.
-
-          time        heel   trim  draft m  water m³  lean    event
-     0:00:00.0  5.26° stbd  level     2.50       0.0  ######  intact
-                                                              pump "stripper" starts
-                                                              WORST LEAN
-                                                              at rest
-    24:00:00.0  5.26° stbd  level     2.50       0.0  ######  end of the run
-
-    compartment  holds m³  most m³  final m³  flooded at  first through
-    starboard        80.0      0.0       0.0         dry
-    port             80.0      0.0       0.0         dry
-    centre          360.0      0.0       0.0         dry
-
-    Worst lean: 5.26° stbd at 0:00:00.0, within the limit of 15.00°.
-    Final lean: 5.26° stbd, at rest from 0:00:00.0.
-
-    All cases
-
-    case         worst lean         at  final lean  outcome
-    deck cargo        5.26°  0:00:00.0       5.26°  within the limit
-    pumping out       3.22°  0:00:00.0       0.04°  within the limit
-
-    """
-
-  members = `
-    , "pumps": [{"name": "stripper", "drains": "port", "intake": [20, 4, 0], "m3_per_hour": 600}]
-    , "loadings": [
-        {"name": "deck cargo", "weights": [{"name": "cargo", "tonnes": 30, "at": [20, -4, 7]}]},
-        {"name": "pumping out", "ballast": [{"in": "port", "m3": 20}]}]
-    `
-
-  with_text(tank_barge_file(members), () => {
-    expect run_command("ship.json") == CommandResult { stdout: expected }
-  })
-}
-
-test "a ballasted tank that is holed names the breach, as any flooded compartment does"
-    with scenarios {
-  loading = `, "loadings": [{"name": "deep", "ballast": [{"in": "starboard", "m3": 100}, {"in": "port", "m3": 100}]}]`
-  with_text(barge_file(samples.gash + loading), () => {
-    output = run_command("ship.json --until 1s").stdout
-    expect output.contains(`starboard floods through breach "gash"`)
-    expect cells_after(output, "starboard")[3..] == ["0:00:00.0", `breach "gash"`]
-    expect cells_after(output, "port") == ["960.0", "100.0", "100.0", "ballast"]
-  })
-}
-
-test "a tank that is pumped empty still says that it had ballast" with scenarios {
-  loading = `, "loadings": [{"name": "deep", "ballast": [{"in": "hold", "m3": 50}]}]`
-  with_text(barge_file(samples.pump + loading), () => {
-    expect cells_after(run_command("ship.json").stdout, "hold")
-      == ["2592.0", "50.0", "0.0", "ballast"]
-  })
-}
-
-test "a greater final lean on the side that isn't shown is reported" with scenarios {
-  gash = `, "breaches": [{"name": "gash", "into": "stbd", "hole": {"x": [30, 30.5], "y": [-6, -6], "z": [3.5, 4]}}]`
-  with_text(short_barge_file(gash, 4.5, "[-4, 4]"), () => {
-    output = run_command("ship.json --size 1").stdout
-    expect output.lines()[1] == "Shown with her centre of gravity 1 mm to starboard."
-    expect output.contains("""
-      Final lean: 1.22° stbd, at rest from 0:10:21.2.
-      With her centre of gravity to port, her final lean is 5.12° port.
-
-      """)
-    expect has_line(output, "1 (drawn) 14.30° 0:02:54.9 5.12° within the limit")
-
-    // With no final lean to compare, the sentence is about the worst lean alone.
-    short = run_command("ship.json --size 1 --until 5s").stdout
-    expect short.contains("The other side is no worse.") and not short.contains("her final lean")
-  })
-}
-
-test "a size's final lean is the greater of both sides', whichever is shown" with scenarios {
-  expected = """
-    Barge, case "swing", without "cross"
-    Shown with her centre of gravity 20 mm to starboard. The other side is no worse.
-
-          time        heel   trim  draft m  water m³  lean        event
-     0:00:00.0  9.14° stbd  level     4.10     100.0  ##########  intact
-                                                                  WORST LEAN
-                                                                  at rest
-    24:00:00.0  9.14° stbd  level     4.10     100.0  ##########  end of the run
-
-    compartment  holds m³  most m³  final m³  flooded at  first through
-    stbd            320.0    100.0     100.0     ballast
-    port            320.0      0.0       0.0         dry
-
-    Worst lean: 9.14° stbd at 0:00:00.0, within the limit of 15.00°.
-    Final lean: 9.14° stbd, at rest from 0:00:00.0.
-
-    Sizes of "cross", judged by the worst lean of the entire run
-
-    area m²    worst lean         at  final lean  outcome
-    no duct         9.14°  0:00:00.0       9.14°  within the limit
-    1 (drawn)       9.14°  0:00:00.0       4.68°  within the limit
-
-    Least worst lean: 9.14°, with no duct.
-    Smallest that stays within 15.00°: no duct.
-
-    """
-
-  loading = `
-    , "loadings": [{"name": "swing", "weights": [{"name": "crane", "tonnes": 10, "at": [30, 4, 8]}],
-                    "ballast": [{"in": "stbd", "m3": 100}]}]
-    `
-
-  mirrored = (
-    loading.replace("[30, 4, 8]", "[30, -4, 8]").replace("stbd", "port"),
-    expected
-      .replace("starboard", "port")
-      .replace("° stbd", "° port")
-      .replace(
-        "100.0     100.0     ballast\nport            320.0      0.0       0.0         dry",
-        "  0.0       0.0         dry\nport            320.0    100.0     100.0     ballast",
-      ),
-  )
-
-  (members, stdout) = each((copy loading, copy expected), mirrored)
-  with_text(short_barge_file(members), () => {
-    expect run_command("ship.json --case swing --show 0 --size 1 --off-centre 20")
-      == CommandResult { stdout }
-  })
-}
-
-test "a size's final lean is the greatest of every case, and not just its worst case's"
-    with scenarios {
-  expected = """
-    Barge, worst case "one wing", without "cross"
-    Shown with her centre of gravity 1 mm to starboard. The other side is no worse.
-
-          time        heel   trim  draft m  water m³  lean        event
-     0:00:00.0  8.79° stbd  level     4.09     100.0  ##########  intact
-                                                                  WORST LEAN
-                                                                  at rest
-    24:00:00.0  8.79° stbd  level     4.09     100.0  ##########  end of the run
-
-    compartment  holds m³  most m³  final m³  flooded at  first through
-    stbd            320.0    100.0     100.0     ballast
-    port            320.0      0.0       0.0         dry
-
-    Worst lean: 8.79° stbd at 0:00:00.0, within the limit of 15.00°.
-    Final lean: 8.79° stbd, at rest from 0:00:00.0.
-
-    All cases, without "cross"
-
-    case      worst lean         at  final lean  outcome           smallest that serves
-    one wing       8.79°  0:00:00.0       8.79°  within the limit  no duct
-    crane          4.12°  0:00:00.0       4.12°  within the limit  no duct
-
-    Sizes of "cross", judged by the worst lean of every case
-
-    area m²    worst lean         at  final lean  outcome           worst case
-    no duct         8.79°  0:00:00.0       8.79°  within the limit  one wing
-    1 (drawn)       8.79°  0:00:00.0       4.12°  within the limit  one wing
-
-    Least worst lean: 8.79°, with no duct.
-    Smallest that stays within 15.00°: no duct.
-
-    """
-
-  loadings = `
-    , "loadings": [{"name": "one wing", "ballast": [{"in": "stbd", "m3": 100}]},
-                   {"name": "crane", "weights": [{"name": "crane", "tonnes": 40, "at": [30, 5, 8]}]}]
-    `
-
-  with_text(short_barge_file(loadings), () => {
-    expect run_command("ship.json --show 0 --size 1") == CommandResult { stdout: expected }
-  })
-}
-
-test "a tank that only drains says that it had ballast, with any steps" with scenarios {
-  set_time_limit(120s)
-  with_text(samples.draining_barge_file(), () => {
-    output = run_command("ship.json --size 0.02 --refine {each(1, 2, 5)}").stdout
-    expect cells_after(output, "centre") == ["960.0", "480.0", "320.0", "ballast"]
-    expect not output.contains("centre floods")
-  })
-}

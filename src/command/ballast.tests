@@ -217,3 +217,65 @@ test "a tank that only drains says that it had ballast, with any steps" with sce
     expect not output.contains("centre floods")
   })
 }
+
+test "a draining tank floods the wings, and isn't said to flood itself" with scenarios {
+  set_time_limit(120s)
+  expected = """
+    Barge, worst case "l"
+    Shown with her centre of gravity 1 mm to port. The other side is no worse.
+
+          time        heel   trim  draft m  water m³  lean         event
+     0:00:00.0  0.04° port  level     4.05     480.0  #            intact
+     0:00:00.0  0.04° port  level     4.05     480.0  #            port floods through door "door"
+     0:00:00.2  0.11° port  level     4.05     480.0  #            stbd floods through duct "cross"
+     0:00:02.9  1.11° port  level     4.05     480.0  ##
+     0:00:05.7  2.11° port  level     4.05     480.0  ###
+     0:00:08.7  3.10° port  level     4.05     480.0  ####
+     0:00:12.0  4.10° port  level     4.04     480.0  #####
+     0:00:15.6  5.10° port  level     4.04     480.0  ######
+     0:00:19.6  6.10° port  level     4.03     480.0  #######
+     0:00:24.3  7.09° port  level     4.02     480.0  ########
+     0:00:30.0  8.09° port  level     4.01     480.0  #########
+     0:00:37.6  9.08° port  level     4.00     480.0  ##########
+     0:00:53.6  9.94° port  level     3.99     480.0  ###########  WORST LEAN
+     0:03:14.1  8.95° port  level     4.00     480.0  ##########
+     0:05:39.3  7.96° port  level     4.02     480.0  #########
+     0:08:13.2  6.96° port  level     4.02     480.0  ########
+     0:10:58.7  5.96° port  level     4.03     480.0  #######
+     0:13:56.3  4.96° port  level     4.04     480.0  ######
+     0:17:13.3  3.97° port  level     4.04     480.0  #####
+     0:20:56.9  2.97° port  level     4.05     480.0  ####
+     0:25:23.1  1.97° port  level     4.05     480.0  ###
+     0:31:15.1  0.98° port  level     4.05     480.0  ##
+     0:42:29.1  0.11° port  level     4.05     480.0  #            at rest
+    24:00:00.0  0.10° port  level     4.05     480.0  #            end of the run
+
+    compartment  holds m³  most m³  final m³  flooded at  first through
+    stbd            240.0     79.7      79.7   0:00:00.2  duct "cross"
+    port            240.0    123.5      80.3   0:00:00.0  door "door"
+    centre          960.0    480.0     320.0     ballast
+
+    Worst lean: 9.94° port at 0:00:53.6, within the limit of 15.00°.
+    Final lean: 0.10° port, at rest from 0:42:29.1.
+
+    All cases, with "cross" at 0.02 m²
+
+    case  worst lean         at  final lean  outcome           smallest that serves
+    l          9.94°  0:00:53.6       0.10°  within the limit  no duct
+
+    Sizes of "cross", judged by the worst lean of every case
+
+    area m²       worst lean         at  final lean  outcome           worst case
+    no duct           10.23°  0:00:53.4      10.23°  within the limit  l
+    0.02 (drawn)       9.94°  0:00:53.6       0.10°  within the limit  l
+    0.08               9.04°  0:00:51.6       0.10°  within the limit  l
+
+    Least worst lean: 9.04°, with 0.08 m².
+    Smallest that stays within 15.00°: no duct.
+
+    """
+
+  with_ship(draining_barge, () => {
+    expect run_command("ship.json --size 0.08") == CommandResult { stdout: expected }
+  })
+}

@@ -4,7 +4,7 @@ import ../flanks
 import ../main { refusal, save, with_ship }
 import ../samples/drawing { Breach, Damage, Drawing, box, loading }
 import ../samples/long_barges { barge, fitted_barge, four_cases, gash, low_gash, one_tank_barge }
-import ../samples/short_barges { pressed_up, tank_barge, top_heavy_tank_barge }
+import ../samples/short_barges { pressed_up, tank_barge, top_heavy_tank_barge, two_duct_barge }
 import ../settings { Settings }
 import ../ship_file
 import ../timeline
@@ -115,6 +115,12 @@ test "ballast is refused in an unknown compartment, twice in one, or beyond what
 }
 
 // A ship that is lost before any damage
+
+test "a ship that is lost dry is refused, and no size is tried" with scenarios {
+  with_ship(two_duct_barge.gravity_height(7), () => {
+    expect run_command("ship.json") == refusal("the ship capsizes even with no water in her")
+  })
+}
 
 test "a ship that is lost dry on either side is refused" with scenarios {
   with_ship(barge.gravity_to_port(each(-0.5, 0.5)).gravity_height(9), () => {

@@ -237,3 +237,73 @@ test "a case that settles with a vent just awash is at rest" with scenarios {
     expect run_command("ship.json --size 1 --limit 20") == CommandResult { stdout: expected }
   })
 }
+
+test "a duct is advised for a ship whose pump keeps pace with a vent" with scenarios {
+  set_time_limit(120s)
+  expected = """
+    Barge
+    Shown with her centre of gravity 1 mm to starboard.
+
+          time         heel   trim  draft m  water m³  lean              event
+     0:00:00.0   0.10° stbd  level     4.00       0.0  #                 intact
+                                                                         breach "gash" is under water
+                                                                         pump "bilge" starts
+     0:00:00.0   0.10° stbd  level     4.00       0.0  #                 stbd floods through breach "gash"
+     0:00:01.3   1.88° stbd  level     4.01      11.0  ##
+     0:00:02.6   3.66° stbd  level     4.02      22.6  ####
+     0:00:03.1   4.30° stbd  level     4.03      27.0  ####              port floods through duct "cross"
+     0:00:04.5   6.07° stbd  level     4.03      40.2  ######
+     0:00:06.1   7.85° stbd  level     4.04      55.3  ########
+     0:00:06.9   8.65° stbd  level     4.04      62.9  ########          vent "air pipe" is under water
+                                                                         hold floods through vent "air pipe"
+     0:00:08.8  10.43° stbd  level     4.05      82.2  ##########
+     0:00:11.2  12.20° stbd  level     4.05     105.6  ###########
+     0:00:14.4  13.98° stbd  level     4.06     135.5  #############
+     0:00:16.9  15.01° stbd  level     4.08     157.7  #############!    lean is over the limit of 15.00°
+     0:00:23.2  16.74° stbd  level     4.11     211.0  #############!!!
+     0:00:30.5  17.61° stbd  level     4.16     263.7  #############!!!
+     0:00:35.5  17.77° stbd  level     4.20     295.6  #############!!!  WORST LEAN
+     0:00:45.2  17.36° stbd  level     4.28     348.2  #############!!!
+     0:00:58.2  15.91° stbd  level     4.38     400.7  #############!!
+     0:01:04.5  14.99° stbd  level     4.43     421.0  ##############    lean is back within the limit
+     0:01:16.1  13.21° stbd  level     4.50     450.7  ############
+     0:01:27.2  11.43° stbd  level     4.56     472.8  ###########
+     0:01:36.8   9.66° stbd  level     4.61     487.4  #########
+     0:01:46.0   7.88° stbd  level     4.65     498.5  ########
+     0:01:56.0   6.11° stbd  level     4.68     508.8  ######
+     0:02:07.4   4.33° stbd  level     4.71     518.0  ####
+     0:02:21.9   2.56° stbd  level     4.72     524.4  ###
+     0:23:16.6   3.10° stbd  level     4.67     486.5  ###               at rest
+    24:00:00.0   3.10° stbd  level     4.67     486.6  ###               end of the run
+
+    compartment  holds m³  most m³  final m³  flooded at  first through
+    stbd            320.0    233.6     197.9   0:00:00.0  breach "gash"
+    port            320.0    185.9     176.2   0:00:03.1  duct "cross"
+    hold           1280.0    147.3     112.5   0:00:06.9  vent "air pipe"
+
+    Worst lean: 17.77° stbd at 0:00:35.5, OVER the limit of 15.00°.
+    Final lean: 3.10° stbd, at rest from 0:23:16.6.
+    With her centre of gravity to port, her final lean is 3.40° port.
+
+    Sizes of "cross", judged by the worst lean of the entire run
+
+    area m²    worst lean         at  final lean  outcome
+    no duct        26.47°  0:01:26.2      23.51°  OVER the limit
+    1 (drawn)      17.77°  0:00:35.5       3.40°  OVER the limit
+    2              13.74°  0:00:23.3       3.40°  within the limit
+
+    Least worst lean: 13.74°, with 2 m².
+    Smallest that stays within 15.00°: 2 m².
+
+    """
+
+  drawn = short_barge.gravity_height(4.4)
+    .plus(short_barges.hold)
+    .plus(short_barges.gash.along([30, 32]))
+    .plus(air_pipe)
+    .plus(short_barges.duct)
+    .plus(short_barges.pump)
+  with_ship(drawn, () => {
+    expect run_command("ship.json --size 2") == CommandResult { stdout: expected }
+  })
+}

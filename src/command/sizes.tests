@@ -1,8 +1,9 @@
 // The table of sizes, and the advice.
-import server/scenarios { run_command }
+import server/scenarios { CommandResult, run_command }
 import ../main { has_line, refusal, with_ship, with_text }
 import ../samples/long_barges { aft_duct, barge, duct, ducted_barge, gash, sinking_barge }
 import ../samples/ships { ferry_file }
+import ../samples/short_barges { two_duct_barge }
 
 test "ducts are compared by their worst lean" with scenarios {
   with_ship(ducted_barge, () => {
@@ -90,5 +91,110 @@ test "no size is advised if each loses the ship, or called safe if the run was c
       output,
       "Some runs ended before she was at rest, so a later --until may change this.",
     )
+  })
+}
+
+test "--duct and --show resize one duct, and leave the other as drawn" with scenarios {
+  expected = """
+    Barge, with "aft" at 0.5 m²
+    Shown with her centre of gravity 1 mm to starboard. The other side is no worse.
+
+          time        heel   trim  draft m  water m³  lean          event
+     0:00:00.0  0.06° stbd  level     4.00       0.0  #             intact
+                                                                    breach "gash" is under water
+     0:00:00.0  0.06° stbd  level     4.00       0.0  #             stbd floods through breach "gash"
+     0:00:01.8  0.80° stbd  level     4.01       7.6  ##
+     0:00:03.6  1.54° stbd  level     4.02      15.2  ###
+     0:00:05.3  2.28° stbd  level     4.03      23.0  ####
+     0:00:07.1  3.02° stbd  level     4.04      31.0  #####
+     0:00:09.0  3.76° stbd  level     4.05      39.2  #######
+     0:00:10.8  4.50° stbd  level     4.05      47.6  ########
+     0:00:11.2  4.66° stbd  level     4.06      49.3  ########      port floods through duct "aft"
+     0:00:13.5  5.40° stbd  level     4.07      60.2  #########
+     0:00:16.7  6.14° stbd  level     4.08      74.7  ##########
+     0:00:22.3  6.88° stbd  level     4.11      98.7  ############
+     0:00:31.5  7.27° stbd  level     4.15     135.7  ############
+     0:00:35.2  7.31° stbd  level     4.17     149.6  ############  WORST LEAN
+     0:00:45.7  7.13° stbd  level     4.23     185.8  ############
+     0:00:57.7  6.59° stbd  level     4.28     221.9  ###########
+     0:01:09.1  5.86° stbd  level     4.33     251.3  ##########
+     0:01:18.9  5.12° stbd  level     4.36     273.4  #########
+     0:01:28.1  4.38° stbd  level     4.39     291.5  ########
+     0:01:37.2  3.64° stbd  level     4.42     306.9  ######
+     0:01:46.6  2.90° stbd  level     4.44     320.4  #####
+     0:01:56.6  2.16° stbd  level     4.46     332.4  ####
+     0:02:07.9  1.42° stbd  level     4.48     343.2  ###
+     0:02:22.6  0.69° stbd  level     4.49     353.0  ##
+     0:02:49.3  0.11° stbd  level     4.50     360.0  #             at rest
+    24:00:00.0  0.10° stbd  level     4.50     360.0  #             end of the run
+
+    compartment  holds m³  most m³  final m³  flooded at  first through
+    stbd            320.0    180.5     180.4   0:00:00.0  breach "gash"
+    port            320.0    179.6     179.6   0:00:11.2  duct "aft"
+
+    Worst lean: 7.31° stbd at 0:00:35.2, within the limit of 10.00°.
+    Final lean: 0.10° stbd, at rest from 0:02:49.3.
+
+    Sizes of "aft", judged by the worst lean of the entire run
+
+    area m²      worst lean         at  final lean  outcome
+    no duct          13.56°  0:01:12.9       0.10°  OVER the limit
+    0.1 (drawn)      11.68°  0:01:03.2       0.10°  OVER the limit
+    1                 5.68°  0:00:18.2       0.10°  within the limit
+
+    Least worst lean: 5.68°, with 1 m².
+    Smallest that stays within 10.00°: 1 m².
+
+    """
+
+  with_ship(two_duct_barge, () => {
+    expect run_command("ship.json --duct aft --size 1 --show 0.5 --limit 10")
+      == CommandResult { stdout: expected }
+  })
+}
+
+test "a ship that sinks with every size has a row for each, and no advice" with scenarios {
+  expected = """
+    Barge
+    Shown with her centre of gravity 1 mm to starboard. The other side is no worse.
+
+         time        heel   trim  draft m  water m³  lean  event
+    0:00:00.0  0.01° stbd  level     7.86       0.0  #     intact
+                                                           breach "gash" is under water
+    0:00:00.0  0.01° stbd  level     7.86       0.0  #     stbd floods through breach "gash"
+    0:00:01.6  0.15° stbd  level     7.87      10.7  #
+    0:00:03.1  0.28° stbd  level     7.89      20.9  #
+    0:00:03.3  0.29° stbd  level     7.89      21.9  #     port floods through duct "fore"
+    0:00:04.8  0.41° stbd  level     7.90      32.4  #
+    0:00:06.4  0.53° stbd  level     7.92      43.4  #
+    0:00:08.1  0.65° stbd  level     7.93      54.6  #
+    0:00:09.8  0.79° stbd  level     7.95      65.9  #
+    0:00:11.1  0.96° stbd  level     7.98      74.8  ##
+    0:00:12.3  1.14° stbd  level     8.01      82.7  ##
+    0:00:13.2  1.31° stbd  level     8.04      88.7  ##
+    0:00:14.2  1.49° stbd  level     8.08      94.8  ##
+    0:00:15.0  1.67° stbd  level     8.14     100.4  ##
+    0:00:15.2  1.71° stbd  level     8.17     101.4  ##    WORST LEAN
+    0:00:15.2  1.71° stbd  level     8.17     101.5  ##    SHIP LOST: she sinks
+
+    compartment  holds m³  most m³  final m³  flooded at  first through
+    stbd            320.0     93.1      93.1   0:00:00.0  breach "gash"
+    port            320.0      8.3       8.3   0:00:03.3  duct "fore"
+
+    The ship is lost: she sinks at 0:00:15.2. Her worst lean until then is 1.71°.
+
+    Sizes of "fore" + "aft", judged by the worst lean of the entire run
+
+    area m²            worst lean  at  final lean  outcome
+    no duct                  lost   -           -  she sinks
+    0.2 + 0.1 (drawn)        lost   -           -  she sinks
+    1 + 1                    lost   -           -  she sinks
+
+    The ship is lost with every size that was tried.
+
+    """
+
+  with_ship(two_duct_barge.weighing(5800).gravity_height(1.5), () => {
+    expect run_command("ship.json --size 1") == CommandResult { stdout: expected }
   })
 }

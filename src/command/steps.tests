@@ -88,3 +88,69 @@ test "a weep of a square millimetre reaches an empty tank at once, however short
     expect cells_after(output, "tank")[3..] == ["0:00:00.2", `breach "pinhole"`]
   })
 }
+
+test "the whole report of a barge that is unstable for a time comes from careful steps"
+    with scenarios {
+  set_time_limit(120s)
+  expected = """
+    Barge, worst case "l"
+    Shown with her centre of gravity 1 mm to starboard. The other side is no worse.
+
+          time         heel   trim  draft m  water m³  lean              event
+     0:00:00.0   0.06° stbd  level     3.60     151.2  #                 intact
+                                                                         breach "s" is under water
+                                                                         breach "p" is under water
+     0:00:00.0   0.06° stbd  level     3.60     151.2  #                 stbd floods through breach "s"
+                                                                         port floods through breach "p"
+     0:00:08.9   1.58° stbd  level     3.71     231.1  ##
+     0:00:14.7   3.10° stbd  level     3.77     281.9  ####
+     0:00:20.0   4.62° stbd  level     3.83     326.0  #####
+     0:00:25.0   6.14° stbd  level     3.88     367.7  #######
+     0:00:30.1   7.66° stbd  level     3.92     408.9  #########
+     0:00:35.5   9.18° stbd  level     3.96     451.0  ##########
+     0:00:41.4  10.70° stbd  level     4.01     495.7  ############
+     0:00:48.1  12.22° stbd  level     4.05     545.1  #############
+     0:00:56.6  13.74° stbd  level     4.11     604.4  ###############
+     0:01:07.8  15.01° stbd  level     4.18     678.4  ###############!  lean is over the limit of 15.00°
+     0:01:13.1  15.25° stbd  level     4.22     712.1  ###############!  WORST LEAN
+     0:01:18.0  15.00° stbd  level     4.27     741.8  ################  lean is back within the limit
+     0:01:31.4  13.48° stbd  level     4.40     819.2  ###############
+     0:01:42.6  11.96° stbd  level     4.51     878.7  #############
+     0:01:53.4  10.44° stbd  level     4.60     931.8  ###########
+     0:02:04.3   8.92° stbd  level     4.69     981.2  ##########
+     0:02:15.9   7.40° stbd  level     4.78    1028.2  ########
+     0:02:28.4   5.88° stbd  level     4.85    1073.6  #######
+     0:02:42.7   4.36° stbd  level     4.93    1117.8  #####
+     0:03:00.3   2.84° stbd  level     4.99    1161.4  ###
+     0:03:26.8   1.32° stbd  level     5.06    1204.1  ##
+     0:03:53.0   0.75° stbd  level     5.08    1219.4  #                 at rest
+    24:00:00.0   0.74° stbd  level     5.08    1219.5  #                 end of the run
+
+    compartment  holds m³  most m³  final m³  flooded at  first through
+    stbd            960.0    616.0     615.9   0:00:00.0  breach "s"
+    port            960.0    603.6     603.6   0:00:00.0  breach "p"
+
+    Worst lean: 15.25° stbd at 0:01:13.1, OVER the limit of 15.00°.
+    Final lean: 0.74° stbd, at rest from 0:03:53.0.
+
+    All cases, with "cross" at 2 m²
+
+    case  worst lean         at  final lean  outcome         smallest that serves
+    l         15.25°  0:01:13.1       0.74°  OVER the limit  no duct
+
+    Sizes of "cross", judged by the worst lean of every case
+
+    area m²    worst lean         at  final lean  outcome           worst case
+    no duct         0.74°  0:05:37.7       0.74°  within the limit  l
+    1.5            11.09°  0:01:23.4       0.74°  within the limit  l
+    2 (drawn)      15.25°  0:01:13.1       0.74°  OVER the limit    l
+
+    Least worst lean: 0.74°, with no duct.
+    Smallest that stays within 15.00°: no duct.
+
+    """
+
+  with_ship(unstable_barge, () => {
+    expect run_command("ship.json --size 1.5") == CommandResult { stdout: expected }
+  })
+}

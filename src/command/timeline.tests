@@ -1,7 +1,7 @@
 // The timeline, the table of compartments and the lines that sum them up.
 import server/scenarios { CommandResult, run_command }
 import ../main { has_line, with_ship, with_text }
-import ../samples/drawing { Drawing, box }
+import ../samples/drawing { Breach, Door, Drawing, Room, bare_hull, box, room }
 import ../samples/long_barges { barge, ducted_barge, gash, one_tank_barge }
 import ../samples/ships { coaster_file }
 
@@ -112,5 +112,53 @@ test "a lost ship is never said to be within the limit" with scenarios {
 test "a ship that goes down by one end is told from one that sinks" with scenarios {
   with_ship(Drawing.of(coaster_file).weighing(4000).gravity_height(3), () => {
     expect run_command("ship.json").stdout.contains("SHIP LOST: she goes down by one end")
+  })
+}
+
+test "the timeline of a ship that goes down by the head stops at her last balance" with scenarios {
+  expected = """
+    Coaster
+    Shown with her centre of gravity 1 mm to starboard. The other side is no worse.
+
+         time        heel        trim  draft m  water m³  lean  event
+    0:00:00.0  0.03° stbd       level     5.01       0.0  #     intact
+                                                                breach "rock" is under water
+                                                                door "bow door" is under water
+    0:00:00.0  0.03° stbd       level     5.01       0.0  #     hold floods through breach "rock"
+                                                                forepeak floods through door "bow door"
+    0:00:09.3  0.04° stbd   0.54° fwd     5.13      86.7  #
+    0:00:18.3  0.04° stbd   1.08° fwd     5.25     174.0  #
+    0:00:20.0  0.04° stbd   1.18° fwd     5.28     191.2  #     door "bow door" closes
+    0:00:35.3  0.03° stbd   1.65° fwd     5.40     277.9  #
+    0:00:51.3  0.03° stbd   2.11° fwd     5.52     365.1  #
+    0:01:08.1  0.03° stbd   2.57° fwd     5.64     452.4  #
+    0:01:25.8  0.04° stbd   3.21° fwd     5.79     539.5  #
+    0:01:43.6  0.05° stbd   4.58° fwd     6.11     625.7  #
+    0:01:59.6  0.07° stbd   8.80° fwd     7.25     711.7  #
+    0:02:10.1  0.11° stbd  31.37° fwd    14.68     797.7  #
+    0:02:10.7  0.12° stbd  35.75° fwd    16.03     805.8  #     WORST LEAN
+    0:02:14.5  0.12° stbd  59.99° fwd    21.85     859.8  #     SHIP LOST: she goes down by one end
+
+    compartment  holds m³  most m³  final m³  flooded at  first through
+    hold            907.2    786.1     786.1   0:00:00.0  breach "rock"
+    forepeak        336.0     73.7      73.7   0:00:00.0  door "bow door"
+
+    The ship is lost: she goes down by one end at 0:02:14.5. Her worst lean until then is 0.12°.
+
+    """
+
+  drawn = Drawing { ..bare_hull(60, 12, 7, tonnes: 3700, gravity_height: 3), name: "Coaster" }
+    .plus(Room { ..room("hold", [44, 56], [-6, 6], [0, 7]), permeability: 0.9 })
+    .plus(room("forepeak", [56, 60], [-6, 6], [0, 7]))
+    .plus(Breach { name: "rock", into: "hold", hole: box([50, 51], [1, 2], [0, 0]) })
+    .plus(Door {
+      name: "bow door",
+      between: ("sea", "forepeak"),
+      hole: box([60, 60], [-0.5, 0.5], [3, 4]),
+      closes_at: 20.0,
+    })
+
+  with_ship(drawn, () => {
+    expect run_command("ship.json") == CommandResult { stdout: expected }
   })
 }

@@ -20,6 +20,12 @@ pub const duct = Duct {
   area: 1,
 }
 
+pub const fore_duct = Duct { ..duct, name: "fore", ends: ([38, -4, 0.5], [38, 4, 0.5]), area: 0.2 }
+const aft_duct = Duct { ..duct, name: "aft", ends: ([22, -4, 0.5], [22, 4, 0.5]), area: 0.1 }
+
+// She is holed to starboard, and has a duct at each end of her tanks.
+pub const two_duct_barge = short_barge.plus(gash).plus(fore_duct).plus(aft_duct)
+
 // The pump takes out of her hold what the air pipe admits.
 pub const air_pipe = Vent { name: "air pipe", into: "hold", mouth: [30, -6, 5], area: 0.5 }
 pub const pump = Pump { name: "bilge", drains: "hold", intake: [30, 0, 0], m3_per_hour: 100 }

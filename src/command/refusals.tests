@@ -5,6 +5,7 @@ import ../main { refusal, save, with_ship }
 import ../samples/drawing { Breach, Damage, Drawing, box, loading }
 import ../samples/long_barges { barge, fitted_barge, four_cases, gash, low_gash, one_tank_barge }
 import ../samples/short_barges { pressed_up, tank_barge, top_heavy_tank_barge, two_duct_barge }
+import ../samples/unsolvable { huge_hull, with_ring }
 import ../settings { Settings }
 import ../ship_file
 import ../timeline
@@ -180,5 +181,19 @@ test "a ship that floats dry is refused if her ballast sinks her" with scenarios
     expect run_command("ship.json") == refusal(
       `in loading "pressed up", the ship sinks with her ballast aboard, before any damage`
     )
+  })
+}
+
+// A run that can't be made
+
+test "flows that can't be worked out end it with 1, and name the case if the file has any"
+    with scenarios {
+  drawn = with_ring(huge_hull, "aft", 100)
+  reason = "the flows at 0:00:00.0 couldn't be worked out"
+  with_ship(drawn, () => {
+    expect run_command("ship.json --until 1s") == CommandResult { ..refusal(reason), exit_code: 1 }
+    save("ship.json", drawn.plus(loading("light")))
+    expect run_command("ship.json --until 1s" + each("", " --case light"))
+      == CommandResult { ..refusal(`in case "light", ` + reason), exit_code: 1 }
   })
 }

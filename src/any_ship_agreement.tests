@@ -18,7 +18,7 @@ fn between_frames(run: Run, seconds: F64, quantity: fn(Frame) -> F64) -> F64 {
 }
 
 // Each compartment's first opening, and the second at which it admitted water.
-fn first_floods(ship: Ship, run: Run) -> List<(Text, F64)?> {
+fn first_openings(ship: Ship, run: Run) -> List<(Text, F64)?> {
   List.filled_by(ship.compartments.size, at => {
     frame = try run.frames.first_where(frame => frame.water.accounts[at].first_opening is not none)
     opening = try frame.water.accounts[at].first_opening
@@ -27,7 +27,7 @@ fn first_floods(ship: Ship, run: Run) -> List<(Text, F64)?> {
 }
 
 fn expect_same_floods(ship: Ship, run: Run, model: Model) {
-  for at, found in first_floods(ship, run) {
+  for at, found in first_openings(ship, run) {
     expect found?.0 == model.first[at]?.0
     if found is some((_, time)) and model.first[at] is some((_, expected)) {
       expect time.is_near(expected, 1.0)
@@ -63,7 +63,7 @@ fn loaded(file: Str, loading: Str = "") -> (Ship, Model) {
 // Expects the program to agree with the model throughout, and more closely with shorter steps, so
 // that a small mistake in the physics can't hide behind the steps' error. Returns the first opening
 // of each compartment.
-fn follow(file: Str, until: Duration, loading: Str = "") -> List<Text> {
+fn side_by_side(file: Str, until: Duration, loading: Str = "") -> List<Text> {
   (ship, intact) = loaded(file, loading)
   (usual, fine) = (flood(ship, Settings { until }), flood(ship, Settings { until, refinement: 8 }))
   var model = intact, worst = 0.0
@@ -77,7 +77,7 @@ fn follow(file: Str, until: Duration, loading: Str = "") -> List<Text> {
 
   expect (F64(usual.worst().lean()) / 100).is_near(worst, 0.1)
   expect_same_floods(ship, usual, model)
-  first_floods(ship, usual).map(first => copy first?.0 else "dry")
+  first_openings(ship, usual).map(first => copy first?.0 else "dry")
 }
 
 fn with_duct_area(file: Str, area: F64) -> Drawing {
@@ -87,11 +87,11 @@ fn with_duct_area(file: Str, area: F64) -> Drawing {
 }
 
 test "the ferry follows the model as her door closes and her pump starts" {
-  expect follow(ferry_file, 4m) == ["collision", "cross duct", "wing access", "dry", "dry"]
+  expect side_by_side(ferry_file, 4m) == ["collision", "cross duct", "wing access", "dry", "dry"]
 }
 
 test "with a narrow duct, the lean puts a vent of the car deck under" {
-  expect follow(with_duct_area(ferry_file, 0.05).file(), 4m)
+  expect side_by_side(with_duct_area(ferry_file, 0.05).file(), 4m)
     == ["collision", "cross duct", "wing access", "dry", "car deck starboard"]
 }
 
@@ -111,12 +111,12 @@ test "the coaster follows the model through a full tank, and names the winner of
   (mouth, winner) = each((4.6, "hawse pipe"), (5.6, "peak door"))
   var drawn = Drawing.of(coaster_file)
   drawn.vents[0] = drawn.vents[0].at_height(mouth)
-  expect follow(drawn.file(), 5m) == ["rock", "hatch", winner, "pilot door"]
+  expect side_by_side(drawn.file(), 5m) == ["rock", "hatch", winner, "pilot door"]
 }
 
 test "the ferry follows the model with a slack double bottom" {
   file = with_duct_area(ferry_ballast_file, 1).file()
-  expect follow(file, 50s, "half full")
+  expect side_by_side(file, 50s, "half full")
     == ["collision", "cross duct", "wing access", "dry", "car deck starboard", "dry"]
 }
 
@@ -125,6 +125,6 @@ test "the coaster follows the model as the sea presses on a full tank, and balla
     .carrying(50, at: [8, -1, 2])
     .with_ballast("tank", 86.4)
     .with_ballast("cabin", 150)
-  expect follow(Drawing.of(coaster_file).plus(deep).file(), 3m, "deep")
+  expect side_by_side(Drawing.of(coaster_file).plus(deep).file(), 3m, "deep")
     == ["rock", "hatch", "peak door", "pilot door"]
 }

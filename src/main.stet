@@ -93,8 +93,8 @@ fn chosen_cases(file: ShipFile, options: Options) -> List<Case> {
   [case]
 }
 
-// Whether these are just the case that --case names, or else all that the file has. With none, she
-// is run with no damage or loading of any list.
+// Whether these are just the case that --case names, or else all that the file has. If it has none,
+// she is run as drawn.
 spec fn is_as_asked(listed: [Case], file: ShipFile, options: Options) -> Bool {
   if options.case is some(name) {
     listed.size == 1

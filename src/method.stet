@@ -3,6 +3,7 @@
 // A step usually holds the ship still while the water runs, which leaves the water a step behind
 // her. A coupled step finds her position together with the flows, and takes several times as long.
 // Every step is coupled if the run's Method says so, and otherwise only one that stirs her ballast.
+// The one exception is a step in which she lurches.
 import ./coupling
 import ./first_floods
 import ./hydraulics

@@ -3,26 +3,26 @@ import ./cases { Case, Loading }
 import ./run { Problem }
 import ./wording
 
-pub data Stop { place: Place, problem: Problem }
+pub data Stop { culprit: Culprit, problem: Problem }
 
 // The part of the file that the message names.
-pub type Place = whole_ship | case(name: Text) | loading(Loading)
+pub type Culprit = whole_ship | case(name: Text) | loading(Loading)
 
 // She is lost before any damage, so no damage is to blame.
 pub fn before_damage(case: Case, problem: Problem) -> Stop {
   Stop {
-    place: if case.loading is some(loading) { :loading(loading) } else { :whole_ship },
+    culprit: if case.loading is some(loading) { :loading(loading) } else { :whole_ship },
     problem,
   }
 }
 
 // One of the case's runs couldn't be made.
 pub fn in_run(case: Case, problem: Problem) -> Stop {
-  Stop { place: if case == cases.as_drawn { :whole_ship } else { :case(case.name) }, problem }
+  Stop { culprit: if case == cases.as_drawn { :whole_ship } else { :case(case.name) }, problem }
 }
 
 pub fn Stop.message(self) -> Text {
-  match @place {
+  match @culprit {
     :whole_ship => @reason()
     :case(name) => "in case \"{name}\", {@reason()}"
     :loading(loading) => "in loading \"{loading.name}\", {@reason()}"
@@ -30,7 +30,7 @@ pub fn Stop.message(self) -> Text {
 }
 
 fn Stop.reason(self) -> Text {
-  is_ballasted = @place is :loading(loading) and not loading.ballast.is_empty()
+  is_ballasted = @culprit is :loading(loading) and not loading.ballast.is_empty()
   match @problem {
     :lost_intact(loss) if is_ballasted =>
       "the ship {wording.loss(loss)} with her ballast aboard, before any damage"

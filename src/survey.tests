@@ -25,7 +25,7 @@ test "a run that can't be made names the first case that it happens in" {
 
   plan = plan_of(Sizing.as_drawn(file.ship, []))
   expect findings(file.ship, file.cases, plan) fails Stop {
-    place: :case("ore"),
+    culprit: :case("ore"),
     problem: :lost_intact(:sinks),
   }
 }

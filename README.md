@@ -1,20 +1,38 @@
 # flood
 
-Floods a damaged ship compartment by compartment as she settles and leans. It prints a timeline,
-which shows the dangerous stages that her final position would hide, and compares sizes of
-cross-flooding duct by the worst lean of the entire run.
+A damaged ship may end up level and still lean dangerously on the way. `flood` is a command for naval
+architects that shows those stages. You describe a ship and a breach in a file, and it floods her
+compartment by compartment as she settles and leans. It prints a timeline, and says how large her
+cross-flooding ducts have to be to keep the lean within a limit.
 
-No ship is loaded exactly as drawn, so she is run twice, for the timeline and for each size: with her
-centre of gravity 1 mm to starboard of where the file has it, and 1 mm to port. The worse run is reported.
-If she ends with more lean in the other run, a line after `Final lean:` says so. In the tables, `final lean`
-is the greatest of all the runs that the row stands for.
+## A first run
+Build the program, and flood the ferry that comes with it:
 
-    stet build                    # writes tmp/main
-    tmp/main examples/ferry.json
+    stet build
+    tmp/main examples/ferry.json | tail -n 15
 
-This ferry ends up almost level, but passes 15° on the way. Some of her report:
+That prints the end of her report:
 
-    Shown with her centre of gravity 1 mm to starboard. The other side is no worse.
+    Worst lean: 15.13° stbd at 0:00:24.1, OVER the limit of 15.00°.
+    Final lean: 0.11° stbd, at rest from 0:42:20.4.
+
+    Sizes of "cross duct", judged by the worst lean of the entire run
+
+    area m²      worst lean         at  final lean  outcome
+    no duct            lost          -           -  she capsizes
+    0.125            16.63°  0:01:26.2       3.04°  OVER the limit
+    0.25             15.75°  0:00:29.3       1.37°  OVER the limit
+    0.5 (drawn)      15.13°  0:00:24.1       0.11°  OVER the limit
+    1                13.88°  0:00:21.8       0.11°  within the limit
+    2                11.74°  0:00:18.4       0.11°  within the limit
+
+    Least worst lean: 11.74°, with 2 m².
+    Smallest that stays within 15.00°: 1 m².
+
+She ends up almost level, but with the duct of 0.5 m² that she is drawn with, she passes 15° on the way.
+A duct of 1 m² keeps her within the limit, and with no duct she capsizes.
+
+Leave off the `tail` to see the whole report. It begins with the timeline, which has rows like these:
 
           time         heel       trim  draft m  water m³  lean              event
      0:00:02.5   3.57° stbd  0.07° aft     4.55     104.4  ####              port wing floods through duct "cross duct"
@@ -22,24 +40,24 @@ This ferry ends up almost level, but passes 15° on the way. Some of her report:
      0:03:20.4   5.61° stbd  0.12° aft     5.01     945.4  ######
     24:00:00.0   0.11° stbd  0.12° aft     4.97     833.9  #                 end of the run
 
-    area m²      worst lean         at  final lean  outcome
-    no duct            lost          -           -  she capsizes
-    0.25             15.75°  0:00:29.3       1.37°  OVER the limit
-    0.5 (drawn)      15.13°  0:00:24.1       0.11°  OVER the limit
-    1                13.88°  0:00:21.8       0.11°  within the limit
-
-    Smallest that stays within 15.00°: 1 m².
-
-To see why she is lost with no duct, and to try two other sizes:
+A table then says how much water each compartment took, and which opening first admitted it. This
+command shows why she is lost with no duct, and tries two other sizes:
 
     tmp/main examples/ferry.json --show 0 --size 0.6 --size 0.8
 
+No ship is loaded exactly as drawn, so each size is run twice: with her centre of gravity 1 mm to
+starboard of where the file has it, and 1 mm to port. The worse run is the one that is shown. If she ends
+with more lean in the other, a line after `Final lean:` says so. In the tables, `final lean` is the
+greatest of all the runs that the row stands for.
+
+## Several damages and loadings
 A duct has to serve wherever she is hit, so a file can list several damages, and several loadings too.
-Here is the same ferry with three damages. If the gash reaches her store, 1 m² isn't enough:
+Each pair of them is a case. Here is the same ferry with three damages:
 
-    tmp/main examples/ferry_cases.json --size 1 --size 3
+    tmp/main examples/ferry_cases.json --size 1 --size 3 | tail -n 17
 
-The report begins with the timeline of the worst case, and ends:
+The report begins with the timeline of the worst case, and ends like this. If the gash reaches her store,
+1 m² isn't enough.
 
     All cases, with "cross duct" at 0.5 m²
 
@@ -67,11 +85,14 @@ runs to the low side. Here the ferry has a double bottom aft, and a duct of 1 m�
 
     tmp/main examples/ferry_ballast.json --show 1 --size 1 --size 3
 
+Its table of cases shows that the half-full tank needs a far larger duct:
+
     case         worst lean         at  final lean  outcome           smallest that serves
     as a weight      13.16°  0:00:21.6       0.09°  within the limit  0.5 m²
     half full        16.72°  0:00:21.5      10.19°  OVER the limit    3 m²
     pressed up       12.57°  0:00:22.0       0.08°  within the limit  0.5 m²
 
+## Options
 | Option | Meaning |
 |-|-|
 | `--case NAME` | Runs only this case, as if it had a file of its own. Without it all are run, and each option below applies to every one. |
@@ -87,7 +108,7 @@ It exits with 0 after a report, even of a lost ship, with 2 for a wrong option o
 step's flows couldn't be worked out, and with 3 if the output couldn't be written.
 
 ## A ship's file
-It's JSON, as in [examples/ferry.json](examples/ferry.json). Lengths are in metres: x runs forward,
+The file is JSON, as in [examples/ferry.json](examples/ferry.json). Lengths are in metres: x runs forward,
 y to port and z up. A place is `[x, y, z]`, and a box is `{"x": [0, 90], "y": [-9, 9], "z": [0, 11]}`.
 A hole is a box that's flat on one axis, as with `"y": [-9, -9]`.
 
@@ -166,75 +187,85 @@ long as a stiff one. Cases share the cores, and take less time together than in 
   0.2° too much or too little.
 - If `--case` is given twice, only the second is run, though `--size` and `--duct` add up.
 - A tiny full compartment in a steady flow makes a long run slow. A sea chest of one litre that feeds a
-  pumped room can take over a minute with `--until 8760h`.
+  pumped room can take from ten seconds to over a minute with `--until 8760h`.
 
 ## What's proved, and what's tested
-The proofs start from the ship as it was read, and cover runs that finish. They don't show that a
-run finishes, or that any water moves at all. They are about the results that are worked out, and
-printing those is only tested.
+The proofs start from the ship as it was read, and cover every run that finishes. They don't show that a
+run finishes, or that any water moves at all. Reading the file, the physics and the printing are only tested.
 
-Proved, for every step of every run:
-- No compartment holds more than its volume, or less than nothing.
-- Each compartment starts with its ballast and no other water. It holds exactly that and what came in
-  through its listed openings, less what left through them.
-- No water goes through a door once it has closed, a duct of area 0, or a pump before it starts. A
-  pump moves water only overboard.
-- Each flooded compartment names an opening that let water in during the first step in which any
-  came, and that name never changes. A ballasted tank names one as soon as a step puts any water into
-  it. That the water should have come is only tested.
-- Her balance is worked out at the start and whenever water has moved, from the water that she then
-  holds, ballast included. Her lean is taken from it. That she would really float so is only tested.
+### Proved
+**The water is accounted for.** At every step, each compartment holds exactly its ballast and what came
+in through its listed openings, less what left through them. That is never more than its volume, or less
+than nothing. No water goes through a door once it has closed, a duct of area 0 or a pump before it
+starts, and a pump moves water only overboard. That a pump leads to the sea, and that its rate isn't
+negative, is checked as the program runs.
 
-Proved, for the comparison:
-- Each row is for two runs of this ship with that size fitted, one off centre to each side, and
-  nothing else changed. Each run starts at 0, and lasts for the whole of `--until` unless she is lost.
-- A size's worst lean is the greatest of any step of both its runs, to either side.
-- A size's final lean is the greater of the two that its runs end with.
-- She is judged to be lost if she is in either run, and at rest only if she is in both.
-- The rows are in order of the ducts' total area.
-- No size is advised unless she is judged to be afloat and at rest with it. The one with the "least
-  worst lean" has the least of those. With the "smallest that stays within" the limit she never passed
-  it, and no smaller size that was tried brings her to rest without passing it.
-- She is judged to be within the limit only if no step's lean passed it, to either side, in either
-  run. She isn't judged to be at rest while a door is still to close or a pump to start.
-- The run that is chosen as the worse loses her if either does. If neither does, it has the greatest lean.
+**Each flooded compartment names its first opening.** That opening let water in during the first step in
+which any came, and the name never changes. This holds for a ballasted tank too.
 
-Proved, for a file with cases:
-- A case's ship is made from the drawn one and that case alone. Only her weight, her ballast and her
-  openings differ. Each tank has the ballast that the loading, as it was read, lists for it.
-- She has no breach that the case's damage doesn't list, no failed pump, and no stuck door that closes.
-- A loading that is accepted gives no tank ballast twice, or less than a litre, or more than it holds.
-- Without `--case`, each case's ship is run to both sides with every size.
-- Without `--case`, the advice is worked out from every size in every case. With a size she is judged to
-  be lost if she is in any case, and at rest only if she is in all. Unless she is lost, its worst lean is
-  the greatest of them all, and so is its final lean.
-- The case that is ranked worst loses her if any does. If none does, it has the greatest lean.
+**Her lean comes from her water.** Her balance is worked out at the start and whenever water has moved,
+from all the water that she then holds, and her lean is taken from that balance.
 
-Checked as the program runs: that a pump leads to the sea, and that its rate isn't negative.
+**A size is judged by entire runs.** In each case, the ship is run to both sides with that size fitted and
+nothing else changed. Each run starts at 0, and lasts for the whole of `--until` unless she is lost. She
+is judged to be lost if she is in any of those runs, and at rest only if she is in all of them, with no
+door still to close or pump to start. Unless she is lost, the size's worst lean is the greatest of any
+step of any of them, to either side, and its final lean is the greatest that any ends with. She is judged
+to be within the limit only if no step passed it.
 
-Only tested:
-- Reading the options and the file. That includes working out each compartment's volume, that its
-  water is one pool, and that each opening is where it says that it leads.
-- That her weight is moved by the right amount and to the right side, which of two losses is shown,
-  which side a tie goes to, and that a mirror image gets the same verdict.
-- Pairing the damages with the loadings, and adding a loading's weights. That she has the breaches that
-  a damage lists, and that it leaves her other openings alone. Which of two lost cases is the worse, and
-  that `--case` runs the case that it names. Generated cases are compared with files of their own.
-- Reading the tank and the amount of each ballast, and refusing a loading that loses her before any damage.
-- The physics: how much water flows, that it runs downhill and only over a sill, that flood water and
-  ballast find their level, that each balance is true and stable, and when she is lost. These are checked against
-  textbook formulas, on random ships, and against two separate plain models. One of those follows the
-  ferry and a coaster through trim, doors, vents, pumps, ballast, a full tank and a capsize. Two full
-  compartments that are joined are checked only against a formula.
-- That steps are short enough to catch the peak of the lean, and to tell which of two openings came
-  first. On the ships that stay afloat, the lean is within 0.1° of the models' throughout. The first
-  openings are the same, and so are their times, to a second. Barges that are unstable for a time are
-  checked against steps 50 times shorter, to 0.1°. Two openings that are a moment apart can swap, which
-  `--refine` shows.
-- That the water had really reached the opening that a compartment names. That a tank that only drains
-  names none, and one that takes a weep does.
-- That a weep admits what it should, however short the steps.
-- That the water has stopped moving when she is said to be at rest, and that she'd come back from a
-  small push. That she is at rest once a pump keeps pace with a vent, and not while a leak gains on one.
-- Fitting the size for `--show`, and turning the results into the printed report. That includes showing
-  the timeline of the worst case and its worse run, and the line on the other run's final lean.
+**The advice follows from those judgements.** The sizes are in order of the ducts' total area, and none
+is advised unless she is judged to be afloat and at rest with it. The one with the "least worst lean"
+has the least of those. With the "smallest that stays within" the limit she never passed it, and no
+smaller size that was tried brings her to rest without passing it.
+
+**The worst is picked out.** The run that is chosen as the worse loses her if either does, and otherwise
+has the greater lean. The same goes for the case that is ranked worst.
+
+**Cases are kept apart.** Every case is run, or with `--case` just one of that name. A case's ship is made
+from the drawn one and that case alone, and only her weight, her ballast and her openings differ. She has
+no breach that the damage doesn't list, no failed pump and no stuck door that closes. Each tank has the
+ballast that the loading lists for it. A loading that is accepted gives no tank ballast twice, or less
+than a litre, or more than it holds.
+
+### Only tested
+**The physics is tested** against textbook formulas, on random ships, and against two plain models that
+share no code with the program. That covers how much water flows, that it runs downhill and only over a
+sill, that it finds its level, that each balance is true and stable, and when she is lost. One model is a
+barge's cross-section. The other follows the ferry and a coaster through trim, doors, vents, pumps,
+ballast, a full tank and a capsize. Two full compartments that are joined are checked only against a formula.
+
+**That the steps are short enough is tested.** On the ships that stay afloat, the lean is within 0.1° of the
+models' throughout, and the first openings are the same, with their times right to a second. Two
+openings that are a moment apart can swap, which `--refine` shows. Barges that are unstable for a time
+are checked against steps 50 times shorter, to 0.1°. Tests also show that a weep admits what it should
+with any steps, that the water had really reached the opening that a compartment names, and that a tank
+that only drains names none.
+
+**Rest is tested.** When she is said to be at rest, her water has stopped moving and she'd come back from a
+small push. She is at rest once a pump keeps pace with a vent, and not while a leak gains on one.
+
+**Reading the options and the file is tested.** That includes each compartment's volume, that its water is
+one pool, that each opening is where it says that it leads, the tank and the amount of each ballast, and
+refusing a ship that is lost before any damage. So is making the cases: pairing the damages with the
+loadings, adding a loading's weights, and keeping the openings that a damage should. Generated cases are
+compared with files of their own.
+
+**The rest of the report is tested.** That covers moving her weight by the right amount and to the right
+side, ranking two losses or a tie, and giving a mirror image the same verdict. It also covers turning the
+results into text, including which timeline is shown and the line on the other run's final lean.
+
+## Finding your way in the code
+`stet test` runs the tests, and `stet prove` proves the claims. The source is in src/, and a report is made
+by these modules, each of which calls the next:
+
+| Module | What it does |
+|-|-|
+| `main` | It reads the options, and has `ship_file` read the ship. `stops` words what can't be run. |
+| `survey` | It floods each case with each size. `ducts` judges them, and `timeline` and `comparison` write the report. |
+| `flanks` | It makes the two runs, and says which is worse. |
+| `accuracy` | It checks a run's worst lean with other steps. |
+| `flooding` | It has the proved loop, which makes the record in `run`. `pacing` chooses each step's length, and `rocking` says when to start again. |
+| `stepping` | It takes one step. `method` says whether that is coupled, `hydraulics` or `coupling` finds the flows, `first_floods` checks them, `ledger` moves the water and `balance` floats her. |
+
+The tests of the whole command are in src/command/, with a file for each subject, and the ships that the
+tests use are in src/samples/. The two models are src/cross_section_model.tests and src/any_ship_model.tests.
